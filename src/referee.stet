@@ -1,0 +1,37 @@
+// The last word on whether a list of steps is an escape. The search may be as clever as it likes,
+// since nothing reaches the writer that hasn't been replayed here.
+import ./actions { Action }
+import ./room { Id, Place, Room, Status }
+import ./world { World }
+
+// Whether the steps name only the room's things, can be taken in order, and leave the scene.
+pub fn is_escape(room: Room, steps: [Action]) -> Bool {
+  var world = World.start(room)
+  for step in steps {
+    if not step.things().all(id => room.has(id)) or not world.allows(room, step) { return false }
+    world.perform(step)
+  }
+
+  is_the_scene(room, world)
+}
+
+// Whether the thief is outside, and everything is as the writer said that it was found.
+pub fn is_the_scene(room: Room, world: World) -> Bool {
+  if world.thief != :outside { return false }
+  for id in 0..room.things.size {
+    if not is_as_found(room, world, id) { return false }
+  }
+
+  true
+}
+
+fn is_as_found(room: Room, world: World, id: Id) -> Bool {
+  found = room.things[id].found
+  actual = world.things[id]
+  Status { ..actual, place: found.place } == found and answers_to(actual.place, found.place)
+}
+
+// Whether a thing at the actual place is where the writer said.
+fn answers_to(actual: Place, described: Place) -> Bool {
+  actual == described or (described == :floor and actual.is_on_floor())
+}

@@ -1,0 +1,127 @@
+// The room as the writer has described it: the scene that is found after the thief has gone.
+
+// A thing's position in `Room.things`.
+pub type Id = Size
+
+// Scenery is anything that the editor knows no use for, such as a stuffed owl.
+pub type Role = exit | tool | furniture | scenery
+
+pub table Kind | role: Role {
+  door         | :exit
+  window       | :exit
+  chimney      | :exit
+  key          | :tool
+  furniture    | :furniture
+  scenery      | :scenery
+}
+
+pub table Relation | words: Str {
+  beside           | "by"
+  on               | "on"
+  under            | "under"
+  inside           | "in"
+  behind           | "behind"
+  in_lock          | "in the lock of"
+}
+
+pub type Place =
+  | wall  // where every exit is
+  | floor  // anywhere on it
+  | middle
+  | corner
+  | at(Relation, Id)
+  | outside
+  | thief
+
+// What the writer has said of a thing that the thief can't change.
+pub type Feature =
+  | lock
+  | bolt
+  | latch
+  | deadlock  // Its lock can't be worked without a key.
+  | narrow
+  | barred
+  | sealed
+
+pub table Fastening | fitting: Feature | done: Str {
+  lock              | :lock            | "locked"
+  bolt              | :bolt            | "bolted"
+  latch             | :latch           | "latched"
+}
+
+// What the thief can change about a thing. Only an exit is ever open or fastened.
+pub data Status {
+  place: Place,
+  is_open: Bool = false,
+  is_locked: Bool = false,
+  is_bolted: Bool = false,
+  is_latched: Bool = false,
+}
+
+pub data Thing {
+  name: Text,
+  kind: Kind,
+  found: Status,
+  features: List<Feature> = [],
+  misfits: List<Id> = [],  // the exits whose locks this key doesn't fit
+}
+
+pub data Room { things: List<Thing> = [], is_quiet: Bool = false }
+
+pub fn Place.is_in_room(self) -> Bool { self is not (:outside | :thief) }
+
+pub fn Place.is_on_floor(self) -> Bool {
+  self is :floor | :middle | :corner | :at(:beside | :under | :behind, _)
+}
+
+pub fn Status.is_fastened(self, fastening: Fastening) -> Bool {
+  match fastening {
+    :lock => @is_locked
+    :bolt => @is_bolted
+    :latch => @is_latched
+  }
+}
+
+pub fn Status.set_fastened(edit self, fastening: Fastening, is_fastened: Bool) {
+  match fastening {
+    :lock => @is_locked = is_fastened
+    :bolt => @is_bolted = is_fastened
+    :latch => @is_latched = is_fastened
+  }
+}
+
+pub fn Status.is_secured(self) -> Bool { @is_locked or @is_bolted or @is_latched }
+
+// A thing of which nothing has been said but its name.
+pub fn Thing.new(take name: Text, kind: Kind) -> Thing {
+  place: Place = if kind.role == :exit { :wall } else { :floor }
+  var thing = Thing { name, kind, found: Status { place } }
+  thing.found.is_open = thing.is_exit() and not thing.has_hinges()
+  thing
+}
+
+pub fn Thing.has(self, feature: Feature) -> Bool { @features.has(feature) }
+
+pub fn Thing.is_exit(self) -> Bool { @kind.role == :exit }
+
+pub fn Thing.has_hinges(self) -> Bool { @kind is :door | :window }
+
+pub fn Thing.admits_a_man(self) -> Bool { @is_exit() and not @has(:narrow) and not @has(:barred) }
+
+// Whether it's something that other things can be on, in, under or by.
+pub fn Thing.is_landmark(self) -> Bool { @kind.role is :furniture | :scenery }
+
+pub fn Room.has(self, id: Id) -> Bool { id < @things.size }
+
+pub fn Room.ids_where(self, is_wanted: fn(Thing) -> Bool) -> List<Id> {
+  var ids = List<Id>()
+  for id, thing in @things {
+    if is_wanted(thing) { ids.push(id) }
+  }
+
+  ids
+}
+
+pub fn Room.key_fits(self, key: Id, exit: Id) -> Bool {
+  @things[key].kind == :key and @things[exit].has(:lock) and not @things[key].misfits.has(exit)
+}

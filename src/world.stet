@@ -1,0 +1,116 @@
+// The room partway through an escape, and the rules for what the thief can do next.
+//
+// He begins inside the room as the writer described it, and never comes back once he has left.
+import ./actions { Action, Means }
+import ./room { Fastening, Id, Place, Room, Status }
+
+pub type Thief = inside | outside
+
+pub data World {
+  things: List<Status>,  // in the same order as the room's
+  thief: Thief = :inside,
+}
+
+pub fn World.start(room: Room) -> World { World { things: room.things.map(thing => thing.found) } }
+
+// Whether the action can be carried out now. The things that it names have to exist.
+pub fn World.allows(self, room: Room, action: Action) -> Bool {
+  match action {
+    :pick_up(tool) => room.things[tool].kind.role == :tool and @can_touch(room, @place(tool))
+    :put(tool, place) => @holds(tool) and @can_put(room, tool, place)
+    :unfasten(exit, fastening) => {
+      needs_key = fastening == :lock and room.things[exit].has(:deadlock)
+      @is_at(room, exit) and @things[exit].is_fastened(fastening) and not needs_key
+    }
+    :unlock(exit, key) => {
+      is_ready = @place(key) == :at(:in_lock, exit) or @can_insert(room, key, exit)
+      @is_at(room, exit) and @things[exit].is_locked and is_ready
+    }
+    :open(exit) => @can_swing(room, exit) and not @things[exit].is_open
+    :shut(exit) => @can_swing(room, exit) and @things[exit].is_open
+    :leave(exit) => @is_at(room, exit) and @things[exit].is_open and room.things[exit].admits_a_man()
+    :fasten(exit, fastening, means) => {
+      @thief == :outside
+        and @can_fasten(room, exit, fastening)
+        and @works(room, exit, fastening, means)
+    }
+  }
+}
+
+// Carries out an action that `allows` has accepted.
+pub fn World.perform(edit self, action: Action) {
+  match action {
+    :pick_up(tool) => @things[tool].place = :thief
+    :put(tool, place) => @things[tool].place = place
+    :unfasten(exit, fastening) => @things[exit].set_fastened(fastening, false)
+    :unlock(exit, _) => @things[exit].is_locked = false
+    :open(exit) => @things[exit].is_open = true
+    :shut(exit) => @things[exit].is_open = false
+    :leave(_) => @thief = :outside
+    :fasten(exit, fastening, _) => @things[exit].set_fastened(fastening, true)
+  }
+}
+
+pub fn World.place(self, id: Id) -> Place { @things[id].place }
+
+pub fn World.holds(self, tool: Id) -> Bool { @place(tool) == :thief }
+
+// Whether he is inside, with the exit in reach.
+fn World.is_at(self, room: Room, exit: Id) -> Bool {
+  room.things[exit].is_exit() and @thief == :inside
+}
+
+fn World.can_touch(self, room: Room, place: Place) -> Bool {
+  match place {
+    :wall | :thief => false
+    :outside => @thief == :outside
+    :at(:in_lock, exit) => @is_at(room, exit)
+    :floor | :middle | :corner | :at(_, _) => @thief == :inside
+  }
+}
+
+fn World.can_put(self, room: Room, tool: Id, place: Place) -> Bool {
+  has_space = match place {
+    :at(:in_lock, exit) => @can_insert(room, tool, exit)
+    else => @is_spot(room, place)
+  }
+
+  room.things[tool].kind.role == :tool and has_space and @can_touch(room, place)
+}
+
+// Whether something could rest at the place. Nothing is on or in an exit.
+fn World.is_spot(self, room: Room, place: Place) -> Bool {
+  :at(relation, anchor) = place else return true
+  if room.things[anchor].is_exit() { return relation == :beside }
+  room.things[anchor].is_landmark() and relation != :in_lock and @place(anchor).is_in_room()
+}
+
+fn World.has_key_in(self, exit: Id) -> Bool {
+  @things.any(thing => thing.place == :at(:in_lock, exit))
+}
+
+// A key on either side of a lock keeps any other out.
+fn World.can_insert(self, room: Room, key: Id, exit: Id) -> Bool {
+  @holds(key) and room.key_fits(key, exit) and not @has_key_in(exit)
+}
+
+fn World.can_swing(self, room: Room, exit: Id) -> Bool {
+  room.things[exit].has_hinges()
+    and not room.things[exit].has(:sealed)
+    and not @things[exit].is_secured()
+    and (@thief == :outside or @is_at(room, exit))
+}
+
+fn World.can_fasten(self, room: Room, exit: Id, fastening: Fastening) -> Bool {
+  room.things[exit].has(fastening.fitting)
+    and not @things[exit].is_open
+    and not @things[exit].is_fastened(fastening)
+}
+
+fn World.works(self, room: Room, exit: Id, fastening: Fastening, means: Means) -> Bool {
+  match means {
+    :key(key) => fastening == :lock and @can_insert(room, key, exit)
+    :spring => fastening == :lock and not room.things[exit].has(:deadlock)
+    :jolt => fastening == :latch and not room.is_quiet
+  }
+}
