@@ -5,7 +5,7 @@ import ./room { Fastening, Id, Place }
 pub type Means =
   | key(Id)
   | spring  // The lock catches by itself when the door is pulled to.
-  | jolt  // The latch is shaken down.
+  | jolt    // The latch is shaken down.
 
 pub type Action =
   | pick_up(Id)
@@ -27,6 +27,15 @@ pub fn Action.things(self) -> List<Id> {
   }
 }
 
+// The tools that he holds while he does it.
+pub fn Action.tools_in_hand(self) -> List<Id> {
+  match self {
+    :pick_up(_) | :unfasten(_, _) | :open(_) | :shut(_) | :leave(_) => []
+    :put(tool, _) | :unlock(_, tool) => [tool]
+    :fasten(_, _, means) => means.things()
+  }
+}
+
 fn Means.things(self) -> List<Id> {
   match self {
     :key(key) => [key]
@@ -34,4 +43,6 @@ fn Means.things(self) -> List<Id> {
   }
 }
 
-fn anchors(place: Place) -> List<Id> { if place is :at(_, anchor) { [anchor] } else { [] } }
+fn anchors(place: Place) -> List<Id> {
+  if place is :at(_, anchor) { [anchor] } else { [] }
+}

@@ -4,6 +4,14 @@ import ./actions { Action }
 import ./room { Id, Place, Room, Status }
 import ./world { World }
 
+// Only this module can make one, and letters are written from nothing else.
+pub type Escape { pub readonly room: Room, pub readonly steps: List<Action> }
+  claim is_escape(@room, @steps)
+
+pub fn Escape.of(take room: Room, take steps: List<Action>) -> Escape? {
+  if is_escape(room, steps) { Escape { room, steps } } else { none }
+}
+
 // Whether the steps name only the room's things, can be taken in order, and leave the scene.
 pub fn is_escape(room: Room, steps: [Action]) -> Bool {
   var world = World.start(room)

@@ -25,7 +25,7 @@ pub table Relation | words: Str {
 }
 
 pub type Place =
-  | wall  // where every exit is
+  | wall   // where every exit is
   | floor  // anywhere on it
   | middle
   | corner

@@ -28,7 +28,8 @@ pub fn World.allows(self, room: Room, action: Action) -> Bool {
     }
     :open(exit) => @can_swing(room, exit) and not @things[exit].is_open
     :shut(exit) => @can_swing(room, exit) and @things[exit].is_open
-    :leave(exit) => @is_at(room, exit) and @things[exit].is_open and room.things[exit].admits_a_man()
+    :leave(exit) =>
+      @is_at(room, exit) and @things[exit].is_open and room.things[exit].admits_a_man()
     :fasten(exit, fastening, means) => {
       @thief == :outside
         and @can_fasten(room, exit, fastening)

@@ -1,0 +1,44 @@
+// How interesting the editor finds a method. She always sends the least interesting.
+import ./actions { Action }
+import ./room { Room }
+
+// Anything that he does beyond picking things up and using a door in the ordinary way.
+pub table Trick | wit: Size {
+  window        | 1
+  spring_lock   | 1
+  chimney       | 2
+  jolt          | 2
+}
+
+// Less is duller, and an earlier field outweighs all that follow it.
+pub data Interest { wit: Size = 0, steps: Size = 0 }
+
+Interest is Ordered
+
+pub fn trick_in(room: Room, action: Action) -> Trick? {
+  match action {
+    :pick_up(_) | :put(_, _) | :unfasten(_, _) | :unlock(_, _) | :open(_) | :shut(_) => none
+    :leave(exit) => match room.things[exit].kind {
+      :door => none
+      :chimney => :chimney
+      else => :window
+    }
+    :fasten(_, _, means) => match means {
+      :key(_) => none
+      :spring => :spring_lock
+      :jolt => :jolt
+    }
+  }
+}
+
+pub fn Interest.add(edit self, room: Room, action: Action) {
+  @steps += 1
+  trick = trick_in(room, action) else return
+  @wit += trick.wit
+}
+
+pub fn Interest.of(room: Room, steps: [Action]) -> Interest {
+  var interest = Interest {}
+  for step in steps { interest.add(room, step) }
+  interest
+}

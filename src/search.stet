@@ -1,0 +1,112 @@
+// Finds the dullest escape, by always going on from the dullest position that has been reached.
+import ./actions { Action }
+import ./ideas { Props }
+import ./interest { Interest }
+import ./referee { Escape }
+import ./room { Id, Room }
+import ./world { World }
+
+// Trying an idea costs one unit for each thing in the room, which bounds both time and memory.
+pub const afternoon = 20_000_000
+
+// Neither of the last two means that there is no escape.
+pub type Finding = escape(Escape) | out_of_ideas | out_of_time
+
+data Position {
+  world: World,
+  way: Id,                 // the exit that he leaves by
+  handled: List<Id> = [],  // the tools that some step has named, in order of id
+}
+
+// A step, the tools that he must have collected for it, and the link for the step before.
+type Link { previous: Size?, collected: List<Id>, action: Action }
+
+type Lead { interest: Interest, link: Size?, position: Position }
+
+type Search {
+  patience: Int,
+  leads: Heap<Lead> = Heap(),
+  links: List<Link> = [],
+  dullest: Map<Position, Interest> = Map(),
+}
+
+type OutOfTime {}
+
+pub fn dullest_escape(room: Room, patience: Int = afternoon) -> Finding {
+  var search = Search { patience }
+  found = search.run(room) catch _ { return :out_of_time }
+  steps = found else return :out_of_ideas
+  :escape(Escape.of(room, steps) else panic("the search only takes steps that the rules allow"))
+}
+
+fn Search.run(edit self, room: Room) -> List<Action>? {
+  for way in room.ids_where(thing => thing.admits_a_man()) {
+    @spend(room)
+    position = Position { world: World.start(room), way }
+    @leads.push(Lead { interest: Interest {}, link: none, position }, is_duller)
+  }
+
+  props = Props.new(room)
+  while @leads.pop(is_duller) is some(lead) {
+    position = lead.position
+    if @dullest.get(position) is some(known) and known < lead.interest { continue }
+    if referee.is_the_scene(room, position.world) { return @steps_to(lead.link) }
+    props.each_idea(position.world, position.way, action => @follow(room, lead, action))
+  }
+
+  none
+}
+
+// Ties go to what was mentioned or thought of first, so that a room always gets the same answer.
+fn is_duller(a: Lead, b: Lead) -> Bool {
+  (a.interest, a.position.way, a.link else 0) < (b.interest, b.position.way, b.link else 0)
+}
+
+fn Search.spend(edit self, room: Room) {
+  if @patience < room.things.size { fail OutOfTime {} }
+  @patience -= room.things.size
+}
+
+fn Search.follow(edit self, room: Room, lead: Lead, action: Action) {
+  @spend(room)
+  var position = copy lead.position, interest = lead.interest
+  collected = action.tools_in_hand().filter(tool => position.is_lying_about(tool))
+  for tool in collected {
+    position.world.perform(:pick_up(tool))
+    interest.add(room, :pick_up(tool))
+  }
+
+  if not position.world.allows(room, action) { return }
+  position.world.perform(action)
+  interest.add(room, action)
+  for id in action.things() {
+    if room.things[id].kind.role == :tool { position.handled.push_unique(id) }
+  }
+
+  position.handled.sort()
+
+  if @dullest.get(position) is some(known) and known <= interest { return }
+  @dullest[position] = interest
+  @links.push(Link { previous: lead.link, collected, action })
+  @leads.push(Lead { interest, link: @links.size - 1, position }, is_duller)
+}
+
+// A tool that no step has touched could have been collected at the very start. Deciding that only
+// when it's wanted saves trying every pocketful.
+fn Position.is_lying_about(self, tool: Id) -> Bool {
+  place = @world.place(tool)
+  place.is_in_room() and place is not :at(:in_lock, _) and not @handled.has(tool)
+}
+
+fn Search.steps_to(self, last: Size?) -> List<Action> {
+  var steps = List<Action>(), collected = List<Id>(), next = last
+  while next is some(at) {
+    link = @links[at]
+    steps.push(link.action)
+    collected.extend(link.collected)
+    next = link.previous
+  }
+
+  for tool in collected { steps.push(:pick_up(tool)) }
+  steps.reversed()
+}
