@@ -1,0 +1,297 @@
+// Turns a sentence into statements, without yet asking which things its nouns refer to.
+import ./room { Place, Relation }
+import ./words { Meaning, Objection, Quality }
+
+pub type Article = the | a | another | several(Size) | every
+
+// A phrase such as "the locked front door", or "the bolt on the window".
+pub data Noun {
+  article: Article,
+  head: Text,                   // "door"
+  qualifiers: List<Text> = [],  // "locked" and "front"
+  suffix: Text = "",            // " of drawers"
+  meaning: Meaning,
+  owner: List<Noun> = [],  // at most one: the exit that a fitting is on
+}
+
+pub type Fact =
+  | exists
+  | absent
+  | quality(Quality, Bool)
+  | placed(Place)
+  | placed_at(Relation, Noun)
+  | belongs_to(Noun)
+  | fits(Noun, Bool)
+
+pub data Statement { subject: Noun, fact: Fact }
+
+pub type Clause = statements(List<Statement>) | quiet(Bool)
+
+type Parser { words: List<Text>, at: Size = 0, statements: List<Statement> = [] }
+
+pub fn parse(sentence: Str) -> List<Clause> {
+  var clauses = List<Clause>()
+  for words in take split_clauses(words.split(sentence)) {
+    var parser = Parser { words }
+    clauses.push(parser.clause())
+    if parser.at < parser.words.size { fail parser.lost() }
+  }
+
+  clauses
+}
+
+// Each verb after the first begins a clause at the last "and" before it. If that leaves the verb
+// with no subject, as in "the door is shut and has a bolt", it gets "it".
+fn split_clauses(sentence: [Text]) -> List<List<Text>> {
+  var clauses = List<List<Text>>(), clause = List<Text>()
+  for word in sentence {
+    joint = if words.is_verb(word) {
+      clause.find_last_where(each => words.is_connective(each))
+    } else {
+      none
+    }
+
+    if joint is some(at)
+        and (at == clause.size - 1 or clause[..at].any(each => words.is_verb(each))) {
+      var rest = clause.split_off(at + 1)
+      while clause.last() is some(last) and words.is_connective(last) { _ = clause.pop() }
+      if rest.is_empty() { rest.push("it") }
+      clauses.push(replace(edit clause, rest))
+    }
+
+    clause.push(word)
+  }
+
+  clauses.push(clause)
+  clauses
+}
+
+fn Parser.clause(edit self) -> Clause {
+  is_unheard = @accept("nobody heard")
+  if is_unheard or @accept("somebody heard") {
+    if not @accept_any(["a sound", "a noise", "a thing", "anything"]) { fail @lost() }
+    return :quiet(is_unheard)
+  }
+
+  if @accept_any(["remove", "delete", "cut"]) {
+    for noun in @nouns() { @state(noun, :absent) }
+  } else if @accept("there is") {
+    @items(none)
+  } else {
+    @predicates(@nouns())
+  }
+
+  :statements(copy @statements)
+}
+
+// Reads the rest of a clause, after its subjects.
+fn Parser.predicates(edit self, subjects: [Noun]) {
+  start = @at
+  for subject in subjects {
+    @at = start
+    if @accept("is") {
+      if not @descriptions(subject) { fail @lost() }
+    } else if @accept("has") {
+      @items(subject)
+    } else if @accept("fits") {
+      does_fit = not @accept("not")
+      @state(subject, :fits(@noun(), does_fit))
+    } else if @accept("needs") {
+      does_need = not @accept("not")
+      if not @accept("a key") { fail @lost() }
+      @state(subject, :quality(:feature(:deadlock), does_need))
+    } else if subject.meaning == :thing(:scenery) {
+      // With no verb, unknown words are likelier to be "the dog barks" than the name of a thing.
+      fail Objection { message: "I can't find a verb that I know." }
+    } else {
+      _ = @descriptions(subject)
+    }
+
+    @state(subject, :exists)
+  }
+}
+
+// Reads a list such as "a bolt and no latch", or "a table and a key on it".
+fn Parser.items(edit self, owner: Noun?) {
+  var previous = owner
+  loop {
+    is_absent = @accept_any(["no", "not"])
+    var item = @noun()
+    if item.meaning is :fitting(_) and owner is some(exit) { item.owner = [exit] }
+
+    first = @statements.size
+    if is_absent {
+      @state(item, :absent)
+    } else {
+      if owner is some(holder) and item.meaning is not :fitting(_) and @relation() is none {
+        @state(item, :belongs_to(holder))
+      }
+
+      _ = @descriptions(item)
+      @state(item, :exists)
+    }
+
+    for edit statement in @statements[first..] {
+      if edit statement.fact is :placed_at(_, anchor) and anchor.meaning == :pronoun {
+        if previous is some(antecedent) { anchor = copy antecedent }
+      }
+    }
+
+    if owner is none { previous = item }
+    if not @accept_connectives() { return }
+  }
+}
+
+// Reads a list such as "shut, locked and not bolted", and returns whether there was one.
+fn Parser.descriptions(edit self, subject: Noun) -> Bool {
+  start = @at
+  loop {
+    before = @at
+    if @at > start { _ = @accept_connectives() }
+    fact = @description() else {
+      @at = before
+      return @at > start
+    }
+
+    @state(subject, fact)
+  }
+}
+
+fn Parser.description(edit self) -> Fact? {
+  is_denied = @accept("not")
+  for size in reverse 1..=words.longest_phrase {
+    (quality, is_affirmed) = words.quality_of(@peek(size)) else continue
+    @at = min(@at + size, @words.size)
+    return :quality(quality, is_affirmed != is_denied)
+  }
+
+  if is_denied { return none }
+  if @accept("in the room") { return :exists }
+  if @accept("on the floor") { return :placed(:floor) }
+  if @accept("in the middle") { return :placed(:middle) }
+  if @accept("in the corner") { return :placed(:corner) }
+  if @accept("outside") { return :placed(:outside) }
+  if @accept("missing") { return :placed(:thief) }
+
+  (relation, size) = try @relation()
+  @at += size
+  :placed_at(relation, @noun())
+}
+
+// The relation that comes next, and how many words it takes.
+fn Parser.relation(self) -> (Relation, Size)? {
+  for size in reverse 1..=min(words.longest_phrase, @words.size - @at) {
+    if words.relation_of(@peek(size)) is some(relation) { return (relation, size) }
+  }
+
+  none
+}
+
+fn Parser.nouns(edit self) -> List<Noun> {
+  var nouns: List<Noun> = [@noun()]
+  while @accept_connectives() { nouns.push(@noun()) }
+  nouns
+}
+
+fn Parser.noun(edit self) -> Noun {
+  var article = @article(), qualifiers = @name(), suffix = ""
+  var head = qualifiers.pop() else fail @lost()
+  if @peek(1) == "of" and not words.is_article(@words.get(@at + 1) else "the") {
+    @at += 1
+    suffix = " of {@name().join(" ")}"
+  }
+
+  if words.meaning_of(head) is none and singular(head) is some(one) {
+    head = one
+    if article is :the | :a { article = :every }
+  }
+
+  meaning = words.meaning_of(head) else :thing(:scenery)
+  var noun = Noun { article, head, qualifiers, suffix, meaning }
+  if meaning is :fitting(_) and @accept_any(["of", "on", "in", "under", "beneath", "across"]) {
+    if @peek(1) == "the" or @peek(1) == "it" { noun.owner = [@exit()] } else { fail @lost() }
+  }
+
+  noun
+}
+
+// The exit that a fitting is on, which can't have an owner of its own.
+fn Parser.exit(edit self) -> Noun {
+  start = @at
+  _ = @article()
+  head = @name().last() else fail @lost()
+  @at = start
+  if words.meaning_of(head) is some(:fitting(_)) { fail @lost() }
+  @noun()
+}
+
+fn singular(plural: Str) -> Text? {
+  [plural.trim_suffix("s"), plural.trim_suffix("es")]
+    .first_where(one => words.meaning_of(one) is not none)
+    .map(one => Text(one))
+}
+
+fn Parser.article(edit self) -> Article {
+  if @accept("another") { return :another }
+  if @accept("every") { return :every }
+  if @accept_any(["a", "some", "one"]) { return :a }
+
+  is_definite = @accept("the")
+  for at, number in words.numbers {
+    if @accept(number) {
+      return if is_definite { :the } else { :several(at + 1) }
+    }
+  }
+
+  :the
+}
+
+fn Parser.name(edit self) -> List<Text> {
+  var name = List<Text>()
+  while @words.get(@at) is some(word) and not words.ends_a_name(word) {
+    // In "a door locked and bolted", the name stops at the door.
+    follows_a_noun = name.last() is some(last) and words.meaning_of(last) is not none
+    is_adjective = any size in 1..=words.longest_phrase {
+      words.quality_of(@peek(size)) is not none
+    }
+
+    if word == "missing" or (follows_a_noun and is_adjective) { break }
+    name.push(word)
+    @at += 1
+  }
+
+  name
+}
+
+fn Parser.state(edit self, take subject: Noun, take fact: Fact) {
+  @statements.push(Statement { subject, fact })
+}
+
+// The next few words, or as many as are left.
+fn Parser.peek(self, count: Size) -> Text { @words[@at..].first_items(count).join(" ") }
+
+fn Parser.accept(edit self, phrase: Str) -> Bool {
+  count = phrase.count(" ") + 1
+  if @peek(count) != phrase { return false }
+  @at += count
+  true
+}
+
+fn Parser.accept_any(edit self, phrases: [Str]) -> Bool {
+  for phrase in phrases {
+    if @accept(phrase) { return true }
+  }
+
+  false
+}
+
+fn Parser.accept_connectives(edit self) -> Bool {
+  start = @at
+  while @accept_any([",", "and", "but"]) {}
+  @at > start
+}
+
+fn Parser.lost(self) -> Objection {
+  if @at == @words.size { return Objection { message: "It seems to stop short." } }
+  Objection { message: "You lose me at \"{@peek(3).replace(" ,", ",")}\"." }
+}

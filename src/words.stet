@@ -1,0 +1,182 @@
+// The words that the editor knows.
+import unicode
+import ./room { Fastening, Feature, Kind, Relation }
+
+// Why a sentence can't be taken, in the editor's words.
+pub data Objection { message: Text }
+
+pub type Meaning = thing(Kind) | fitting(Feature) | thief | room | pronoun
+
+// What an adjective says of a thing.
+pub type Quality = open | fastened(Fastening) | feature(Feature)
+
+pub table meaning_of(noun: Str) -> Meaning? {
+  "door" or "trapdoor" or "hatch"           => :thing(:door)
+  "window" or "casement"                    => :thing(:window)
+  "chimney" or "flue"                       => :thing(:chimney)
+  "key" or "latchkey"                       => :thing(:key)
+  "chair" or "stool" or "table" or "bench" or "footstool" => :thing(:furniture)
+  "lock"                                    => :fitting(:lock)
+  "bolt"                                    => :fitting(:bolt)
+  "latch" or "catch"                        => :fitting(:latch)
+  "bars" or "grille"                        => :fitting(:barred)
+  "thief" or "burglar" or "culprit" or "he" => :thief
+  "room" or "study" or "library"            => :room
+  "it" or "they"                            => :pronoun
+  else                                      => none
+}
+
+// Each quality comes with whether the words affirm it or deny it.
+pub table quality_of(words: Str) -> (Quality, Bool)? {
+  "open" or "ajar" or "wide open"             => (:open, true)
+  "shut" or "closed"                          => (:open, false)
+  "locked"                                    => (:fastened(:lock), true)
+  "unlocked"                                  => (:fastened(:lock), false)
+  "bolted"                                    => (:fastened(:bolt), true)
+  "unbolted"                                  => (:fastened(:bolt), false)
+  "latched"                                   => (:fastened(:latch), true)
+  "unlatched"                                 => (:fastened(:latch), false)
+  "narrow" or "small" or "tiny"               => (:feature(:narrow), true)
+  "wide" or "large" or "big"                  => (:feature(:narrow), false)
+  "barred"                                    => (:feature(:barred), true)
+  "sealed" or "nailed shut" or "painted shut" => (:feature(:sealed), true)
+  "blocked" or "bricked up" or "boarded up"   => (:feature(:sealed), true)
+  "a deadlock" or "a mortice lock" or "mortice" => (:feature(:deadlock), true)
+  "a spring lock" or "spring"                 => (:feature(:deadlock), false)
+  else                                        => none
+}
+
+pub table relation_of(words: Str) -> Relation? {
+  "by" or "beside" or "near" or "next to" or "in front of" => :beside
+  "on" or "upon" or "on top of" => :on
+  "under" or "beneath" or "below" or "underneath" => :under
+  "in" or "inside"              => :inside
+  "behind"                      => :behind
+  else                          => none
+}
+
+pub const longest_phrase = 3
+
+pub const numbers: List<Text> = [
+  "one", "two", "three", "four", "five", "six", "seven", "eight", "nine", "ten",
+]
+
+pub const ordinals: List<Text> = [
+  "first", "second", "third", "fourth", "fifth", "sixth", "seventh", "eighth", "ninth", "tenth",
+]
+
+pub fn is_verb(word: Str) -> Bool { word is "is" | "has" | "fits" | "needs" }
+
+pub fn is_connective(word: Str) -> Bool { word is "and" | "but" | "," | "which" | "that" }
+
+pub fn is_article(word: Str) -> Bool { word is "the" | "a" | "some" | "no" | "another" | "every" }
+
+// None of these can be part of a name, or "a door never opened" would be a piece of scenery.
+pub fn ends_a_name(word: Str) -> Bool {
+  is_verb(word)
+    or is_connective(word)
+    or is_article(word)
+    or relation_of(word) is not none
+    or word is "of" | "with" | "without" | "not" | "never" | "or" | "if" | "to" | "from" | "at"
+    or word is "next" | "outside" | "there" | "through" | "over" | "above" | "into" | "for"
+}
+
+// Other ways to say the same, which are replaced in this order.
+const rewordings: List<(Text, Text)> = [
+  ("there's", "there is"),
+  ("it's", "it is"),
+  ("isn't", "is not"),
+  ("aren't", "is not"),
+  ("wasn't", "is not"),
+  ("doesn't", "does not"),
+  ("don't", "does not"),
+  ("do not", "does not"),
+  ("are", "is"),
+  ("was", "is"),
+  ("were", "is"),
+  ("lies", "is"),
+  ("lie", "is"),
+  ("stands", "is"),
+  ("sits", "is"),
+  ("rests", "is"),
+  ("hangs", "is"),
+  ("is found", "is"),
+  ("is still", "is"),
+  ("is now", "is"),
+  ("is also", "is"),
+  ("too", ""),
+  ("very", ""),
+  ("only", ""),
+  ("lying", ""),
+  ("standing", ""),
+  ("hidden", ""),
+  ("for a man", ""),
+  ("to climb", ""),
+  ("have", "has"),
+  ("had", "has"),
+  ("contains", "has"),
+  ("carries", "has"),
+  ("does not has a", "has no"),
+  ("does not fit", "fits not"),
+  ("fit", "fits"),
+  ("does not need", "needs not"),
+  ("need", "needs"),
+  ("an", "a"),
+  ("all the", "every"),
+  ("all", "every"),
+  ("both", "every"),
+  ("each", "every"),
+  ("from the inside", ""),
+  ("on the inside", ""),
+  ("from inside", ""),
+  ("from within", ""),
+  ("of the room", ""),
+  ("on the floor by", "by"),
+  ("on the floor under", "under"),
+  ("in the thief's pocket", "missing"),
+  ("in his pocket", "missing"),
+  ("with the thief", "missing"),
+  ("gone", "missing"),
+  ("in the hall", "outside"),
+  ("in the garden", "outside"),
+  ("outside the room", "outside"),
+  ("in the centre", "in the middle"),
+  ("in a corner", "in the corner"),
+  ("no one", "nobody"),
+  ("no-one", "nobody"),
+  ("with", "and has"),
+  ("without a", "and has no"),
+]
+
+// Splits a sentence into lower-case words and commas, with each idea put in one standard way.
+pub fn split(sentence: Str) -> List<Text> {
+  plain = unicode.lower(sentence).replace("’", "'").replace("\"", " ").replace(",", " , ")
+  var words = List<Text>()
+  for word in plain.words() {
+    if word != "," and not word.chars.all(is_spelled_with) {
+      fail Objection { message: "I can't make out \"{word}\"." }
+    }
+
+    words.push(word)
+  }
+
+  // Each word has a space of its own on both sides, so that neighbors can both be replaced.
+  var text = " {words.join("  ")} "
+  for (phrase, standard) in rewordings { text = text.replace(spaced(phrase), spaced(standard)) }
+  text.words().map(word => Text(word))
+}
+
+fn spaced(phrase: Str) -> Text {
+  if phrase.is_empty() { "" } else { " {phrase.replace(" ", "  ")} " }
+}
+
+fn is_spelled_with(letter: Char) -> Bool {
+  unicode.is_letter(letter) or letter.is_digit() or letter is '-' | '\''
+}
+
+test "a sentence is put into standard words" {
+  expect split("There’s an  OAK door, with a bolt").join(" ")
+    == "there is a oak door , and has a bolt"
+  expect split("The windows aren't too, too small").join(" ") == "the windows is not , small"
+  expect split("a key (brass)") fails Objection { .. }
+}
