@@ -121,6 +121,10 @@ fn Parser.items(edit self, owner: Noun?) {
 
     first = @statements.size
     if is_absent {
+      if owner?.meaning == :thief {
+        fail Objection { message: "Tell me where the {item.head} is, or remove it." }
+      }
+
       @state(item, :absent)
     } else {
       if owner is some(holder) and item.meaning is not :fitting(_) and @relation() is none {

@@ -100,6 +100,17 @@ pub fn Thing.new(take name: Text, kind: Kind) -> Thing {
   thing
 }
 
+// The main word of its name, such as "chest" in "oak chest of drawers".
+pub fn Thing.noun(self) -> Str {
+  (phrase, _) = @name.cut_text(" of ")
+  (first, last) = phrase.cut_last(' ')
+  last else first
+}
+
+pub fn Thing.verb(self) -> Str {
+  if @noun().ends_with("s") and not @noun().ends_with("ss") { "are" } else { "is" }
+}
+
 pub fn Thing.has(self, feature: Feature) -> Bool { @features.has(feature) }
 
 pub fn Thing.is_exit(self) -> Bool { @kind.role == :exit }

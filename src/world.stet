@@ -83,7 +83,7 @@ fn World.can_put(self, room: Room, tool: Id, place: Place) -> Bool {
 fn World.is_spot(self, room: Room, place: Place) -> Bool {
   :at(relation, anchor) = place else return true
   if room.things[anchor].is_exit() { return relation == :beside }
-  room.things[anchor].is_landmark() and relation != :in_lock and @place(anchor).is_in_room()
+  room.things[anchor].is_landmark() and relation != :in_lock
 }
 
 fn World.has_key_in(self, exit: Id) -> Bool {

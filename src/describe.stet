@@ -1,0 +1,76 @@
+// Says what's in a room, in sentences that the writer could have typed.
+import ./room { Fastening, Feature, Id, Place, Room, Thing }
+
+// One paragraph for each thing, and then for the room as a whole.
+pub fn scene(room: Room) -> List<Text> {
+  var paragraphs = List.filled_by(room.things.size, id => thing_in(room, id))
+  if room.is_quiet { paragraphs.push(noise(room)) }
+  paragraphs
+}
+
+pub fn noise(room: Room) -> Text {
+  if room.is_quiet { "Nobody heard a sound." } else { "Somebody heard a noise." }
+}
+
+pub fn thing_in(room: Room, id: Id) -> Text {
+  thing = room.things[id]
+  var sentences: List<Text> = ["The {thing.name} {thing.verb()} {listed(qualities(room, thing))}."]
+
+  fittings = Feature.all.filter(each => thing.has(each)).filter_map(each => as_fitting(thing, each))
+  if not fittings.is_empty() { sentences.push("It has {listed(fittings)}.") }
+  if thing.has(:deadlock) { sentences.push("The lock needs a key.") }
+  for exit in thing.misfits {
+    sentences.push("It does not fit the {room.things[exit].name}.")
+  }
+
+  sentences.join(" ")
+}
+
+fn qualities(room: Room, thing: Thing) -> List<Text> {
+  var all = List<Text>()
+  if thing.has_hinges() and not thing.found.is_secured() and not thing.has(:sealed) {
+    all.push(if thing.found.is_open { "open" } else { "shut" })
+  }
+
+  for fastening in Fastening.all {
+    if thing.found.is_fastened(fastening) { all.push(fastening.done) }
+  }
+
+  for feature in Feature.all {
+    if thing.has(feature) and as_adjective(feature) is some(adjective) { all.push(adjective) }
+  }
+
+  if not thing.is_exit() or all.is_empty() { all.push(place(room, thing.found.place)) }
+  all
+}
+
+table as_adjective(feature: Feature) -> Str? {
+  :narrow                               => "narrow"
+  :barred                               => "barred"
+  :sealed                               => "sealed"
+  :lock or :bolt or :latch or :deadlock => none
+}
+
+// A fastening that's done up goes without saying.
+fn as_fitting(thing: Thing, feature: Feature) -> Text? {
+  fastening = try Fastening.all.first_where(each => each.fitting == feature)
+  if thing.found.is_fastened(fastening) { none } else { "a {feature}" }
+}
+
+pub fn place(room: Room, place: Place) -> Text {
+  match place {
+    :wall => "in the room"
+    :floor => "on the floor"
+    :middle => "in the middle of the room"
+    :corner => "in the corner"
+    :at(relation, anchor) => "{relation.words} the {room.things[anchor].name}"
+    :outside => "outside"
+    :thief => "with the thief"
+  }
+}
+
+// "a", "a and b", or "a, b and c".
+pub fn listed(items: [Text]) -> Text {
+  if items.size < 2 { return items.join("") }
+  "{items[..items.size - 1].join(", ")} and {items[items.size - 1]}"
+}

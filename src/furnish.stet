@@ -1,0 +1,152 @@
+// The changes that a writer can make to a room. Each keeps the room one that could exist, or fails.
+import ./room { Fastening, Feature, Id, Place, Relation, Room, Thing }
+import ./words { Objection, Quality }
+
+pub fn applies_to(thing: Thing, quality: Quality) -> Bool {
+  match quality {
+    :open | :fastened(_) => thing.has_hinges()
+    :feature(feature) => match feature {
+      :lock | :bolt | :latch | :deadlock | :sealed => thing.has_hinges()
+      :narrow | :barred => thing.is_exit()
+    }
+  }
+}
+
+// The later of two qualities wins, so opening a door also unlocks it.
+pub fn set_quality(edit thing: Thing, quality: Quality, holds: Bool) {
+  if quality == :feature(:sealed) and thing.is_exit() and not thing.has_hinges() {
+    thing.found.is_open = not holds
+    set_feature(edit thing, :sealed, holds)
+    return
+  }
+
+  if not applies_to(thing, quality) {
+    fail Objection {
+      message: "That isn't something that I can take on board about the {thing.name}.",
+    }
+  }
+
+  match quality {
+    :open => {
+      thing.found.is_open = holds
+      if holds {
+        for fastening in Fastening.all { thing.found.set_fastened(fastening, false) }
+        set_feature(edit thing, :sealed, false)
+      }
+    }
+    :fastened(fastening) => {
+      thing.found.set_fastened(fastening, holds)
+      set_feature(edit thing, fastening.fitting, true)
+      if holds { thing.found.is_open = false }
+    }
+    :feature(feature) => {
+      set_feature(edit thing, feature, holds)
+      if feature == :sealed and holds { thing.found.is_open = false }
+      if fitting_for(feature) is some(fitting) { set_feature(edit thing, fitting, true) }
+    }
+  }
+}
+
+// The fitting that a feature describes.
+pub table fitting_for(feature: Feature) -> Feature? {
+  :deadlock => :lock
+  else      => none
+}
+
+fn set_feature(edit thing: Thing, feature: Feature, holds: Bool) {
+  if holds {
+    thing.features.push_unique(feature)
+    return
+  }
+
+  thing.features.retain(each => each != feature and fitting_for(each) != feature)
+  for fastening in Fastening.all {
+    if fastening.fitting == feature { thing.found.set_fastened(fastening, false) }
+  }
+}
+
+pub fn remove_fitting(edit room: Room, exit: Id, fitting: Feature) {
+  set_feature(edit room.things[exit], fitting, false)
+  if fitting != :lock { return }
+  for edit thing in room.things {
+    if thing.found.place == :at(:in_lock, exit) { thing.found.place = :floor }
+    thing.misfits.retain(each => each != exit)
+  }
+}
+
+// Whatever was on it, or placed by it, is left on the floor.
+pub fn remove(edit room: Room, removed: Id) {
+  _ = room.things.remove(removed)
+  for edit thing in room.things {
+    thing.found.place = renumbered(thing.found.place, removed)
+    thing.misfits = thing.misfits.filter_map(exit => new_id(exit, removed))
+  }
+}
+
+fn renumbered(place: Place, removed: Id) -> Place {
+  :at(relation, anchor) = place else return place
+  :at(relation, new_id(anchor, removed) else return :floor)
+}
+
+fn new_id(id: Id, removed: Id) -> Id? {
+  if id < removed { id } else if id > removed { id - 1 } else { none }
+}
+
+pub fn place_at(room: Room, relation: Relation, anchor: Id) -> Place {
+  thing = room.things[anchor]
+  if thing.is_landmark() { return :at(relation, anchor) }
+  if thing.is_exit() and relation is :beside | :under | :behind { return :at(:beside, anchor) }
+  if thing.has_hinges() and relation is :inside | :in_lock { return :at(:in_lock, anchor) }
+  fail Objection { message: "I can't have things {relation.words} the {thing.name}." }
+}
+
+pub fn move(edit room: Room, id: Id, place: Place) {
+  if objection_to_place(room, id, place) is some(message) { fail Objection { message } }
+  room.things[id].found.place = place
+  if place is :at(:in_lock, exit) { set_fit(edit room, id, exit, true) }
+}
+
+fn objection_to_place(room: Room, id: Id, place: Place) -> Text? {
+  thing = room.things[id]
+  if thing.is_exit() {
+    return "Never mind where the {thing.name} is. All walls are one to me."
+  }
+
+  if thing.is_landmark() and not place.is_in_room() {
+    return "The {thing.name} is in the room, or it's no concern of mine."
+  }
+
+  if place is :at(:in_lock, _) {
+    if thing.kind != :key { return "Only a key goes in a lock." }
+    if room.things.find_where(each => each.found.place == place) is some(other) and other != id {
+      return "The {room.things[other].name} is in that lock already."
+    }
+  }
+
+  if thing.kind == :furniture and not place.is_on_floor() { return "Furniture stays on the floor." }
+
+  var support = place
+  while support is :at(_, anchor) {
+    if anchor == id {
+      return "That places the {thing.name} by reference to itself."
+    }
+
+    support = room.things[anchor].found.place
+  }
+
+  none
+}
+
+pub fn set_fit(edit room: Room, key: Id, exit: Id, does_fit: Bool) {
+  if room.things[key].kind != :key or not room.things[exit].has_hinges() {
+    fail Objection { message: "Only a key fits, and only a door or a window." }
+  }
+
+  if not does_fit and room.things[key].found.place == :at(:in_lock, exit) {
+    fail Objection { message: "It's in that very lock." }
+  }
+
+  set_feature(edit room.things[exit], :lock, true)
+  room.things[key].misfits.retain(each => each != exit)
+  if not does_fit { room.things[key].misfits.push(exit) }
+}

@@ -1,0 +1,277 @@
+// Works out what a sentence's nouns refer to, and revises the room as it says.
+import ./furnish
+import ./grammar { Fact, Noun, Statement }
+import ./room { Feature, Id, Kind, Place, Relation, Room, Thing }
+import ./words { Objection, Quality }
+
+type Subject = thing(Id) | fitting(Id, Feature) | thief | room
+
+pub type Manuscript {
+  pub readonly room: Room = Room {},
+  topic: List<Subject> = [],  // what "it" means
+}
+
+// The nouns of one clause that have been looked up, so that "another key" only adds one.
+type Known = List<(Noun, List<Subject>)>
+
+pub fn Manuscript.new() -> Manuscript { Manuscript {} }
+
+pub fn Manuscript.write(edit self, sentence: Str) {
+  // A sentence that's refused changes nothing.
+  claim if fails { identical(self, old self) }
+
+  var revised = copy self
+  for clause in grammar.parse(sentence) {
+    match clause {
+      :quiet(is_quiet) => revised.room.is_quiet = is_quiet
+      :statements(statements) => revised.apply_clause(statements)
+    }
+  }
+
+  self = revised
+}
+
+fn Manuscript.apply_clause(edit self, statements: [Statement]) {
+  var known: Known = [], topic = copy @topic
+  for statement in statements {
+    if statement.fact is :absent {
+      @remove(statement.subject)
+
+      // Removing a thing renumbers the others.
+      known.clear()
+      topic = copy @topic
+      continue
+    }
+
+    topic = @resolve(statement.subject, edit known)
+    for subject in topic { @apply(subject, statement.fact, edit known) }
+  }
+
+  @topic = topic
+}
+
+fn Manuscript.apply(edit self, subject: Subject, fact: Fact, edit known: Known) {
+  match fact {
+    :exists | :absent => {}
+    :quality(quality, holds) => {
+      if not suits(subject, quality) {
+        fail Objection { message: "Say that of the door or the window, if that's what you mean." }
+      }
+
+      furnish.set_quality(edit @room.things[id_of(subject)], quality, holds)
+    }
+    :placed(place) => @move(subject, place)
+    :placed_at(relation, noun) =>
+      @move(subject, @place_at(relation, @resolve_one(noun, edit known)))
+    :belongs_to(noun) => match @resolve_one(noun, edit known) {
+      :thief => @move(subject, :thief)
+      :thing(id) if @room.things[id].is_landmark() => @move(subject, :at(:inside, id))
+      else => {}
+    }
+    :fits(noun, does_fit) => for exit in @resolve(noun, edit known) {
+      furnish.set_fit(edit @room, id_of(subject), id_of(exit), does_fit)
+    }
+  }
+}
+
+// A narrow bolt mustn't make a narrow door.
+fn suits(subject: Subject, quality: Quality) -> Bool {
+  :fitting(_, fitting) = subject else return true
+  match quality {
+    :open => false
+    :fastened(fastening) => fastening.fitting == fitting
+    :feature(feature) => furnish.fitting_for(feature) == fitting
+  }
+}
+
+// What's said of a fitting is said of its exit.
+fn id_of(subject: Subject) -> Id {
+  match subject {
+    :thing(id) | :fitting(id, _) => id
+    :thief | :room => fail Objection {
+      message: "Leave the {subject} to me, and stick to the furnishings.",
+    }
+  }
+}
+
+fn Manuscript.move(edit self, subject: Subject, place: Place) {
+  furnish.move(edit @room, id_of(subject), place)
+}
+
+fn Manuscript.place_at(self, relation: Relation, anchor: Subject) -> Place {
+  if anchor == :room and relation == :inside { return :floor }
+  furnish.place_at(@room, relation, id_of(anchor))
+}
+
+fn Manuscript.remove(edit self, noun: Noun) {
+  var removed = List<Id>()
+  for subject in @mentioned(noun) {
+    if subject is :fitting(exit, fitting) {
+      furnish.remove_fitting(edit @room, exit, fitting)
+    } else {
+      removed.push(id_of(subject))
+    }
+  }
+
+  for id in reverse removed.sorted() { furnish.remove(edit @room, id) }
+  if not removed.is_empty() { @topic.clear() }
+}
+
+// What a noun refers to among the things that are there already.
+fn Manuscript.mentioned(self, noun: Noun) -> List<Subject> {
+  match noun.meaning {
+    :thief => [:thief]
+    :room => [:room]
+    :pronoun => {
+      if @topic.is_empty() {
+        fail Objection { message: "I don't know what \"{noun.head}\" refers to." }
+      }
+
+      copy @topic
+    }
+    :fitting(fitting) => {
+      exits = if noun.owner is [owner] {
+        @mentioned(owner).map(each => id_of(each))
+      } else {
+        @owners(noun, fitting)
+      }
+
+      exits.map(exit => Subject.fitting(exit, fitting))
+    }
+    :thing(kind) => @named(noun, kind).map(id => Subject.thing(id))
+  }
+}
+
+// "The key" is the thing of just that name, or else the only one whose name has those words.
+fn Manuscript.named(self, noun: Noun, kind: Kind) -> List<Id> {
+  name = name_of(noun, kind)
+  exact = @room.ids_where(thing => thing.name == name)
+  if noun.article == :a or (noun.article == :the and not exact.is_empty()) { return exact }
+
+  wanted = name.words().list()
+  similar = @room.ids_where(thing => {
+    thing.noun() == noun.head and wanted.all(word => thing.name.words().has(word))
+  })
+
+  if noun.article != :every { @check_single(noun, similar) }
+  similar
+}
+
+// The exits that a fitting with no stated owner is on: the one that was just spoken of, or else
+// those that have one.
+fn Manuscript.owners(self, noun: Noun, fitting: Feature) -> List<Id> {
+  if noun.qualifiers.any(word => words.meaning_of(word) is some(:thing(_))) {
+    fail Objection { message: "Put it as \"the {noun.head} of the door\", please." }
+  }
+
+  exits = @room.ids_where(thing => thing.has(fitting))
+  if noun.article == :every { return exits }
+  if @topic is [:thing(id) | :fitting(id, _)] and exits.has(id) { return [id] }
+  @check_single(noun, exits)
+  exits
+}
+
+fn Manuscript.check_single(self, noun: Noun, ids: [Id]) {
+  [first, second, ..] = ids else return
+  choice = "the {@room.things[first].name} or the {@room.things[second].name}"
+  fail Objection { message: "Which {noun.head}: is that {choice}?" }
+}
+
+fn Manuscript.resolve_one(edit self, noun: Noun, edit known: Known) -> Subject {
+  [subject] = @resolve(noun, edit known)
+    else fail Objection { message: "One {noun.head} at a time, please." }
+  subject
+}
+
+// What a noun refers to. Mentioning a thing is enough to put it in the room.
+fn Manuscript.resolve(edit self, noun: Noun, edit known: Known) -> List<Subject> {
+  if known.first_where(((each, _)) => each == noun) is some((_, subjects)) { return subjects }
+
+  subjects = match noun.meaning {
+    :thing(kind) => @resolve_things(noun, kind).map(id => Subject.thing(id))
+    :fitting(fitting) => @resolve_fittings(noun, fitting, edit known)
+    :thief | :room | :pronoun => @mentioned(noun)
+  }
+
+  for word in noun.qualifiers {
+    (quality, holds) = words.quality_of(word) else continue
+    for subject in subjects {
+      edit thing = @room.things[id_of(subject)]
+      if suits(subject, quality) and furnish.applies_to(thing, quality) {
+        furnish.set_quality(edit thing, quality, holds)
+      }
+    }
+  }
+
+  known.push((noun, subjects))
+  subjects
+}
+
+fn Manuscript.resolve_things(edit self, noun: Noun, kind: Kind) -> List<Id> {
+  name = name_of(noun, kind)
+  if noun.article == :another { return [@add_another(name, kind)] }
+  if noun.article is :several(count) {
+    return words.ordinals[..count].map(ordinal => @find_or_add("{ordinal} {name}", kind))
+  }
+
+  found = @named(noun, kind)
+  if not found.is_empty() { return found }
+  if noun.article == :every {
+    fail Objection { message: "How many? Say \"a {name}\", or give me a number." }
+  }
+
+  [@find_or_add(name, kind)]
+}
+
+fn Manuscript.add_another(edit self, name: Str, kind: Kind) -> Id {
+  ordinal = words.ordinals[1..].first_where(
+    each => not @room.things.any(thing => thing.name == "{each} {name}")
+  ) else fail Objection { message: "I've lost count. Give this one a name of its own." }
+  @find_or_add("{ordinal} {name}", kind)
+}
+
+fn Manuscript.find_or_add(edit self, name: Str, kind: Kind) -> Id {
+  if @room.things.find_where(thing => thing.name == name) is some(id) { return id }
+  @room.things.push(Thing.new(name, kind))
+  @room.things.size - 1
+}
+
+fn Manuscript.resolve_fittings(
+  edit self,
+  noun: Noun,
+  fitting: Feature,
+  edit known: Known,
+) -> List<Subject> {
+  var exits = if noun.owner is [owner] {
+    @resolve(owner, edit known).map(each => id_of(each))
+  } else if noun.article == :a {
+    List<Id>()
+  } else {
+    @owners(noun, fitting)
+  }
+
+  if exits.is_empty() { exits.push(@likely_owner(noun)) }
+  for exit in exits {
+    furnish.set_quality(edit @room.things[exit], :feature(fitting), true)
+  }
+
+  exits.map(exit => Subject.fitting(exit, fitting))
+}
+
+// A new fitting goes on the exit that was just spoken of, or else on the only door.
+fn Manuscript.likely_owner(self, noun: Noun) -> Id {
+  if @topic is [:thing(id) | :fitting(id, _)] and @room.things[id].has_hinges() { return id }
+  [door] = @room.ids_where(thing => thing.kind == :door)
+    else fail Objection { message: "Tell me which door or window has the {noun.head}." }
+  door
+}
+
+// A name leaves out what a later sentence is likely to change, such as "locked".
+fn name_of(noun: Noun, kind: Kind) -> Text {
+  lasting = noun.qualifiers.filter(word => {
+    kind.role != :exit
+      or words.quality_of(word) is not some((:open | :fastened(_) | :feature(:barred | :sealed), _))
+  })
+
+  (lasting + [noun.head]).join(" ") + noun.suffix
+}

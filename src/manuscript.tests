@@ -1,0 +1,75 @@
+import ./describe
+
+fn written(text: Str) -> Manuscript {
+  var manuscript = Manuscript.new()
+  for sentence in text.split('.') {
+    if not sentence.is_blank() { manuscript.write(sentence) }
+  }
+
+  manuscript
+}
+
+fn scene(text: Str) -> Text { describe.scene(written(text).room).join(" ") }
+
+test "mentioning a thing puts it in the room" {
+  expect scene("A brass key lies on the table.")
+    == "The brass key is on the table. The table is on the floor."
+  expect scene("There is a locked door with a bolt.") == "The door is locked. It has a bolt."
+  expect scene("There is a stuffed owl in the corner.") == "The stuffed owl is in the corner."
+}
+
+test "a later sentence overrules an earlier one" {
+  expect scene("The door is locked and bolted. It is open.")
+    == "The door is open. It has a lock and a bolt."
+  expect scene("The open window is latched. The window has no latch.") == "The window is shut."
+  expect scene("The key is outside. The thief has the key.") == "The key is with the thief."
+}
+
+test "a thing can go by part of its name, if no other shares it" {
+  expect scene("There is a front door. The door is bolted.") == "The front door is bolted."
+  expect scene("There are two windows. The windows are barred.")
+    == "The first window is shut and barred. The second window is shut and barred."
+  expect scene("There is a key. Another key is outside and missing.")
+    == "The key is on the floor. The second key is with the thief."
+  expect written("There are two doors. The door is locked.") fails Objection {
+    message: "Which door: is that the first door or the second door?",
+  }
+}
+
+test "a fitting finds its exit" {
+  expect scene(
+    "The door is locked. There is a window. The key is in the lock. The lock needs a key."
+  )
+    == "The door is locked. The lock needs a key. The window is shut. The key is in the lock of the door."
+  expect scene("There is a door. There are bars on the window.")
+    == "The door is shut. The window is shut and barred."
+}
+
+test "removing a thing leaves the rest where they were, or else on the floor" {
+  expect scene(
+    "An owl is on the table. A key is by the door. It doesn't fit the door. Remove the table."
+  )
+    == "The owl is on the floor. The key is by the door. It does not fit the door. The door is shut. It has a lock."
+  expect scene("The key is in the door. The door has no lock.")
+    == "The key is on the floor. The door is shut."
+}
+
+test "a sentence that can't be so is refused whole" {
+  before = written("The door is locked. The iron key is in the lock. The owl is on the table.")
+  var after = copy before
+  sentence = each(
+    "There is a chimney and the table is locked",
+    "A gold key is in the lock",
+    "The iron key doesn't fit the door",
+    "The table is by the owl",
+    "The table is outside",
+    "The door is in the corner",
+    "The chair is on the table",
+    "The owl is under the key",
+    "The thief is in the corner",
+    "The thief has no key",
+    "The lock is small",
+  )
+  expect after.write(sentence) fails Objection { .. }
+  expect after == before
+}
