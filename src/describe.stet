@@ -4,15 +4,11 @@ import ./room { Fastening, Feature, Id, Place, Room, Thing }
 // One paragraph for each thing, and then for the room as a whole.
 pub fn scene(room: Room) -> List<Text> {
   var paragraphs = List.filled_by(room.things.size, id => thing_in(room, id))
-  if room.is_quiet { paragraphs.push(noise(room)) }
+  if room.is_quiet { paragraphs.push("Nobody heard a sound.") }
   paragraphs
 }
 
-pub fn noise(room: Room) -> Text {
-  if room.is_quiet { "Nobody heard a sound." } else { "Somebody heard a noise." }
-}
-
-pub fn thing_in(room: Room, id: Id) -> Text {
+fn thing_in(room: Room, id: Id) -> Text {
   thing = room.things[id]
   var sentences: List<Text> = ["The {thing.name} {thing.verb()} {listed(qualities(room, thing))}."]
 
@@ -73,4 +69,16 @@ pub fn place(room: Room, place: Place) -> Text {
 pub fn listed(items: [Text]) -> Text {
   if items.size < 2 { return items.join("") }
   "{items[..items.size - 1].join(", ")} and {items[items.size - 1]}"
+}
+
+// What a revision has changed.
+pub fn changes(before: Room, after: Room) -> List<Text> {
+  names = Set.of(after.things.map(thing => thing.name))
+  cuts = before.things.filter(thing => not names.has(thing.name))
+  old_scene = Set.of(scene(before))
+
+  var changes = cuts.map(thing => "Cut: the {thing.name}.")
+  changes.append(scene(after).filter(paragraph => not old_scene.has(paragraph)))
+  if before.is_quiet and not after.is_quiet { changes.push("Somebody heard a noise.") }
+  changes
 }

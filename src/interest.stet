@@ -42,3 +42,9 @@ pub fn Interest.of(room: Room, steps: [Action]) -> Interest {
   for step in steps { interest.add(room, step) }
   interest
 }
+
+// The trick that the method will be remembered for.
+pub fn chief_trick(room: Room, steps: [Action]) -> Trick? {
+  tricks = steps.filter_map(step => trick_in(room, step))
+  tricks.max_by(trick => trick.wit)
+}

@@ -124,6 +124,8 @@ pub fn Thing.is_landmark(self) -> Bool { @kind.role is :furniture | :scenery }
 
 pub fn Room.has(self, id: Id) -> Bool { id < @things.size }
 
+pub fn Room.the(self, id: Id) -> Text { "the {@things[id].name}" }
+
 pub fn Room.ids_where(self, is_wanted: fn(Thing) -> Bool) -> List<Id> {
   var ids = List<Id>()
   for id, thing in @things {

@@ -1,0 +1,86 @@
+// What the editor writes back. Each letter is a list of paragraphs.
+import ./interest { Trick }
+import ./narrate
+import ./referee { Escape }
+import ./room { Room }
+
+const greetings: List<Text> = [
+  "Thank you for your manuscript, which I read in the time it took the kettle to boil.",
+  "Thank you for the revision. I had hardly put down the last one.",
+  "Your third draft has arrived. So has the rain.",
+  "I knew the envelope at once.",
+  "The postman now greets me with sympathy.",
+  "I was going to be a poet, you know.",
+  "We have given you a shelf of your own.",
+]
+
+const farewells: List<Text> = [
+  "Yours sincerely,",
+  "Yours patiently,",
+  "Yours, with a slight headache,",
+  "Yours, still,",
+  "Yours wearily,",
+]
+
+const signature = "M. Pruett, Editor"
+
+table remark(trick: Trick?) -> Str {
+  none               => "I have found a door. I am afraid that he used it."
+  some(:window)      => "You have left him a window. They are very like doors, only higher up."
+  some(:spring_lock) => "You never said that it wasn't a spring lock. My own flat has one, and it locks me out twice a month without any help from a criminal."
+  some(:chimney)     => "There is a chimney. A stout man in red manages this every year, and nobody sends for the police."
+  some(:jolt)        => "A latch falls if you hit the woodwork. My nephew found this out at the age of four."
+}
+
+// Drafts are counted from 0.
+fn opening(draft: Size) -> List<Text> {
+  // The first three greetings only make sense once.
+  at = if draft < 3 { draft } else { 3 + (draft - 3) % (greetings.size - 3) }
+  ["Dear Author,", greetings[at]]
+}
+
+fn closing(draft: Size) -> Text { "{farewells[min(draft, farewells.size - 1)]}\n{signature}" }
+
+pub fn rejection(escape: Escape, draft: Size, is_repeat: Bool) -> List<Text> {
+  var letter = opening(draft)
+  if is_repeat {
+    letter.push(
+      "I admire what you have done with the room. So did the thief, on his way out by exactly the same method as before."
+    )
+  } else {
+    letter.push(remark(interest.chief_trick(escape.room, escape.steps)))
+  }
+
+  var steps = List<Text>()
+  for at, deed in narrate.deeds(escape) { steps.push("{at + 1}. He {deed}.") }
+  letter.push(steps.join("\n"))
+  letter.push("That leaves the room just as you describe it, and the reader asleep.")
+  letter.push(closing(draft))
+
+  if narrate.remedies(escape).first() is some(remedy) {
+    letter.push("P.S. You might try: \"{remedy}\"")
+  }
+
+  letter
+}
+
+// She has only looked for so long, so this mustn't say that there is no way out.
+pub fn puzzlement(room: Room, draft: Size, is_out_of_time: Bool) -> List<Text> {
+  var letter = opening(draft)
+  letter.push(
+    if is_out_of_time {
+      "I gave your room the whole afternoon, and had not finished with the furnishings when they turned off the lights. There may well be a way out that I didn't reach. Could you manage with fewer things?"
+    } else {
+      "I have not found a way to get him out and leave the room as you describe it. Don't preen. I know only so many tricks and tried only short ones, so there may well be a way that I missed. But I can't print a last chapter that I haven't found."
+    }
+  )
+  letter.push(closing(draft))
+
+  if not room.things.any(thing => thing.admits_a_man()) {
+    letter.push(
+      "P.S. You mention nothing that I could see a man fitting through. A door is customary."
+    )
+  }
+
+  letter
+}

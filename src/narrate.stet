@@ -1,0 +1,72 @@
+// Puts an escape into words, and finds the sentences that would rule it out.
+import ./actions { Action, Means }
+import ./describe
+import ./interest
+import ./referee { Escape }
+import ./room { Fastening, Id, Room }
+
+// What he did at each step, worded to follow "He".
+pub fn deeds(escape: Escape) -> List<Text> { escape.steps.map(step => deed(escape.room, step)) }
+
+fn deed(room: Room, action: Action) -> Text {
+  match action {
+    :pick_up(tool) => "took {room.the(tool)}"
+    :put(tool, place) => "put {room.the(tool)} {describe.place(room, place)}"
+    :unfasten(exit, fastening) => match fastening {
+      :lock => "slipped the spring lock of {room.the(exit)} by hand"
+      :bolt => "drew back the bolt of {room.the(exit)}"
+      :latch => "raised the latch of {room.the(exit)}"
+    }
+    :unlock(exit, key) => "unlocked {room.the(exit)} with {room.the(key)}"
+    :open(exit) => "opened {room.the(exit)}"
+    :shut(exit) => "shut {room.the(exit)}"
+    :leave(exit) => match room.things[exit].kind {
+      :door => "walked out through {room.the(exit)}"
+      :chimney => "climbed out up {room.the(exit)}"
+      else => "climbed out through {room.the(exit)}"
+    }
+    :fasten(exit, fastening, means) => fastened(room, exit, fastening, means)
+  }
+}
+
+fn fastened(room: Room, exit: Id, _fastening: Fastening, means: Means) -> Text {
+  match means {
+    :key(key) => "locked {room.the(exit)} from outside with {room.the(key)}"
+    :spring => "gave {room.the(exit)} a tug, so that the spring lock caught"
+    :jolt => "thumped {room.the(exit)} until the latch dropped"
+  }
+}
+
+// Sentences that the writer could add, any one of which would put a stop to this escape. Those for
+// the most interesting step come first.
+pub fn remedies(escape: Escape) -> List<Text> {
+  room = escape.room
+  steps = escape.steps.sorted_by(step => -(interest.trick_in(room, step)?.wit else 0))
+  var remedies = List<Text>()
+  for step in steps {
+    if remedy(room, step) is some(sentence) { remedies.push_unique(sentence) }
+  }
+
+  remedies
+}
+
+fn remedy(room: Room, action: Action) -> Text? {
+  match action {
+    :leave(exit) => {
+      thing = room.things[exit]
+      if thing.kind == :chimney { return "The {thing.name} is too narrow." }
+      if thing.kind != :door { return "The {thing.name} is barred." }
+      if thing.found.is_secured() { none } else { "The {thing.name} is locked." }
+    }
+    :fasten(exit, _, means) => match means {
+      :key(key) => if room.things[key].found.place.is_in_room() {
+        "The {room.things[key].name} is in the corner."
+      } else {
+        "The {room.things[key].name} is on the floor."
+      }
+      :spring => "The lock of {room.the(exit)} needs a key."
+      :jolt => "Nobody heard a sound."
+    }
+    else => none
+  }
+}

@@ -1,0 +1,136 @@
+// One writer's correspondence with the editor: a line comes in, and lines go out.
+import printf
+import unicode/wrapping
+import ./describe
+import ./letters
+import ./manuscript { Manuscript }
+import ./narrate
+import ./search
+
+const page_width = 76
+
+pub const welcome = """
+  THE EDITOR FINDS A DOOR
+
+  Describe the room as the police found it, in simple sentences, such as
+      The door is locked. The key is on the table. There is a window.
+  Then type "send", and your editor will explain how the thief got out.
+  Revise until the dullest way that she can find is an ingenious one.
+  Type "help" for what she understands.
+  """
+
+const help = """
+  Describe the scene as it was found. A later sentence overrules an earlier.
+    Ways out    door, window, chimney
+                The back door is locked and bolted. The window is latched.
+                ... open, shut, barred, too narrow, nailed shut
+    Fittings    lock, bolt, latch
+                The lock needs a key.
+    Things      key, chair, table, and any scenery that you like
+                The brass key is on the table. The thief has another key.
+                ... on the floor, in the corner, in the middle, in the lock,
+                by the door, under the chair, in the vase, outside
+                The brass key does not fit the back door.
+    Witnesses   Nobody heard a sound.
+    Cuts        Remove the chimney. The door has no bolt.
+  She uses nothing that you haven't mentioned, but assumes whatever you
+  haven't ruled out.
+  Commands: send (or a blank line), help, quit.
+  """
+
+pub type Session {
+  manuscript: Manuscript = Manuscript.new(),
+  drafts_sent: Size = 0,
+  has_unsent_changes: Bool = false,
+  last_method: List<Text> = [],
+  pub readonly is_over: Bool = false,
+}
+
+pub fn Session.new() -> Session { Session {} }
+
+// Returns the lines to print.
+pub fn Session.answer(edit self, line: Str) -> List<Text> {
+  match line.trim().trim_chars(sentence_ends).lower_ascii() {
+    "" => @send_if_changed()
+    "send" | "submit" | "done" => @send()
+    "help" => help.lines().map(each => Text(each))
+    "quit" | "exit" => {
+      @is_over = true
+      []
+    }
+    else => @write(line)
+  }
+}
+
+// A blank line does this, and so does the end of the input.
+pub fn Session.send_if_changed(edit self) -> List<Text> {
+  if @has_unsent_changes { @send() } else { [] }
+}
+
+const sentence_ends = ascii_set(".!;")
+
+fn Session.write(edit self, line: Str) -> List<Text> {
+  before = copy @manuscript.room
+  var objections = List<Text>()
+  for sentence in line.split_in(sentence_ends) {
+    if sentence.trim_chars(padding).is_empty() { continue }
+    @manuscript.write(sentence) catch objection {
+      objections.push("Not taken: \"{sentence.trim_chars(padding)}\". {objection.message}")
+    }
+  }
+
+  changes = describe.changes(before, @manuscript.room)
+  if not changes.is_empty() { @has_unsent_changes = true }
+  if changes.is_empty() and objections.is_empty() { return notes(["That changes nothing."]) }
+  notes(changes + objections)
+}
+
+const padding = ascii_set(" \t\"")
+
+fn Session.send(edit self) -> List<Text> {
+  room = @manuscript.room
+  draft = @drafts_sent
+  var method = List<Text>()
+  letter = match search.dullest_escape(room) {
+    :escape(escape) => {
+      method = narrate.deeds(escape)
+      letters.rejection(escape, draft, is_repeat: method == @last_method)
+    }
+    :out_of_ideas => letters.puzzlement(room, draft, is_out_of_time: false)
+    :out_of_time => letters.puzzlement(room, draft, is_out_of_time: true)
+  }
+
+  @drafts_sent += 1
+  @has_unsent_changes = false
+  @last_method = method
+  page(letter)
+}
+
+fn notes(paragraphs: [Text]) -> List<Text> {
+  paragraphs.flat_map(each => wrapped(each, "  - ", "    "))
+}
+
+fn page(paragraphs: [Text]) -> List<Text> {
+  var lines: List<Text> = [""]
+  for paragraph in paragraphs {
+    for line in paragraph.lines() {
+      is_numbered = line.get(0)?.is_digit() else false
+      lines.append(wrapped(line, "    ", if is_numbered { "       " } else { "    " }))
+    }
+
+    lines.push("")
+  }
+
+  lines
+}
+
+// The writer's own words are quoted back, so they're made safe for a terminal here.
+fn wrapped(text: Str, first_margin: Str, margin: Str) -> List<Text> {
+  safe = printf.replace_control_chars(text)
+  var rows = wrapping.at_spaces(safe, F64(page_width - margin.size), word => F64(word.char_count()))
+  for at, edit row in rows {
+    row.insert(0, if at == 0 { first_margin } else { margin })
+  }
+
+  rows
+}
