@@ -1,11 +1,15 @@
 // The single steps that an escape is made of.
-import ./room { Fastening, Id, Place }
+import ./room { Fastening, Hole, Id, Place }
 
 // How a fastening is worked from outside.
 pub type Means =
   | key(Id)
   | spring  // The lock catches by itself when the door is pulled to.
   | jolt    // The latch is shaken down.
+  | arm     // through the letterbox
+  | rod(Id, Hole)
+  | magnet(Id)
+  | tweezers(Id)  // They turn the key that's in the lock.
 
 pub type Action =
   | pick_up(Id)
@@ -16,6 +20,8 @@ pub type Action =
   | shut(Id)
   | leave(Id)
   | fasten(Id, Fastening, Means)
+  | post(Id, Hole)
+  | fish(tool: Id, rod: Id, Hole, Place)  // puts the tool in its place with the end of the rod
 
 // Every thing that the action names.
 pub fn Action.things(self) -> List<Id> {
@@ -23,7 +29,10 @@ pub fn Action.things(self) -> List<Id> {
     :pick_up(id) | :unfasten(id, _) | :open(id) | :shut(id) | :leave(id) => [id]
     :put(id, place) => [id] + anchors(place)
     :unlock(exit, key) => [exit, key]
-    :fasten(exit, _, means) => [exit] + means.things()
+    :fasten(exit, _, :rod(rod, hole)) => [exit, rod, hole.exit]
+    :fasten(exit, _, means) => [exit] + means.tools()
+    :post(tool, hole) => [tool, hole.exit]
+    :fish(tool, rod, hole, place) => [tool, rod, hole.exit] + anchors(place)
   }
 }
 
@@ -31,15 +40,16 @@ pub fn Action.things(self) -> List<Id> {
 pub fn Action.tools_in_hand(self) -> List<Id> {
   match self {
     :pick_up(_) | :unfasten(_, _) | :open(_) | :shut(_) | :leave(_) => []
-    :put(tool, _) | :unlock(_, tool) => [tool]
-    :fasten(_, _, means) => means.things()
+    :put(tool, _) | :unlock(_, tool) | :post(tool, _) => [tool]
+    :fasten(_, _, means) => means.tools()
+    :fish(tool, rod, _, _) => [tool, rod]
   }
 }
 
-fn Means.things(self) -> List<Id> {
+fn Means.tools(self) -> List<Id> {
   match self {
-    :key(key) => [key]
-    :spring | :jolt => []
+    :key(tool) | :rod(tool, _) | :magnet(tool) | :tweezers(tool) => [tool]
+    :spring | :jolt | :arm => []
   }
 }
 

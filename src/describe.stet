@@ -15,6 +15,7 @@ fn thing_in(room: Room, id: Id) -> Text {
   fittings = Feature.all.filter(each => thing.has(each)).filter_map(each => as_fitting(thing, each))
   if not fittings.is_empty() { sentences.push("It has {listed(fittings)}.") }
   if thing.has(:deadlock) { sentences.push("The lock needs a key.") }
+  if thing.has(:brass) { sentences.push("The bolt is brass.") }
   for exit in thing.misfits {
     sentences.push("It does not fit the {room.things[exit].name}.")
   }
@@ -41,14 +42,16 @@ fn qualities(room: Room, thing: Thing) -> List<Text> {
 }
 
 table as_adjective(feature: Feature) -> Str? {
-  :narrow                               => "narrow"
-  :barred                               => "barred"
-  :sealed                               => "sealed"
-  :lock or :bolt or :latch or :deadlock => none
+  :narrow => "narrow"
+  :barred => "barred"
+  :sealed => "sealed"
+  else    => none
 }
 
 // A fastening that's done up goes without saying.
 fn as_fitting(thing: Thing, feature: Feature) -> Text? {
+  if feature is :keyhole | :letterbox { return "a {feature}" }
+  if feature == :gap { return "a gap under it" }
   fastening = try Fastening.all.first_where(each => each.fitting == feature)
   if thing.found.is_fastened(fastening) { none } else { "a {feature}" }
 }

@@ -6,7 +6,8 @@ pub fn applies_to(thing: Thing, quality: Quality) -> Bool {
   match quality {
     :open | :fastened(_) => thing.has_hinges()
     :feature(feature) => match feature {
-      :lock | :bolt | :latch | :deadlock | :sealed => thing.has_hinges()
+      :lock | :bolt | :latch | :deadlock | :brass | :sealed => thing.has_hinges()
+      :keyhole | :gap | :letterbox => thing.has_hinges()
       :narrow | :barred => thing.is_exit()
     }
   }
@@ -50,6 +51,7 @@ pub fn set_quality(edit thing: Thing, quality: Quality, holds: Bool) {
 // The fitting that a feature describes.
 pub table fitting_for(feature: Feature) -> Feature? {
   :deadlock => :lock
+  :brass    => :bolt
   else      => none
 }
 

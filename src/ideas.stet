@@ -1,32 +1,57 @@
 // The actions that the editor thinks worth trying. They needn't be possible, since world.stet
 // decides that. Leaving out the pointless ones is what keeps her search small.
 import ./actions { Action }
-import ./room { Fastening, Id, Kind, Room }
+import ./room { Aperture, Fastening, Hole, Id, Kind, Room }
 import ./world { World }
 
 // The room's things, sorted by their use.
-pub type Props { room: read Room, tools: List<Id>, keys: List<Id> }
+pub type Props {
+  room: read Room,
+  tools: List<Id>,
+  by_kind: List<List<Id>>,
+  holes: List<Hole>,
+  spyholes: List<Id>,  // exits that he may open just to pass something through
+}
 
 pub fn Props.new(room: Room) -> Props {
+  holes = room
+    .ids_where(thing => thing.is_exit())
+    .flat_map(exit => Aperture.all.map(aperture => Hole { exit, aperture }))
   Props {
     room,
     tools: room.ids_where(thing => thing.kind.role == :tool),
-    keys: of_kind(room, :key),
+    by_kind: Kind.all.map(kind => room.ids_where(thing => thing.kind == kind)),
+    holes: holes.filter(hole => room.has_hole(hole)),
+    // If he could easily get through it, it's no more trouble to leave that way.
+    spyholes: room.ids_where(thing => thing.has_hinges() and not thing.admits_a_man()),
   }
 }
 
-fn of_kind(room: Room, kind: Kind) -> List<Id> { room.ids_where(thing => thing.kind == kind) }
+fn Props.of_kind(self, kind: Kind) -> [Id] { @by_kind[Int(kind)] }
 
 // Offers each idea for a thief who means to leave, or has left, by the exit `way`.
 pub fn Props.each_idea<E>(self, world: World, way: Id, offer: fn(Action) fails E) {
+  holes = @holes.filter(
+    hole => world.is_clear(@room, hole) and hole != Hole { exit: way, aperture: :whole }
+  )
+  exits = [way] + @other_exits(world, way)
   if world.thief == :outside {
-    @close_up(world, way, offer)
+    for exit in exits { @close_up(world, exit, holes, offer) }
+    for exit in exits[1..] { offer(:open(exit)) }
+    @send_back(world, holes, offer)
   } else {
-    @open_up(world, way, offer)
+    for exit in exits { @open_up(world, exit, offer) }
     offer(:leave(way))
   }
 
   @handle_tools(world, offer)
+}
+
+// He has at most one exit out of order, besides the one that he leaves by.
+fn Props.other_exits(self, world: World, way: Id) -> List<Id> {
+  others = @spyholes.filter(exit => exit != way)
+  disturbed = others.filter(exit => world.things[exit] != @room.things[exit].found)
+  if disturbed.is_empty() { others } else { disturbed }
 }
 
 fn Props.open_up<E>(self, world: World, exit: Id, offer: fn(Action) fails E) {
@@ -34,7 +59,7 @@ fn Props.open_up<E>(self, world: World, exit: Id, offer: fn(Action) fails E) {
   if status.is_open { return }
 
   if status.is_locked {
-    for key in @keys { offer(:unlock(exit, key)) }
+    for key in @of_kind(:key) { offer(:unlock(exit, key)) }
   }
 
   for fastening in Fastening.all {
@@ -44,7 +69,7 @@ fn Props.open_up<E>(self, world: World, exit: Id, offer: fn(Action) fails E) {
   offer(:open(exit))
 }
 
-fn Props.close_up<E>(self, world: World, exit: Id, offer: fn(Action) fails E) {
+fn Props.close_up<E>(self, world: World, exit: Id, holes: [Hole], offer: fn(Action) fails E) {
   if world.things[exit].is_open {
     offer(:shut(exit))
     return
@@ -53,11 +78,29 @@ fn Props.close_up<E>(self, world: World, exit: Id, offer: fn(Action) fails E) {
   for fastening in @undone(world, exit) {
     match fastening {
       :lock => {
-        for key in @keys { offer(:fasten(exit, :lock, :key(key))) }
+        for key in @of_kind(:key) { offer(:fasten(exit, :lock, :key(key))) }
+        for tweezers in @of_kind(:tweezers) { offer(:fasten(exit, :lock, :tweezers(tweezers))) }
         offer(:fasten(exit, :lock, :spring))
       }
       :latch => offer(:fasten(exit, :latch, :jolt))
-      :bolt => {}
+      :bolt => for magnet in @of_kind(:magnet) { offer(:fasten(exit, :bolt, :magnet(magnet))) }
+    }
+
+    offer(:fasten(exit, fastening, :arm))
+    for rod in @of_kind(:rod) {
+      for hole in holes { offer(:fasten(exit, fastening, :rod(rod, hole))) }
+    }
+  }
+}
+
+// Ways to get what he has carried out back to where it was found.
+fn Props.send_back<E>(self, world: World, holes: [Hole], offer: fn(Action) fails E) {
+  for tool in @tools {
+    home = @room.things[tool].found.place
+    if not world.holds(tool) or not home.is_in_room() { continue }
+    for hole in holes {
+      offer(:post(tool, hole))
+      for rod in @of_kind(:rod) { offer(:fish(tool, rod, hole, home)) }
     }
   }
 }

@@ -8,6 +8,11 @@ pub table Trick | wit: Size {
   spring_lock   | 1
   chimney       | 2
   jolt          | 2
+  post          | 2
+  arm           | 3
+  rod           | 4
+  magnet        | 5
+  tweezers      | 5
 }
 
 // Less is duller, and an earlier field outweighs all that follow it.
@@ -27,7 +32,13 @@ pub fn trick_in(room: Room, action: Action) -> Trick? {
       :key(_) => none
       :spring => :spring_lock
       :jolt => :jolt
+      :arm => :arm
+      :rod(_, _) => :rod
+      :magnet(_) => :magnet
+      :tweezers(_) => :tweezers
     }
+    :post(_, _) => :post
+    :fish(_, _, _, _) => :rod
   }
 }
 

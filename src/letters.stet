@@ -30,6 +30,11 @@ table remark(trick: Trick?) -> Str {
   some(:spring_lock) => "You never said that it wasn't a spring lock. My own flat has one, and it locks me out twice a month without any help from a criminal."
   some(:chimney)     => "There is a chimney. A stout man in red manages this every year, and nobody sends for the police."
   some(:jolt)        => "A latch falls if you hit the woodwork. My nephew found this out at the age of four."
+  some(:post)        => "What can be carried out can be pushed back in. The postman does it daily, and is not thought a master criminal."
+  some(:arm)         => "You have given him a letterbox, and I must assume that he has an arm."
+  some(:rod)         => "Your mystery can be solved by poking it with a stick."
+  some(:magnet)      => "A magnet. I had three magnets last week, and one of those was from a bishop."
+  some(:tweezers)    => "He turned the key from the wrong end. It is in every burglar's primer, just after wiping one's feet."
 }
 
 // Drafts are counted from 0.

@@ -55,7 +55,7 @@ fn Manuscript.apply(edit self, subject: Subject, fact: Fact, edit known: Known) 
     :exists | :absent => {}
     :quality(quality, holds) => {
       if not suits(subject, quality) {
-        fail Objection { message: "Say that of the door or the window, if that's what you mean." }
+        fail Objection { message: "That isn't something that I can take on board about it." }
       }
 
       furnish.set_quality(edit @room.things[id_of(subject)], quality, holds)
@@ -74,9 +74,9 @@ fn Manuscript.apply(edit self, subject: Subject, fact: Fact, edit known: Known) 
   }
 }
 
-// A narrow bolt mustn't make a narrow door.
+// A narrow gap mustn't make a narrow door, nor a wooden door a wooden bolt.
 fn suits(subject: Subject, quality: Quality) -> Bool {
-  :fitting(_, fitting) = subject else return true
+  :fitting(_, fitting) = subject else return quality != :feature(:brass)
   match quality {
     :open => false
     :fastened(fastening) => fastening.fitting == fitting

@@ -1,13 +1,5 @@
 import ./describe
-
-fn written(text: Str) -> Manuscript {
-  var manuscript = Manuscript.new()
-  for sentence in text.split('.') {
-    if not sentence.is_blank() { manuscript.write(sentence) }
-  }
-
-  manuscript
-}
+import ./helpers { written }
 
 fn scene(text: Str) -> Text { describe.scene(written(text).room).join(" ") }
 

@@ -3,7 +3,7 @@ import ./actions { Action, Means }
 import ./describe
 import ./interest
 import ./referee { Escape }
-import ./room { Fastening, Id, Room }
+import ./room { Fastening, Hole, Id, Place, Room }
 
 // What he did at each step, worded to follow "He".
 pub fn deeds(escape: Escape) -> List<Text> { escape.steps.map(step => deed(escape.room, step)) }
@@ -26,14 +26,30 @@ fn deed(room: Room, action: Action) -> Text {
       else => "climbed out through {room.the(exit)}"
     }
     :fasten(exit, fastening, means) => fastened(room, exit, fastening, means)
+    :post(tool, hole) => "{if hole.aperture == :whole { "dropped" } else { "pushed" }} {room.the(tool)} back in {through(room, hole)}"
+    :fish(tool, rod, hole, place) => "passed {room.the(tool)} in {through(room, hole)} on the end of {room.the(rod)}, and tipped it off {describe.place(room, place)}"
   }
 }
 
-fn fastened(room: Room, exit: Id, _fastening: Fastening, means: Means) -> Text {
+fn fastened(room: Room, exit: Id, fastening: Fastening, means: Means) -> Text {
   match means {
     :key(key) => "locked {room.the(exit)} from outside with {room.the(key)}"
     :spring => "gave {room.the(exit)} a tug, so that the spring lock caught"
     :jolt => "thumped {room.the(exit)} until the latch dropped"
+    :arm => "put his arm through the letterbox and {fastening.done} {room.the(exit)}"
+    :rod(rod, hole) => "poked {room.the(rod)} {through(room, hole)} and pushed the {fastening} of {room.the(exit)} home"
+    :magnet(magnet) =>
+      "drew {room.the(magnet)} across {room.the(exit)}, and the bolt followed it home"
+    :tweezers(tweezers) => "gripped the tip of the key through the keyhole with {room.the(tweezers)}, and locked {room.the(exit)}"
+  }
+}
+
+fn through(room: Room, hole: Hole) -> Text {
+  match hole.aperture {
+    :gap => "through the gap under {room.the(hole.exit)}"
+    :keyhole | :letterbox => "through the {hole.aperture} of {room.the(hole.exit)}"
+    :whole if room.things[hole.exit].has(:barred) => "between the bars of {room.the(hole.exit)}"
+    :whole => "through {room.the(hole.exit)}"
   }
 }
 
@@ -60,13 +76,23 @@ fn remedy(room: Room, action: Action) -> Text? {
     }
     :fasten(exit, _, means) => match means {
       :key(key) => if room.things[key].found.place.is_in_room() {
-        "The {room.things[key].name} is in the corner."
+        none
       } else {
         "The {room.things[key].name} is on the floor."
       }
       :spring => "The lock of {room.the(exit)} needs a key."
       :jolt => "Nobody heard a sound."
+      :arm => "The {room.things[exit].name} has no letterbox."
+      :magnet(_) => "The bolt of {room.the(exit)} is brass."
+      :rod(tool, _) | :tweezers(tool) => "Remove {room.the(tool)}."
     }
+    :post(tool, _) => {
+      // On a table, it takes ingenuity to put back.
+      table_top = room.things.find_where(thing => thing.noun() is "table" | "desk")
+      place: Place = if table_top is some(id) { :at(:on, id) } else { :corner }
+      "The {room.things[tool].name} {room.things[tool].verb()} {describe.place(room, place)}."
+    }
+    :fish(_, rod, _, _) => "Remove {room.the(rod)}."
     else => none
   }
 }

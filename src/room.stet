@@ -6,13 +6,20 @@ pub type Id = Size
 // Scenery is anything that the editor knows no use for, such as a stuffed owl.
 pub type Role = exit | tool | furniture | scenery
 
-pub table Kind | role: Role {
-  door         | :exit
-  window       | :exit
-  chimney      | :exit
-  key          | :tool
-  furniture    | :furniture
-  scenery      | :scenery
+// How big a hole a thing needs.
+pub type Bulk = thread | flat | small | large
+
+pub table Kind | role: Role | bulk: Bulk {
+  door         | :exit      | :large
+  window       | :exit      | :large
+  chimney      | :exit      | :large
+  ventilator   | :exit      | :large
+  key          | :tool      | :flat
+  tweezers     | :tool      | :flat
+  magnet       | :tool      | :small
+  rod          | :tool      | :small
+  furniture    | :furniture | :large
+  scenery      | :scenery   | :large
 }
 
 pub table Relation | words: Str {
@@ -38,7 +45,11 @@ pub type Feature =
   | lock
   | bolt
   | latch
+  | keyhole
+  | gap
+  | letterbox
   | deadlock  // Its lock can't be worked without a key.
+  | brass     // Its bolt isn't magnetic.
   | narrow
   | barred
   | sealed
@@ -48,6 +59,16 @@ pub table Fastening | fitting: Feature | done: Str {
   bolt              | :bolt            | "bolted"
   latch             | :latch           | "latched"
 }
+
+pub table Aperture | fitting: Feature? | width: Bulk {
+  keyhole          | :keyhole          | :thread
+  gap              | :gap              | :flat
+  letterbox        | :letterbox        | :small
+  whole            | none              | :small  // the exit itself, while it's open
+}
+
+// A way to get something other than the thief into the room.
+pub data Hole { exit: Id, aperture: Aperture }
 
 // What the thief can change about a thing. Only an exit is ever open or fastened.
 pub data Status {
@@ -117,7 +138,9 @@ pub fn Thing.is_exit(self) -> Bool { @kind.role == :exit }
 
 pub fn Thing.has_hinges(self) -> Bool { @kind is :door | :window }
 
-pub fn Thing.admits_a_man(self) -> Bool { @is_exit() and not @has(:narrow) and not @has(:barred) }
+pub fn Thing.admits_a_man(self) -> Bool {
+  @is_exit() and @kind != :ventilator and not @has(:narrow) and not @has(:barred)
+}
 
 // Whether it's something that other things can be on, in, under or by.
 pub fn Thing.is_landmark(self) -> Bool { @kind.role is :furniture | :scenery }
@@ -137,4 +160,9 @@ pub fn Room.ids_where(self, is_wanted: fn(Thing) -> Bool) -> List<Id> {
 
 pub fn Room.key_fits(self, key: Id, exit: Id) -> Bool {
   @things[key].kind == :key and @things[exit].has(:lock) and not @things[key].misfits.has(exit)
+}
+
+pub fn Room.has_hole(self, hole: Hole) -> Bool {
+  exit = @things[hole.exit]
+  if hole.aperture.fitting is some(fitting) { exit.has(fitting) } else { exit.is_exit() }
 }

@@ -21,12 +21,14 @@ pub const welcome = """
 
 const help = """
   Describe the scene as it was found. A later sentence overrules an earlier.
-    Ways out    door, window, chimney
+    Ways out    door, window, chimney, ventilator
                 The back door is locked and bolted. The window is latched.
                 ... open, shut, barred, too narrow, nailed shut
-    Fittings    lock, bolt, latch
-                The lock needs a key.
-    Things      key, chair, table, and any scenery that you like
+    Fittings    lock, bolt, latch, keyhole, gap, letterbox
+                There is a gap under the door. The lock needs a key.
+                The bolt is brass.
+    Things      key, tweezers, magnet, poker, chair, table,
+                and any scenery that you like
                 The brass key is on the table. The thief has another key.
                 ... on the floor, in the corner, in the middle, in the lock,
                 by the door, under the chair, in the vase, outside

@@ -15,10 +15,18 @@ pub table meaning_of(noun: Str) -> Meaning? {
   "window" or "casement"                    => :thing(:window)
   "chimney" or "flue"                       => :thing(:chimney)
   "key" or "latchkey"                       => :thing(:key)
+  "ventilator" or "vent" or "grating"       => :thing(:ventilator)
+  "tweezers" or "pliers" or "forceps"       => :thing(:tweezers)
+  "magnet"                                  => :thing(:magnet)
+  "rod" or "poker" or "cane" or "stick"     => :thing(:rod)
+  "umbrella" or "broom" or "cue"            => :thing(:rod)
   "chair" or "stool" or "table" or "bench" or "footstool" => :thing(:furniture)
   "lock"                                    => :fitting(:lock)
   "bolt"                                    => :fitting(:bolt)
   "latch" or "catch"                        => :fitting(:latch)
+  "keyhole"                                 => :fitting(:keyhole)
+  "gap" or "crack"                          => :fitting(:gap)
+  "letterbox" or "flap"                     => :fitting(:letterbox)
   "bars" or "grille"                        => :fitting(:barred)
   "thief" or "burglar" or "culprit" or "he" => :thief
   "room" or "study" or "library"            => :room
@@ -42,6 +50,8 @@ pub table quality_of(words: Str) -> (Quality, Bool)? {
   "sealed" or "nailed shut" or "painted shut" => (:feature(:sealed), true)
   "blocked" or "bricked up" or "boarded up"   => (:feature(:sealed), true)
   "a deadlock" or "a mortice lock" or "mortice" => (:feature(:deadlock), true)
+  "brass" or "wooden"                         => (:feature(:brass), true)
+  "iron" or "steel"                           => (:feature(:brass), false)
   "a spring lock" or "spring"                 => (:feature(:deadlock), false)
   else                                        => none
 }
@@ -142,6 +152,9 @@ const rewordings: List<(Text, Text)> = [
   ("outside the room", "outside"),
   ("in the centre", "in the middle"),
   ("in a corner", "in the corner"),
+  ("letter box", "letterbox"),
+  ("key hole", "keyhole"),
+  ("made of", ""),
   ("no one", "nobody"),
   ("no-one", "nobody"),
   ("with", "and has"),

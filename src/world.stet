@@ -2,7 +2,7 @@
 //
 // He begins inside the room as the writer described it, and never comes back once he has left.
 import ./actions { Action, Means }
-import ./room { Fastening, Id, Place, Room, Status }
+import ./room { Fastening, Hole, Id, Kind, Place, Room, Status }
 
 pub type Thief = inside | outside
 
@@ -35,6 +35,13 @@ pub fn World.allows(self, room: Room, action: Action) -> Bool {
         and @can_fasten(room, exit, fastening)
         and @works(room, exit, fastening, means)
     }
+    :post(tool, hole) => @can_send_in(room, tool, hole)
+    :fish(tool, rod, hole, place) => {
+      tool != rod
+        and @can_send_in(room, tool, hole)
+        and @can_poke(room, rod, hole)
+        and @is_exposed(room, place)
+    }
   }
 }
 
@@ -49,12 +56,18 @@ pub fn World.perform(edit self, action: Action) {
     :shut(exit) => @things[exit].is_open = false
     :leave(_) => @thief = :outside
     :fasten(exit, fastening, _) => @things[exit].set_fastened(fastening, true)
+    :post(tool, hole) => @things[tool].place = :at(:beside, hole.exit)
+    :fish(tool, _, _, place) => @things[tool].place = place
   }
 }
 
 pub fn World.place(self, id: Id) -> Place { @things[id].place }
 
 pub fn World.holds(self, tool: Id) -> Bool { @place(tool) == :thief }
+
+fn World.holds_a(self, room: Room, kind: Kind, tool: Id) -> Bool {
+  room.things[tool].kind == kind and @holds(tool)
+}
 
 // Whether he is inside, with the exit in reach.
 fn World.is_at(self, room: Room, exit: Id) -> Bool {
@@ -113,5 +126,43 @@ fn World.works(self, room: Room, exit: Id, fastening: Fastening, means: Means) -
     :key(key) => fastening == :lock and @can_insert(room, key, exit)
     :spring => fastening == :lock and not room.things[exit].has(:deadlock)
     :jolt => fastening == :latch and not room.is_quiet
+    :arm => room.things[exit].has(:letterbox) and (fastening != :lock or @has_key_in(exit))
+    :rod(rod, hole) => fastening != :lock and @can_poke(room, rod, hole)
+    :magnet(magnet) =>
+      fastening == :bolt and @holds_a(room, :magnet, magnet) and not room.things[exit].has(:brass)
+    :tweezers(tweezers) => {
+      fastening == :lock
+        and @holds_a(room, :tweezers, tweezers)
+        and room.things[exit].has(:keyhole)
+        and @has_key_in(exit)
+    }
   }
+}
+
+pub fn World.is_clear(self, room: Room, hole: Hole) -> Bool {
+  room.has_hole(hole) and match hole.aperture {
+    :keyhole => not @has_key_in(hole.exit)
+    :gap | :letterbox => true
+    :whole => @things[hole.exit].is_open
+  }
+}
+
+// Whether he is outside, holding a tool that will go through the hole.
+fn World.can_send_in(self, room: Room, tool: Id, hole: Hole) -> Bool {
+  fits = Int(room.things[tool].kind.bulk) <= Int(hole.aperture.width)
+  @thief == :outside and @holds(tool) and fits and @is_clear(room, hole)
+}
+
+// Things can be dropped down a chimney, but nothing can be steered through one.
+fn is_straight(room: Room, hole: Hole) -> Bool { room.things[hole.exit].kind != :chimney }
+
+fn World.can_poke(self, room: Room, rod: Id, hole: Hole) -> Bool {
+  @holds_a(room, :rod, rod) and @can_send_in(room, rod, hole) and is_straight(room, hole)
+}
+
+// Whether the place is in the open, so that something can be got to it from a distance.
+fn World.is_exposed(self, room: Room, place: Place) -> Bool {
+  :at(relation, anchor) = place else return place.is_on_floor()
+  is_shut_away = room.things[anchor].found.place is :at(:inside | :behind, _)
+  relation is :beside | :on | :under and @is_spot(room, place) and not is_shut_away
 }

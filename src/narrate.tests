@@ -1,0 +1,62 @@
+// Whole rooms, from the writer's sentences to the editor's method.
+import ./helpers { written }
+import ./interest { Trick }
+import ./search
+
+fn escape_from(text: Str) -> Escape? {
+  match search.dullest_escape(written(text).room) {
+    :escape(escape) => escape
+    :out_of_ideas => none
+    :out_of_time => panic("a small room took all afternoon")
+  }
+}
+
+fn method(text: Str) -> Text {
+  escape_from(text).map(escape => deeds(escape).join("; ")) else "none"
+}
+
+fn trick(text: Str) -> Trick? {
+  escape = escape_from(text) else panic("nothing was found")
+  interest.chief_trick(escape.room, escape.steps)
+}
+
+const locked = "The door is locked. The lock needs a key."
+const bolted = "The door is bolted."
+
+test "a key goes back under the door, but only if there's a gap and only as far as the floor" {
+  expect method("{locked} There is a key. There is a gap under the door.")
+    == "took the key; unlocked the door with the key; opened the door; walked out through the door; shut the door; locked the door from outside with the key; pushed the key back in through the gap under the door"
+  expect method("{locked} There is a key.") == "none"
+  expect method("{locked} There is a key. The door has a keyhole.") == "none"
+  expect method("{locked} The key is on the table. The door has a gap.") == "none"
+}
+
+test "a window that he can't get through may still take a key" {
+  expect method("{locked} There is a key. The window is barred and latched.").ends_with(
+    "dropped the key back in between the bars of the window; shut the window; thumped the window until the latch dropped"
+  )
+  expect method("{locked} There is a key. The window is barred and nailed shut.") == "none"
+}
+
+test "a rod reaches what's in the open, and not round a chimney" {
+  expect trick("{locked} The key is on the table. There is a poker and a ventilator.") == :rod
+  expect method("{locked} The key is in the table. There is a poker and a ventilator.") == "none"
+  expect method("{locked} The key is on the table. There is a poker and a narrow chimney.")
+    == "none"
+}
+
+test "a key in the lock keeps out the thief's own, but tweezers turn it" {
+  room = "{locked} The iron key is in the lock. The thief has a spare key and tweezers."
+  expect method(room) == "none"
+  expect trick("{room} The door has a keyhole.") == :tweezers
+}
+
+test "a magnet draws a bolt unless it's brass, and has to end where it was found" {
+  expect trick("{bolted} The thief has a magnet.") == :magnet
+  expect method("{bolted} The thief has a magnet. The bolt is brass.") == "none"
+  expect method("{bolted} There is a magnet. The door has a gap.") == "none"
+}
+
+test "an arm through the letterbox is duller than any tool" {
+  expect trick("{bolted} The thief has a magnet and a cane. The door has a letterbox.") == :arm
+}
