@@ -19,6 +19,10 @@ pub type Action =
   | open(Id)
   | shut(Id)
   | leave(Id)
+  | open_outward(Id)  // away from the furniture that's against it
+  | shift(Id, Place)
+  | climb(Id)
+  | climb_down(Id)
   | fasten(Id, Fastening, Means)
   | post(Id, Hole)
   | fish(tool: Id, rod: Id, Hole, Place)  // puts the tool in its place with the end of the rod
@@ -27,7 +31,8 @@ pub type Action =
 pub fn Action.things(self) -> List<Id> {
   match self {
     :pick_up(id) | :unfasten(id, _) | :open(id) | :shut(id) | :leave(id) => [id]
-    :put(id, place) => [id] + anchors(place)
+    :open_outward(id) | :climb(id) | :climb_down(id) => [id]
+    :put(id, place) | :shift(id, place) => [id] + anchors(place)
     :unlock(exit, key) => [exit, key]
     :fasten(exit, _, :rod(rod, hole)) => [exit, rod, hole.exit]
     :fasten(exit, _, means) => [exit] + means.tools()
@@ -40,6 +45,7 @@ pub fn Action.things(self) -> List<Id> {
 pub fn Action.tools_in_hand(self) -> List<Id> {
   match self {
     :pick_up(_) | :unfasten(_, _) | :open(_) | :shut(_) | :leave(_) => []
+    :open_outward(_) | :shift(_, _) | :climb(_) | :climb_down(_) => []
     :put(tool, _) | :unlock(_, tool) | :post(tool, _) => [tool]
     :fasten(_, _, means) => means.tools()
     :fish(tool, rod, _, _) => [tool, rod]

@@ -14,6 +14,7 @@ fn thing_in(room: Room, id: Id) -> Text {
 
   fittings = Feature.all.filter(each => thing.has(each)).filter_map(each => as_fitting(thing, each))
   if not fittings.is_empty() { sentences.push("It has {listed(fittings)}.") }
+  if thing.has(:inward) { sentences.push("It opens inwards.") }
   if thing.has(:deadlock) { sentences.push("The lock needs a key.") }
   if thing.has(:brass) { sentences.push("The bolt is brass.") }
   for exit in thing.misfits {
@@ -42,10 +43,14 @@ fn qualities(room: Room, thing: Thing) -> List<Text> {
 }
 
 table as_adjective(feature: Feature) -> Str? {
-  :narrow => "narrow"
-  :barred => "barred"
-  :sealed => "sealed"
-  else    => none
+  :narrow  => "narrow"
+  :barred  => "barred"
+  :sealed  => "sealed"
+  :high    => "high up"
+  :heavy   => "heavy"
+  :fixed   => "nailed down"
+  :rickety => "rickety"
+  else     => none
 }
 
 // A fastening that's done up goes without saying.

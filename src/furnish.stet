@@ -8,7 +8,9 @@ pub fn applies_to(thing: Thing, quality: Quality) -> Bool {
     :feature(feature) => match feature {
       :lock | :bolt | :latch | :deadlock | :brass | :sealed => thing.has_hinges()
       :keyhole | :gap | :letterbox => thing.has_hinges()
-      :narrow | :barred => thing.is_exit()
+      :narrow | :barred | :high => thing.is_exit()
+      :inward => thing.kind == :door
+      :heavy | :fixed | :rickety => thing.kind == :furniture
     }
   }
 }
@@ -96,6 +98,10 @@ fn new_id(id: Id, removed: Id) -> Id? {
 
 pub fn place_at(room: Room, relation: Relation, anchor: Id) -> Place {
   thing = room.things[anchor]
+  if relation == :against {
+    return if thing.kind == :door { :at(:against, anchor) } else { place_at(room, :beside, anchor) }
+  }
+
   if thing.is_landmark() { return :at(relation, anchor) }
   if thing.is_exit() and relation is :beside | :under | :behind { return :at(:beside, anchor) }
   if thing.has_hinges() and relation is :inside | :in_lock { return :at(:in_lock, anchor) }
@@ -125,7 +131,11 @@ fn objection_to_place(room: Room, id: Id, place: Place) -> Text? {
     }
   }
 
-  if thing.kind == :furniture and not place.is_on_floor() { return "Furniture stays on the floor." }
+  if place is :at(:against, _) {
+    if thing.kind != :furniture { return "It takes furniture to hold a door." }
+  } else if thing.kind == :furniture and not place.is_on_floor() {
+    return "Furniture stays on the floor."
+  }
 
   var support = place
   while support is :at(_, anchor) {
@@ -137,6 +147,17 @@ fn objection_to_place(room: Room, id: Id, place: Place) -> Text? {
   }
 
   none
+}
+
+// A door and its barricade can be mentioned in either order, so this waits for the sentence's end.
+pub fn check_barricades(room: Room) {
+  for thing in room.things {
+    if thing.found.place is :at(:against, door) and room.things[door].found.is_open {
+      fail Objection {
+        message: "That has {room.the(door)} open, with the {thing.name} against it.",
+      }
+    }
+  }
 }
 
 pub fn set_fit(edit room: Room, key: Id, exit: Id, does_fit: Bool) {

@@ -100,6 +100,9 @@ fn Parser.predicates(edit self, subjects: [Noun]) {
       does_need = not @accept("not")
       if not @accept("a key") { fail @lost() }
       @state(subject, :quality(:feature(:deadlock), does_need))
+    } else if @accept("opens") {
+      if not @accept("inwards") { fail @lost() }
+      @state(subject, :quality(:feature(:inward), true))
     } else if subject.meaning == :thing(:scenery) {
       // With no verb, unknown words are likelier to be "the dog barks" than the name of a thing.
       fail Objection { message: "I can't find a verb that I know." }

@@ -1,7 +1,7 @@
 // The actions that the editor thinks worth trying. They needn't be possible, since world.stet
 // decides that. Leaving out the pointless ones is what keeps her search small.
 import ./actions { Action }
-import ./room { Aperture, Fastening, Hole, Id, Kind, Room }
+import ./room { Aperture, Fastening, Hole, Id, Kind, Place, Room }
 import ./world { World }
 
 // The room's things, sorted by their use.
@@ -23,11 +23,15 @@ pub fn Props.new(room: Room) -> Props {
     by_kind: Kind.all.map(kind => room.ids_where(thing => thing.kind == kind)),
     holes: holes.filter(hole => room.has_hole(hole)),
     // If he could easily get through it, it's no more trouble to leave that way.
-    spyholes: room.ids_where(thing => thing.has_hinges() and not thing.admits_a_man()),
+    spyholes: room.ids_where(
+      thing => thing.has_hinges() and (thing.has(:high) or not thing.admits_a_man())
+    ),
   }
 }
 
 fn Props.of_kind(self, kind: Kind) -> [Id] { @by_kind[Int(kind)] }
+
+fn Props.home(self, id: Id) -> Place { @room.things[id].found.place }
 
 // Offers each idea for a thief who means to leave, or has left, by the exit `way`.
 pub fn Props.each_idea<E>(self, world: World, way: Id, offer: fn(Action) fails E) {
@@ -40,7 +44,12 @@ pub fn Props.each_idea<E>(self, world: World, way: Id, offer: fn(Action) fails E
     for exit in exits[1..] { offer(:open(exit)) }
     @send_back(world, holes, offer)
   } else {
-    for exit in exits { @open_up(world, exit, offer) }
+    for exit in exits {
+      @move_furniture(world, exit, offer)
+      @open_up(world, exit, offer)
+    }
+
+    if world.thief is :perched(step) { offer(:climb_down(step)) }
     offer(:leave(way))
   }
 
@@ -52,6 +61,26 @@ fn Props.other_exits(self, world: World, way: Id) -> List<Id> {
   others = @spyholes.filter(exit => exit != way)
   disturbed = others.filter(exit => world.things[exit] != @room.things[exit].found)
   if disturbed.is_empty() { others } else { disturbed }
+}
+
+// Ways to get at an exit that's barricaded or out of reach, and to tidy up afterwards.
+fn Props.move_furniture<E>(self, world: World, exit: Id, offer: fn(Action) fails E) {
+  beside: Place = :at(:beside, exit)
+  is_high = @room.things[exit].has(:high)
+  has_fetched_one =
+    @of_kind(:furniture).any(id => world.place(id) == beside and @home(id) != beside)
+  for furniture in @of_kind(:furniture) {
+    place = world.place(furniture)
+    if place == :at(:against, exit) {
+      offer(:open_outward(exit))
+      offer(:shift(furniture, beside))
+    } else if is_high and place == beside {
+      offer(:climb(furniture))
+      if @home(furniture) != beside { offer(:shift(furniture, @home(furniture))) }
+    } else if is_high and not has_fetched_one {
+      offer(:shift(furniture, beside))
+    }
+  }
 }
 
 fn Props.open_up<E>(self, world: World, exit: Id, offer: fn(Action) fails E) {
@@ -96,7 +125,7 @@ fn Props.close_up<E>(self, world: World, exit: Id, holes: [Hole], offer: fn(Acti
 // Ways to get what he has carried out back to where it was found.
 fn Props.send_back<E>(self, world: World, holes: [Hole], offer: fn(Action) fails E) {
   for tool in @tools {
-    home = @room.things[tool].found.place
+    home = @home(tool)
     if not world.holds(tool) or not home.is_in_room() { continue }
     for hole in holes {
       offer(:post(tool, hole))
@@ -114,7 +143,7 @@ fn Props.undone(self, world: World, exit: Id) -> List<Fastening> {
 // The search picks up whatever is lying about as it's needed, so this only takes the rest.
 fn Props.handle_tools<E>(self, world: World, offer: fn(Action) fails E) {
   for tool in @tools {
-    home = @room.things[tool].found.place
+    home = @home(tool)
     if world.holds(tool) {
       if home != :thief { offer(:put(tool, home)) }
     } else if world.place(tool) is :outside | :at(:in_lock, _) {

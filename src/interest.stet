@@ -6,6 +6,8 @@ import ./room { Room }
 pub table Trick | wit: Size {
   window        | 1
   spring_lock   | 1
+  outward       | 1
+  step_up       | 2
   chimney       | 2
   jolt          | 2
   post          | 2
@@ -23,6 +25,9 @@ Interest is Ordered
 pub fn trick_in(room: Room, action: Action) -> Trick? {
   match action {
     :pick_up(_) | :put(_, _) | :unfasten(_, _) | :unlock(_, _) | :open(_) | :shut(_) => none
+    :shift(_, _) | :climb_down(_) => none
+    :open_outward(_) => :outward
+    :climb(_) => :step_up
     :leave(exit) => match room.things[exit].kind {
       :door => none
       :chimney => :chimney

@@ -28,6 +28,7 @@ pub fn Manuscript.write(edit self, sentence: Str) {
     }
   }
 
+  furnish.check_barricades(revised.room)
   self = revised
 }
 
@@ -232,7 +233,9 @@ fn Manuscript.add_another(edit self, name: Str, kind: Kind) -> Id {
 
 fn Manuscript.find_or_add(edit self, name: Str, kind: Kind) -> Id {
   if @room.things.find_where(thing => thing.name == name) is some(id) { return id }
-  @room.things.push(Thing.new(name, kind))
+  var thing = Thing.new(name, kind)
+  if words.innate_feature(thing.noun()) is some(feature) { thing.features.push(feature) }
+  @room.things.push(thing)
   @room.things.size - 1
 }
 

@@ -60,6 +60,8 @@ test "a sentence that can't be so is refused whole" {
     "The owl is under the key",
     "The thief is in the corner",
     "The thief has no key",
+    "The owl is against the door",
+    "The table is against the door and the door is open",
     "The lock is small",
   )
   expect after.write(sentence) fails Objection { .. }

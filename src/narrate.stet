@@ -19,9 +19,14 @@ fn deed(room: Room, action: Action) -> Text {
     }
     :unlock(exit, key) => "unlocked {room.the(exit)} with {room.the(key)}"
     :open(exit) => "opened {room.the(exit)}"
+    :open_outward(exit) =>
+      "opened {room.the(exit)} outwards, and squeezed past what stood against it"
+    :shift(furniture, place) => shifted(room, furniture, place)
+    :climb(step) => "climbed onto {room.the(step)}"
+    :climb_down(step) => "got down from {room.the(step)}"
     :shut(exit) => "shut {room.the(exit)}"
     :leave(exit) => match room.things[exit].kind {
-      :door => "walked out through {room.the(exit)}"
+      :door if room.things[exit].noun() == "door" => "walked out through {room.the(exit)}"
       :chimney => "climbed out up {room.the(exit)}"
       else => "climbed out through {room.the(exit)}"
     }
@@ -29,6 +34,16 @@ fn deed(room: Room, action: Action) -> Text {
     :post(tool, hole) => "{if hole.aperture == :whole { "dropped" } else { "pushed" }} {room.the(tool)} back in {through(room, hole)}"
     :fish(tool, rod, hole, place) => "passed {room.the(tool)} in {through(room, hole)} on the end of {room.the(rod)}, and tipped it off {describe.place(room, place)}"
   }
+}
+
+fn shifted(room: Room, furniture: Id, place: Place) -> Text {
+  home = room.things[furniture].found.place
+  if place == home { return "moved {room.the(furniture)} back to its place" }
+  if place is :at(:beside, exit) and home == :at(:against, exit) {
+    return "moved {room.the(furniture)} aside"
+  }
+
+  "stood {room.the(furniture)} {describe.place(room, place)}"
 }
 
 fn fastened(room: Room, exit: Id, fastening: Fastening, means: Means) -> Text {
@@ -92,6 +107,8 @@ fn remedy(room: Room, action: Action) -> Text? {
       place: Place = if table_top is some(id) { :at(:on, id) } else { :corner }
       "The {room.things[tool].name} {room.things[tool].verb()} {describe.place(room, place)}."
     }
+    :open_outward(exit) => "The {room.things[exit].name} opens inwards."
+    :climb(step) => "The {room.things[step].name} is rickety."
     :fish(_, rod, _, _) => "Remove {room.the(rod)}."
     else => none
   }

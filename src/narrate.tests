@@ -60,3 +60,22 @@ test "a magnet draws a bolt unless it's brass, and has to end where it was found
 test "an arm through the letterbox is duller than any tool" {
   expect trick("{bolted} The thief has a magnet and a cane. The door has a letterbox.") == :arm
 }
+
+test "a skylight takes furniture, which stays where he climbed from" {
+  expect method("There is a skylight. There is a stool.")
+    == "stood the stool by the skylight; climbed onto the stool; opened the skylight; climbed out through the skylight; shut the skylight"
+  expect trick("The piano is nailed down under the skylight.") == :step_up
+  spoiler = each(
+    "Remove the stool.",
+    "The stool is rickety.",
+    "The stool is nailed down.",
+    "The stool is in the corner.",
+    "An owl is under the stool.",
+  )
+  expect method("There is a skylight. There is a stool. {spoiler}") == "none"
+}
+
+test "a barricade only holds a door that opens inwards" {
+  expect trick("The wardrobe is against the door.") == :outward
+  expect method("The wardrobe is against the door. The door opens inwards.") == "none"
+}

@@ -36,7 +36,17 @@ pub fn is_the_scene(room: Room, world: World) -> Bool {
 fn is_as_found(room: Room, world: World, id: Id) -> Bool {
   found = room.things[id].found
   actual = world.things[id]
-  Status { ..actual, place: found.place } == found and answers_to(actual.place, found.place)
+  if actual == found { return true }
+  Status { ..actual, place: found.place } == found
+    and answers_to(actual.place, found.place)
+    and not marks_a_spot(room, id)
+}
+
+// Whether something's place is given by this one's, so that it can't be left just anywhere.
+fn marks_a_spot(room: Room, id: Id) -> Bool {
+  room.things.any(
+    thing => thing.found.place is :at(:beside | :under | :behind, anchor) and anchor == id
+  )
 }
 
 // Whether a thing at the actual place is where the writer said.

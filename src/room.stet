@@ -28,6 +28,7 @@ pub table Relation | words: Str {
   under            | "under"
   inside           | "in"
   behind           | "behind"
+  against          | "against"  // furniture, across a door
   in_lock          | "in the lock of"
 }
 
@@ -53,6 +54,11 @@ pub type Feature =
   | narrow
   | barred
   | sealed
+  | high
+  | inward  // It's known not to open outwards.
+  | heavy
+  | fixed
+  | rickety
 
 pub table Fastening | fitting: Feature | done: Str {
   lock              | :lock            | "locked"

@@ -21,18 +21,21 @@ pub const welcome = """
 
 const help = """
   Describe the scene as it was found. A later sentence overrules an earlier.
-    Ways out    door, window, chimney, ventilator
+    Ways out    door, window, skylight, chimney, ventilator
                 The back door is locked and bolted. The window is latched.
-                ... open, shut, barred, too narrow, nailed shut
+                ... open, shut, barred, too narrow, high up, nailed shut
+                The door opens inwards.
     Fittings    lock, bolt, latch, keyhole, gap, letterbox
                 There is a gap under the door. The lock needs a key.
                 The bolt is brass.
-    Things      key, tweezers, magnet, poker, chair, table,
-                and any scenery that you like
+    Things      key, tweezers, magnet, poker, and any scenery that you like
                 The brass key is on the table. The thief has another key.
                 ... on the floor, in the corner, in the middle, in the lock,
                 by the door, under the chair, in the vase, outside
                 The brass key does not fit the back door.
+    Furniture   chair, table, stool, ladder, desk, wardrobe, bed, piano
+                The chair is against the door.
+                ... heavy, rickety, nailed down
     Witnesses   Nobody heard a sound.
     Cuts        Remove the chimney. The door has no bolt.
   She uses nothing that you haven't mentioned, but assumes whatever you

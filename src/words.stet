@@ -11,27 +11,38 @@ pub type Meaning = thing(Kind) | fitting(Feature) | thief | room | pronoun
 pub type Quality = open | fastened(Fastening) | feature(Feature)
 
 pub table meaning_of(noun: Str) -> Meaning? {
-  "door" or "trapdoor" or "hatch"           => :thing(:door)
-  "window" or "casement"                    => :thing(:window)
-  "chimney" or "flue"                       => :thing(:chimney)
-  "key" or "latchkey"                       => :thing(:key)
-  "ventilator" or "vent" or "grating"       => :thing(:ventilator)
-  "tweezers" or "pliers" or "forceps"       => :thing(:tweezers)
-  "magnet"                                  => :thing(:magnet)
-  "rod" or "poker" or "cane" or "stick"     => :thing(:rod)
-  "umbrella" or "broom" or "cue"            => :thing(:rod)
-  "chair" or "stool" or "table" or "bench" or "footstool" => :thing(:furniture)
-  "lock"                                    => :fitting(:lock)
-  "bolt"                                    => :fitting(:bolt)
-  "latch" or "catch"                        => :fitting(:latch)
-  "keyhole"                                 => :fitting(:keyhole)
-  "gap" or "crack"                          => :fitting(:gap)
-  "letterbox" or "flap"                     => :fitting(:letterbox)
-  "bars" or "grille"                        => :fitting(:barred)
-  "thief" or "burglar" or "culprit" or "he" => :thief
-  "room" or "study" or "library"            => :room
-  "it" or "they"                            => :pronoun
-  else                                      => none
+  "door" or "trapdoor" or "hatch"             => :thing(:door)
+  "window" or "casement" or "skylight" or "transom" => :thing(:window)
+  "chimney" or "flue"                         => :thing(:chimney)
+  "key" or "latchkey"                         => :thing(:key)
+  "ventilator" or "vent" or "grating"         => :thing(:ventilator)
+  "tweezers" or "pliers" or "forceps"         => :thing(:tweezers)
+  "magnet"                                    => :thing(:magnet)
+  "rod" or "poker" or "cane" or "stick"       => :thing(:rod)
+  "umbrella" or "broom" or "cue"              => :thing(:rod)
+  "chair" or "armchair" or "stool" or "bench" => :thing(:furniture)
+  "table" or "ladder" or "stepladder" or "chest" => :thing(:furniture)
+  "desk" or "wardrobe" or "bookcase" or "cabinet" => :thing(:furniture)
+  "bed" or "sofa" or "piano" or "cupboard" or "trunk" => :thing(:furniture)
+  "lock"                                      => :fitting(:lock)
+  "bolt"                                      => :fitting(:bolt)
+  "latch" or "catch"                          => :fitting(:latch)
+  "keyhole"                                   => :fitting(:keyhole)
+  "gap" or "crack"                            => :fitting(:gap)
+  "letterbox" or "flap"                       => :fitting(:letterbox)
+  "bars" or "grille"                          => :fitting(:barred)
+  "thief" or "burglar" or "culprit" or "he"   => :thief
+  "room" or "study" or "library"              => :room
+  "it" or "they"                              => :pronoun
+  else                                        => none
+}
+
+// What goes without saying, unless the writer denies it.
+pub table innate_feature(noun: Str) -> Feature? {
+  "skylight" or "transom" => :high
+  "desk" or "wardrobe" or "bookcase" or "cabinet" => :heavy
+  "bed" or "sofa" or "piano" or "cupboard" or "trunk" => :heavy
+  else                    => none
 }
 
 // Each quality comes with whether the words affirm it or deny it.
@@ -50,6 +61,13 @@ pub table quality_of(words: Str) -> (Quality, Bool)? {
   "sealed" or "nailed shut" or "painted shut" => (:feature(:sealed), true)
   "blocked" or "bricked up" or "boarded up"   => (:feature(:sealed), true)
   "a deadlock" or "a mortice lock" or "mortice" => (:feature(:deadlock), true)
+  "high" or "high up" or "out of reach"       => (:feature(:high), true)
+  "low"                                       => (:feature(:high), false)
+  "heavy"                                     => (:feature(:heavy), true)
+  "light"                                     => (:feature(:heavy), false)
+  "fixed" or "nailed down" or "screwed down"  => (:feature(:fixed), true)
+  "rickety" or "flimsy"                       => (:feature(:rickety), true)
+  "sturdy"                                    => (:feature(:rickety), false)
   "brass" or "wooden"                         => (:feature(:brass), true)
   "iron" or "steel"                           => (:feature(:brass), false)
   "a spring lock" or "spring"                 => (:feature(:deadlock), false)
@@ -62,6 +80,7 @@ pub table relation_of(words: Str) -> Relation? {
   "under" or "beneath" or "below" or "underneath" => :under
   "in" or "inside"              => :inside
   "behind"                      => :behind
+  "against" or "pushed against" or "wedged against" => :against
   else                          => none
 }
 
@@ -75,7 +94,7 @@ pub const ordinals: List<Text> = [
   "first", "second", "third", "fourth", "fifth", "sixth", "seventh", "eighth", "ninth", "tenth",
 ]
 
-pub fn is_verb(word: Str) -> Bool { word is "is" | "has" | "fits" | "needs" }
+pub fn is_verb(word: Str) -> Bool { word is "is" | "has" | "fits" | "needs" | "opens" }
 
 pub fn is_connective(word: Str) -> Bool { word is "and" | "but" | "," | "which" | "that" }
 
@@ -152,6 +171,7 @@ const rewordings: List<(Text, Text)> = [
   ("outside the room", "outside"),
   ("in the centre", "in the middle"),
   ("in a corner", "in the corner"),
+  ("inward", "inwards"),
   ("letter box", "letterbox"),
   ("key hole", "keyhole"),
   ("made of", ""),

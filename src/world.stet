@@ -4,7 +4,7 @@
 import ./actions { Action, Means }
 import ./room { Fastening, Hole, Id, Kind, Place, Room, Status }
 
-pub type Thief = inside | outside
+pub type Thief = inside | perched(Id) | outside
 
 pub data World {
   things: List<Status>,  // in the same order as the room's
@@ -26,7 +26,12 @@ pub fn World.allows(self, room: Room, action: Action) -> Bool {
       is_ready = @place(key) == :at(:in_lock, exit) or @can_insert(room, key, exit)
       @is_at(room, exit) and @things[exit].is_locked and is_ready
     }
-    :open(exit) => @can_swing(room, exit) and not @things[exit].is_open
+    :open(exit) => @can_swing(room, exit) and not @things[exit].is_open and not @is_barricaded(exit)
+    :open_outward(exit) =>
+      @can_swing(room, exit) and not @things[exit].is_open and not room.things[exit].has(:inward)
+    :shift(furniture, place) => @can_move(room, furniture) and @can_stand(room, furniture, place)
+    :climb(step) => @thief == :inside and bears_a_man(room, step) and @place(step).is_on_floor()
+    :climb_down(step) => @thief == :perched(step)
     :shut(exit) => @can_swing(room, exit) and @things[exit].is_open
     :leave(exit) =>
       @is_at(room, exit) and @things[exit].is_open and room.things[exit].admits_a_man()
@@ -49,10 +54,12 @@ pub fn World.allows(self, room: Room, action: Action) -> Bool {
 pub fn World.perform(edit self, action: Action) {
   match action {
     :pick_up(tool) => @things[tool].place = :thief
-    :put(tool, place) => @things[tool].place = place
+    :put(id, place) | :shift(id, place) => @things[id].place = place
     :unfasten(exit, fastening) => @things[exit].set_fastened(fastening, false)
     :unlock(exit, _) => @things[exit].is_locked = false
-    :open(exit) => @things[exit].is_open = true
+    :open(exit) | :open_outward(exit) => @things[exit].is_open = true
+    :climb(step) => @thief = :perched(step)
+    :climb_down(_) => @thief = :inside
     :shut(exit) => @things[exit].is_open = false
     :leave(_) => @thief = :outside
     :fasten(exit, fastening, _) => @things[exit].set_fastened(fastening, true)
@@ -70,8 +77,12 @@ fn World.holds_a(self, room: Room, kind: Kind, tool: Id) -> Bool {
 }
 
 // Whether he is inside, with the exit in reach.
-fn World.is_at(self, room: Room, exit: Id) -> Bool {
-  room.things[exit].is_exit() and @thief == :inside
+pub fn World.is_at(self, room: Room, exit: Id) -> Bool {
+  room.things[exit].is_exit() and match @thief {
+    :inside => not room.things[exit].has(:high)
+    :perched(step) => room.things[exit].has(:high) and @place(step) == :at(:beside, exit)
+    :outside => false
+  }
 }
 
 fn World.can_touch(self, room: Room, place: Place) -> Bool {
@@ -92,11 +103,39 @@ fn World.can_put(self, room: Room, tool: Id, place: Place) -> Bool {
   room.things[tool].kind.role == :tool and has_space and @can_touch(room, place)
 }
 
-// Whether something could rest at the place. Nothing is on or in an exit.
+// Whether something could rest at the place. Nothing is on or in an exit, and "by the chair" means
+// by the chair where the writer put it.
 fn World.is_spot(self, room: Room, place: Place) -> Bool {
   :at(relation, anchor) = place else return true
   if room.things[anchor].is_exit() { return relation == :beside }
-  room.things[anchor].is_landmark() and relation != :in_lock
+  room.things[anchor].is_landmark() and match relation {
+    :on | :inside => true
+    :beside | :under | :behind => @place(anchor) == room.things[anchor].found.place
+    :against | :in_lock => false
+  }
+}
+
+fn World.is_barricaded(self, exit: Id) -> Bool {
+  @things.any(thing => thing.place == :at(:against, exit))
+}
+
+fn World.can_move(self, room: Room, furniture: Id) -> Bool {
+  @thief == :inside
+    and room.things[furniture].kind == :furniture
+    and not room.things[furniture].has(:fixed)
+}
+
+fn World.can_stand(self, room: Room, furniture: Id, place: Place) -> Bool {
+  if place is :at(:against, exit) {
+    return room.things[exit].kind == :door and not @things[exit].is_open
+  }
+
+  if place is :at(_, anchor) and anchor == furniture { return false }
+  place.is_on_floor() and @is_spot(room, place)
+}
+
+fn bears_a_man(room: Room, step: Id) -> Bool {
+  room.things[step].kind == :furniture and not room.things[step].has(:rickety)
 }
 
 fn World.has_key_in(self, exit: Id) -> Bool {
