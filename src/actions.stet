@@ -11,6 +11,12 @@ pub type Means =
   | magnet(Id)
   | tweezers(Id)  // They turn the key that's in the lock.
 
+// What a string is looped round, and so what pulling it will do.
+pub type Job = work(Id, Fastening) | drag(Id, Place)
+
+// A doubled string, with both ends led outside, so that it can be drawn clear afterwards.
+pub data Line { string: Id, hole: Hole, job: Job }
+
 pub type Action =
   | pick_up(Id)
   | put(Id, Place)
@@ -26,6 +32,8 @@ pub type Action =
   | fasten(Id, Fastening, Means)
   | post(Id, Hole)
   | fish(tool: Id, rod: Id, Hole, Place)  // puts the tool in its place with the end of the rod
+  | thread(Line)
+  | pull(Line)
 
 // Every thing that the action names.
 pub fn Action.things(self) -> List<Id> {
@@ -38,6 +46,7 @@ pub fn Action.things(self) -> List<Id> {
     :fasten(exit, _, means) => [exit] + means.tools()
     :post(tool, hole) => [tool, hole.exit]
     :fish(tool, rod, hole, place) => [tool, rod, hole.exit] + anchors(place)
+    :thread(line) | :pull(line) => line.things()
   }
 }
 
@@ -49,7 +58,18 @@ pub fn Action.tools_in_hand(self) -> List<Id> {
     :put(tool, _) | :unlock(_, tool) | :post(tool, _) => [tool]
     :fasten(_, _, means) => means.tools()
     :fish(tool, rod, _, _) => [tool, rod]
+    :thread(line) => [line.string]
+    :pull(_) => []
   }
+}
+
+fn Line.things(self) -> List<Id> {
+  worked: List<Id> = match @job {
+    :work(exit, _) => [exit]
+    :drag(furniture, place) => [furniture] + anchors(place)
+  }
+
+  [@string, @hole.exit] + worked
 }
 
 fn Means.tools(self) -> List<Id> {

@@ -70,6 +70,7 @@ pub fn place(room: Room, place: Place) -> Text {
     :at(relation, anchor) => "{relation.words} the {room.things[anchor].name}"
     :outside => "outside"
     :thief => "with the thief"
+    :rigged => "part of a contraption"
   }
 }
 

@@ -205,7 +205,14 @@ fn Parser.noun(edit self) -> Noun {
   var head = qualifiers.pop() else fail @lost()
   if @peek(1) == "of" and not words.is_article(@words.get(@at + 1) else "the") {
     @at += 1
-    suffix = " of {@name().join(" ")}"
+    var rest = @name()
+    last = rest.pop() else fail @lost()
+    if words.is_measure(head) and words.meaning_of(last) is not none {
+      qualifiers.append(rest)
+      head = last
+    } else {
+      suffix = " of {(rest + [last]).join(" ")}"
+    }
   }
 
   if words.meaning_of(head) is none and singular(head) is some(one) {

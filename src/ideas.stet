@@ -1,6 +1,6 @@
 // The actions that the editor thinks worth trying. They needn't be possible, since world.stet
 // decides that. Leaving out the pointless ones is what keeps her search small.
-import ./actions { Action }
+import ./actions { Action, Job, Line }
 import ./room { Aperture, Fastening, Hole, Id, Kind, Place, Room }
 import ./world { World }
 
@@ -43,6 +43,7 @@ pub fn Props.each_idea<E>(self, world: World, way: Id, offer: fn(Action) fails E
     for exit in exits { @close_up(world, exit, holes, offer) }
     for exit in exits[1..] { offer(:open(exit)) }
     @send_back(world, holes, offer)
+    for line in world.lines { offer(:pull(line)) }
   } else {
     for exit in exits {
       @move_furniture(world, exit, offer)
@@ -50,7 +51,12 @@ pub fn Props.each_idea<E>(self, world: World, way: Id, offer: fn(Action) fails E
     }
 
     if world.thief is :perched(step) { offer(:climb_down(step)) }
-    offer(:leave(way))
+
+    // Contraptions can wait until the way is open, which spares her trying them in every order.
+    if world.things[way].is_open {
+      @thread_strings(world, exits, holes, offer)
+      offer(:leave(way))
+    }
   }
 
   @handle_tools(world, offer)
@@ -96,6 +102,41 @@ fn Props.open_up<E>(self, world: World, exit: Id, offer: fn(Action) fails E) {
   }
 
   offer(:open(exit))
+}
+
+fn Props.thread_strings<E>(
+  self,
+  world: World,
+  exits: [Id],
+  holes: [Hole],
+  offer: fn(Action) fails E,
+) {
+  if @of_kind(:string).is_empty() { return }
+  for job in @jobs(world, exits) {
+    if world.lines.any(line => line.job == job) { continue }
+    for string in @of_kind(:string) {
+      for hole in holes { offer(:thread(Line { string, hole, job })) }
+    }
+  }
+}
+
+// What there is for a string to do.
+fn Props.jobs(self, world: World, exits: [Id]) -> List<Job> {
+  var jobs = List<Job>()
+  for exit in exits {
+    for fastening in @undone(world, exit) { jobs.push(:work(exit, fastening)) }
+  }
+
+  for furniture in @of_kind(:furniture) {
+    home = @home(furniture)
+    if world.place(furniture) != home
+        and home is :at(_, anchor)
+        and @room.things[anchor].is_exit() {
+      jobs.push(:drag(furniture, home))
+    }
+  }
+
+  jobs
 }
 
 fn Props.close_up<E>(self, world: World, exit: Id, holes: [Hole], offer: fn(Action) fails E) {

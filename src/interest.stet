@@ -15,6 +15,8 @@ pub table Trick | wit: Size {
   rod           | 4
   magnet        | 5
   tweezers      | 5
+  string        | 6
+  drag          | 6
 }
 
 // Less is duller, and an earlier field outweighs all that follow it.
@@ -44,6 +46,11 @@ pub fn trick_in(room: Room, action: Action) -> Trick? {
     }
     :post(_, _) => :post
     :fish(_, _, _, _) => :rod
+    :thread(line) => match line.job {
+      :work(_, _) => :string
+      :drag(_, _) => :drag
+    }
+    :pull(_) => none
   }
 }
 

@@ -37,6 +37,8 @@ table remark(trick: Trick?) -> Str {
   some(:rod)         => "Your mystery can be solved by poking it with a stick."
   some(:magnet)      => "A magnet. I had three magnets last week, and one of those was from a bishop."
   some(:tweezers)    => "He turned the key from the wrong end. It is in every burglar's primer, just after wiping one's feet."
+  some(:string)      => "String. It is always string. I could knit a cardigan from this year's submissions."
+  some(:drag)        => "Furniture comes when it is pulled. I have seen removal men do it with no air of mystery at all."
 }
 
 // Drafts are counted from 0.

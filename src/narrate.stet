@@ -1,5 +1,5 @@
 // Puts an escape into words, and finds the sentences that would rule it out.
-import ./actions { Action, Means }
+import ./actions { Action, Line, Means }
 import ./describe
 import ./interest
 import ./referee { Escape }
@@ -33,6 +33,8 @@ fn deed(room: Room, action: Action) -> Text {
     :fasten(exit, fastening, means) => fastened(room, exit, fastening, means)
     :post(tool, hole) => "{if hole.aperture == :whole { "dropped" } else { "pushed" }} {room.the(tool)} back in {through(room, hole)}"
     :fish(tool, rod, hole, place) => "passed {room.the(tool)} in {through(room, hole)} on the end of {room.the(rod)}, and tipped it off {describe.place(room, place)}"
+    :thread(line) => "{attached(room, line)}, and led both ends out {through(room, line.hole)}"
+    :pull(line) => pulled(room, line)
   }
 }
 
@@ -57,6 +59,24 @@ fn fastened(room: Room, exit: Id, fastening: Fastening, means: Means) -> Text {
       "drew {room.the(magnet)} across {room.the(exit)}, and the bolt followed it home"
     :tweezers(tweezers) => "gripped the tip of the key through the keyhole with {room.the(tweezers)}, and locked {room.the(exit)}"
   }
+}
+
+fn attached(room: Room, line: Line) -> Text {
+  string = room.the(line.string)
+  match line.job {
+    :work(exit, fastening) => "looped {string} round the {fastening} of {room.the(exit)}"
+    :drag(furniture, _) => "looped {string} round {room.the(furniture)}"
+  }
+}
+
+fn pulled(room: Room, line: Line) -> Text {
+  effect = match line.job {
+    :work(_, :latch) => "the latch came down"
+    :work(_, fastening) => "the {fastening} slid home"
+    :drag(furniture, place) => "{room.the(furniture)} stood {describe.place(room, place)}"
+  }
+
+  "pulled {room.the(line.string)} until {effect}, then let go one end and drew it out"
 }
 
 fn through(room: Room, hole: Hole) -> Text {
@@ -97,7 +117,7 @@ fn remedy(room: Room, action: Action) -> Text? {
       }
       :spring => "The lock of {room.the(exit)} needs a key."
       :jolt => "Nobody heard a sound."
-      :arm => "The {room.things[exit].name} has no letterbox."
+      :arm => stopping_up(room, Hole { exit, aperture: :letterbox })
       :magnet(_) => "The bolt of {room.the(exit)} is brass."
       :rod(tool, _) | :tweezers(tool) => "Remove {room.the(tool)}."
     }
@@ -109,7 +129,20 @@ fn remedy(room: Room, action: Action) -> Text? {
     }
     :open_outward(exit) => "The {room.things[exit].name} opens inwards."
     :climb(step) => "The {room.things[step].name} is rickety."
+    :thread(line) => match line.job {
+      :work(_, _) => stopping_up(room, line.hole)
+      :drag(furniture, _) => "The {room.things[furniture].name} is heavy."
+    }
     :fish(_, rod, _, _) => "Remove {room.the(rod)}."
     else => none
+  }
+}
+
+fn stopping_up(room: Room, hole: Hole) -> Text {
+  exit = room.things[hole.exit]
+  if hole.aperture == :whole {
+    "The {exit.name} is sealed."
+  } else {
+    "The {exit.name} has no {hole.aperture}."
   }
 }

@@ -79,3 +79,26 @@ test "a barricade only holds a door that opens inwards" {
   expect trick("The wardrobe is against the door.") == :outward
   expect method("The wardrobe is against the door. The door opens inwards.") == "none"
 }
+
+test "a string shoots a bolt, and is then pushed back in" {
+  expect method("{bolted} It has a keyhole. There is a length of string.")
+    == "took the string; drew back the bolt of the door; opened the door; looped the string round the bolt of the door, and led both ends out through the keyhole of the door; walked out through the door; shut the door; pulled the string until the bolt slid home, then let go one end and drew it out; pushed the string back in through the keyhole of the door"
+}
+
+test "a string needs a clear hole, and can't get back onto a table" {
+  expect method("{bolted} There is some string.") == "none"
+  expect method("{bolted} It has a keyhole. There is some string. A key is in the lock.") == "none"
+  expect method("{bolted} It has a gap. The string is on the table.") == "none"
+}
+
+test "two fastenings take two strings" {
+  room = "The door is bolted and latched. It has a gap. Nobody heard a sound. The thief has a cord."
+  expect method(room) == "none"
+  expect trick("{room} There is a wire.") == :string
+}
+
+test "a string drags a light barricade" {
+  room = "The door opens inwards and has a gap. The chair is against it. The thief has a cord."
+  expect trick(room) == :drag
+  expect method("{room} The chair is heavy.") == "none"
+}

@@ -15,6 +15,7 @@ pub table Kind | role: Role | bulk: Bulk {
   chimney      | :exit      | :large
   ventilator   | :exit      | :large
   key          | :tool      | :flat
+  string       | :tool      | :thread
   tweezers     | :tool      | :flat
   magnet       | :tool      | :small
   rod          | :tool      | :small
@@ -40,6 +41,7 @@ pub type Place =
   | at(Relation, Id)
   | outside
   | thief
+  | rigged  // part of a contraption, which no scene is found with
 
 // What the writer has said of a thing that the thief can't change.
 pub type Feature =

@@ -95,7 +95,7 @@ fn Search.follow(edit self, room: Room, lead: Lead, action: Action) {
 // when it's wanted saves trying every pocketful.
 fn Position.is_lying_about(self, tool: Id) -> Bool {
   place = @world.place(tool)
-  place.is_in_room() and place is not :at(:in_lock, _) and not @handled.has(tool)
+  place.is_in_room() and place is not (:rigged | :at(:in_lock, _)) and not @handled.has(tool)
 }
 
 fn Search.steps_to(self, last: Size?) -> List<Action> {

@@ -28,7 +28,8 @@ const help = """
     Fittings    lock, bolt, latch, keyhole, gap, letterbox
                 There is a gap under the door. The lock needs a key.
                 The bolt is brass.
-    Things      key, tweezers, magnet, poker, and any scenery that you like
+    Things      key, string, tweezers, magnet, poker,
+                and any scenery that you like
                 The brass key is on the table. The thief has another key.
                 ... on the floor, in the corner, in the middle, in the lock,
                 by the door, under the chair, in the vase, outside

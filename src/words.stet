@@ -17,6 +17,8 @@ pub table meaning_of(noun: Str) -> Meaning? {
   "key" or "latchkey"                         => :thing(:key)
   "ventilator" or "vent" or "grating"         => :thing(:ventilator)
   "tweezers" or "pliers" or "forceps"         => :thing(:tweezers)
+  "string" or "thread" or "twine" or "cord"   => :thing(:string)
+  "wire" or "line" or "ribbon" or "rope"      => :thing(:string)
   "magnet"                                    => :thing(:magnet)
   "rod" or "poker" or "cane" or "stick"       => :thing(:rod)
   "umbrella" or "broom" or "cue"              => :thing(:rod)
@@ -95,6 +97,11 @@ pub const ordinals: List<Text> = [
 ]
 
 pub fn is_verb(word: Str) -> Bool { word is "is" | "has" | "fits" | "needs" | "opens" }
+
+// "A length of string" is just "the string".
+pub fn is_measure(word: Str) -> Bool {
+  word is "piece" | "length" | "ball" | "bit" | "reel" | "coil" | "pair"
+}
 
 pub fn is_connective(word: Str) -> Bool { word is "and" | "but" | "," | "which" | "that" }
 

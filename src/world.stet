@@ -1,7 +1,7 @@
 // The room partway through an escape, and the rules for what the thief can do next.
 //
 // He begins inside the room as the writer described it, and never comes back once he has left.
-import ./actions { Action, Means }
+import ./actions { Action, Line, Means }
 import ./room { Fastening, Hole, Id, Kind, Place, Room, Status }
 
 pub type Thief = inside | perched(Id) | outside
@@ -9,6 +9,7 @@ pub type Thief = inside | perched(Id) | outside
 pub data World {
   things: List<Status>,  // in the same order as the room's
   thief: Thief = :inside,
+  lines: List<Line> = [],
 }
 
 pub fn World.start(room: Room) -> World { World { things: room.things.map(thing => thing.found) } }
@@ -47,6 +48,8 @@ pub fn World.allows(self, room: Room, action: Action) -> Bool {
         and @can_poke(room, rod, hole)
         and @is_exposed(room, place)
     }
+    :thread(line) => @can_thread(room, line)
+    :pull(line) => @has_hold_of(room, line) and @can_pull(room, line)
   }
 }
 
@@ -65,6 +68,8 @@ pub fn World.perform(edit self, action: Action) {
     :fasten(exit, fastening, _) => @things[exit].set_fastened(fastening, true)
     :post(tool, hole) => @things[tool].place = :at(:beside, hole.exit)
     :fish(tool, _, _, place) => @things[tool].place = place
+    :thread(line) => @thread(line)
+    :pull(line) => @pull(line)
   }
 }
 
@@ -87,7 +92,7 @@ pub fn World.is_at(self, room: Room, exit: Id) -> Bool {
 
 fn World.can_touch(self, room: Room, place: Place) -> Bool {
   match place {
-    :wall | :thief => false
+    :wall | :thief | :rigged => false
     :outside => @thief == :outside
     :at(:in_lock, exit) => @is_at(room, exit)
     :floor | :middle | :corner | :at(_, _) => @thief == :inside
@@ -204,4 +209,45 @@ fn World.is_exposed(self, room: Room, place: Place) -> Bool {
   :at(relation, anchor) = place else return place.is_on_floor()
   is_shut_away = room.things[anchor].found.place is :at(:inside | :behind, _)
   relation is :beside | :on | :under and @is_spot(room, place) and not is_shut_away
+}
+
+fn World.can_thread(self, room: Room, line: Line) -> Bool {
+  can_attach = match line.job {
+    :work(exit, fastening) =>
+      fastening != :lock and @is_at(room, exit) and not @things[exit].is_fastened(fastening)
+    :drag(furniture, _) => @can_move(room, furniture) and not room.things[furniture].has(:heavy)
+  }
+
+  can_attach
+    and @holds_a(room, :string, line.string)
+    and @is_clear(room, line.hole)
+    and is_straight(room, line.hole)
+}
+
+fn World.thread(edit self, line: Line) {
+  @things[line.string].place = :rigged
+  @lines.push(line)
+}
+
+fn World.has_hold_of(self, room: Room, line: Line) -> Bool {
+  @thief == :outside and @lines.has(line) and @is_clear(room, line.hole)
+}
+
+fn World.can_pull(self, room: Room, line: Line) -> Bool {
+  match line.job {
+    :work(exit, fastening) => @can_fasten(room, exit, fastening)
+    // Furniture only comes towards whoever is pulling.
+    :drag(furniture, place) =>
+      place is :at(_, exit) and exit == line.hole.exit and @can_stand(room, furniture, place)
+  }
+}
+
+fn World.pull(edit self, line: Line) {
+  match line.job {
+    :work(exit, fastening) => @things[exit].set_fastened(fastening, true)
+    :drag(furniture, place) => @things[furniture].place = place
+  }
+
+  @things[line.string].place = :thief
+  @lines.retain(each => each != line)
 }
