@@ -12,7 +12,11 @@ pub type Means =
   | tweezers(Id)  // They turn the key that's in the lock.
 
 // What a string is looped round, and so what pulling it will do.
-pub type Job = work(Id, Fastening) | drag(Id, Place)
+pub type Job =
+  | work(Id, Fastening)
+  | drag(Id, Place)
+  | turn(exit: Id, pin: Id)  // The pin goes through the bow of the key, as a lever.
+  | ferry(Place)             // Something can be hauled along it to that place.
 
 // A doubled string, with both ends led outside, so that it can be drawn clear afterwards.
 pub data Line { string: Id, hole: Hole, job: Job }
@@ -34,6 +38,7 @@ pub type Action =
   | fish(tool: Id, rod: Id, Hole, Place)  // puts the tool in its place with the end of the rod
   | thread(Line)
   | pull(Line)
+  | haul(Id, Line)
 
 // Every thing that the action names.
 pub fn Action.things(self) -> List<Id> {
@@ -47,6 +52,7 @@ pub fn Action.things(self) -> List<Id> {
     :post(tool, hole) => [tool, hole.exit]
     :fish(tool, rod, hole, place) => [tool, rod, hole.exit] + anchors(place)
     :thread(line) | :pull(line) => line.things()
+    :haul(tool, line) => [tool] + line.things()
   }
 }
 
@@ -58,7 +64,8 @@ pub fn Action.tools_in_hand(self) -> List<Id> {
     :put(tool, _) | :unlock(_, tool) | :post(tool, _) => [tool]
     :fasten(_, _, means) => means.tools()
     :fish(tool, rod, _, _) => [tool, rod]
-    :thread(line) => [line.string]
+    :thread(line) => if line.job is :turn(_, pin) { [line.string, pin] } else { [line.string] }
+    :haul(tool, _) => [tool]
     :pull(_) => []
   }
 }
@@ -67,6 +74,8 @@ fn Line.things(self) -> List<Id> {
   worked: List<Id> = match @job {
     :work(exit, _) => [exit]
     :drag(furniture, place) => [furniture] + anchors(place)
+    :turn(exit, pin) => [exit, pin]
+    :ferry(place) => anchors(place)
   }
 
   [@string, @hole.exit] + worked

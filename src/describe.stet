@@ -24,7 +24,7 @@ fn thing_in(room: Room, id: Id) -> Text {
   sentences.join(" ")
 }
 
-fn qualities(room: Room, thing: Thing) -> List<Text> {
+pub fn qualities(room: Room, thing: Thing) -> List<Text> {
   var all = List<Text>()
   if thing.has_hinges() and not thing.found.is_secured() and not thing.has(:sealed) {
     all.push(if thing.found.is_open { "open" } else { "shut" })

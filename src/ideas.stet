@@ -124,7 +124,17 @@ fn Props.thread_strings<E>(
 fn Props.jobs(self, world: World, exits: [Id]) -> List<Job> {
   var jobs = List<Job>()
   for exit in exits {
-    for fastening in @undone(world, exit) { jobs.push(:work(exit, fastening)) }
+    for fastening in @undone(world, exit) {
+      if fastening == :lock {
+        for pin in @of_kind(:pin) { jobs.push(:turn(exit, pin)) }
+      } else {
+        jobs.push(:work(exit, fastening))
+      }
+    }
+  }
+
+  for tool in @tools {
+    if @room.things[tool].kind.bulk == :flat { jobs.push_unique(:ferry(@home(tool))) }
   }
 
   for furniture in @of_kind(:furniture) {
@@ -168,6 +178,10 @@ fn Props.send_back<E>(self, world: World, holes: [Hole], offer: fn(Action) fails
   for tool in @tools {
     home = @home(tool)
     if not world.holds(tool) or not home.is_in_room() { continue }
+    for line in world.lines {
+      if line.job == :ferry(home) { offer(:haul(tool, line)) }
+    }
+
     for hole in holes {
       offer(:post(tool, hole))
       for rod in @of_kind(:rod) { offer(:fish(tool, rod, hole, home)) }

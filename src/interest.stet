@@ -17,10 +17,15 @@ pub table Trick | wit: Size {
   tweezers      | 5
   string        | 6
   drag          | 6
+  key_lever     | 10
+  ropeway       | 11
 }
 
-// Less is duller, and an earlier field outweighs all that follow it.
-pub data Interest { wit: Size = 0, steps: Size = 0 }
+pub fn Trick.is_ingenious(self) -> Bool { @wit >= 10 }
+
+// Less is duller, and an earlier field outweighs all that follow it. So no heap of dull tricks
+// ever adds up to an ingenious one.
+pub data Interest { marvels: Size = 0, wit: Size = 0, steps: Size = 0 }
 
 Interest is Ordered
 
@@ -49,8 +54,10 @@ pub fn trick_in(room: Room, action: Action) -> Trick? {
     :thread(line) => match line.job {
       :work(_, _) => :string
       :drag(_, _) => :drag
+      :turn(_, _) => :key_lever
+      :ferry(_) => :ropeway
     }
-    :pull(_) => none
+    :pull(_) | :haul(_, _) => none
   }
 }
 
@@ -58,6 +65,7 @@ pub fn Interest.add(edit self, room: Room, action: Action) {
   @steps += 1
   trick = trick_in(room, action) else return
   @wit += trick.wit
+  if trick.is_ingenious() { @marvels += 1 }
 }
 
 pub fn Interest.of(room: Room, steps: [Action]) -> Interest {

@@ -3,6 +3,7 @@ import ./interest { Trick }
 import ./narrate
 import ./referee { Escape }
 import ./room { Room }
+import ./speech
 
 const greetings: List<Text> = [
   "Thank you for your manuscript, which I read in the time it took the kettle to boil.",
@@ -39,6 +40,8 @@ table remark(trick: Trick?) -> Str {
   some(:tweezers)    => "He turned the key from the wrong end. It is in every burglar's primer, just after wiping one's feet."
   some(:string)      => "String. It is always string. I could knit a cardigan from this year's submissions."
   some(:drag)        => "Furniture comes when it is pulled. I have seen removal men do it with no air of mystery at all."
+  some(:key_lever)   => "I have found nothing duller than a key that turns itself, and I have tried."
+  some(:ropeway)     => "I have found nothing duller than a small aerial railway, and I have tried."
 }
 
 // Drafts are counted from 0.
@@ -70,6 +73,18 @@ pub fn rejection(escape: Escape, draft: Size, is_repeat: Bool) -> List<Text> {
     letter.push("P.S. You might try: \"{remedy}\"")
   }
 
+  letter
+}
+
+pub fn acceptance(escape: Escape, trick: Trick) -> List<Text> {
+  var letter: List<Text> = [
+    "Dear Author,",
+    "{remark(trick)} I let my tea go cold. I have taken the liberty of writing it up for you.",
+    "THE LAST CHAPTER",
+  ]
+  letter.append(speech.closing_speech(escape, trick))
+  letter.push("We shall publish in the spring. Please do not write a sequel.")
+  letter.push("Yours, wide awake,\n{signature}")
   letter
 }
 

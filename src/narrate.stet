@@ -35,6 +35,10 @@ fn deed(room: Room, action: Action) -> Text {
     :fish(tool, rod, hole, place) => "passed {room.the(tool)} in {through(room, hole)} on the end of {room.the(rod)}, and tipped it off {describe.place(room, place)}"
     :thread(line) => "{attached(room, line)}, and led both ends out {through(room, line.hole)}"
     :pull(line) => pulled(room, line)
+    :haul(tool, line) => {
+      :ferry(place) = line.job else panic("the rules only let him haul along a ropeway")
+      "hung {room.the(tool)} on {room.the(line.string)}, hauled it in like washing, and shook it loose {describe.place(room, place)}"
+    }
   }
 }
 
@@ -66,17 +70,27 @@ fn attached(room: Room, line: Line) -> Text {
   match line.job {
     :work(exit, fastening) => "looped {string} round the {fastening} of {room.the(exit)}"
     :drag(furniture, _) => "looped {string} round {room.the(furniture)}"
+    :turn(exit, pin) => "put {room.the(pin)} through the bow of the key in {room.the(exit)}, hitched {string} to its tip"
+    :ferry(place) => "looped {string} round {room.the(anchor_of(place))}"
   }
 }
 
+fn anchor_of(place: Place) -> Id {
+  :at(_, anchor) = place else panic("the rules only let a ropeway be tied to something")
+  anchor
+}
+
 fn pulled(room: Room, line: Line) -> Text {
+  string = room.the(line.string)
   effect = match line.job {
     :work(_, :latch) => "the latch came down"
     :work(_, fastening) => "the {fastening} slid home"
     :drag(furniture, place) => "{room.the(furniture)} stood {describe.place(room, place)}"
+    :turn(_, pin) => return "pulled {string}, so that {room.the(pin)} turned the key, dropped free and followed it out"
+    :ferry(_) => return "let go one end of {string} and drew it out"
   }
 
-  "pulled {room.the(line.string)} until {effect}, then let go one end and drew it out"
+  "pulled {string} until {effect}, then let go one end and drew it out"
 }
 
 fn through(room: Room, hole: Hole) -> Text {
@@ -130,7 +144,7 @@ fn remedy(room: Room, action: Action) -> Text? {
     :open_outward(exit) => "The {room.things[exit].name} opens inwards."
     :climb(step) => "The {room.things[step].name} is rickety."
     :thread(line) => match line.job {
-      :work(_, _) => stopping_up(room, line.hole)
+      :work(_, _) | :turn(_, _) | :ferry(_) => stopping_up(room, line.hole)
       :drag(furniture, _) => "The {room.things[furniture].name} is heavy."
     }
     :fish(_, rod, _, _) => "Remove {room.the(rod)}."

@@ -102,3 +102,18 @@ test "a string drags a light barricade" {
   expect trick(room) == :drag
   expect method("{room} The chair is heavy.") == "none"
 }
+
+test "a pin and a string turn a key that's in the lock" {
+  room = "{locked} The key is in the lock. There is a gap under the door. There is a thread."
+  expect method(room) == "none"
+  expect trick("{room} There is a hairpin.") == :key_lever
+  expect trick("{room} There is a hairpin. There are tweezers. The door has a keyhole.")
+    == :tweezers
+}
+
+test "a ropeway carries a key to the table, but not through a keyhole or into a vase" {
+  room = "{locked} The key is on the table. The thief has a cord."
+  expect trick("{room} There is a ventilator.") == :ropeway
+  expect method("{room} The door has a keyhole.") == "none"
+  expect method("{room} There is a ventilator. The key is in a vase.") == "none"
+}

@@ -17,6 +17,7 @@ pub table Kind | role: Role | bulk: Bulk {
   key          | :tool      | :flat
   string       | :tool      | :thread
   tweezers     | :tool      | :flat
+  pin          | :tool      | :flat
   magnet       | :tool      | :small
   rod          | :tool      | :small
   furniture    | :furniture | :large

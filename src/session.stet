@@ -2,6 +2,7 @@
 import printf
 import unicode/wrapping
 import ./describe
+import ./interest { Trick }
 import ./letters
 import ./manuscript { Manuscript }
 import ./narrate
@@ -28,7 +29,7 @@ const help = """
     Fittings    lock, bolt, latch, keyhole, gap, letterbox
                 There is a gap under the door. The lock needs a key.
                 The bolt is brass.
-    Things      key, string, tweezers, magnet, poker,
+    Things      key, string, hairpin, tweezers, magnet, poker,
                 and any scenery that you like
                 The brass key is on the table. The thief has another key.
                 ... on the floor, in the corner, in the middle, in the lock,
@@ -49,6 +50,7 @@ pub type Session {
   drafts_sent: Size = 0,
   has_unsent_changes: Bool = false,
   last_method: List<Text> = [],
+  discoveries: List<Trick> = [],
   pub readonly is_over: Bool = false,
 }
 
@@ -100,7 +102,12 @@ fn Session.send(edit self) -> List<Text> {
   letter = match search.dullest_escape(room) {
     :escape(escape) => {
       method = narrate.deeds(escape)
-      letters.rejection(escape, draft, is_repeat: method == @last_method)
+      if interest.chief_trick(room, escape.steps) is some(trick) and trick.is_ingenious() {
+        @discoveries.push_unique(trick)
+        letters.acceptance(escape, trick) + [score(@discoveries.size)]
+      } else {
+        letters.rejection(escape, draft, is_repeat: method == @last_method)
+      }
     }
     :out_of_ideas => letters.puzzlement(room, draft, is_out_of_time: false)
     :out_of_time => letters.puzzlement(room, draft, is_out_of_time: true)
@@ -110,6 +117,15 @@ fn Session.send(edit self) -> List<Text> {
   @has_unsent_changes = false
   @last_method = method
   page(letter)
+}
+
+fn score(discoveries: Size) -> Text {
+  total = Trick.all.count(trick => trick.is_ingenious())
+  if discoveries == total {
+    return "[You have found all {total} ingenious methods. She is retiring to the coast.]"
+  }
+
+  "[You have found {discoveries} of the {total} ingenious methods that she knows.]"
 }
 
 fn notes(paragraphs: [Text]) -> List<Text> {

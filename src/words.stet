@@ -19,6 +19,8 @@ pub table meaning_of(noun: Str) -> Meaning? {
   "tweezers" or "pliers" or "forceps"         => :thing(:tweezers)
   "string" or "thread" or "twine" or "cord"   => :thing(:string)
   "wire" or "line" or "ribbon" or "rope"      => :thing(:string)
+  "pin" or "hairpin" or "hatpin" or "needle"  => :thing(:pin)
+  "pencil" or "nail" or "skewer" or "matchstick" => :thing(:pin)
   "magnet"                                    => :thing(:magnet)
   "rod" or "poker" or "cane" or "stick"       => :thing(:rod)
   "umbrella" or "broom" or "cue"              => :thing(:rod)

@@ -50,6 +50,13 @@ pub fn World.allows(self, room: Room, action: Action) -> Bool {
     }
     :thread(line) => @can_thread(room, line)
     :pull(line) => @has_hold_of(room, line) and @can_pull(room, line)
+    :haul(tool, line) => {
+      :ferry(place) = line.job else return false
+      room.things[tool].kind.bulk == :flat
+        and @has_hold_of(room, line)
+        and @can_send_in(room, tool, line.hole)
+        and @is_exposed(room, place)
+    }
   }
 }
 
@@ -70,6 +77,7 @@ pub fn World.perform(edit self, action: Action) {
     :fish(tool, _, _, place) => @things[tool].place = place
     :thread(line) => @thread(line)
     :pull(line) => @pull(line)
+    :haul(tool, line) => if line.job is :ferry(place) { @things[tool].place = place }
   }
 }
 
@@ -216,6 +224,12 @@ fn World.can_thread(self, room: Room, line: Line) -> Bool {
     :work(exit, fastening) =>
       fastening != :lock and @is_at(room, exit) and not @things[exit].is_fastened(fastening)
     :drag(furniture, _) => @can_move(room, furniture) and not room.things[furniture].has(:heavy)
+    :turn(exit, pin) => @is_at(room, exit)
+      and @has_key_in(exit)
+      and not @things[exit].is_locked
+      and @holds_a(room, :pin, pin)
+    :ferry(place) =>
+      @thief == :inside and place is :at(_, anchor) and room.things[anchor].is_landmark()
   }
 
   can_attach
@@ -226,6 +240,7 @@ fn World.can_thread(self, room: Room, line: Line) -> Bool {
 
 fn World.thread(edit self, line: Line) {
   @things[line.string].place = :rigged
+  if line.job is :turn(_, pin) { @things[pin].place = :rigged }
   @lines.push(line)
 }
 
@@ -236,6 +251,10 @@ fn World.has_hold_of(self, room: Room, line: Line) -> Bool {
 fn World.can_pull(self, room: Room, line: Line) -> Bool {
   match line.job {
     :work(exit, fastening) => @can_fasten(room, exit, fastening)
+    // The pin has to follow the string out.
+    :turn(exit, _) =>
+      @can_fasten(room, exit, :lock) and @has_key_in(exit) and line.hole.aperture != :keyhole
+    :ferry(_) => true
     // Furniture only comes towards whoever is pulling.
     :drag(furniture, place) =>
       place is :at(_, exit) and exit == line.hole.exit and @can_stand(room, furniture, place)
@@ -246,6 +265,11 @@ fn World.pull(edit self, line: Line) {
   match line.job {
     :work(exit, fastening) => @things[exit].set_fastened(fastening, true)
     :drag(furniture, place) => @things[furniture].place = place
+    :turn(exit, pin) => {
+      @things[exit].is_locked = true
+      @things[pin].place = :thief
+    }
+    :ferry(_) => {}
   }
 
   @things[line.string].place = :thief
