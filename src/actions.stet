@@ -21,6 +21,14 @@ pub type Job =
 // A doubled string, with both ends led outside, so that it can be drawn clear afterwards.
 pub data Line { string: Id, hole: Hole, job: Job }
 
+// What the ice is holding up until it melts.
+pub type Load =
+  | latch
+  | furniture(Id)                   // tilted back from the door
+  | weight(weight: Id, string: Id)  // The string runs to the bolt.
+
+pub data Prop { ice: Id, exit: Id, load: Load }
+
 pub type Action =
   | pick_up(Id)
   | put(Id, Place)
@@ -39,6 +47,8 @@ pub type Action =
   | thread(Line)
   | pull(Line)
   | haul(Id, Line)
+  | prop(Prop)
+  | melt(Id)
 
 // Every thing that the action names.
 pub fn Action.things(self) -> List<Id> {
@@ -53,6 +63,8 @@ pub fn Action.things(self) -> List<Id> {
     :fish(tool, rod, hole, place) => [tool, rod, hole.exit] + anchors(place)
     :thread(line) | :pull(line) => line.things()
     :haul(tool, line) => [tool] + line.things()
+    :prop(prop) => [prop.exit] + prop.tools() + if prop.load is :furniture(id) { [id] } else { [] }
+    :melt(ice) => [ice]
   }
 }
 
@@ -66,7 +78,8 @@ pub fn Action.tools_in_hand(self) -> List<Id> {
     :fish(tool, rod, _, _) => [tool, rod]
     :thread(line) => if line.job is :turn(_, pin) { [line.string, pin] } else { [line.string] }
     :haul(tool, _) => [tool]
-    :pull(_) => []
+    :prop(prop) => prop.tools()
+    :pull(_) | :melt(_) => []
   }
 }
 
@@ -79,6 +92,10 @@ fn Line.things(self) -> List<Id> {
   }
 
   [@string, @hole.exit] + worked
+}
+
+pub fn Prop.tools(self) -> List<Id> {
+  if @load is :weight(weight, string) { [@ice, weight, string] } else { [@ice] }
 }
 
 fn Means.tools(self) -> List<Id> {

@@ -4,12 +4,17 @@ import ./room { Fastening, Feature, Id, Place, Room, Thing }
 // One paragraph for each thing, and then for the room as a whole.
 pub fn scene(room: Room) -> List<Text> {
   var paragraphs = List.filled_by(room.things.size, id => thing_in(room, id))
+  if room.puddle is some(puddle) { paragraphs.push("The puddle is {place(room, puddle)}.") }
   if room.is_quiet { paragraphs.push("Nobody heard a sound.") }
   paragraphs
 }
 
 fn thing_in(room: Room, id: Id) -> Text {
   thing = room.things[id]
+  if thing.kind == :ice and room.puddle is not none {
+    return "The {thing.name} was {place(room, thing.found.place)} before it melted."
+  }
+
   var sentences: List<Text> = ["The {thing.name} {thing.verb()} {listed(qualities(room, thing))}."]
 
   fittings = Feature.all.filter(each => thing.has(each)).filter_map(each => as_fitting(thing, each))
@@ -88,6 +93,7 @@ pub fn changes(before: Room, after: Room) -> List<Text> {
 
   var changes = cuts.map(thing => "Cut: the {thing.name}.")
   changes.append(scene(after).filter(paragraph => not old_scene.has(paragraph)))
+  if before.puddle is not none and after.puddle is none { changes.push("Cut: the puddle.") }
   if before.is_quiet and not after.is_quiet { changes.push("Somebody heard a noise.") }
   changes
 }

@@ -81,6 +81,7 @@ pub fn remove_fitting(edit room: Room, exit: Id, fitting: Feature) {
 // Whatever was on it, or placed by it, is left on the floor.
 pub fn remove(edit room: Room, removed: Id) {
   _ = room.things.remove(removed)
+  room.puddle = room.puddle.map(place => renumbered(place, removed))
   for edit thing in room.things {
     thing.found.place = renumbered(thing.found.place, removed)
     thing.misfits = thing.misfits.filter_map(exit => new_id(exit, removed))
@@ -149,8 +150,19 @@ fn objection_to_place(room: Room, id: Id, place: Place) -> Text? {
   none
 }
 
-// A door and its barricade can be mentioned in either order, so this waits for the sentence's end.
-pub fn check_barricades(room: Room) {
+pub fn move_puddle(edit room: Room, place: Place) {
+  if not place.is_in_room() or place is :at(:in_lock | :against, _) {
+    fail Objection { message: "That's no place for a puddle." }
+  }
+
+  room.puddle = place
+}
+
+pub const one_block = "One block of ice and one puddle to a mystery. It's a rule of the house."
+
+// What can be got wrong in more than one order, and so waits for the end of the sentence.
+pub fn check(room: Room) {
+  if room.things.count(thing => thing.kind == :ice) > 1 { fail Objection { message: one_block } }
   for thing in room.things {
     if thing.found.place is :at(:against, door) and room.things[door].found.is_open {
       fail Objection {

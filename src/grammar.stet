@@ -220,7 +220,8 @@ fn Parser.noun(edit self) -> Noun {
     if article is :the | :a { article = :every }
   }
 
-  meaning = words.meaning_of(head) else :thing(:scenery)
+  var meaning = words.meaning_of(head) else :thing(:scenery)
+  if meaning == :puddle and not suffix.is_empty() { meaning = :thing(:scenery) }  // It isn't water.
   var noun = Noun { article, head, qualifiers, suffix, meaning }
   if meaning is :fitting(_) and @accept_any(["of", "on", "in", "under", "beneath", "across"]) {
     if @peek(1) == "the" or @peek(1) == "it" { noun.owner = [@exit()] } else { fail @lost() }

@@ -1,6 +1,6 @@
 // The actions that the editor thinks worth trying. They needn't be possible, since world.stet
 // decides that. Leaving out the pointless ones is what keeps her search small.
-import ./actions { Action, Job, Line }
+import ./actions { Action, Job, Line, Prop }
 import ./room { Aperture, Fastening, Hole, Id, Kind, Place, Room }
 import ./world { World }
 
@@ -44,9 +44,13 @@ pub fn Props.each_idea<E>(self, world: World, way: Id, offer: fn(Action) fails E
     for exit in exits[1..] { offer(:open(exit)) }
     @send_back(world, holes, offer)
     for line in world.lines { offer(:pull(line)) }
+    if @room.puddle is not none {
+      for ice in @of_kind(:ice) { offer(:melt(ice)) }
+    }
   } else {
     for exit in exits {
       @move_furniture(world, exit, offer)
+      @stand_on_ice(world, exit, offer)
       @open_up(world, exit, offer)
     }
 
@@ -55,6 +59,7 @@ pub fn Props.each_idea<E>(self, world: World, way: Id, offer: fn(Action) fails E
     // Contraptions can wait until the way is open, which spares her trying them in every order.
     if world.things[way].is_open {
       @thread_strings(world, exits, holes, offer)
+      @set_ice_melting(world, exits, offer)
       offer(:leave(way))
     }
   }
@@ -85,6 +90,42 @@ fn Props.move_furniture<E>(self, world: World, exit: Id, offer: fn(Action) fails
       if @home(furniture) != beside { offer(:shift(furniture, @home(furniture))) }
     } else if is_high and not has_fetched_one {
       offer(:shift(furniture, beside))
+    }
+  }
+}
+
+fn Props.stand_on_ice<E>(self, world: World, exit: Id, offer: fn(Action) fails E) {
+  if not @room.things[exit].has(:high) { return }
+  beside: Place = :at(:beside, exit)
+  for ice in @of_kind(:ice) {
+    if world.place(ice) == beside {
+      offer(:climb(ice))
+      offer(:pick_up(ice))
+    } else {
+      offer(:put(ice, beside))
+    }
+  }
+}
+
+fn Props.set_ice_melting<E>(self, world: World, exits: [Id], offer: fn(Action) fails E) {
+  puddle = @room.puddle else return
+  for ice in @of_kind(:ice) {
+    if world.place(ice) != puddle { offer(:put(ice, puddle)) }
+    for exit in exits {
+      undone = @undone(world, exit)
+      if undone.has(:latch) { offer(:prop(Prop { ice, exit, load: :latch })) }
+      for furniture in @of_kind(:furniture) {
+        if @home(furniture) == :at(:against, exit) {
+          offer(:prop(Prop { ice, exit, load: :furniture(furniture) }))
+        }
+      }
+
+      if not undone.has(:bolt) { continue }
+      for weight in @of_kind(:weight) {
+        for string in @of_kind(:string) {
+          offer(:prop(Prop { ice, exit, load: :weight(weight, string) }))
+        }
+      }
     }
   }
 }

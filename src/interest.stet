@@ -19,6 +19,10 @@ pub table Trick | wit: Size {
   drag          | 6
   key_lever     | 10
   ropeway       | 11
+  ice_step      | 12
+  ice_latch     | 13
+  ice_barricade | 14
+  ice_bolt      | 15
 }
 
 pub fn Trick.is_ingenious(self) -> Bool { @wit >= 10 }
@@ -34,7 +38,16 @@ pub fn trick_in(room: Room, action: Action) -> Trick? {
     :pick_up(_) | :put(_, _) | :unfasten(_, _) | :unlock(_, _) | :open(_) | :shut(_) => none
     :shift(_, _) | :climb_down(_) => none
     :open_outward(_) => :outward
-    :climb(_) => :step_up
+    :climb(step) => if room.things[step].kind == :ice and room.puddle is not none {
+      :ice_step
+    } else {
+      :step_up
+    }
+    :prop(prop) => match prop.load {
+      :latch => :ice_latch
+      :furniture(_) => :ice_barricade
+      :weight(_, _) => :ice_bolt
+    }
     :leave(exit) => match room.things[exit].kind {
       :door => none
       :chimney => :chimney
@@ -57,7 +70,7 @@ pub fn trick_in(room: Room, action: Action) -> Trick? {
       :turn(_, _) => :key_lever
       :ferry(_) => :ropeway
     }
-    :pull(_) | :haul(_, _) => none
+    :pull(_) | :haul(_, _) | :melt(_) => none
   }
 }
 

@@ -26,22 +26,26 @@ const farewells: List<Text> = [
 const signature = "M. Pruett, Editor"
 
 table remark(trick: Trick?) -> Str {
-  none               => "I have found a door. I am afraid that he used it."
-  some(:window)      => "You have left him a window. They are very like doors, only higher up."
-  some(:spring_lock) => "You never said that it wasn't a spring lock. My own flat has one, and it locks me out twice a month without any help from a criminal."
-  some(:chimney)     => "There is a chimney. A stout man in red manages this every year, and nobody sends for the police."
-  some(:jolt)        => "A latch falls if you hit the woodwork. My nephew found this out at the age of four."
-  some(:outward)     => "You never said which way the door opens. I have therefore hung it the other way."
-  some(:step_up)     => "It is a long way up, I grant you. That is what furniture is for."
-  some(:post)        => "What can be carried out can be pushed back in. The postman does it daily, and is not thought a master criminal."
-  some(:arm)         => "You have given him a letterbox, and I must assume that he has an arm."
-  some(:rod)         => "Your mystery can be solved by poking it with a stick."
-  some(:magnet)      => "A magnet. I had three magnets last week, and one of those was from a bishop."
-  some(:tweezers)    => "He turned the key from the wrong end. It is in every burglar's primer, just after wiping one's feet."
-  some(:string)      => "String. It is always string. I could knit a cardigan from this year's submissions."
-  some(:drag)        => "Furniture comes when it is pulled. I have seen removal men do it with no air of mystery at all."
-  some(:key_lever)   => "I have found nothing duller than a key that turns itself, and I have tried."
-  some(:ropeway)     => "I have found nothing duller than a small aerial railway, and I have tried."
+  none                 => "I have found a door. I am afraid that he used it."
+  some(:window)        => "You have left him a window. They are very like doors, only higher up."
+  some(:spring_lock)   => "You never said that it wasn't a spring lock. My own flat has one, and it locks me out twice a month without any help from a criminal."
+  some(:chimney)       => "There is a chimney. A stout man in red manages this every year, and nobody sends for the police."
+  some(:jolt)          => "A latch falls if you hit the woodwork. My nephew found this out at the age of four."
+  some(:outward)       => "You never said which way the door opens. I have therefore hung it the other way."
+  some(:step_up)       => "It is a long way up, I grant you. That is what furniture is for."
+  some(:post)          => "What can be carried out can be pushed back in. The postman does it daily, and is not thought a master criminal."
+  some(:arm)           => "You have given him a letterbox, and I must assume that he has an arm."
+  some(:rod)           => "Your mystery can be solved by poking it with a stick."
+  some(:magnet)        => "A magnet. I had three magnets last week, and one of those was from a bishop."
+  some(:tweezers)      => "He turned the key from the wrong end. It is in every burglar's primer, just after wiping one's feet."
+  some(:string)        => "String. It is always string. I could knit a cardigan from this year's submissions."
+  some(:drag)          => "Furniture comes when it is pulled. I have seen removal men do it with no air of mystery at all."
+  some(:key_lever)     => "I have found nothing duller than a key that turns itself, and I have tried."
+  some(:ropeway)       => "I have found nothing duller than a small aerial railway, and I have tried."
+  some(:ice_step)      => "I have found nothing duller than a step that melts, and I have tried."
+  some(:ice_latch)     => "I had taken the ice for a mere refreshment. I have found nothing duller that will do."
+  some(:ice_barricade) => "I have found nothing duller than furniture that moves in the night, and I have tried."
+  some(:ice_bolt)      => "I have drawn this one out twice on my blotter, and I have found nothing duller."
 }
 
 // Drafts are counted from 0.
@@ -66,6 +70,7 @@ pub fn rejection(escape: Escape, draft: Size, is_repeat: Bool) -> List<Text> {
   var steps = List<Text>()
   for at, deed in narrate.deeds(escape) { steps.push("{at + 1}. He {deed}.") }
   letter.push(steps.join("\n"))
+  if escape.room.puddle is not none { letter.push("I expect that the ice was for the drinks.") }
   letter.push("That leaves the room just as you describe it, and the reader asleep.")
   letter.push(closing(draft))
 

@@ -4,7 +4,7 @@ import ./grammar { Fact, Noun, Statement }
 import ./room { Feature, Id, Kind, Place, Relation, Room, Thing }
 import ./words { Objection, Quality }
 
-type Subject = thing(Id) | fitting(Id, Feature) | thief | room
+type Subject = thing(Id) | fitting(Id, Feature) | puddle | thief | room
 
 pub type Manuscript {
   pub readonly room: Room = Room {},
@@ -28,7 +28,7 @@ pub fn Manuscript.write(edit self, sentence: Str) {
     }
   }
 
-  furnish.check_barricades(revised.room)
+  furnish.check(revised.room)
   self = revised
 }
 
@@ -89,14 +89,18 @@ fn suits(subject: Subject, quality: Quality) -> Bool {
 fn id_of(subject: Subject) -> Id {
   match subject {
     :thing(id) | :fitting(id, _) => id
-    :thief | :room => fail Objection {
-      message: "Leave the {subject} to me, and stick to the furnishings.",
+    :puddle | :thief | :room => fail Objection {
+      message: "I can't make that apply to the {subject}.",
     }
   }
 }
 
 fn Manuscript.move(edit self, subject: Subject, place: Place) {
-  furnish.move(edit @room, id_of(subject), place)
+  if subject == :puddle {
+    furnish.move_puddle(edit @room, place)
+  } else {
+    furnish.move(edit @room, id_of(subject), place)
+  }
 }
 
 fn Manuscript.place_at(self, relation: Relation, anchor: Subject) -> Place {
@@ -109,6 +113,8 @@ fn Manuscript.remove(edit self, noun: Noun) {
   for subject in @mentioned(noun) {
     if subject is :fitting(exit, fitting) {
       furnish.remove_fitting(edit @room, exit, fitting)
+    } else if subject == :puddle {
+      @room.puddle = none
     } else {
       removed.push(id_of(subject))
     }
@@ -122,6 +128,7 @@ fn Manuscript.remove(edit self, noun: Noun) {
 fn Manuscript.mentioned(self, noun: Noun) -> List<Subject> {
   match noun.meaning {
     :thief => [:thief]
+    :puddle => [:puddle]
     :room => [:room]
     :pronoun => {
       if @topic.is_empty() {
@@ -191,6 +198,11 @@ fn Manuscript.resolve(edit self, noun: Noun, edit known: Known) -> List<Subject>
   subjects = match noun.meaning {
     :thing(kind) => @resolve_things(noun, kind).map(id => Subject.thing(id))
     :fitting(fitting) => @resolve_fittings(noun, fitting, edit known)
+    :puddle => {
+      if noun.article is not (:the | :a) { fail Objection { message: furnish.one_block } }
+      @room.puddle = @room.puddle else :floor
+      return [:puddle]
+    }
     :thief | :room | :pronoun => @mentioned(noun)
   }
 

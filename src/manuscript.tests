@@ -60,6 +60,9 @@ test "a sentence that can't be so is refused whole" {
     "The owl is under the key",
     "The thief is in the corner",
     "The thief has no key",
+    "There are two blocks of ice",
+    "There are two puddles",
+    "The puddle is outside",
     "The owl is against the door",
     "The table is against the door and the door is open",
     "The lock is small",

@@ -1,14 +1,23 @@
 // Puts an escape into words, and finds the sentences that would rule it out.
-import ./actions { Action, Line, Means }
+import ./actions { Action, Line, Means, Prop }
 import ./describe
 import ./interest
 import ./referee { Escape }
 import ./room { Fastening, Hole, Id, Place, Room }
 
 // What he did at each step, worded to follow "He".
-pub fn deeds(escape: Escape) -> List<Text> { escape.steps.map(step => deed(escape.room, step)) }
+pub fn deeds(escape: Escape) -> List<Text> {
+  var deeds = List<Text>(), prop: Prop? = none
+  for step in escape.steps {
+    if step is :prop(each) { prop = each }
+    deeds.push(deed(escape.room, step, prop))
+  }
 
-fn deed(room: Room, action: Action) -> Text {
+  deeds
+}
+
+// The prop is the one that he has set up so far.
+fn deed(room: Room, action: Action, prop: Prop?) -> Text {
   match action {
     :pick_up(tool) => "took {room.the(tool)}"
     :put(tool, place) => "put {room.the(tool)} {describe.place(room, place)}"
@@ -35,6 +44,8 @@ fn deed(room: Room, action: Action) -> Text {
     :fish(tool, rod, hole, place) => "passed {room.the(tool)} in {through(room, hole)} on the end of {room.the(rod)}, and tipped it off {describe.place(room, place)}"
     :thread(line) => "{attached(room, line)}, and led both ends out {through(room, line.hole)}"
     :pull(line) => pulled(room, line)
+    :prop(each) => propped(room, each)
+    :melt(ice) => melted(room, ice, prop)
     :haul(tool, line) => {
       :ferry(place) = line.job else panic("the rules only let him haul along a ropeway")
       "hung {room.the(tool)} on {room.the(line.string)}, hauled it in like washing, and shook it loose {describe.place(room, place)}"
@@ -93,6 +104,27 @@ fn pulled(room: Room, line: Line) -> Text {
   "pulled {string} until {effect}, then let go one end and drew it out"
 }
 
+fn propped(room: Room, prop: Prop) -> Text {
+  ice = room.the(prop.ice)
+  exit = room.the(prop.exit)
+  match prop.load {
+    :latch => "wedged {ice} under the latch of {exit}, so that nothing else held it up"
+    :furniture(furniture) =>
+      "tilted {room.the(furniture)} back, just clear of {exit}, and propped it on {ice}"
+    :weight(weight, string) => "stood {room.the(weight)} on {ice} by {exit}, and ran {room.the(string)} taut from it to the knob of the bolt"
+  }
+}
+
+fn melted(room: Room, ice: Id, prop: Prop?) -> Text {
+  going = "went home, and {room.the(ice)} melted"
+  load = prop?.load else return "{going} into the puddle"
+  match load {
+    :latch => "{going} into the puddle and let the latch fall"
+    :furniture(furniture) => "{going} into the puddle and lowered {room.the(furniture)} into place"
+    :weight(weight, string) => "{going} into the puddle. Down sank {room.the(weight)}, home went the bolt, and {room.the(string)} slipped off onto the floor"
+  }
+}
+
 fn through(room: Room, hole: Hole) -> Text {
   match hole.aperture {
     :gap => "through the gap under {room.the(hole.exit)}"
@@ -142,6 +174,8 @@ fn remedy(room: Room, action: Action) -> Text? {
       "The {room.things[tool].name} {room.things[tool].verb()} {describe.place(room, place)}."
     }
     :open_outward(exit) => "The {room.things[exit].name} opens inwards."
+    :climb(step) if room.things[step].kind == :ice =>
+      "The {room.things[step].name} is in the corner."
     :climb(step) => "The {room.things[step].name} is rickety."
     :thread(line) => match line.job {
       :work(_, _) | :turn(_, _) | :ferry(_) => stopping_up(room, line.hole)

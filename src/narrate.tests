@@ -117,3 +117,44 @@ test "a ropeway carries a key to the table, but not through a keyhole or into a 
   expect method("{room} The door has a keyhole.") == "none"
   expect method("{room} There is a ventilator. The key is in a vase.") == "none"
 }
+
+const thawed = "There is a block of ice. There is a puddle by the door."
+
+test "ice lets a latch fall, if a thump would have been heard" {
+  room = "The door is latched. {thawed}"
+  expect trick(room) == :jolt
+  expect method("{room} Nobody heard a sound.")
+    == "took the ice; raised the latch of the door; opened the door; wedged the ice under the latch of the door, so that nothing else held it up; walked out through the door; shut the door; went home, and the ice melted into the puddle and let the latch fall"
+}
+
+test "the puddle has to be there, be in the right place, and come from something" {
+  room = "The door is latched. Nobody heard a sound. {thawed}"
+  expect method(
+    "{room} {each("There is no puddle.", "The puddle is in the corner.", "Remove the ice.")}"
+  ) == "none"
+}
+
+test "even a dull thief has to leave the puddle" {
+  expect method("There is a door. The ice is on the table. There is a pool of water in the corner.")
+    == "took the ice; opened the door; put the ice in the corner; walked out through the door; shut the door; went home, and the ice melted into the puddle"
+}
+
+test "ice is only an ingenious step if it melts" {
+  room = "There is a skylight and a block of ice."
+  expect trick(room) == :step_up
+  expect trick("{room} There is a puddle under the skylight.") == :ice_step
+  expect trick("{room} There is a puddle under the skylight. There is a chair.") == :step_up
+}
+
+test "ice lowers a barricade" {
+  room = "The wardrobe is against the door. The door opens inwards. {thawed}"
+  expect trick("{room} {each("", "The puddle is under the wardrobe.")}") == :ice_barricade
+  expect method("{room} The wardrobe is nailed down.") == "none"
+}
+
+test "ice, a weight and a string shoot a bolt, and all end up on the floor" {
+  room = "{bolted} {thawed} There is a candlestick and a ball of twine."
+  expect trick(room) == :ice_bolt
+  expect method("{room} The candlestick is on the table.") == "none"
+  expect trick("{room} The door has a keyhole.") == :string
+}

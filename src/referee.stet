@@ -25,7 +25,7 @@ pub fn is_escape(room: Room, steps: [Action]) -> Bool {
 
 // Whether the thief is outside, and everything is as the writer said that it was found.
 pub fn is_the_scene(room: Room, world: World) -> Bool {
-  if world.thief != :outside { return false }
+  if world.thief != :outside or (world.melted is none) != (room.puddle is none) { return false }
   for id in 0..room.things.size {
     if not is_as_found(room, world, id) { return false }
   }
@@ -36,20 +36,32 @@ pub fn is_the_scene(room: Room, world: World) -> Bool {
 fn is_as_found(room: Room, world: World, id: Id) -> Bool {
   found = room.things[id].found
   actual = world.things[id]
+  if world.melted == id and room.puddle is some(puddle) {
+    return answers_to(room, actual.place, puddle)
+  }
+
   if actual == found { return true }
   Status { ..actual, place: found.place } == found
-    and answers_to(actual.place, found.place)
+    and answers_to(room, actual.place, found.place)
     and not marks_a_spot(room, id)
 }
 
 // Whether something's place is given by this one's, so that it can't be left just anywhere.
 fn marks_a_spot(room: Room, id: Id) -> Bool {
-  room.things.any(
-    thing => thing.found.place is :at(:beside | :under | :behind, anchor) and anchor == id
-  )
+  room.things.any(thing => is_marked_by(thing.found.place, id))
+    or (room.puddle is some(puddle) and is_marked_by(puddle, id))
+}
+
+fn is_marked_by(place: Place, id: Id) -> Bool {
+  place is :at(:beside | :under | :behind, anchor) and anchor == id
 }
 
 // Whether a thing at the actual place is where the writer said.
-fn answers_to(actual: Place, described: Place) -> Bool {
+fn answers_to(room: Room, actual: Place, described: Place) -> Bool {
+  // The floor by a door is also the floor under its barricade.
+  if actual is :at(:beside, door) and described is :at(:beside | :under, furniture) {
+    if room.things[furniture].found.place == :at(:against, door) { return true }
+  }
+
   actual == described or (described == :floor and actual.is_on_floor())
 }

@@ -20,6 +20,8 @@ pub table Kind | role: Role | bulk: Bulk {
   pin          | :tool      | :flat
   magnet       | :tool      | :small
   rod          | :tool      | :small
+  weight       | :tool      | :small
+  ice          | :tool      | :large
   furniture    | :furniture | :large
   scenery      | :scenery   | :large
 }
@@ -96,7 +98,12 @@ pub data Thing {
   misfits: List<Id> = [],  // the exits whose locks this key doesn't fit
 }
 
-pub data Room { things: List<Thing> = [], is_quiet: Bool = false }
+pub data Room {
+  things: List<Thing> = [],
+  // If there's one, the ice has melted, and its own place is where it began.
+  puddle: Place? = none,
+  is_quiet: Bool = false,
+}
 
 pub fn Place.is_in_room(self) -> Bool { self is not (:outside | :thief) }
 

@@ -29,8 +29,8 @@ const help = """
     Fittings    lock, bolt, latch, keyhole, gap, letterbox
                 There is a gap under the door. The lock needs a key.
                 The bolt is brass.
-    Things      key, string, hairpin, tweezers, magnet, poker,
-                and any scenery that you like
+    Things      key, string, ice, hairpin, tweezers, magnet, poker,
+                candlestick, and any scenery that you like
                 The brass key is on the table. The thief has another key.
                 ... on the floor, in the corner, in the middle, in the lock,
                 by the door, under the chair, in the vase, outside
@@ -38,6 +38,7 @@ const help = """
     Furniture   chair, table, stool, ladder, desk, wardrobe, bed, piano
                 The chair is against the door.
                 ... heavy, rickety, nailed down
+    Puddle      There is a block of ice. There is a puddle by the door.
     Witnesses   Nobody heard a sound.
     Cuts        Remove the chimney. The door has no bolt.
   She uses nothing that you haven't mentioned, but assumes whatever you

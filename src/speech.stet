@@ -29,9 +29,13 @@ pub fn closing_speech(escape: Escape, trick: Trick) -> List<Text> {
 
 // The clue that set the detective thinking, and the line that ends the speech.
 table flourishes(trick: Trick) -> (Str, Str) {
-  :key_lever => ("I asked only why the bow of a key has a hole in it.", "We were so sure that the key had been turned from inside. And so it was! It is only the hand that was elsewhere.")
-  :ropeway   => ("I asked only whether a thing must be put down by the hand that carried it.", "We all supposed that he had put it there, and then left. My friends, he left, and then he put it there.")
-  else       => panic("only an ingenious method gets a speech")
+  :key_lever     => ("I asked only why the bow of a key has a hole in it.", "We were so sure that the key had been turned from inside. And so it was! It is only the hand that was elsewhere.")
+  :ropeway       => ("I asked only whether a thing must be put down by the hand that carried it.", "We all supposed that he had put it there, and then left. My friends, he left, and then he put it there.")
+  :ice_step      => ("I asked only what a puddle might have been when it was taller.", "You searched that room for the thing that he stood on. Inspector, you stepped in it.")
+  :ice_latch     => ("I asked only why the floor was wet.", "He had an accomplice, you see, who stayed behind to drop the latch, and then lay down on the floor and waited for us. I believe that the constable has mopped him up.")
+  :ice_barricade => ("I asked only why the floor was wet.", "We put our shoulders to that door, and were certain that someone had barricaded himself in. So he had, at a drip a minute, from the comfort of his bed.")
+  :ice_bolt      => ("I asked only why the floor was wet.", "It was a clock, my friends, with water for its works, and it struck just once. By then he was miles away, and no doubt being seen by a bishop.")
+  else           => panic("only an ingenious method gets a speech")
 }
 
 // What made the room a puzzle.
@@ -51,6 +55,10 @@ fn recap(room: Room) -> Text {
         "The {thing.name} {if thing.verb() == "is" { "was" } else { "were" }} {qualities}."
       )
     }
+  }
+
+  if room.puddle is some(puddle) {
+    facts.push("There was a puddle {describe.place(room, puddle)}.")
   }
 
   if room.is_quiet { facts.push("And not a sound.") }

@@ -5,7 +5,7 @@ import ./room { Fastening, Feature, Kind, Relation }
 // Why a sentence can't be taken, in the editor's words.
 pub data Objection { message: Text }
 
-pub type Meaning = thing(Kind) | fitting(Feature) | thief | room | pronoun
+pub type Meaning = thing(Kind) | fitting(Feature) | puddle | thief | room | pronoun
 
 // What an adjective says of a thing.
 pub type Quality = open | fastened(Fastening) | feature(Feature)
@@ -21,6 +21,10 @@ pub table meaning_of(noun: Str) -> Meaning? {
   "wire" or "line" or "ribbon" or "rope"      => :thing(:string)
   "pin" or "hairpin" or "hatpin" or "needle"  => :thing(:pin)
   "pencil" or "nail" or "skewer" or "matchstick" => :thing(:pin)
+  "ice"                                       => :thing(:ice)
+  "puddle"                                    => :puddle
+  "weight" or "candlestick" or "paperweight"  => :thing(:weight)
+  "flatiron" or "doorstop" or "dumbbell" or "brick" => :thing(:weight)
   "magnet"                                    => :thing(:magnet)
   "rod" or "poker" or "cane" or "stick"       => :thing(:rod)
   "umbrella" or "broom" or "cue"              => :thing(:rod)
@@ -102,7 +106,8 @@ pub fn is_verb(word: Str) -> Bool { word is "is" | "has" | "fits" | "needs" | "o
 
 // "A length of string" is just "the string".
 pub fn is_measure(word: Str) -> Bool {
-  word is "piece" | "length" | "ball" | "bit" | "reel" | "coil" | "pair"
+  word is "piece" | "length" | "ball" | "bit" | "reel" | "coil" | "pair" | "block" | "lump" | "slab"
+    | "blocks"
 }
 
 pub fn is_connective(word: Str) -> Bool { word is "and" | "but" | "," | "which" | "that" }
@@ -121,6 +126,12 @@ pub fn ends_a_name(word: Str) -> Bool {
 
 // Other ways to say the same, which are replaced in this order.
 const rewordings: List<(Text, Text)> = [
+  ("the ice has melted", "there is ice and a puddle"),
+  ("before it melted", ""),
+  ("pool of water", "puddle"),
+  ("puddle of water", "puddle"),
+  ("ice block", "ice"),
+  ("flat iron", "flatiron"),
   ("there's", "there is"),
   ("it's", "it is"),
   ("isn't", "is not"),

@@ -1,7 +1,7 @@
 // The room partway through an escape, and the rules for what the thief can do next.
 //
 // He begins inside the room as the writer described it, and never comes back once he has left.
-import ./actions { Action, Line, Means }
+import ./actions { Action, Line, Means, Prop }
 import ./room { Fastening, Hole, Id, Kind, Place, Room, Status }
 
 pub type Thief = inside | perched(Id) | outside
@@ -10,12 +10,17 @@ pub data World {
   things: List<Status>,  // in the same order as the room's
   thief: Thief = :inside,
   lines: List<Line> = [],
+  prop: Prop? = none,
+  melted: Id? = none,  // the ice, once its place is the puddle's
 }
 
 pub fn World.start(room: Room) -> World { World { things: room.things.map(thing => thing.found) } }
 
 // Whether the action can be carried out now. The things that it names have to exist.
 pub fn World.allows(self, room: Room, action: Action) -> Bool {
+  // The ice takes hours, and he doesn't stay for it.
+  if @melted is not none { return false }
+
   match action {
     :pick_up(tool) => room.things[tool].kind.role == :tool and @can_touch(room, @place(tool))
     :put(tool, place) => @holds(tool) and @can_put(room, tool, place)
@@ -50,6 +55,8 @@ pub fn World.allows(self, room: Room, action: Action) -> Bool {
     }
     :thread(line) => @can_thread(room, line)
     :pull(line) => @has_hold_of(room, line) and @can_pull(room, line)
+    :prop(prop) => @can_prop(room, prop)
+    :melt(ice) => @can_melt(room, ice)
     :haul(tool, line) => {
       :ferry(place) = line.job else return false
       room.things[tool].kind.bulk == :flat
@@ -77,6 +84,8 @@ pub fn World.perform(edit self, action: Action) {
     :fish(tool, _, _, place) => @things[tool].place = place
     :thread(line) => @thread(line)
     :pull(line) => @pull(line)
+    :prop(prop) => @set_up(prop)
+    :melt(ice) => @melt(ice)
     :haul(tool, line) => if line.job is :ferry(place) { @things[tool].place = place }
   }
 }
@@ -136,6 +145,7 @@ fn World.can_move(self, room: Room, furniture: Id) -> Bool {
   @thief == :inside
     and room.things[furniture].kind == :furniture
     and not room.things[furniture].has(:fixed)
+    and @place(furniture) != :rigged
 }
 
 fn World.can_stand(self, room: Room, furniture: Id, place: Place) -> Bool {
@@ -148,7 +158,7 @@ fn World.can_stand(self, room: Room, furniture: Id, place: Place) -> Bool {
 }
 
 fn bears_a_man(room: Room, step: Id) -> Bool {
-  room.things[step].kind == :furniture and not room.things[step].has(:rickety)
+  room.things[step].kind is :furniture | :ice and not room.things[step].has(:rickety)
 }
 
 fn World.has_key_in(self, exit: Id) -> Bool {
@@ -256,8 +266,10 @@ fn World.can_pull(self, room: Room, line: Line) -> Bool {
       @can_fasten(room, exit, :lock) and @has_key_in(exit) and line.hole.aperture != :keyhole
     :ferry(_) => true
     // Furniture only comes towards whoever is pulling.
-    :drag(furniture, place) =>
-      place is :at(_, exit) and exit == line.hole.exit and @can_stand(room, furniture, place)
+    :drag(furniture, place) => place is :at(_, exit)
+      and exit == line.hole.exit
+      and @place(furniture) != :rigged
+      and @can_stand(room, furniture, place)
   }
 }
 
@@ -274,4 +286,51 @@ fn World.pull(edit self, line: Line) {
 
   @things[line.string].place = :thief
   @lines.retain(each => each != line)
+}
+
+fn World.can_prop(self, room: Room, prop: Prop) -> Bool {
+  exit = prop.exit
+  can_load = match prop.load {
+    :latch => room.things[exit].has(:latch) and not @things[exit].is_latched
+    :furniture(furniture) => @can_move(room, furniture) and @place(furniture) == :at(:beside, exit)
+    :weight(weight, string) => {
+      room.things[exit].has(:bolt)
+        and not @things[exit].is_bolted
+        and @holds_a(room, :weight, weight)
+        and @holds_a(room, :string, string)
+    }
+  }
+
+  can_load and @prop is none and @is_at(room, exit) and @holds_a(room, :ice, prop.ice)
+}
+
+fn World.set_up(edit self, prop: Prop) {
+  @prop = prop
+  @place_load(prop, :rigged, :rigged)
+}
+
+fn World.can_melt(self, room: Room, ice: Id) -> Bool {
+  if @thief != :outside or room.things[ice].kind != :ice { return false }
+  prop = @prop else return @place(ice).is_in_room()
+  prop.ice == ice and match prop.load {
+    :latch => @can_fasten(room, prop.exit, :latch)
+    :furniture(furniture) => @can_stand(room, furniture, :at(:against, prop.exit))
+    :weight(_, _) => @can_fasten(room, prop.exit, :bolt)
+  }
+}
+
+fn World.melt(edit self, ice: Id) {
+  @melted = ice
+  prop = @prop.take() else return
+  @place_load(prop, :at(:beside, prop.exit), :at(:against, prop.exit))
+  match prop.load {
+    :latch => @things[prop.exit].is_latched = true
+    :weight(_, _) => @things[prop.exit].is_bolted = true
+    :furniture(_) => {}
+  }
+}
+
+fn World.place_load(edit self, prop: Prop, tools_place: Place, furniture_place: Place) {
+  for tool in prop.tools() { @things[tool].place = tools_place }
+  if prop.load is :furniture(furniture) { @things[furniture].place = furniture_place }
 }
