@@ -1,7 +1,8 @@
 // What the editor writes back. Each letter is a list of paragraphs.
+import ./describe
 import ./interest { Trick }
 import ./narrate
-import ./referee { Escape }
+import ./referee { Escape, Loose }
 import ./room { Room }
 import ./speech
 
@@ -93,23 +94,37 @@ pub fn acceptance(escape: Escape, trick: Trick) -> List<Text> {
   letter
 }
 
-// She has only looked for so long, so this mustn't say that there is no way out.
-pub fn puzzlement(room: Room, draft: Size, is_out_of_time: Bool) -> List<Text> {
-  var letter = opening(draft)
-  letter.push(
-    if is_out_of_time {
-      "I gave your room the whole afternoon, and had not finished with the furnishings when they turned off the lights. There may well be a way out that I didn't reach. Could you manage with fewer things?"
-    } else {
-      "I have not found a way to get him out and leave the room as you describe it. Don't preen. I know only so many tricks and tried only short ones, so there may well be a way that I missed. But I can't print a last chapter that I haven't found."
-    }
-  )
-  letter.push(closing(draft))
+// She has only looked so far, so neither this letter nor the next may say that there's no way out.
+pub fn puzzlement(room: Room, draft: Size, nearest_miss: Loose?) -> List<Text> {
+  opening(draft) + [
+    "I have not found a way to get him out and leave the room as you describe it. {snag(room, nearest_miss)}",
+    "Don't preen. I know only so many tricks, and there may well be a way that I missed. But I can't print a last chapter that I haven't found.",
+    closing(draft),
+    "P.S. Give him something to work with. If you must, ask me for a \"hint\".",
+  ]
+}
 
+pub fn exhaustion(draft: Size) -> List<Text> {
+  opening(draft) + [
+    "I gave your room the whole afternoon, and was still among the furnishings when they turned off the lights. There may well be a way out that I didn't reach. Could you manage with fewer things?",
+    closing(draft),
+  ]
+}
+
+fn snag(room: Room, nearest_miss: Loose?) -> Text {
   if not room.things.any(thing => thing.admits_a_man()) {
-    letter.push(
-      "P.S. You mention nothing that I could see a man fitting through. A door is customary."
-    )
+    return "You mention nothing that I could see a man fitting through. A door is customary."
   }
 
-  letter
+  loose = nearest_miss else return "In fact I never got him out at all."
+  var details = loose.things.map(id => {
+    thing = room.things[id]
+    "{room.the(id)} {describe.listed(describe.qualities(room, thing))}"
+  })
+
+  if loose.has_puddle and room.puddle is some(puddle) {
+    details.push("a puddle {describe.place(room, puddle)}")
+  }
+
+  "Getting him out is easy. Where I stick is in leaving {describe.listed(details)}."
 }

@@ -6,7 +6,7 @@ import ./search
 fn escape_from(text: Str) -> Escape? {
   match search.dullest_escape(written(text).room) {
     :escape(escape) => escape
-    :out_of_ideas => none
+    :out_of_ideas(_) => none
     :out_of_time => panic("a small room took all afternoon")
   }
 }

@@ -33,6 +33,23 @@ pub fn is_the_scene(room: Room, world: World) -> Bool {
   true
 }
 
+// The details of a scene that a world hasn't got right.
+pub data Loose { things: List<Id>, has_puddle: Bool }
+
+pub fn loose_ends(room: Room, world: World) -> Loose {
+  var loose = Loose { things: [], has_puddle: room.puddle is not none and world.melted is none }
+  for id, thing in room.things {
+    if is_as_found(room, world, id) { continue }
+    if thing.kind == :ice and room.puddle is not none {
+      loose.has_puddle = true
+    } else {
+      loose.things.push(id)
+    }
+  }
+
+  loose
+}
+
 fn is_as_found(room: Room, world: World, id: Id) -> Bool {
   found = room.things[id].found
   actual = world.things[id]

@@ -2,7 +2,7 @@
 import ./actions { Action }
 import ./ideas { Props }
 import ./interest { Interest }
-import ./referee { Escape }
+import ./referee { Escape, Loose }
 import ./room { Id, Room }
 import ./world { World }
 
@@ -10,7 +10,10 @@ import ./world { World }
 pub const afternoon = 20_000_000
 
 // Neither of the last two means that there is no escape.
-pub type Finding = escape(Escape) | out_of_ideas | out_of_time
+pub type Finding =
+  | escape(Escape)
+  | out_of_ideas(Loose?)  // with her nearest miss, unless she never got him outside
+  | out_of_time
 
 data Position {
   world: World,
@@ -28,6 +31,7 @@ type Search {
   leads: Heap<Lead> = Heap(),
   links: List<Link> = [],
   dullest: Map<Position, Interest> = Map(),
+  nearest_miss: Loose? = none,
 }
 
 type OutOfTime {}
@@ -35,7 +39,7 @@ type OutOfTime {}
 pub fn dullest_escape(room: Room, patience: Int = afternoon) -> Finding {
   var search = Search { patience }
   found = search.run(room) catch _ { return :out_of_time }
-  steps = found else return :out_of_ideas
+  steps = found else return :out_of_ideas(search.nearest_miss)
   :escape(Escape.of(room, steps) else panic("the search only takes steps that the rules allow"))
 }
 
@@ -51,6 +55,7 @@ fn Search.run(edit self, room: Room) -> List<Action>? {
     position = lead.position
     if @dullest.get(position) is some(known) and known < lead.interest { continue }
     if referee.is_the_scene(room, position.world) { return @steps_to(lead.link) }
+    @note_miss(room, position.world)
     props.each_idea(position.world, position.way, action => @follow(room, lead, action))
   }
 
@@ -60,6 +65,19 @@ fn Search.run(edit self, room: Room) -> List<Action>? {
 // Ties go to what was mentioned or thought of first, so that a room always gets the same answer.
 fn is_duller(a: Lead, b: Lead) -> Bool {
   (a.interest, a.position.way, a.link else 0) < (b.interest, b.position.way, b.link else 0)
+}
+
+fn Search.note_miss(edit self, room: Room, world: World) {
+  if world.thief != :outside or not world.lines.is_empty() or world.prop is not none { return }
+  loose = referee.loose_ends(room, world)
+  if @nearest_miss is some(nearest) and distance(room, nearest) <= distance(room, loose) { return }
+  @nearest_miss = loose
+}
+
+// A stray key is a nearer miss than an unlocked door, and more use for the writer to hear about.
+fn distance(room: Room, loose: Loose) -> Int {
+  loose.things.sum(id => if room.things[id].is_exit() { 3 } else { 2 })
+    + if loose.has_puddle { 2 } else { 0 }
 }
 
 fn Search.spend(edit self, room: Room) {

@@ -34,6 +34,6 @@ test "a key that he borrows from the room goes back before he leaves" {
 }
 
 test "she says whether she ran out of ideas or of time" {
-  expect dullest_escape(Room {}) is :out_of_ideas
+  expect dullest_escape(Room {}) is :out_of_ideas(none)
   expect dullest_escape(Room { things: [exit(:door)] }, patience: 2) is :out_of_time
 }

@@ -2,6 +2,7 @@
 import printf
 import unicode/wrapping
 import ./describe
+import ./hints
 import ./interest { Trick }
 import ./letters
 import ./manuscript { Manuscript }
@@ -43,7 +44,7 @@ const help = """
     Cuts        Remove the chimney. The door has no bolt.
   She uses nothing that you haven't mentioned, but assumes whatever you
   haven't ruled out.
-  Commands: send (or a blank line), help, quit.
+  Commands: send (or a blank line), hint, help, quit.
   """
 
 pub type Session {
@@ -63,6 +64,7 @@ pub fn Session.answer(edit self, line: Str) -> List<Text> {
     "" => @send_if_changed()
     "send" | "submit" | "done" => @send()
     "help" => help.lines().map(each => Text(each))
+    "hint" => notes([hints.hint(@manuscript, @discoveries)])
     "quit" | "exit" => {
       @is_over = true
       []
@@ -110,8 +112,8 @@ fn Session.send(edit self) -> List<Text> {
         letters.rejection(escape, draft, is_repeat: method == @last_method)
       }
     }
-    :out_of_ideas => letters.puzzlement(room, draft, is_out_of_time: false)
-    :out_of_time => letters.puzzlement(room, draft, is_out_of_time: true)
+    :out_of_ideas(nearest_miss) => letters.puzzlement(room, draft, nearest_miss)
+    :out_of_time => letters.exhaustion(draft)
   }
 
   @drafts_sent += 1

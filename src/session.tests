@@ -29,3 +29,15 @@ test "she notices a revision that makes no difference" {
 }
 
 test "a blank line only sends what's new" { expect answer_to(["There is a door.", "", ""]) == "" }
+
+test "when she finds nothing, she says where she stuck, and that she may have missed something" {
+  (room, snag) = each(
+    ("There is an owl.", "A door is customary."),
+    ("There is a skylight.", "I never got him out at all."),
+    ("The door is bolted.", "Where I stick is in leaving the door bolted."),
+    ("There is a door and a puddle.", "Where I stick is in leaving a puddle on the floor."),
+    ("{ropeway} Remove the string.", "Where I stick is in leaving the key on the table."),
+  )
+  answer = answer_to([room, "send"])
+  expect answer.contains(snag) and answer.contains("there may well be a way that I missed")
+}

@@ -1,0 +1,68 @@
+// What the editor says to a writer who is stuck.
+import ./interest { Trick }
+import ./manuscript { Manuscript }
+import ./room { Kind, Room }
+import ./search
+
+// She tries each suggestion on a copy of the manuscript, and only passes on one that works.
+pub fn hint(manuscript: Manuscript, discoveries: [Trick]) -> Text {
+  if ingenious_trick(manuscript.room) is none {
+    for suggestion in suggestions(manuscript.room) {
+      // It doesn't suit this room.
+      trial = revised(copy manuscript, suggestion) catch _ { continue }
+      if ingenious_trick(trial.room) is some(trick) and not discoveries.has(trick) {
+        return "Between ourselves, try adding: \"{suggestion.join(". ")}.\""
+      }
+    }
+  }
+
+  riddles = Trick.all.filter(trick => not discoveries.has(trick)).filter_map(trick => riddle(trick))
+  Text(riddles.first() else "You have had everything that I know. Go outside. Use the door.")
+}
+
+fn revised(take manuscript: Manuscript, sentences: [Text]) -> Manuscript {
+  for sentence in sentences { manuscript.write(sentence) }
+  manuscript
+}
+
+fn ingenious_trick(room: Room) -> Trick? {
+  :escape(escape) = search.dullest_escape(room, search.afternoon / 10) else return none
+  trick = try interest.chief_trick(room, escape.steps)
+  if trick.is_ingenious() { trick } else { none }
+}
+
+// She only has the patience to think about the first few exits.
+const exits_considered = 4
+
+// Sets of sentences to add, with the smaller ones first.
+fn suggestions(room: Room) -> List<List<Text>> {
+  string = missing(room, :string, "There is some string")
+  pin = missing(room, :pin, "There is a hairpin")
+  weight = missing(room, :weight, "There is a candlestick")
+  ice = missing(room, :ice, "There is a block of ice")
+  quiet: List<Text> = ["Nobody heard a sound"]
+
+  var all = List<List<Text>>()
+  for exit in room.ids_where(thing => thing.admits_a_man()).first_items(exits_considered) {
+    puddle = ice + ["The puddle is by {room.the(exit)}"]
+    gap: List<Text> = ["There is a gap under {room.the(exit)}"]
+    all.append([string, string + gap, string + pin, string + pin + gap])
+    all.append([puddle, puddle + quiet, puddle + string + weight])
+  }
+
+  all.sorted_by(sentences => sentences.size)
+}
+
+fn missing(room: Room, kind: Kind, sentence: Str) -> List<Text> {
+  if room.things.any(thing => thing.kind == kind) { [] } else { [Text(sentence)] }
+}
+
+table riddle(trick: Trick) -> Str? {
+  :key_lever     => "A key left in the lock has a hole in its bow. A hairpin would go through that, and some string under the door."
+  :ropeway       => "A key on a table is a long way from a ventilator. So is a cable car from the valley. Have you any string?"
+  :ice_step      => "A skylight, and nothing to stand on but a puddle. What was the puddle before?"
+  :ice_latch     => "A latch will fall if it's let. What would hold it up for an hour, quietly, and leave only a puddle?"
+  :ice_barricade => "A wardrobe against a door that opens inwards. It might have been leaning on something cold."
+  :ice_bolt      => "A candlestick on a block of ice is going down in the world. Some string might take a bolt with it."
+  else           => none
+}

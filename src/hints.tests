@@ -1,0 +1,19 @@
+import ./helpers { written }
+
+test "a hint turns a dead end into an ingenious room" {
+  (room, trick) = each(
+    ("The door is bolted.", Trick.ice_bolt),
+    ("The window is latched.", Trick.ice_latch),
+    ("There is a skylight.", Trick.ice_step),
+    ("The desk is against the door. The door opens inwards.", Trick.ice_barricade),
+    ("The door is locked. The lock needs a key. The key is in the lock.", Trick.key_lever),
+    ("The door is locked. The lock needs a key. The key is on the desk.", Trick.ropeway),
+  )
+  suggestion = hint(written(room), []).split('"').get(1) else panic("nothing was suggested")
+  expect ingenious_trick(written("{room} {suggestion}").room) == trick
+}
+
+test "otherwise it's a riddle, for a method that the writer hasn't found" {
+  expect hint(written("There is a door."), [:key_lever]) == riddle(:ropeway)
+  expect Trick.all.all(trick => trick.is_ingenious() == (riddle(trick) is not none))
+}
