@@ -11,6 +11,8 @@ pub type Manuscript {
   topic: List<Subject> = [],  // what "it" means
 }
 
+Manuscript is Equal
+
 // The nouns of one clause that have been looked up, so that "another key" only adds one.
 type Known = List<(Noun, List<Subject>)>
 

@@ -7,6 +7,7 @@ import ./interest { Trick }
 import ./letters
 import ./manuscript { Manuscript }
 import ./narrate
+import ./room { Room }
 import ./search
 
 const page_width = 76
@@ -44,11 +45,12 @@ const help = """
     Cuts        Remove the chimney. The door has no bolt.
   She uses nothing that you haven't mentioned, but assumes whatever you
   haven't ruled out.
-  Commands: send (or a blank line), hint, help, quit.
+  Commands: send (or a blank line), look, undo, new, hint, help, quit.
   """
 
 pub type Session {
   manuscript: Manuscript = Manuscript.new(),
+  revisions: List<Text> = [],  // the lines that changed the manuscript, to be replayed by `undo`
   drafts_sent: Size = 0,
   has_unsent_changes: Bool = false,
   last_method: List<Text> = [],
@@ -64,6 +66,12 @@ pub fn Session.answer(edit self, line: Str) -> List<Text> {
     "" => @send_if_changed()
     "send" | "submit" | "done" => @send()
     "help" => help.lines().map(each => Text(each))
+    "look" => @look()
+    "undo" => @undo()
+    "new" => {
+      self = Session { discoveries: @discoveries }
+      notes(["A fresh sheet of paper. The room is empty."])
+    }
     "hint" => notes([hints.hint(@manuscript, @discoveries)])
     "quit" | "exit" => {
       @is_over = true
@@ -81,19 +89,50 @@ pub fn Session.send_if_changed(edit self) -> List<Text> {
 const sentence_ends = ascii_set(".!;")
 
 fn Session.write(edit self, line: Str) -> List<Text> {
-  before = copy @manuscript.room
+  before = copy @manuscript
+  objections = write_line(edit @manuscript, line)
+  if @manuscript != before { @revisions.push(line) }
+
+  changes = @changes_since(before.room)
+  notes(
+    if changes.is_empty() and objections.is_empty() {
+      ["That changes nothing."]
+    } else {
+      changes + objections
+    }
+  )
+}
+
+// Returns her objections to the sentences that she couldn't take.
+fn write_line(edit manuscript: Manuscript, line: Str) -> List<Text> {
   var objections = List<Text>()
-  for sentence in line.split_in(sentence_ends) {
-    if sentence.trim_chars(padding).is_empty() { continue }
-    @manuscript.write(sentence) catch objection {
-      objections.push("Not taken: \"{sentence.trim_chars(padding)}\". {objection.message}")
+  for part in line.split_in(sentence_ends) {
+    sentence = part.trim_chars(padding)
+    if sentence.is_empty() { continue }
+    manuscript.write(sentence) catch objection {
+      objections.push("Not taken: \"{sentence}\". {objection.message}")
     }
   }
 
+  objections
+}
+
+fn Session.changes_since(edit self, before: Room) -> List<Text> {
   changes = describe.changes(before, @manuscript.room)
   if not changes.is_empty() { @has_unsent_changes = true }
-  if changes.is_empty() and objections.is_empty() { return notes(["That changes nothing."]) }
-  notes(changes + objections)
+  changes
+}
+
+fn Session.look(self) -> List<Text> {
+  scene = describe.scene(@manuscript.room)
+  notes(if scene.is_empty() { ["The room is empty."] } else { scene })
+}
+
+fn Session.undo(edit self) -> List<Text> {
+  undone = @revisions.pop() else return notes(["There's nothing to take back."])
+  before = replace(edit @manuscript, Manuscript.new())
+  for line in @revisions { _ = write_line(edit @manuscript, line) }
+  notes(["Taken back: \"{undone.trim()}\""] + @changes_since(before.room))
 }
 
 const padding = ascii_set(" \t\"")

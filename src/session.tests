@@ -41,3 +41,26 @@ test "when she finds nothing, she says where she stuck, and that she may have mi
   answer = answer_to([room, "send"])
   expect answer.contains(snag) and answer.contains("there may well be a way that I missed")
 }
+
+test "look, undo and new" {
+  lines: List<Str> = [
+    "There is a door.",
+    "It is bolted. The dog barks. There is an owl.",
+    "Nonsense!",
+  ]
+  expect answer_to(lines + ["look"]) == "- The door is bolted. - The owl is on the floor."
+  expect answer_to(lines + ["undo", "It is open", "look"]) == "- The door is open."
+  expect answer_to(lines + ["undo", "undo", "undo"]) == "- There's nothing to take back."
+  expect answer_to(lines + ["new", "Look."]) == "- The room is empty."
+}
+
+test "a new room keeps the score, and a method only counts once" {
+  expect answer_to([ropeway, "", "new", ropeway, ""]).contains("found 1 of the 6")
+  expect answer_to([
+    ropeway,
+    "",
+    "new",
+    "There is a skylight and ice. A puddle is under the skylight",
+    "",
+  ]).contains("found 2 of the 6")
+}
