@@ -43,7 +43,12 @@ pub fn qualities(room: Room, thing: Thing) -> List<Text> {
     if thing.has(feature) and as_adjective(feature) is some(adjective) { all.push(adjective) }
   }
 
-  if not thing.is_exit() or all.is_empty() { all.push(place(room, thing.found.place)) }
+  if thing.is_landmark() and thing.found.place == :floor {
+    if all.is_empty() { all.push("in the room") }
+  } else if not thing.is_exit() or all.is_empty() {
+    all.push(place(room, thing.found.place))
+  }
+
   all
 }
 
@@ -93,6 +98,15 @@ pub fn changes(before: Room, after: Room) -> List<Text> {
 
   var changes = cuts.map(thing => "Cut: the {thing.name}.")
   changes.append(scene(after).filter(paragraph => not old_scene.has(paragraph)))
+
+  // The writer may be counting on it, so it mustn't be passed over in silence.
+  old_names = Set.of(before.things.map(thing => thing.name))
+  for thing in after.things {
+    if thing.kind == :scenery and not old_names.has(thing.name) {
+      changes.push("(She knows no use for the {thing.name}, and will treat that as scenery.)")
+    }
+  }
+
   if before.puddle is not none and after.puddle is none { changes.push("Cut: the puddle.") }
   if before.is_quiet and not after.is_quiet { changes.push("Somebody heard a noise.") }
   changes

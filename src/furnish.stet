@@ -118,7 +118,7 @@ pub fn move(edit room: Room, id: Id, place: Place) {
 fn objection_to_place(room: Room, id: Id, place: Place) -> Text? {
   thing = room.things[id]
   if thing.is_exit() {
-    return "Never mind where the {thing.name} is. All walls are one to me."
+    return "Leave out where the {thing.name} is. All walls are one to me."
   }
 
   if thing.is_landmark() and not place.is_in_room() {

@@ -54,8 +54,12 @@ fn split_clauses(sentence: [Text]) -> List<List<Text>> {
     if joint is some(at)
         and (at == clause.size - 1 or clause[..at].any(each => words.is_verb(each))) {
       var rest = clause.split_off(at + 1)
+      is_relative = clause[at] is "which" | "that"
       while clause.last() is some(last) and words.is_connective(last) { _ = clause.pop() }
-      if rest.is_empty() { rest.push("it") }
+      if rest.is_empty() {
+        rest.push(if is_relative { "which" } else { "it" })
+      }
+
       clauses.push(replace(edit clause, rest))
     }
 
@@ -75,7 +79,7 @@ fn Parser.clause(edit self) -> Clause {
 
   if @accept_any(["remove", "delete", "cut"]) {
     for noun in @nouns() { @state(noun, :absent) }
-  } else if @accept("there is") {
+  } else if @accept_any(["there is", "add", "put"]) {
     @items(none)
   } else {
     @predicates(@nouns())
@@ -92,6 +96,7 @@ fn Parser.predicates(edit self, subjects: [Noun]) {
     if @accept("is") {
       if not @descriptions(subject) { fail @lost() }
     } else if @accept("has") {
+      @state(subject, :exists)  // It's looked up first, so that "which" means what it has.
       @items(subject)
     } else if @accept("fits") {
       does_fit = not @accept("not")
@@ -101,8 +106,12 @@ fn Parser.predicates(edit self, subjects: [Noun]) {
       if not @accept("a key") { fail @lost() }
       @state(subject, :quality(:feature(:deadlock), does_need))
     } else if @accept("opens") {
-      if not @accept("inwards") { fail @lost() }
-      @state(subject, :quality(:feature(:inward), true))
+      if @peek(1) is "inwards" | "outwards" {
+        @state(subject, :quality(:feature(:inward), @peek(1) == "inwards"))
+        @at += 1
+      } else {
+        @state(subject, :fits(@noun(), true))
+      }
     } else if subject.meaning == :thing(:scenery) {
       // With no verb, unknown words are likelier to be "the dog barks" than the name of a thing.
       fail Objection { message: "I can't find a verb that I know." }
@@ -116,7 +125,7 @@ fn Parser.predicates(edit self, subjects: [Noun]) {
 
 // Reads a list such as "a bolt and no latch", or "a table and a key on it".
 fn Parser.items(edit self, owner: Noun?) {
-  var previous = owner
+  var previous = owner, unplaced = List<Noun>()
   loop {
     is_absent = @accept_any(["no", "not"])
     var item = @noun()
@@ -134,7 +143,13 @@ fn Parser.items(edit self, owner: Noun?) {
         @state(item, :belongs_to(holder))
       }
 
-      _ = @descriptions(item)
+      if not @descriptions(item) and is_tool(item) {
+        unplaced.push(item)
+      } else {
+        if is_tool(item) { @share_place(unplaced, first) }
+        unplaced.clear()
+      }
+
       @state(item, :exists)
     }
 
@@ -147,6 +162,16 @@ fn Parser.items(edit self, owner: Noun?) {
     if owner is none { previous = item }
     if not @accept_connectives() { return }
   }
+}
+
+fn is_tool(noun: Noun) -> Bool { noun.meaning is :thing(kind) and kind.role == :tool }
+
+// In "a key and a pin on the table", both are on the table. The pin's statements begin at `first`.
+fn Parser.share_place(edit self, others: [Noun], first: Size) {
+  placing =
+    @statements[first..].first_where(each => each.fact is :placed(_) | :placed_at(_, _)) else return
+  fact = copy placing.fact
+  for other in others { @state(other, copy fact) }
 }
 
 // Reads a list such as "shut, locked and not bolted", and returns whether there was one.
@@ -201,6 +226,10 @@ fn Parser.nouns(edit self) -> List<Noun> {
 }
 
 fn Parser.noun(edit self) -> Noun {
+  if @at == 0 and @accept("which") {
+    return Noun { article: :the, head: "which", meaning: :pronoun }
+  }
+
   var article = @article(), qualifiers = @name(), suffix = ""
   var head = qualifiers.pop() else fail @lost()
   if @peek(1) == "of" and not words.is_article(@words.get(@at + 1) else "the") {
@@ -253,7 +282,7 @@ fn Parser.article(edit self) -> Article {
 
   is_definite = @accept("the")
   for at, number in words.numbers {
-    if @accept(number) {
+    if @accept_any([number, "{at + 1}"]) {
       return if is_definite { :the } else { :several(at + 1) }
     }
   }

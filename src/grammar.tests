@@ -29,7 +29,7 @@ test "a clause can have several subjects and descriptions" {
 
 test "a sentence can have several clauses" {
   expect gist("The door is open and the key is under the table") == "door: open; key: under table"
-  expect gist("There is a door that is open and has no bolt") == "it: open; bolt: absent"
+  expect gist("There is a door that is open and has no bolt") == "which: open; bolt: absent"
 }
 
 test "within a list, 'it' is the thing before" {

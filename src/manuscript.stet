@@ -8,7 +8,8 @@ type Subject = thing(Id) | fitting(Id, Feature) | puddle | thief | room
 
 pub type Manuscript {
   pub readonly room: Room = Room {},
-  topic: List<Subject> = [],  // what "it" means
+  topic: List<Subject> = [],   // what "it" means
+  latest: List<Subject> = [],  // what "which" means
 }
 
 Manuscript is Equal
@@ -47,10 +48,31 @@ fn Manuscript.apply_clause(edit self, statements: [Statement]) {
     }
 
     topic = @resolve(statement.subject, edit known)
-    for subject in topic { @apply(subject, statement.fact, edit known) }
+    for subject in topic {
+      was = @place_of(subject)
+      @apply(subject, statement.fact, edit known)
+      if statement.subject.article == :a and was != :floor and was != @place_of(subject) {
+        fail may_be_another(statement.subject)
+      }
+    }
   }
 
   @topic = topic
+}
+
+fn Manuscript.place_of(self, subject: Subject) -> Place? {
+  match subject {
+    :thing(id) => @room.things[id].found.place
+    :puddle => @room.puddle
+    else => none
+  }
+}
+
+// After "the key is on the table", it would be a guess to have "the thief has a key" move it.
+fn may_be_another(noun: Noun) -> Objection {
+  Objection {
+    message: "You have one elsewhere. Say \"the {noun.head}\" to move it, or \"another {noun.head}\".",
+  }
 }
 
 fn Manuscript.apply(edit self, subject: Subject, fact: Fact, edit known: Known) {
@@ -123,7 +145,10 @@ fn Manuscript.remove(edit self, noun: Noun) {
   }
 
   for id in reverse removed.sorted() { furnish.remove(edit @room, id) }
-  if not removed.is_empty() { @topic.clear() }
+  if not removed.is_empty() {
+    @topic.clear()
+    @latest.clear()
+  }
 }
 
 // What a noun refers to among the things that are there already.
@@ -133,11 +158,12 @@ fn Manuscript.mentioned(self, noun: Noun) -> List<Subject> {
     :puddle => [:puddle]
     :room => [:room]
     :pronoun => {
-      if @topic.is_empty() {
+      subjects = if noun.head == "which" { @latest } else { @topic }
+      if subjects.is_empty() {
         fail Objection { message: "I don't know what \"{noun.head}\" refers to." }
       }
 
-      copy @topic
+      copy subjects
     }
     :fitting(fitting) => {
       exits = if noun.owner is [owner] {
@@ -203,7 +229,7 @@ fn Manuscript.resolve(edit self, noun: Noun, edit known: Known) -> List<Subject>
     :puddle => {
       if noun.article is not (:the | :a) { fail Objection { message: furnish.one_block } }
       @room.puddle = @room.puddle else :floor
-      return [:puddle]
+      [Subject.puddle]
     }
     :thief | :room | :pronoun => @mentioned(noun)
   }
@@ -211,6 +237,7 @@ fn Manuscript.resolve(edit self, noun: Noun, edit known: Known) -> List<Subject>
   for word in noun.qualifiers {
     (quality, holds) = words.quality_of(word) else continue
     for subject in subjects {
+      if subject == :puddle { continue }
       edit thing = @room.things[id_of(subject)]
       if suits(subject, quality) and furnish.applies_to(thing, quality) {
         furnish.set_quality(edit thing, quality, holds)
@@ -218,6 +245,7 @@ fn Manuscript.resolve(edit self, noun: Noun, edit known: Known) -> List<Subject>
     }
   }
 
+  @latest = subjects
   known.push((noun, subjects))
   subjects
 }

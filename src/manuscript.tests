@@ -5,7 +5,7 @@ fn scene(text: Str) -> Text { describe.scene(written(text).room).join(" ") }
 
 test "mentioning a thing puts it in the room" {
   expect scene("A brass key lies on the table.")
-    == "The brass key is on the table. The table is on the floor."
+    == "The brass key is on the table. The table is in the room."
   expect scene("There is a locked door with a bolt.") == "The door is locked. It has a bolt."
   expect scene("There is a stuffed owl in the corner.") == "The stuffed owl is in the corner."
 }
@@ -21,7 +21,7 @@ test "a thing can go by part of its name, if no other shares it" {
   expect scene("There is a front door. The door is bolted.") == "The front door is bolted."
   expect scene("There are two windows. The windows are barred.")
     == "The first window is shut and barred. The second window is shut and barred."
-  expect scene("There is a key. Another key is outside and missing.")
+  expect scene("There is a key. Another key is missing.")
     == "The key is on the floor. The second key is with the thief."
   expect written("There are two doors. The door is locked.") fails Objection {
     message: "Which door: is that the first door or the second door?",
@@ -41,7 +41,7 @@ test "removing a thing leaves the rest where they were, or else on the floor" {
   expect scene(
     "An owl is on the table. A key is by the door. It doesn't fit the door. Remove the table."
   )
-    == "The owl is on the floor. The key is by the door. It does not fit the door. The door is shut. It has a lock."
+    == "The owl is in the room. The key is by the door. It does not fit the door. The door is shut. It has a lock."
   expect scene("The key is in the door. The door has no lock.")
     == "The key is on the floor. The door is shut."
 }
@@ -60,6 +60,7 @@ test "a sentence that can't be so is refused whole" {
     "The owl is under the key",
     "The thief is in the corner",
     "The thief has no key",
+    "The thief has an iron key",
     "There are two blocks of ice",
     "There are two puddles",
     "The puddle is outside",
@@ -69,4 +70,26 @@ test "a sentence that can't be so is refused whole" {
   )
   expect after.write(sentence) fails Objection { .. }
   expect after == before
+}
+
+test "some other ways of putting things" {
+  (written_as, understood_as) = each(
+    (
+      "There's a key and a pin on the desk",
+      "There is a key. The pin is on the desk. The key is on the desk",
+    ),
+    ("The room has one window, which is painted shut", "The window is sealed"),
+    ("A key is on a table that is rickety", "The key is on the table. The table is rickety"),
+    ("Put 2 chairs in the corner", "The first chair and the second chair are in the corner"),
+    (
+      "The door has a latch and a gap underneath. The latch is down",
+      "The door is latched and has a gap",
+    ),
+    ("The key opens the door. The door opens outwards", "There is a key and an unlocked door"),
+    (
+      "The ice has melted. There is a small pool of water by the door",
+      "There is ice. The puddle is by the door",
+    ),
+  )
+  expect scene(written_as) == scene(understood_as)
 }

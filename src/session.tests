@@ -48,7 +48,7 @@ test "look, undo and new" {
     "It is bolted. The dog barks. There is an owl.",
     "Nonsense!",
   ]
-  expect answer_to(lines + ["look"]) == "- The door is bolted. - The owl is on the floor."
+  expect answer_to(lines + ["look"]) == "- The door is bolted. - The owl is in the room."
   expect answer_to(lines + ["undo", "It is open", "look"]) == "- The door is open."
   expect answer_to(lines + ["undo", "undo", "undo"]) == "- There's nothing to take back."
   expect answer_to(lines + ["new", "Look."]) == "- The room is empty."
@@ -63,4 +63,8 @@ test "a new room keeps the score, and a method only counts once" {
     "There is a skylight and ice. A puddle is under the skylight",
     "",
   ]).contains("found 2 of the 6")
+}
+
+test "the writer is told of anything that she takes for scenery" {
+  expect answer_to(["There is a crowbar."]).contains("knows no use for the crowbar")
 }

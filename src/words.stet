@@ -11,38 +11,38 @@ pub type Meaning = thing(Kind) | fitting(Feature) | puddle | thief | room | pron
 pub type Quality = open | fastened(Fastening) | feature(Feature)
 
 pub table meaning_of(noun: Str) -> Meaning? {
-  "door" or "trapdoor" or "hatch"             => :thing(:door)
+  "door" or "trapdoor" or "hatch" or "passage" => :thing(:door)
   "window" or "casement" or "skylight" or "transom" => :thing(:window)
-  "chimney" or "flue"                         => :thing(:chimney)
-  "key" or "latchkey"                         => :thing(:key)
-  "ventilator" or "vent" or "grating"         => :thing(:ventilator)
-  "tweezers" or "pliers" or "forceps"         => :thing(:tweezers)
-  "string" or "thread" or "twine" or "cord"   => :thing(:string)
-  "wire" or "line" or "ribbon" or "rope"      => :thing(:string)
-  "pin" or "hairpin" or "hatpin" or "needle"  => :thing(:pin)
+  "chimney" or "flue"                          => :thing(:chimney)
+  "key" or "latchkey"                          => :thing(:key)
+  "ventilator" or "vent" or "grating"          => :thing(:ventilator)
+  "tweezers" or "pliers" or "forceps"          => :thing(:tweezers)
+  "string" or "thread" or "twine" or "cord"    => :thing(:string)
+  "wire" or "line" or "ribbon" or "rope"       => :thing(:string)
+  "pin" or "hairpin" or "hatpin" or "needle"   => :thing(:pin)
   "pencil" or "nail" or "skewer" or "matchstick" => :thing(:pin)
-  "ice"                                       => :thing(:ice)
-  "puddle"                                    => :puddle
-  "weight" or "candlestick" or "paperweight"  => :thing(:weight)
+  "ice"                                        => :thing(:ice)
+  "puddle" or "water"                          => :puddle
+  "weight" or "candlestick" or "paperweight"   => :thing(:weight)
   "flatiron" or "doorstop" or "dumbbell" or "brick" => :thing(:weight)
-  "magnet"                                    => :thing(:magnet)
-  "rod" or "poker" or "cane" or "stick"       => :thing(:rod)
-  "umbrella" or "broom" or "cue"              => :thing(:rod)
-  "chair" or "armchair" or "stool" or "bench" => :thing(:furniture)
+  "magnet"                                     => :thing(:magnet)
+  "rod" or "poker" or "cane" or "stick"        => :thing(:rod)
+  "umbrella" or "broom" or "cue"               => :thing(:rod)
+  "chair" or "armchair" or "stool" or "bench"  => :thing(:furniture)
   "table" or "ladder" or "stepladder" or "chest" => :thing(:furniture)
   "desk" or "wardrobe" or "bookcase" or "cabinet" => :thing(:furniture)
   "bed" or "sofa" or "piano" or "cupboard" or "trunk" => :thing(:furniture)
-  "lock"                                      => :fitting(:lock)
-  "bolt"                                      => :fitting(:bolt)
-  "latch" or "catch"                          => :fitting(:latch)
-  "keyhole"                                   => :fitting(:keyhole)
-  "gap" or "crack"                            => :fitting(:gap)
-  "letterbox" or "flap"                       => :fitting(:letterbox)
-  "bars" or "grille"                          => :fitting(:barred)
-  "thief" or "burglar" or "culprit" or "he"   => :thief
-  "room" or "study" or "library"              => :room
-  "it" or "they"                              => :pronoun
-  else                                        => none
+  "lock"                                       => :fitting(:lock)
+  "bolt"                                       => :fitting(:bolt)
+  "latch" or "catch"                           => :fitting(:latch)
+  "keyhole"                                    => :fitting(:keyhole)
+  "gap" or "crack"                             => :fitting(:gap)
+  "letterbox" or "flap"                        => :fitting(:letterbox)
+  "bars" or "grille"                           => :fitting(:barred)
+  "thief" or "burglar" or "culprit" or "he"    => :thief
+  "room" or "study" or "library"               => :room
+  "it" or "they"                               => :pronoun
+  else                                         => none
 }
 
 // What goes without saying, unless the writer denies it.
@@ -127,6 +127,13 @@ pub fn ends_a_name(word: Str) -> Bool {
 // Other ways to say the same, which are replaced in this order.
 const rewordings: List<(Text, Text)> = [
   ("the ice has melted", "there is ice and a puddle"),
+  ("the ice is melted", "there is ice and a puddle"),
+  ("the ice is gone", "there is ice and a puddle"),
+  ("the floor is wet", "there is a puddle"),
+  ("cannot be opened", "is sealed"),
+  ("can't be opened", "is sealed"),
+  ("wedged under the door handle", "against the door"),
+  ("gap underneath", "gap"),
   ("before it melted", ""),
   ("pool of water", "puddle"),
   ("puddle of water", "puddle"),
@@ -165,6 +172,8 @@ const rewordings: List<(Text, Text)> = [
   ("had", "has"),
   ("contains", "has"),
   ("carries", "has"),
+  ("unlocks", "fits"),
+  ("does not unlock", "fits not"),
   ("does not has a", "has no"),
   ("does not fit", "fits not"),
   ("fit", "fits"),
@@ -192,6 +201,9 @@ const rewordings: List<(Text, Text)> = [
   ("in the centre", "in the middle"),
   ("in a corner", "in the corner"),
   ("inward", "inwards"),
+  ("outward", "outwards"),
+  ("latch is down", "latch is latched"),
+  ("bolt is shot", "bolt is bolted"),
   ("letter box", "letterbox"),
   ("key hole", "keyhole"),
   ("made of", ""),
