@@ -1,9 +1,86 @@
+import random
 import ./manuscript { Manuscript }
 
 pub fn written(text: Str) -> Manuscript {
   var manuscript = Manuscript.new()
   for sentence in text.split('.') {
     if not sentence.is_blank() { manuscript.write(sentence) }
+  }
+
+  manuscript
+}
+
+// Each is a list of alternatives, of which a random room gets one.
+const furnishings: List<List<Text>> = [
+  [
+    "The door is locked",
+    "The door is bolted",
+    "The door is latched",
+    "The door is locked and bolted",
+    "The door is bolted and latched",
+    "The chair is against the door",
+    "There is a skylight",
+    "The skylight is latched",
+    "The window is bolted",
+  ],
+  ["", "The lock needs a key", "The lock needs a key", "The bolt is brass"],
+  ["", "The door opens inwards", "The door opens inwards"],
+  ["", "Nobody heard a sound", "Nobody heard a sound"],
+  [
+    "",
+    "",
+    "It has a gap",
+    "The door has a gap",
+    "The door has a keyhole",
+    "The door has a letterbox",
+  ],
+  [
+    "",
+    "",
+    "",
+    "There is a ventilator",
+    "The window is barred and latched",
+    "The window is narrow and open",
+    "The chimney is narrow",
+    "The transom is latched",
+  ],
+  [
+    "",
+    "There is a key",
+    "The key is in the lock",
+    "The key is on the table",
+    "The key is outside",
+    "The thief has a key",
+    "The key is under the chair",
+  ],
+  ["", "There is some string", "The thief has some string", "The string is by the door"],
+  [
+    "",
+    "There is ice and a puddle",
+    "There is ice. The puddle is by the door",
+    "There is ice",
+    "The ice is in the corner. The puddle is under the skylight",
+  ],
+  [
+    "",
+    "There is a hairpin",
+    "There is a candlestick",
+    "There is a poker",
+    "The thief has a magnet",
+    "The tweezers are on the table",
+    "There is a chair",
+    "The thief has a spare key",
+    "The stool is by the door",
+  ],
+]
+
+// A random room, leaving out whichever sentences contradict the earlier ones.
+pub fn random_manuscript(seed: Int) -> Manuscript {
+  var rng = random.new(seed), manuscript = Manuscript.new()
+  for alternatives in furnishings {
+    for sentence in alternatives[rng.below(alternatives.size)].split('.') {
+      manuscript.write(sentence) catch _ {}
+    }
   }
 
   manuscript

@@ -57,7 +57,8 @@ pub fn Props.each_idea<E>(self, world: World, way: Id, offer: fn(Action) fails E
     if world.thief is :perched(step) { offer(:climb_down(step)) }
 
     // Contraptions can wait until the way is open, which spares her trying them in every order.
-    if world.things[way].is_open {
+    // But if it's high up, that would have him climb up twice.
+    if world.things[way].is_open or @room.things[way].has(:high) {
       @thread_strings(world, exits, holes, offer)
       @set_ice_melting(world, exits, offer)
       offer(:leave(way))

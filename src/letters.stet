@@ -75,9 +75,7 @@ pub fn rejection(escape: Escape, draft: Size, is_repeat: Bool) -> List<Text> {
   letter.push("That leaves the room just as you describe it, and the reader asleep.")
   letter.push(closing(draft))
 
-  if narrate.remedies(escape).first() is some(remedy) {
-    letter.push("P.S. You might try: \"{remedy}\"")
-  }
+  if narrate.remedy(escape) is some(remedy) { letter.push("P.S. You might try: \"{remedy}\"") }
 
   letter
 }

@@ -1,4 +1,4 @@
-// Puts an escape into words, and finds the sentences that would rule it out.
+// Puts an escape into words, and finds a sentence that would rule it out.
 import ./actions { Action, Line, Means, Prop }
 import ./describe
 import ./interest
@@ -134,20 +134,14 @@ fn through(room: Room, hole: Hole) -> Text {
   }
 }
 
-// Sentences that the writer could add, any one of which would put a stop to this escape. Those for
-// the most interesting step come first.
-pub fn remedies(escape: Escape) -> List<Text> {
+// A sentence that would put a stop to a dull escape, at the most interesting step that has one.
+pub fn remedy(escape: Escape) -> Text? {
   room = escape.room
   steps = escape.steps.sorted_by(step => -(interest.trick_in(room, step)?.wit else 0))
-  var remedies = List<Text>()
-  for step in steps {
-    if remedy(room, step) is some(sentence) { remedies.push_unique(sentence) }
-  }
-
-  remedies
+  steps.filter_map(step => remedy_for(room, step)).first().map(sentence => copy sentence)
 }
 
-fn remedy(room: Room, action: Action) -> Text? {
+fn remedy_for(room: Room, action: Action) -> Text? {
   match action {
     :leave(exit) => {
       thing = room.things[exit]

@@ -158,3 +158,8 @@ test "ice, a weight and a string shoot a bolt, and all end up on the floor" {
   expect method("{room} The candlestick is on the table.") == "none"
   expect trick("{room} The door has a keyhole.") == :string
 }
+
+test "he does what needs doing on the floor before he climbs" {
+  steps = method("The transom is latched. There is a table. {thawed} The door is nailed shut.")
+  expect steps.contains("put the ice by the door") and not steps.contains("got down")
+}

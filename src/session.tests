@@ -1,3 +1,5 @@
+import random
+
 // The session's last answer, as one line.
 fn answer_to(lines: [Str]) -> Text {
   var session = Session.new(), answer = List<Text>()
@@ -68,3 +70,25 @@ test "a new room keeps the score, and a method only counts once" {
 test "the writer is told of anything that she takes for scenery" {
   expect answer_to(["There is a crowbar."]).contains("knows no use for the crowbar")
 }
+
+const vocabulary = """
+  the the the a a another two no every it they which there is is is are has has not and and , . .
+  door door window skylight chimney key keys string ice puddle chair table owl poker hairpin thief
+  room lock bolt latch gap keyhole bars of with on in by under against locked bolted latched open
+  narrow high brass heavy sealed outside missing fits needs opens inwards remove piece floor
+  """
+
+test "no jumble of words upsets her" {
+  words = vocabulary.words().list()
+  var rng = random.new(each(0..20)), session = Session.new()
+  for turn in 0..3_000 {
+    line = List.filled_by(1 + rng.below(6), _ => words[rng.below(words.size)]).join(" ")
+    expect session.answer(line).all(row => row.char_count() <= page_width)
+    if turn % 300 == 299 {
+      expect session.answer("send").size > 0
+      _ = session.answer("new")
+    }
+  }
+}
+
+test "nor does any other text" (line: Text) { _ = answer_to([ropeway, line, "look"]) }

@@ -1,0 +1,138 @@
+// The search only tries what seems worth trying, and collects its tools after the fact. Here it's
+// compared with a plain search, which tries every action at every turn.
+import ./actions { Line, Load, Means }
+import ./describe
+import ./helpers { random_manuscript }
+import ./interest { Interest }
+import ./referee
+import ./room { Relation }
+import ./search
+
+// Every place that makes a difference: those by an exit, and those that the scene speaks of.
+fn every_place(room: Room) -> List<Place> {
+  var places: List<Place> = [:floor]
+  for id, thing in room.things {
+    if thing.is_exit() {
+      places.push_unique(:at(:beside, id))
+      places.push_unique(:at(:in_lock, id))
+    } else if thing.found.place != :thief {
+      places.push_unique(thing.found.place)
+    }
+  }
+
+  if room.puddle is some(puddle) { places.push_unique(puddle) }
+  places
+}
+
+fn every_action(room: Room) -> List<Action> {
+  exits = room.ids_where(thing => thing.is_exit())
+  tools = room.ids_where(thing => thing.kind.role == :tool)
+  furniture = room.ids_where(thing => thing.kind == :furniture)
+  strings = room.ids_where(thing => thing.kind == :string)
+  ice = room.ids_where(thing => thing.kind == :ice)
+  rods = room.ids_where(thing => thing.kind == :rod)
+  holes = exits
+    .flat_map(exit => Aperture.all.map(aperture => Hole { exit, aperture }))
+    .filter(hole => room.has_hole(hole))
+  places = every_place(room)
+
+  var all = List<Action>(), jobs = places.map(place => Job.ferry(place))
+  var means: List<Means> = [:spring, :jolt, :arm], loads: List<Load> = [:latch]
+  for tool in tools {
+    all.append([:pick_up(tool), :climb(tool), :climb_down(tool), :melt(tool)])
+    means.append([:key(tool), :magnet(tool), :tweezers(tool)])
+    for string in strings { loads.push(:weight(tool, string)) }
+    for place in places { all.push(:put(tool, place)) }
+    for hole in holes {
+      all.push(:post(tool, hole))
+      if rods.has(tool) { means.push(:rod(tool, hole)) }
+      for rod in rods {
+        all.append(places.map(place => Action.fish(tool, rod, hole, place)))
+      }
+    }
+  }
+
+  for piece in furniture {
+    all.append([:climb(piece), :climb_down(piece)])
+    all.append(places.map(place => Action.shift(piece, place)))
+    jobs.append(places.map(place => Job.drag(piece, place)))
+    loads.push(:furniture(piece))
+  }
+
+  for exit in exits {
+    all.append([:open(exit), :open_outward(exit), :shut(exit), :leave(exit)])
+    all.append(tools.map(tool => Action.unlock(exit, tool)))
+    jobs.append(tools.map(tool => Job.turn(exit, tool)))
+    for block in ice {
+      all.append(loads.map(load => Action.prop(Prop { ice: block, exit, load })))
+    }
+
+    for fastening in Fastening.all {
+      all.push(:unfasten(exit, fastening))
+      all.append(means.map(each => Action.fasten(exit, fastening, each)))
+      jobs.push(:work(exit, fastening))
+    }
+  }
+
+  for string in strings {
+    for hole in holes {
+      for job in jobs {
+        line = Line { string, hole, job }
+        all.append([:thread(line), :pull(line)])
+        if job is :ferry(_) { all.append(tools.map(tool => Action.haul(tool, line))) }
+      }
+    }
+  }
+
+  all
+}
+
+type Answer = dullest(marvels: Size, wit: Size) | nothing | too_large
+
+fn plain_search(room: Room, max_worlds: Size) -> Answer {
+  actions = every_action(room)
+  var seen = Set<World>(), waiting = Heap<(Interest, World)>()
+  waiting.push((Interest {}, World.start(room)), (a, b) => a.0 < b.0)
+  while waiting.pop((a, b) => a.0 < b.0) is some((interest, world)) {
+    if seen.has(world) { continue }
+    if seen.size == max_worlds { return :too_large }
+    seen.add(copy world)
+    if referee.is_the_scene(room, world) { return :dullest(interest.marvels, interest.wit) }
+
+    for action in actions {
+      if not world.allows(room, action) { continue }
+      var next = copy world, total = interest
+      next.perform(action)
+      total.add(room, action)
+      if not seen.has(next) { waiting.push((total, next), (a, b) => a.0 < b.0) }
+    }
+  }
+
+  :nothing
+}
+
+test "trying every action finds nothing duller, and nothing that she missed" {
+  set_time_limit(180s)
+  var compared = 0, ingenious = 0
+  for seed in 0..200 {
+    room = random_manuscript(seed).room
+    expected = plain_search(room, 5_000)
+    if expected == :too_large { continue }
+    actual: Answer = match search.dullest_escape(room) {
+      :escape(escape) => {
+        found = Interest.of(room, escape.steps)
+        :dullest(found.marvels, found.wit)
+      }
+      :out_of_ideas(_) => :nothing
+      :out_of_time => :too_large
+    }
+
+    scene = describe.scene(room).join(" ")
+    expect (scene, actual) == (scene, expected)
+    compared += 1
+    if expected is :dullest(marvels, _) and marvels > 0 { ingenious += 1 }
+  }
+
+  // The plain search gives up on the larger rooms, so make sure that enough were left.
+  expect compared >= 120 and ingenious >= 5
+}
