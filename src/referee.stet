@@ -14,10 +14,16 @@ pub fn Escape.of(take room: Room, take steps: List<Action>) -> Escape? {
 
 // Whether the steps name only the room's things, can be taken in order, and leave the scene.
 pub fn is_escape(room: Room, steps: [Action]) -> Bool {
+  // She uses only things that the writer has mentioned.
+  claim if result {
+    every step in steps {
+      every id in step.things() { id < room.things.size }
+    }
+  }
+
   var world = World.start(room)
   for step in steps {
-    if not step.things().all(id => room.has(id)) or not world.allows(room, step) { return false }
-    world.perform(step)
+    if not step.things().all(id => room.has(id)) or not world.attempt(room, step) { return false }
   }
 
   is_the_scene(room, world)
@@ -25,12 +31,48 @@ pub fn is_escape(room: Room, steps: [Action]) -> Bool {
 
 // Whether the thief is outside, and everything is as the writer said that it was found.
 pub fn is_the_scene(room: Room, world: World) -> Bool {
+  claim if result { world.thief == :outside }
+
+  // There's a puddle just when the writer said so.
+  claim if result { (world.melted is none) == (room.puddle is none) }
+  claim if result {
+    every id in 0..room.things.size { is_faithful(room, world, id) }
+  }
+
   if world.thief != :outside or (world.melted is none) != (room.puddle is none) { return false }
   for id in 0..room.things.size {
     if not is_as_found(room, world, id) { return false }
   }
 
   true
+}
+
+// What the writer is owed for one thing. The puddle stands where the melted ice is.
+spec fn is_faithful(room: Room, world: World, id: Int) -> Bool {
+  thing = room.things.get(id) else return false
+  actual = world.things.get(id) else return false
+  if world.melted is some(ice) and ice == id and room.puddle is some(puddle) {
+    return is_within(room, actual.place, puddle)
+  }
+
+  actual.is_open == thing.found.is_open
+    and actual.is_locked == thing.found.is_locked
+    and actual.is_bolted == thing.found.is_bolted
+    and actual.is_latched == thing.found.is_latched
+    and is_within(room, actual.place, thing.found.place)
+}
+
+// A place is met exactly, with just two allowances.
+spec fn is_within(room: Room, actual: Place, described: Place) -> Bool {
+  actual == described or match described {
+    :floor => actual is :middle | :corner | :at(:beside | :under | :behind, _)
+    :at(:beside | :under, barricade) => {
+      actual is :at(:beside, door)
+        and room.things.get(barricade) is some(thing)
+        and thing.found.place == :at(:against, door)
+    }
+    else => false
+  }
 }
 
 // The details of a scene that a world hasn't got right.

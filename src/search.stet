@@ -94,8 +94,7 @@ fn Search.follow(edit self, room: Room, lead: Lead, action: Action) {
     interest.add(room, :pick_up(tool))
   }
 
-  if not position.world.allows(room, action) { return }
-  position.world.perform(action)
+  if not position.world.attempt(room, action) { return }
   interest.add(room, action)
   for id in action.things() {
     if room.things[id].kind.role == :tool { position.handled.push_unique(id) }

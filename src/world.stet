@@ -2,7 +2,7 @@
 //
 // He begins inside the room as the writer described it, and never comes back once he has left.
 import ./actions { Action, Line, Means, Prop }
-import ./room { Fastening, Hole, Id, Kind, Place, Room, Status }
+import ./room { Fastening, Hole, Id, Kind, Place, Room, Status, Thing }
 
 pub type Thief = inside | perched(Id) | outside
 
@@ -15,6 +15,52 @@ pub data World {
 }
 
 pub fn World.start(room: Room) -> World { World { things: room.things.map(thing => thing.found) } }
+
+// Carries out the action if it's allowed, and returns whether it was. The claims say what no step
+// may ever do, whatever tricks are added below.
+pub fn World.attempt(edit self, room: Room, action: Action) -> Bool {
+  // He only gets out through an exit that's open and that a man fits through, and if it's high up,
+  // only from something that stands by it.
+  claim if old @thief != :outside and @thief == :outside {
+    action is :leave(exit)
+      and (old @things)[exit].is_open
+      and room.things[exit].kind is :door | :window | :chimney
+      and not room.things[exit].features.has(:barred)
+      and not room.things[exit].features.has(:narrow)
+      and (not room.things[exit].features.has(:high)
+        or (old @thief is :perched(step) and (old @things)[step].place == :at(:beside, exit)))
+  }
+
+  claim if old @thief == :outside { @thief == :outside }
+  claim @things.size == old @things.size
+  claim every id in 0..min(@things.size, room.things.size) {
+    is_lawful(room.things[id], (old @things)[id], @things[id], old @thief == :outside)
+  }
+
+  if not @allows(room, action) { return false }
+  @perform(action)
+  true
+}
+
+spec fn is_lawful(thing: Thing, was: Status, now: Status, is_from_outside: Bool) -> Bool {
+  was_held = was.is_locked or was.is_bolted or was.is_latched or thing.features.has(:sealed)
+
+  // Nothing opens while it's fastened.
+  (was.is_open or not now.is_open or not was_held)
+    and is_lawful_change(was.is_locked, now.is_locked, thing.features.has(:lock), is_from_outside)
+    and is_lawful_change(was.is_bolted, now.is_bolted, thing.features.has(:bolt), is_from_outside)
+    and is_lawful_change(
+      was.is_latched,
+      now.is_latched,
+      thing.features.has(:latch),
+      is_from_outside,
+    )
+}
+
+// A fastening is only done up if the writer mentioned it, and only undone from inside.
+spec fn is_lawful_change(was: Bool, now: Bool, is_mentioned: Bool, is_from_outside: Bool) -> Bool {
+  was == now or if now { is_mentioned } else { not is_from_outside }
+}
 
 // Whether the action can be carried out now. The things that it names have to exist.
 pub fn World.allows(self, room: Room, action: Action) -> Bool {
