@@ -1,6 +1,7 @@
 // The actions that the editor thinks worth trying. They needn't be possible, since world.stet
 // decides that. Leaving out the pointless ones is what keeps her search small.
 import ./actions { Action, Job, Line, Prop }
+import ./referee
 import ./room { Aperture, Fastening, Hole, Id, Kind, Place, Room }
 import ./world { World }
 
@@ -156,10 +157,29 @@ fn Props.thread_strings<E>(
   if @of_kind(:string).is_empty() { return }
   for job in @jobs(world, exits) {
     if world.lines.any(line => line.job == job) { continue }
-    for string in @of_kind(:string) {
-      for hole in holes { offer(:thread(Line { string, hole, job })) }
+    for hole in @holes_for(job, holes) {
+      for string in @of_kind(:string) { offer(:thread(Line { string, hole, job })) }
     }
   }
+}
+
+// Any hole will do for most jobs, so long as it's wide enough and nothing has to close it.
+fn Props.holes_for(self, job: Job, holes: [Hole]) -> List<Hole> {
+  if job is :drag(_, :at(_, exit)) { return holes.filter(hole => hole.exit == exit) }
+  lasting = holes.filter(hole => match hole.aperture {
+    :gap | :letterbox => true
+    :keyhole => false
+    :whole => @room.things[hole.exit].found.is_open and @room.things[hole.exit].kind != :chimney
+  })
+
+  // The nearest one reads best.
+  nearest = if job is :work(exit, _) | :turn(exit, _) {
+    lasting.first_where(hole => hole.exit == exit)
+  } else {
+    none
+  }
+
+  if (nearest else lasting.first()) is some(hole) { [hole] } else { copy holes }
 }
 
 // What there is for a string to do.
@@ -224,8 +244,14 @@ fn Props.send_back<E>(self, world: World, holes: [Hole], offer: fn(Action) fails
       if line.job == :ferry(home) { offer(:haul(tool, line)) }
     }
 
+    // Once it's through, it's out of his hands, so it has to land in the right place.
+    slot = holes.first_where(
+      hole => referee.answers_to(@room, :at(:beside, hole.exit), home)
+        and world.allows(@room, :post(tool, hole))
+    )
+    if slot is some(hole) { offer(:post(tool, hole)) }
+
     for hole in holes {
-      offer(:post(tool, hole))
       for rod in @of_kind(:rod) { offer(:fish(tool, rod, hole, home)) }
     }
   }

@@ -116,7 +116,7 @@ fn is_marked_by(place: Place, id: Id) -> Bool {
 }
 
 // Whether a thing at the actual place is where the writer said.
-fn answers_to(room: Room, actual: Place, described: Place) -> Bool {
+pub fn answers_to(room: Room, actual: Place, described: Place) -> Bool {
   // The floor by a door is also the floor under its barricade.
   if actual is :at(:beside, door) and described is :at(:beside | :under, furniture) {
     if room.things[furniture].found.place == :at(:against, door) { return true }

@@ -1,3 +1,4 @@
+import ./helpers { written }
 import ./room { Feature, Kind, Place, Status, Thing }
 
 fn exit(kind: Kind, take features: List<Feature> = []) -> Thing {
@@ -36,4 +37,16 @@ test "a key that he borrows from the room goes back before he leaves" {
 test "she says whether she ran out of ideas or of time" {
   expect dullest_escape(Room {}) is :out_of_ideas(none)
   expect dullest_escape(Room { things: [exit(:door)] }, patience: 2) is :out_of_time
+}
+
+test "a crowded room is searched to the end" {
+  room = written("""
+    The front door is locked and bolted. The lock needs a key. It has a keyhole and a gap.
+    The back door is bolted and latched. The window is barred and latched. The skylight is latched.
+    The chimney is narrow. Nobody heard a sound. The brass key is on the table.
+    The iron key is in the desk. There is a string, a wire, a hairpin, a candlestick and tweezers.
+    A chair is in the corner. The table and the desk are nailed down. The stool is rickety.
+    There is ice. There is a puddle in the middle of the room. The chair is nailed down.
+    """).room
+  expect dullest_escape(room) is :escape(_)
 }
