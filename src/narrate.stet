@@ -3,7 +3,7 @@ import ./actions { Action, Line, Means, Prop }
 import ./describe
 import ./interest
 import ./referee { Escape }
-import ./room { Fastening, Hole, Id, Place, Room }
+import ./room { Fastening, Feature, Hole, Id, Place, Room }
 
 // What he did at each step, worded to follow "He".
 pub fn deeds(escape: Escape) -> List<Text> {
@@ -23,8 +23,8 @@ fn deed(room: Room, action: Action, prop: Prop?) -> Text {
     :put(tool, place) => "put {room.the(tool)} {describe.place(room, place)}"
     :unfasten(exit, fastening) => match fastening {
       :lock => "slipped the spring lock of {room.the(exit)} by hand"
-      :bolt => "drew back the bolt of {room.the(exit)}"
-      :latch => "raised the latch of {room.the(exit)}"
+      :bolt => "drew back {part(room, exit, :bolt)}"
+      :latch => "raised {part(room, exit, :latch)}"
     }
     :unlock(exit, key) => "unlocked {room.the(exit)} with {room.the(key)}"
     :open(exit) => "opened {room.the(exit)}"
@@ -68,8 +68,9 @@ fn fastened(room: Room, exit: Id, fastening: Fastening, means: Means) -> Text {
     :key(key) => "locked {room.the(exit)} from outside with {room.the(key)}"
     :spring => "gave {room.the(exit)} a tug, so that the spring lock caught"
     :jolt => "thumped {room.the(exit)} until the latch dropped"
-    :arm => "put his arm through the letterbox and {fastening.done} {room.the(exit)}"
-    :rod(rod, hole) => "poked {room.the(rod)} {through(room, hole)} and pushed the {fastening} of {room.the(exit)} home"
+    :arm =>
+      "put his arm through {part(room, exit, :letterbox)} and {fastening.done} {room.the(exit)}"
+    :rod(rod, hole) => "poked {room.the(rod)} {through(room, hole)} and pushed {part(room, exit, fastening.fitting)} home"
     :magnet(magnet) =>
       "drew {room.the(magnet)} across {room.the(exit)}, and the bolt followed it home"
     :tweezers(tweezers) => "gripped the tip of the key through the keyhole with {room.the(tweezers)}, and locked {room.the(exit)}"
@@ -79,7 +80,7 @@ fn fastened(room: Room, exit: Id, fastening: Fastening, means: Means) -> Text {
 fn attached(room: Room, line: Line) -> Text {
   string = room.the(line.string)
   match line.job {
-    :work(exit, fastening) => "looped {string} round the {fastening} of {room.the(exit)}"
+    :work(exit, fastening) => "looped {string} round {part(room, exit, fastening.fitting)}"
     :drag(furniture, _) => "looped {string} round {room.the(furniture)}"
     :turn(exit, pin) => "put {room.the(pin)} through the bow of the key in {room.the(exit)}, hitched {string} to its tip"
     :ferry(place) => "looped {string} round {room.the(anchor_of(place))}"
@@ -108,7 +109,7 @@ fn propped(room: Room, prop: Prop) -> Text {
   ice = room.the(prop.ice)
   exit = room.the(prop.exit)
   match prop.load {
-    :latch => "wedged {ice} under the latch of {exit}, so that nothing else held it up"
+    :latch => "wedged {ice} under {part(room, prop.exit, :latch)}, so that nothing else held it up"
     :furniture(furniture) =>
       "tilted {room.the(furniture)} back, just clear of {exit}, and propped it on {ice}"
     :weight(weight, string) => "stood {room.the(weight)} on {ice} by {exit}, and ran {room.the(string)} taut from it to the knob of the bolt"
@@ -125,10 +126,17 @@ fn melted(room: Room, ice: Id, prop: Prop?) -> Text {
   }
 }
 
+// "The bolt", or "the bolt of the back door" if there's more than one.
+fn part(room: Room, exit: Id, fitting: Feature) -> Text {
+  is_only_one = room.things.count(thing => thing.has(fitting)) == 1
+  if is_only_one { "the {fitting}" } else { "the {fitting} of {room.the(exit)}" }
+}
+
 fn through(room: Room, hole: Hole) -> Text {
   match hole.aperture {
-    :gap => "through the gap under {room.the(hole.exit)}"
-    :keyhole | :letterbox => "through the {hole.aperture} of {room.the(hole.exit)}"
+    :gap => "under {room.the(hole.exit)}"
+    :keyhole => "through {part(room, hole.exit, :keyhole)}"
+    :letterbox => "through {part(room, hole.exit, :letterbox)}"
     :whole if room.things[hole.exit].has(:barred) => "between the bars of {room.the(hole.exit)}"
     :whole => "through {room.the(hole.exit)}"
   }

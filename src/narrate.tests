@@ -25,7 +25,7 @@ const bolted = "The door is bolted."
 
 test "a key goes back under the door, but only if there's a gap and only as far as the floor" {
   expect method("{locked} There is a key. There is a gap under the door.")
-    == "took the key; unlocked the door with the key; opened the door; walked out through the door; shut the door; locked the door from outside with the key; pushed the key back in through the gap under the door"
+    == "took the key; unlocked the door with the key; opened the door; walked out through the door; shut the door; locked the door from outside with the key; pushed the key back in under the door"
   expect method("{locked} There is a key.") == "none"
   expect method("{locked} There is a key. The door has a keyhole.") == "none"
   expect method("{locked} The key is on the table. The door has a gap.") == "none"
@@ -82,7 +82,7 @@ test "a barricade only holds a door that opens inwards" {
 
 test "a string shoots a bolt, and is then pushed back in" {
   expect method("{bolted} It has a keyhole. There is a length of string.")
-    == "took the string; drew back the bolt of the door; opened the door; looped the string round the bolt of the door, and led both ends out through the keyhole of the door; walked out through the door; shut the door; pulled the string until the bolt slid home, then let go one end and drew it out; pushed the string back in through the keyhole of the door"
+    == "took the string; drew back the bolt; opened the door; looped the string round the bolt, and led both ends out through the keyhole; walked out through the door; shut the door; pulled the string until the bolt slid home, then let go one end and drew it out; pushed the string back in through the keyhole"
 }
 
 test "a string needs a clear hole, and can't get back onto a table" {
@@ -124,7 +124,7 @@ test "ice lets a latch fall, if a thump would have been heard" {
   room = "The door is latched. {thawed}"
   expect trick(room) == :jolt
   expect method("{room} Nobody heard a sound.")
-    == "took the ice; raised the latch of the door; opened the door; wedged the ice under the latch of the door, so that nothing else held it up; walked out through the door; shut the door; went home, and the ice melted into the puddle and let the latch fall"
+    == "took the ice; raised the latch; opened the door; wedged the ice under the latch, so that nothing else held it up; walked out through the door; shut the door; went home, and the ice melted into the puddle and let the latch fall"
 }
 
 test "the puddle has to be there, be in the right place, and come from something" {
@@ -162,4 +162,9 @@ test "ice, a weight and a string shoot a bolt, and all end up on the floor" {
 test "he does what needs doing on the floor before he climbs" {
   steps = method("The transom is latched. There is a table. {thawed} The door is nailed shut.")
   expect steps.contains("put the ice by the door") and not steps.contains("got down")
+}
+
+test "she says whose bolt it is when there are two" {
+  expect method("{bolted} The window is bolted. The thief has a magnet.")
+    .starts_with("drew back the bolt of the door;")
 }

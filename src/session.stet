@@ -178,8 +178,10 @@ fn page(paragraphs: [Text]) -> List<Text> {
   var lines: List<Text> = [""]
   for paragraph in paragraphs {
     for line in paragraph.lines() {
-      is_numbered = line.get(0)?.is_digit() else false
-      lines.append(wrapped(line, "    ", if is_numbered { "       " } else { "    " }))
+      // A numbered step hangs from its number.
+      (number, _) = line.cut('.')
+      hang = if number.to_int() is none { 0 } else { number.size + 2 }
+      lines.append(wrapped(line, "    ", " ".repeat(4 + hang)))
     }
 
     lines.push("")

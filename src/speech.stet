@@ -30,7 +30,7 @@ pub fn closing_speech(escape: Escape, trick: Trick) -> List<Text> {
 // The clue that set the detective thinking, and the line that ends the speech.
 table flourishes(trick: Trick) -> (Str, Str) {
   :key_lever     => ("I asked only why the bow of a key has a hole in it.", "We were so sure that the key had been turned from inside. And so it was! It is only the hand that was elsewhere.")
-  :ropeway       => ("I asked only whether a thing must be put down by the hand that carried it.", "We all supposed that he had put it there, and then left. My friends, he left, and then he put it there.")
+  :ropeway       => ("I asked only whether a thing must be put down by the hand that carried it.", "We all supposed that he had arranged the room, and then left it. My friends, he left it, and then he arranged it.")
   :ice_step      => ("I asked only what a puddle might have been when it was taller.", "You searched that room for the thing that he stood on. Inspector, you stepped in it.")
   :ice_latch     => ("I asked only why the floor was wet.", "He had an accomplice, you see, who stayed behind to drop the latch, and then lay down on the floor and waited for us. I believe that the constable has mopped him up.")
   :ice_barricade => ("I asked only why the floor was wet.", "We put our shoulders to that door, and were certain that someone had barricaded himself in. So he had, at a drip a minute, from the comfort of his bed.")
@@ -50,10 +50,16 @@ fn recap(room: Room) -> Text {
     }
 
     qualities = describe.listed(describe.qualities(room, thing))
+
+    // Not "the narrow chimney was narrow".
+    name = if thing.name.words().any(word => qualities.starts_with(word)) {
+      thing.noun()
+    } else {
+      thing.name[..]
+    }
+
     if is_notable and thing.kind != :ventilator {
-      facts.push(
-        "The {thing.name} {if thing.verb() == "is" { "was" } else { "were" }} {qualities}."
-      )
+      facts.push("The {name} {if thing.verb() == "is" { "was" } else { "were" }} {qualities}.")
     }
   }
 
