@@ -21,6 +21,13 @@ pub fn is_escape(room: Room, steps: [Action]) -> Bool {
     }
   }
 
+  // Every step is tried and none is refused, and then the scene is checked.
+  claim if result {
+    World.attempt.calls.size == steps.size and World.attempt never returned false
+  }
+
+  claim if result { is_the_scene returned true }
+
   var world = World.start(room)
   for step in steps {
     if not step.things().all(id => room.has(id)) or not world.attempt(room, step) { return false }
