@@ -17,3 +17,26 @@
    nothing dull turned up.
 5. When she finds nothing, she never tells me that the room is impossible.
 6. She takes each sentence whole, or tells me that she couldn't and leaves the room as it was.
+
+## Other rules that a writer would notice
+- An exit is shut and unfastened unless the writer says otherwise, and has to be left so.
+- A thing with no place is on the floor, and "on the floor" is met by any part of it: the middle,
+  the corner, or by, under or behind something. Furniture that marks another thing's place has to
+  end exactly where it began.
+- The floor by a door counts as under or by the furniture that's against it. "Under" an exit means
+  by it.
+- A thing that's "missing" or "gone" is with the thief, who begins and ends with it.
+- Any key fits any lock, unless the writer says that it doesn't. A key in a lock keeps other keys
+  out and blocks the keyhole. It's always on the inside.
+- There's at most one block of ice and one puddle. The ice melts last, after he has gone.
+- A later sentence overrules an earlier one. But "a key" never moves a key that has a place: she
+  asks for "the key" or "another key".
+- An unknown noun is scenery, which things can be on, in or by. She says so when it's added.
+- Exits have no position, and only portable things can be outside.
+- Methods are ranked by how many ingenious tricks they have, then by the total wit of their tricks
+  (src/interest.stet), and then by length. One ingenious trick earns the speech.
+- Her search is limited. He leaves once and doesn't return, has at most one other exit open or
+  unfastened at a time, and uses only the tricks that she knows. She gives up after a fixed amount
+  of work, about a second's worth, and says so.
+- A blank line sends the draft if it has changed, and so does the end of the input. `quit` doesn't.
+- The game goes on after a speech. `new` clears the room, and keeps the count of methods found.
