@@ -32,6 +32,9 @@ pub fn World.attempt(edit self, room: Room, action: Action) -> Bool {
   }
 
   claim if old @thief == :outside { @thief == :outside }
+
+  // Only ice makes a puddle.
+  claim @melted == old @melted or (@melted is some(ice) and room.things[ice].kind == :ice)
   claim @things.size == old @things.size
   claim every id in 0..min(@things.size, room.things.size) {
     is_lawful(room.things[id], (old @things)[id], @things[id], old @thief == :outside)
