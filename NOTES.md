@@ -1,13 +1,7 @@
 # Notes
 
 ## Open questions about the spec
-- **How was the room before the escape?** The brief gives only the scene that's found. We begin with
-  that same scene, the thief inside it and the ice whole, so he has to undo whatever is in his way
-  and then restore it.
-- **Can a scene have both the ice and the puddle?** We take the puddle to be what's left of the ice.
-  With a puddle, the ice's place is where it began. With none, the ice has to be found whole.
-- **What may she assume?** No object, but any quality that the writer hasn't ruled out: that a window
-  is wide enough, or that a lock is a spring lock. A keyhole or a gap counts as an object.
+None.
 
 ## Rules that must always hold
 1. Every escape that she proposes can be carried out, one step after another.
@@ -19,6 +13,12 @@
 6. She takes each sentence whole, or tells me that she couldn't and leaves the room as it was.
 
 ## Other rules that a writer would notice
+- The escape begins with the scene that's found, but with the thief inside it and the ice whole, so
+  he has to undo whatever is in his way and then restore it.
+- The puddle is what's left of the ice. With a puddle, the ice's place is where it began. With none,
+  the ice has to be found whole.
+- She assumes no object, but any quality that the writer hasn't ruled out: that a window is wide
+  enough, or that a lock is a spring lock. A keyhole or a gap counts as an object.
 - An exit is shut and unfastened unless the writer says otherwise, and has to be left so.
 - A thing with no place is on the floor, and "on the floor" is met by any part of it: the middle,
   the corner, or by, under or behind something. Furniture that marks another thing's place has to
