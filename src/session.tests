@@ -92,3 +92,16 @@ test "no jumble of words upsets her" {
 }
 
 test "nor does any other text" (line: Text) { _ = answer_to([ropeway, line, "look"]) }
+
+test "a description before the noun keeps him in" {
+  room = "The door is bolted. There is a blocked chimney. There is a boarded-up window."
+  expect answer_to([room])
+    == "- The door is bolted. - The chimney is sealed. - The window is sealed."
+  expect answer_to([room, "send"]).contains("Where I stick is in leaving the door bolted.")
+}
+
+test "a description of several words can have spaces or hyphens" {
+  expect answer_to([
+    "There is a bricked up chimney. The window is painted-shut. There is a nailed-down chair.",
+  ]) == "- The chimney is sealed. - The window is sealed. - The nailed-down chair is nailed down."
+}
