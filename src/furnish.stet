@@ -17,6 +17,9 @@ pub fn applies_to(thing: Thing, quality: Quality) -> Bool {
 
 // The later of two qualities wins, so opening a door also unlocks it.
 pub fn set_quality(edit thing: Thing, quality: Quality, holds: Bool) {
+  // A description before a noun is passed over unless it applies, so the two have to agree.
+  claim succeeds == applies_to(old thing, quality)
+
   if quality == :feature(:sealed) and thing.is_exit() and not thing.has_hinges() {
     thing.found.is_open = not holds
     set_feature(edit thing, :sealed, holds)

@@ -10,6 +10,21 @@ pub fn written(text: Str) -> Manuscript {
   manuscript
 }
 
+// The descriptions that mean open, shut, fastened, barred or sealed.
+pub const states: List<Text> = [
+  "open", "ajar", "wide open", "shut", "closed", "locked", "unlocked", "bolted", "unbolted",
+  "latched", "unlatched", "barred", "sealed", "nailed shut", "painted shut", "blocked",
+  "bricked up", "boarded up",
+]
+
+// Every description that she knows after "is".
+pub const descriptions: List<Text> = states + [
+  "narrow", "small", "tiny", "wide", "large", "big", "high", "high up", "out of reach", "low",
+  "heavy", "light", "fixed", "nailed down", "screwed down", "rickety", "flimsy", "sturdy",
+  "brass", "wooden", "iron", "steel", "mortice", "spring", "a deadlock", "a mortice lock",
+  "a spring lock",
+]
+
 // Each is a list of alternatives, of which a random room gets one.
 const furnishings: List<List<Text>> = [
   [

@@ -93,3 +93,77 @@ test "some other ways of putting things" {
   )
   expect scene(written_as) == scene(understood_as)
 }
+
+fn unnamed(room: Room) -> List<Thing> { room.things.map(thing => Thing { ..thing, name: "" }) }
+
+// The ways to write a description before a noun.
+fn spellings(description: Str) -> List<Text> {
+  spaced = description.trim_prefix("a ")
+  [Text(spaced), spaced.replace(" ", "-")]
+}
+
+test "a description means the same before the noun as after 'is', with spaces or hyphens" {
+  (noun, setting) = each(
+    ("door", ""),
+    ("window", ""),
+    ("skylight", ""),
+    ("chimney", ""),
+    ("ventilator", ""),
+    ("chair", ""),
+    ("desk", ""),
+    ("lock", "The door is locked"),
+    ("lock", "The door is locked. The lock needs a key"),
+    ("bolt", "The door is bolted"),
+    ("bolt", "The door has a bolt. The bolt is brass"),
+    ("latch", "The window is latched"),
+  )
+  for description in helpers.descriptions {
+    // It can't be said of this thing.
+    after = written("{setting}. The {noun} is {description}") catch _ { continue }
+    expect written("{setting}. The {noun} is {description.replace(" ", "-")}") == after
+    for spelling in spellings(description) {
+      before = written("{setting}. The {spelling} {noun} is in the room")
+      expect unnamed(before.room) == unnamed(after.room)
+    }
+  }
+}
+
+test "a state before the noun overrules an earlier sentence, as it does after 'is'" {
+  setting =
+    each("The window is open and narrow", "The window is locked, bolted, latched and sealed")
+  for state in helpers.states {
+    for spelling in spellings(state) {
+      expect scene("{setting}. There is a {spelling} window") == scene("{setting}. It is {state}")
+    }
+  }
+}
+
+test "an exit's name leaves out its state, and other names keep the writer's words" {
+  (noun, is_exit) = each(("window", true), ("chimney", true), ("chair", false), ("key", false))
+  for description in helpers.descriptions {
+    for spelling in spellings(description) {
+      name = if is_exit and helpers.states.has(description) {
+        Text(noun)
+      } else {
+        "{spelling} {noun}"
+      }
+
+      // The noun alone still finds it.
+      room = written("There is a {spelling} {noun}. The {noun} is in the room").room
+      expect room.things.map(thing => thing.name) == [name]
+    }
+  }
+}
+
+test "a list of descriptions means the same before the noun as after 'is'" {
+  list = each("locked and bolted", "small, barred", "boarded up, out of reach and latched")
+  expect unnamed(written("There is a {list} window").room)
+    == unnamed(written("The window is {list}").room)
+}
+
+test "scenery can still be named by a word that's a description" {
+  expect scene("There is a light and string")
+    == "The light is in the room. The string is on the floor."
+  expect scene("The chair is by the light and nailed down")
+    == "The chair is nailed down and by the light. The light is in the room."
+}
