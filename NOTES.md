@@ -1,7 +1,8 @@
 # Notes
 
 ## Open questions about the spec
-None.
+- **Are "missing" and "outside" descriptions?** We take them to be places, like "in the corner", so
+  "There is a missing key" is refused.
 
 ## Rules that must always hold
 1. Every escape that she proposes can be carried out, one step after another.
@@ -11,6 +12,7 @@ None.
    nothing dull turned up.
 5. When she finds nothing, she never tells me that the room is impossible.
 6. She takes each sentence whole, or tells me that she couldn't and leaves the room as it was.
+7. A description counts the same before the noun as after "is".
 
 ## Other rules that a writer would notice
 - The escape begins with the scene that's found, but with the thief inside it and the ice whole, so
@@ -31,6 +33,10 @@ None.
 - There's at most one block of ice and one puddle. The ice melts last, after he has gone.
 - A later sentence overrules an earlier one. But "a key" never moves a key that has a place: she
   asks for "the key" or "another key".
+- A description of several words can be written with spaces or hyphens. Several can come before a
+  noun, as in "a locked and bolted door". One that can't be said of the thing only names it.
+- An exit's name leaves out words that mean open, shut, fastened, barred or sealed. Other names keep
+  the writer's words as spelled, so "the nailed-down chair" isn't "the nailed down chair".
 - An unknown noun is scenery, which things can be on, in or by. She says so when it's added.
 - Exits have no position, and only portable things can be outside.
 - Methods are ranked by how many ingenious tricks they have, then by the total wit of their tricks

@@ -6,9 +6,9 @@ pub fn applies_to(thing: Thing, quality: Quality) -> Bool {
   match quality {
     :open | :fastened(_) => thing.has_hinges()
     :feature(feature) => match feature {
-      :lock | :bolt | :latch | :deadlock | :brass | :sealed => thing.has_hinges()
+      :lock | :bolt | :latch | :deadlock | :brass => thing.has_hinges()
       :keyhole | :gap | :letterbox => thing.has_hinges()
-      :narrow | :barred | :high => thing.is_exit()
+      :narrow | :barred | :sealed | :high => thing.is_exit()
       :inward => thing.kind == :door
       :heavy | :fixed | :rickety => thing.kind == :furniture
     }
@@ -19,12 +19,6 @@ pub fn applies_to(thing: Thing, quality: Quality) -> Bool {
 pub fn set_quality(edit thing: Thing, quality: Quality, holds: Bool) {
   // A description before a noun is passed over unless it applies, so the two have to agree.
   claim succeeds == applies_to(old thing, quality)
-
-  if quality == :feature(:sealed) and thing.is_exit() and not thing.has_hinges() {
-    thing.found.is_open = not holds
-    set_feature(edit thing, :sealed, holds)
-    return
-  }
 
   if not applies_to(thing, quality) {
     fail Objection {
@@ -47,7 +41,12 @@ pub fn set_quality(edit thing: Thing, quality: Quality, holds: Bool) {
     }
     :feature(feature) => {
       set_feature(edit thing, feature, holds)
-      if feature == :sealed and holds { thing.found.is_open = false }
+
+      // With no hinges, an exit is open unless it's sealed.
+      if feature == :sealed and (holds or not thing.has_hinges()) {
+        thing.found.is_open = not holds
+      }
+
       if fitting_for(feature) is some(fitting) { set_feature(edit thing, fitting, true) }
     }
   }

@@ -8,7 +8,7 @@ pub type Article = the | a | another | several(Size) | every
 pub data Noun {
   article: Article,
   head: Text,                   // "door"
-  qualifiers: List<Text> = [],  // "locked" and "front"
+  qualifiers: List<Text> = [],  // "locked" and "front". A description such as "boarded up" is one.
   suffix: Text = "",            // " of drawers"
   meaning: Meaning,
   owner: List<Noun> = [],  // at most one: the exit that a fitting is on
@@ -191,9 +191,8 @@ fn Parser.descriptions(edit self, subject: Noun) -> Bool {
 
 fn Parser.description(edit self) -> Fact? {
   is_denied = @accept("not")
-  for size in reverse 1..=words.longest_phrase {
-    (quality, is_affirmed) = words.quality_of(@peek(size)) else continue
-    @at = min(@at + size, @words.size)
+  if @quality() is some(((quality, is_affirmed), size)) {
+    @at += size
     return :quality(quality, is_affirmed != is_denied)
   }
 
@@ -208,6 +207,15 @@ fn Parser.description(edit self) -> Fact? {
   (relation, size) = try @relation()
   @at += size
   :placed_at(relation, @noun())
+}
+
+// The quality that comes next, and how many words it takes.
+fn Parser.quality(self) -> ((Quality, Bool), Size)? {
+  for size in reverse 1..=min(words.longest_phrase, @words.size - @at) {
+    if words.quality_of(@peek(size)) is some(quality) { return (quality, size) }
+  }
+
+  none
 }
 
 // The relation that comes next, and how many words it takes.
@@ -295,16 +303,40 @@ fn Parser.name(edit self) -> List<Text> {
   while @words.get(@at) is some(word) and not words.ends_a_name(word) {
     // In "a door locked and bolted", the name stops at the door.
     follows_a_noun = name.last() is some(last) and words.meaning_of(last) is not none
-    is_adjective = any size in 1..=words.longest_phrase {
-      words.quality_of(@peek(size)) is not none
-    }
-
+    is_adjective = @quality() is not none
     if word == "missing" or (follows_a_noun and is_adjective) { break }
-    name.push(word)
-    @at += 1
+    if is_adjective {
+      name.append(@adjectives())
+    } else {
+      name.push(word)
+      @at += 1
+    }
   }
 
   name
+}
+
+// Reads the descriptions before a noun, as in "a boarded up, locked and bolted door". If no noun
+// follows, it stops at the first "and", since "a light and string" is two things.
+fn Parser.adjectives(edit self) -> List<Text> {
+  var adjectives = List<Text>(), first_joint: (Size, Size)? = none
+  while @quality() is some((_, size)) and not words.is_article(@peek(1)) {
+    adjectives.push(@peek(size))
+    @at += size
+    end = @at
+    if @accept_connectives() and @quality() is not none {
+      first_joint = first_joint else (end, adjectives.size)
+    } else {
+      @at = end
+    }
+  }
+
+  if first_joint is some((at, count)) and words.ends_a_name(@words.get(@at) else "and") {
+    @at = at
+    adjectives.truncate(count)
+  }
+
+  adjectives
 }
 
 fn Parser.state(edit self, take subject: Noun, take fact: Fact) {

@@ -234,8 +234,8 @@ fn Manuscript.resolve(edit self, noun: Noun, edit known: Known) -> List<Subject>
     :thief | :room | :pronoun => @mentioned(noun)
   }
 
-  for word in noun.qualifiers {
-    (quality, holds) = words.quality_of(word) else continue
+  for qualifier in noun.qualifiers {
+    (quality, holds) = words.quality_before_noun(qualifier) else continue
     for subject in subjects {
       if subject == :puddle { continue }
       edit thing = @room.things[id_of(subject)]

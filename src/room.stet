@@ -139,7 +139,8 @@ pub fn Thing.new(take name: Text, kind: Kind) -> Thing {
 
 // The main word of its name, such as "chest" in "oak chest of drawers".
 pub fn Thing.noun(self) -> Str {
-  (phrase, _) = @name.cut_text(" of ")
+  (_, rest) = @name.cut_text("out of reach ")  // This "of" comes before the noun.
+  (phrase, _) = (rest else @name).cut_text(" of ")
   (first, last) = phrase.cut_last(' ')
   last else first
 }

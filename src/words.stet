@@ -53,8 +53,15 @@ pub table innate_feature(noun: Str) -> Feature? {
   else                    => none
 }
 
-// Each quality comes with whether the words affirm it or deny it.
-pub table quality_of(words: Str) -> (Quality, Bool)? {
+// Each quality comes with whether the words affirm it or deny it. They may be joined by hyphens.
+pub fn quality_of(words: Str) -> (Quality, Bool)? { quality_of_spaced(words.replace("-", " ")) }
+
+// Before a noun, "a deadlock" has no article of its own.
+pub fn quality_before_noun(words: Str) -> (Quality, Bool)? {
+  quality_of(words) else quality_of("a {words}")
+}
+
+table quality_of_spaced(words: Str) -> (Quality, Bool)? {
   "open" or "ajar" or "wide open"             => (:open, true)
   "shut" or "closed"                          => (:open, false)
   "locked"                                    => (:fastened(:lock), true)
