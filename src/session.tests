@@ -105,3 +105,31 @@ test "a description of several words can have spaces or hyphens" {
     "There is a bricked up chimney. The window is painted-shut. There is a nailed-down chair.",
   ]) == "- The chimney is sealed. - The window is sealed. - The nailed-down chair is nailed down."
 }
+
+test "denying a spring lock leaves the door locked" {
+  expect answer_to(["The door is locked.", "send", "There is no spring lock.", "look"])
+    == "- The door is locked. The lock needs a key."
+}
+
+test "a denial is of every such fitting, or just that of the exit which is named" {
+  doors = "The front door is locked. The back door is locked. The side door is locked."
+  expect answer_to([doors, "The back door has no spring lock."])
+    == "- The back door is locked. The lock needs a key."
+  expect answer_to([doors, "The back door has no spring lock.", "There is no spring lock."])
+    == "- The front door is locked. The lock needs a key. - The side door is locked. The lock needs a key."
+}
+
+test "denying a description cuts nothing" {
+  room = "The door is bolted. The window is latched. The skylight is open."
+  expect answer_to([room, "There is no open window."]) == "- That changes nothing."
+  expect answer_to([room, "There is no iron bolt."]) == "- The door is bolted. The bolt is brass."
+  expect answer_to([room, "There is no open skylight."]) == "- The skylight is shut and high up."
+}
+
+test "a denial cuts only what it names exactly" {
+  room = "The door is locked. There is a small window."
+  expect answer_to([room, "There is no other lock."])
+    == `- Not taken: "There is no other lock". I can't tell one lock from another.`
+  expect answer_to([room, "There is no small window."]) == "- Cut: the small window."
+  expect answer_to([room, "The door has no lock."]) == "- The door is shut."
+}
