@@ -1,3 +1,4 @@
+import random
 import ./describe
 import ./helpers { written }
 
@@ -166,4 +167,137 @@ test "scenery can still be named by a word that's a description" {
     == "The light is in the room. The string is on the floor."
   expect scene("The chair is by the light and nailed down")
     == "The chair is nailed down and by the light. The light is in the room."
+}
+
+// The room after one more sentence, or why that was refused.
+type Outcome = taken(Room) | refused(Text)
+
+fn outcome(take manuscript: Manuscript, sentence: Str) -> Outcome {
+  manuscript.write(sentence) catch objection { return :refused(objection.message) }
+  :taken(manuscript.room)
+}
+
+// Whether a random room has any such thing or fitting.
+fn has_any(room: Room, noun: Str) -> Bool {
+  match words.meaning_of(noun) {
+    some(:fitting(fitting)) => room.things.any(thing => thing.has(fitting))
+    some(:puddle) => room.puddle is not none
+    else => room.things.any(thing => thing.noun() == noun)
+  }
+}
+
+const deniable: List<Text> = [
+  "door", "window", "skylight", "chimney", "chair", "key", "puddle", "lock", "bolt", "latch", "gap",
+]
+
+test "denying a description means 'is not' of every such thing, and nothing if there's none" (
+  seed: Int,
+) {
+  var rng = random.new(seed)
+  manuscript = helpers.random_manuscript(seed)
+  for description in helpers.descriptions {
+    noun = deniable[rng.below(deniable.size)]
+    every_one = if noun == "puddle" { "The puddle" } else { "Every {noun}" }
+    expected = if has_any(manuscript.room, noun) {
+      outcome(manuscript, "{every_one} is not {description}")
+    } else {
+      :taken(manuscript.room)
+    }
+
+    spelling = spellings(description)[rng.below(2)]
+    denial = ["There is no", "There isn't a", "The room has no"][rng.below(3)]
+    expect outcome(manuscript, "{denial} {spelling} {noun}") == expected
+  }
+}
+
+test "denying a description of one exit's fitting leaves the others, and adds no fitting" {
+  (description, fitting) = each(("spring", "lock"), ("mortice", "lock"), ("iron", "bolt"))
+  before = written("The door and the window are locked and bolted. There is a skylight")
+  expect outcome(before, "The window has no {description} {fitting}")
+    == outcome(before, "The {fitting} of the window is not {description}")
+  expect outcome(before, "There is no {description} {fitting} on the window")
+    == outcome(before, "The {fitting} of the window is not {description}")
+  expect outcome(before, "The skylight has no {description} {fitting}") == :taken(before.room)
+}
+
+// What a denial mustn't cut. Bars are left out, since "is not barred" takes them away.
+fn inventory(room: Room) -> List<Text> {
+  fittings = [Feature.lock, :bolt, :latch, :keyhole, :gap, :letterbox]
+  room.things.map(thing => "{thing.name} {fittings.filter(each => thing.has(each))}")
+}
+
+test "no denial with more than a noun in it cuts a fitting, or a thing of another name" {
+  before = written(
+    "The door is locked, bolted and latched, and has a gap. There is a small front window. There is a small brass key"
+  )
+  denial = each("There is no", "There is not a", "The door has no", "The door doesn't have a")
+  for phrase in [
+    "spring lock",
+    "rusty spring lock",
+    "second lock",
+    "iron bolts",
+    "bolt of iron",
+    "other catch",
+    "wide gap",
+    "small window",
+    "small windows",
+    "open small front window",
+    "brass key",
+    "lock that needs a key",
+    "lock which is a spring lock",
+    "bolt that is iron",
+  ] {
+    if outcome(before, "{denial} {phrase}") is :taken(after) {
+      expect inventory(after) == inventory(before.room)
+      expect after.things[0].found == before.room.things[0].found
+    }
+  }
+}
+
+test "a fitting that's denied with an unknown word is refused by the writer's name for it" {
+  (sentence, fitting) = each(
+    ("There is no rusty bolt", "bolt"),
+    ("The door has no second catch", "catch"),
+    ("There are no other locks", "lock"),
+    ("There is no old spring lock on the door", "lock"),
+    ("There isn't another lock", "lock"),
+    ("There aren't two locks", "lock"),
+  )
+  expect outcome(written("The door is locked and latched"), sentence)
+    == :refused("I can't tell one {fitting} from another.")
+}
+
+test "what's left after a denial" {
+  (text, understood_as) = each(
+    (
+      "There are two small windows. There is no small window",
+      "The first small window and the second small window are not small",
+    ),
+    (
+      "There is a small window and another small window. There are no small windows",
+      "There is a second small window",
+    ),
+    ("There is a nailed-down chair and a chair. There is no nailed-down chair", "There is a chair"),
+    ("There is a key. There isn't another key", "There is a key"),
+    (
+      "The window is open. There is a door. There is no open window. It is latched",
+      "The window is latched. There is a door",
+    ),
+    (
+      "The small window and the large window are open. There is no open small window",
+      "There is a small window. The large window is open",
+    ),
+    ("The window is narrow. There is no open narrow window", "The window is narrow"),
+    (
+      "The door is locked. There is a window. Remove the spring lock and the open window",
+      "There is a door",
+    ),
+    ("There is a front door. There is no back door", "There is a front door"),
+    ("There is a door with no bolt, which is locked", "The door is locked"),
+  )
+  expect scene(text) == scene(understood_as)
+}
+
+test "what's said of a thing that isn't there isn't said of something else" {
+  expect written("The door is locked. There is no window that is open") fails Objection { .. }
 }
