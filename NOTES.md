@@ -3,6 +3,9 @@
 ## Open questions about the spec
 - **Are "missing" and "outside" descriptions?** We take them to be places, like "in the corner", so
   "There is a missing key" is refused.
+- **What does a denial of several descriptions mean?** We take "There is no open small window" to be
+  only about windows that are both. It denies the descriptions that aren't in the window's name, so
+  it shuts "the small window" and leaves it narrow.
 
 ## Rules that must always hold
 1. Every escape that she proposes can be carried out, one step after another.
@@ -13,6 +16,7 @@
 5. When she finds nothing, she never tells me that the room is impossible.
 6. She takes each sentence whole, or tells me that she couldn't and leaves the room as it was.
 7. A description counts the same before the noun as after "is".
+8. A sentence that denies a description never cuts a thing that has another name, nor any fitting.
 
 ## Other rules that a writer would notice
 - The escape begins with the scene that's found, but with the thief inside it and the ice whole, so
@@ -37,6 +41,13 @@
   noun, as in "a locked and bolted door". One that can't be said of the thing only names it.
 - An exit's name leaves out words that mean open, shut, fastened, barred or sealed. Other names keep
   the writer's words as spelled, so "the nailed-down chair" isn't "the nailed down chair".
+- "There is no ..." or "... has no ..." with a description that she knows means "is not", for every
+  such thing or fitting, or only for the fitting of the exit that's named. So it's refused where "is
+  not" would be, and changes nothing if there's none. But if its words are exactly a thing's name,
+  or the plural of it, that thing is cut.
+- Denying a fitting with any other word ("no other lock", "no rusty bolt") is refused: "I can't tell
+  one lock from another." A plain "has no bolt", and "Remove ...", cut it.
+- "Which" or "that" can't describe what was just denied, as in "There is no lock that needs a key".
 - An unknown noun is scenery, which things can be on, in or by. She says so when it's added.
 - Exits have no position, and only portable things can be outside.
 - Methods are ranked by how many ingenious tricks they have, then by the total wit of their tricks

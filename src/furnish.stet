@@ -15,6 +15,14 @@ pub fn applies_to(thing: Thing, quality: Quality) -> Bool {
   }
 }
 
+pub fn has_quality(thing: Thing, quality: Quality) -> Bool {
+  match quality {
+    :open => thing.found.is_open
+    :fastened(fastening) => thing.found.is_fastened(fastening)
+    :feature(feature) => thing.has(feature)
+  }
+}
+
 // The later of two qualities wins, so opening a door also unlocks it.
 pub fn set_quality(edit thing: Thing, quality: Quality, holds: Bool) {
   // A description before a noun is passed over unless it applies, so the two have to agree.

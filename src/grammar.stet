@@ -16,7 +16,8 @@ pub data Noun {
 
 pub type Fact =
   | exists
-  | absent
+  | absent  // "Remove the bolt"
+  | denied  // "There is no iron bolt", which may only deny that it's iron
   | quality(Quality, Bool)
   | placed(Place)
   | placed_at(Relation, Noun)
@@ -127,17 +128,17 @@ fn Parser.predicates(edit self, subjects: [Noun]) {
 fn Parser.items(edit self, owner: Noun?) {
   var previous = owner, unplaced = List<Noun>()
   loop {
-    is_absent = @accept_any(["no", "not"])
+    is_denied = @accept_any(["no", "not"])
     var item = @noun()
     if item.meaning is :fitting(_) and owner is some(exit) { item.owner = [exit] }
 
     first = @statements.size
-    if is_absent {
+    if is_denied {
       if owner?.meaning == :thief {
         fail Objection { message: "Tell me where the {item.head} is, or remove it." }
       }
 
-      @state(item, :absent)
+      @state(item, :denied)
     } else {
       if owner is some(holder) and item.meaning is not :fitting(_) and @relation() is none {
         @state(item, :belongs_to(holder))
@@ -259,12 +260,26 @@ fn Parser.noun(edit self) -> Noun {
 
   var meaning = words.meaning_of(head) else :thing(:scenery)
   if meaning == :puddle and not suffix.is_empty() { meaning = :thing(:scenery) }  // It isn't water.
-  var noun = Noun { article, head, qualifiers, suffix, meaning }
+  var noun = Noun { article, head, qualifiers: with_locks_joined(qualifiers), suffix, meaning }
   if meaning is :fitting(_) and @accept_any(["of", "on", "in", "under", "beneath", "across"]) {
     if @peek(1) == "the" or @peek(1) == "it" { noun.owner = [@exit()] } else { fail @lost() }
   }
 
   noun
+}
+
+// In "a spring lock door", "spring lock" is one description. That's only known once the noun is.
+fn with_locks_joined(qualifiers: [Text]) -> List<Text> {
+  var joined = List<Text>()
+  for word in qualifiers {
+    if edit joined.last() is some(last) and words.quality_of("a {last} {word}") is not none {
+      last.add(" {word}")
+    } else {
+      joined.push(word)
+    }
+  }
+
+  joined
 }
 
 // The exit that a fitting is on, which can't have an owner of its own.

@@ -7,6 +7,7 @@ fn gist(sentence: Str) -> Text {
       fact = match statement.fact {
         :exists => continue
         :absent => "absent"
+        :denied => "denied"
         :quality(quality, holds) => if holds { "{quality}" } else { "not {quality}" }
         :placed(place) => "{place}"
         :placed_at(relation, anchor) => "{relation} {anchor.head}"
@@ -29,7 +30,7 @@ test "a clause can have several subjects and descriptions" {
 
 test "a sentence can have several clauses" {
   expect gist("The door is open and the key is under the table") == "door: open; key: under table"
-  expect gist("There is a door that is open and has no bolt") == "which: open; bolt: absent"
+  expect gist("There is a door that is open and has no bolt") == "which: open; bolt: denied"
 }
 
 test "within a list, 'it' is the thing before" {

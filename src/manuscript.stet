@@ -23,11 +23,15 @@ pub fn Manuscript.write(edit self, sentence: Str) {
   // A sentence that's refused changes nothing.
   claim if fails { identical(self, old self) }
 
-  var revised = copy self
+  var revised = copy self, previous = List<Statement>()
   for clause in grammar.parse(sentence) {
     match clause {
       :quiet(is_quiet) => revised.room.is_quiet = is_quiet
-      :statements(statements) => revised.apply_clause(statements)
+      :statements(statements) => {
+        if describes_what_is_denied(statements, previous) { fail no_referent("which") }
+        revised.apply_clause(statements)
+        previous = statements
+      }
     }
   }
 
@@ -35,11 +39,37 @@ pub fn Manuscript.write(edit self, sentence: Str) {
   self = revised
 }
 
+// "There is no lock that needs a key" would cut the lock, and then describe something else. But in
+// "a door with no bolt, which is locked", the last statement is of the door, and so is "which".
+fn describes_what_is_denied(clause: [Statement], previous: [Statement]) -> Bool {
+  if clause.first()?.subject.head != "which" { return false }
+  match previous {
+    [.., Statement { fact: :denied, .. }] => true
+    [.., Statement { subject: Noun { meaning: :fitting(fitting), .. }, fact: :denied }, _] =>
+      clause.any(each => each.fact is :quality(quality, _) and describes(quality, fitting))
+    else => false
+  }
+}
+
+fn no_referent(pronoun: Str) -> Objection {
+  Objection { message: "I don't know what \"{pronoun}\" refers to." }
+}
+
 fn Manuscript.apply_clause(edit self, statements: [Statement]) {
   var known: Known = [], topic = copy @topic
   for statement in statements {
-    if statement.fact is :absent {
-      @remove(statement.subject)
+    if statement.fact is :denied and not @denial_cuts(statement.subject) {
+      subjects = @deny_descriptions(statement.subject, edit known)
+      if not subjects.is_empty() { topic = subjects }
+      continue
+    }
+
+    if statement.fact is :absent | :denied {
+      var noun = copy statement.subject
+
+      // With "a", only the thing of just that name is found, even for a plural.
+      if statement.fact is :denied and has_description(noun) { noun.article = :a }
+      @remove(noun)
 
       // Removing a thing renumbers the others.
       known.clear()
@@ -77,7 +107,7 @@ fn may_be_another(noun: Noun) -> Objection {
 
 fn Manuscript.apply(edit self, subject: Subject, fact: Fact, edit known: Known) {
   match fact {
-    :exists | :absent => {}
+    :exists | :absent | :denied => {}
     :quality(quality, holds) => {
       if not suits(subject, quality) {
         fail Objection { message: "That isn't something that I can take on board about it." }
@@ -102,6 +132,10 @@ fn Manuscript.apply(edit self, subject: Subject, fact: Fact, edit known: Known) 
 // A narrow gap mustn't make a narrow door, nor a wooden door a wooden bolt.
 fn suits(subject: Subject, quality: Quality) -> Bool {
   :fitting(_, fitting) = subject else return quality != :feature(:brass)
+  describes(quality, fitting)
+}
+
+fn describes(quality: Quality, fitting: Feature) -> Bool {
   match quality {
     :open => false
     :fastened(fastening) => fastening.fitting == fitting
@@ -151,6 +185,69 @@ fn Manuscript.remove(edit self, noun: Noun) {
   }
 }
 
+// Whether "there is no ..." cuts something, and doesn't just deny how it's described.
+fn Manuscript.denial_cuts(self, noun: Noun) -> Bool {
+  if noun.meaning is :fitting(_) {
+    return noun.qualifiers.is_empty() and noun.suffix.is_empty() and not is_counted(noun)
+  }
+
+  as_written = (noun.qualifiers + [noun.head]).join(" ") + noun.suffix
+  not has_description(noun) or @room.things.any(thing => thing.name == as_written)
+}
+
+fn has_description(noun: Noun) -> Bool { noun.qualifiers.any(each => is_description(each)) }
+
+fn is_counted(noun: Noun) -> Bool { noun.article is :another | :several(_) }
+
+fn is_description(qualifier: Str) -> Bool { words.quality_before_noun(qualifier) is not none }
+
+// "There is no open window" means that every window is not open. Returns those windows.
+fn Manuscript.deny_descriptions(edit self, noun: Noun, edit known: Known) -> List<Subject> {
+  descriptions = noun.qualifiers.filter(each => is_description(each))
+  every_one = Noun {
+    ..noun,
+    article: :every,
+    qualifiers: noun.qualifiers.filter(each => not is_description(each)),
+    owner: noun.owner.filter(owner => owner.meaning != :room),
+  }
+
+  subjects = @mentioned(every_one).filter(subject => @is_there(subject))
+  if noun.meaning is :fitting(_)
+      and (is_counted(noun) or not every_one.qualifiers.is_empty() or not noun.suffix.is_empty()) {
+    fail Objection { message: "I can't tell one {noun.head} from another." }
+  }
+
+  for subject in subjects {
+    for (quality, holds) in @denied_of(subject, descriptions) {
+      @apply(subject, :quality(quality, not holds), edit known)
+    }
+  }
+
+  subjects
+}
+
+fn Manuscript.is_there(self, subject: Subject) -> Bool {
+  match subject {
+    :fitting(exit, fitting) => @room.things[exit].has(fitting)
+    :puddle => @room.puddle is not none
+    :thing(_) | :thief | :room => true
+  }
+}
+
+// "No open small window" shuts the small window. It neither widens it nor shuts a large one.
+fn Manuscript.denied_of(self, subject: Subject, descriptions: [Text]) -> List<(Quality, Bool)> {
+  all = descriptions.filter_map(each => words.quality_before_noun(each))
+  if all.size == 1 { return all }
+
+  thing = @room.things[id_of(subject)]
+  beyond_its_name = descriptions
+    .filter(each => not " {thing.name} ".contains(" {each} "))
+    .filter_map(each => words.quality_before_noun(each))
+  if beyond_its_name.is_empty() { return all }
+  does_fit = beyond_its_name.all(((quality, holds)) => furnish.has_quality(thing, quality) == holds)
+  if does_fit { beyond_its_name } else { [] }
+}
+
 // What a noun refers to among the things that are there already.
 fn Manuscript.mentioned(self, noun: Noun) -> List<Subject> {
   match noun.meaning {
@@ -159,10 +256,7 @@ fn Manuscript.mentioned(self, noun: Noun) -> List<Subject> {
     :room => [:room]
     :pronoun => {
       subjects = if noun.head == "which" { @latest } else { @topic }
-      if subjects.is_empty() {
-        fail Objection { message: "I don't know what \"{noun.head}\" refers to." }
-      }
-
+      if subjects.is_empty() { fail no_referent(noun.head) }
       copy subjects
     }
     :fitting(fitting) => {

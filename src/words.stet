@@ -218,6 +218,7 @@ const rewordings: List<(Text, Text)> = [
   ("no-one", "nobody"),
   ("with", "and has"),
   ("without a", "and has no"),
+  ("is not another", "is no other"),
 ]
 
 // Splits a sentence into lower-case words and commas, with each idea put in one standard way.
