@@ -133,3 +133,13 @@ test "a denial cuts only what it names exactly" {
   expect answer_to([room, "There is no small window."]) == "- Cut: the small window."
   expect answer_to([room, "The door has no lock."]) == "- The door is shut."
 }
+
+test "nobody and nothing don't turn up in the room" {
+  lines: List<Str> = ["The door is locked.", "Nobody has a key.", "There is nothing on the table."]
+  expect answer_to(lines[..2])
+    == `- Not taken: "Nobody has a key". Just tell me what is there. I add nothing.`
+  expect answer_to(lines)
+    == `- Not taken: "There is nothing on the table". Just tell me what is there. I add nothing.`
+  expect answer_to(lines + ["No one heard a noise.", "look"])
+    == "- The door is locked. - Nobody heard a sound."
+}
