@@ -301,3 +301,62 @@ test "what's left after a denial" {
 test "what's said of a thing that isn't there isn't said of something else" {
   expect written("The door is locked. There is no window that is open") fails Objection { .. }
 }
+
+const nothing_added = Outcome.refused("Just tell me what is there. I add nothing.")
+
+test "a word for nobody or nothing is refused wherever it stands" {
+  nobody = each(
+    "Nobody",
+    "no one",
+    "No-One",
+    "nothing",
+    "none",
+    "nobody's",
+    "no one's",
+    "no-one’s",
+    "good-for-nothing",
+  )
+  before = written("The door is locked. There is a table")
+  for sentence in [
+    "The thief has a brass key",
+    "There is some string on the table and a chest of drawers",
+    "The key fits the door, which has no bolt",
+    "Remove the lock of the door",
+    "Somebody heard a noise",
+  ] {
+    expect outcome(before, sentence) is :taken(_)
+    parts = sentence.words().map(word => Text(word))
+    for at in 0..=parts.size {
+      // It goes before a word, or in place of it.
+      for rest in [at, min(at + 1, parts.size)] {
+        if at == 0 and rest == 1 and sentence.starts_with("Somebody") { continue }
+        revised = [parts[..at].join(" "), Text(nobody), parts[rest..].join(" ")].join(" ")
+        expect outcome(before, revised) == nothing_added
+      }
+    }
+  }
+}
+
+test "no other way of saying that a thing isn't there adds it" {
+  sentence = each(
+    "There is a door and nobody heard anything",
+    "Nobody heard the string",
+    "Nobody's heard a noise",
+    "The thief didn't have a key",
+    "The thief hasn't any string",
+    "The thief cannot have a key",
+    "There is neither key nor string",
+    "Neither window is open",
+  )
+  expect outcome(Manuscript.new(), sentence) == nothing_added
+}
+
+test "nobody heard a sound, in all of its forms" {
+  nobody = each("Nobody", "No one", "No-one")
+  sound = each("a sound", "a noise", "a thing", "anything")
+  expect scene("{nobody} heard {sound}") == "Nobody heard a sound."
+}
+
+test "a word that only looks like one of those can be in a name" {
+  expect scene("There is a nonesuch. There is no one-way door") == "The nonesuch is in the room."
+}
