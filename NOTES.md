@@ -17,6 +17,7 @@
 6. She takes each sentence whole, or tells me that she couldn't and leaves the room as it was.
 7. A description counts the same before the noun as after "is".
 8. A sentence that denies a description never cuts a thing that has another name, nor any fitting.
+9. She never uses an object that I mentioned only to say that it isn't there.
 
 ## Other rules that a writer would notice
 - The escape begins with the scene that's found, but with the thief inside it and the ice whole, so
@@ -48,6 +49,10 @@
 - Denying a fitting with any other word ("no other lock", "no rusty bolt") is refused: "I can't tell
   one lock from another." A plain "has no bolt", and "Remove ...", cut it.
 - "Which" or "that" can't describe what was just denied, as in "There is no lock that needs a key".
+- "Nobody", "no one", "no-one", "nothing" and "none" are never a thing or part of a name. Apart from
+  "Nobody heard a sound" in its forms, a sentence with one is refused: "Just tell me what is there.
+  I add nothing." So is one that would put "neither", "nor", "cannot" or a word like "didn't" in a
+  name.
 - An unknown noun is scenery, which things can be on, in or by. She says so when it's added.
 - Exits have no position, and only portable things can be outside.
 - Methods are ranked by how many ingenious tricks they have, then by the total wit of their tricks

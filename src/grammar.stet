@@ -31,14 +31,27 @@ pub type Clause = statements(List<Statement>) | quiet(Bool)
 type Parser { words: List<Text>, at: Size = 0, statements: List<Statement> = [] }
 
 pub fn parse(sentence: Str) -> List<Clause> {
+  all = words.split(sentence)
+  is_silence = all is ["nobody", "heard", ..] and sounds.has(all[2..].join(" "))
+  if all.any(word => words.means_nothing(word)) and not is_silence { fail nothing_added() }
+
   var clauses = List<Clause>()
-  for words in take split_clauses(words.split(sentence)) {
-    var parser = Parser { words }
+  for clause in take split_clauses(all) {
+    var parser = Parser { words: clause }
     clauses.push(parser.clause())
     if parser.at < parser.words.size { fail parser.lost() }
   }
 
+  // The grammar has no use for these, so one that got this far has been taken for part of a name.
+  if all.any(word => words.is_unknown_negation(word)) { fail nothing_added() }
+
   clauses
+}
+
+const sounds: [Str] = ["a sound", "a noise", "a thing", "anything"]
+
+fn nothing_added() -> Objection {
+  Objection { message: "Just tell me what is there. I add nothing." }
 }
 
 // Each verb after the first begins a clause at the last "and" before it. If that leaves the verb
@@ -74,7 +87,7 @@ fn split_clauses(sentence: [Text]) -> List<List<Text>> {
 fn Parser.clause(edit self) -> Clause {
   is_unheard = @accept("nobody heard")
   if is_unheard or @accept("somebody heard") {
-    if not @accept_any(["a sound", "a noise", "a thing", "anything"]) { fail @lost() }
+    if not @accept_any(sounds) { fail @lost() }
     return :quiet(is_unheard)
   }
 

@@ -121,6 +121,17 @@ pub fn is_connective(word: Str) -> Bool { word is "and" | "but" | "," | "which" 
 
 pub fn is_article(word: Str) -> Bool { word is "the" | "a" | "some" | "no" | "another" | "every" }
 
+// This includes such words as "nobody's" and "good-for-nothing".
+pub fn means_nothing(word: Str) -> Bool {
+  parts = "-{word.replace("'", "-")}-"
+  ["-nobody-", "-no-one-", "-nothing-", "-none-"].any(each => parts.contains(each))
+}
+
+// Those that she knows, such as "isn't", have been reworded by now.
+pub fn is_unknown_negation(word: Str) -> Bool {
+  word is "neither" | "nor" | "cannot" or word.ends_with("n't")
+}
+
 // None of these can be part of a name, or "a door never opened" would be a piece of scenery.
 pub fn ends_a_name(word: Str) -> Bool {
   is_verb(word)
@@ -216,6 +227,7 @@ const rewordings: List<(Text, Text)> = [
   ("made of", ""),
   ("no one", "nobody"),
   ("no-one", "nobody"),
+  ("no one's", "nobody's"),
   ("with", "and has"),
   ("without a", "and has no"),
   ("is not another", "is no other"),
