@@ -230,7 +230,7 @@ const rewordings: List<(Text, Text)> = [
   ("no one's", "nobody's"),
   ("with", "and has"),
   ("without a", "and has no"),
-  ("is not another", "is no other"),
+  ("there is not another", "there is no other"),
 ]
 
 // Splits a sentence into lower-case words and commas, with each idea put in one standard way.
