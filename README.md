@@ -18,9 +18,10 @@ So revise:
     Nobody heard a sound.
     send
 
-She uses nothing that you haven't mentioned, but assumes whatever you haven't ruled out. After each
-line she shows what she understood. `help` lists the things and phrases that she knows, and the
-other commands are `look`, `undo`, `new`, `hint` and `quit`. Nothing is saved.
+She uses nothing that you haven't mentioned, but assumes whatever you haven't ruled out, as by "There
+is no spring lock". After each line she shows what she understood. `help` lists the things and
+phrases that she knows, and the other commands are `look`, `undo`, `new`, `hint` and `quit`. Nothing
+is saved.
 
 ## What's proved, and what isn't
 **Checked on every run.** Before she sends an escape, a referee replays it from the start.
@@ -43,6 +44,9 @@ other commands are `look`, `undo`, `new`, `hint` and `quit`. Nothing is saved.
   small random rooms.
 - That your sentences are understood as you meant them, and that her words match the steps and name
   no other object.
+- That a description counts the same before a noun as after "is", that denying one means "is not"
+  and cuts nothing else, and that "nobody" and "nothing" never become things. The first two are tried
+  with every description that she knows.
 - That when she finds nothing, she never calls the room impossible.
 
 ## Where things are
