@@ -60,7 +60,7 @@ fn Manuscript.apply_clause(edit self, statements: [Statement]) {
   for statement in statements {
     if statement.fact is :denied and not @denial_cuts(statement.subject) {
       subjects = @deny_descriptions(statement.subject, edit known)
-      if not subjects.is_empty() { topic = subjects }
+      if subjects is [:thing(_), ..] { topic = subjects }
       continue
     }
 

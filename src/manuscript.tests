@@ -280,6 +280,10 @@ test "what's left after a denial" {
     ("There is a nailed-down chair and a chair. There is no nailed-down chair", "There is a chair"),
     ("There is a key. There isn't another key", "There is a key"),
     (
+      "The door is locked. There is no spring lock. It is bolted",
+      "The door is locked and bolted. The lock needs a key",
+    ),
+    (
       "The window is open. There is a door. There is no open window. It is latched",
       "The window is latched. There is a door",
     ),
