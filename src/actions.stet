@@ -94,7 +94,7 @@ fn Line.things(self) -> List<Id> {
   [@string, @hole.exit] + worked
 }
 
-pub fn Prop.tools(self) -> List<Id> {
+fn Prop.tools(self) -> List<Id> {
   if @load is :weight(weight, string) { [@ice, weight, string] } else { [@ice] }
 }
 

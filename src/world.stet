@@ -2,6 +2,7 @@
 //
 // He begins inside the room as the writer described it, and never comes back once he has left.
 import ./actions { Action, Line, Means, Prop }
+import ./laws
 import ./room { Fastening, Hole, Id, Kind, Place, Room, Status, Thing }
 
 pub type Thief = inside | perched(Id) | outside
@@ -39,6 +40,9 @@ pub fn World.attempt(edit self, room: Room, action: Action) -> Bool {
   claim every id in 0..min(@things.size, room.things.size) {
     is_lawful(room.things[id], (old @things)[id], @things[id], old @thief == :outside)
   }
+
+  claim if result { laws.uses_what_is_there(room, old self, action) }
+  claim if laws.is_rigged_soundly(room, old self) { laws.is_rigged_soundly(room, self) }
 
   if not @allows(room, action) { return false }
   @perform(action)
@@ -79,7 +83,7 @@ pub fn World.allows(self, room: Room, action: Action) -> Bool {
     }
     :unlock(exit, key) => {
       is_ready = @place(key) == :at(:in_lock, exit) or @can_insert(room, key, exit)
-      @is_at(room, exit) and @things[exit].is_locked and is_ready
+      @is_at(room, exit) and @things[exit].is_locked and is_ready and room.key_fits(key, exit)
     }
     :open(exit) => @can_swing(room, exit) and not @things[exit].is_open and not @is_barricaded(exit)
     :open_outward(exit) =>
@@ -380,6 +384,13 @@ fn World.melt(edit self, ice: Id) {
 }
 
 fn World.place_load(edit self, prop: Prop, tools_place: Place, furniture_place: Place) {
-  for tool in prop.tools() { @things[tool].place = tools_place }
-  if prop.load is :furniture(furniture) { @things[furniture].place = furniture_place }
+  @things[prop.ice].place = tools_place
+  match prop.load {
+    :latch => {}
+    :furniture(furniture) => @things[furniture].place = furniture_place
+    :weight(weight, string) => {
+      @things[weight].place = tools_place
+      @things[string].place = tools_place
+    }
+  }
 }
