@@ -35,6 +35,8 @@
 - A thing that's "missing" or "gone" is with the thief, who begins and ends with it.
 - Any key fits any lock, unless the writer says that it doesn't. A key in a lock keeps other keys
   out and blocks the keyhole. It's always on the inside.
+- No rod or string gets a thing to a place that's in or behind something, even at several removes,
+  such as a tray on a shelf in a cupboard.
 - There's at most one block of ice and one puddle. The ice melts last, after he has gone.
 - A later sentence overrules an earlier one. But "a key" never moves a key that has a place: she
   asks for "the key" or "another key".

@@ -45,6 +45,13 @@ test "a rod reaches what's in the open, and not round a chimney" {
     == "none"
 }
 
+test "nothing reaches a place that's shut away, however many things lie between" {
+  tool = each("There is a poker.", "The thief has a cord.")
+  room = "{locked} {tool} There is a ventilator. The key is on the tray. The tray is on the shelf."
+  expect method(room) != "none"
+  expect method("{room} The shelf is {each("in", "behind")} the cupboard.") == "none"
+}
+
 test "a key in the lock keeps out the thief's own, but tweezers turn it" {
   room = "{locked} The iron key is in the lock. The thief has a spare key and tweezers."
   expect method(room) == "none"

@@ -277,9 +277,20 @@ fn World.can_poke(self, room: Room, rod: Id, hole: Hole) -> Bool {
 
 // Whether the place is in the open, so that something can be got to it from a distance.
 fn World.is_exposed(self, room: Room, place: Place) -> Bool {
-  :at(relation, anchor) = place else return place.is_on_floor()
-  is_shut_away = room.things[anchor].found.place is :at(:inside | :behind, _)
-  relation is :beside | :on | :under and @is_spot(room, place) and not is_shut_away
+  :at(relation, _) = place else return place.is_on_floor()
+  relation is :beside | :on | :under and @is_spot(room, place) and not is_shut_away(room, place)
+}
+
+// A tray on a shelf in a cupboard is in the cupboard. Such a chain names each thing at most once.
+fn is_shut_away(room: Room, place: Place) -> Bool {
+  var support = place
+  for _ in 0..room.things.size {
+    :at(relation, anchor) = support else return false
+    if relation is :inside | :behind { return true }
+    support = room.things[anchor].found.place
+  }
+
+  false
 }
 
 fn World.can_thread(self, room: Room, line: Line) -> Bool {
