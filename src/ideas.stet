@@ -11,7 +11,8 @@ pub type Props {
   tools: List<Id>,
   by_kind: List<List<Id>>,
   holes: List<Hole>,
-  spyholes: List<Id>,  // exits that he may open just to pass something through
+  spyholes: List<Id>,    // exits that he may open just to pass something through
+  high_vents: List<Id>,  // ventilators that he needs a step to thread
 }
 
 pub fn Props.new(room: Room) -> Props {
@@ -26,6 +27,9 @@ pub fn Props.new(room: Room) -> Props {
     // If he could easily get through it, it's no more trouble to leave that way.
     spyholes: room.ids_where(
       thing => thing.has_hinges() and (thing.has(:high) or not thing.admits_a_man())
+    ),
+    high_vents: room.ids_where(
+      thing => thing.kind == :ventilator and thing.has(:high) and thing.found.is_open
     ),
   }
 }
@@ -155,6 +159,11 @@ fn Props.thread_strings<E>(
   offer: fn(Action) fails E,
 ) {
   if @of_kind(:string).is_empty() { return }
+  for vent in @high_vents {
+    @move_furniture(world, vent, offer)
+    @stand_on_ice(world, vent, offer)
+  }
+
   for job in @jobs(world, exits) {
     if world.lines.any(line => line.job == job) { continue }
     for hole in @holes_for(job, holes) {
@@ -163,7 +172,8 @@ fn Props.thread_strings<E>(
   }
 }
 
-// Any hole will do for most jobs, so long as it's wide enough and nothing has to close it.
+// Any hole will do for most jobs, so long as it's wide enough, in reach, and never has to be
+// closed.
 fn Props.holes_for(self, job: Job, holes: [Hole]) -> List<Hole> {
   if job is :drag(_, :at(_, exit)) { return holes.filter(hole => hole.exit == exit) }
   lasting = holes.filter(hole => match hole.aperture {
@@ -179,7 +189,8 @@ fn Props.holes_for(self, job: Job, holes: [Hole]) -> List<Hole> {
     none
   }
 
-  if (nearest else lasting.first()) is some(hole) { [hole] } else { copy holes }
+  low = lasting.first_where(hole => not @room.things[hole.exit].has(:high))
+  if (nearest else low) is some(hole) { [hole] } else { copy holes }
 }
 
 // What there is for a string to do.

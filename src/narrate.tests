@@ -98,6 +98,20 @@ test "a string needs a clear hole, and can't get back onto a table" {
   expect method("{bolted} It has a gap. The string is on the table.") == "none"
 }
 
+test "a string only goes out by a high hole if there's something to stand on" {
+  room = "{bolted} The thief has a cord. The ventilator is out of reach."
+  expect method("{room} {each("", "The chair is rickety.", "The chair is nailed down.")}") == "none"
+  expect method("{room} The chair is in the corner.").contains(
+    "looped the cord round the bolt, and led both ends out through the ventilator; moved the chair back to its place"
+  )
+  expect method("{room} The door has a keyhole.").contains("out through the keyhole")
+}
+
+test "he doesn't put the chair away before he has threaded the transom" {
+  room = "{bolted} The thief has a cord. The transom is narrow. The chair is in the corner."
+  expect method(room).contains("out through the transom; moved the chair back to its place")
+}
+
 test "two fastenings take two strings" {
   room = "The door is bolted and latched. It has a gap. Nobody heard a sound. The thief has a cord."
   expect method(room) == "none"

@@ -310,6 +310,16 @@ fn World.can_thread(self, room: Room, line: Line) -> Bool {
     and @holds_a(room, :string, line.string)
     and @is_clear(room, line.hole)
     and is_straight(room, line.hole)
+    and @can_get_up_to(room, line.hole.exit)
+}
+
+fn World.can_get_up_to(self, room: Room, exit: Id) -> Bool {
+  if not room.things[exit].has(:high) { return true }
+  for step, thing in @things {
+    if thing.place == :at(:beside, exit) and bears_a_man(room, step) { return true }
+  }
+
+  false
 }
 
 fn World.thread(edit self, line: Line) {
