@@ -1,7 +1,7 @@
 // What the writer is owed of every step, whatever tricks world.stet learns. `World.attempt` claims
 // each of these laws. They call none of the program's code, so that a slip there can't change them.
 import ./actions { Action, Line, Means, Prop }
-import ./room { Feature, Hole, Kind, Place, Room, Status }
+import ./room { Feature, Hole, Id, Kind, Place, Room, Status }
 import ./world { World }
 
 // Whatever a step uses is in the room and of the right kind, and he holds the tools that he wields.
@@ -73,6 +73,132 @@ spec fn has_line(room: Room, world: World, line: Line) -> Bool {
   world.thief == :outside and world.lines.has(line) and is_open_hole(room, world, line.hole)
 }
 
+// A thing moves only within his reach, through a hole that it fits, or as the ice lets it down.
+pub spec fn moves_only_what_he_can(room: Room, was: World, action: Action, now: World) -> Bool {
+  every id, thing in now.things {
+    lies(was, id, thing.place) or can_move(room, was, action, id, thing.place)
+  }
+}
+
+spec fn can_move(room: Room, was: World, action: Action, id: Int, to: Place) -> Bool {
+  from = status(was, id).place
+  match action {
+    :pick_up(tool) => id == tool and is_in_reach(room, was, from) and to == :thief
+    :put(tool, place) => id == tool and to == place and is_in_reach(room, was, to)
+    :shift(furniture, place) =>
+      id == furniture and to == place and can_shove(room, was, id) and is_standing_room(was, to)
+    :post(tool, hole) =>
+      id == tool and can_pass_in(room, was, id, hole) and to == :at(:beside, hole.exit)
+    :fish(tool, rod, hole, place) =>
+      id == tool and to == place and fits(room, rod, hole) and can_steer(room, was, id, hole, to)
+    :haul(tool, line) =>
+      id == tool and line.job == :ferry(to) and can_steer(room, was, id, line.hole, to)
+    :thread(_) | :prop(_) =>
+      was.thief != :outside and to == :rigged and (from == :thief or can_shove(room, was, id))
+    :pull(line) => if line.job is :drag(furniture, _) and id == furniture {
+      is_towards_him = to is :at(_, exit) and exit == line.hole.exit
+      is_light(room, id) and from != :rigged and is_towards_him and is_standing_room(was, to)
+    } else {
+      is_on_the_line = id == line.string or (line.job is :turn(_, pin) and id == pin)
+      is_on_the_line and from == :rigged and fits(room, id, line.hole) and to == :thief
+    }
+    :melt(_) => {
+      prop = was.prop else return false
+      from == :rigged and match prop.load {
+        :furniture(furniture) if id == furniture =>
+          to == :at(:against, prop.exit) and is_standing_room(was, to)
+        :weight(weight, string) if id == weight or id == string => to == :at(:beside, prop.exit)
+        else => id == prop.ice and to == :at(:beside, prop.exit)
+      }
+    }
+    else => false
+  }
+}
+
+spec fn is_in_reach(room: Room, world: World, place: Place) -> Bool {
+  match world.thief {
+    :outside => place == :outside
+    _ if place is :at(:in_lock, exit) => stands_at(room, world, exit)
+    :inside => place is :floor | :middle | :corner | :at(_, _)
+    :perched(_) => false
+  }
+}
+
+// He is inside, and on something that stands by the exit if that's high up.
+spec fn stands_at(room: Room, world: World, exit: Id) -> Bool {
+  if not has(room, exit, :high) { return world.thief == :inside }
+  world.thief is :perched(step) and lies(world, step, :at(:beside, exit))
+}
+
+spec fn can_shove(room: Room, world: World, id: Int) -> Bool {
+  world.thief == :inside and is_movable(room, id) and not lies(world, id, :rigged)
+}
+
+// Furniture stays on the floor, and can't be against a door that's open.
+spec fn is_standing_room(world: World, place: Place) -> Bool {
+  if place is :at(:against, door) { not status(world, door).is_open } else { is_floor(place) }
+}
+
+spec fn can_pass_in(room: Room, world: World, id: Int, hole: Hole) -> Bool {
+  world.thief == :outside and lies(world, id, :thief) and fits(room, id, hole)
+}
+
+spec fn fits(room: Room, id: Int, hole: Hole) -> Bool {
+  room.things.get(id) is some(thing) and match thing.kind {
+    :string => true
+    :key | :tweezers | :pin => hole.aperture != :keyhole
+    :magnet | :rod | :weight => hole.aperture is :letterbox | :whole
+    else => false
+  }
+}
+
+spec fn can_steer(room: Room, world: World, id: Int, hole: Hole, to: Place) -> Bool {
+  can_pass_in(room, world, id, hole)
+    and not is_a(room, hole.exit, :chimney)
+    and (is_floor(to) or to is :at(:on, _))
+    and not is_hidden(room, to, room.things.size)
+}
+
+// Whether the place is in or behind something, going from one thing to the next this many times.
+pub spec fn is_hidden(room: Room, place: Place, removes: Int) -> Bool {
+  if removes <= 0 { return false }
+  :at(relation, anchor) = place else return false
+  relation is :inside | :behind
+    or (room.things.get(anchor) is some(thing) and is_hidden(room, thing.found.place, removes - 1))
+}
+
+// He climbs only what will bear him, and rigs only what he can get at.
+pub spec fn keeps_within_reach(room: Room, was: World, action: Action, now: World) -> Bool {
+  has_footing = now.thief == was.thief
+    or if now.thief is :perched(step) {
+      bears_him(room, step) and is_floor(status(was, step).place)
+    } else {
+      true
+    }
+
+  has_footing and match action {
+    :thread(line) => can_lead_out(room, was, line.hole.exit) and match line.job {
+      :work(exit, _) | :turn(exit, _) => stands_at(room, was, exit)
+      :drag(_, _) | :ferry(_) => was.thief == :inside
+    }
+    :prop(prop) => stands_at(room, was, prop.exit)
+    :fasten(_, _, :rod(rod, hole)) => fits(room, rod, hole) and not is_a(room, hole.exit, :chimney)
+    else => true
+  }
+}
+
+spec fn can_lead_out(room: Room, world: World, exit: Id) -> Bool {
+  has_step = any step, thing in world.things {
+    thing.place == :at(:beside, exit) and bears_him(room, step)
+  }
+
+  not is_a(room, exit, :chimney) and (has_step or not has(room, exit, :high))
+}
+
+spec fn bears_him(room: Room, id: Int) -> Bool {
+  (is_a(room, id, :furniture) or is_a(room, id, :ice)) and not has(room, id, :rickety)
+}
+
 // Each contraption is made of the right things, which are still in it, and no two share a tool.
 pub spec fn is_rigged_soundly(room: Room, world: World) -> Bool {
   (every line in world.lines { is_strung(room, world, line) })
@@ -83,9 +209,10 @@ pub spec fn is_rigged_soundly(room: Room, world: World) -> Bool {
 }
 
 spec fn is_strung(room: Room, world: World, line: Line) -> Bool {
+  if is_a(room, line.hole.exit, :chimney) { return false }
   is_rigged(room, world, line.string, :string) and match line.job {
     :turn(_, pin) => is_rigged(room, world, pin, :pin)
-    :drag(furniture, _) => is_movable(room, furniture) and not has(room, furniture, :heavy)
+    :drag(furniture, _) => is_light(room, furniture)
     :work(_, fastening) => fastening != :lock
     :ferry(_) => true
   }
@@ -126,6 +253,8 @@ spec fn is_movable(room: Room, id: Int) -> Bool {
   is_a(room, id, :furniture) and not has(room, id, :fixed)
 }
 
+spec fn is_light(room: Room, id: Int) -> Bool { is_movable(room, id) and not has(room, id, :heavy) }
+
 spec fn has(room: Room, id: Int, feature: Feature) -> Bool {
   room.things.get(id) is some(thing) and thing.features.has(feature)
 }
@@ -139,6 +268,10 @@ spec fn is_a_place(room: Room, place: Place) -> Bool {
     :against => is_a(room, anchor, :door)
     :in_lock => has(room, anchor, :lock)
   }
+}
+
+spec fn is_floor(place: Place) -> Bool {
+  place is :floor | :middle | :corner | :at(:beside | :under | :behind, _)
 }
 
 spec fn status(world: World, id: Int) -> Status {

@@ -42,7 +42,11 @@ pub fn World.attempt(edit self, room: Room, action: Action) -> Bool {
   }
 
   claim if result { laws.uses_what_is_there(room, old self, action) }
+  claim if result { laws.keeps_within_reach(room, old self, action, self) }
   claim if laws.is_rigged_soundly(room, old self) { laws.is_rigged_soundly(room, self) }
+  claim if laws.is_rigged_soundly(room, old self) {
+    laws.moves_only_what_he_can(room, old self, action, self)
+  }
 
   if not @allows(room, action) { return false }
   @perform(action)
@@ -283,8 +287,13 @@ fn World.is_exposed(self, room: Room, place: Place) -> Bool {
 
 // A tray on a shelf in a cupboard is in the cupboard. Such a chain names each thing at most once.
 fn is_shut_away(room: Room, place: Place) -> Bool {
+  claim result == laws.is_hidden(room, place, room.things.size)
+
   var support = place
-  for _ in 0..room.things.size {
+  for passed in 0..room.things.size {
+    invariant laws.is_hidden(room, place, room.things.size)
+      == laws.is_hidden(room, support, room.things.size - passed)
+
     :at(relation, anchor) = support else return false
     if relation is :inside | :behind { return true }
     support = room.things[anchor].found.place
