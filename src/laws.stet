@@ -1,7 +1,7 @@
 // What the writer is owed of every step, whatever tricks world.stet learns. `World.attempt` claims
 // each of these laws. They call none of the program's code, so that a slip there can't change them.
 import ./actions { Action, Line, Means, Prop }
-import ./room { Feature, Hole, Id, Kind, Place, Room, Status }
+import ./room { Fastening, Feature, Hole, Id, Kind, Place, Room, Status }
 import ./world { World }
 
 // Whatever a step uses is in the room and of the right kind, and he holds the tools that he wields.
@@ -197,6 +197,131 @@ spec fn can_lead_out(room: Room, world: World, exit: Id) -> Bool {
 
 spec fn bears_him(room: Room, id: Int) -> Bool {
   (is_a(room, id, :furniture) or is_a(room, id, :ice)) and not has(room, id, :rickety)
+}
+
+// He gets out only through an exit that's open, in reach and big enough, and never comes back.
+pub spec fn leaves_by_an_exit(room: Room, was: World, action: Action, now: World) -> Bool {
+  if was.thief == :outside { return now.thief == :outside }
+  if now.thief != :outside { return true }
+  action is :leave(exit)
+    and status(was, exit).is_open
+    and (is_a(room, exit, :door) or is_a(room, exit, :window) or is_a(room, exit, :chimney))
+    and not has(room, exit, :barred)
+    and not has(room, exit, :narrow)
+    and stands_at(room, was, exit)
+}
+
+// An exit swings only when he is at it or outside. It doesn't open while it's fastened or sealed,
+// nor inwards against a barricade.
+pub spec fn opens_only_what_is_free(room: Room, was: World, now: World) -> Bool {
+  every exit, thing in now.things {
+    if thing.is_open != status(was, exit).is_open {
+      (was.thief == :outside or stands_at(room, was, exit))
+        and not (thing.is_open and is_held_shut(room, was, exit))
+    }
+  }
+}
+
+spec fn is_held_shut(room: Room, world: World, exit: Id) -> Bool {
+  thing = status(world, exit)
+  is_barricaded = has(room, exit, :inward) and not is_vacant(world, :at(:against, exit))
+  thing.is_locked
+    or thing.is_bolted
+    or thing.is_latched
+    or has(room, exit, :sealed)
+    or is_barricaded
+}
+
+// A fastening is undone only from inside. It's done up only if the writer mentioned it, on an exit
+// that's shut, and by something that would work it.
+pub spec fn works_fastenings_fairly(room: Room, was: World, action: Action, now: World) -> Bool {
+  every exit, after in now.things {
+    before = status(was, exit)
+    (after.is_locked == before.is_locked
+        or can_work(room, was, action, exit, :lock, after.is_locked))
+      and (after.is_bolted == before.is_bolted
+        or can_work(room, was, action, exit, :bolt, after.is_bolted))
+      and (after.is_latched == before.is_latched
+        or can_work(room, was, action, exit, :latch, after.is_latched))
+  }
+}
+
+spec fn can_work(
+  room: Room,
+  was: World,
+  action: Action,
+  exit: Id,
+  fastening: Fastening,
+  is_doing_up: Bool,
+) -> Bool {
+  if not is_doing_up { return stands_at(room, was, exit) }
+  is_mentioned = match fastening {
+    :lock => has(room, exit, :lock)
+    :bolt => has(room, exit, :bolt)
+    :latch => has(room, exit, :latch)
+  }
+
+  is_mentioned and not status(was, exit).is_open and match action {
+    :fasten(named, which, means) => named == exit and which == fastening and match means {
+      :key(_) | :spring => fastening == :lock
+      :tweezers(_) => fastening == :lock and has_its_key(room, was, exit)
+      :arm => fastening != :lock or has_its_key(room, was, exit)
+      :rod(_, _) => fastening != :lock
+      :magnet(_) => fastening == :bolt and not has(room, exit, :brass)
+      :jolt => fastening == :latch and not room.is_quiet
+    }
+    :pull(line) => if line.job is :turn(named, _) {
+      named == exit and fastening == :lock and has_its_key(room, was, exit)
+    } else {
+      line.job == :work(exit, fastening)
+    }
+    :melt(_) => was.prop is some(prop) and prop.exit == exit and match prop.load {
+      :latch => fastening == :latch
+      :weight(_, _) => fastening == :bolt
+      :furniture(_) => false
+    }
+    else => false
+  }
+}
+
+// A lock that needs a key turns, either way, only with one that fits. Nor is any other key used on
+// a lock, or put in one.
+pub spec fn turns_locks_with_their_keys(
+  room: Room,
+  was: World,
+  action: Action,
+  now: World,
+) -> Bool {
+  if action is :unlock(exit, key) | :fasten(exit, _, :key(key)) | :put(key, :at(:in_lock, exit)) {
+    lock: Place = :at(:in_lock, exit)
+    return is_key_to(room, key, exit)
+      and (lies(was, key, lock) or (lies(was, key, :thief) and is_vacant(was, lock)))
+      and every id, thing in now.things {
+        id == exit or thing.is_locked == status(was, id).is_locked
+      }
+  }
+
+  every exit, thing in now.things {
+    if has(room, exit, :deadlock) and thing.is_locked != status(was, exit).is_locked {
+      has_its_key(room, was, exit) and action is :pull(_) | :fasten(_, _, :arm | :tweezers(_))
+    }
+  }
+}
+
+spec fn is_key_to(room: Room, key: Int, exit: Id) -> Bool {
+  room.things.get(key) is some(thing) and thing.kind == :key and not thing.misfits.has(exit)
+}
+
+spec fn has_its_key(room: Room, world: World, exit: Id) -> Bool {
+  any key, thing in world.things {
+    thing.place == :at(:in_lock, exit) and is_key_to(room, key, exit)
+  }
+}
+
+// Only ice makes a puddle. It melts after he has gone, and then nothing else happens.
+pub spec fn melts_ice_last(room: Room, was: World, now: World) -> Bool {
+  was.melted is none
+    and if now.melted is some(ice) { is_a(room, ice, :ice) and was.thief == :outside } else { true }
 }
 
 // Each contraption is made of the right things, which are still in it, and no two share a tool.

@@ -3,7 +3,7 @@
 // He begins inside the room as the writer described it, and never comes back once he has left.
 import ./actions { Action, Line, Means, Prop }
 import ./laws
-import ./room { Fastening, Hole, Id, Kind, Place, Room, Status, Thing }
+import ./room { Fastening, Hole, Id, Kind, Place, Room, Status }
 
 pub type Thief = inside | perched(Id) | outside
 
@@ -20,57 +20,26 @@ pub fn World.start(room: Room) -> World { World { things: room.things.map(thing 
 // Carries out the action if it's allowed, and returns whether it was. The claims say what no step
 // may ever do, whatever tricks are added below.
 pub fn World.attempt(edit self, room: Room, action: Action) -> Bool {
-  // He only gets out through an exit that's open and that a man fits through, and if it's high up,
-  // only from something that stands by it.
-  claim if old @thief != :outside and @thief == :outside {
-    action is :leave(exit)
-      and (old @things)[exit].is_open
-      and room.things[exit].kind is :door | :window | :chimney
-      and not room.things[exit].features.has(:barred)
-      and not room.things[exit].features.has(:narrow)
-      and (not room.things[exit].features.has(:high)
-        or (old @thief is :perched(step) and (old @things)[step].place == :at(:beside, exit)))
-  }
-
-  claim if old @thief == :outside { @thief == :outside }
-
-  // Only ice makes a puddle.
-  claim @melted == old @melted or (@melted is some(ice) and room.things[ice].kind == :ice)
+  claim result or self == old self
   claim @things.size == old @things.size
-  claim every id in 0..min(@things.size, room.things.size) {
-    is_lawful(room.things[id], (old @things)[id], @things[id], old @thief == :outside)
-  }
-
   claim if result { laws.uses_what_is_there(room, old self, action) }
   claim if result { laws.keeps_within_reach(room, old self, action, self) }
-  claim if laws.is_rigged_soundly(room, old self) { laws.is_rigged_soundly(room, self) }
-  claim if laws.is_rigged_soundly(room, old self) {
-    laws.moves_only_what_he_can(room, old self, action, self)
+  claim if result { laws.leaves_by_an_exit(room, old self, action, self) }
+  claim if result { laws.opens_only_what_is_free(room, old self, self) }
+  claim if result { laws.works_fastenings_fairly(room, old self, action, self) }
+  claim if result { laws.melts_ice_last(room, old self, self) }
+
+  // What a pulled string or the melting ice does depends on how it was rigged.
+  spec was_sound = laws.is_rigged_soundly(room, old self)
+  claim if was_sound { laws.is_rigged_soundly(room, self) }
+  claim if was_sound { laws.moves_only_what_he_can(room, old self, action, self) }
+  claim if was_sound and result {
+    laws.turns_locks_with_their_keys(room, old self, action, self)
   }
 
   if not @allows(room, action) { return false }
   @perform(action)
   true
-}
-
-spec fn is_lawful(thing: Thing, was: Status, now: Status, is_from_outside: Bool) -> Bool {
-  was_held = was.is_locked or was.is_bolted or was.is_latched or thing.features.has(:sealed)
-
-  // Nothing opens while it's fastened.
-  (was.is_open or not now.is_open or not was_held)
-    and is_lawful_change(was.is_locked, now.is_locked, thing.features.has(:lock), is_from_outside)
-    and is_lawful_change(was.is_bolted, now.is_bolted, thing.features.has(:bolt), is_from_outside)
-    and is_lawful_change(
-      was.is_latched,
-      now.is_latched,
-      thing.features.has(:latch),
-      is_from_outside,
-    )
-}
-
-// A fastening is only done up if the writer mentioned it, and only undone from inside.
-spec fn is_lawful_change(was: Bool, now: Bool, is_mentioned: Bool, is_from_outside: Bool) -> Bool {
-  was == now or if now { is_mentioned } else { not is_from_outside }
 }
 
 // Whether the action can be carried out now. The things that it names have to exist.
@@ -222,6 +191,11 @@ fn World.has_key_in(self, exit: Id) -> Bool {
   @things.any(thing => thing.place == :at(:in_lock, exit))
 }
 
+fn World.can_turn_key(self, room: Room, exit: Id) -> Bool {
+  @things.find_where(thing => thing.place == :at(:in_lock, exit)) is some(key)
+    and room.key_fits(key, exit)
+}
+
 // A key on either side of a lock keeps any other out.
 fn World.can_insert(self, room: Room, key: Id, exit: Id) -> Bool {
   @holds(key) and room.key_fits(key, exit) and not @has_key_in(exit)
@@ -245,7 +219,7 @@ fn World.works(self, room: Room, exit: Id, fastening: Fastening, means: Means) -
     :key(key) => fastening == :lock and @can_insert(room, key, exit)
     :spring => fastening == :lock and not room.things[exit].has(:deadlock)
     :jolt => fastening == :latch and not room.is_quiet
-    :arm => room.things[exit].has(:letterbox) and (fastening != :lock or @has_key_in(exit))
+    :arm => room.things[exit].has(:letterbox) and (fastening != :lock or @can_turn_key(room, exit))
     :rod(rod, hole) => fastening != :lock and @can_poke(room, rod, hole)
     :magnet(magnet) =>
       fastening == :bolt and @holds_a(room, :magnet, magnet) and not room.things[exit].has(:brass)
@@ -253,7 +227,7 @@ fn World.works(self, room: Room, exit: Id, fastening: Fastening, means: Means) -
       fastening == :lock
         and @holds_a(room, :tweezers, tweezers)
         and room.things[exit].has(:keyhole)
-        and @has_key_in(exit)
+        and @can_turn_key(room, exit)
     }
   }
 }
@@ -345,8 +319,9 @@ fn World.can_pull(self, room: Room, line: Line) -> Bool {
   match line.job {
     :work(exit, fastening) => @can_fasten(room, exit, fastening)
     // The pin has to follow the string out.
-    :turn(exit, _) =>
-      @can_fasten(room, exit, :lock) and @has_key_in(exit) and line.hole.aperture != :keyhole
+    :turn(exit, _) => @can_fasten(room, exit, :lock)
+      and @can_turn_key(room, exit)
+      and line.hole.aperture != :keyhole
     :ferry(_) => true
     // Furniture only comes towards whoever is pulling.
     :drag(furniture, place) => place is :at(_, exit)
