@@ -38,13 +38,7 @@ pub fn is_escape(room: Room, steps: [Action]) -> Bool {
 
 // Whether the thief is outside, and everything is as the writer said that it was found.
 pub fn is_the_scene(room: Room, world: World) -> Bool {
-  claim if result { world.thief == :outside }
-
-  // There's a puddle just when the writer said so.
-  claim if result { (world.melted is none) == (room.puddle is none) }
-  claim if result {
-    every id in 0..room.things.size { is_faithful(room, world, id) }
-  }
+  claim result == shows_the_scene(room, world)
 
   if world.thief != :outside or (world.melted is none) != (room.puddle is none) { return false }
   for id in 0..room.things.size {
@@ -52,6 +46,13 @@ pub fn is_the_scene(room: Room, world: World) -> Bool {
   }
 
   true
+}
+
+// There's a puddle just when the writer said so.
+spec fn shows_the_scene(room: Room, world: World) -> Bool {
+  world.thief == :outside
+    and (world.melted is none) == (room.puddle is none)
+    and every id in 0..room.things.size { is_faithful(room, world, id) }
 }
 
 // What the writer is owed for one thing. The puddle stands where the melted ice is.
@@ -67,6 +68,17 @@ spec fn is_faithful(room: Room, world: World, id: Int) -> Bool {
     and actual.is_bolted == thing.found.is_bolted
     and actual.is_latched == thing.found.is_latched
     and is_within(room, actual.place, thing.found.place)
+    and (actual.place == thing.found.place or not gives_a_place(room, id))
+}
+
+// What's on or in a thing goes along with it, but what's by, under or behind it would be left.
+spec fn gives_a_place(room: Room, id: Int) -> Bool {
+  (any thing in room.things { is_given_by(thing.found.place, id) })
+    or (room.puddle is some(puddle) and is_given_by(puddle, id))
+}
+
+spec fn is_given_by(place: Place, id: Int) -> Bool {
+  place is :at(:beside | :under | :behind, anchor) and anchor == id
 }
 
 // A place is met exactly, with just two allowances.

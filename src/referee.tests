@@ -1,3 +1,4 @@
+import ./helpers { written }
 import ./room { Feature, Thing }
 
 const door: Id = 0
@@ -68,4 +69,25 @@ test "a lock may be a spring lock, until the writer says that it isn't" {
 test "he can't pass an exit that is narrow, barred or sealed" {
   obstacle = each(Feature.narrow, Feature.barred, Feature.sealed)
   expect not is_escape(locked_room(:thief, [:lock, obstacle]), with_key())
+}
+
+test "a stool that marks a place can't be left under the skylight, but one with an owl on it can" {
+  (detail, can_stay) = each(
+    ("", true),
+    ("An owl is on the stool", true),
+    ("An owl is by the stool", false),
+    ("An owl is under the stool", false),
+    ("An owl is behind the stool", false),
+  )
+  room = written("There is a skylight and a stool. {detail}").room
+  skylight: Id = 0
+  stool: Id = 1
+  steps: List<Action> = [
+    :shift(stool, :at(:beside, skylight)),
+    :climb(stool),
+    :open(skylight),
+    :leave(skylight),
+    :shut(skylight),
+  ]
+  expect is_escape(room, steps) == can_stay
 }
