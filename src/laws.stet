@@ -4,6 +4,36 @@ import ./actions { Action, Line, Means, Prop }
 import ./room { Fastening, Feature, Hole, Id, Kind, Place, Room, Status }
 import ./world { World }
 
+// Whether the steps, taken in order from the room as described, can lawfully lead to this world.
+pub spec fn leads_to(room: Room, steps: [Action], now: World) -> Bool {
+  last = steps.last() else return is_the_start(room, now)
+  any was: World {
+    leads_to(room, steps[..steps.size - 1], was) and is_lawful(room, was, last, now)
+  }
+}
+
+spec fn is_the_start(room: Room, world: World) -> Bool {
+  world.thief == :inside
+    and world.lines.size == 0
+    and world.prop is none
+    and world.melted is none
+    and world.things.size == room.things.size
+    and every id, thing in room.things { status(world, id) == thing.found }
+}
+
+pub spec fn is_lawful(room: Room, was: World, action: Action, now: World) -> Bool {
+  now.things.size == was.things.size
+    and uses_what_is_there(room, was, action)
+    and moves_only_what_he_can(room, was, action, now)
+    and keeps_within_reach(room, was, action, now)
+    and leaves_by_an_exit(room, was, action, now)
+    and opens_only_what_is_free(room, was, now)
+    and works_fastenings_fairly(room, was, action, now)
+    and turns_locks_with_their_keys(room, was, action, now)
+    and melts_ice_last(room, was, now)
+    and is_rigged_soundly(room, now)
+}
+
 // Whatever a step uses is in the room and of the right kind, and he holds the tools that he wields.
 pub spec fn uses_what_is_there(room: Room, was: World, action: Action) -> Bool {
   match action {

@@ -1,19 +1,32 @@
 // The last word on whether a list of steps is an escape. The search may be as clever as it likes,
 // since nothing reaches the writer that hasn't been replayed here.
 import ./actions { Action }
+import ./laws
 import ./room { Id, Place, Room, Status }
 import ./world { World }
 
 // Only this module can make one, and letters are written from nothing else.
 pub type Escape { pub readonly room: Room, pub readonly steps: List<Action> }
   claim is_escape(@room, @steps)
+  claim can_be_carried_out(@room, @steps)
+
+spec fn can_be_carried_out(room: Room, steps: [Action]) -> Bool {
+  any end: World {
+    laws.leads_to(room, steps, end) and shows_the_scene(room, end)
+  }
+}
 
 pub fn Escape.of(take room: Room, take steps: List<Action>) -> Escape? {
+  claim (result is not none) == is_escape(old room, old steps)
+  claim if result is some(escape) { escape.room == old room and escape.steps == old steps }
+
   if is_escape(room, steps) { Escape { room, steps } } else { none }
 }
 
 // Whether the steps name only the room's things, can be taken in order, and leave the scene.
 pub fn is_escape(room: Room, steps: [Action]) -> Bool {
+  claim if result { can_be_carried_out(room, steps) }
+
   // She uses only things that the writer has mentioned.
   claim if result {
     every step in steps {
@@ -29,7 +42,9 @@ pub fn is_escape(room: Room, steps: [Action]) -> Bool {
   claim if result { is_the_scene returned true }
 
   var world = World.start(room)
-  for step in steps {
+  for done, step in steps {
+    invariant laws.leads_to(room, steps[..done], world) and laws.is_rigged_soundly(room, world)
+
     if not step.things().all(id => room.has(id)) or not world.attempt(room, step) { return false }
   }
 
