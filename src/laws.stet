@@ -59,7 +59,12 @@ pub spec fn uses_what_is_there(room: Room, was: World, action: Action) -> Bool {
     :thread(line) => {
       holds_a(room, was, line.string, :string)
         and is_open_hole(room, was, line.hole)
-        and if line.job is :turn(_, pin) { holds_a(room, was, pin, :pin) } else { true }
+        and match line.job {
+          :work(exit, fastening) => has_fastening(room, exit, fastening)
+          :drag(furniture, _) => is_a(room, furniture, :furniture)
+          :turn(_, pin) => holds_a(room, was, pin, :pin)
+          :ferry(place) => place is :at(_, anchor) and is_landmark(room, anchor)
+        }
     }
     :pull(line) => has_line(room, was, line)
     :haul(tool, line) => holds_tool(room, was, tool) and has_line(room, was, line)
@@ -285,13 +290,7 @@ spec fn can_work(
   is_doing_up: Bool,
 ) -> Bool {
   if not is_doing_up { return stands_at(room, was, exit) }
-  is_mentioned = match fastening {
-    :lock => has(room, exit, :lock)
-    :bolt => has(room, exit, :bolt)
-    :latch => has(room, exit, :latch)
-  }
-
-  is_mentioned and not status(was, exit).is_open and match action {
+  has_fastening(room, exit, fastening) and not status(was, exit).is_open and match action {
     :fasten(named, which, means) => named == exit and which == fastening and match means {
       :key(_) | :spring => fastening == :lock
       :tweezers(_) => fastening == :lock and has_its_key(room, was, exit)
@@ -414,12 +413,23 @@ spec fn has(room: Room, id: Int, feature: Feature) -> Bool {
   room.things.get(id) is some(thing) and thing.features.has(feature)
 }
 
+spec fn has_fastening(room: Room, exit: Int, fastening: Fastening) -> Bool {
+  match fastening {
+    :lock => has(room, exit, :lock)
+    :bolt => has(room, exit, :bolt)
+    :latch => has(room, exit, :latch)
+  }
+}
+
+spec fn is_landmark(room: Room, id: Int) -> Bool {
+  is_a(room, id, :furniture) or is_a(room, id, :scenery)
+}
+
 spec fn is_a_place(room: Room, place: Place) -> Bool {
   :at(relation, anchor) = place else return true
-  is_landmark = is_a(room, anchor, :furniture) or is_a(room, anchor, :scenery)
   match relation {
-    :beside => is_landmark or is_exit(room, anchor)
-    :on | :under | :inside | :behind => is_landmark
+    :beside => is_landmark(room, anchor) or is_exit(room, anchor)
+    :on | :under | :inside | :behind => is_landmark(room, anchor)
     :against => is_a(room, anchor, :door)
     :in_lock => has(room, anchor, :lock)
   }

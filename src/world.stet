@@ -278,8 +278,10 @@ fn is_shut_away(room: Room, place: Place) -> Bool {
 
 fn World.can_thread(self, room: Room, line: Line) -> Bool {
   can_attach = match line.job {
-    :work(exit, fastening) =>
-      fastening != :lock and @is_at(room, exit) and not @things[exit].is_fastened(fastening)
+    :work(exit, fastening) => fastening != :lock
+      and room.things[exit].has(fastening.fitting)
+      and @is_at(room, exit)
+      and not @things[exit].is_fastened(fastening)
     :drag(furniture, _) => @can_move(room, furniture) and not room.things[furniture].has(:heavy)
     :turn(exit, pin) => @is_at(room, exit)
       and @has_key_in(exit)
