@@ -1,9 +1,11 @@
 // The search only tries what seems worth trying, and collects its tools after the fact. Here it's
-// compared with a plain search, which tries every action at every turn.
+// compared with a plain search, which tries every action at every turn, and goes by the model's
+// rules and not by hers.
 import ./actions { Line, Load, Means }
 import ./describe
-import ./helpers { random_manuscript }
+import ./helpers { random_manuscript, written }
 import ./interest { Interest }
+import ./model
 import ./referee
 import ./room { Relation }
 import ./search
@@ -24,6 +26,11 @@ fn every_place(room: Room) -> List<Place> {
   places
 }
 
+fn is_mentioned(room: Room, hole: Hole) -> Bool {
+  hole.aperture == :whole
+    or room.things[hole.exit].features.any(feature => feature.name == hole.aperture.name)
+}
+
 fn every_action(room: Room) -> List<Action> {
   exits = room.ids_where(thing => thing.is_exit())
   tools = room.ids_where(thing => thing.kind.role == :tool)
@@ -33,7 +40,7 @@ fn every_action(room: Room) -> List<Action> {
   rods = room.ids_where(thing => thing.kind == :rod)
   holes = exits
     .flat_map(exit => Aperture.all.map(aperture => Hole { exit, aperture }))
-    .filter(hole => room.has_hole(hole))
+    .filter(hole => is_mentioned(room, hole))
   places = every_place(room)
 
   var all = List<Action>(), jobs = places.map(place => Job.ferry(place))
@@ -92,7 +99,7 @@ type Answer = dullest(marvels: Size, wit: Size) | nothing | too_large
 fn plain_search(room: Room, max_worlds: Size) -> Answer {
   actions = every_action(room)
   var seen = Set<World>(), waiting = Heap<(Interest, World)>()
-  waiting.push((Interest {}, World.start(room)), (a, b) => a.0 < b.0)
+  waiting.push((Interest {}, model.start(room)), (a, b) => a.0 < b.0)
   while waiting.pop((a, b) => a.0 < b.0) is some((interest, world)) {
     if seen.has(world) { continue }
     if seen.size == max_worlds { return :too_large }
@@ -100,15 +107,25 @@ fn plain_search(room: Room, max_worlds: Size) -> Answer {
     if referee.is_the_scene(room, world) { return :dullest(interest.marvels, interest.wit) }
 
     for action in actions {
-      if not world.allows(room, action) { continue }
-      var next = copy world, total = interest
-      next.perform(action)
+      next = model.after(room, world, action) else continue
+      var total = interest
       total.add(room, action)
       if not seen.has(next) { waiting.push((total, next), (a, b) => a.0 < b.0) }
     }
   }
 
   :nothing
+}
+
+fn her_search(room: Room) -> Answer {
+  match search.dullest_escape(room) {
+    :escape(escape) => {
+      found = Interest.of(room, escape.steps)
+      :dullest(found.marvels, found.wit)
+    }
+    :out_of_ideas(_) => :nothing
+    :out_of_time => :too_large
+  }
 }
 
 test "trying every action finds nothing duller, and nothing that she missed" {
@@ -118,21 +135,19 @@ test "trying every action finds nothing duller, and nothing that she missed" {
     room = random_manuscript(seed).room
     expected = plain_search(room, 5_000)
     if expected == :too_large { continue }
-    actual: Answer = match search.dullest_escape(room) {
-      :escape(escape) => {
-        found = Interest.of(room, escape.steps)
-        :dullest(found.marvels, found.wit)
-      }
-      :out_of_ideas(_) => :nothing
-      :out_of_time => :too_large
-    }
-
     scene = describe.scene(room).join(" ")
-    expect (scene, actual) == (scene, expected)
+    expect (scene, her_search(room)) == (scene, expected)
     compared += 1
     if expected is :dullest(marvels, _) and marvels > 0 { ingenious += 1 }
   }
 
   // The plain search gives up on the larger rooms, so make sure that enough were left.
   expect compared >= 120 and ingenious >= 5
+}
+
+test "nor does it when the only hole is high up" {
+  step = each("", "There is a chair", "The chair is in the corner", "There is ice and a puddle")
+  hole = each("The ventilator is high up", "The transom is narrow and open")
+  room = written("The door is bolted. The thief has a cord. {hole}. {step}").room
+  expect her_search(room) == plain_search(room, 50_000)
 }
