@@ -223,11 +223,11 @@ pub spec fn keeps_within_reach(room: Room, was: World, action: Action, now: Worl
 }
 
 spec fn can_lead_out(room: Room, world: World, exit: Id) -> Bool {
-  has_step = any step, thing in world.things {
-    thing.place == :at(:beside, exit) and bears_him(room, step)
-  }
+  not is_a(room, exit, :chimney) and (has_step(room, world, exit) or not has(room, exit, :high))
+}
 
-  not is_a(room, exit, :chimney) and (has_step or not has(room, exit, :high))
+pub spec fn has_step(room: Room, world: World, exit: Id) -> Bool {
+  any step, thing in world.things { thing.place == :at(:beside, exit) and bears_him(room, step) }
 }
 
 spec fn bears_him(room: Room, id: Int) -> Bool {

@@ -59,6 +59,8 @@ fn opening(draft: Size) -> List<Text> {
 fn closing(draft: Size) -> Text { "{farewells[min(draft, farewells.size - 1)]}\n{signature}" }
 
 pub fn rejection(escape: Escape, draft: Size, is_repeat: Bool) -> List<Text> {
+  proved require not interest.has_a_marvel(escape.room, escape.steps)
+
   var letter = opening(draft)
   if is_repeat {
     letter.push(
@@ -81,6 +83,8 @@ pub fn rejection(escape: Escape, draft: Size, is_repeat: Bool) -> List<Text> {
 }
 
 pub fn acceptance(escape: Escape, trick: Trick) -> List<Text> {
+  proved require trick.is_ingenious() and interest.has_a_marvel(escape.room, escape.steps)
+
   var letter: List<Text> = [
     "Dear Author,",
     "{remark(trick)} I let my tea go cold. I have taken the liberty of writing it up for you.",

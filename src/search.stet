@@ -37,6 +37,8 @@ type Search {
 type OutOfTime {}
 
 pub fn dullest_escape(room: Room, patience: Int = afternoon) -> Finding {
+  claim if result is :escape(escape) { escape.room == room }
+
   var search = Search { patience }
   found = search.run(room) catch _ { return :out_of_time }
   steps = found else return :out_of_ideas(search.nearest_miss)

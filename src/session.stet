@@ -138,6 +138,9 @@ fn Session.undo(edit self) -> List<Text> {
 const padding = ascii_set(" \t\"")
 
 fn Session.send(edit self) -> List<Text> {
+  // Any escape that she tells of is from the room as it now stands.
+  claim before narrate.deeds(told) { told.room == old @manuscript.room }
+
   room = @manuscript.room
   draft = @drafts_sent
   var method = List<Text>()

@@ -6,6 +6,8 @@ import ./referee { Escape }
 import ./room { Fastening, Room }
 
 pub fn closing_speech(escape: Escape, trick: Trick) -> List<Text> {
+  proved require trick.is_ingenious() and interest.has_a_marvel(escape.room, escape.steps)
+
   room = escape.room
   leaving = escape.steps.find_where(step => step is :leave(_))
     else panic("he can't be outside without having left")

@@ -299,6 +299,8 @@ fn World.can_thread(self, room: Room, line: Line) -> Bool {
 }
 
 fn World.can_get_up_to(self, room: Room, exit: Id) -> Bool {
+  claim result == (laws.has_step(room, self, exit) or not room.things[exit].has(:high))
+
   if not room.things[exit].has(:high) { return true }
   for step, thing in @things {
     if thing.place == :at(:beside, exit) and bears_a_man(room, step) { return true }
