@@ -27,6 +27,7 @@ pub fn has_quality(thing: Thing, quality: Quality) -> Bool {
 pub fn set_quality(edit thing: Thing, quality: Quality, holds: Bool) {
   // A description before a noun is passed over unless it applies, so the two have to agree.
   claim succeeds == applies_to(old thing, quality)
+  claim if is_consistent(old thing) { is_consistent(thing) }
 
   if not applies_to(thing, quality) {
     fail Objection {
@@ -58,6 +59,16 @@ pub fn set_quality(edit thing: Thing, quality: Quality, holds: Bool) {
       if fitting_for(feature) is some(fitting) { set_feature(edit thing, fitting, true) }
     }
   }
+}
+
+// Only a door or a window is fastened, and nothing that's fastened or sealed is open.
+spec fn is_consistent(thing: Thing) -> Bool {
+  found = thing.found
+  if found.is_locked or found.is_bolted or found.is_latched {
+    return thing.kind is :door | :window and not found.is_open
+  }
+
+  not (found.is_open and thing.features.has(:sealed))
 }
 
 // The fitting that a feature describes.
