@@ -55,8 +55,10 @@
 - "Which" or "that" can't describe what was just denied, as in "There is no lock that needs a key".
 - "Nobody", "no one", "no-one", "nothing" and "none" are never a thing or part of a name. Apart from
   "Nobody heard a sound" in its forms, a sentence with one is refused: "Just tell me what is there.
-  I add nothing." So is one that would put "neither", "nor", "cannot" or a word like "didn't" in a
-  name.
+  I add nothing." So is one that would put "neither", "nor", "cannot", "nonexistent", a form of
+  "lack" or a word like "didn't" in a name.
+- A thing can be named with no verb, as in "A rusty key". But "The thief lost his string" is refused:
+  "I can't find a verb that I know."
 - An unknown noun is scenery, which things can be on, in or by. She says so when it's added.
 - Exits have no position, and only portable things can be outside.
 - Methods are ranked by how many ingenious tricks they have, then by the total wit of their tricks

@@ -126,7 +126,7 @@ fn Parser.predicates(edit self, subjects: [Noun]) {
       } else {
         @state(subject, :fits(@noun(), true))
       }
-    } else if subject.meaning == :thing(:scenery) {
+    } else if subject.meaning == :thing(:scenery) or is_a_deed(subject) {
       // With no verb, unknown words are likelier to be "the dog barks" than the name of a thing.
       fail Objection { message: "I can't find a verb that I know." }
     } else {
@@ -135,6 +135,13 @@ fn Parser.predicates(edit self, subjects: [Noun]) {
 
     @state(subject, :exists)
   }
+}
+
+// "The thief lost his string" isn't a kind of string. A denial gets its own objection, in `parse`.
+fn is_a_deed(noun: Noun) -> Bool {
+  noun.qualifiers is [doer, _, ..]
+    and words.meaning_of(doer) == :thief
+    and not noun.qualifiers.any(word => words.is_unknown_negation(word))
 }
 
 // Reads a list such as "a bolt and no latch", or "a table and a key on it".

@@ -351,8 +351,22 @@ test "no other way of saying that a thing isn't there adds it" {
     "The thief cannot have a key",
     "There is neither key nor string",
     "Neither window is open",
+    "The thief lacks string",
+    "The room lacked any key",
+    "There is a table lacking string",
+    "There is a nonexistent key",
   )
   expect outcome(Manuscript.new(), sentence) == nothing_added
+}
+
+test "what the thief did, by a verb that she doesn't know, isn't the name of a thing" {
+  sentence = each("The thief lost his string", "He forgot his key", "The burglar hasnt any string")
+  expect outcome(Manuscript.new(), sentence) == :refused("I can't find a verb that I know.")
+}
+
+test "a thing can still be named without a verb" {
+  expect scene("A rusty old key. The thief's poker. A burglar wire")
+    == "The rusty old key is on the floor. The thief's poker is on the floor. The burglar wire is on the floor."
 }
 
 test "nobody heard a sound, in all of its forms" {

@@ -129,7 +129,9 @@ pub fn means_nothing(word: Str) -> Bool {
 
 // Those that she knows, such as "isn't", have been reworded by now.
 pub fn is_unknown_negation(word: Str) -> Bool {
-  word is "neither" | "nor" | "cannot" or word.ends_with("n't")
+  word is "neither" | "nor" | "cannot" | "nonexistent" | "non-existent"
+    or word is "lack" | "lacks" | "lacked" | "lacking"
+    or word.ends_with("n't")
 }
 
 // None of these can be part of a name, or "a door never opened" would be a piece of scenery.
