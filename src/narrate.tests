@@ -189,3 +189,48 @@ test "she says whose bolt it is when there are two" {
   expect method("{bolted} The window is bolted. The thief has a magnet.")
     .starts_with("drew back the bolt of the door;")
 }
+
+// The proofs stop at the steps, so it's up to this to see that the right thing is in each part.
+test "each trick is told with the things that did it" {
+  key_inside = "{locked} The key is in the lock."
+  (room, telling) = each(
+    (
+      "{key_inside} The door has a keyhole. The thief has pliers.",
+      "gripped the tip of the key through the keyhole with the pliers, and locked the door",
+    ),
+    (
+      "{key_inside} There is a vent. The thief has a cord and a nail.",
+      "put the nail through the bow of the key in the door, hitched the cord to its tip, and led both ends out through the vent; walked out through the door; shut the door; pulled the cord, so that the nail turned the key, dropped free and followed it out",
+    ),
+    ("{bolted} It has a letterbox.", "put his arm through the letterbox and bolted the door"),
+    (
+      "{bolted} The thief has a magnet.",
+      "drew the magnet across the door, and the bolt followed it home",
+    ),
+    (
+      "{bolted} There is a vent. The thief has a cane.",
+      "poked the cane through the vent and pushed the bolt home",
+    ),
+    (
+      "{locked} The key is under the bed. There is a vent. The thief has a cane.",
+      "passed the key in through the vent on the end of the cane, and tipped it off under the bed",
+    ),
+    (
+      "{locked} The key is on the bed. There is a vent. The thief has a cord.",
+      "looped the cord round the bed, and led both ends out through the vent; walked out through the door; shut the door; locked the door from outside with the key; hung the key on the cord, hauled it in like washing, and shook it loose on the bed; let go one end of the cord and drew it out",
+    ),
+    (
+      "The door opens inwards and has a gap. The chair is against it. The thief has a cord.",
+      "looped the cord round the chair, and led both ends out under the door; walked out through the door; shut the door; pulled the cord until the chair stood against the door, then let go one end and drew it out",
+    ),
+    (
+      "The door opens inwards. The desk is against it. {thawed}",
+      "tilted the desk back, just clear of the door, and propped it on the ice; walked out through the door; shut the door; went home, and the ice melted into the puddle and lowered the desk into place",
+    ),
+    (
+      "{bolted} {thawed} There is a brick and a cord.",
+      "stood the brick on the ice by the door, and ran the cord taut from it to the knob of the bolt; walked out through the door; shut the door; went home, and the ice melted into the puddle. Down sank the brick, home went the bolt, and the cord slipped off onto the floor",
+    ),
+  )
+  expect method(room).last_bytes(telling.size) == telling
+}
