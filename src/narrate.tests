@@ -132,6 +132,12 @@ test "a pin and a string turn a key that's in the lock" {
     == :tweezers
 }
 
+test "the pin has to follow the string out, so another door's keyhole won't do" {
+  room = "{locked} The key is in the lock. The thief has a cord and a nail. The hatch is sealed."
+  expect trick("{room} The hatch has a gap.") == :key_lever
+  expect method("{room} The hatch has a keyhole.") == "none"
+}
+
 test "a ropeway carries a key to the table, but not through a keyhole or into a vase" {
   room = "{locked} The key is on the table. The thief has a cord."
   expect trick("{room} There is a ventilator.") == :ropeway
