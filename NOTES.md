@@ -6,6 +6,8 @@
 - **What does a denial of several descriptions mean?** We take "There is no open small window" to be
   only about windows that are both. It denies the descriptions that aren't in the window's name, so
   it shuts "the small window" and leaves it narrow.
+- **Can a string be led out through a hole that's high up?** We take it that he needs something to
+  stand on, and can't throw it. From outside he can reach any exit, as nothing rules that out.
 
 ## Rules that must always hold
 1. Every escape that she proposes can be carried out, one step after another.
@@ -29,7 +31,8 @@
 - An exit is shut and unfastened unless the writer says otherwise, and has to be left so.
 - A thing with no place is on the floor, and "on the floor" is met by any part of it: the middle,
   the corner, or by, under or behind something. Furniture that marks another thing's place has to
-  end exactly where it began.
+  end exactly where it began. That's if the thing is by, under or behind it, since what's on or in
+  it goes along with it.
 - The floor by a door counts as under or by the furniture that's against it. "Under" an exit means
   by it.
 - A thing that's "missing" or "gone" is with the thief, who begins and ends with it.

@@ -24,35 +24,56 @@ phrases that she knows, and the other commands are `look`, `undo`, `new`, `hint`
 is saved.
 
 ## What's proved, and what isn't
-**Checked on every run.** Before she sends an escape, a referee replays it from the start.
+**Checked on every run.** Her search isn't proved. Before she sends an escape, a referee replays it
+from the start, and the program would stop sooner than send one that's refused.
 
-**Proved:**
-- The referee accepts an escape only if its steps name nothing but the room's things, the rules
-  allow every step, and the final check of the scene passes.
-- That check passes only if the thief is outside, every exit is open, shut and fastened as
-  described, every thing is in its place, and the ice has melted just when there's a puddle, and
-  just where. NOTES.md says how loosely a place is read.
+**Proved of every escape that the referee accepts** (src/laws.stet and src/referee.stet):
+- It begins with the room as she understood it, and the thief inside.
+- Each step names only the room's things. A keyhole, gap or letterbox that it uses is one that the
+  room has, and nothing is passed through a keyhole that has a key in it.
+- Each tool is of the right kind, and he holds it, unless it's a key in the lock, a string that he
+  threaded earlier, or ice that he stands on or leaves to melt. No tool is in two contraptions.
+- A thing moves only if he can reach it, if it goes through a hole that it fits, if it's light
+  furniture on a string, or if the ice lets it down. Nothing that's nailed down moves, and nothing
+  is steered round a chimney, or to a place that's in or behind something.
+- He climbs only furniture or ice that isn't rickety, and threads a high hole only if one stands by it.
 - He gets out only by an open door, window or chimney that isn't barred or narrow, and by a high one
   only from something that stands by it. He never comes back.
-- No step opens an exit that's fastened or sealed, undoes a fastening from outside, or does up a
-  lock, bolt or latch that the room doesn't have.
+- No exit opens while it's fastened or sealed, nor a door that opens inwards while it's barricaded.
+- A fastening is undone only from inside, and done up only if the room has it and the exit is shut.
+  A lock that needs a key turns only with one that fits. No magnet draws a brass bolt, and no latch
+  is thumped down if nobody heard a sound.
+- At the end he is outside, every exit is open, shut and fastened as described, and every thing is
+  in its place. NOTES.md says how loosely a place is read. Furniture that something is by, under or
+  behind is exactly where it began. The ice has melted just when there's a puddle, and just where.
+
+**Also proved:**
+- The detective's speech is written only for an escape that has one of the six ingenious tricks, and
+  a rejection only for one that has none. Any method with none ranks as duller than any with one.
 - A sentence that she refuses leaves the room as it was.
+- No description leaves an exit open while it's fastened or sealed.
 
 **Only tested:**
-- The other rules of the tricks, such as what fits through a keyhole.
-- That she finds the dullest method. Her search is compared with one that tries every action, on
-  small random rooms.
-- That your sentences are understood as you meant them, and that her words match the steps and name
-  no other object.
+- That the rules allow all that they should, and that a step does all that it says. The proofs only
+  limit what can happen. The rules are compared, a step at a time, with a model that shares none of
+  their code (src/model.tests).
+- That she sends the dullest method, and so that no dull one was left when you get the speech. On
+  small rooms, her search is compared with one that tries every action by the model's rules. The two
+  share the ranking and the proved check of the scene.
+- That your sentences are understood as you meant them, and always leave a room that could exist.
+- That her words match the steps and name no other object. The proofs stop at the list of steps.
 - That a description counts the same before a noun as after "is", that denying one means "is not"
   and cuts nothing else, and that "nobody" and "nothing" never become things. The first two are tried
   with every description that she knows.
+- That a thing which you deny isn't added, in the wordings that she knows. An unknown word can be
+  part of a name, so "an imaginary key" is a key.
 - That when she finds nothing, she never calls the room impossible.
 
 ## Where things are
 | In src/ | |
 |-|-|
 | room, actions, world | The scene, the thief's steps, and when each is allowed |
+| laws | What no step may do, for the proofs |
 | referee | Replays an escape |
 | ideas, interest, search | What she tries, how dull it is, and the search |
 | words, grammar, manuscript, furnish | From a sentence to a revised room |
