@@ -166,6 +166,12 @@ test "even a dull thief has to leave the puddle" {
     == "took the ice; opened the door; put the ice in the corner; walked out through the door; shut the door; went home, and the ice melted into the puddle"
 }
 
+test "ice behind a vase on the table doesn't leave a puddle on the floor" {
+  expect method(
+    "There is a door. The vase is on the table. The ice is behind the vase. A puddle is on the floor."
+  ).contains("put the ice on the floor")
+}
+
 test "ice is only an ingenious step if it melts" {
   room = "There is a skylight and a block of ice."
   expect trick(room) == :step_up
