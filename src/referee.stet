@@ -99,7 +99,7 @@ spec fn is_given_by(place: Place, id: Int) -> Bool {
 // A place is met exactly, with just two allowances.
 spec fn is_within(room: Room, actual: Place, described: Place) -> Bool {
   actual == described or match described {
-    :floor => actual is :middle | :corner | :at(:beside | :under | :behind, _)
+    :floor => actual is :middle | :corner or is_at_the_foot_of_something(room, actual)
     :at(:beside | :under, barricade) => {
       actual is :at(:beside, door)
         and room.things.get(barricade) is some(thing)
@@ -107,6 +107,13 @@ spec fn is_within(room: Room, actual: Place, described: Place) -> Bool {
     }
     else => false
   }
+}
+
+// Scenery doesn't count, since it may be on a table or in a cupboard.
+spec fn is_at_the_foot_of_something(room: Room, place: Place) -> Bool {
+  place is :at(:beside | :under | :behind, anchor)
+    and room.things.get(anchor) is some(thing)
+    and thing.kind is :door | :window | :chimney | :ventilator | :furniture
 }
 
 // The details of a scene that a world hasn't got right.
