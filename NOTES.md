@@ -30,9 +30,9 @@
   enough, or that a lock is a spring lock. A keyhole or a gap counts as an object.
 - An exit is shut and unfastened unless the writer says otherwise, and has to be left so.
 - A thing with no place is on the floor, and "on the floor" is met by any part of it: the middle,
-  the corner, or by, under or behind something. Furniture that marks another thing's place has to
-  end exactly where it began. That's if the thing is by, under or behind it, since what's on or in
-  it goes along with it.
+  the corner, by an exit, or by, under or behind furniture.
+- Furniture that marks another thing's place has to end exactly where it began. That's if the thing
+  is by, under or behind it, since what's on or in it goes along with it.
 - The floor by a door counts as under or by the furniture that's against it. "Under" an exit means
   by it.
 - A thing that's "missing" or "gone" is with the thief, who begins and ends with it.

@@ -163,5 +163,14 @@ pub fn answers_to(room: Room, actual: Place, described: Place) -> Bool {
     if room.things[furniture].found.place == :at(:against, door) { return true }
   }
 
-  actual == described or (described == :floor and actual.is_on_floor())
+  actual == described or (described == :floor and is_surely_on_floor(room, actual))
+}
+
+// What's behind a vase is wherever the vase is.
+fn is_surely_on_floor(room: Room, place: Place) -> Bool {
+  if place is :at(_, anchor) and room.things[anchor].kind.role is not (:exit | :furniture) {
+    return false
+  }
+
+  place.is_on_floor()
 }
