@@ -185,6 +185,11 @@ test "ice lowers a barricade" {
   expect method("{room} The wardrobe is nailed down.") == "none"
 }
 
+test "he puts the ice down before he moves the barricade that marks the puddle" {
+  room = "The door opens inwards and has a gap. The chair is against it. The thief has a cord."
+  expect trick("{room} There is ice. The puddle is {each("under", "behind")} the chair.") == :drag
+}
+
 test "ice, a weight and a string shoot a bolt, and all end up on the floor" {
   room = "{bolted} {thawed} There is a candlestick and a ball of twine."
   expect trick(room) == :ice_bolt
