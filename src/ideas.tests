@@ -151,3 +151,18 @@ test "nor does it when the only hole is high up" {
   room = written("The door is bolted. The thief has a cord. {hole}. {step}").room
   expect her_search(room) == plain_search(room, 50_000)
 }
+
+// Each place has to be filled at the right time, as a place by the chair goes when the chair does.
+test "nor does it wherever a thing or the puddle is, around furniture that he has to move" {
+  set_time_limit(120s)
+  obstacle = each(
+    "The door opens inwards and has a gap. The chair is against the door",
+    "The skylight has a gap. The chair is by the skylight",
+    "There is a skylight. The door is sealed and has a gap. The chair is by the door",
+  )
+  subject = each("The thief has ice. The puddle", "The ice", "The cord")
+  for relation in ["by", "under", "behind", "on"] {
+    room = written("{obstacle}. The thief has a cord. {subject} is {relation} the chair").room
+    expect (relation, her_search(room)) == (relation, plain_search(room, 50_000))
+  }
+}
