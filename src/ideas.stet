@@ -67,10 +67,17 @@ pub fn Props.each_idea<E>(self, world: World, way: Id, offer: fn(Action) fails E
       @thread_strings(world, exits, holes, offer)
       @set_ice_melting(world, exits, offer)
       offer(:leave(way))
+    } else if @room.puddle is some(puddle) and @is_at_a_barricade(puddle) {
+      // That can't wait, since the place goes when he moves the barricade.
+      for ice in @of_kind(:ice) { offer(:put(ice, puddle)) }
     }
   }
 
   @handle_tools(world, offer)
+}
+
+fn Props.is_at_a_barricade(self, place: Place) -> Bool {
+  place is :at(:beside | :under | :behind, anchor) and @home(anchor) is :at(:against, _)
 }
 
 // He has at most one exit out of order, besides the one that he leaves by.
