@@ -112,6 +112,14 @@ test "he doesn't put the chair away before he has threaded the transom" {
   expect method(room).contains("out through the transom; moved the chair back to its place")
 }
 
+test "she tells how he got at a hole that's higher or lower than he is" {
+  expect method("{bolted} The thief has a cord. The vent is high up. There is ice and a puddle.")
+    .contains("stood on the ice for a moment to lead both ends out through the vent")
+  expect method(
+    "The skylight is bolted. The thief has a cord. The door is sealed and has a gap. There is a chair."
+  ).contains("got down for a moment to lead both ends out under the door")
+}
+
 test "two fastenings take two strings" {
   room = "The door is bolted and latched. It has a gap. Nobody heard a sound. The thief has a cord."
   expect method(room) == "none"
