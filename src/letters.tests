@@ -32,6 +32,40 @@ test "her steps name no object that the writer didn't" {
   }
 }
 
+// Goes by her words alone, to see where he is standing.
+test "as she tells it, he is at the height of each hole that he threads" {
+  (exit, hole, is_high) = each(
+    ("The door is bolted", "The vent is high up", true),
+    ("The door is bolted", "The transom is narrow", true),
+    ("The door is bolted", "There is a vent", false),
+    ("The skylight is bolted", "The vent is high up. The stool is by the vent", true),
+    ("The skylight is bolted", "There is a vent", false),
+  )
+  step = each("chair", "ice")
+  puddle = if step == "ice" { "There is a puddle" } else { "" }
+  room = written("{exit}. {hole}. The thief has a cord. There is a {step}. {puddle}").room
+  escape = escape_from(room) else panic("nothing was found")
+
+  var is_up = false, has_used_ice = false
+  deeds = narrate.deeds(escape)
+  for deed in deeds {
+    if deed.starts_with("climbed onto") or deed.starts_with("got down from") {
+      is_up = deed.starts_with("climbed onto")
+    }
+
+    has_used_ice = has_used_ice or deed.contains("on the ice") or deed.contains("onto the ice")
+    if deed.contains("both ends") {
+      expect (deed.contains("stood on") or (is_up and not deed.contains("got down"))) == is_high
+    }
+  }
+
+  expect deeds.any(deed => deed.contains("both ends"))
+  if interest.Interest.of(room, escape.steps).marvels == 0 {
+    is_for_drinks = rejection(escape, 0, is_repeat: false).join(" ").contains("for the drinks")
+    expect is_for_drinks == (step == "ice" and not has_used_ice)
+  }
+}
+
 test "the letter and the speech both give every step, in order" {
   var speeches = 0
   for seed in 0..rooms_tried {
