@@ -40,8 +40,7 @@
   out and blocks the keyhole. It's always on the inside.
 - No rod or string gets a thing to a place that's in or behind something, even at several removes,
   such as a tray on a shelf in a cupboard.
-- He leads a string out through a high hole only while something that bears him stands by it. The
-  letter doesn't spell out his getting up and down to do so.
+- He leads a string out through a high hole only while something that bears him stands by it.
 - There's at most one block of ice and one puddle. The ice melts last, after he has gone.
 - A later sentence overrules an earlier one. But "a key" never moves a key that has a place: she
   asks for "the key" or "another key".

@@ -73,7 +73,10 @@ pub fn rejection(escape: Escape, draft: Size, is_repeat: Bool) -> List<Text> {
   var steps = List<Text>()
   for at, deed in narrate.deeds(escape) { steps.push("{at + 1}. He {deed}.") }
   letter.push(steps.join("\n"))
-  if escape.room.puddle is not none { letter.push("I expect that the ice was for the drinks.") }
+  if escape.room.puddle is not none and not narrate.threads_from_ice(escape) {
+    letter.push("I expect that the ice was for the drinks.")
+  }
+
   letter.push("That leaves the room just as you describe it, and the reader asleep.")
   letter.push(closing(draft))
 

@@ -4,20 +4,45 @@ import ./describe
 import ./interest
 import ./referee { Escape }
 import ./room { Fastening, Feature, Hole, Id, Place, Room }
+import ./world { World }
 
 // What he did at each step, worded to follow "He".
 pub fn deeds(escape: Escape) -> List<Text> {
-  var deeds = List<Text>(), prop: Prop? = none
+  var deeds = List<Text>(), world = World.start(escape.room)
   for step in escape.steps {
-    if step is :prop(each) { prop = each }
-    deeds.push(deed(escape.room, step, prop))
+    deeds.push(deed(escape.room, world, step))
+    world.perform(step)
   }
 
   deeds
 }
 
-// The prop is the one that he has set up so far.
-fn deed(room: Room, action: Action, prop: Prop?) -> Text {
+// Whether he stands on the ice to thread a high hole.
+pub fn threads_from_ice(escape: Escape) -> Bool {
+  room = escape.room
+  var world = World.start(room)
+  for step in escape.steps {
+    if step is :thread(line) and footing(room, world, line.hole.exit) is some(id) {
+      if room.things[id].kind == :ice { return true }
+    }
+
+    world.perform(step)
+  }
+
+  false
+}
+
+// What he has to get onto to reach the exit, if anything. He'd sooner trust furniture than ice.
+fn footing(room: Room, world: World, exit: Id) -> Id? {
+  if not room.things[exit].has(:high) or world.is_at(room, exit) { return none }
+  steps =
+    room.ids_where(thing => thing.bears_a_man()).filter(id => world.place(id) == :at(:beside, exit))
+  steps.min_by(id => room.things[id].kind == :ice)
+    else panic("the rules only let him thread a high hole from a step")
+}
+
+// The world is as it was before the action.
+fn deed(room: Room, world: World, action: Action) -> Text {
   match action {
     :pick_up(tool) => "took {room.the(tool)}"
     :put(tool, place) => "put {room.the(tool)} {describe.place(room, place)}"
@@ -42,10 +67,10 @@ fn deed(room: Room, action: Action, prop: Prop?) -> Text {
     :fasten(exit, fastening, means) => fastened(room, exit, fastening, means)
     :post(tool, hole) => "{if hole.aperture == :whole { "dropped" } else { "pushed" }} {room.the(tool)} back in {through(room, hole)}"
     :fish(tool, rod, hole, place) => "passed {room.the(tool)} in {through(room, hole)} on the end of {room.the(rod)}, and tipped it off {describe.place(room, place)}"
-    :thread(line) => "{attached(room, line)}, and led both ends out {through(room, line.hole)}"
+    :thread(line) => "{attached(room, line)}, and {led(room, world, line.hole.exit)} both ends out {through(room, line.hole)}"
     :pull(line) => pulled(room, line)
     :prop(each) => propped(room, each)
-    :melt(ice) => melted(room, ice, prop)
+    :melt(ice) => melted(room, ice, world.prop)
     :haul(tool, line) => {
       :ferry(place) = line.job else panic("the rules only let him haul along a ropeway")
       "hung {room.the(tool)} on {room.the(line.string)}, hauled it in like washing, and shook it loose {describe.place(room, place)}"
@@ -85,6 +110,14 @@ fn attached(room: Room, line: Line) -> Text {
     :turn(exit, pin) => "put {room.the(pin)} through the bow of the key in {room.the(exit)}, hitched {string} to its tip"
     :ferry(place) => "looped {string} round {room.the(anchor_of(place))}"
   }
+}
+
+fn led(room: Room, world: World, exit: Id) -> Text {
+  if footing(room, world, exit) is some(step) {
+    return "stood on {room.the(step)} for a moment to lead"
+  }
+
+  if world.is_at(room, exit) { "led" } else { "got down for a moment to lead" }
 }
 
 fn anchor_of(place: Place) -> Id {

@@ -102,7 +102,7 @@ test "a string only goes out by a high hole if there's something to stand on" {
   room = "{bolted} The thief has a cord. The ventilator is out of reach."
   expect method("{room} {each("", "The chair is rickety.", "The chair is nailed down.")}") == "none"
   expect method("{room} The chair is in the corner.").contains(
-    "looped the cord round the bolt, and led both ends out through the ventilator; moved the chair back to its place"
+    "looped the cord round the bolt, and stood on the chair for a moment to lead both ends out through the ventilator; moved the chair back to its place"
   )
   expect method("{room} The door has a keyhole.").contains("out through the keyhole")
 }

@@ -159,6 +159,8 @@ pub fn Thing.admits_a_man(self) -> Bool {
   @is_exit() and @kind != :ventilator and not @has(:narrow) and not @has(:barred)
 }
 
+pub fn Thing.bears_a_man(self) -> Bool { @kind is :furniture | :ice and not @has(:rickety) }
+
 // Whether it's something that other things can be on, in, under or by.
 pub fn Thing.is_landmark(self) -> Bool { @kind.role is :furniture | :scenery }
 

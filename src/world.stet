@@ -62,7 +62,8 @@ pub fn World.allows(self, room: Room, action: Action) -> Bool {
     :open_outward(exit) =>
       @can_swing(room, exit) and not @things[exit].is_open and not room.things[exit].has(:inward)
     :shift(furniture, place) => @can_move(room, furniture) and @can_stand(room, furniture, place)
-    :climb(step) => @thief == :inside and bears_a_man(room, step) and @place(step).is_on_floor()
+    :climb(step) =>
+      @thief == :inside and room.things[step].bears_a_man() and @place(step).is_on_floor()
     :climb_down(step) => @thief == :perched(step)
     :shut(exit) => @can_swing(room, exit) and @things[exit].is_open
     :leave(exit) =>
@@ -183,10 +184,6 @@ fn World.can_stand(self, room: Room, furniture: Id, place: Place) -> Bool {
   place.is_on_floor() and @is_spot(room, place)
 }
 
-fn bears_a_man(room: Room, step: Id) -> Bool {
-  room.things[step].kind is :furniture | :ice and not room.things[step].has(:rickety)
-}
-
 fn World.has_key_in(self, exit: Id) -> Bool {
   @things.any(thing => thing.place == :at(:in_lock, exit))
 }
@@ -303,7 +300,7 @@ fn World.can_get_up_to(self, room: Room, exit: Id) -> Bool {
 
   if not room.things[exit].has(:high) { return true }
   for step, thing in @things {
-    if thing.place == :at(:beside, exit) and bears_a_man(room, step) { return true }
+    if thing.place == :at(:beside, exit) and room.things[step].bears_a_man() { return true }
   }
 
   false
