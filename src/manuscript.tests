@@ -378,3 +378,22 @@ test "nobody heard a sound, in all of its forms" {
 test "a word that only looks like one of those can be in a name" {
   expect scene("There is a nonesuch. There is no one-way door") == "The nonesuch is in the room."
 }
+
+test "a thing isn't moved to where its table or its vase is" {
+  expect outcome(
+    Manuscript.new(),
+    "The key is {each("in the vase on the table", "on the table by the door")}",
+  ) == :refused("One place at a time, please. Give the other a sentence of its own.")
+  expect scene("The key is in the corner on the floor") == "The key is in the corner."
+  expect scene("The key is on the table in the study") == scene("The key is on the table")
+}
+
+test "a key in the letterbox isn't in the lock" {
+  expect outcome(written("There is a door"), "The key is in the letterbox")
+    == :refused("I can't have things in the letterbox.")
+}
+
+test "a thing can be brought back into the room" {
+  expect scene("The key is {each("outside", "missing")}. It is in the {each("room", "study")}")
+    == "The key is on the floor."
+}
