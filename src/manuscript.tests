@@ -397,3 +397,47 @@ test "a thing can be brought back into the room" {
   expect scene("The key is {each("outside", "missing")}. It is in the {each("room", "study")}")
     == "The key is on the floor."
 }
+
+const spots: List<Text> = [
+  "on the table", "in the vase", "under the chair", "behind the desk", "by the door",
+  "in the corner", "in the middle", "in the lock", "outside", "on the floor", "in the room",
+  "in the study",
+]
+
+// Whether a thing at that place can truly be said to be at the spot.
+fn is_true_of(room: Room, place: Place, spot: Str) -> Bool {
+  told = describe.place(room, place)
+  match spot {
+    "in the room" | "in the study" => told != "outside"
+    "on the floor" =>
+      told is not ("on the table" | "in the vase" | "in the lock of the door" | "outside")
+    else => told.starts_with(spot)
+  }
+}
+
+test "if a sentence is taken, the thing is at every place that it gives" {
+  before = written("The door is locked. The key is outside")
+  opening = each("The key is", "There is a pin", "The room has a pin")
+  joint = each("", ",", "and")
+  for first in spots {
+    for second in spots {
+      :taken(room) = outcome(before, "{opening} {first} {joint} {second}") else continue
+      noun = if opening.contains("key") { "key" } else { "pin" }
+      thing = room.things.first_where(each => each.name == noun) else panic("it wasn't added")
+      for spot in [first, second] {
+        expect (first, second, is_true_of(room, thing.found.place, spot)) == (first, second, true)
+      }
+    }
+
+    expect outcome(before, "The key is {first} {joint} in the room") is :taken(_)
+  }
+}
+
+test "nothing that's put at a fitting ends up in a lock, unless that's what was said" {
+  fitting = each("lock", "keyhole", "bolt", "latch", "gap", "letterbox", "bars")
+  relation = each("in", "on", "by", "under", "behind", "against")
+  is_in_lock = outcome(written("There is a door"), "The key is {relation} the {fitting}")
+      is :taken(room)
+    and room.things[1].found.place == :at(:in_lock, 0)
+  expect is_in_lock == (relation == "in" and fitting is "lock" | "keyhole")
+}
