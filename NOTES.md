@@ -35,6 +35,8 @@
   is by, under or behind it, since what's on or in it goes along with it.
 - The floor by a door counts as under or by the furniture that's against it. "Under" an exit means
   by it.
+- A sentence gives a thing one place, so "in the vase on the table" is refused. "On the floor" and
+  "in the room" can go with a place that's part of them.
 - A thing that's "missing" or "gone" is with the thief, who begins and ends with it.
 - Any key fits any lock, unless the writer says that it doesn't. A key in a lock keeps other keys
   out and blocks the keyhole. It's always on the inside.

@@ -19,6 +19,7 @@ pub type Fact =
   | absent  // "Remove the bolt"
   | denied  // "There is no iron bolt", which may only deny that it's iron
   | quality(Quality, Bool)
+  | indoors  // "in the room", which is true of any place there
   | placed(Place)
   | placed_at(Relation, Noun)
   | belongs_to(Noun)
@@ -198,15 +199,39 @@ fn Parser.share_place(edit self, others: [Noun], first: Size) {
 // Reads a list such as "shut, locked and not bolted", and returns whether there was one.
 fn Parser.descriptions(edit self, subject: Noun) -> Bool {
   start = @at
+  var place: Fact? = none
   loop {
     before = @at
     if @at > start { _ = @accept_connectives() }
     fact = @description() else {
       @at = before
-      return @at > start
+      break
     }
 
-    @state(subject, fact)
+    if fact is :quality(_, _) {
+      @state(subject, fact)
+    } else {
+      place = if place is some(earlier) { narrower(earlier, fact) } else { fact }
+    }
+  }
+
+  if place is some(fact) { @state(subject, fact) }
+  @at > start
+}
+
+// "On the floor in the corner" is one place, but "in the vase on the table" is two.
+fn narrower(a: Fact, b: Fact) -> Fact {
+  if includes(a, b) { return b }
+  if includes(b, a) { return a }
+  fail Objection { message: "One place at a time, please. Give the other a sentence of its own." }
+}
+
+fn includes(whole: Fact, part: Fact) -> Bool {
+  match whole {
+    :indoors => part is not :placed(:outside | :thief)
+    :placed(:floor) => part is :placed(:floor | :middle | :corner)
+      | :placed_at(:beside | :under | :behind | :against, _)
+    else => false
   }
 }
 
@@ -218,7 +243,6 @@ fn Parser.description(edit self) -> Fact? {
   }
 
   if is_denied { return none }
-  if @accept("in the room") { return :exists }
   if @accept("on the floor") { return :placed(:floor) }
   if @accept("in the middle") { return :placed(:middle) }
   if @accept("in the corner") { return :placed(:corner) }
@@ -227,7 +251,12 @@ fn Parser.description(edit self) -> Fact? {
 
   (relation, size) = try @relation()
   @at += size
-  :placed_at(relation, @noun())
+  anchor = @noun()
+  if relation == :inside and anchor.meaning == :room and anchor.qualifiers.is_empty() {
+    return :indoors
+  }
+
+  :placed_at(relation, anchor)
 }
 
 // The quality that comes next, and how many words it takes.

@@ -8,6 +8,7 @@ fn gist(sentence: Str) -> Text {
         :exists => continue
         :absent => "absent"
         :denied => "denied"
+        :indoors => "indoors"
         :quality(quality, holds) => if holds { "{quality}" } else { "not {quality}" }
         :placed(place) => "{place}"
         :placed_at(relation, anchor) => "{relation} {anchor.head}"

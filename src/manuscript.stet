@@ -115,6 +115,7 @@ fn Manuscript.apply(edit self, subject: Subject, fact: Fact, edit known: Known) 
 
       furnish.set_quality(edit @room.things[id_of(subject)], quality, holds)
     }
+    :indoors => if @place_of(subject) is some(:outside | :thief) { @move(subject, :floor) }
     :placed(place) => @move(subject, place)
     :placed_at(relation, noun) =>
       @move(subject, @place_at(relation, @resolve_one(noun, edit known)))
@@ -163,6 +164,12 @@ fn Manuscript.move(edit self, subject: Subject, place: Place) {
 
 fn Manuscript.place_at(self, relation: Relation, anchor: Subject) -> Place {
   if anchor == :room and relation == :inside { return :floor }
+  if relation == :inside and anchor is :fitting(_, fitting) and fitting is not (:lock | :keyhole) {
+    fail Objection {
+      message: "I can't have things in the {if fitting == :barred { "bars" } else { fitting.name }}.",
+    }
+  }
+
   furnish.place_at(@room, relation, id_of(anchor))
 }
 

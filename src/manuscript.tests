@@ -429,7 +429,8 @@ test "if a sentence is taken, the thing is at every place that it gives" {
       }
     }
 
-    expect outcome(before, "The key is {first} {joint} in the room") is :taken(_)
+    is_taken = outcome(before, "The key is in the room {joint} {first}") is :taken(_)
+    expect is_taken == (first != "outside")
   }
 }
 
