@@ -442,3 +442,25 @@ test "nothing that's put at a fitting ends up in a lock, unless that's what was 
     and room.things[1].found.place == :at(:in_lock, 0)
   expect is_in_lock == (relation == "in" and fitting is "lock" | "keyhole")
 }
+
+test "a plain denial leaves none of the thing" {
+  (text, denial) = each(
+    ("There is a window", "There aren't any windows"),
+    ("There is some string", "There isn't any string"),
+    ("There is a window and another window", "There is no window"),
+    ("There is a brass key", "There isn't a key"),
+  )
+  expect scene("{text}. {denial}") == ""
+  expect scene("The front door and the back door have a gap. There is no gap")
+    == "The front door is shut. The back door is shut."
+}
+
+test "a denial doesn't add what it speaks of" {
+  expect outcome(written("There is a window"), "There is no door with a gap") is :refused(_)
+}
+
+test "a denial of a thing in one place doesn't cut it from another" {
+  expect outcome(written("The key is on the table. There is a desk"), "The desk has no key")
+    == :refused("Tell me where the key is, or remove it.")
+  expect outcome(written("There is a window"), "There aren't two windows") is :refused(_)
+}
