@@ -464,3 +464,61 @@ test "a denial of a thing in one place doesn't cut it from another" {
     == :refused("Tell me where the key is, or remove it.")
   expect outcome(written("There is a window"), "There aren't two windows") is :refused(_)
 }
+
+const denials: List<Text> = [
+  "There is no",
+  "There isn't a",
+  "There isn't any",
+  "The room has no",
+  "The room doesn't have any",
+]
+
+// How many things or fittings there are of each noun that can be denied.
+fn census(room: Room) -> List<Int> {
+  deniable.map(noun => match words.meaning_of(noun) {
+    some(:fitting(fitting)) => room.things.count(thing => thing.has(fitting))
+    some(:puddle) => if room.puddle is none { 0 } else { 1 }
+    else => room.things.count(thing => thing.noun() == noun)
+  })
+}
+
+fn crowded_manuscript(seed: Int) -> Manuscript {
+  var manuscript = helpers.random_manuscript(seed)
+  manuscript.write("There is another key, another chair and a side door")
+  manuscript.write("The side door is locked and bolted, and has a gap")
+  manuscript
+}
+
+test "after a plain denial there's none of that thing, however many there were" {
+  before = crowded_manuscript(each(0..10))
+  for at, noun in deniable {
+    for denial in denials {
+      after = outcome(before, "{denial} {noun}")
+      expect (denial, noun, after is :taken(room) and census(room)[at] == 0) == (denial, noun, true)
+    }
+  }
+}
+
+test "a denial adds nothing, whatever follows it" {
+  before = crowded_manuscript(each(0..5))
+  had = census(before.room)
+  opening = each("There is no", "The side door has no", "Remove the")
+  for noun in deniable + ["box"] {
+    for other in deniable {
+      for joint in ["with a", "that has a", ", with a", "without a"] {
+        :taken(room) = outcome(before, "{opening} {noun} {joint} {other}") else continue
+        for at, count in census(room) {
+          expect (noun, joint, other, count <= had[at]) == (noun, joint, other, true)
+        }
+      }
+    }
+  }
+}
+
+test "what one thing hasn't got is never cut from the room" {
+  before = crowded_manuscript(each(0..5))
+  for noun in deniable {
+    :taken(room) = outcome(before, "The second chair has no {noun}") else continue
+    expect room == before.room
+  }
+}
