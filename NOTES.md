@@ -56,7 +56,10 @@
   or the plural of it, that thing is cut.
 - Denying a fitting with any other word ("no other lock", "no rusty bolt") is refused: "I can't tell
   one lock from another." A plain "has no bolt", and "Remove ...", cut it.
-- "Which" or "that" can't describe what was just denied, as in "There is no lock that needs a key".
+- A plain "There is no window", or "There aren't any windows", cuts every one, and so it does for a
+  fitting. But "The desk has no key" is refused if there's a key, and so is "There aren't two keys".
+- "Which", "that" or "with" can't describe what was just denied or removed, as in "There is no lock
+  that needs a key".
 - "Nobody", "no one", "no-one", "nothing" and "none" are never a thing or part of a name. Apart from
   "Nobody heard a sound" in its forms, a sentence with one is refused: "Just tell me what is there.
   I add nothing." So is one that would put "neither", "nor", "cannot", "nonexistent", a form of

@@ -11,7 +11,8 @@ pub data Noun {
   qualifiers: List<Text> = [],  // "locked" and "front". A description such as "boarded up" is one.
   suffix: Text = "",            // " of drawers"
   meaning: Meaning,
-  owner: List<Noun> = [],  // at most one: the exit that a fitting is on
+  // at most one: the exit that a fitting is on, or what "has no" such thing
+  owner: List<Noun> = [],
 }
 
 pub type Fact =
@@ -56,10 +57,16 @@ fn nothing_added() -> Objection {
 }
 
 // Each verb after the first begins a clause at the last "and" before it. If that leaves the verb
-// with no subject, as in "the door is shut and has a bolt", it gets "it".
+// with no subject, as in "the door is shut and has a bolt", it gets "it". "With" begins a
+// clause too, and is kept as its subject, since "no door with a gap" isn't "no door and has a gap".
 fn split_clauses(sentence: [Text]) -> List<List<Text>> {
   var clauses = List<List<Text>>(), clause = List<Text>()
   for word in sentence {
+    if word == "with" {
+      clauses.push(without_joint(replace(edit clause, ["with", "has"])))
+      continue
+    }
+
     joint = if words.is_verb(word) {
       clause.find_last_where(each => words.is_connective(each))
     } else {
@@ -70,12 +77,11 @@ fn split_clauses(sentence: [Text]) -> List<List<Text>> {
         and (at == clause.size - 1 or clause[..at].any(each => words.is_verb(each))) {
       var rest = clause.split_off(at + 1)
       is_relative = clause[at] is "which" | "that"
-      while clause.last() is some(last) and words.is_connective(last) { _ = clause.pop() }
       if rest.is_empty() {
         rest.push(if is_relative { "which" } else { "it" })
       }
 
-      clauses.push(replace(edit clause, rest))
+      clauses.push(without_joint(replace(edit clause, rest)))
     }
 
     clause.push(word)
@@ -83,6 +89,11 @@ fn split_clauses(sentence: [Text]) -> List<List<Text>> {
 
   clauses.push(clause)
   clauses
+}
+
+fn without_joint(take clause: List<Text>) -> List<Text> {
+  while clause.last() is some(last) and words.is_connective(last) { _ = clause.pop() }
+  clause
 }
 
 fn Parser.clause(edit self) -> Clause {
@@ -151,14 +162,13 @@ fn Parser.items(edit self, owner: Noun?) {
   loop {
     is_denied = @accept_any(["no", "not"])
     var item = @noun()
-    if item.meaning is :fitting(_) and owner is some(exit) { item.owner = [exit] }
+    if (is_denied or item.meaning is :fitting(_)) and owner is some(holder) {
+      item.owner = [holder]
+    }
 
     first = @statements.size
     if is_denied {
-      if owner?.meaning == :thief {
-        fail Objection { message: "Tell me where the {item.head} is, or remove it." }
-      }
-
+      if owner?.meaning == :thief { fail where_then(item) }
       @state(item, :denied)
     } else {
       if owner is some(holder) and item.meaning is not :fitting(_) and @relation() is none {
@@ -184,6 +194,11 @@ fn Parser.items(edit self, owner: Noun?) {
     if owner is none { previous = item }
     if not @accept_connectives() { return }
   }
+}
+
+// That one thing hasn't got another doesn't say where that is.
+pub fn where_then(noun: Noun) -> Objection {
+  Objection { message: "Tell me where the {noun.head} is, or remove it." }
 }
 
 fn is_tool(noun: Noun) -> Bool { noun.meaning is :thing(kind) and kind.role == :tool }
@@ -284,8 +299,8 @@ fn Parser.nouns(edit self) -> List<Noun> {
 }
 
 fn Parser.noun(edit self) -> Noun {
-  if @at == 0 and @accept("which") {
-    return Noun { article: :the, head: "which", meaning: :pronoun }
+  if @at == 0 and @accept_any(["which", "with"]) {
+    return Noun { article: :the, head: @words[0], meaning: :pronoun }
   }
 
   var article = @article(), qualifiers = @name(), suffix = ""

@@ -28,7 +28,10 @@ pub fn Manuscript.write(edit self, sentence: Str) {
     match clause {
       :quiet(is_quiet) => revised.room.is_quiet = is_quiet
       :statements(statements) => {
-        if describes_what_is_denied(statements, previous) { fail no_referent("which") }
+        if describes_what_is_denied(statements, previous) {
+          fail no_referent(statements[0].subject.head)
+        }
+
         revised.apply_clause(statements)
         previous = statements
       }
@@ -42,11 +45,15 @@ pub fn Manuscript.write(edit self, sentence: Str) {
 // "There is no lock that needs a key" would cut the lock, and then describe something else. But in
 // "a door with no bolt, which is locked", the last statement is of the door, and so is "which".
 fn describes_what_is_denied(clause: [Statement], previous: [Statement]) -> Bool {
-  if clause.first()?.subject.head != "which" { return false }
+  some("which" | "with") = clause.first()?.subject.head else return false
   match previous {
-    [.., Statement { fact: :denied, .. }] => true
+    [.., Statement { fact: :absent | :denied, .. }] => true
     [.., Statement { subject: Noun { meaning: :fitting(fitting), .. }, fact: :denied }, _] =>
-      clause.any(each => each.fact is :quality(quality, _) and describes(quality, fitting))
+      clause.any(each => {
+        each.subject.head != "which"
+          or (each.fact is :quality(quality, _) and describes(quality, fitting))
+      })
+    [.., Statement { subject: Noun { owner: [_], .. }, fact: :denied }, _] => true
     else => false
   }
 }
@@ -65,11 +72,13 @@ fn Manuscript.apply_clause(edit self, statements: [Statement]) {
     }
 
     if statement.fact is :absent | :denied {
-      var noun = copy statement.subject
-
-      // With "a", only the thing of just that name is found, even for a plural.
-      if statement.fact is :denied and has_description(noun) { noun.article = :a }
-      @remove(noun)
+      @remove(
+        if statement.fact is :denied {
+          @cut_by_denial(statement.subject)
+        } else {
+          statement.subject
+        }
+      )
 
       // Removing a thing renumbers the others.
       known.clear()
@@ -200,6 +209,26 @@ fn Manuscript.denial_cuts(self, noun: Noun) -> Bool {
 
   as_written = (noun.qualifiers + [noun.head]).join(" ") + noun.suffix
   not has_description(noun) or @room.things.any(thing => thing.name == as_written)
+}
+
+// The noun that finds all that a denial cuts.
+fn Manuscript.cut_by_denial(self, denied: Noun) -> Noun {
+  if is_counted(denied) {
+    fail Objection { message: "Tell me which {denied.head} to remove." }
+  }
+
+  // With "a", only the thing of just that name is found, even for a plural.
+  noun = Noun {
+    ..denied,
+    article: if has_description(denied) { :a } else { :every },
+    owner: denied.owner.filter(owner => owner.meaning != :room),
+  }
+
+  if noun.meaning is not :fitting(_) and noun.owner is [owner] and @mentioned(owner) != [:room] {
+    if @mentioned(noun).any(subject => @is_there(subject)) { fail grammar.where_then(noun) }
+  }
+
+  noun
 }
 
 fn has_description(noun: Noun) -> Bool { noun.qualifiers.any(each => is_description(each)) }

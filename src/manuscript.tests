@@ -506,8 +506,9 @@ test "a denial adds nothing, whatever follows it" {
   for noun in deniable + ["box"] {
     for other in deniable {
       for joint in ["with a", "that has a", ", with a", "without a"] {
-        :taken(room) = outcome(before, "{opening} {noun} {joint} {other}") else continue
-        for at, count in census(room) {
+        var after = copy before
+        after.write("{opening} {noun} {joint} {other}") catch _ {}
+        for at, count in census(after.room) {
           expect (noun, joint, other, count <= had[at]) == (noun, joint, other, true)
         }
       }

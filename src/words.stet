@@ -195,6 +195,8 @@ const rewordings: List<(Text, Text)> = [
   ("unlocks", "fits"),
   ("does not unlock", "fits not"),
   ("does not has a", "has no"),
+  ("does not has any", "has no"),
+  ("is not any", "is no"),
   ("does not fit", "fits not"),
   ("fit", "fits"),
   ("does not need", "needs not"),
@@ -230,8 +232,7 @@ const rewordings: List<(Text, Text)> = [
   ("no one", "nobody"),
   ("no-one", "nobody"),
   ("no one's", "nobody's"),
-  ("with", "and has"),
-  ("without a", "and has no"),
+  ("without a", "with no"),
   ("there is not another", "there is no other"),
 ]
 
@@ -262,8 +263,7 @@ fn is_spelled_with(letter: Char) -> Bool {
 }
 
 test "a sentence is put into standard words" {
-  expect split("There’s an  OAK door, with a bolt").join(" ")
-    == "there is a oak door , and has a bolt"
+  expect split("There’s an  OAK door, with a bolt").join(" ") == "there is a oak door , with a bolt"
   expect split("The windows aren't too, too small").join(" ") == "the windows is not , small"
   expect split("a key (brass)") fails Objection { .. }
 }
