@@ -523,3 +523,21 @@ test "what one thing hasn't got is never cut from the room" {
     expect room == before.room
   }
 }
+
+test "a window that's spoken of again isn't a new window" {
+  expect scene(
+    "There is a window and another window. The first window is barred. The second window is barred"
+  ) == "The window is shut and barred. The second window is shut and barred."
+  (text, sentence) = each(
+    ("There are two windows", "One window is barred"),
+    ("There are two windows", "The other window is barred"),
+    ("There are two doors", "The front door is locked"),
+    ("The window is barred", "There are two windows"),
+  )
+  expect outcome(written(text), sentence) is :refused(_)
+}
+
+test "two things that are spoken of aren't one" {
+  expect outcome(written("The key is on the floor"), "The thief has a key") is :refused(_)
+  expect outcome(Manuscript.new(), "There is a locked door and an open door") is :refused(_)
+}
