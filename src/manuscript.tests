@@ -541,3 +541,49 @@ test "two things that are spoken of aren't one" {
   expect outcome(written("The key is on the floor"), "The thief has a key") is :refused(_)
   expect outcome(Manuscript.new(), "There is a locked door and an open door") is :refused(_)
 }
+
+test "once there are two, no way of speaking of them adds a third" {
+  noun = each("window", "key", "chair")
+  pair = each(
+    "There are two {noun}s",
+    "There is a {noun} and another {noun}",
+    "There is a red {noun} and a blue {noun}",
+  )
+  before = written(pair)
+  for subject in [
+    "the", "one", "the other", "the first", "the second", "every", "both", "two", "the two",
+  ] {
+    var after = copy before
+    after.write("{subject} {noun} is in the room") catch _ {}
+    expect (subject, after.room.things.size) == (subject, 2)
+  }
+
+  // A third can still be asked for.
+  for third in ["another", "a green"] {
+    expect written("{pair}. There is {third} {noun}").room.things.size == 3
+  }
+}
+
+test "a key that has been given a place is never moved by speaking of 'a key'" {
+  for first in spots.filter(spot => spot is not ("in the room" | "in the study")) {
+    before = written("The door is locked. The key is {first}")
+    for second in spots {
+      var after = copy before
+      after.write("There is a key {second}") catch _ {}
+      expect (first, second, after.room.things[1]) == (first, second, before.room.things[1])
+    }
+  }
+
+  expect scene("The key is on the floor. Remove the key. There is a key. A key is outside")
+    == "The key is outside."
+}
+
+test "two windows in one sentence are two windows, or it's refused" {
+  for first in helpers.descriptions {
+    for second in helpers.states.filter(each => each != first) {
+      sentence = "There is a {spellings(first)[0]} window and a {second} window"
+      :taken(room) = outcome(Manuscript.new(), sentence) else continue
+      expect (sentence, room.things.size) == (sentence, 2)
+    }
+  }
+}
