@@ -45,7 +45,10 @@
 - He leads a string out through a high hole only while something that bears him stands by it.
 - There's at most one block of ice and one puddle. The ice melts last, after he has gone.
 - A later sentence overrules an earlier one. But "a key" never moves a key that has a place: she
-  asks for "the key" or "another key".
+  asks for "the key" or "another key". A key that was said to be on the floor has a place.
+- She asks whether a thing is new when she can't tell: for "the other door", "the front door" or "a
+  door" after "There are two doors", for "two doors" when there's a door already, and for "a locked
+  door and an open door". After "a key and another key", "the first key" is the key.
 - A description of several words can be written with spaces or hyphens. Several can come before a
   noun, as in "a locked and bolted door". One that can't be said of the thing only names it.
 - An exit's name leaves out words that mean open, shut, fastened, barred or sealed. Other names keep

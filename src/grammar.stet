@@ -324,6 +324,7 @@ fn Parser.noun(edit self) -> Noun {
 
   var meaning = words.meaning_of(head) else :thing(:scenery)
   if meaning == :puddle and not suffix.is_empty() { meaning = :thing(:scenery) }  // It isn't water.
+  if article == :several(1) and meaning is not :thing(_) { article = :a }
   var noun = Noun { article, head, qualifiers: with_locks_joined(qualifiers), suffix, meaning }
   if meaning is :fitting(_) and @accept_any(["of", "on", "in", "under", "beneath", "across"]) {
     if @peek(1) == "the" or @peek(1) == "it" { noun.owner = [@exit()] } else { fail @lost() }
@@ -365,7 +366,7 @@ fn singular(plural: Str) -> Text? {
 fn Parser.article(edit self) -> Article {
   if @accept("another") { return :another }
   if @accept("every") { return :every }
-  if @accept_any(["a", "some", "one"]) { return :a }
+  if @accept_any(["a", "some"]) { return :a }
 
   is_definite = @accept("the")
   for at, number in words.numbers {

@@ -10,6 +10,7 @@ pub type Manuscript {
   pub readonly room: Room = Room {},
   topic: List<Subject> = [],   // what "it" means
   latest: List<Subject> = [],  // what "which" means
+  placed: Set<Text> = Set(),   // the things that were given a place, if only "on the floor"
 }
 
 Manuscript is Equal
@@ -89,8 +90,10 @@ fn Manuscript.apply_clause(edit self, statements: [Statement]) {
     topic = @resolve(statement.subject, edit known)
     for subject in topic {
       was = @place_of(subject)
+      had_a_place = was != :floor or (subject is :thing(id) and @placed.has(@room.things[id].name))
       @apply(subject, statement.fact, edit known)
-      if statement.subject.article == :a and was != :floor and was != @place_of(subject) {
+      is_indefinite = statement.subject.article is :a | :several(_)
+      if is_indefinite and had_a_place and was != @place_of(subject) {
         fail may_be_another(statement.subject)
       }
     }
@@ -167,7 +170,9 @@ fn Manuscript.move(edit self, subject: Subject, place: Place) {
   if subject == :puddle {
     furnish.move_puddle(edit @room, place)
   } else {
-    furnish.move(edit @room, id_of(subject), place)
+    id = id_of(subject)
+    furnish.move(edit @room, id, place)
+    @placed.add(@room.things[id].name)
   }
 }
 
@@ -194,7 +199,11 @@ fn Manuscript.remove(edit self, noun: Noun) {
     }
   }
 
-  for id in reverse removed.sorted() { furnish.remove(edit @room, id) }
+  for id in reverse removed.sorted() {
+    _ = @placed.swap_remove(@room.things[id].name)
+    furnish.remove(edit @room, id)
+  }
+
   if not removed.is_empty() {
     @topic.clear()
     @latest.clear()
@@ -311,7 +320,13 @@ fn Manuscript.mentioned(self, noun: Noun) -> List<Subject> {
 // "The key" is the thing of just that name, or else the only one whose name has those words.
 fn Manuscript.named(self, noun: Noun, kind: Kind) -> List<Id> {
   name = name_of(noun, kind)
-  exact = @room.ids_where(thing => thing.name == name)
+  var exact = @room.ids_where(thing => thing.name == name)
+
+  // After "a key and another key", the first is just "the key".
+  if exact.is_empty() and name.strip_prefix("first ") is some(plain) {
+    exact = @room.ids_where(thing => thing.name == plain)
+  }
+
   if noun.article == :a or (noun.article == :the and not exact.is_empty()) { return exact }
 
   wanted = name.words().list()
@@ -364,6 +379,13 @@ fn Manuscript.resolve(edit self, noun: Noun, edit known: Known) -> List<Subject>
     :thief | :room | :pronoun => @mentioned(noun)
   }
 
+  // "A locked door and an open door" would both be called "the door".
+  if noun.article == :a and subjects is [:thing(_)] {
+    if known.any(((each, found)) => each.article == :a and found == subjects) {
+      fail old_or_new(noun)
+    }
+  }
+
   for qualifier in noun.qualifiers {
     (quality, holds) = words.quality_before_noun(qualifier) else continue
     for subject in subjects {
@@ -383,8 +405,11 @@ fn Manuscript.resolve(edit self, noun: Noun, edit known: Known) -> List<Subject>
 fn Manuscript.resolve_things(edit self, noun: Noun, kind: Kind) -> List<Id> {
   name = name_of(noun, kind)
   if noun.article == :another { return [@add_another(name, kind)] }
-  if noun.article is :several(count) {
-    return words.ordinals[..count].map(ordinal => @find_or_add("{ordinal} {name}", kind))
+  if noun.article is :several(count) and count > 1 {
+    numbered = words.ordinals.map(ordinal => "{ordinal} {name}")
+    alike = @named(Noun { ..noun, article: :every }, kind)
+    if not alike.all(id => numbered.has(@room.things[id].name)) { fail old_or_new(noun) }
+    return numbered[..count].map(each => @find_or_add(each, kind))
   }
 
   found = @named(noun, kind)
@@ -393,7 +418,30 @@ fn Manuscript.resolve_things(edit self, noun: Noun, kind: Kind) -> List<Id> {
     fail Objection { message: "How many? Say \"a {name}\", or give me a number." }
   }
 
+  if @may_rename(noun, kind) { fail old_or_new(noun) }
   [@find_or_add(name, kind)]
+}
+
+// Whether a name that's new may be the writer's name for one of several that are there.
+fn Manuscript.may_rename(self, noun: Noun, kind: Kind) -> Bool {
+  if noun.qualifiers is ["other" | "first" | "second", ..] {
+    every_one = Noun { ..noun, article: :every, qualifiers: noun.qualifiers[1..] }
+    return @named(every_one, kind).size >= 2
+  }
+
+  if noun.qualifiers.any(word => words.ordinals.has(word)) { return false }
+
+  // After "there are two doors", that goes for "the front door" and for "a door".
+  were_counted = words.ordinals[..2].all(
+    ordinal => @room.things.any(thing => thing.name == "{ordinal} {noun.head}")
+  )
+  were_counted and (noun.article == :the or name_of(noun, kind) == noun.head)
+}
+
+fn old_or_new(noun: Noun) -> Objection {
+  Objection {
+    message: "Is that a new {noun.head}? If so, say \"another\", or \"a\" and a name of its own. If not, use the name that \"look\" shows.",
+  }
 }
 
 fn Manuscript.add_another(edit self, name: Str, kind: Kind) -> Id {

@@ -559,7 +559,7 @@ test "once there are two, no way of speaking of them adds a third" {
   }
 
   // A third can still be asked for.
-  for third in ["another", "a green"] {
+  for third in ["another", "a green", "the third"] {
     expect written("{pair}. There is {third} {noun}").room.things.size == 3
   }
 }
