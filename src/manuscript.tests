@@ -587,3 +587,22 @@ test "two windows in one sentence are two windows, or it's refused" {
     }
   }
 }
+
+test "a fitting isn't put on another exit than the one that was named" {
+  (text, sentence) = each(
+    ("There is a window and a door", "The window's latch is down"),
+    ("There is a window and a door", "There is a window bolt"),
+    ("The front door is locked. The back door is locked", "The front lock needs a key"),
+  )
+  expect outcome(written(text), sentence) is :refused(_)
+}
+
+test "what's said of a fitting or a vent isn't dropped" {
+  sentence = each(
+    "The door has a blocked keyhole",
+    "There is a closed ventilator",
+    "The door has two bolts",
+    "There are bars of gold",
+  )
+  expect outcome(written("The door is bolted"), sentence) is :refused(_)
+}
