@@ -606,3 +606,50 @@ test "what's said of a fitting or a vent isn't dropped" {
   )
   expect outcome(written("The door is bolted"), sentence) is :refused(_)
 }
+
+// The descriptions that would keep a string or a key from going through.
+const stoppages: List<Text> = [
+  "shut", "closed", "locked", "bolted", "latched", "sealed", "nailed shut", "painted shut",
+  "blocked", "bricked up", "boarded up",
+]
+
+test "a word that stops up a hole is taken or refused alike, before the noun and after 'is'" {
+  before = written("The door is locked, bolted and latched, and has a keyhole, a gap and a flap")
+  noun = each("keyhole", "gap", "letterbox", "lock", "bolt", "latch", "vent", "chimney", "window")
+  for description in stoppages {
+    after_is = outcome(before, "The {noun} is {description}")
+    for spelling in spellings(description) {
+      expect outcome(before, "There is a {spelling} {noun}") == after_is
+    }
+  }
+}
+
+test "a sentence that names one exit's fitting never changes another exit" {
+  fitting = each("lock", "bolt", "latch", "keyhole", "gap", "letterbox")
+  extra = each("", "The front door and the back door and the window have a {fitting}")
+  before = written("There is a front door and a window. {extra}. The back door is shut")
+  for owner in ["window", "window's", "front", "front door", "front door's", "front-door"] {
+    for sentence in [
+      "There is a {owner} {fitting}",
+      "The {owner} {fitting} is in the room",
+      "The {owner} {fitting} needs a key",
+      "Remove the {owner} {fitting}",
+    ] {
+      var after = copy before
+      after.write(sentence) catch _ {}
+      expect (sentence, after.room.things[2]) == (sentence, before.room.things[2])
+    }
+  }
+}
+
+test "an exit is never said to have more fastenings than he'll have to do up" {
+  fastening = each("lock", "bolt", "latch")
+  before = written("The door has a {fastening}. There is a window")
+  for extra in ["two", "3", "another", "a second", "some other"] {
+    expect outcome(before, "The door has {extra} {fastening}") is :refused(_)
+  }
+
+  expect outcome(before, "The window has two {fastening}") is :refused(_)
+  expect outcome(before, "There is another {fastening} on the window")
+    == outcome(before, "The window has a {fastening}")
+}
