@@ -50,7 +50,10 @@
   door" after "There are two doors", for "two doors" when there's a door already, and for "a locked
   door and an open door". After "a key and another key", "the first key" is the key.
 - A description of several words can be written with spaces or hyphens. Several can come before a
-  noun, as in "a locked and bolted door". One that can't be said of the thing only names it.
+  noun, as in "a locked and bolted door". One that can't be said of the thing only names it. But one
+  that would shut, fasten or seal an exit or a fitting, as in "a blocked keyhole", is refused then.
+- An exit has at most one lock, one bolt and one latch, so "two bolts" and "another bolt" are
+  refused. So are "the window's latch" and "the front lock": she asks for "the lock of the door".
 - An exit's name leaves out words that mean open, shut, fastened, barred or sealed. Other names keep
   the writer's words as spelled, so "the nailed-down chair" isn't "the nailed down chair".
 - "There is no ..." or "... has no ..." with a description that she knows means "is not", for every

@@ -256,12 +256,12 @@ fn Manuscript.deny_descriptions(edit self, noun: Noun, edit known: Known) -> Lis
     owner: noun.owner.filter(owner => owner.meaning != :room),
   }
 
-  subjects = @mentioned(every_one).filter(subject => @is_there(subject))
   if noun.meaning is :fitting(_)
       and (is_counted(noun) or not every_one.qualifiers.is_empty() or not noun.suffix.is_empty()) {
     fail Objection { message: "I can't tell one {noun.head} from another." }
   }
 
+  subjects = @mentioned(every_one).filter(subject => @is_there(subject))
   for subject in subjects {
     for (quality, holds) in @denied_of(subject, descriptions) {
       @apply(subject, :quality(quality, not holds), edit known)
@@ -341,15 +341,24 @@ fn Manuscript.named(self, noun: Noun, kind: Kind) -> List<Id> {
 // The exits that a fitting with no stated owner is on: the one that was just spoken of, or else
 // those that have one.
 fn Manuscript.owners(self, noun: Noun, fitting: Feature) -> List<Id> {
-  if noun.qualifiers.any(word => words.meaning_of(word) is some(:thing(_))) {
-    fail Objection { message: "Put it as \"the {noun.head} of the door\", please." }
-  }
-
+  @check_names_no_owner(noun)
   exits = @room.ids_where(thing => thing.has(fitting))
   if noun.article == :every { return exits }
   if @topic is [:thing(id) | :fitting(id, _)] and exits.has(id) { return [id] }
   @check_single(noun, exits)
   exits
+}
+
+// "The window's latch" and "the front lock" mustn't go to whichever exit was last spoken of.
+fn Manuscript.check_names_no_owner(self, noun: Noun) {
+  for qualifier in noun.qualifiers.filter(each => not is_description(each)) {
+    for word in qualifier.trim_suffix("'s").split('-') {
+      is_in_a_name = @room.things.any(thing => thing.is_exit() and thing.name.words().has(word))
+      if is_in_a_name or words.meaning_of(word) is some(:thing(_)) {
+        fail Objection { message: "Put it as \"the {noun.head} of the door\", please." }
+      }
+    }
+  }
 }
 
 fn Manuscript.check_single(self, noun: Noun, ids: [Id]) {
@@ -390,9 +399,12 @@ fn Manuscript.resolve(edit self, noun: Noun, edit known: Known) -> List<Subject>
     (quality, holds) = words.quality_before_noun(qualifier) else continue
     for subject in subjects {
       if subject == :puddle { continue }
-      edit thing = @room.things[id_of(subject)]
-      if suits(subject, quality) and furnish.applies_to(thing, quality) {
-        furnish.set_quality(edit thing, quality, holds)
+      thing = @room.things[id_of(subject)]
+      can_be_said = suits(subject, quality) and furnish.applies_to(thing, quality)
+
+      // No name would keep the "blocked" of a blocked keyhole, so that has to be refused.
+      if can_be_said or (thing.is_exit() and stops_up(quality, holds)) {
+        @apply(subject, :quality(quality, holds), edit known)
       }
     }
   }
@@ -400,6 +412,10 @@ fn Manuscript.resolve(edit self, noun: Noun, edit known: Known) -> List<Subject>
   @latest = subjects
   known.push((noun, subjects))
   subjects
+}
+
+fn stops_up(quality: Quality, holds: Bool) -> Bool {
+  (quality, holds) is (:open, false) | (:fastened(_) | :feature(:sealed), true)
 }
 
 fn Manuscript.resolve_things(edit self, noun: Noun, kind: Kind) -> List<Id> {
@@ -465,16 +481,27 @@ fn Manuscript.resolve_fittings(
   fitting: Feature,
   edit known: Known,
 ) -> List<Subject> {
+  if not noun.suffix.is_empty() {
+    fail Objection { message: "I don't know what to make of \"{noun.head}{noun.suffix}\"." }
+  }
+
   var exits = if noun.owner is [owner] {
     @resolve(owner, edit known).map(each => id_of(each))
   } else if noun.article == :a {
+    @check_names_no_owner(noun)
     List<Id>()
   } else {
     @owners(noun, fitting)
   }
 
   if exits.is_empty() { exits.push(@likely_owner(noun)) }
+  is_another = noun.article == :another or noun.qualifiers.any(each => each is "other" | "second")
   for exit in exits {
+    makes_two = noun.article is :several(_) or (is_another and @room.things[exit].has(fitting))
+    if makes_two and fitting is :lock | :bolt | :latch {
+      fail Objection { message: "One {noun.head} to a door or a window, please." }
+    }
+
     furnish.set_quality(edit @room.things[exit], :feature(fitting), true)
   }
 

@@ -149,6 +149,11 @@ test "an exit's name leaves out its state, and other names keep the writer's wor
         "{spelling} {noun}"
       }
 
+      if noun == "chimney" and description is "shut" | "closed" | "locked" | "bolted" | "latched" {
+        expect written("There is a {spelling} chimney") fails Objection { .. }
+        continue
+      }
+
       // The noun alone still finds it.
       room = written("There is a {spelling} {noun}. The {noun} is in the room").room
       expect room.things.map(thing => thing.name) == [name]
