@@ -658,3 +658,9 @@ test "an exit is never said to have more fastenings than he'll have to do up" {
   expect outcome(before, "There is another {fastening} on the window")
     == outcome(before, "The window has a {fastening}")
 }
+
+test "what has happened to a thing isn't something that it has" {
+  sentence =
+    each("The door has been locked", "The key has vanished", "The thief has lost his string")
+  expect outcome(Manuscript.new(), sentence) == :refused("I can't find a verb that I know.")
+}
