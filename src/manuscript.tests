@@ -664,3 +664,25 @@ test "what has happened to a thing isn't something that it has" {
     each("The door has been locked", "The key has vanished", "The thief has lost his string")
   expect outcome(Manuscript.new(), sentence) == :refused("I can't find a verb that I know.")
 }
+
+const participles: List<Text> = [
+  "been", "lost", "left", "taken", "stolen", "broken", "fallen", "forgotten", "melted", "vanished",
+  "used", "dropped", "jammed",
+]
+
+test "no verb after 'has' becomes part of a name" {
+  subject = each("The thief", "He", "The door", "The block of ice", "The table")
+  has = each("has", "had")
+  for verb in participles {
+    for rest in ["", "his string", "its key", "locked", "painted shut", "away"] {
+      var manuscript = Manuscript.new()
+      manuscript.write("{subject} {has} {verb} {rest}") catch _ {}
+      expect manuscript.room.things.filter(thing => thing.name.words().has(verb)) == []
+    }
+  }
+}
+
+test "a thing can still have what only sounds like a verb" {
+  expect scene("The thief has a knotted rope. The table has carved legs. The desk has string")
+    .starts_with("The knotted rope is with the thief. The table is in the room. The carved legs")
+}
