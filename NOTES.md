@@ -71,7 +71,7 @@
   I add nothing." So is one that would put "neither", "nor", "cannot", "nonexistent", a form of
   "lack" or a word like "didn't" in a name.
 - A thing can be named with no verb, as in "A rusty key". But "The thief lost his string" is refused:
-  "I can't find a verb that I know."
+  "I can't find a verb that I know." So are "The door has been locked" and "The key has vanished".
 - An unknown noun is scenery, which things can be on, in or by. She says so when it's added.
 - Exits have no position, and only portable things can be outside.
 - Methods are ranked by how many ingenious tricks they have, then by the total wit of their tricks

@@ -56,6 +56,8 @@ fn nothing_added() -> Objection {
   Objection { message: "Just tell me what is there. I add nothing." }
 }
 
+fn no_verb() -> Objection { Objection { message: "I can't find a verb that I know." } }
+
 // Each verb after the first begins a clause at the last "and" before it. If that leaves the verb
 // with no subject, as in "the door is shut and has a bolt", it gets "it". "With" begins a
 // clause too, and is kept as its subject, since "no door with a gap" isn't "no door and has a gap".
@@ -140,7 +142,7 @@ fn Parser.predicates(edit self, subjects: [Noun]) {
       }
     } else if subject.meaning == :thing(:scenery) or is_a_deed(subject) {
       // With no verb, unknown words are likelier to be "the dog barks" than the name of a thing.
-      fail Objection { message: "I can't find a verb that I know." }
+      fail no_verb()
     } else {
       _ = @descriptions(subject)
     }
@@ -156,12 +158,23 @@ fn is_a_deed(noun: Noun) -> Bool {
     and not noun.qualifiers.any(word => words.is_unknown_negation(word))
 }
 
+// "Has been locked" and "has lost his string" aren't like "has carved legs" or "has barred
+// windows".
+fn is_an_event(noun: Noun) -> Bool {
+  if noun.meaning == :thing(:scenery) and noun.head.ends_with("s") { return false }
+  words.is_participle(noun.head)
+    or noun.qualifiers.any(word => words.is_participle(word) and words.quality_of(word) is none)
+}
+
 // Reads a list such as "a bolt and no latch", or "a table and a key on it".
 fn Parser.items(edit self, owner: Noun?) {
   var previous = owner, unplaced = List<Noun>()
   loop {
     is_denied = @accept_any(["no", "not"])
+    follows_has = @at > 0 and @words[@at - 1] == "has" and @words[0] != "with"
+    has_article = words.is_article(@peek(1))
     var item = @noun()
+    if follows_has and not has_article and is_an_event(item) { fail no_verb() }
     if (is_denied or item.meaning is :fitting(_)) and owner is some(holder) {
       item.owner = [holder]
     }

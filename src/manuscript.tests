@@ -86,6 +86,7 @@ test "some other ways of putting things" {
       "The door has a latch and a gap underneath. The latch is down",
       "The door is latched and has a gap",
     ),
+    ("The block of ice has melted", "There is ice and a puddle"),
     ("The key opens the door. The door opens outwards", "There is a key and an unlocked door"),
     (
       "The ice has melted. There is a small pool of water by the door",

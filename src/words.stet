@@ -111,6 +111,11 @@ pub const ordinals: List<Text> = [
 
 pub fn is_verb(word: Str) -> Bool { word is "is" | "has" | "fits" | "needs" | "opens" }
 
+pub fn is_participle(word: Str) -> Bool {
+  (word.ends_with("ed") and word.size > "red".size)
+    or word is "been" | "lost" | "left" | "taken" | "stolen" | "broken" | "fallen" | "forgotten"
+}
+
 // "A length of string" is just "the string".
 pub fn is_measure(word: Str) -> Bool {
   word is "piece" | "length" | "ball" | "bit" | "reel" | "coil" | "pair" | "block" | "lump" | "slab"
@@ -146,6 +151,7 @@ pub fn ends_a_name(word: Str) -> Bool {
 
 // Other ways to say the same, which are replaced in this order.
 const rewordings: List<(Text, Text)> = [
+  ("the block of ice", "the ice"),
   ("the ice has melted", "there is ice and a puddle"),
   ("the ice is melted", "there is ice and a puddle"),
   ("the ice is gone", "there is ice and a puddle"),
