@@ -143,3 +143,10 @@ test "nobody and nothing don't turn up in the room" {
   expect answer_to(lines + ["No one heard a noise.", "look"])
     == "- The door is locked. - Nobody heard a sound."
 }
+
+test "she doesn't tell the writer that he left unsaid what he has said" {
+  expect answer_to(["The door opens outwards. The chair is against it.", "send"])
+    .contains("You never said that the door opens inwards.")
+  expect answer_to(["The door is locked. The lock is a spring lock.", "send"])
+    .contains("You never said that it wasn't a spring lock.")
+}
