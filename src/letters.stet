@@ -32,7 +32,7 @@ table remark(trick: Trick?) -> Str {
   some(:spring_lock)   => "You never said that it wasn't a spring lock. My own flat has one, and it locks me out twice a month without any help from a criminal."
   some(:chimney)       => "There is a chimney. A stout man in red manages this every year, and nobody sends for the police."
   some(:jolt)          => "A latch falls if you hit the woodwork. My nephew found this out at the age of four."
-  some(:outward)       => "You never said which way the door opens. I have therefore hung it the other way."
+  some(:outward)       => "You never said that the door opens inwards. I have therefore hung it the other way."
   some(:step_up)       => "It is a long way up, I grant you. That is what furniture is for."
   some(:post)          => "What can be carried out can be pushed back in. The postman does it daily, and is not thought a master criminal."
   some(:arm)           => "You have given him a letterbox, and I must assume that he has an arm."
