@@ -73,13 +73,8 @@ fn Manuscript.apply_clause(edit self, statements: [Statement]) {
     }
 
     if statement.fact is :absent | :denied {
-      @remove(
-        if statement.fact is :denied {
-          @cut_by_denial(statement.subject)
-        } else {
-          statement.subject
-        }
-      )
+      noun = statement.subject
+      @remove(if statement.fact is :denied { @cut_by_denial(noun) } else { noun })
 
       // Removing a thing renumbers the others.
       known.clear()
@@ -233,7 +228,7 @@ fn Manuscript.cut_by_denial(self, denied: Noun) -> Noun {
     owner: denied.owner.filter(owner => owner.meaning != :room),
   }
 
-  if noun.meaning is not :fitting(_) and noun.owner is [owner] and @mentioned(owner) != [:room] {
+  if noun.meaning is not :fitting(_) and not noun.owner.is_empty() {
     if @mentioned(noun).any(subject => @is_there(subject)) { fail grammar.where_then(noun) }
   }
 
