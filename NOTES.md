@@ -8,6 +8,17 @@
   it shuts "the small window" and leaves it narrow.
 - **Can a string be led out through a hole that's high up?** We take it that he needs something to
   stand on, and can't throw it. From outside he can reach any exit, as nothing rules that out.
+- **Should she refuse words that she doesn't know?** We let them name a thing, so "an imaginary key"
+  and "hardly any string" are there for him to use, and "no windows left" cuts nothing. Refusing them
+  would also refuse "a rusty key", unless she had a list of harmless words.
+- **Can furniture be locked?** We take "the locked desk" to be only a name, so he takes a key out of
+  it and puts it back. She could refuse the word, or put what's inside out of his reach.
+- **Can a key be steered under a rug?** She knows nothing of scenery's shape, so a rod or a ropeway
+  gets a key under it, and a string can be looped round it. Both could be kept to furniture.
+- **Does a key need a keyhole?** We take a keyhole to be one that goes right through, so he locks a
+  door from outside even after "The door has no keyhole". That sentence could rule it out.
+- **Is ice an ingenious step if he stands on it only to thread a high hole?** We take it that it
+  isn't, so that method is rejected as string.
 
 ## Rules that must always hold
 1. Every escape that she proposes can be carried out, one step after another.
@@ -48,7 +59,8 @@
   asks for "the key" or "another key". A key that was said to be on the floor has a place.
 - She asks whether a thing is new when she can't tell: for "the other door", "the front door" or "a
   door" after "There are two doors", for "two doors" when there's a door already, and for "a locked
-  door and an open door". After "a key and another key", "the first key" is the key.
+  door and an open door". After "a key and another key", "the first key" is the key. "One key" is
+  the only key, if there is one.
 - A description of several words can be written with spaces or hyphens. Several can come before a
   noun, as in "a locked and bolted door". One that can't be said of the thing only names it. But one
   that would shut, fasten or seal an exit or a fitting, as in "a blocked keyhole", is refused then.

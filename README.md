@@ -59,14 +59,18 @@ from the start, and the program would stop sooner than send one that's refused.
   their code (src/model.tests).
 - That she sends the dullest method, and so that no dull one was left when you get the speech. On
   small rooms, her search is compared with one that tries every action by the model's rules. The two
-  share the ranking and the proved check of the scene.
+  share the ranking and the proved check of the scene. In a larger room she may miss a dull one.
 - That your sentences are understood as you meant them, and always leave a room that could exist.
-- That her words match the steps and name no other object. The proofs stop at the list of steps.
+  The proofs start from the room that `look` shows, so read what she says after each line.
+- That a thing is at every place that a sentence gives it, that speaking of it again doesn't add
+  another, and that what's said of one exit's fitting doesn't go to another's.
+- That her words match the steps, name no other object, and tell how he got up or down to thread a
+  hole. The proofs stop at the list of steps.
 - That a description counts the same before a noun as after "is", that denying one means "is not"
   and cuts nothing else, and that "nobody" and "nothing" never become things. The first two are tried
   with every description that she knows.
-- That a thing which you deny isn't added, in the wordings that she knows. An unknown word can be
-  part of a name, so "an imaginary key" is a key.
+- That a thing which you deny is cut, and isn't added, in the wordings that she knows. An unknown
+  word can be part of a name, so "an imaginary key" is a key.
 - That when she finds nothing, she never calls the room impossible.
 
 ## Where things are
