@@ -120,6 +120,12 @@ test "she tells how he got at a hole that's higher or lower than he is" {
   ).contains("got down for a moment to lead both ends out under the door")
 }
 
+test "he stands on the ice where it is, and only then carries it to the puddle" {
+  room = "{bolted} The ventilator is high up. The thief has string. The ice is by the ventilator."
+  expect method("{room} There is a puddle by the door.")
+    == "drew back the bolt; opened the door; looped the string round the bolt, and stood on the ice for a moment to lead both ends out through the ventilator; took the ice; put the ice by the door; walked out through the door; shut the door; pulled the string until the bolt slid home, then let go one end and drew it out; went home, and the ice melted into the puddle"
+}
+
 test "two fastenings take two strings" {
   room = "The door is bolted and latched. It has a gap. Nobody heard a sound. The thief has a cord."
   expect method(room) == "none"
