@@ -152,6 +152,20 @@ test "nor does it when the only hole is high up" {
   expect her_search(room) == plain_search(room, 50_000)
 }
 
+test "nor does it when the ice is a step first, and is then wanted somewhere else" {
+  set_time_limit(120s)
+  door = each("The door is bolted", "The door is bolted and latched. Nobody heard a sound")
+  hole = each("vent", "transom")
+  chair = each("", "The chair is by the {hole}")
+  for puddle in ["by the door", "by the {hole}", "in the corner"] {
+    room = written("""
+      {door}. The thief has a cord. The {hole} is narrow and high up. The ice is by the {hole}.
+      {chair}. The puddle is {puddle}
+      """).room
+    expect (puddle, her_search(room)) == (puddle, plain_search(room, 50_000))
+  }
+}
+
 // Each place has to be filled at the right time, as a place by the chair goes when the chair does.
 test "nor does it wherever a thing or the puddle is, around furniture that he has to move" {
   set_time_limit(120s)

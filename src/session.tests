@@ -93,6 +93,52 @@ test "no jumble of words upsets her" {
 
 test "nor does any other text" (line: Text) { _ = answer_to([ropeway, line, "look"]) }
 
+fn pick(edit rng: random.Rng, choices: [Str]) -> Text { choices[rng.below(choices.size)] }
+
+// A room in which anything may be anywhere, and so may be of use before he picks it up.
+fn cluttered_room(edit rng: random.Rng) -> Text {
+  way = pick(edit rng, ["door", "door", "window", "skylight"])
+  hole = pick(edit rng, ["vent", "transom"])
+  var sentences: List<Text> = [
+    "The {way} {pick(edit rng, ["is bolted", "is latched", "is locked and needs a key"])}",
+    "The {hole} is narrow and {pick(edit rng, ["high up", "high up", "low"])}",
+    pick(edit rng, ["", "Nobody heard a sound"]),
+  ]
+
+  tool = pick(edit rng, ["pin", "poker", "brick", "wire"])
+  for thing in ["chair", "box", "cord", "key", tool, "ice", "puddle"] {
+    place = pick(edit rng, [
+      "by the {hole}",
+      "by the {hole}",
+      "by the {way}",
+      "in the {way}",
+      "on the floor",
+      "in the corner",
+      "missing",
+      "outside",
+      "on the chair",
+      "under the chair",
+      "in the box",
+      "under the box",
+    ])
+    sentences.push("The {thing} is {place}")
+  }
+
+  sentences.join(". ")
+}
+
+test "whatever room she has accepted, 'send' gets a letter, and the game goes on" {
+  set_time_limit(120s)
+  var rng = random.new(each(0..4))
+  for _ in 0..500 {
+    var session = Session.new()
+    _ = session.answer(cluttered_room(edit rng))
+    scene = session.answer("look")
+    expect session.answer("send").has("    M. Pruett, Editor")
+    expect session.answer("look") == scene
+  }
+}
+
 test "a description before the noun keeps him in" {
   room = "The door is bolted. There is a blocked chimney. There is a boarded-up window."
   expect answer_to([room])
