@@ -31,6 +31,7 @@
 7. A description counts the same before the noun as after "is".
 8. A sentence that denies a description never cuts a thing that has another name, nor any fitting.
 9. She never uses an object that I mentioned only to say that it isn't there.
+10. Whatever room she has accepted, `send` gets a letter, and the game goes on.
 
 ## Other rules that a writer would notice
 - The escape begins with the scene that's found, but with the thief inside it and the ice whole, so

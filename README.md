@@ -71,6 +71,7 @@ from the start, and the program would stop sooner than send one that's refused.
   with every description that she knows.
 - That a thing which you deny is cut, and isn't added, in the wordings that she knows. An unknown
   word can be part of a name, so "an imaginary key" is a key.
+- That `send` always gets a letter, which is tried on thousands of random rooms.
 - That when she finds nothing, she never calls the room impossible.
 
 ## Where things are

@@ -22,7 +22,7 @@ pub fn threads_from_ice(escape: Escape) -> Bool {
   room = escape.room
   var world = World.start(room)
   for step in escape.steps {
-    if step is :thread(line) and footing(room, world, line.hole.exit) is some(id) {
+    if step is :thread(line) and world.footing(room, line.hole.exit) is some(id) {
       if room.things[id].kind == :ice { return true }
     }
 
@@ -30,15 +30,6 @@ pub fn threads_from_ice(escape: Escape) -> Bool {
   }
 
   false
-}
-
-// What he has to get onto to reach the exit, if anything. He'd sooner trust furniture than ice.
-fn footing(room: Room, world: World, exit: Id) -> Id? {
-  if not room.things[exit].has(:high) or world.is_at(room, exit) { return none }
-  steps =
-    room.ids_where(thing => thing.bears_a_man()).filter(id => world.place(id) == :at(:beside, exit))
-  steps.min_by(id => room.things[id].kind == :ice)
-    else panic("the rules only let him thread a high hole from a step")
 }
 
 // The world is as it was before the action.
@@ -113,7 +104,7 @@ fn attached(room: Room, line: Line) -> Text {
 }
 
 fn led(room: Room, world: World, exit: Id) -> Text {
-  if footing(room, world, exit) is some(step) {
+  if world.footing(room, exit) is some(step) {
     return "stood on {room.the(step)} for a moment to lead"
   }
 

@@ -18,7 +18,7 @@ pub type Finding =
 data Position {
   world: World,
   way: Id,                 // the exit that he leaves by
-  handled: List<Id> = [],  // the tools that some step has named, in order of id
+  handled: List<Id> = [],  // the tools that some step has used, in order of id
 }
 
 // A step, the tools that he must have collected for it, and the link for the step before.
@@ -98,7 +98,7 @@ fn Search.follow(edit self, room: Room, lead: Lead, action: Action) {
 
   if not position.world.attempt(room, action) { return }
   interest.add(room, action)
-  for id in action.things() {
+  for id in things_used(room, position.world, action) {
     if room.things[id].kind.role == :tool { position.handled.push_unique(id) }
   }
 
@@ -108,6 +108,13 @@ fn Search.follow(edit self, room: Room, lead: Lead, action: Action) {
   @dullest[position] = interest
   @links.push(Link { previous: lead.link, collected, action })
   @leads.push(Lead { interest, link: @links.size - 1, position }, is_duller)
+}
+
+// A step that threads a high hole doesn't name what he stands on.
+fn things_used(room: Room, world: World, action: Action) -> List<Id> {
+  var used = action.things()
+  if action is :thread(line) and world.footing(room, line.hole.exit) is some(id) { used.push(id) }
+  used
 }
 
 // A tool that no step has touched could have been collected at the very start. Deciding that only

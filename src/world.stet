@@ -306,6 +306,15 @@ fn World.can_get_up_to(self, room: Room, exit: Id) -> Bool {
   false
 }
 
+// What he has to get onto to thread the exit, if anything. He'd sooner trust furniture than ice.
+pub fn World.footing(self, room: Room, exit: Id) -> Id? {
+  if not room.things[exit].has(:high) or @is_at(room, exit) { return none }
+  steps =
+    room.ids_where(thing => thing.bears_a_man()).filter(id => @place(id) == :at(:beside, exit))
+  steps.min_by(id => room.things[id].kind == :ice)
+    else panic("the rules only let him thread a high hole from a step")
+}
+
 fn World.thread(edit self, line: Line) {
   @things[line.string].place = :rigged
   if line.job is :turn(_, pin) { @things[pin].place = :rigged }
