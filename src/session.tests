@@ -196,3 +196,23 @@ test "she doesn't tell the writer that he left unsaid what he has said" {
   expect answer_to(["The door is locked. The lock is a spring lock.", "send"])
     .contains("You never said that it wasn't a spring lock.")
 }
+
+test "he can't take the ice out of a locked cupboard" {
+  room = "The door is latched. Nobody heard a sound. There is a puddle by the door."
+  expect answer_to([room, "The ice is in the cupboard.", "send"]).contains("He took the ice")
+  expect answer_to([room, "The ice is in the locked cupboard.", "send"])
+    .contains("I have not found a way")
+}
+
+test "furniture and scenery can be locked, and unlocked again" {
+  door = "The door is locked. The lock needs a key."
+  lines: List<Str> = [door, "The key is in the desk.", "The desk is locked."]
+  expect answer_to(lines) == "- The desk is locked and heavy."
+  expect answer_to(lines + ["send"]).contains("In fact I never got him out at all.")
+  expect answer_to(lines + ["The desk is unlocked."]) == "- The desk is heavy."
+
+  drawer = "The key is in a locked drawer."
+  expect answer_to([door, drawer])
+    == "- The key is in the locked drawer. - The locked drawer is locked. - (She knows no use for the locked drawer, and will treat that as scenery.)"
+  expect answer_to([door, drawer, "send"]).contains("In fact I never got him out at all.")
+}
