@@ -25,6 +25,7 @@ pub spec fn is_lawful(room: Room, was: World, action: Action, now: World) -> Boo
   now.things.size == was.things.size
     and uses_what_is_there(room, was, action)
     and moves_only_what_he_can(room, was, action, now)
+    and keeps_out_of_locked_things(room, was, now)
     and keeps_within_reach(room, was, action, now)
     and leaves_by_an_exit(room, was, action, now)
     and opens_only_what_is_free(room, was, now)
@@ -200,6 +201,26 @@ pub spec fn is_hidden(room: Room, place: Place, removes: Int) -> Bool {
   :at(relation, anchor) = place else return false
   relation is :inside | :behind
     or (room.things.get(anchor) is some(thing) and is_hidden(room, thing.found.place, removes - 1))
+}
+
+// Nothing comes out of anything that was found locked, or goes into it, by any means.
+pub spec fn keeps_out_of_locked_things(room: Room, was: World, now: World) -> Bool {
+  every id, thing in now.things {
+    from = status(was, id).place
+    thing.place == from
+      or not (is_locked_in(room, from, room.things.size)
+        or is_locked_in(room, thing.place, room.things.size))
+  }
+}
+
+// Whether the place is in something locked, going from one thing to the next this many times.
+pub spec fn is_locked_in(room: Room, place: Place, removes: Int) -> Bool {
+  if removes <= 0 { return false }
+  :at(relation, anchor) = place else return false
+  is_landmark(room, anchor)
+    and room.things.get(anchor) is some(thing)
+    and ((relation == :inside and thing.found.is_locked)
+      or is_locked_in(room, thing.found.place, removes - 1))
 }
 
 // He climbs only what will bear him, and rigs only what he can get at.

@@ -23,13 +23,16 @@ type View { room: read Room, world: read World }
 
 fn View.can_do_on_floor(self, action: Action) -> Bool {
   match action {
-    :pick_up(id) => @is_portable(id) and is_resting_place(@at(id))
+    :pick_up(id) => @is_portable(id) and is_resting_place(@at(id)) and not @is_in_a_safe(@at(id))
     :put(id, place) => @carries(id) and is_resting_place(place) and @exists(place)
     :shift(id, place) => @can_shove(id) and @has_standing_room(id, place)
     :climb(id) => @is_sturdy(id) and is_floor(@at(id))
     :thread(line) => match line.job {
       :drag(id, _) => @can_shove(id) and not @has(id, :heavy) and @can_run(line)
-      :ferry(:at(_, id)) => @kind(id) is :furniture | :scenery and @can_run(line)
+      :ferry(place) => place is :at(_, id)
+        and @kind(id) is :furniture | :scenery
+        and not @is_in_a_safe(place)
+        and @can_run(line)
       else => false
     }
     else => false
@@ -197,7 +200,10 @@ fn View.is_sturdy(self, id: Id) -> Bool {
 }
 
 fn View.can_shove(self, id: Id) -> Bool {
-  @kind(id) == :furniture and not @has(id, :fixed) and @at(id) != :rigged
+  @kind(id) == :furniture
+    and not @has(id, :fixed)
+    and @at(id) != :rigged
+    and not @is_in_a_safe(@at(id))
 }
 
 // Places
@@ -210,10 +216,25 @@ fn is_resting_place(place: Place) -> Bool { is_floor(place) or place is :at(:on 
 
 fn View.has_any(self, place: Place) -> Bool { @world.things.any(thing => thing.place == place) }
 
+// This goes by where things are now, where the rules go by where they were found.
+fn View.is_in_a_safe(self, place: Place) -> Bool {
+  var within = place
+
+  // He can stand two pieces of furniture by each other.
+  for _ in @room.things {
+    :at(relation, id) = within else break
+    if relation == :inside and @world.things[id].is_locked and not @is_exit(id) { return true }
+    within = @at(id)
+  }
+
+  false
+}
+
 // There's no "under the chair" while the chair is somewhere else.
 fn View.exists(self, place: Place) -> Bool {
   :at(relation, id) = place else return true
   if @is_exit(id) { return relation == :beside }
+  if @is_in_a_safe(place) { return false }
   not @is_portable(id) and (not is_floor(place) or @at(id) == @room.things[id].found.place)
 }
 

@@ -52,6 +52,23 @@ test "nothing reaches a place that's shut away, however many things lie between"
   expect method("{room} The shelf is {each("in", "behind")} the cupboard.") == "none"
 }
 
+test "nothing comes out of a locked thing or goes into it, however many things lie between" {
+  holder = each("cupboard", "safe")
+  for need in [
+    "{locked} The iron key is in the box. The gold key is outside.",
+    "The door is latched. Nobody heard a sound. {thawed} The ice is on the box",
+    "There is a door. There is ice. The puddle is in the box",
+  ] {
+    for relation in ["in", "on", "under", "behind", "by"] {
+      room = "{need}. The box is on the shelf. The shelf is {relation} the {holder}."
+      expect method(room) != "none"
+      expect method("{room} The {holder} is locked.")
+        == if relation == "in" { "none" } else { method(room) }
+      expect method("{room} The {holder} is locked. It is unlocked.") == method(room)
+    }
+  }
+}
+
 test "a key in the lock keeps out the thief's own, but tweezers turn it" {
   room = "{locked} The iron key is in the lock. The thief has a spare key and tweezers."
   expect method(room) == "none"

@@ -103,6 +103,7 @@ fn cluttered_room(edit rng: random.Rng) -> Text {
     "The {way} {pick(edit rng, ["is bolted", "is latched", "is locked and needs a key"])}",
     "The {hole} is narrow and {pick(edit rng, ["high up", "high up", "low"])}",
     pick(edit rng, ["", "Nobody heard a sound"]),
+    pick(edit rng, ["", "The box is locked"]),
   ]
 
   tool = pick(edit rng, ["pin", "poker", "brick", "wire"])

@@ -27,7 +27,7 @@ const contents: List<Text> = [
 const places: List<Text> = [
   "on the floor", "in the corner", "in the middle", "outside", "missing", "in the door",
   "in the window", "by the door", "against the door", "under the skylight", "under the chair",
-  "on the desk", "behind the desk", "in the vase", "on the tray",
+  "on the desk", "behind the desk", "in the vase", "on the tray", "in the desk", "by the tray",
 ]
 
 type Dice { rng: random.Rng }
@@ -50,6 +50,10 @@ fn Dice.room(edit self) -> Room {
   for name in contents {
     sentences.push("The {name} is {@pick(places)}")
     sentences.push("The {name} is {@pick(["sturdy", "light", "heavy", "fixed", "rickety"])}")
+  }
+
+  for name in ["desk", "vase"] {
+    if @one_in(3) { sentences.push("The {name} is locked") }
   }
 
   if @one_in(3) { sentences.push("The iron key is in the door") }
