@@ -11,8 +11,6 @@
 - **Should she refuse words that she doesn't know?** We let them name a thing, so "an imaginary key"
   and "hardly any string" are there for him to use, and "no windows left" cuts nothing. Refusing them
   would also refuse "a rusty key", unless she had a list of harmless words.
-- **Can furniture be locked?** We take "the locked desk" to be only a name, so he takes a key out of
-  it and puts it back. She could refuse the word, or put what's inside out of his reach.
 - **Can a key be steered under a rug?** She knows nothing of scenery's shape, so a rod or a ropeway
   gets a key under it, and a string can be looped round it. Both could be kept to furniture.
 - **Does a key need a keyhole?** We take a keyhole to be one that goes right through, so he locks a
@@ -32,6 +30,7 @@
 8. A sentence that denies a description never cuts a thing that has another name, nor any fitting.
 9. She never uses an object that I mentioned only to say that it isn't there.
 10. Whatever room she has accepted, `send` gets a letter, and the game goes on.
+11. No escape takes a thing out of something locked or puts one into it.
 
 ## Other rules that a writer would notice
 - The escape begins with the scene that's found, but with the thief inside it and the ice whole, so
@@ -54,6 +53,9 @@
   out and blocks the keyhole. It's always on the inside.
 - No rod or string gets a thing to a place that's in or behind something, even at several removes,
   such as a tray on a shelf in a cupboard.
+- Furniture and scenery can be "locked" and "unlocked". What's in a locked thing stays there, at any
+  remove, and nothing joins it. No key opens it, and what's on or under it is free. It has no lock
+  to speak of, so "The desk has no lock" leaves it locked. She shows "locked" first.
 - He leads a string out through a high hole only while something that bears him stands by it.
 - There's at most one block of ice and one puddle. The ice melts last, after he has gone.
 - A later sentence overrules an earlier one. But "a key" never moves a key that has a place: she

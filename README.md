@@ -36,6 +36,7 @@ from the start, and the program would stop sooner than send one that's refused.
 - A thing moves only if he can reach it, if it goes through a hole that it fits, if it's light
   furniture on a string, or if the ice lets it down. Nothing that's nailed down moves, and nothing
   is steered round a chimney, or to a place that's in or behind something.
+- Nothing comes out of locked furniture or scenery, or goes into it, at any remove.
 - He climbs only furniture or ice that isn't rickety, and threads a high hole only if one stands by it.
 - He gets out only by an open door, window or chimney that isn't barred or narrow, and by a high one
   only from something that stands by it. He never comes back.

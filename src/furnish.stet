@@ -4,6 +4,7 @@ import ./words { Objection, Quality }
 
 pub fn applies_to(thing: Thing, quality: Quality) -> Bool {
   match quality {
+    :fastened(:lock) => thing.has_hinges() or thing.is_landmark()
     :open | :fastened(_) => thing.has_hinges()
     :feature(feature) => match feature {
       :lock | :bolt | :latch | :deadlock | :brass => thing.has_hinges()
@@ -45,7 +46,7 @@ pub fn set_quality(edit thing: Thing, quality: Quality, holds: Bool) {
     }
     :fastened(fastening) => {
       thing.found.set_fastened(fastening, holds)
-      set_feature(edit thing, fastening.fitting, true)
+      if thing.is_exit() { set_feature(edit thing, fastening.fitting, true) }
       if holds { thing.found.is_open = false }
     }
     :feature(feature) => {
@@ -61,9 +62,14 @@ pub fn set_quality(edit thing: Thing, quality: Quality, holds: Bool) {
   }
 }
 
-// Only a door or a window is fastened, and nothing that's fastened or sealed is open.
+// Only a door or a window is fastened, except that furniture and scenery can be locked. Nothing
+// that's fastened or sealed is open.
 spec fn is_consistent(thing: Thing) -> Bool {
   found = thing.found
+  if thing.kind is :furniture | :scenery and found.is_locked {
+    return not (found.is_bolted or found.is_latched or found.is_open)
+  }
+
   if found.is_locked or found.is_bolted or found.is_latched {
     return thing.kind is :door | :window and not found.is_open
   }
@@ -91,6 +97,8 @@ fn set_feature(edit thing: Thing, feature: Feature, holds: Bool) {
 }
 
 pub fn remove_fitting(edit room: Room, exit: Id, fitting: Feature) {
+  // A locked desk has no lock to remove, and stays locked.
+  if not room.things[exit].is_exit() { return }
   set_feature(edit room.things[exit], fitting, false)
   if fitting != :lock { return }
   for edit thing in room.things {

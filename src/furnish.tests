@@ -12,7 +12,12 @@ fn expect_possible(room: Room) {
     expect (found.place == :wall) == thing.is_exit() and found.place != :rigged
     expect found.place.is_in_room() or thing.kind.role == :tool
     expect not (found.is_open and (found.is_secured() or thing.has(:sealed)))
-    expect Fastening.all.all(each => thing.has(each.fitting) or not found.is_fastened(each))
+    if thing.is_landmark() {
+      expect not (thing.has(:lock) or found.is_bolted or found.is_latched)
+    } else {
+      expect Fastening.all.all(each => thing.has(each.fitting) or not found.is_fastened(each))
+    }
+
     expect thing.misfits.all(exit => room.things[exit].has(:lock))
     if found.place is :at(:in_lock, exit) {
       expect room.key_fits(id, exit)

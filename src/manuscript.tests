@@ -51,7 +51,9 @@ test "a sentence that can't be so is refused whole" {
   before = written("The door is locked. The iron key is in the lock. The owl is on the table.")
   var after = copy before
   sentence = each(
-    "There is a chimney and the table is locked",
+    "There is a chimney and the table is bolted",
+    "The iron key fits the table",
+    "The table has a lock",
     "A gold key is in the lock",
     "The iron key doesn't fit the door",
     "The table is by the owl",
@@ -113,6 +115,7 @@ test "a description means the same before the noun as after 'is', with spaces or
     ("ventilator", ""),
     ("chair", ""),
     ("desk", ""),
+    ("box", ""),
     ("lock", "The door is locked"),
     ("lock", "The door is locked. The lock needs a key"),
     ("bolt", "The door is bolted"),
@@ -686,4 +689,12 @@ test "no verb after 'has' becomes part of a name" {
 test "a thing can still have what only sounds like a verb" {
   expect scene("The thief has a knotted rope. The table has carved legs. The desk has string")
     .starts_with("The knotted rope is with the thief. The table is in the room. The carved legs")
+}
+
+test "a locked desk has no lock to speak of" {
+  before = written("There is a door. The desk is locked")
+  sentence = each("There is no lock", "The desk has no lock", "Remove the lock of the desk")
+  expect outcome(before, sentence) == :taken(before.room)
+  expect scene("The door is locked. The desk is locked. The key is in the lock")
+    == "The door is locked. The desk is locked and heavy. The key is in the lock of the door."
 }

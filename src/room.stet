@@ -81,7 +81,8 @@ pub table Aperture | fitting: Feature? | width: Bulk {
 // A way to get something other than the thief into the room.
 pub data Hole { exit: Id, aperture: Aperture }
 
-// What the thief can change about a thing. Only an exit is ever open or fastened.
+// What the thief can change about a thing. Only an exit is ever open or fastened, except that
+// furniture and scenery can be found locked, and then stay so.
 pub data Status {
   place: Place,
   is_open: Bool = false,
@@ -183,5 +184,5 @@ pub fn Room.key_fits(self, key: Id, exit: Id) -> Bool {
 
 pub fn Room.has_hole(self, hole: Hole) -> Bool {
   exit = @things[hole.exit]
-  if hole.aperture.fitting is some(fitting) { exit.has(fitting) } else { exit.is_exit() }
+  exit.is_exit() and if hole.aperture.fitting is some(fitting) { exit.has(fitting) } else { true }
 }

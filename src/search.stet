@@ -28,6 +28,7 @@ type Lead { interest: Interest, link: Size?, position: Position }
 
 type Search {
   patience: Int,
+  start: World,
   leads: Heap<Lead> = Heap(),
   links: List<Link> = [],
   dullest: Map<Position, Interest> = Map(),
@@ -39,7 +40,7 @@ type OutOfTime {}
 pub fn dullest_escape(room: Room, patience: Int = afternoon) -> Finding {
   claim if result is :escape(escape) { escape.room == room }
 
-  var search = Search { patience }
+  var search = Search { patience, start: World.start(room) }
   found = search.run(room) catch _ { return :out_of_time }
   steps = found else return :out_of_ideas(search.nearest_miss)
   :escape(Escape.of(room, steps) else panic("the search only takes steps that the rules allow"))
@@ -48,7 +49,7 @@ pub fn dullest_escape(room: Room, patience: Int = afternoon) -> Finding {
 fn Search.run(edit self, room: Room) -> List<Action>? {
   for way in room.ids_where(thing => thing.admits_a_man()) {
     @spend(room)
-    position = Position { world: World.start(room), way }
+    position = Position { world: @start, way }
     @leads.push(Lead { interest: Interest {}, link: none, position }, is_duller)
   }
 
@@ -90,7 +91,7 @@ fn Search.spend(edit self, room: Room) {
 fn Search.follow(edit self, room: Room, lead: Lead, action: Action) {
   @spend(room)
   var position = copy lead.position, interest = lead.interest
-  collected = action.tools_in_hand().filter(tool => position.is_lying_about(tool))
+  collected = action.tools_in_hand().filter(tool => @is_lying_about(room, position, tool))
   for tool in collected {
     position.world.perform(:pick_up(tool))
     interest.add(room, :pick_up(tool))
@@ -117,11 +118,13 @@ fn things_used(room: Room, world: World, action: Action) -> List<Id> {
   used
 }
 
-// A tool that no step has touched could have been collected at the very start. Deciding that only
-// when it's wanted saves trying every pocketful.
-fn Position.is_lying_about(self, tool: Id) -> Bool {
-  place = @world.place(tool)
-  place.is_in_room() and place is not (:rigged | :at(:in_lock, _)) and not @handled.has(tool)
+// A tool that no step has touched could have been collected at the very start, if the rules allowed
+// that. Deciding it only when it's wanted saves trying every pocketful. But a key that's in a lock
+// makes a difference by being there.
+fn Search.is_lying_about(self, room: Room, position: Position, tool: Id) -> Bool {
+  not position.handled.has(tool)
+    and position.world.place(tool) is not :at(:in_lock, _)
+    and @start.allows(room, :pick_up(tool))
 }
 
 fn Search.steps_to(self, last: Size?) -> List<Action> {

@@ -140,7 +140,7 @@ fn World.can_touch(self, room: Room, place: Place) -> Bool {
     :wall | :thief | :rigged => false
     :outside => @thief == :outside
     :at(:in_lock, exit) => @is_at(room, exit)
-    :floor | :middle | :corner | :at(_, _) => @thief == :inside
+    :floor | :middle | :corner | :at(_, _) => @thief == :inside and not is_locked_away(room, place)
   }
 }
 
@@ -173,7 +173,12 @@ fn World.can_move(self, room: Room, furniture: Id) -> Bool {
   @thief == :inside
     and room.things[furniture].kind == :furniture
     and not room.things[furniture].has(:fixed)
-    and @place(furniture) != :rigged
+    and @is_loose(room, furniture)
+}
+
+// Even furniture can be locked away, if its place is given by something that is.
+fn World.is_loose(self, room: Room, furniture: Id) -> Bool {
+  @place(furniture) != :rigged and not is_locked_away(room, @place(furniture))
 }
 
 fn World.can_stand(self, room: Room, furniture: Id, place: Place) -> Bool {
@@ -182,7 +187,7 @@ fn World.can_stand(self, room: Room, furniture: Id, place: Place) -> Bool {
   }
 
   if place is :at(_, anchor) and anchor == furniture { return false }
-  place.is_on_floor() and @is_spot(room, place)
+  place.is_on_floor() and @is_spot(room, place) and not is_locked_away(room, place)
 }
 
 fn World.has_key_in(self, exit: Id) -> Bool {
@@ -260,7 +265,9 @@ fn World.is_exposed(self, room: Room, place: Place) -> Bool {
 // A tray on a shelf in a cupboard is in the cupboard. Such a chain names each thing at most once.
 fn is_shut_away(room: Room, place: Place) -> Bool {
   claim result == laws.is_hidden(room, place, room.things.size)
+  claim result or not laws.is_locked_in(room, place, room.things.size)
 
+  proof laws.locked_in_is_hidden(room, place, room.things.size)
   var support = place
   for passed in 0..room.things.size {
     invariant laws.is_hidden(room, place, room.things.size)
@@ -269,6 +276,25 @@ fn is_shut_away(room: Room, place: Place) -> Bool {
     :at(relation, anchor) = support else return false
     if relation is :inside | :behind { return true }
     support = room.things[anchor].found.place
+  }
+
+  false
+}
+
+// The same goes for a locked cupboard, which keeps out his hands as well.
+fn is_locked_away(room: Room, place: Place) -> Bool {
+  claim result == laws.is_locked_in(room, place, room.things.size)
+
+  var support = place
+  for passed in 0..room.things.size {
+    invariant laws.is_locked_in(room, place, room.things.size)
+      == laws.is_locked_in(room, support, room.things.size - passed)
+
+    :at(relation, anchor) = support else return false
+    thing = room.things[anchor]
+    if not thing.is_landmark() { return false }
+    if relation == :inside and thing.found.is_locked { return true }
+    support = thing.found.place
   }
 
   false
@@ -285,8 +311,10 @@ fn World.can_thread(self, room: Room, line: Line) -> Bool {
       and @has_key_in(exit)
       and not @things[exit].is_locked
       and @holds_a(room, :pin, pin)
-    :ferry(place) =>
-      @thief == :inside and place is :at(_, anchor) and room.things[anchor].is_landmark()
+    :ferry(place) => @thief == :inside
+      and place is :at(_, anchor)
+      and room.things[anchor].is_landmark()
+      and not is_locked_away(room, place)
   }
 
   can_attach
@@ -337,7 +365,7 @@ fn World.can_pull(self, room: Room, line: Line) -> Bool {
     // Furniture only comes towards whoever is pulling.
     :drag(furniture, place) => place is :at(_, exit)
       and exit == line.hole.exit
-      and @place(furniture) != :rigged
+      and @is_loose(room, furniture)
       and @can_stand(room, furniture, place)
   }
 }

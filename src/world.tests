@@ -56,7 +56,15 @@ fn Dice.room(edit self) -> Room {
     if @one_in(3) { sentences.push("The {name} is locked") }
   }
 
-  if @one_in(3) { sentences.push("The iron key is in the door") }
+  // He hardly ever blunders into turning the key with a pin, unless he begins with the tools
+  // and tries it often.
+  if @one_in(3) {
+    sentences.push("The iron key is in the door")
+    if @one_in(2) {
+      sentences.push("The thief has the hairpin, the cord and the wire")
+    }
+  }
+
   if @one_in(2) { sentences.push("Nobody heard a sound") }
   if @one_in(2) { sentences.push("There is a puddle") }
 
@@ -101,7 +109,7 @@ fn Dice.action(edit self, room: Room, world: World) -> Action {
     :ferry(place),
   ])
   line = Line { string, hole, job }
-  match @rng.below(27) {
+  match @rng.below(30) {
     0..=3 => :pick_up(tool)
     4 => :put(tool, place)
     5 | 6 => :unfasten(exit, fastening)
@@ -125,6 +133,7 @@ fn Dice.action(edit self, room: Room, world: World) -> Action {
       load = @pick([Load.latch, :furniture(piece), :weight(@thing(room, [:weight]), string)])
       :prop(Prop { ice: @thing(room, [:ice]), exit, load })
     }
+    26..=28 => :thread(Line { ..line, job: :turn(exit, @thing(room, [:pin])) })
     else => :melt(@thing(room, [:ice]))
   }
 }
@@ -142,7 +151,7 @@ fn trick_done(room: Room, world: World, action: Action) -> Trick? {
 test "the rules allow just what the model does, with the same effect" {
   set_time_limit(120s)
   var tricks = Set<Trick>()
-  for seed in 0..400 {
+  for seed in 0..800 {
     var dice = Dice { rng: random.new(seed) }
     room = dice.room()
     var world = World.start(room), last_inside = World.start(room)
