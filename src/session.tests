@@ -217,3 +217,12 @@ test "furniture and scenery can be locked, and unlocked again" {
     == "- The key is in the locked drawer. - The locked drawer is locked. - (She knows no use for the locked drawer, and will treat that as scenery.)"
   expect answer_to([door, drawer, "send"]).contains("In fact I never got him out at all.")
 }
+
+test "he can't lock a door that has no keyhole with a key from outside" {
+  room = "The door is locked. The lock needs a key. The key is missing."
+  lines: List<Str> = [room, "The door has no keyhole."]
+  expect answer_to(lines + ["send"]).contains("Where I stick is in leaving the door locked.")
+  expect answer_to(lines) == "- The door is locked. It has no keyhole. The lock needs a key."
+  expect answer_to(lines + ["The door has a keyhole."])
+    == "- The door is locked. It has a keyhole. The lock needs a key."
+}
