@@ -8,7 +8,7 @@ pub fn applies_to(thing: Thing, quality: Quality) -> Bool {
     :open | :fastened(_) => thing.has_hinges()
     :feature(feature) => match feature {
       :lock | :bolt | :latch | :deadlock | :brass => thing.has_hinges()
-      :keyhole | :gap | :letterbox => thing.has_hinges()
+      :keyhole | :no_keyhole | :gap | :letterbox => thing.has_hinges()
       :narrow | :barred | :sealed | :high => thing.is_exit()
       :inward => thing.kind == :door
       :heavy | :fixed | :rickety => thing.kind == :furniture

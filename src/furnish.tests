@@ -18,6 +18,7 @@ fn expect_possible(room: Room) {
       expect Fastening.all.all(each => thing.has(each.fitting) or not found.is_fastened(each))
     }
 
+    expect not (thing.has(:keyhole) and thing.has(:no_keyhole))
     expect thing.misfits.all(exit => room.things[exit].has(:lock))
     if found.place is :at(:in_lock, exit) {
       expect room.key_fits(id, exit)
@@ -40,7 +41,7 @@ fn expect_possible(room: Room) {
 
 const nouns: List<Text> = [
   "door", "door", "window", "chimney", "iron key", "gold key", "chair", "table", "vase", "ice",
-  "puddle", "lock", "bolt",
+  "puddle", "lock", "bolt", "keyhole",
 ]
 
 const relations: List<Text> = ["in", "in", "on", "by", "under", "behind", "against"]

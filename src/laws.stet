@@ -322,7 +322,8 @@ spec fn can_work(
   if not is_doing_up { return stands_at(room, was, exit) }
   has_fastening(room, exit, fastening) and not status(was, exit).is_open and match action {
     :fasten(named, which, means) => named == exit and which == fastening and match means {
-      :key(_) | :spring => fastening == :lock
+      :key(_) => fastening == :lock and not has(room, exit, :no_keyhole)
+      :spring => fastening == :lock
       :tweezers(_) => fastening == :lock and has_its_key(room, was, exit)
       :arm => fastening != :lock or has_its_key(room, was, exit)
       :rod(_, _) => fastening != :lock

@@ -107,7 +107,7 @@ fn View.can_do_outside(self, action: Action) -> Bool {
 
 fn View.does(self, means: Means, exit: Id, fastening: Fastening) -> Bool {
   match (fastening, means) {
-    (:lock, :key(key)) => @can_use_key(key, exit)
+    (:lock, :key(key)) => @can_use_key(key, exit) and not @has(exit, :no_keyhole)
     (:lock, :spring) => not @has(exit, :deadlock)
     (:lock, :arm) => @has_key(exit) and @has(exit, :letterbox)
     (:lock, :tweezers(id)) => @has_key(exit) and @has(exit, :keyhole) and @wields(id, :tweezers)

@@ -75,6 +75,53 @@ test "a key in the lock keeps out the thief's own, but tweezers turn it" {
   expect trick("{room} The door has a keyhole.") == :tweezers
 }
 
+fn is_locked_with_a_key(text: Str) -> Bool { method(text).contains("from outside with the key") }
+
+test "however a keyhole is denied or removed, no key locks that exit from outside" {
+  exit = each("door", "window")
+  room =
+    "The thief has a key. The {exit} is locked and needs a key. {each("", "It has a keyhole.")}"
+  expect is_locked_with_a_key(room)
+  for denial in [
+    "The {exit} has no keyhole",
+    "It doesn't have a key hole",
+    "The lock has no keyhole",
+    "There is a {exit} without a keyhole",
+    "There is no keyhole in the {exit}",
+    "There is no keyhole",
+    "There aren't any keyholes",
+    "The room has no keyhole",
+    "Remove the keyhole of the {exit}",
+    "Remove the keyhole",
+    "Remove every keyhole",
+  ] {
+    expect (denial, method("{room} {denial}")) == (denial, "none")
+    expect method("{room} {denial}. Remove the lock. The {exit} is locked and needs a key")
+      == "none"
+    expect is_locked_with_a_key("{room} {denial}. The {exit} has a keyhole")
+  }
+}
+
+test "a keyhole can be denied before the lock is spoken of, but only for the exits that are meant" {
+  (opening, has_keyhole) = each(
+    ("The door has no keyhole", false),
+    ("There is no keyhole in the door", false),
+    ("There is a door and a sealed window. There is no keyhole", false),
+    ("There is a sealed window. There is no keyhole", true),
+    ("There is a door. The sealed window has no keyhole", true),
+    ("There is a door. The desk has no keyhole", true),
+  )
+  expect is_locked_with_a_key("{opening}. {locked} The key is missing.") == has_keyhole
+}
+
+test "with no keyhole, a key still works from inside, and a spring lock still catches" {
+  expect trick("The door is locked. It has no keyhole.") == :spring_lock
+  room = "{locked} The door has no keyhole. The key is in the lock."
+  expect trick("{room} The door has a letterbox.") == :arm
+  expect trick("{room} The door has a gap. The thief has a cord and a nail.") == :key_lever
+  expect method("{room} The thief has tweezers.") == "none"
+}
+
 test "a magnet draws a bolt unless it's brass, and has to end where it was found" {
   expect trick("{bolted} The thief has a magnet.") == :magnet
   expect method("{bolted} The thief has a magnet. The bolt is brass.") == "none"

@@ -51,7 +51,8 @@ pub type Feature =
   | lock
   | bolt
   | latch
-  | keyhole
+  | keyhole     // It goes right through.
+  | no_keyhole  // With neither, a lock still takes a key from outside.
   | gap
   | letterbox
   | deadlock  // Its lock can't be worked without a key.

@@ -17,6 +17,7 @@ const likely: List<Text> = [
 
 const unlikely: List<Text> = [
   "is open", "is sealed", "is narrow", "is barred", "is high up", "has a brass bolt",
+  "has no keyhole",
 ]
 
 const contents: List<Text> = [
