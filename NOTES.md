@@ -13,8 +13,8 @@
   would also refuse "a rusty key", unless she had a list of harmless words.
 - **Can a key be steered under a rug?** She knows nothing of scenery's shape, so a rod or a ropeway
   gets a key under it, and a string can be looped round it. Both could be kept to furniture.
-- **Does a key need a keyhole?** We take a keyhole to be one that goes right through, so he locks a
-  door from outside even after "The door has no keyhole". That sentence could rule it out.
+- **Is a key that's in the lock turned "from inside", even if he is outside?** We take it that it is.
+  So with no keyhole he can still turn it with a pin and a string, or an arm through the letterbox.
 - **Is ice an ingenious step if he stands on it only to thread a high hole?** We take it that it
   isn't, so that method is rejected as string.
 
@@ -31,6 +31,7 @@
 9. She never uses an object that I mentioned only to say that it isn't there.
 10. Whatever room she has accepted, `send` gets a letter, and the game goes on.
 11. No escape takes a thing out of something locked or puts one into it.
+12. No escape locks an exit from outside with a key when I've said that it has no keyhole.
 
 ## Other rules that a writer would notice
 - The escape begins with the scene that's found, but with the thief inside it and the ice whole, so
@@ -51,6 +52,12 @@
 - A thing that's "missing" or "gone" is with the thief, who begins and ends with it.
 - Any key fits any lock, unless the writer says that it doesn't. A key in a lock keeps other keys
   out and blocks the keyhole. It's always on the inside.
+- A key locks an exit from outside unless its keyhole was denied or removed, and none was given
+  since. That outlasts the lock. A key still works from inside, and a spring lock still catches. If
+  the exit has a lock, she shows "It has no keyhole." after whatever it does have.
+- A plain "There is no keyhole" is of every door and window that's then in the room. If no keyhole
+  was mentioned, "Remove the keyhole" means that of "the lock". "There is no keyhole in the door"
+  puts a door in the room if there's none, as "The door has no keyhole" does.
 - No rod or string gets a thing to a place that's in or behind something, even at several removes,
   such as a tray on a shelf in a cupboard.
 - Furniture and scenery can be "locked" and "unlocked". What's in a locked thing stays there, at any

@@ -44,6 +44,8 @@ from the start, and the program would stop sooner than send one that's refused.
 - A fastening is undone only from inside, and done up only if the room has it and the exit is shut.
   A lock that needs a key turns only with one that fits. No magnet draws a brass bolt, and no latch
   is thumped down if nobody heard a sound.
+- No key of his locks an exit from outside if it's known to have no keyhole. One that's in the lock,
+  on the inside, can still be turned.
 - At the end he is outside, every exit is open, shut and fastened as described, and every thing is
   in its place. NOTES.md says how loosely a place is read. Furniture that something is by, under or
   behind is exactly where it began. The ice has melted just when there's a puddle, and just where.
@@ -70,6 +72,7 @@ from the start, and the program would stop sooner than send one that's refused.
 - That a description counts the same before a noun as after "is", that denying one means "is not"
   and cuts nothing else, and that "nobody" and "nothing" never become things. The first two are tried
   with every description that she knows.
+- That she knows an exit to have no keyhole once you've denied or removed it, until you give it one.
 - That a thing which you deny is cut, and isn't added, in the wordings that she knows. An unknown
   word can be part of a name, so "an imaginary key" is a key.
 - That `send` always gets a letter, which is tried on thousands of random rooms.

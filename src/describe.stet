@@ -19,6 +19,7 @@ fn thing_in(room: Room, id: Id) -> Text {
 
   fittings = Feature.all.filter(each => thing.has(each)).filter_map(each => as_fitting(thing, each))
   if not fittings.is_empty() { sentences.push("It has {listed(fittings)}.") }
+  if thing.has(:lock) and thing.has(:no_keyhole) { sentences.push("It has no keyhole.") }
   if thing.has(:inward) { sentences.push("It opens inwards.") }
   if thing.has(:deadlock) { sentences.push("The lock needs a key.") }
   if thing.has(:brass) { sentences.push("The bolt is brass.") }

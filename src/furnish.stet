@@ -86,6 +86,7 @@ pub table fitting_for(feature: Feature) -> Feature? {
 
 fn set_feature(edit thing: Thing, feature: Feature, holds: Bool) {
   if holds {
+    if feature == :keyhole { thing.features.retain(each => each != :no_keyhole) }
     thing.features.push_unique(feature)
     return
   }
@@ -100,6 +101,10 @@ pub fn remove_fitting(edit room: Room, exit: Id, fitting: Feature) {
   // A locked desk has no lock to remove, and stays locked.
   if not room.things[exit].is_exit() { return }
   set_feature(edit room.things[exit], fitting, false)
+  if fitting == :keyhole and room.things[exit].has_hinges() {
+    set_feature(edit room.things[exit], :no_keyhole, true)
+  }
+
   if fitting != :lock { return }
   for edit thing in room.things {
     if thing.found.place == :at(:in_lock, exit) { thing.found.place = :floor }

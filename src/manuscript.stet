@@ -74,6 +74,12 @@ fn Manuscript.apply_clause(edit self, statements: [Statement]) {
 
     if statement.fact is :absent | :denied {
       noun = statement.subject
+
+      // "There is no keyhole in the door" has to be remembered, even if the door is new.
+      if statement.fact is :denied and @is_keyhole_of_a_new_exit(noun) {
+        _ = @resolve(noun.owner[0], edit known)
+      }
+
       @remove(if statement.fact is :denied { @cut_by_denial(noun) } else { noun })
 
       // Removing a thing renumbers the others.
@@ -95,6 +101,13 @@ fn Manuscript.apply_clause(edit self, statements: [Statement]) {
   }
 
   @topic = topic
+}
+
+fn Manuscript.is_keyhole_of_a_new_exit(self, noun: Noun) -> Bool {
+  noun.meaning == :fitting(:keyhole)
+    and noun.owner is [owner]
+    and owner.meaning is :thing(:door | :window)
+    and @mentioned(owner).is_empty()
 }
 
 fn Manuscript.place_of(self, subject: Subject) -> Place? {
@@ -184,7 +197,7 @@ fn Manuscript.place_at(self, relation: Relation, anchor: Subject) -> Place {
 
 fn Manuscript.remove(edit self, noun: Noun) {
   var removed = List<Id>()
-  for subject in @mentioned(noun) {
+  for subject in @cut_with(noun) {
     if subject is :fitting(exit, fitting) {
       furnish.remove_fitting(edit @room, exit, fitting)
     } else if subject == :puddle {
@@ -203,6 +216,21 @@ fn Manuscript.remove(edit self, noun: Noun) {
     @topic.clear()
     @latest.clear()
   }
+}
+
+// She assumes that a lock takes a key from outside, so a keyhole can be cut that was never
+// mentioned. "The keyhole" is then that of "the lock".
+fn Manuscript.cut_with(self, noun: Noun) -> List<Subject> {
+  subjects = @mentioned(noun)
+  if noun.meaning != :fitting(:keyhole) or not noun.owner.is_empty() { return subjects }
+  if noun.article != :every and not subjects.is_empty() { return subjects }
+  exits = if noun.article == :every {
+    @room.ids_where(thing => thing.has_hinges())
+  } else {
+    @owners(noun, :lock)
+  }
+
+  exits.map(exit => Subject.fitting(exit, :keyhole))
 }
 
 // Whether "there is no ..." cuts something, and doesn't just deny how it's described.

@@ -698,3 +698,10 @@ test "a locked desk has no lock to speak of" {
   expect scene("The door is locked. The desk is locked. The key is in the lock")
     == "The door is locked. The desk is locked and heavy. The key is in the lock of the door."
 }
+
+test "she shows that there's no keyhole after what an exit does have, if it has a lock" {
+  door = "The door has a gap and no keyhole. It opens inwards"
+  expect scene(door) == "The door is shut. It has a gap under it. It opens inwards."
+  expect scene("{door}. It has a lock")
+    == "The door is shut. It has a lock and a gap under it. It has no keyhole. It opens inwards."
+}

@@ -219,7 +219,8 @@ fn World.can_fasten(self, room: Room, exit: Id, fastening: Fastening) -> Bool {
 
 fn World.works(self, room: Room, exit: Id, fastening: Fastening, means: Means) -> Bool {
   match means {
-    :key(key) => fastening == :lock and @can_insert(room, key, exit)
+    :key(key) =>
+      fastening == :lock and @can_insert(room, key, exit) and not room.things[exit].has(:no_keyhole)
     :spring => fastening == :lock and not room.things[exit].has(:deadlock)
     :jolt => fastening == :latch and not room.is_quiet
     :arm => room.things[exit].has(:letterbox) and (fastening != :lock or @can_turn_key(room, exit))
