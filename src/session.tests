@@ -226,3 +226,9 @@ test "he can't lock a door that has no keyhole with a key from outside" {
   expect answer_to(lines + ["The door has a keyhole."])
     == "- The door is locked. It has a keyhole. The lock needs a key."
 }
+
+test "he can't shake a key loose under a rug" {
+  room = "The door is locked. The lock needs a key. The door has a gap. There is string."
+  expect answer_to([room, "The key is under the rug.", "send"])
+    .contains("Where I stick is in leaving the key under the rug.")
+}
