@@ -195,11 +195,13 @@ spec fn can_steer(room: Room, world: World, id: Int, hole: Hole, to: Place) -> B
     and not is_hidden(room, to, room.things.size)
 }
 
-// Whether the place is in or behind something, going from one thing to the next this many times.
+// Whether the place is in or behind something, or under scenery, going from one thing to the next
+// this many times.
 pub spec fn is_hidden(room: Room, place: Place, removes: Int) -> Bool {
   if removes <= 0 { return false }
   :at(relation, anchor) = place else return false
   relation is :inside | :behind
+    or (relation == :under and is_a(room, anchor, :scenery))
     or (room.things.get(anchor) is some(thing) and is_hidden(room, thing.found.place, removes - 1))
 }
 

@@ -251,8 +251,9 @@ fn View.is_in_sight(self, place: Place) -> Bool {
 }
 
 fn View.is_screened(self, place: Place) -> Bool {
-  place is :at(relation, id)
-    and (relation is :inside | :behind or @is_screened(@room.things[id].found.place))
+  :at(relation, id) = place else return false
+  (relation, @kind(id)) is (:inside | :behind, _) | (:under, :scenery)
+    or @is_screened(@room.things[id].found.place)
 }
 
 // Exits

@@ -52,6 +52,25 @@ test "nothing reaches a place that's shut away, however many things lie between"
   expect method("{room} The shelf is {each("in", "behind")} the cupboard.") == "none"
 }
 
+test "no rod or string gets a thing under scenery, however many things lie between" {
+  tool = each("The thief has a poker.", "The thief has a cord.")
+  (place, is_in_the_open) = each(
+    ("under the rug", false),
+    ("under the table", true),
+    ("on the rug", true),
+    ("by the rug", true),
+  )
+  for key in ["", "on the tray. The tray is", "by the vase. The vase is on the tray. The tray is"] {
+    room = "{locked} {tool} There is a ventilator. The key is {key} {place}."
+    expect (key, method(room) != "none") == (key, is_in_the_open)
+  }
+}
+
+test "he can still put a key under a rug by hand" {
+  expect method("{locked} The iron key is under the rug. The gold key is outside.")
+    .contains("put the iron key under the rug")
+}
+
 test "nothing comes out of a locked thing or goes into it, however many things lie between" {
   holder = each("cupboard", "safe")
   for need in [
