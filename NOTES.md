@@ -11,8 +11,7 @@
 - **Should she refuse words that she doesn't know?** We let them name a thing, so "an imaginary key"
   and "hardly any string" are there for him to use, and "no windows left" cuts nothing. Refusing them
   would also refuse "a rusty key", unless she had a list of harmless words.
-- **Can a key be steered under a rug?** She knows nothing of scenery's shape, so a rod or a ropeway
-  gets a key under it, and a string can be looped round it. Both could be kept to furniture.
+- **Can a string be looped round a rug?** She knows nothing of scenery's shape, so it can.
 - **Is a key that's in the lock turned "from inside", even if he is outside?** We take it that it is.
   So with no keyhole he can still turn it with a pin and a string, or an arm through the letterbox.
 - **Is ice an ingenious step if he stands on it only to thread a high hole?** We take it that it
@@ -30,7 +29,8 @@
 8. A sentence that denies a description never cuts a thing that has another name, nor any fitting.
 9. She never uses an object that I mentioned only to say that it isn't there.
 10. Whatever room she has accepted, `send` gets a letter, and the game goes on.
-11. No escape takes a thing out of something locked or puts one into it.
+11. No escape takes a thing out of something locked or puts one into it, or steers a thing under
+    scenery.
 12. No escape locks an exit from outside with a key when I've said that it has no keyhole.
 
 ## Other rules that a writer would notice
@@ -58,8 +58,8 @@
 - A plain "There is no keyhole" is of every door and window that's then in the room. If no keyhole
   was mentioned, "Remove the keyhole" means that of "the lock". "There is no keyhole in the door"
   puts a door in the room if there's none, as "The door has no keyhole" does.
-- No rod or string gets a thing to a place that's in or behind something, even at several removes,
-  such as a tray on a shelf in a cupboard.
+- No rod or string gets a thing to a place that's in or behind something, or under scenery, even at
+  several removes, such as a tray on a shelf in a cupboard. That includes a table under a lamp.
 - Furniture and scenery can be "locked" and "unlocked". What's in a locked thing stays there, at any
   remove, and nothing joins it. No key opens it, and what's on or under it is free. It has no lock
   to speak of, so "The desk has no lock" leaves it locked. She shows "locked" first.

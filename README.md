@@ -35,7 +35,8 @@ from the start, and the program would stop sooner than send one that's refused.
   threaded earlier, or ice that he stands on or leaves to melt. No tool is in two contraptions.
 - A thing moves only if he can reach it, if it goes through a hole that it fits, if it's light
   furniture on a string, or if the ice lets it down. Nothing that's nailed down moves, and nothing
-  is steered round a chimney, or to a place that's in or behind something.
+  is steered round a chimney, or to a place that you put in or behind something, or under scenery,
+  at any remove.
 - Nothing comes out of locked furniture or scenery, or goes into it, at any remove.
 - He climbs only furniture or ice that isn't rickety, and threads a high hole only if one stands by it.
 - He gets out only by an open door, window or chimney that isn't barred or narrow, and by a high one

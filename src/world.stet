@@ -264,6 +264,7 @@ fn World.is_exposed(self, room: Room, place: Place) -> Bool {
 }
 
 // A tray on a shelf in a cupboard is in the cupboard. Such a chain names each thing at most once.
+// She knows nothing of scenery's shape, so there may be no space under it.
 fn is_shut_away(room: Room, place: Place) -> Bool {
   claim result == laws.is_hidden(room, place, room.things.size)
   claim result or not laws.is_locked_in(room, place, room.things.size)
@@ -276,13 +277,14 @@ fn is_shut_away(room: Room, place: Place) -> Bool {
 
     :at(relation, anchor) = support else return false
     if relation is :inside | :behind { return true }
+    if relation == :under and room.things[anchor].kind == :scenery { return true }
     support = room.things[anchor].found.place
   }
 
   false
 }
 
-// The same goes for a locked cupboard, which keeps out his hands as well.
+// What's in a locked cupboard, by such a chain, is out of reach of his hands as well.
 fn is_locked_away(room: Room, place: Place) -> Bool {
   claim result == laws.is_locked_in(room, place, room.things.size)
 

@@ -28,7 +28,8 @@ const contents: List<Text> = [
 const places: List<Text> = [
   "on the floor", "in the corner", "in the middle", "outside", "missing", "in the door",
   "in the window", "by the door", "against the door", "under the skylight", "under the chair",
-  "on the desk", "behind the desk", "in the vase", "on the tray", "in the desk", "by the tray", "under the vase",
+  "on the desk", "behind the desk", "in the vase", "on the tray", "in the desk", "by the tray",
+  "under the vase",
 ]
 
 type Dice { rng: random.Rng }
