@@ -232,3 +232,10 @@ test "he can't shake a key loose under a rug" {
   expect answer_to([room, "The key is under the rug.", "send"])
     .contains("Where I stick is in leaving the key under the rug.")
 }
+
+test "a hidden door is a second door" {
+  lines: List<Str> = ["The door is bolted.", "There is a hidden door."]
+  expect answer_to(lines) == "- The hidden door is shut."
+  expect answer_to(lines + ["send"]).contains("He walked out through the hidden door.")
+  expect answer_to(["The key is hidden in the vase."]).starts_with("- The key is in the vase.")
+}
