@@ -705,3 +705,54 @@ test "she shows that there's no keyhole after what an exit does have, if it has 
   expect scene("{door}. It has a lock")
     == "The door is shut. It has a lock and a gap under it. It has no keyhole. It opens inwards."
 }
+
+test "before a noun, 'hidden' is part of its name, as 'secret' is" {
+  noun = each("door", "key", "string", "chair", "box", "light", "bolt", "block of ice")
+  setting = each("There is a window", "The door is bolted. There is a {noun}")
+  for before_it in ["", "locked", "old"] {
+    for after_it in ["", "locked", "old", "boarded up", "locked and bolted"] {
+      phrase = "{before_it} secret {after_it} {noun}"
+      for sentence in [
+        "There is a {phrase}",
+        "There is {phrase}",
+        "The {phrase} is in the corner",
+        "{phrase} is in the room",
+        "The pin is by the {phrase}",
+        "The thief has another {phrase}",
+        "There is no {phrase}",
+        "Remove the {phrase}",
+      ] {
+        expected = reply(written(setting), sentence).replace("secret", "hidden")
+        expect (sentence, reply(written(setting), sentence.replace("secret", "hidden")))
+          == (sentence, expected)
+      }
+    }
+  }
+}
+
+fn reply(take manuscript: Manuscript, sentence: Str) -> Text {
+  match outcome(manuscript, sentence) {
+    :taken(room) => describe.scene(room).join(" ")
+    :refused(message) => message
+  }
+}
+
+test "anywhere else, 'hidden' adds nothing" {
+  before = written("The door is locked. There is a pin")
+  for spot in spots + ["next to the bed", "in his pocket", "here", ""] {
+    for opening in ["The key is", "There is a key", "There is an owl", "The thief has a cord"] {
+      expect reply(before, "{opening} hidden {spot}") == reply(before, "{opening} {spot}")
+    }
+  }
+
+  for sentence in [
+    "The window is hidden high up",
+    "There is a window hidden out of reach and barred",
+    "The thief has hidden the key in the vase",
+    "The thief has hidden his key in the vase",
+    "The thief has hidden two keys",
+    "There is no pin hidden",
+  ] {
+    expect reply(before, sentence) == reply(before, sentence.replace("hidden", ""))
+  }
+}
