@@ -74,6 +74,7 @@
 - A description of several words can be written with spaces or hyphens. Several can come before a
   noun, as in "a locked and bolted door". One that can't be said of the thing only names it. But one
   that would shut, fasten or seal an exit or a fitting, as in "a blocked keyhole", is refused then.
+- "Hidden" before a noun is part of its name, as "secret" is. Anywhere else it adds nothing.
 - An exit has at most one lock, one bolt and one latch, so "two bolts" and "another bolt" are
   refused. So are "the window's latch" and "the front lock": she asks for "the lock of the door".
 - An exit's name leaves out words that mean open, shut, fastened, barred or sealed. Other names keep

@@ -191,7 +191,6 @@ const rewordings: List<(Text, Text)> = [
   ("only", ""),
   ("lying", ""),
   ("standing", ""),
-  ("hidden", ""),
   ("for a man", ""),
   ("to climb", ""),
   ("have", "has"),
@@ -257,7 +256,32 @@ pub fn split(sentence: Str) -> List<Text> {
   // Each word has a space of its own on both sides, so that neighbors can both be replaced.
   var text = " {words.join("  ")} "
   for (phrase, standard) in rewordings { text = text.replace(spaced(phrase), spaced(standard)) }
-  text.words().map(word => Text(word))
+  without_idle_hidden(text.words().map(word => Text(word)))
+}
+
+// "Hidden" names a thing in "a hidden door", and adds nothing in "the key is hidden in the vase".
+fn without_idle_hidden(words: [Text]) -> List<Text> {
+  var kept = List<Text>()
+  for at, word in words {
+    if word != "hidden" or leads_to_a_noun(words[at + 1..]) { kept.push(word) }
+  }
+
+  kept
+}
+
+fn leads_to_a_noun(words: [Text]) -> Bool {
+  // A window may be "hidden high up", or be "a hidden high window".
+  height = match words {
+    ["out", "of", "reach", ..] => 3
+    ["high", "up", ..] => 2
+    ["high" | "low", ..] => 1
+    else => 0
+  }
+
+  next = words.get(height) else return false
+  not ends_a_name(next)
+    and not numbers.has(next)
+    and next is not ("missing" | "here" | "anywhere" | "away" | "somewhere" | "his" | "its" | "it")
 }
 
 fn spaced(phrase: Str) -> Text {
