@@ -239,3 +239,15 @@ test "a hidden door is a second door" {
   expect answer_to(lines + ["send"]).contains("He walked out through the hidden door.")
   expect answer_to(["The key is hidden in the vase."]).starts_with("- The key is in the vase.")
 }
+
+test "'there are no windows left' cuts the window, but 'no window seat' doesn't" {
+  room = "The door is bolted. There is a window. There is string. There is a magnet and a poker."
+  (denial, answer) = each(
+    ("There are no windows left.", "- Cut: the window."),
+    ("There is no string anywhere.", "- Cut: the string."),
+    ("There is no magnet here.", "- Cut: the magnet."),
+    ("There is no poker at all.", "- Cut: the poker."),
+    ("There is no window seat.", "- That changes nothing."),
+  )
+  expect answer_to([room, denial]) == answer
+}
