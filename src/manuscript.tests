@@ -756,3 +756,39 @@ test "anywhere else, 'hidden' adds nothing" {
     expect reply(before, sentence) == reply(before, sentence.replace("hidden", ""))
   }
 }
+
+test "a denial means the same with 'left', 'here', 'anywhere' or 'at all' at its end" {
+  before = crowded_manuscript(each(0..2))
+  ending = each("left", "here", "anywhere", "at all", "left anywhere at all", "here, at all")
+  phrases = deniable + [
+    "keys",
+    "keyhole",
+    "box",
+    "piece of string",
+    "chest of drawers",
+    "spring lock",
+    "iron bolt",
+    "locked and bolted door",
+    "gap under the side door",
+    "key hidden",
+  ]
+  for denial in denials + ["The side door has no", "The thief has no", "There is a hatch with no"] {
+    for phrase in phrases {
+      for rest in ["", "and no chair", ", but there is a vent"] {
+        sentence = "{denial} {phrase} {ending} {rest}"
+        expect (sentence, outcome(before, sentence))
+          == (sentence, outcome(before, "{denial} {phrase} {rest}"))
+      }
+    }
+  }
+}
+
+test "anywhere else, those words can be in a name" {
+  (text, left) = each(
+    ("There is a left window and a right window. There is no left window", "right window"),
+    ("There is a window. There is no window left open", "window"),
+    ("There is a window and a left. There is no left", "window"),
+    ("There is no window and a top left", "top left"),
+  )
+  expect written(text).room.things.map(thing => thing.name) == [Text(left)]
+}
