@@ -9,7 +9,7 @@
 - **Can a string be led out through a hole that's high up?** We take it that he needs something to
   stand on, and can't throw it. From outside he can reach any exit, as nothing rules that out.
 - **Should she refuse words that she doesn't know?** We let them name a thing, so "an imaginary key"
-  and "hardly any string" are there for him to use, and "no windows left" cuts nothing. Refusing them
+  and "hardly any string" are there for him to use. Refusing them
   would also refuse "a rusty key", unless she had a list of harmless words.
 - **Can a string be looped round a rug?** She knows nothing of scenery's shape, so it can.
 - **Is a key that's in the lock turned "from inside", even if he is outside?** We take it that it is.

@@ -23,6 +23,11 @@ is no spring lock". After each line she shows what she understood. `help` lists 
 phrases that she knows, and the other commands are `look`, `undo`, `new`, `hint` and `quit`. Nothing
 is saved.
 
+A word that she doesn't know is taken for a name, or part of one. At the end of a denial, "left",
+"here", "anywhere" and "at all" add nothing, so "There are no windows left" cuts the windows. With any
+other word there she takes you to mean something else: "There is no window seat" cuts no window, and
+nor does "There are no windows remaining".
+
 ## What's proved, and what isn't
 **Checked on every run.** Her search isn't proved. Before she sends an escape, a referee replays it
 from the start, and the program would stop sooner than send one that's refused.

@@ -30,7 +30,12 @@ pub data Statement { subject: Noun, fact: Fact }
 
 pub type Clause = statements(List<Statement>) | quiet(Bool)
 
-type Parser { words: List<Text>, at: Size = 0, statements: List<Statement> = [] }
+type Parser {
+  words: List<Text>,
+  at: Size = 0,
+  statements: List<Statement> = [],
+  is_denying: Bool = false,  // while it reads the noun after "no"
+}
 
 pub fn parse(sentence: Str) -> List<Clause> {
   all = words.split(sentence)
@@ -173,7 +178,7 @@ fn Parser.items(edit self, owner: Noun?) {
     is_denied = @accept_any(["no", "not"])
     follows_has = @at > 0 and @words[@at - 1] == "has" and @words[0] != "with"
     has_article = words.is_article(@peek(1))
-    var item = @noun()
+    var item = if is_denied { @denied_noun() } else { @noun() }
     if follows_has and not has_article and is_an_event(item) { fail no_verb() }
     if (is_denied or item.meaning is :fitting(_)) and owner is some(holder) {
       item.owner = [holder]
@@ -206,6 +211,29 @@ fn Parser.items(edit self, owner: Noun?) {
 
     if owner is none { previous = item }
     if not @accept_connectives() { return }
+  }
+}
+
+fn Parser.denied_noun(edit self) -> Noun {
+  @is_denying = true
+  noun = @noun()
+  @is_denying = false
+  @at += @idle_ending()
+  noun
+}
+
+// How many words come next that end a denial and add nothing to it, as "left at all" does.
+fn Parser.idle_ending(self) -> Size {
+  var at = @at, end = @at
+  loop {
+    if @words.get(at) == "," { at += 1 }
+    at += match @words[at..] {
+      ["left" | "here" | "anywhere", ..] => 1
+      ["at", "every", ..] => 2  // "All" has been reworded by now.
+      else => return end - @at
+    }
+
+    if words.is_connective(@words.get(at) else "and") { end = at }
   }
 }
 
@@ -398,6 +426,7 @@ fn Parser.name(edit self) -> List<Text> {
     follows_a_noun = name.last() is some(last) and words.meaning_of(last) is not none
     is_adjective = @quality() is not none
     if word == "missing" or (follows_a_noun and is_adjective) { break }
+    if @is_denying and not name.is_empty() and @idle_ending() > 0 { break }
     if is_adjective {
       name.append(@adjectives())
     } else {

@@ -270,15 +270,15 @@ fn without_idle_hidden(words: [Text]) -> List<Text> {
 }
 
 fn leads_to_a_noun(words: [Text]) -> Bool {
-  // A window may be "hidden high up", or be "a hidden high window".
-  height = match words {
+  // These settle nothing, since a window may be "hidden high up", or be "a hidden high window".
+  undecided = match words {
     ["out", "of", "reach", ..] => 3
     ["high", "up", ..] => 2
-    ["high" | "low", ..] => 1
+    ["high" | "low" | "left", ..] => 1
     else => 0
   }
 
-  next = words.get(height) else return false
+  next = words.get(undecided) else return false
   not ends_a_name(next)
     and not numbers.has(next)
     and next is not ("missing" | "here" | "anywhere" | "away" | "somewhere" | "his" | "its" | "it")
