@@ -1,21 +1,13 @@
 # Notes
 
 ## Open questions about the spec
-- **Are "missing" and "outside" descriptions?** We take them to be places, like "in the corner", so
-  "There is a missing key" is refused.
-- **What does a denial of several descriptions mean?** We take "There is no open small window" to be
-  only about windows that are both. It denies the descriptions that aren't in the window's name, so
-  it shuts "the small window" and leaves it narrow.
-- **Can a string be led out through a hole that's high up?** We take it that he needs something to
-  stand on, and can't throw it. From outside he can reach any exit, as nothing rules that out.
-- **Should she refuse words that she doesn't know?** We let them name a thing, so "an imaginary key"
-  and "hardly any string" are there for him to use. Refusing them
-  would also refuse "a rusty key", unless she had a list of harmless words.
-- **Can a string be looped round a rug?** She knows nothing of scenery's shape, so it can.
 - **Is a key that's in the lock turned "from inside", even if he is outside?** We take it that it is.
   So with no keyhole he can still turn it with a pin and a string, or an arm through the letterbox.
-- **Is ice an ingenious step if he stands on it only to thread a high hole?** We take it that it
-  isn't, so that method is rejected as string.
+- **Is "the locked desk" the desk that's there already?** We keep the word in its name, as for any
+  description of furniture. So after "The key is in the desk" it's a second desk, and speaking of
+  "the locked desk" locks it again after "The desk is unlocked".
+- **Should "standing" and "lying" be part of a name, as "hidden" is?** We still drop them, so "a
+  standing desk" is the desk that's there already.
 
 ## Rules that must always hold
 1. Every escape that she proposes can be carried out, one step after another.
@@ -50,6 +42,7 @@
 - A sentence gives a thing one place, so "in the vase on the table" is refused. "On the floor" and
   "in the room" can go with a place that's part of them.
 - A thing that's "missing" or "gone" is with the thief, who begins and ends with it.
+- "Missing" and "outside" are places and not descriptions, so "There is a missing key" is refused.
 - Any key fits any lock, unless the writer says that it doesn't. A key in a lock keeps other keys
   out and blocks the keyhole. It's always on the inside.
 - A key locks an exit from outside unless its keyhole was denied or removed, and none was given
@@ -63,7 +56,10 @@
 - Furniture and scenery can be "locked" and "unlocked". What's in a locked thing stays there, at any
   remove, and nothing joins it. No key opens it, and what's on or under it is free. It has no lock
   to speak of, so "The desk has no lock" leaves it locked. She shows "locked" first.
-- He leads a string out through a high hole only while something that bears him stands by it.
+- He leads a string out through a high hole only while something that bears him stands by it. He
+  can't throw it. From outside he can reach any exit.
+- Ice that he stands on only to thread a hole isn't ingenious, so that method is rejected as string.
+- A string can be looped round any furniture or scenery that isn't locked away.
 - There's at most one block of ice and one puddle. The ice melts last, after he has gone.
 - A later sentence overrules an earlier one. But "a key" never moves a key that has a place: she
   asks for "the key" or "another key". A key that was said to be on the floor has a place.
@@ -83,6 +79,10 @@
   such thing or fitting, or only for the fitting of the exit that's named. So it's refused where "is
   not" would be, and changes nothing if there's none. But if its words are exactly a thing's name,
   or the plural of it, that thing is cut.
+- "There is no open small window" is only about windows that are both. It denies the descriptions
+  that aren't in the window's name, so it shuts "the small window" and leaves it narrow.
+- A denial is "There is no ..." or "... has no ...", in any of their forms. Only that can end in
+  "left", "here", "anywhere" or "at all", so "The door is not locked at all" is refused.
 - Denying a fitting with any other word ("no other lock", "no rusty bolt") is refused: "I can't tell
   one lock from another." A plain "has no bolt", and "Remove ...", cut it.
 - A plain "There is no window", or "There aren't any windows", cuts every one, and so it does for a
@@ -95,6 +95,7 @@
   "lack" or a word like "didn't" in a name.
 - A thing can be named with no verb, as in "A rusty key". But "The thief lost his string" is refused:
   "I can't find a verb that I know." So are "The door has been locked" and "The key has vanished".
+- Unknown words name a thing, so "an imaginary key" and "hardly any string" are there for him to use.
 - An unknown noun is scenery, which things can be on, in or by. She says so when it's added.
 - Exits have no position, and only portable things can be outside.
 - Methods are ranked by how many ingenious tricks they have, then by the total wit of their tricks

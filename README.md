@@ -50,8 +50,8 @@ from the start, and the program would stop sooner than send one that's refused.
 - A fastening is undone only from inside, and done up only if the room has it and the exit is shut.
   A lock that needs a key turns only with one that fits. No magnet draws a brass bolt, and no latch
   is thumped down if nobody heard a sound.
-- No key of his locks an exit from outside if it's known to have no keyhole. One that's in the lock,
-  on the inside, can still be turned.
+- He puts no key in from outside to lock an exit that's known to have no keyhole. One that's in the
+  lock already, on the inside, can still be turned.
 - At the end he is outside, every exit is open, shut and fastened as described, and every thing is
   in its place. NOTES.md says how loosely a place is read. Furniture that something is by, under or
   behind is exactly where it began. The ice has melted just when there's a puddle, and just where.
@@ -81,7 +81,9 @@ from the start, and the program would stop sooner than send one that's refused.
 - That she knows an exit to have no keyhole once you've denied or removed it, until you give it one.
 - That a thing which you deny is cut, and isn't added, in the wordings that she knows. An unknown
   word can be part of a name, so "an imaginary key" is a key.
-- That `send` always gets a letter, which is tried on thousands of random rooms.
+- That `send` always gets a letter, which is tried on 2,000 random rooms.
+- That "locked" locks the furniture or scenery that you meant, and that "hidden" names a thing only
+  before a noun.
 - That when she finds nothing, she never calls the room impossible.
 
 ## Where things are
