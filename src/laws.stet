@@ -225,15 +225,6 @@ pub spec fn is_locked_in(room: Room, place: Place, removes: Int) -> Bool {
       or is_locked_in(room, thing.found.place, removes - 1))
 }
 
-// So whatever is steered into the open isn't steered into anything locked.
-pub proof fn locked_in_is_hidden(room: Room, place: Place, removes: Int) {
-  claim if is_locked_in(room, place, removes) { is_hidden(room, place, removes) }
-
-  if removes > 0 and place is :at(_, anchor) and room.things.get(anchor) is some(thing) {
-    locked_in_is_hidden(room, thing.found.place, removes - 1)
-  }
-}
-
 // He climbs only what will bear him, and rigs only what he can get at.
 pub spec fn keeps_within_reach(room: Room, was: World, action: Action, now: World) -> Bool {
   has_footing = now.thief == was.thief

@@ -269,7 +269,6 @@ fn is_shut_away(room: Room, place: Place) -> Bool {
   claim result == laws.is_hidden(room, place, room.things.size)
   claim result or not laws.is_locked_in(room, place, room.things.size)
 
-  proof laws.locked_in_is_hidden(room, place, room.things.size)
   var support = place
   for passed in 0..room.things.size {
     invariant laws.is_hidden(room, place, room.things.size)
