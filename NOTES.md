@@ -1,13 +1,9 @@
 # Notes
 
 ## Open questions about the spec
-- **Is a key that's in the lock turned "from inside", even if he is outside?** We take it that it is.
-  So with no keyhole he can still turn it with a pin and a string, or an arm through the letterbox.
-- **Is "the locked desk" the desk that's there already?** We keep the word in its name, as for any
-  description of furniture. So after "The key is in the desk" it's a second desk, and speaking of
-  "the locked desk" locks it again after "The desk is unlocked".
-- **Should "standing" and "lying" be part of a name, as "hidden" is?** We still drop them, so "a
-  standing desk" is the desk that's there already.
+- **What makes one rewrite "the shortest"?** We count sentences, and then letters.
+- **Does `new` withdraw an offer that was made for an empty room?** We take it that it does, though
+  the room is just as empty afterwards.
 
 ## Rules that must always hold
 1. Every escape that she proposes can be carried out, one step after another.
@@ -24,6 +20,12 @@
 11. No escape takes a thing out of something locked or puts one into it, or steers a thing under
     scenery.
 12. No escape locks an exit from outside with a key when I've said that it has no keyhole.
+13. If I agree to a rewrite, she takes every sentence of it, and `send` then gets the speech that I
+    asked for, by the usual rules.
+14. A rewrite has no idle sentence, and cuts none of my things but a rod, tweezers, a fitting or the
+    puddle.
+15. My room changes only when I write, agree, undo or begin anew, and `agree` never applies an offer
+    that was made for a different room.
 
 ## Other rules that a writer would notice
 - The escape begins with the scene that's found, but with the thief inside it and the ice whole, so
@@ -48,6 +50,8 @@
 - A key locks an exit from outside unless its keyhole was denied or removed, and none was given
   since. That outlasts the lock. A key still works from inside, and a spring lock still catches. If
   the exit has a lock, she shows "It has no keyhole." after whatever it does have.
+- A key that's in the lock is turned "from inside", even if he is outside. So with no keyhole he can
+  still turn it with a pin and a string, or an arm through the letterbox.
 - A plain "There is no keyhole" is of every door and window that's then in the room. If no keyhole
   was mentioned, "Remove the keyhole" means that of "the lock". "There is no keyhole in the door"
   puts a door in the room if there's none, as "The door has no keyhole" does.
@@ -56,6 +60,8 @@
 - Furniture and scenery can be "locked" and "unlocked". What's in a locked thing stays there, at any
   remove, and nothing joins it. No key opens it, and what's on or under it is free. It has no lock
   to speak of, so "The desk has no lock" leaves it locked. She shows "locked" first.
+- "Locked" stays in the name of furniture, as any description does. So after "The key is in the
+  desk", "the locked desk" is a second desk, and speaking of it locks it again.
 - He leads a string out through a high hole only while something that bears him stands by it. He
   can't throw it. From outside he can reach any exit.
 - Ice that he stands on only to thread a hole isn't ingenious, so that method is rejected as string.
@@ -71,6 +77,7 @@
   noun, as in "a locked and bolted door". One that can't be said of the thing only names it. But one
   that would shut, fasten or seal an exit or a fitting, as in "a blocked keyhole", is refused then.
 - "Hidden" before a noun is part of its name, as "secret" is. Anywhere else it adds nothing.
+- "Standing" and "lying" are dropped from a name, so "a standing desk" is the desk.
 - An exit has at most one lock, one bolt and one latch, so "two bolts" and "another bolt" are
   refused. So are "the window's latch" and "the front lock": she asks for "the lock of the door".
 - An exit's name leaves out words that mean open, shut, fastened, barred or sealed. Other names keep
@@ -105,3 +112,17 @@
   of work, about a second's worth, and says so.
 - A blank line sends the draft if it has changed, and so does the end of the input. `quit` doesn't.
 - The game goes on after a speech. `new` clears the room, and keeps the count of methods found.
+- `rewrite METHOD` says "It needs nothing. Send it." if the room earns that speech. Else it's her
+  P.S., if that alone would earn it. Else it's her hint without its idle sentences, if that would.
+  Otherwise the choice is hers. A sentence is idle if the rest earn the speech without it.
+- Plain `rewrite` does the same for any method that hasn't been found, and where the choice is hers
+  it's the shortest of theirs. With all six found, it's a `hint`.
+- A rewrite's sentences are short and plain. They add, move and describe things, and cut only what
+  rule 14 allows.
+- She has a rewrite for every method in any room of up to twelve things, whatever their names. In a
+  larger one she may say that she can't see one. Either way she answers within ten seconds.
+- Asking for a rewrite counts as no draft and no method found. The same room and the same methods
+  found always get the same answer.
+- An offer is a rewrite, a hint's "try adding" or a P.S.'s "You might try". It stands until the room
+  changes, even in a way that `look` doesn't show, or until she makes another. Undoing the change
+  doesn't bring it back. `agree` is the same as typing it on one line.
