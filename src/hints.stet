@@ -4,18 +4,23 @@ import ./manuscript { Manuscript }
 import ./room { Kind, Room }
 import ./search
 
-// She tries each suggestion on a copy of the manuscript, and only passes on one that works.
-pub fn hint(manuscript: Manuscript, discoveries: [Trick]) -> Text {
-  if ingenious_trick(manuscript.room) is none {
-    for suggestion in suggestions(manuscript.room) {
-      // It doesn't suit this room.
-      trial = revised(copy manuscript, suggestion) catch _ { continue }
-      if ingenious_trick(trial.room) is some(trick) and not discoveries.has(trick) {
-        return "Between ourselves, try adding: \"{suggestion.join(". ")}.\""
-      }
+// Sentences to add, for a method that the writer hasn't found. She tries each suggestion on a copy
+// of the manuscript, and only passes on one that works.
+pub fn addition(manuscript: Manuscript, discoveries: [Trick]) -> List<Text>? {
+  if ingenious_trick(manuscript.room) is not none { return none }
+  for suggestion in suggestions(manuscript.room) {
+    // It doesn't suit this room.
+    trial = revised(copy manuscript, suggestion) catch _ { continue }
+    if ingenious_trick(trial.room) is some(trick) and not discoveries.has(trick) {
+      return suggestion
     }
   }
 
+  none
+}
+
+// What she says if she has nothing to add.
+pub fn next_riddle(discoveries: [Trick]) -> Text {
   riddles = Trick.all.filter(trick => not discoveries.has(trick)).filter_map(trick => riddle(trick))
   Text(riddles.first() else "You have had everything that I know. Go outside. Use the door.")
 }

@@ -9,11 +9,12 @@ test "a hint turns a dead end into an ingenious room" {
     ("The door is locked. The lock needs a key. The key is in the lock.", Trick.key_lever),
     ("The door is locked. The lock needs a key. The key is on the desk.", Trick.ropeway),
   )
-  suggestion = hint(written(room), []).split('"').get(1) else panic("nothing was suggested")
-  expect ingenious_trick(written("{room} {suggestion}").room) == trick
+  suggestion = addition(written(room), []) else panic("nothing was suggested")
+  expect ingenious_trick(written("{room} {suggestion.join(". ")}").room) == trick
 }
 
 test "otherwise it's a riddle, for a method that the writer hasn't found" {
-  expect hint(written("There is a door."), [:key_lever]) == riddle(:ropeway)
+  expect addition(written("There is a door."), [:key_lever]) is none
+  expect next_riddle([:key_lever]) == riddle(:ropeway)
   expect Trick.all.all(trick => trick.is_ingenious() == (riddle(trick) is not none))
 }

@@ -46,6 +46,7 @@ const help = """
   She uses nothing that you haven't mentioned, but assumes whatever you
   haven't ruled out.
   Commands: send (or a blank line), look, undo, new, hint, help, quit.
+    agree       Write down the sentences that she last offered.
   """
 
 pub type Session {
@@ -55,6 +56,7 @@ pub type Session {
   has_unsent_changes: Bool = false,
   last_method: List<Text> = [],
   discoveries: List<Trick> = [],
+  offer: Text? = none,  // the line that `agree` would write
   pub readonly is_over: Bool = false,
 }
 
@@ -72,7 +74,8 @@ pub fn Session.answer(edit self, line: Str) -> List<Text> {
       self = Session { discoveries: @discoveries }
       notes(["A fresh sheet of paper. The room is empty."])
     }
-    "hint" => notes([hints.hint(@manuscript, @discoveries)])
+    "hint" => @hint()
+    "agree" => @agree()
     "quit" | "exit" => {
       @is_over = true
       []
@@ -118,6 +121,9 @@ fn write_line(edit manuscript: Manuscript, line: Str) -> List<Text> {
 }
 
 fn Session.changes_since(edit self, before: Room) -> List<Text> {
+  // Not every change shows.
+  if before != @manuscript.room { @offer = none }
+
   changes = describe.changes(before, @manuscript.room)
   if not changes.is_empty() { @has_unsent_changes = true }
   changes
@@ -133,6 +139,23 @@ fn Session.undo(edit self) -> List<Text> {
   before = replace(edit @manuscript, Manuscript.new())
   for line in @revisions { _ = write_line(edit @manuscript, line) }
   notes(["Taken back: \"{undone.trim()}\""] + @changes_since(before.room))
+}
+
+fn Session.hint(edit self) -> List<Text> {
+  sentences =
+    hints.addition(@manuscript, @discoveries) else return notes([hints.next_riddle(@discoveries)])
+  @make_offer("Between ourselves, try adding", sentences)
+}
+
+fn Session.make_offer(edit self, preamble: Str, sentences: [Text]) -> List<Text> {
+  line = "{sentences.join(". ")}."
+  @offer = line
+  notes(["{preamble}: \"{line}\""])
+}
+
+fn Session.agree(edit self) -> List<Text> {
+  line = @offer else return notes(["I have nothing on offer."])
+  @write(line)
 }
 
 const padding = ascii_set(" \t\"")
@@ -151,6 +174,7 @@ fn Session.send(edit self) -> List<Text> {
         @discoveries.push_unique(trick)
         letters.acceptance(escape, trick) + [score(@discoveries.size)]
       } else {
+        if narrate.remedy(escape) is some(remedy) { @offer = remedy }
         letters.rejection(escape, draft, is_repeat: method == @last_method)
       }
     }

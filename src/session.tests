@@ -251,3 +251,53 @@ test "'there are no windows left' cuts the window, but 'no window seat' doesn't"
   )
   expect answer_to([room, denial]) == answer
 }
+
+const nothing_on_offer = "- I have nothing on offer."
+
+test "agreeing to a P.S. takes it, once" {
+  expect answer_to(["agree"]) == nothing_on_offer
+  lines: List<Str> = ["The door is locked.", "send", "Agree."]
+  expect answer_to(lines) == "- The door is locked. The lock needs a key."
+  expect answer_to(lines + ["agree"]) == nothing_on_offer
+  expect answer_to(lines + [""]).contains("In fact I never got him out at all.")
+}
+
+test "agreeing to a hint is the same as typing it on one line" {
+  hint = "There is a block of ice. The puddle is by the door. There is some string. There is a candlestick."
+  lines: List<Str> = ["The door is bolted.", "hint"]
+  expect answer_to(lines) == "- Between ourselves, try adding: \"{hint}\""
+  then: List<Str> = each([], [""], ["undo"], ["undo", "look"], ["It is in the corner."])
+  expect answer_to(lines + ["agree"] + then) == answer_to(lines + [hint] + then)
+}
+
+test "an offer stands while the room is the same" {
+  lines: List<Str> = ["The door is bolted.", "There is a door.", "hint"]
+  between: List<Str> = each(
+    ["Nobody has a key."],
+    ["The door is bolted."],
+    ["The bolt is iron.", "undo"],
+    ["look", "help"],
+    ["send"],
+  )
+  expect answer_to(lines + between + ["agree"]) == answer_to(lines + ["agree"])
+  expect answer_to(lines + ["agree"]).contains("The candlestick is on the floor.")
+}
+
+test "any change to the room withdraws an offer for good, even one that doesn't show" {
+  between: List<Str> = each(
+    ["There is a window."],
+    ["There is a window.", "undo"],
+    ["The door has no keyhole."],
+    ["undo"],
+    ["new", "The door is bolted."],
+  )
+  expect answer_to(["The door is bolted.", "hint"] + between + ["agree"]) == nothing_on_offer
+}
+
+test "a later offer replaces an earlier one, but a riddle doesn't" {
+  room = "The door is latched. There is ice. The puddle is by the door. There is string and a gap."
+  expect answer_to(["The door is latched.", "hint", "send", "agree"]) == "- Nobody heard a sound."
+  expect answer_to(["The door is latched.", "send", "hint", "agree"]).contains("The puddle is by")
+  expect answer_to([room, "hint"]).contains("A key left in the lock")
+  expect answer_to([room, "send", "hint", "agree"]) == "- Nobody heard a sound."
+}
