@@ -105,7 +105,7 @@ pub fn puzzlement(room: Room, draft: Size, nearest_miss: Loose?) -> List<Text> {
     "I have not found a way to get him out and leave the room as you describe it. {snag(room, nearest_miss)}",
     "Don't preen. I know only so many tricks, and there may well be a way that I missed. But I can't print a last chapter that I haven't found.",
     closing(draft),
-    "P.S. Give him something to work with. If you must, ask me for a \"hint\".",
+    "P.S. Give him something to work with. If you must, ask me for a \"hint\", or for a \"rewrite\".",
   ]
 }
 

@@ -7,6 +7,7 @@ import ./interest { Trick }
 import ./letters
 import ./manuscript { Manuscript }
 import ./narrate
+import ./rewrites
 import ./room { Room }
 import ./search
 
@@ -46,6 +47,9 @@ const help = """
   She uses nothing that you haven't mentioned, but assumes whatever you
   haven't ruled out.
   Commands: send (or a blank line), look, undo, new, hint, help, quit.
+    rewrite     Ask for sentences that earn a speech you haven't had, or name
+                the method: rewrite lever (the pin in the key), ropeway, or
+                with ice, step, latch, barricade or bolt.
     agree       Write down the sentences that she last offered.
   """
 
@@ -64,7 +68,11 @@ pub fn Session.new() -> Session { Session {} }
 
 // Returns the lines to print.
 pub fn Session.answer(edit self, line: Str) -> List<Text> {
-  match line.trim().trim_chars(sentence_ends).lower_ascii() {
+  command = line.trim().trim_chars(sentence_ends).lower_ascii()
+  words = command.split_in(word_ends).filter(word => not word.is_empty())
+  if words is ["rewrite", ..] { return @rewrite(words[1..]) }
+
+  match command {
     "" => @send_if_changed()
     "send" | "submit" | "done" => @send()
     "help" => help.lines().map(each => Text(each))
@@ -90,6 +98,7 @@ pub fn Session.send_if_changed(edit self) -> List<Text> {
 }
 
 const sentence_ends = ascii_set(".!;")
+const word_ends = ascii_set(" \t.!;,:")
 
 fn Session.write(edit self, line: Str) -> List<Text> {
   before = copy @manuscript
@@ -145,6 +154,34 @@ fn Session.hint(edit self) -> List<Text> {
   sentences =
     hints.addition(@manuscript, @discoveries) else return notes([hints.next_riddle(@discoveries)])
   @make_offer("Between ourselves, try adding", sentences)
+}
+
+table method_named(word: Str) -> Trick? {
+  "lever"     => :key_lever
+  "ropeway"   => :ropeway
+  "step"      => :ice_step
+  "latch"     => :ice_latch
+  "barricade" => :ice_barricade
+  "bolt"      => :ice_bolt
+  else        => none
+}
+
+// The words are those that follow "rewrite".
+fn Session.rewrite(edit self, words: [Str]) -> List<Text> {
+  aims: List<Trick> = if words.is_empty() {
+    Trick.all.filter(trick => trick.is_ingenious() and not @discoveries.has(trick))
+  } else if words is [word] and method_named(word) is some(method) {
+    [method]
+  } else {
+    return notes(["I can rewrite for lever, ropeway, step, latch, barricade or bolt."])
+  }
+
+  if aims.is_empty() { return @hint() }
+  match rewrites.rewrite(@manuscript, aims, @discoveries) {
+    :needless => notes(["It needs nothing. Send it."])
+    :sentences(sentences) => @make_offer("For a last chapter, try", sentences)
+    :unseen => notes(["I can't see a rewrite from here, though there may well be one."])
+  }
 }
 
 fn Session.make_offer(edit self, preamble: Str, sentences: [Text]) -> List<Text> {

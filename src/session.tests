@@ -301,3 +301,87 @@ test "a later offer replaces an earlier one, but a riddle doesn't" {
   expect answer_to([room, "hint"]).contains("A key left in the lock")
   expect answer_to([room, "send", "hint", "agree"]) == "- Nobody heard a sound."
 }
+
+const needless = "- It needs nothing. Send it."
+const methods_listed = "- I can rewrite for lever, ropeway, step, latch, barricade or bolt."
+const thawed = "There is a block of ice. There is a puddle by the door."
+
+fn offer_of(sentences: Str) -> Text { "- For a last chapter, try: \"{sentences}\"" }
+
+test "out of ideas, she mentions both the hint and the rewrite" {
+  expect answer_to(["The door is bolted.", "send"]).ends_with(
+    `P.S. Give him something to work with. If you must, ask me for a "hint", or for a "rewrite".`
+  )
+}
+
+test "a P.S. that's enough is the rewrite, and then the room needs nothing" {
+  lines: List<Str> = ["The door is latched. {thawed}", "rewrite"]
+  expect answer_to(lines) == offer_of("Nobody heard a sound.")
+  expect answer_to(lines + ["look"]) == answer_to([lines[0], "look"])
+  expect answer_to(lines + ["agree"]) == "- Nobody heard a sound."
+  expect answer_to(lines + ["agree", "rewrite"]) == needless
+  expect answer_to(lines + ["agree", "rewrite", "send"]).contains("I had taken the ice for a mere")
+  expect answer_to(lines + ["agree", "send", "rewrite latch"]) == needless
+  expect answer_to(lines + ["agree", "send", "rewrite"]) != needless
+}
+
+test "otherwise a hint that's enough is the rewrite, without its idle sentences" {
+  lines: List<Str> = ["The door is bolted. {thawed}", "hint", "rewrite bolt"]
+  expect answer_to(lines[..2]).contains(`"The puddle is by the door. There is some string.`)
+  expect answer_to(lines) == offer_of("There is some string. There is a candlestick.")
+
+  agreed = lines + ["send", "agree"]
+  expect answer_to(agreed) == "- The string is on the floor. - The candlestick is on the floor."
+  expect answer_to(agreed + [""]).contains("I have drawn this one out twice on my blotter")
+  expect answer_to(agreed + ["", "undo"])
+    == `- Taken back: "There is some string. There is a candlestick." - Cut: the string. - Cut: the candlestick.`
+  expect answer_to(agreed + ["", "undo", "agree"]) == nothing_on_offer
+}
+
+test "a rewrite is for the method that's named, whatever the capitals" {
+  locked = "The door is locked. The lock needs a key."
+  (room, command, sentences, remark) = each(
+    (
+      "{locked} The key is on the table. There is a gap under the door.",
+      "REWRITE Ropeway.",
+      "There is some string.",
+      "a small aerial railway",
+    ),
+    (
+      "The wardrobe is against the door. {thawed}",
+      "rewrite barricade",
+      "The door opens inwards.",
+      "furniture that moves in the night",
+    ),
+    (
+      "{locked} The key is in the lock. There is string.",
+      "rewrite  lever",
+      "There is a hairpin. There is a gap under the door.",
+      "a key that turns itself",
+    ),
+  )
+  expect answer_to([room, command]) == offer_of(sentences)
+  expect answer_to([room, command, "rewrite string", "agree", "send"]).contains(remark)
+
+  asked: List<Str> = [room, command]
+  change: List<Str> = each(["There is a window."], ["There is a window.", "undo"], ["new"])
+  expect answer_to(asked + change + ["agree"]) == nothing_on_offer
+}
+
+test "with any other words after 'rewrite', she lists the methods" {
+  command = each("rewrite the butler", "rewrite string", "rewrite bolt now", "Rewrite, please.")
+  expect answer_to(["The door is bolted.", command]) == methods_listed
+}
+
+test "asking for a rewrite counts as no draft and no method found" {
+  room = each("The door is latched. {thawed}", ropeway)
+  expect answer_to([room, "rewrite", "rewrite latch", ""]) == answer_to([room, ""])
+  expect answer_to([room, "", "rewrite", ""]) == ""
+}
+
+test "with all six methods found, a plain rewrite is a hint" {
+  var session = Session { discoveries: Trick.all.filter(trick => trick.is_ingenious()) }
+  _ = session.answer(each("The door is bolted.", ropeway))
+  expect session.answer("rewrite")
+    == ["  - You have had everything that I know. Go outside. Use the door."]
+}
