@@ -3,6 +3,7 @@ import ./hints
 import ./interest { Trick }
 import ./manuscript { Manuscript }
 import ./narrate
+import ./plots
 import ./room { Room }
 import ./search
 
@@ -25,7 +26,20 @@ pub fn rewrite(manuscript: Manuscript, aims: [Trick], discoveries: [Trick]) -> R
     return :sentences(without_idlers(manuscript, hint, aims))
   }
 
-  :unseen
+  choices = aims.filter_map(method => own_choice(manuscript, method))
+  shortest = choices.min_by(each => (each.size, each.sum(sentence => sentence.char_count())))
+    else return :unseen
+
+  // What's needed for one method may be idle if another will do.
+  :sentences(without_idlers(manuscript, shortest, aims))
+}
+
+fn own_choice(manuscript: Manuscript, method: Trick) -> List<Text>? {
+  for plot in plots.plots_for(manuscript, method) {
+    if earns(manuscript, plot, [method]) { return without_idlers(manuscript, plot, [method]) }
+  }
+
+  none
 }
 
 // Leaving out one sentence can make another idle, so she goes round until each has been needed.

@@ -1,0 +1,168 @@
+// A plot is a list of sentences that sets a room up for one method, and rules out all that's
+// duller. It says whatever might be needed, and leaves it to rewrites.stet to drop what's idle.
+//
+// No sentence says "it" or "the lock", since the same room has to get the same plots.
+import ./interest { Trick }
+import ./manuscript { Manuscript }
+import ./room { Fastening, Feature, Id, Kind, Place, Room, Thing }
+
+// The sentences so far, and the manuscript with them in it.
+type Plot { manuscript: Manuscript, sentences: List<Text> = [] }
+
+// A sentence wasn't understood as she meant it.
+type Misread {}
+
+// The shortest plots come first, except that the last has an exit of its own. That one owes
+// nothing to the writer's room, and so it's the one that she can count on.
+pub fn plots_for(manuscript: Manuscript, method: Trick) -> List<List<Text>> {
+  var start = Plot { manuscript }
+
+  // This comes first, since it renumbers the things.
+  start.cut_each(thing => thing.kind is :rod | :tweezers) catch _ { return [] }
+
+  room = start.manuscript.room
+  exits =
+    room.ids_where(thing => suits(thing, method)).sorted_by(id => room.things[id].kind != :door)
+  var plots = exits.filter_map(exit => finished(copy start, method, exit))
+  plots.sort_by(plot => plot.size)
+  if finished(copy start, method, none) is some(plot) { plots.push(plot) }
+  plots
+}
+
+// Whether he could leave by it, with no change to its shape.
+fn suits(exit: Thing, method: Trick) -> Bool {
+  exit.admits_a_man()
+    and not exit.has(:sealed)
+    and exit.has(:high) == (method == :ice_step)
+    and match method {
+      :ice_step => true
+      :ice_barricade => exit.kind == :door
+      else => exit.has_hinges()
+    }
+}
+
+fn finished(take plot: Plot, method: Trick, existing: Id?) -> List<Text>? {
+  plot.finish(method, existing) catch _ { return none }
+  plot.sentences
+}
+
+fn Plot.finish(edit self, method: Trick, existing: Id?) {
+  others = @ids_where(thing => thing.is_exit() and not thing.has(:sealed))
+  @say_of_each(others.filter(id => id != existing), "sealed")
+  for hole in [Feature.letterbox, :gap, :keyhole] {
+    if @has_any(thing => thing.has(hole)) { @say("There is no {hole}") }
+  }
+
+  exit = existing else @add(if method == :ice_step { "skylight" } else { "door" })
+  match method {
+    :ice_step => @set_up_step(exit)
+    :ice_latch => @set_up_latch(exit)
+    :ice_barricade => @set_up_barricade(exit)
+    :ice_bolt => @set_up_bolt(exit)
+    else => fail Misread {}
+  }
+}
+
+fn Plot.set_up_step(edit self, exit: Id) {
+  @say_of_each(@ids_where(thing => thing.kind == :furniture and thing.bears_a_man()), "rickety")
+  @leave_only(exit, none)
+  @thaw_by(exit)
+}
+
+fn Plot.set_up_latch(edit self, exit: Id) {
+  @leave_only(exit, :latch)
+  @thaw_by(exit)
+  if not @manuscript.room.is_quiet { @say("Nobody heard a sound") }
+}
+
+fn Plot.set_up_barricade(edit self, exit: Id) {
+  @leave_only(exit, none)
+  if @thing(exit).found.is_open { @say_of(exit, "shut") }
+
+  room = @manuscript.room
+  furniture = room
+      .ids_where(thing => thing.kind == :furniture)
+      .min_by(id => (room.things[id].has(:fixed), not room.things[id].has(:heavy)))
+    else @add("wardrobe")
+  @say_of(furniture, "against {@the(exit)}")
+  if @thing(furniture).has(:fixed) { @say_of(furniture, "not nailed down") }
+  if not @thing(exit).has(:inward) { @say("{@the(exit)} opens inwards") }
+  @thaw_by(exit)
+}
+
+fn Plot.set_up_bolt(edit self, exit: Id) {
+  @leave_only(exit, :bolt)
+  if @has_any(thing => thing.kind == :magnet) { @say("The bolt of {@the(exit)} is brass") }
+  @thaw_by(exit)
+  @supply(:string, "some string")
+  @supply(:weight, "a candlestick")
+}
+
+// Leaves the exit with no barricade, and fastened in just that way, if any.
+fn Plot.leave_only(edit self, exit: Id, wanted: Fastening?) {
+  @say_of_each(@ids_where(thing => thing.found.place == :at(:against, exit)), "in the corner")
+  for fastening in Fastening.all {
+    is_wanted = fastening == wanted
+    if @thing(exit).found.is_fastened(fastening) != is_wanted {
+      @say_of(exit, if is_wanted { Text(fastening.done) } else { "not {fastening.done}" })
+    }
+  }
+}
+
+fn Plot.thaw_by(edit self, exit: Id) {
+  @supply(:ice, "a block of ice")
+  @say("The puddle is by {@the(exit)}")
+}
+
+// Sees that there's such a tool, where he can pick it up and easily leave it again.
+fn Plot.supply(edit self, kind: Kind, phrase: Str) {
+  if @manuscript.room.things.find_where(thing => thing.kind == kind) is some(tool) {
+    @say_of(tool, "on the floor")
+  } else {
+    @write("There is {phrase}")
+  }
+}
+
+fn Plot.cut_each(edit self, is_cut: fn(Thing) -> Bool) {
+  while @manuscript.room.things.find_where(is_cut) is some(id) { @write("Remove {@the(id)}") }
+}
+
+fn Plot.add(edit self, noun: Str) -> Id {
+  id = @manuscript.room.things.size
+  @write("There is a {if @has_any(thing => thing.noun() == noun) { "new " } else { "" }}{noun}")
+  if not @manuscript.room.has(id) { fail Misread {} }
+  id
+}
+
+fn Plot.the(self, id: Id) -> Text { @manuscript.room.the(id) }
+
+fn Plot.say_of_each(edit self, ids: [Id], description: Str) {
+  for id in ids { @say_of(id, description) }
+}
+
+fn Plot.say_of(edit self, id: Id, description: Str) {
+  @say("{@the(id)} {@thing(id).verb()} {description}")
+}
+
+// Writes a sentence that's only about the things that are there.
+fn Plot.say(edit self, sentence: Str) {
+  count = @manuscript.room.things.size
+  @write(sentence)
+  if @manuscript.room.things.size != count { fail Misread {} }
+}
+
+// The sentence begins with one of her own words, and so with an ASCII letter.
+fn Plot.write(edit self, sentence: Str) {
+  @manuscript.write(sentence) catch _ { fail Misread {} }
+  @sentences.push(sentence[..1].upper_ascii() + sentence[1..])
+}
+
+fn Plot.thing(self, id: Id) -> read Thing { @manuscript.room.things[id] }
+
+fn Plot.ids_where(self, is_wanted: fn(Thing) -> Bool) -> List<Id> {
+  @manuscript.room.ids_where(is_wanted)
+}
+
+fn Plot.has_any(self, is_wanted: fn(Thing) -> Bool) -> Bool {
+  @manuscript.room.things.any(is_wanted)
+}
