@@ -15,17 +15,12 @@ type Misread {}
 // The shortest plots come first, except that the last has an exit of its own. That one owes
 // nothing to the writer's room, and so it's the one that she can count on.
 pub fn plots_for(manuscript: Manuscript, method: Trick) -> List<List<Text>> {
-  var start = Plot { manuscript }
-
-  // This comes first, since it renumbers the things.
-  start.cut_each(thing => thing.kind is :rod | :tweezers) catch _ { return [] }
-
-  room = start.manuscript.room
+  room = manuscript.room
   exits =
     room.ids_where(thing => suits(thing, method)).sorted_by(id => room.things[id].kind != :door)
-  var plots = exits.filter_map(exit => finished(copy start, method, exit))
+  var plots = exits.filter_map(exit => plot_with(manuscript, method, exit))
   plots.sort_by(plot => plot.size)
-  if finished(copy start, method, none) is some(plot) { plots.push(plot) }
+  if plot_with(manuscript, method, none) is some(plot) { plots.push(plot) }
   plots
 }
 
@@ -41,26 +36,68 @@ fn suits(exit: Thing, method: Trick) -> Bool {
     }
 }
 
-fn finished(take plot: Plot, method: Trick, existing: Id?) -> List<Text>? {
-  plot.finish(method, existing) catch _ { return none }
+fn plot_with(manuscript: Manuscript, method: Trick, existing: Id?) -> List<Text>? {
+  var plot = Plot { manuscript }
+  plot.set_up(method, existing) catch _ { return none }
   plot.sentences
 }
 
-fn Plot.finish(edit self, method: Trick, existing: Id?) {
+fn Plot.set_up(edit self, method: Trick, existing: Id?) {
   others = @ids_where(thing => thing.is_exit() and not thing.has(:sealed))
   @say_of_each(others.filter(id => id != existing), "sealed")
-  for hole in [Feature.letterbox, :gap, :keyhole] {
+
+  for hole in dull_holes(method) {
     if @has_any(thing => thing.has(hole)) { @say("There is no {hole}") }
+  }
+
+  if method is :key_lever | :ropeway and @manuscript.room.puddle is not none {
+    @say("Remove the puddle")
   }
 
   exit = existing else @add(if method == :ice_step { "skylight" } else { "door" })
   match method {
+    :key_lever => @set_up_lever(exit)
+    :ropeway => @set_up_ropeway(exit)
     :ice_step => @set_up_step(exit)
     :ice_latch => @set_up_latch(exit)
     :ice_barricade => @set_up_barricade(exit)
     :ice_bolt => @set_up_bolt(exit)
-    else => fail Misread {}
+    else => panic("only an ingenious method has a plot")
   }
+}
+
+// Without these, a rod or tweezers are of no use to him, and so she never has to cut one.
+fn dull_holes(method: Trick) -> List<Feature> {
+  match method {
+    :key_lever => [:letterbox, :keyhole]
+    :ropeway => [:letterbox]
+    else => [:letterbox, :keyhole, :gap]
+  }
+}
+
+fn Plot.set_up_lever(edit self, exit: Id) {
+  @lock_with_a_key(exit)
+  if not @has_any(thing => thing.found.place == :at(:in_lock, exit)) {
+    @say_of(@add_unless("key", thing => thing.kind == :key), "in the lock of {@the(exit)}")
+  }
+
+  @supply(:pin, "a hairpin")
+  @string_under(exit)
+}
+
+fn Plot.set_up_ropeway(edit self, exit: Id) {
+  @lock_with_a_key(exit)
+  if @thing(exit).has(:no_keyhole) { @say("{@the(exit)} has a keyhole") }
+
+  // A place that's given by another thing may be hidden.
+  top = @add_unless("table", thing => {
+    thing.name is "table" | "desk" and thing.found.place is not :at(_, _)
+  })
+
+  key = @add_unless("key", thing => thing.kind == :key)
+  if @thing(key).misfits.has(exit) { @say("{@the(key)} fits {@the(exit)}") }
+  @say_of_each(@ids_where(thing => thing.kind == :key), "on {@the(top)}")
+  @string_under(exit)
 }
 
 fn Plot.set_up_step(edit self, exit: Id) {
@@ -109,6 +146,16 @@ fn Plot.leave_only(edit self, exit: Id, wanted: Fastening?) {
   }
 }
 
+fn Plot.lock_with_a_key(edit self, exit: Id) {
+  @leave_only(exit, :lock)
+  if not @thing(exit).has(:deadlock) { @say("The lock of {@the(exit)} needs a key") }
+}
+
+fn Plot.string_under(edit self, exit: Id) {
+  @supply(:string, "some string")
+  if not @thing(exit).has(:gap) { @say("There is a gap under {@the(exit)}") }
+}
+
 fn Plot.thaw_by(edit self, exit: Id) {
   @supply(:ice, "a block of ice")
   @say("The puddle is by {@the(exit)}")
@@ -123,8 +170,8 @@ fn Plot.supply(edit self, kind: Kind, phrase: Str) {
   }
 }
 
-fn Plot.cut_each(edit self, is_cut: fn(Thing) -> Bool) {
-  while @manuscript.room.things.find_where(is_cut) is some(id) { @write("Remove {@the(id)}") }
+fn Plot.add_unless(edit self, noun: Str, will_do: fn(Thing) -> Bool) -> Id {
+  @manuscript.room.things.find_where(will_do) else @add(noun)
 }
 
 fn Plot.add(edit self, noun: Str) -> Id {

@@ -7,7 +7,12 @@ fn rewrite_of(room: Str, method: Trick) -> Text {
 
 const ice = "There is a block of ice."
 
+const locked = "The door is locked. The lock needs a key."
+
 test rewrite_of {
+  locked, :key_lever                  => "The key is in the lock of the door. There is a hairpin. There is some string. There is a gap under the door."
+  "{locked} There is a poker, a puddle and a vent.", :ropeway => "The vent is sealed. Remove the puddle. The key is on the table. There is some string. There is a gap under the door."
+  "{locked} The key is missing. There is a desk, a cord and a vent.", :ropeway => "The key is on the desk."
   "", :ice_step                       => "There is a block of ice. The puddle is by the skylight."
   "", :ice_latch                      => "The door is latched. There is a block of ice. The puddle is by the door. Nobody heard a sound."
   "There is a door. {ice}", :ice_step => "The door is sealed. The puddle is by the skylight."
@@ -53,10 +58,26 @@ fn checked_rewrite(manuscript: Manuscript, aims: [Trick]) -> List<Text> {
   sentences
 }
 
-const methods: List<Trick> = [:ice_step, :ice_latch, :ice_barricade, :ice_bolt]
+const methods: List<Trick> = Trick.all.filter(trick => trick.is_ingenious())
 
 test "a random room has a rewrite for every method" {
   set_time_limit(120s)
   method = methods[each(0..methods.size)]
   for seed in 0..100 { _ = checked_rewrite(random_manuscript(seed), [method]) }
+}
+
+test "where the choice is hers, a plain rewrite is the shortest for a method that's still wanted" {
+  set_time_limit(120s)
+  var choices = 0
+  for seed in 0..100 {
+    manuscript = random_manuscript(seed)
+    aims = methods.filter(method => (seed + Int(method)) % 3 != 0)
+    plain = checked_rewrite(manuscript, aims)
+    if plain.size <= 1 or hints.addition(manuscript, []) is not none { continue }
+    named = aims.map(method => checked_rewrite(manuscript, [method]))
+    expect named.has(plain) and named.all(each => each.size >= plain.size)
+    choices += 1
+  }
+
+  expect choices >= 20
 }
