@@ -113,14 +113,11 @@ fn Plot.set_up_latch(edit self, exit: Id) {
 }
 
 fn Plot.set_up_barricade(edit self, exit: Id) {
+  furniture = @ids_where(thing => thing.found.place == :at(:against, exit))
+      .first_where(id => @phrase_for(id) is not none)
+    else @add_unless("wardrobe", thing => thing.kind == :furniture)
   @leave_only(exit, none)
   if @thing(exit).found.is_open { @say_of(exit, "shut") }
-
-  room = @manuscript.room
-  furniture = room
-      .ids_where(thing => thing.kind == :furniture)
-      .min_by(id => (room.things[id].has(:fixed), not room.things[id].has(:heavy)))
-    else @add("wardrobe")
   @say_of(furniture, "against {@the(exit)}")
   if @thing(furniture).has(:fixed) { @say_of(furniture, "not nailed down") }
   if not @thing(exit).has(:inward) { @say("{@the(exit)} opens inwards") }
@@ -164,27 +161,61 @@ fn Plot.thaw_by(edit self, exit: Id) {
 // Sees that there's such a tool, where he can pick it up and easily leave it again.
 fn Plot.supply(edit self, kind: Kind, phrase: Str) {
   if @manuscript.room.things.find_where(thing => thing.kind == kind) is some(tool) {
-    @say_of(tool, "on the floor")
+    @say_of_each([tool], "on the floor")
   } else {
     @write("There is {phrase}")
   }
 }
 
 fn Plot.add_unless(edit self, noun: Str, will_do: fn(Thing) -> Bool) -> Id {
-  @manuscript.room.things.find_where(will_do) else @add(noun)
+  @ids_where(will_do).first_where(id => @phrase_for(id) is not none) else @add(noun)
 }
+
+// Twelve things can't have taken all of these.
+const novelties: [Str] = [
+  "new", "spare", "plain", "dark", "pale", "black", "white", "grey", "brown", "green", "blue",
+  "red", "yellow",
+]
 
 fn Plot.add(edit self, noun: Str) -> Id {
-  id = @manuscript.room.things.size
-  @write("There is a {if @has_any(thing => thing.noun() == noun) { "new " } else { "" }}{noun}")
-  if not @manuscript.room.has(id) { fail Misread {} }
-  id
+  var name = Text(noun)
+  if @has_any(thing => thing.noun() == noun) {
+    word = novelties.first_where(each => not @has_any(thing => thing.name == "{each} {noun}"))
+      else fail Misread {}
+    name = "{word} {noun}"
+  }
+
+  @write("There is a {name}")
+  @manuscript.room.things.size - 1
 }
 
-fn Plot.the(self, id: Id) -> Text { @manuscript.room.the(id) }
+fn Plot.the(self, id: Id) -> Text { @phrase_for(id) else fail Misread {} }
 
+// A name doesn't always mean its thing when it's typed back: "the one way door" is any "way door".
+// The bare noun is safer, if it will do, since "the sturdy chair" would be sturdy again.
+fn Plot.phrase_for(self, id: Id) -> Text? {
+  thing = @thing(id)
+  ["the {thing.noun()}", "the {thing.name}"].first_where(phrase => @means(phrase, thing))
+}
+
+// She finds out by cutting it from a copy.
+fn Plot.means(self, phrase: Str, thing: Thing) -> Bool {
+  var trial = copy @manuscript
+  trial.write("Remove {phrase}") catch _ { return false }
+  trial.room.things.size == @manuscript.room.things.size - 1
+    and not trial.room.things.any(each => each.name == thing.name)
+}
+
+// "Every door" is shorter, and it gets at a door whatever its name.
 fn Plot.say_of_each(edit self, ids: [Id], description: Str) {
-  for id in ids { @say_of(id, description) }
+  for noun, group in ids.group_by(id => Text(@thing(id).noun())) {
+    is_every_one = 1 < group.size == @ids_where(thing => thing.noun() == noun).size
+    if is_every_one or group.any(id => @phrase_for(id) is none) {
+      @say("Every {noun} is {description}")
+    } else {
+      for id in group { @say_of(id, description) }
+    }
+  }
 }
 
 fn Plot.say_of(edit self, id: Id, description: Str) {

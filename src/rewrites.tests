@@ -1,3 +1,4 @@
+import random
 import ./helpers { random_manuscript, written }
 
 fn rewrite_of(room: Str, method: Trick) -> Text {
@@ -80,4 +81,76 @@ test "where the choice is hers, a plain rewrite is the shortest for a method tha
   }
 
   expect choices >= 20
+}
+
+test "she has a rewrite whatever the things are called" {
+  room = each(
+    "The room door is locked. The garden door is bolted. There is a floor table.",
+    "There is a one way door and a two way door. There is a way door.",
+    "There is a 1 key, a 2 key and a 3 key. There is a 1 door and a 2 door. The thief has every key.",
+    "There are two doors, two keys, two tables and two skylights.",
+    "There is a flat very iron door and a red flat very iron door. There is a sturdy chair.",
+    "The small window is wide. The high door is low. The fixed chair is not fixed.",
+    "There is a flat very iron door of out of reach keys.",
+    "There is a 2 ice. It is in the locked box. There is a string of pearls. It is outside.",
+    "There are two doors. There is a lookout of reach door.",
+    novelties_taken,
+  )
+  for method in methods { _ = checked_rewrite(written(room), [method]) }
+}
+
+const novelties_taken = """
+  There is a new door, a spare door, a plain door, a dark door, a pale door and a black door.
+  There is a white door, a grey door, a brown door, a green door, a blue door and a red door.
+  Every door is barred.
+  """
+
+fn pick(edit rng: random.Rng, choices: Str) -> Text {
+  all = choices.split(',').list()
+  all[rng.below(all.size)].trim()
+}
+
+const awkward_words = """
+  one, two, 2, first, second, other, new, spare, hidden, room, garden, floor, lock, key, door,
+  thief's, flat very iron, letter made of box, boarded open up, key piece of brass, out of reach,
+  small, wide, high, low, sturdy, fixed, locked, spring, mortice, remove
+  """
+
+const nouns = """
+  door, door, door, window, skylight, chimney, vent, key, key, string, wire, pin, ice, brick, magnet,
+  poker, tweezers, chair, table, wardrobe, box, rug
+  """
+
+const sayings = """
+  is locked, is bolted, is latched, needs a key, is open, is sealed, is barred, is high up, is low,
+  is narrow, is wide, has a gap, has a keyhole, has no keyhole, has a letterbox, is outside,
+  is missing, is in the lock, is in the locked box, is under the rug, is behind the box,
+  is against the door, is by the skylight, is nailed down, is not fixed, does not fit the door
+  """
+
+// A room of up to twelve things, most with names that are meant to trip her up.
+fn awkward_room(edit rng: random.Rng) -> Manuscript {
+  var manuscript = written(pick(edit rng, ",, There is a puddle, Nobody heard a sound"))
+  for _ in 0..rng.below(16) {
+    words = List.filled_by(rng.below(3), _ => pick(edit rng, awkward_words))
+    suffix = pick(edit rng, ",,,,,, of state, of out of reach keys")
+    var next = copy manuscript
+    next.write("There is a {words.join(" ")} {pick(edit rng, nouns)} {suffix}") catch _ { continue }
+    for _ in 0..rng.below(8) {
+      next.write("It {pick(edit rng, sayings)}") catch _ {}
+    }
+
+    if next.room.things.size <= 12 { manuscript = next }
+  }
+
+  manuscript
+}
+
+test "a room of up to twelve things with random names has a rewrite for every method" {
+  set_time_limit(120s)
+  var rng = random.new(each(0..4))
+  for _ in 0..15 {
+    manuscript = awkward_room(edit rng)
+    for method in methods { _ = checked_rewrite(manuscript, [method]) }
+  }
 }

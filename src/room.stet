@@ -141,10 +141,17 @@ pub fn Thing.new(take name: Text, kind: Kind) -> Thing {
 
 // The main word of its name, such as "chest" in "oak chest of drawers".
 pub fn Thing.noun(self) -> Str {
-  (_, rest) = @name.cut_text("out of reach ")  // This "of" comes before the noun.
-  (phrase, _) = (rest else @name).cut_text(" of ")
-  (first, last) = phrase.cut_last(' ')
-  last else first
+  var rest = @name[..]
+  loop {
+    (phrase, after) = rest.cut_text(" of ")
+    (first, last) = phrase.cut_last(' ')
+    word = last else first
+    more = after else return word
+
+    // The "of" in "out of reach" comes before the noun.
+    if word != "out" or not more.starts_with("reach ") { return word }
+    rest = more
+  }
 }
 
 pub fn Thing.verb(self) -> Str {
