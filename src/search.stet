@@ -2,6 +2,7 @@
 import ./actions { Action }
 import ./ideas { Props }
 import ./interest { Interest }
+import ./positions { Code, Position }
 import ./referee { Escape, Loose }
 import ./room { Id, Room }
 import ./world { World }
@@ -15,23 +16,25 @@ pub type Finding =
   | out_of_ideas(Loose?)  // with her nearest miss, unless she never got him outside
   | out_of_time
 
-data Position {
-  world: World,
-  way: Id,                 // the exit that he leaves by
-  handled: List<Id> = [],  // the tools that some step has used, in order of id
-}
-
 // A step, the tools that he must have collected for it, and the link for the step before.
 type Link { previous: Size?, collected: List<Id>, action: Action }
 
-type Lead { interest: Interest, link: Size?, position: Position }
+// The heap moves leads about, so they're kept small.
+type Lead {
+  interest: Interest,
+  way: Id,
+  link: Size? = none,
+  entry: Size? = none,  // where its position is in `dullest`
+  position: Box<Position>,
+}
 
 type Search {
   patience: Int,
   start: World,
   leads: Heap<Lead> = Heap(),
   links: List<Link> = [],
-  dullest: Map<Position, Interest> = Map(),
+  dullest: Map<Code, Interest> = Map(),
+  code: Code = [],
   nearest_miss: Loose? = none,
 }
 
@@ -49,14 +52,14 @@ pub fn dullest_escape(room: Room, patience: Int = afternoon) -> Finding {
 fn Search.run(edit self, room: Room) -> List<Action>? {
   for way in room.ids_where(thing => thing.admits_a_man()) {
     @spend(room)
-    position = Position { world: @start, way }
-    @leads.push(Lead { interest: Interest {}, link: none, position }, is_duller)
+    position = Box.of(Position { world: @start, way })
+    @leads.push(Lead { interest: Interest {}, way, position }, is_duller)
   }
 
   props = Props.new(room)
   while @leads.pop(is_duller) is some(lead) {
     position = lead.position
-    if @dullest.get(position) is some(known) and known < lead.interest { continue }
+    if lead.entry is some(entry) and @dullest.value_at(entry) < lead.interest { continue }
     if referee.is_the_scene(room, position.world) { return @steps_to(lead.link) }
     @note_miss(room, position.world)
     props.each_idea(position.world, position.way, action => @follow(room, lead, action))
@@ -67,7 +70,7 @@ fn Search.run(edit self, room: Room) -> List<Action>? {
 
 // Ties go to what was mentioned or thought of first, so that a room always gets the same answer.
 fn is_duller(a: Lead, b: Lead) -> Bool {
-  (a.interest, a.position.way, a.link else 0) < (b.interest, b.position.way, b.link else 0)
+  (a.interest, a.way, a.link else 0) < (b.interest, b.way, b.link else 0)
 }
 
 fn Search.note_miss(edit self, room: Room, world: World) {
@@ -90,8 +93,11 @@ fn Search.spend(edit self, room: Room) {
 
 fn Search.follow(edit self, room: Room, lead: Lead, action: Action) {
   @spend(room)
-  var position = copy lead.position, interest = lead.interest
-  collected = action.tools_in_hand().filter(tool => @is_lying_about(room, position, tool))
+  var collected = action.tools_in_hand()
+  collected.retain(tool => @is_lying_about(room, lead.position.value, tool))
+  if collected.is_empty() and not lead.position.world.allows(room, action) { return }
+
+  var position = copy lead.position.value, interest = lead.interest
   for tool in collected {
     position.world.perform(:pick_up(tool))
     interest.add(room, :pick_up(tool))
@@ -103,12 +109,14 @@ fn Search.follow(edit self, room: Room, lead: Lead, action: Action) {
     if room.things[id].kind.role == :tool { position.handled.push_unique(id) }
   }
 
-  position.handled.sort()
-
-  if @dullest.get(position) is some(known) and known <= interest { return }
-  @dullest[position] = interest
+  position.write_code(edit @code)
+  entries = @dullest.size
+  entry = @dullest.position_or_insert(@code, interest)
+  if entry < entries and @dullest.value_at(entry) <= interest { return }
+  @dullest.value_at(entry) = interest
   @links.push(Link { previous: lead.link, collected, action })
-  @leads.push(Lead { interest, link: @links.size - 1, position }, is_duller)
+  next = Lead { interest, way: lead.way, link: @links.size - 1, entry, position: Box.of(position) }
+  @leads.push(next, is_duller)
 }
 
 // A step that threads a high hole doesn't name what he stands on.
