@@ -1,5 +1,6 @@
 // What the editor says to a writer who is stuck.
 import ./interest { Trick }
+import ./makings
 import ./manuscript { Manuscript }
 import ./room { Kind, Room }
 import ./search
@@ -31,6 +32,7 @@ fn revised(take manuscript: Manuscript, sentences: [Text]) -> Manuscript {
 }
 
 fn ingenious_trick(room: Room) -> Trick? {
+  if not Trick.all.any(method => makings.are_there(room, method)) { return none }
   :escape(escape) = search.dullest_escape(room, search.afternoon / 10) else return none
   trick = try interest.chief_trick(room, escape.steps)
   if trick.is_ingenious() { trick } else { none }

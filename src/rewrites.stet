@@ -1,6 +1,7 @@
 // Finds sentences that would earn a room the speech for one of the ingenious methods.
 import ./hints
 import ./interest { Trick }
+import ./makings
 import ./manuscript { Manuscript }
 import ./narrate
 import ./plots
@@ -62,6 +63,7 @@ fn without_idlers(manuscript: Manuscript, take sentences: List<Text>, aims: [Tri
 // Whether `send` would get the speech for one of the aims, once the sentences had been typed.
 fn earns(manuscript: Manuscript, sentences: [Text], aims: [Trick]) -> Bool {
   room = revised(copy manuscript, sentences)
+  if not aims.any(method => makings.are_there(room, method)) { return false }
   :escape(escape) = search.dullest_escape(room) else return false
   interest.chief_trick(room, escape.steps) is some(trick) and aims.has(trick)
 }
