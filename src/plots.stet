@@ -12,16 +12,21 @@ type Plot { manuscript: Manuscript, sentences: List<Text> = [] }
 // A sentence wasn't understood as she meant it.
 type Misread {}
 
-// The shortest plots come first, except that the last has an exit of its own. That one owes
-// nothing to the writer's room, and so it's the one that she can count on.
-pub fn plots_for(manuscript: Manuscript, method: Trick) -> List<List<Text>> {
+// She only has the patience to think about the first few exits.
+const exits_considered = 4
+
+// Plots in which he leaves by one of the writer's exits, with the shortest first.
+pub fn gentle(manuscript: Manuscript, method: Trick) -> List<List<Text>> {
   room = manuscript.room
   exits =
     room.ids_where(thing => suits(thing, method)).sorted_by(id => room.things[id].kind != :door)
-  var plots = exits.filter_map(exit => plot_with(manuscript, method, exit))
-  plots.sort_by(plot => plot.size)
-  if plot_with(manuscript, method, none) is some(plot) { plots.push(plot) }
-  plots
+  plots = exits.first_items(exits_considered).filter_map(id => plot_with(manuscript, method, id))
+  plots.sorted_by(plot => plot.size)
+}
+
+// The plot that she can count on. It gives him a new exit, and nothing else to fidget with.
+pub fn drastic(manuscript: Manuscript, method: Trick) -> List<Text>? {
+  plot_with(manuscript, method, none)
 }
 
 // Whether he could leave by it, with no change to its shape.
@@ -42,14 +47,20 @@ fn plot_with(manuscript: Manuscript, method: Trick, existing: Id?) -> List<Text>
   plot.sentences
 }
 
+// Sentences are dropped from the end. The ones that spare her search the most come first, so that
+// it stays quick for as long as it can.
 fn Plot.set_up(edit self, method: Trick, existing: Id?) {
-  others = @ids_where(thing => thing.is_exit() and not thing.has(:sealed))
-  @say_of_each(others.filter(id => id != existing), "sealed")
-
-  for hole in dull_holes(method) {
-    if @has_any(thing => thing.has(hole)) { @say("There is no {hole}") }
+  is_drastic = existing is none
+  if is_drastic {
+    @say_of_each(@ids_where(thing => thing.has(:high)), "low")
+    strays = @ids_where(thing => thing.found.place is :outside | :at(:in_lock, _))
+    @say_of_each(strays, "on the floor")
   }
 
+  unsealed = @ids_where(thing => thing.is_exit() and not thing.has(:sealed))
+  @say_of_each(unsealed.filter(id => id != existing), "sealed")
+  @cut_fittings(dull_holes(method))
+  if is_drastic { @cut_fittings([:lock, :bolt, :latch]) }
   if method is :key_lever | :ropeway and @manuscript.room.puddle is not none {
     @say("Remove the puddle")
   }
@@ -72,6 +83,12 @@ fn dull_holes(method: Trick) -> List<Feature> {
     :key_lever => [:letterbox, :keyhole]
     :ropeway => [:letterbox]
     else => [:letterbox, :keyhole, :gap]
+  }
+}
+
+fn Plot.cut_fittings(edit self, fittings: [Feature]) {
+  for fitting in fittings {
+    if @has_any(thing => thing.has(fitting)) { @say("There is no {fitting}") }
   }
 }
 

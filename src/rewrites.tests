@@ -154,3 +154,12 @@ test "a room of up to twelve things with random names has a rewrite for every me
     for method in methods { _ = checked_rewrite(manuscript, [method]) }
   }
 }
+
+test "she tidies a room that would keep her search busy all afternoon" {
+  set_time_limit(120s)
+  manuscript = written("There are five skylights. Every skylight is bolted. There are six chairs.")
+  for method in methods {
+    plot = plots.drastic(manuscript, method) else panic("there was no plot")
+    expect soon_earns(revised(manuscript, plot), method)
+  }
+}
