@@ -117,8 +117,11 @@ fn Plot.set_up_ropeway(edit self, exit: Id) {
   @string_under(exit)
 }
 
+// Rickety furniture would do, but her search would spend its time moving it about.
 fn Plot.set_up_step(edit self, exit: Id) {
-  @say_of_each(@ids_where(thing => thing.kind == :furniture and thing.bears_a_man()), "rickety")
+  furniture = @ids_where(thing => thing.kind == :furniture)
+  @say_of_each(furniture.filter(id => not @thing(id).has(:fixed)), "nailed down")
+  @say_of_each(furniture.filter(id => @thing(id).found.place == :at(:beside, exit)), "rickety")
   @leave_only(exit, none)
   @thaw_by(exit)
 }

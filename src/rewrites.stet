@@ -28,7 +28,9 @@ pub fn rewrite(manuscript: Manuscript, aims: [Trick], discoveries: [Trick]) -> R
     return :sentences(trials.without_idlers(hint, aims))
   }
 
-  choices = parallel.map(aims, method => own_choice(manuscript, method)).filter_map(each => each)
+  // The wittiest have the longest plots, so those are begun first.
+  attempts = parallel.map(aims.reversed(), method => own_choice(manuscript, method))
+  choices = attempts.filter_map(each => each)
   var shortest = copy (choices.min_by(choice => length(choice.sentences)) else return :unseen)
 
   // What's needed for one method may be idle if another will do.
