@@ -10,8 +10,16 @@ import ./trials { Trials }
 
 pub type Rewrite = needless | sentences(List<Text>) | unseen
 
+// Beyond this, her search has overheads that its patience doesn't count.
+const most_things = 100
+
 // A rewrite for any one of the aims, which are ingenious methods.
 pub fn rewrite(manuscript: Manuscript, aims: [Trick], discoveries: [Trick]) -> Rewrite {
+  if manuscript.room.things.size > most_things { return :unseen }
+  look_for_rewrite(manuscript, aims, discoveries) catch _ { :unseen }
+}
+
+fn look_for_rewrite(manuscript: Manuscript, aims: [Trick], discoveries: [Trick]) -> Rewrite {
   var trials = Trials.new(manuscript)
   if search.dullest_escape(manuscript.room) is :escape(escape) {
     trick = interest.chief_trick(escape.room, escape.steps)
@@ -29,7 +37,8 @@ pub fn rewrite(manuscript: Manuscript, aims: [Trick], discoveries: [Trick]) -> R
   }
 
   // The wittiest have the longest plots, so those are begun first.
-  attempts = parallel.map(aims.reversed(), method => own_choice(manuscript, method))
+  attempts =
+    parallel.map(aims.reversed(), method => own_choice(manuscript, method) catch _ { none })
   choices = attempts.filter_map(each => each)
   var shortest = copy (choices.min_by(choice => length(choice.sentences)) else return :unseen)
 

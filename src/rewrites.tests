@@ -163,3 +163,12 @@ test "she tidies a room that would keep her search busy all afternoon" {
     expect Trials.new(manuscript).soon_earns(plot, method)
   }
 }
+
+fn with_owls(room: Str, count: Size) -> Manuscript {
+  written("{room} {List.filled_by(count, n => "There is a n{n} owl.").join(" ")}")
+}
+
+test "a larger room gets a rewrite too, up to a hundred things" {
+  _ = checked_rewrite(with_owls("The door is bolted.", 99), [methods[each(0..methods.size)]])
+  expect rewrite(with_owls("The door is bolted.", 100), methods, []) == :unseen
+}

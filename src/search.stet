@@ -43,9 +43,21 @@ type OutOfTime {}
 pub fn dullest_escape(room: Room, patience: Int = afternoon) -> Finding {
   claim if result is :escape(escape) { escape.room == room }
 
+  finding_and_cost(room, patience).0
+}
+
+// The same, with how much of her patience it took.
+pub fn finding_and_cost(room: Room, patience: Int) -> (Finding, Int) {
   var search = Search { patience, start: World.start(room) }
-  found = search.run(room) catch _ { return :out_of_time }
-  steps = found else return :out_of_ideas(search.nearest_miss)
+  finding = search.conclude(room)
+  (finding, patience - search.patience)
+}
+
+fn Search.conclude(edit self, room: Room) -> Finding {
+  claim if result is :escape(escape) { escape.room == room }
+
+  found = @run(room) catch _ { return :out_of_time }
+  steps = found else return :out_of_ideas(@nearest_miss)
   :escape(Escape.of(room, steps) else panic("the search only takes steps that the rules allow"))
 }
 

@@ -3,24 +3,46 @@ import ./interest { Trick }
 import ./makings
 import ./manuscript { Manuscript }
 import ./room { Room }
-import ./search
+import ./search { Finding }
 
-// Different sentences often come to the same room, and a search can take all afternoon.
-pub type Trials { manuscript: Manuscript, tricks: Map<Room, Trick?> = Map() }
+// She sees a room of this many things through. With more, she gives up when her time is up.
+const things_promised = 12
+const time_allowed = 2 * search.afternoon
+
+// Writing a sentence takes about as long as this much searching.
+const sentence_cost = 3_000
+
+pub type OutOfTime {}
+
+pub type Trials {
+  manuscript: Manuscript,
+  time_taken: Int = 0,
+  tricks: Map<Room, Trick?> = Map(),  // Different sentences often come to the same room.
+}
 
 pub fn Trials.new(take manuscript: Manuscript) -> Trials { Trials { manuscript } }
 
 // Whether `send` would get the speech for one of the aims, once the sentences had been typed.
 pub fn Trials.earns(edit self, sentences: [Text], aims: [Trick]) -> Bool {
+  if @manuscript.room.things.size > things_promised and @time_taken > time_allowed {
+    fail OutOfTime {}
+  }
+
+  @time_taken += sentence_cost * sentences.size
   room = revised(@manuscript, sentences)
   if not aims.any(method => makings.are_there(room, method)) { return false }
-  @tricks.get_or_insert_by(room, () => trick_for(room, search.afternoon)) is some(trick)
-    and aims.has(trick)
+  if not @tricks.has(room) {
+    (finding, cost) = search.finding_and_cost(room, search.afternoon)
+    @time_taken += cost
+    @tricks[room] = trick_in(finding)
+  }
+
+  @tricks[room] is some(trick) and aims.has(trick)
 }
 
 // The same, but only if the search is very short.
 pub fn Trials.soon_earns(self, sentences: [Text], method: Trick) -> Bool {
-  trick_for(revised(@manuscript, sentences), search.afternoon / 500) == method
+  trick_in(search.dullest_escape(revised(@manuscript, sentences), search.afternoon / 500)) == method
 }
 
 // Leaving out one sentence can make another idle, so she goes round until each has been needed.
@@ -49,9 +71,9 @@ fn Trials.find_idler(edit self, sentences: [Text], aims: [Trick], start: Size) -
 
 fn without(sentences: [Text], at: Size) -> List<Text> { sentences[..at] + sentences[at + 1..] }
 
-fn trick_for(room: Room, patience: Int) -> Trick? {
-  :escape(escape) = search.dullest_escape(room, patience) else return none
-  interest.chief_trick(room, escape.steps)
+fn trick_in(finding: Finding) -> Trick? {
+  :escape(escape) = finding else return none
+  interest.chief_trick(escape.room, escape.steps)
 }
 
 // A sentence that she refuses changes nothing, and so it's always idle.
