@@ -6,7 +6,7 @@ import ./manuscript { Manuscript }
 import ./narrate
 import ./plots
 import ./search
-import ./trials { Trials }
+import ./trials { Trials, is_a_rewrite, soon_earns }
 
 pub type Rewrite = needless | sentences(List<Text>) | unseen
 
@@ -15,12 +15,18 @@ const most_things = 100
 
 // A rewrite for any one of the aims, which are ingenious methods.
 pub fn rewrite(manuscript: Manuscript, aims: [Trick], discoveries: [Trick]) -> Rewrite {
+  claim if result is :sentences(sentences) { is_a_rewrite(manuscript, sentences, aims) }
+
   if manuscript.room.things.size > most_things { return :unseen }
   look_for_rewrite(manuscript, aims, discoveries) catch _ { :unseen }
 }
 
 fn look_for_rewrite(manuscript: Manuscript, aims: [Trick], discoveries: [Trick]) -> Rewrite {
-  var trials = Trials.new(manuscript)
+  claim if succeeds and result is :sentences(sentences) {
+    is_a_rewrite(manuscript, sentences, aims)
+  }
+
+  var trials = Trials.new()
   if search.dullest_escape(manuscript.room) is :escape(escape) {
     trick = interest.chief_trick(escape.room, escape.steps)
     if trick is some(earned) and aims.has(earned) { return :needless }
@@ -28,12 +34,12 @@ fn look_for_rewrite(manuscript: Manuscript, aims: [Trick], discoveries: [Trick])
     // Only a rejection has a P.S.
     if trick?.is_ingenious() != true and narrate.remedy(escape) is some(remedy) {
       postscript: List<Text> = [remedy.trim_suffix(".")]
-      if trials.earns(postscript, aims) { return :sentences(postscript) }
+      if trials.pruned(manuscript, postscript, aims) is some(kept) { return :sentences(kept) }
     }
   }
 
-  if hints.addition(manuscript, discoveries) is some(hint) and trials.earns(hint, aims) {
-    return :sentences(trials.without_idlers(hint, aims))
+  if hints.addition(manuscript, discoveries) is some(hint) {
+    if trials.pruned(manuscript, hint, aims) is some(kept) { return :sentences(kept) }
   }
 
   // The wittiest have the longest plots, so those are begun first.
@@ -43,7 +49,9 @@ fn look_for_rewrite(manuscript: Manuscript, aims: [Trick], discoveries: [Trick])
   var shortest = copy (choices.min_by(choice => length(choice.sentences)) else return :unseen)
 
   // What's needed for one method may be idle if another will do.
-  :sentences(shortest.trials.without_idlers(shortest.sentences, aims))
+  kept = shortest.trials.pruned(manuscript, shortest.sentences, aims)
+    else panic("it earned one of these speeches a moment ago")
+  :sentences(kept)
 }
 
 type Choice { sentences: List<Text>, trials: Trials }
@@ -53,12 +61,10 @@ fn length(sentences: [Text]) -> (Size, Int) {
 }
 
 fn own_choice(manuscript: Manuscript, method: Trick) -> Choice? {
-  var trials = Trials.new(manuscript)
-
   // Each sentence of a plot takes a search or two, so a slow start would be slow many times over.
-  gentle = plots.gentle(manuscript, method).filter(plot => trials.soon_earns(plot, method))
+  gentle = plots.gentle(manuscript, method).filter(plot => soon_earns(manuscript, plot, method))
   plot = if gentle is [first, ..] { first } else { try plots.drastic(manuscript, method) }
-  if not trials.earns(plot, [method]) { return none }
-  sentences = trials.without_idlers(plot, [method])
+  var trials = Trials.new()
+  sentences = try trials.pruned(manuscript, plot, [method])
   Choice { sentences, trials }
 }

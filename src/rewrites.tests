@@ -160,7 +160,7 @@ test "she tidies a room that would keep her search busy all afternoon" {
   manuscript = written("There are five skylights. Every skylight is bolted. There are six chairs.")
   for method in methods {
     plot = plots.drastic(manuscript, method) else panic("there was no plot")
-    expect Trials.new(manuscript).soon_earns(plot, method)
+    expect soon_earns(manuscript, plot, method)
   }
 }
 

@@ -68,6 +68,9 @@ pub fn Session.new() -> Session { Session {} }
 
 // Returns the lines to print.
 pub fn Session.answer(edit self, line: Str) -> List<Text> {
+  // No offer outlasts the room that it was made for.
+  claim @manuscript.room == old @manuscript.room or @offer is none
+
   command = line.trim().trim_chars(sentence_ends).lower_ascii()
   words = command.split_in(word_ends).filter(word => not word.is_empty())
   if words is ["rewrite", ..] { return @rewrite(words[1..]) }
@@ -151,6 +154,8 @@ fn Session.undo(edit self) -> List<Text> {
 }
 
 fn Session.hint(edit self) -> List<Text> {
+  claim identical(self, Session { ..old self, offer: @offer })
+
   sentences =
     hints.addition(@manuscript, @discoveries) else return notes([hints.next_riddle(@discoveries)])
   @make_offer("Between ourselves, try adding", sentences)
@@ -168,6 +173,9 @@ table method_named(word: Str) -> Trick? {
 
 // The words are those that follow "rewrite".
 fn Session.rewrite(edit self, words: [Str]) -> List<Text> {
+  // Asking changes nothing in the room, and counts as no draft and no method found.
+  claim identical(self, Session { ..old self, offer: @offer })
+
   aims: List<Trick> = if words.is_empty() {
     Trick.all.filter(trick => trick.is_ingenious() and not @discoveries.has(trick))
   } else if words is [word] and method_named(word) is some(method) {
@@ -200,6 +208,7 @@ const padding = ascii_set(" \t\"")
 fn Session.send(edit self) -> List<Text> {
   // Any escape that she tells of is from the room as it now stands.
   claim before narrate.deeds(told) { told.room == old @manuscript.room }
+  claim @manuscript == old @manuscript
 
   room = @manuscript.room
   draft = @drafts_sent
