@@ -1,5 +1,5 @@
 // A plot is a list of sentences that sets a room up for one method, and rules out all that's
-// duller. It says whatever might be needed, and leaves it to rewrites.stet to drop what's idle.
+// duller. It says whatever might be needed, and leaves it to trials.stet to drop what's idle.
 //
 // No sentence says "it" or "the lock", since the same room has to get the same plots.
 import ./interest { Trick }

@@ -385,3 +385,29 @@ test "with all six methods found, a plain rewrite is a hint" {
   expect session.answer("rewrite")
     == ["  - You have had everything that I know. Go outside. Use the door."]
 }
+
+test "the same room gets the same rewrite, whatever was last spoken of" {
+  room = "The back door is locked. The window is latched. There is a key and a chair."
+  command = "rewrite {each("", "lever", "ropeway", "step", "latch", "barricade", "bolt")}"
+  offer = answer_to([room, command])
+  expect offer.starts_with("- For a last chapter")
+  for aside in ["There is a window.", "The key is on the floor.", "send", "hint", "rewrite step"] {
+    expect answer_to([room, aside, command]) == offer
+  }
+}
+
+test "rewrite, agree and send find all six methods, one after another" {
+  var session = Session.new()
+  _ = session.answer(each("", "The door is locked.", "There is a window, a poker and an owl."))
+  for found in 1..=6 {
+    _ = session.answer("rewrite")
+    expect not session.answer("agree").join(" ").contains("Not taken")
+    _ = session.answer("")
+    expect session.discoveries.size == found
+  }
+}
+
+test "help gives both commands and the methods' names" {
+  word = each("rewrite", "agree", "lever", "ropeway", "step", "latch", "barricade", "bolt")
+  expect answer_to(["help"]).cut_text("Commands:").1?.contains(word) == true
+}
