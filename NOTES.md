@@ -1,7 +1,12 @@
 # Notes
 
 ## Open questions about the spec
-- **What makes one rewrite "the shortest"?** We count sentences, and then letters.
+- **Which gives way in a very busy room, the ten seconds or "no idle sentence"?** The ten seconds, as
+  the other is a must. A sentence may be needed only so that her search finishes, and it takes a
+  whole search to know that. So with up to twelve things she never gives up, and could be late.
+- **What makes one rewrite "the shortest"?** We count sentences, and then letters. If a plain rewrite
+  could lose a sentence and still earn another method that's wanted, it loses it, and so is shorter
+  than any of the six.
 - **Does `new` withdraw an offer that was made for an empty room?** We take it that it does, though
   the room is just as empty afterwards.
 
@@ -118,9 +123,14 @@
 - Plain `rewrite` does the same for any method that hasn't been found, and where the choice is hers
   it's the shortest of theirs. With all six found, it's a `hint`.
 - A rewrite's sentences are short and plain. They add, move and describe things, and cut only what
-  rule 14 allows.
+  rule 14 allows. Where the choice is hers she cuts no tool. She uses one of my exits if it suits,
+  and otherwise adds a door or a skylight, as she does if the room is slow to search.
+- She calls a thing by its bare noun if that's clear. She says "Every door" for all the doors, or
+  for one whose name wouldn't be understood if it were typed back.
+- Any line whose first word is "rewrite" is that command, whatever punctuation follows the word.
 - She has a rewrite for every method in any room of up to twelve things, whatever their names. In a
-  larger one she may say that she can't see one. Either way she answers within ten seconds.
+  larger one she says that she can't see one after two searches' worth of work on each method, and
+  with over a hundred things she says so at once. Either way she answers within ten seconds.
 - Asking for a rewrite counts as no draft and no method found. The same room and the same methods
   found always get the same answer.
 - An offer is a rewrite, a hint's "try adding" or a P.S.'s "You might try". It stands until the room

@@ -20,8 +20,21 @@ So revise:
 
 She uses nothing that you haven't mentioned, but assumes whatever you haven't ruled out, as by "There
 is no spring lock". After each line she shows what she understood. `help` lists the things and
-phrases that she knows, and the other commands are `look`, `undo`, `new`, `hint` and `quit`. Nothing
-is saved.
+phrases that she knows, and the other commands are `look`, `undo`, `new`, `hint`, `rewrite`, `agree`
+and `quit`. Nothing is saved.
+
+`rewrite METHOD` offers sentences that would earn your room the speech for that method. The methods
+are `lever` (the pin in the key), `ropeway`, and the four with ice: `step`, `latch`, `barricade` and
+`bolt`. Plain `rewrite` aims at any that you haven't found. `agree` writes down her latest offer,
+whether it came from a rewrite, a hint or a P.S., so long as the room hasn't changed since:
+
+    The door is bolted.
+    rewrite bolt
+    agree
+    send
+
+She has a rewrite for any room of up to twelve things. In a larger one she may not see one, and with
+more than a hundred she doesn't look.
 
 A word that she doesn't know is taken for a name, or part of one. At the end of a denial, "left",
 "here", "anywhere" and "at all" add nothing, so "There are no windows left" cuts the windows. With any
@@ -61,6 +74,13 @@ from the start, and the program would stop sooner than send one that's refused.
   a rejection only for one that has none. Any method with none ranks as duller than any with one.
 - A sentence that she refuses leaves the room as it was.
 - No description leaves an exit open while it's fastened or sealed.
+- No offer is left standing after a line that changes the room. `hint`, `rewrite` and `send` leave
+  the room as it was, and the first two count as no draft and no method found.
+
+**Checked on every rewrite,** and proved to be. She tries its sentences on a copy of your room, with
+the search that `send` makes, and they earn the speech that you asked for. With any one left out,
+the rest don't, or else they lack the makings of it, such as ice. That no room earns a speech without
+its makings is only tested (src/makings.tests).
 
 **Only tested:**
 - That the rules allow all that they should, and that a step does all that it says. The proofs only
@@ -84,6 +104,11 @@ from the start, and the program would stop sooner than send one that's refused.
 - That `send` always gets a letter, which is tried on 2,000 random rooms.
 - That "locked" locks the furniture or scenery that you meant, and that "hidden" names a thing only
   before a noun.
+- That she has a rewrite for every method in a room of up to twelve things, whatever their names,
+  that she takes each of its sentences, and that it cuts nothing that it shouldn't. That her P.S. or
+  her hint comes first, that a plain one is the shortest, and that `agree` writes what she offered.
+- That a rewrite comes within ten seconds. Most take a moment. The slowest of 1,300 drawn rooms of
+  up to twelve things took 8 s on four cores, and would take about 20 s on one.
 - That when she finds nothing, she never calls the room impossible.
 
 ## Where things are
@@ -92,7 +117,8 @@ from the start, and the program would stop sooner than send one that's refused.
 | room, actions, world | The scene, the thief's steps, and when each is allowed |
 | laws | What no step may do, for the proofs |
 | referee | Replays an escape |
-| ideas, interest, search | What she tries, how dull it is, and the search |
+| ideas, interest, positions, search | What she tries, how dull it is, and the search |
+| plots, makings, trials, rewrites | Sentences that set up a method, and which of them are needed |
 | words, grammar, manuscript, furnish | From a sentence to a revised room |
 | describe, narrate, letters, speech, hints | What she writes |
 | session, main | The commands and the terminal |
