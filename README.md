@@ -105,8 +105,9 @@ its makings is only tested (src/makings.tests).
 - That "locked" locks the furniture or scenery that you meant, and that "hidden" names a thing only
   before a noun.
 - That she has a rewrite for every method in a room of up to twelve things, whatever their names,
-  that she takes each of its sentences, and that it cuts nothing that it shouldn't. That her P.S. or
-  her hint comes first, that a plain one is the shortest, and that `agree` writes what she offered.
+  that she takes each of its sentences, and that it cuts nothing that it shouldn't.
+- That `rewrite` aims at the methods that you meant, that her P.S. or her hint comes first, that a
+  plain one is the shortest, and that `agree` writes what she offered.
 - That a rewrite comes within ten seconds. Most take a moment. The slowest of 1,300 drawn rooms of
   up to twelve things took 8 s on four cores, and would take about 20 s on one.
 - That when she finds nothing, she never calls the room impossible.
