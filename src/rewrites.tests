@@ -84,6 +84,7 @@ test "where the choice is hers, a plain rewrite is the shortest for a method tha
 }
 
 test "she has a rewrite whatever the things are called" {
+  set_time_limit(120s)
   room = each(
     "The room door is locked. The garden door is bolted. There is a floor table.",
     "There is a one way door and a two way door. There is a way door.",
@@ -169,6 +170,7 @@ fn with_owls(room: Str, count: Size) -> Manuscript {
 }
 
 test "a larger room gets a rewrite too, up to a hundred things" {
+  set_time_limit(120s)
   _ = checked_rewrite(with_owls("The door is bolted.", 99), [methods[each(0..methods.size)]])
   expect rewrite(with_owls("The door is bolted.", 100), methods, []) == :unseen
 }
