@@ -1,14 +1,9 @@
 # Notes
 
 ## Open questions about the spec
-- **Which gives way in a very busy room, the ten seconds or "no idle sentence"?** The ten seconds, as
-  the other is a must. A sentence may be needed only so that her search finishes, and it takes a
-  whole search to know that. So with up to twelve things she never gives up, and could be late.
-- **What makes one rewrite "the shortest"?** We count sentences, and then letters. If a plain rewrite
-  could lose a sentence and still earn another method that's wanted, it loses it, and so is shorter
-  than any of the six.
-- **Does `new` withdraw an offer that was made for an empty room?** We take it that it does, though
-  the room is just as empty afterwards.
+- **Can a new name describe a thing wrongly, as "the small window" would a wide one?** She refuses
+  it. By rule 7 "small" has to make the window narrow, but only the name may change. Once it is
+  narrow, she takes the name. A word that can't be said of the thing ("the brass key") only names it.
 
 ## Rules that must always hold
 1. Every escape that she proposes can be carried out, one step after another.
@@ -31,6 +26,8 @@
     puddle.
 15. My room changes only when I write, agree, undo or begin anew, and `agree` never applies an offer
     that was made for a different room.
+16. Renaming never adds, cuts or moves anything, and no two things ever share a name.
+17. Once she has taken a new name, I can speak of that thing by it.
 
 ## Other rules that a writer would notice
 - The escape begins with the scene that's found, but with the thief inside it and the ice whole, so
@@ -109,6 +106,19 @@
   "I can't find a verb that I know." So are "The door has been locked" and "The key has vanished".
 - Unknown words name a thing, so "an imaginary key" and "hardly any string" are there for him to use.
 - An unknown noun is scenery, which things can be on, in or by. She says so when it's added.
+- "Call the new door the garden door" is a whole sentence, with no "and", "which" or "with". The first
+  name is read as it is after "Remove", and the second begins with "the", "a" or "some" and is read
+  as any name is. Only the name changes, the old one is free again, and "it" is then that thing.
+- She refuses to rename what isn't there ("You haven't mentioned one."), one of several ("Which
+  ...?"), a fitting, the puddle, the thief or the room. Then she refuses another main word, even a
+  plural, and another thing's name. With the name that it has already, nothing changes.
+- She also refuses a new name that wouldn't mean the thing when it's typed back ("the one way door",
+  "the door to the garden", "the locked door"), or that would change it (see the open question).
+- She says "The new door is now the garden door." for each renaming, in order, before her other notes
+  for the line, and `undo` says them backwards. A name alone makes no cut, no other note and no new
+  method, but it is a change to the room, so a blank line sends it and an offer is withdrawn.
+- If the room has a garden door, "in the garden door" is about that door, and isn't "in the garden".
+  The same goes for any whole name that begins like a place, such as "the corner cupboard".
 - Exits have no position, and only portable things can be outside.
 - Methods are ranked by how many ingenious tricks they have, then by the total wit of their tricks
   (src/interest.stet), and then by length. One ingenious trick earns the speech.
@@ -121,7 +131,8 @@
   P.S., if that alone would earn it. Else it's her hint without its idle sentences, if that would.
   Otherwise the choice is hers. A sentence is idle if the rest earn the speech without it.
 - Plain `rewrite` does the same for any method that hasn't been found, and where the choice is hers
-  it's the shortest of theirs. With all six found, it's a `hint`.
+  it's the shortest of theirs, by sentences and then by letters. If it could lose a sentence and
+  still earn another method that's wanted, it loses it. With all six found, it's a `hint`.
 - A rewrite's sentences are short and plain. They add, move and describe things, and cut only what
   rule 14 allows. Where the choice is hers she cuts no tool. She uses one of my exits if it suits,
   and otherwise adds a door or a skylight, as she does if the room is slow to search.
@@ -130,9 +141,11 @@
 - Any line whose first word is "rewrite" is that command, whatever punctuation follows the word.
 - She has a rewrite for every method in any room of up to twelve things, whatever their names. In a
   larger one she says that she can't see one after two searches' worth of work on each method, and
-  with over a hundred things she says so at once. Either way she answers within ten seconds.
+  with over a hundred things she says so at once. She answers within ten seconds, except that with
+  up to twelve things she would sooner be late than give up or leave an idle sentence.
 - Asking for a rewrite counts as no draft and no method found. The same room and the same methods
   found always get the same answer.
 - An offer is a rewrite, a hint's "try adding" or a P.S.'s "You might try". It stands until the room
   changes, even in a way that `look` doesn't show, or until she makes another. Undoing the change
-  doesn't bring it back. `agree` is the same as typing it on one line.
+  doesn't bring it back, and `new` withdraws it even if the room was empty. `agree` is the same as
+  typing it on one line.
