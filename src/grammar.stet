@@ -1,5 +1,5 @@
 // Turns a sentence into statements, without yet asking which things its nouns refer to.
-import ./room { Place, Relation }
+import ./room { Place, Relation, Room }
 import ./words { Meaning, Objection, Quality }
 
 pub type Article = the | a | another | several(Size) | every
@@ -31,20 +31,21 @@ pub data Statement { subject: Noun, fact: Fact }
 pub type Clause = statements(List<Statement>) | quiet(Bool)
 
 type Parser {
+  room: read Room,  // only to tell a thing's name from a place
   words: List<Text>,
   at: Size = 0,
   statements: List<Statement> = [],
   is_denying: Bool = false,  // while it reads the noun after "no"
 }
 
-pub fn parse(sentence: Str) -> List<Clause> {
-  all = words.split(sentence)
+pub fn parse(sentence: Str, room: Room) -> List<Clause> {
+  all = words.split(sentence, room)
   is_silence = all is ["nobody", "heard", ..] and sounds.has(all[2..].join(" "))
   if all.any(word => words.means_nothing(word)) and not is_silence { fail nothing_added() }
 
   var clauses = List<Clause>()
   for clause in take split_clauses(all) {
-    var parser = Parser { words: clause }
+    var parser = Parser { room, words: clause }
     clauses.push(parser.clause())
     if parser.at < parser.words.size { fail parser.lost() }
   }
@@ -299,9 +300,9 @@ fn Parser.description(edit self) -> Fact? {
   }
 
   if is_denied { return none }
-  if @accept("on the floor") { return :placed(:floor) }
-  if @accept("in the middle") { return :placed(:middle) }
-  if @accept("in the corner") { return :placed(:corner) }
+  if @accept_place("on the floor") { return :placed(:floor) }
+  if @accept_place("in the middle") { return :placed(:middle) }
+  if @accept_place("in the corner") { return :placed(:corner) }
   if @accept("outside") { return :placed(:outside) }
   if @accept("missing") { return :placed(:thief) }
 
@@ -313,6 +314,13 @@ fn Parser.description(edit self) -> Fact? {
   }
 
   :placed_at(relation, anchor)
+}
+
+// "In the corner cupboard" isn't "in the corner", if the room has one.
+fn Parser.accept_place(edit self, place: Str) -> Bool {
+  @is_next(place)
+    and not words.name_endings(place, @room).any(ending => @is_next("{place} {ending}"))
+    and @accept(place)
 }
 
 // The quality that comes next, and how many words it takes.
@@ -468,10 +476,11 @@ fn Parser.state(edit self, take subject: Noun, take fact: Fact) {
 // The next few words, or as many as are left.
 fn Parser.peek(self, count: Size) -> Text { @words[@at..].first_items(count).join(" ") }
 
+fn Parser.is_next(self, phrase: Str) -> Bool { @peek(phrase.count(" ") + 1) == phrase }
+
 fn Parser.accept(edit self, phrase: Str) -> Bool {
-  count = phrase.count(" ") + 1
-  if @peek(count) != phrase { return false }
-  @at += count
+  if not @is_next(phrase) { return false }
+  @at += phrase.count(" ") + 1
   true
 }
 

@@ -25,7 +25,7 @@ pub fn Manuscript.write(edit self, sentence: Str) {
   claim if fails { identical(self, old self) }
 
   var revised = copy self, previous = List<Statement>()
-  for clause in grammar.parse(sentence) {
+  for clause in grammar.parse(sentence, @room) {
     match clause {
       :quiet(is_quiet) => revised.room.is_quiet = is_quiet
       :statements(statements) => {

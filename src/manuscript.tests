@@ -792,3 +792,21 @@ test "anywhere else, those words can be in a name" {
   )
   expect written(text).room.things.map(thing => thing.name) == [Text(left)]
 }
+
+test "a name that begins like a place means the thing, if the room has it" {
+  word = each("garden", "hall", "centre", "middle", "corner", "floor", "room", "thief's pocket")
+  relation = each("in", "on")
+  expect scene("There is a {word} box. The key is {relation} the {word} box.")
+    == "The {word} box is in the room. The key is {relation} the {word} box."
+  expect scene("There is a {word} door. The lock of the {word} door needs a key.")
+    == "The {word} door is shut. It has a lock. The lock needs a key."
+}
+
+test "the place itself still means what it did" {
+  room = written("There is a garden door, a corner cupboard and a garden.")
+  expect reply(room, "The pin is in the garden and the key is in the garden door")
+    .ends_with("The pin is outside. The key is in the lock of the garden door.")
+  expect reply(room, "The chair is in the corner nailed down")
+    .ends_with("The chair is nailed down and in the corner.")
+  expect reply(room, "The key is in the garden shed") == `You lose me at "shed".`
+}

@@ -1,6 +1,6 @@
 // The words that the editor knows.
 import unicode
-import ./room { Fastening, Feature, Kind, Relation }
+import ./room { Fastening, Feature, Kind, Relation, Room }
 
 // Why a sentence can't be taken, in the editor's words.
 pub data Objection { message: Text }
@@ -242,7 +242,7 @@ const rewordings: List<(Text, Text)> = [
 ]
 
 // Splits a sentence into lower-case words and commas, with each idea put in one standard way.
-pub fn split(sentence: Str) -> List<Text> {
+pub fn split(sentence: Str, room: Room) -> List<Text> {
   plain = unicode.lower(sentence).replace("’", "'").replace("\"", " ").replace(",", " , ")
   var words = List<Text>()
   for word in plain.words() {
@@ -255,8 +255,26 @@ pub fn split(sentence: Str) -> List<Text> {
 
   // Each word has a space of its own on both sides, so that neighbors can both be replaced.
   var text = " {words.join("  ")} "
-  for (phrase, standard) in rewordings { text = text.replace(spaced(phrase), spaced(standard)) }
+  for (phrase, standard) in rewordings { text = reworded(text, phrase, standard, room) }
   without_idle_hidden(text.words().map(word => Text(word)))
+}
+
+fn reworded(text: Str, phrase: Str, standard: Str, room: Room) -> Text {
+  var done = "", rest = text
+  loop {
+    (before, after) = rest.cut_text(spaced(phrase))
+    rest = after else return done + before
+    is_in_a_name = name_endings(phrase, room).any(ending => rest.starts_with(spaced(ending)))
+    done += before + spaced(if is_in_a_name { phrase } else { standard })
+  }
+}
+
+// What would turn the end of a phrase into a thing's name, as "door" does for "in the garden" if
+// the room has a garden door.
+pub fn name_endings(phrase: Str, room: Room) -> List<Text> {
+  (_, some(beginning)) = phrase.cut_text("the ") else return []
+  prefix = "{beginning} "
+  room.things.filter_map(thing => thing.name.strip_prefix(prefix).map(ending => Text(ending)))
 }
 
 // "Hidden" names a thing in "a hidden door", and adds nothing in "the key is hidden in the vase".
@@ -293,7 +311,9 @@ fn is_spelled_with(letter: Char) -> Bool {
 }
 
 test "a sentence is put into standard words" {
-  expect split("There’s an  OAK door, with a bolt").join(" ") == "there is a oak door , with a bolt"
-  expect split("The windows aren't too, too small").join(" ") == "the windows is not , small"
-  expect split("a key (brass)") fails Objection { .. }
+  expect split("There’s an  OAK door, with a bolt", Room {}).join(" ")
+    == "there is a oak door , with a bolt"
+  expect split("The windows aren't too, too small", Room {}).join(" ")
+    == "the windows is not , small"
+  expect split("a key (brass)", Room {}) fails Objection { .. }
 }
