@@ -122,6 +122,14 @@ pub fn remove(edit room: Room, removed: Id) {
   }
 }
 
+pub fn rename(edit room: Room, id: Id, name: Str) {
+  if room.things.any(thing => thing.name == name) {
+    fail Objection { message: "You have one of that name already." }
+  }
+
+  room.things[id].name = name
+}
+
 fn renumbered(place: Place, removed: Id) -> Place {
   :at(relation, anchor) = place else return place
   :at(relation, new_id(anchor, removed) else return :floor)

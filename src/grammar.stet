@@ -15,6 +15,8 @@ pub data Noun {
   owner: List<Noun> = [],
 }
 
+pub fn Noun.as_written(self) -> Text { (@qualifiers + [@head]).join(" ") + @suffix }
+
 pub type Fact =
   | exists
   | absent  // "Remove the bolt"
@@ -28,7 +30,10 @@ pub type Fact =
 
 pub data Statement { subject: Noun, fact: Fact }
 
-pub type Clause = statements(List<Statement>) | quiet(Bool)
+pub type Clause =
+  | statements(List<Statement>)
+  | quiet(Bool)
+  | call(Noun, Noun)  // "Call the new door the garden door", which is always a whole sentence
 
 type Parser {
   room: read Room,  // only to tell a thing's name from a place
@@ -44,10 +49,15 @@ pub fn parse(sentence: Str, room: Room) -> List<Clause> {
   if all.any(word => words.means_nothing(word)) and not is_silence { fail nothing_added() }
 
   var clauses = List<Clause>()
-  for clause in take split_clauses(all) {
-    var parser = Parser { room, words: clause }
-    clauses.push(parser.clause())
-    if parser.at < parser.words.size { fail parser.lost() }
+  if is_a_call(all) {
+    var parser = Parser { room, words: all }
+    clauses.push(parser.call())
+  } else {
+    for clause in take split_clauses(all) {
+      var parser = Parser { room, words: clause }
+      clauses.push(parser.clause())
+      if parser.at < parser.words.size { fail parser.lost() }
+    }
   }
 
   // The grammar has no use for these, so one that got this far has been taken for part of a name.
@@ -63,6 +73,29 @@ fn nothing_added() -> Objection {
 }
 
 fn no_verb() -> Objection { Objection { message: "I can't find a verb that I know." } }
+
+pub fn unusable_name() -> Objection {
+  Objection { message: "I couldn't tell what you meant by that name. Try a plainer one." }
+}
+
+// "Call bell is on the table" is about a call bell.
+fn is_a_call(sentence: [Text]) -> Bool {
+  ["call", next, ..] = sentence else return false
+  next == "it" or words.is_article(next) or not sentence.any(word => words.is_verb(word))
+}
+
+fn Parser.call(edit self) -> Clause {
+  @at += 1
+  subject = @noun()
+  if not @accept_any(["the", "a", "some"]) {
+    fail Objection { message: "Put it as \"Call the new door the garden door\", please." }
+  }
+
+  // A number is kept, so that "the one way door" doesn't become "the way door".
+  name = @noun_after(:the) catch _ { fail unusable_name() }
+  if @at < @words.size { fail unusable_name() }
+  :call(subject, name)
+}
 
 // Each verb after the first begins a clause at the last "and" before it. If that leaves the verb
 // with no subject, as in "the door is shut and has a bolt", it gets "it". "With" begins a
@@ -352,7 +385,11 @@ fn Parser.noun(edit self) -> Noun {
     return Noun { article: :the, head: @words[0], meaning: :pronoun }
   }
 
-  var article = @article(), qualifiers = @name(), suffix = ""
+  @noun_after(@article())
+}
+
+fn Parser.noun_after(edit self, take article: Article) -> Noun {
+  var qualifiers = @name(), suffix = ""
   var head = qualifiers.pop() else fail @lost()
   if @peek(1) == "of" and not words.is_article(@words.get(@at + 1) else "the") {
     @at += 1

@@ -1,7 +1,7 @@
 // Works out what a sentence's nouns refer to, and revises the room as it says.
 import ./furnish
 import ./grammar { Fact, Noun, Statement }
-import ./room { Feature, Id, Kind, Place, Relation, Room, Thing }
+import ./room { Feature, Id, Kind, Place, Relation, Room, Thing, main_word }
 import ./words { Objection, Quality }
 
 type Subject = thing(Id) | fitting(Id, Feature) | puddle | thief | room
@@ -28,6 +28,7 @@ pub fn Manuscript.write(edit self, sentence: Str) {
   for clause in grammar.parse(sentence, @room) {
     match clause {
       :quiet(is_quiet) => revised.room.is_quiet = is_quiet
+      :call(noun, name) => revised.rename(noun, name)
       :statements(statements) => {
         if describes_what_is_denied(statements, previous) {
           fail no_referent(statements[0].subject.head)
@@ -218,6 +219,66 @@ fn Manuscript.remove(edit self, noun: Noun) {
   }
 }
 
+fn Manuscript.rename(edit self, noun: Noun, new_name: Noun) {
+  id = @thing_to_rename(noun)
+  was = copy @room.things[id].name
+  name = new_name.as_written()
+  is_plural = new_name.article == :every
+  if is_plural or main_word(name) != main_word(was) {
+    fail Objection { message: "Keep \"{main_word(was)}\" as the main word, please." }
+  }
+
+  @topic = [:thing(id)]
+  @latest = [:thing(id)]
+  if name == was { return }
+
+  furnish.rename(edit @room, id, name)
+  if @placed.swap_remove(was) { @placed.add(name) }
+  @check_answers_to_its_name(id)
+}
+
+fn Manuscript.thing_to_rename(self, noun: Noun) -> Id {
+  if noun.meaning is :fitting(_) { fail keeps_its_name() }
+  var ids = List<Id>()
+  for subject in @mentioned(noun) {
+    :thing(id) = subject else fail keeps_its_name()
+    ids.push(id)
+  }
+
+  @check_single(noun, ids)
+  ids.first() else fail Objection { message: "You haven't mentioned one." }
+}
+
+fn keeps_its_name() -> Objection {
+  Objection {
+    message: "Fittings, the puddle, the thief and the room keep the names that they have.",
+  }
+}
+
+// She types the name back. It has to be read as just that name, so that no other thing can ever
+// answer to it, and not as a place, as "in the garden" and "on the floor" are.
+fn Manuscript.check_answers_to_its_name(self, id: Id) {
+  thing = @room.things[id]
+  for relation in ["in", "on"] {
+    clauses = grammar.parse("it is {relation} the {thing.name}", @room) catch _ {
+      fail grammar.unusable_name()
+    }
+
+    [:statements([Statement { fact: :placed_at(_, noun), .. }, _])] =
+      clauses else fail grammar.unusable_name()
+    if noun.meaning != :thing(thing.kind) or name_of(noun, thing.kind) != thing.name {
+      fail grammar.unusable_name()
+    }
+
+    // To speak of "the small window" is to say that it's narrow.
+    var trial = copy self, known: Known = []
+    _ = trial.resolve(noun, edit known)
+    if trial.room != @room {
+      fail Objection { message: "That would describe it too. Describe it first, and then name it." }
+    }
+  }
+}
+
 // She assumes that a lock takes a key from outside, so a keyhole can be cut that was never
 // mentioned. "The keyhole" is then that of "the lock".
 fn Manuscript.cut_with(self, noun: Noun) -> List<Subject> {
@@ -239,7 +300,7 @@ fn Manuscript.denial_cuts(self, noun: Noun) -> Bool {
     return noun.qualifiers.is_empty() and noun.suffix.is_empty() and not is_counted(noun)
   }
 
-  as_written = (noun.qualifiers + [noun.head]).join(" ") + noun.suffix
+  as_written = noun.as_written()
   not has_description(noun) or @room.things.any(thing => thing.name == as_written)
 }
 
@@ -387,7 +448,8 @@ fn Manuscript.check_names_no_owner(self, noun: Noun) {
 fn Manuscript.check_single(self, noun: Noun, ids: [Id]) {
   [first, second, ..] = ids else return
   choice = "the {@room.things[first].name} or the {@room.things[second].name}"
-  fail Objection { message: "Which {noun.head}: is that {choice}?" }
+  head = if noun.meaning == :pronoun { "one" } else { noun.head[..] }
+  fail Objection { message: "Which {head}: is that {choice}?" }
 }
 
 fn Manuscript.resolve_one(edit self, noun: Noun, edit known: Known) -> Subject {

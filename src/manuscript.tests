@@ -810,3 +810,113 @@ test "the place itself still means what it did" {
     .ends_with("The chair is nailed down and in the corner.")
   expect reply(room, "The key is in the garden shed") == `You lose me at "shed".`
 }
+
+test "a thing can be called by another name" {
+  (room, sentence, expected) = each(
+    ("There is a new door", "Call the new door the garden door", "The garden door is shut."),
+    ("There is a new door", "Call the door the Garden Door", "The garden door is shut."),
+    ("There is a new door", `call it "the garden door"`, "The garden door is shut."),
+    ("There is a new door", "Call door a garden door", "The garden door is shut."),
+    ("There is a new door", "Call the locked door the door", "The door is shut."),
+    ("There is a door", "Call the door the one-way door", "The one-way door is shut."),
+    ("There is a door", "Call the door the big iron door", "The big iron door is shut."),
+    ("There is a key", "Call the key the small brass key", "The small brass key is on the floor."),
+    (
+      "There is string",
+      "Call the string the red ball of string",
+      "The red string is on the floor.",
+    ),
+    ("There is a chest", "Call it the chest of drawers", "The chest of drawers is in the room."),
+    ("The vent is narrow", "Call the vent the small vent", "The small vent is narrow."),
+    ("There is a one way door", "Call the door the one way door", "The one way door is shut."),
+    (
+      "There is a key and another key",
+      "Call the first key the master key",
+      "The master key is on the floor. The second key is on the floor.",
+    ),
+  )
+  expect reply(written(room), sentence) == expected
+}
+
+const to_be_named = """
+  The door is locked. There is a back door, a window, a chest, a rose garden, an oak floor and a puddle.
+  There is a puddle of ink. There are two keys.
+  """
+
+test "why a thing can't be called that" {
+  which_key = "Which key: is that the first key or the second key?"
+  keep_door = `Keep "door" as the main word, please.`
+  (sentence, objection) = each(
+    ("Call the piano the grand piano", "You haven't mentioned one."),
+    ("Call the side door the hatch", "You haven't mentioned one."),
+    ("Call the key the spare key", which_key),
+    ("Call the keys the spare keys", which_key),
+    ("Call it the spare key", "Which one: is that the first key or the second key?"),
+    ("Call the door the hatch", keep_door),
+    ("Call the door the window", keep_door),
+    ("Call the door the double doors", keep_door),
+    ("Call the door the door handle", keep_door),
+    ("Call the door the back door", "You have one of that name already."),
+    ("Call the back door the door", "You have one of that name already."),
+    ("Call the door garden door", `Put it as "Call the new door the garden door", please.`),
+    ("Call it garden door", `Put it as "Call the new door the garden door", please.`),
+    ("Call the door the good-for-nothing door", "Just tell me what is there. I add nothing."),
+    ("Call the door the nonexistent door", "Just tell me what is there. I add nothing."),
+  )
+  expect reply(written(to_be_named), sentence) == objection
+}
+
+test "only a thing can be renamed" {
+  noun = each("lock", "bolt", "keyhole", "puddle", "thief", "room")
+  expect reply(written(to_be_named), "Call the {noun} the old {noun}") == keeps_its_name().message
+  expect reply(written("The door has a bolt. The bolt is brass"), "Call it the old bolt")
+    == keeps_its_name().message
+}
+
+test "a name is refused if it wouldn't mean the thing when it's typed back" {
+  sentence = each(
+    "the door the one way door",
+    "the door the 2 door",
+    "the door the locked door",
+    "the back door the shut door",
+    "the door the flat very iron door",
+    "the door the outside door",
+    "the door the door to the garden",
+    "the door the black and white door",
+    "the back door the side door with a bolt",
+    "the back door the side door, which is bolted",
+    "the first key the missing key",
+    "the chest the chest in the corner",
+    "the rose garden the garden",
+    "the oak floor the floor",
+    "the puddle of ink the puddle",
+    "the door the",
+  )
+  expect reply(written(to_be_named), "Call {sentence}") == grammar.unusable_name().message
+}
+
+test "a name is refused if speaking of the thing by it would change the thing" {
+  sentence = each(
+    "the window the small window",
+    "the door the high street door",
+    "the door the mortice door",
+    "the chest the locked chest",
+    "the chest the heavy chest",
+  )
+  expect reply(written(to_be_named), "Call {sentence}")
+    == "That would describe it too. Describe it first, and then name it."
+}
+
+test "a thing that's renamed is what 'it' means, and still has the place that it was given" {
+  placed = written("The key is on the floor. There is a door. Call the key the master key.")
+  expect reply(placed, "It is outside") == "The master key is outside. The door is shut."
+  expect reply(placed, "The thief has a master key").starts_with("You have one elsewhere.")
+
+  var another = copy placed
+  another.write("There is a key")
+  expect reply(another, "The thief has a key").ends_with("The key is with the thief.")
+}
+
+test "a call bell is still a thing" {
+  expect scene("Call bell is in the corner.") == "The call bell is in the corner."
+}

@@ -139,9 +139,11 @@ pub fn Thing.new(take name: Text, kind: Kind) -> Thing {
   thing
 }
 
-// The main word of its name, such as "chest" in "oak chest of drawers".
-pub fn Thing.noun(self) -> Str {
-  var rest = @name[..]
+pub fn Thing.noun(self) -> Str { main_word(@name) }
+
+// The main word of a name, such as "chest" in "oak chest of drawers".
+pub fn main_word(name: Str) -> Str {
+  var rest = name
   loop {
     (phrase, after) = rest.cut_text(" of ")
     (first, last) = phrase.cut_last(' ')
