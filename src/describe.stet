@@ -1,5 +1,5 @@
 // Says what's in a room, in sentences that the writer could have typed.
-import ./room { Fastening, Feature, Id, Place, Room, Thing }
+import ./room { Fastening, Feature, Id, Place, Renaming, Room, Thing, verb_for }
 
 // One paragraph for each thing, and then for the room as a whole.
 pub fn scene(room: Room) -> List<Text> {
@@ -92,12 +92,18 @@ pub fn listed(items: [Text]) -> Text {
 }
 
 // What a revision has changed.
-pub fn changes(before: Room, after: Room) -> List<Text> {
-  names = Set.of(after.things.map(thing => thing.name))
-  cuts = before.things.filter(thing => not names.has(thing.name))
-  old_scene = Set.of(scene(before))
+pub fn changes(original: Room, renamings: [Renaming], after: Room) -> List<Text> {
+  var changes = renamings.map(each => "The {each.from} {verb_for(each.from)} now the {each.to}.")
 
-  var changes = cuts.map(thing => "Cut: the {thing.name}.")
+  // Nothing more is said of a name alone.
+  before = original.renamed(renamings)
+  names = Set.of(after.things.map(thing => thing.name))
+  for id in before.ids_where(thing => not names.has(thing.name)) {
+    lost_its_name = before.things[id].name.is_empty()
+    changes.push("Cut: {if lost_its_name { original.the(id) } else { before.the(id) }}.")
+  }
+
+  old_scene = Set.of(scene(before))
   changes.append(scene(after).filter(paragraph => not old_scene.has(paragraph)))
 
   // The writer may be counting on it, so it mustn't be passed over in silence.

@@ -1,16 +1,17 @@
 // Works out what a sentence's nouns refer to, and revises the room as it says.
 import ./furnish
 import ./grammar { Fact, Noun, Statement }
-import ./room { Feature, Id, Kind, Place, Relation, Room, Thing, main_word }
+import ./room { Feature, Id, Kind, Place, Relation, Renaming, Room, Thing, main_word }
 import ./words { Objection, Quality }
 
 type Subject = thing(Id) | fitting(Id, Feature) | puddle | thief | room
 
 pub type Manuscript {
   pub readonly room: Room = Room {},
-  topic: List<Subject> = [],   // what "it" means
+  pub readonly renamings: List<Renaming> = [],  // all that there have been, in order
+  topic: List<Subject> = [],  // what "it" means
   latest: List<Subject> = [],  // what "which" means
-  placed: Set<Text> = Set(),   // the things that were given a place, if only "on the floor"
+  placed: Set<Text> = Set(),  // the things that were given a place, if only "on the floor"
 }
 
 Manuscript is Equal
@@ -234,6 +235,7 @@ fn Manuscript.rename(edit self, noun: Noun, new_name: Noun) {
 
   furnish.rename(edit @room, id, name)
   if @placed.swap_remove(was) { @placed.add(name) }
+  @renamings.push(Renaming { from: was, to: name })
   @check_answers_to_its_name(id)
 }
 

@@ -107,6 +107,8 @@ pub data Room {
   is_quiet: Bool = false,
 }
 
+pub data Renaming { from: Text, to: Text }
+
 pub fn Place.is_in_room(self) -> Bool { self is not (:outside | :thief) }
 
 pub fn Place.is_on_floor(self) -> Bool {
@@ -156,8 +158,11 @@ pub fn main_word(name: Str) -> Str {
   }
 }
 
-pub fn Thing.verb(self) -> Str {
-  if @noun().ends_with("s") and not @noun().ends_with("ss") { "are" } else { "is" }
+pub fn Thing.verb(self) -> Str { verb_for(@name) }
+
+pub fn verb_for(name: Str) -> Str {
+  noun = main_word(name)
+  if noun.ends_with("s") and not noun.ends_with("ss") { "are" } else { "is" }
 }
 
 pub fn Thing.has(self, feature: Feature) -> Bool { @features.has(feature) }
@@ -186,6 +191,20 @@ pub fn Room.ids_where(self, is_wanted: fn(Thing) -> Bool) -> List<Id> {
   }
 
   ids
+}
+
+// An earlier room under the names that its things have since been given, to compare with a later
+// one. A thing whose name has gone to another must have been cut, and so is left with no name.
+pub fn Room.renamed(self, renamings: [Renaming]) -> Room {
+  var room = copy self
+  for renaming in renamings {
+    for edit thing in room.things {
+      if thing.name == renaming.to { thing.name.clear() }
+      if thing.name == renaming.from { thing.name = renaming.to }
+    }
+  }
+
+  room
 }
 
 pub fn Room.key_fits(self, key: Id, exit: Id) -> Bool {

@@ -8,7 +8,7 @@ import ./letters
 import ./manuscript { Manuscript }
 import ./narrate
 import ./rewrites
-import ./room { Room }
+import ./room { Renaming, Room }
 import ./search
 
 const page_width = 76
@@ -43,6 +43,7 @@ const help = """
                 ... heavy, rickety, nailed down
     Puddle      There is a block of ice. There is a puddle by the door.
     Witnesses   Nobody heard a sound.
+    Names       Call the new door the garden door.
     Cuts        Remove the chimney. The door has no bolt.
   She uses nothing that you haven't mentioned, but assumes whatever you
   haven't ruled out.
@@ -108,7 +109,8 @@ fn Session.write(edit self, line: Str) -> List<Text> {
   objections = write_line(edit @manuscript, line)
   if @manuscript != before { @revisions.push(line) }
 
-  changes = @changes_since(before.room)
+  renamings = copy @manuscript.renamings[before.renamings.size..]
+  changes = @changes_since(before.room, renamings)
   notes(
     if changes.is_empty() and objections.is_empty() {
       ["That changes nothing."]
@@ -132,11 +134,11 @@ fn write_line(edit manuscript: Manuscript, line: Str) -> List<Text> {
   objections
 }
 
-fn Session.changes_since(edit self, before: Room) -> List<Text> {
+fn Session.changes_since(edit self, before: Room, renamings: [Renaming]) -> List<Text> {
   // Not every change shows.
   if before != @manuscript.room { @offer = none }
 
-  changes = describe.changes(before, @manuscript.room)
+  changes = describe.changes(before, renamings, @manuscript.room)
   if not changes.is_empty() { @has_unsent_changes = true }
   changes
 }
@@ -150,7 +152,9 @@ fn Session.undo(edit self) -> List<Text> {
   undone = @revisions.pop() else return notes(["There's nothing to take back."])
   before = replace(edit @manuscript, Manuscript.new())
   for line in @revisions { _ = write_line(edit @manuscript, line) }
-  notes(["Taken back: \"{undone.trim()}\""] + @changes_since(before.room))
+  renamings = before.renamings[@manuscript.renamings.size..].reversed()
+    .map(each => Renaming { from: each.to, to: each.from })
+  notes(["Taken back: \"{undone.trim()}\""] + @changes_since(before.room, renamings))
 }
 
 fn Session.hint(edit self) -> List<Text> {

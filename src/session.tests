@@ -411,3 +411,130 @@ test "help gives both commands and the methods' names" {
   word = each("rewrite", "agree", "lever", "ropeway", "step", "latch", "barricade", "bolt")
   expect answer_to(["help"]).cut_text("Commands:").1?.contains(word) == true
 }
+
+test "she says what a thing is now called, before her other notes" {
+  lines: List<Str> = [
+    "There are two doors. The first door is locked. The second door is bolted.",
+    "Call the first door the hall door.",
+    "Call the second door the garden door. The garden door opens inwards.",
+  ]
+  expect answer_to(lines[..2]) == "- The first door is now the hall door."
+  expect answer_to(lines)
+    == "- The second door is now the garden door. - The garden door is bolted. It opens inwards."
+  expect answer_to(lines + ["look"])
+    == "- The hall door is locked. - The garden door is bolted. It opens inwards."
+  expect answer_to([lines[0], "The dog barks. There is a pin. Call the first door the hall door."])
+    .starts_with("- The first door is now the hall door. - The pin is on the floor. - Not taken:")
+}
+
+test "whatever was on, by or against a renamed thing still is, and she doesn't say so again" {
+  lines: List<Str> = [
+    "The door is locked. The key is on the table. The chair is against the door. The puddle is by the door. The key does not fit the door.",
+    "Call the door the study door.",
+    "call the table the card table",
+  ]
+  expect answer_to(lines[..2]) == "- The door is now the study door."
+  expect answer_to(lines) == "- The table is now the card table."
+  expect answer_to(lines + ["look"])
+    == "- The study door is locked. - The key is on the card table. It does not fit the study door. - The card table is in the room. - The chair is against the study door. - The puddle is by the study door."
+  expect answer_to(["The key is in the vase.", "Call the vase the blue vase."])
+    == "- The vase is now the blue vase."
+}
+
+test "a blank line sends a new name, and she uses it" {
+  lines: List<Str> = [
+    "The door is locked. The lock needs a key. The key is missing.",
+    "Call the door the library door. Call the key the master key.",
+  ]
+  expect answer_to(lines) == "- The door is now the library door. - The key is now the master key."
+  letter = answer_to([lines[0], "send", lines[1], ""])
+  expect letter.contains("1. He unlocked the library door with the master key.")
+  expect letter.ends_with(`P.S. You might try: "The master key is on the floor."`)
+}
+
+test "a renaming that's refused, or that isn't one, leaves the room and the offer" {
+  room = "The door is locked. There is a back door. There are two keys."
+  (sentence, objection) = each(
+    ("Call the piano the grand piano", "You haven't mentioned one."),
+    ("Call the key the spare key", "Which key: is that the first key or the second key?"),
+    ("Call the door the hatch", `Keep "door" as the main word, please.`),
+    ("Call the door the back door", "You have one of that name already."),
+  )
+  expect answer_to([room, "{sentence}."]) == "- Not taken: \"{sentence}\". {objection}"
+
+  same = "Call the back door the back door."
+  expect answer_to([room, same]) == "- That changes nothing."
+  expect answer_to([room, sentence, same, "look"]) == answer_to([room, "look"])
+  expect answer_to([room, "send", sentence, same, "agree"]) == "- The back door is locked."
+}
+
+test "a new name withdraws an offer" {
+  expect answer_to(["The door is locked.", "send", "Call the door the hall door.", "agree"])
+    == nothing_on_offer
+}
+
+test "undo says a renaming the other way round" {
+  lines: List<Str> = [
+    "The window is latched. The tweezers are by the window.",
+    "Call the tweezers the stamp tweezers.",
+    "Call the window the bay window.",
+    "undo",
+  ]
+  expect answer_to(lines[..2]) == "- The tweezers are now the stamp tweezers."
+  expect answer_to(lines)
+    == `- Taken back: "Call the window the bay window." - The bay window is now the window.`
+  expect answer_to(lines + ["look"])
+    == "- The window is latched. - The stamp tweezers are by the window."
+  expect answer_to(lines + ["undo"]).ends_with(`" - The stamp tweezers are now the tweezers.`)
+}
+
+test "the old name is free again" {
+  lines: List<Str> = [
+    "The back door is bolted.",
+    "Call the door the kitchen door.",
+    "There is a back door.",
+    "The kitchen door is latched.",
+  ]
+  expect answer_to(lines[..2]) == "- The back door is now the kitchen door."
+  expect answer_to(lines[..3]) == "- The back door is shut."
+  expect answer_to(lines) == "- The kitchen door is bolted and latched."
+  expect answer_to(lines + ["look"])
+    == "- The kitchen door is bolted and latched. - The back door is shut."
+}
+
+test "her notes follow each thing through a line that reuses names, and through its undoing" {
+  room = "There is a red door. The blue door is bolted. The key is by the red door."
+  (line, said, unsaid) = each(
+    (
+      "Call the red door the old door. There is a red door.",
+      "The red door is now the old door. - The red door is shut.",
+      "The old door is now the red door. - Cut: the red door.",
+    ),
+    (
+      "Remove the red door. Call the blue door the red door. The key is by the red door.",
+      "The blue door is now the red door. - Cut: the red door. - The key is by the red door.",
+      "The red door is now the blue door. - The red door is shut. - The key is by the red door.",
+    ),
+    (
+      "Call the blue door the old door. Remove it.",
+      "The blue door is now the old door. - Cut: the old door.",
+      "The old door is now the blue door. - The blue door is bolted.",
+    ),
+    (
+      "There is a pin. Call it the bent pin.",
+      "The pin is now the bent pin. - The bent pin is on the floor.",
+      "The bent pin is now the pin. - Cut: the pin.",
+    ),
+    (
+      "Call the red door the door. Call the blue door the red door. Call the door the blue door.",
+      "The red door is now the door. - The blue door is now the red door. - The door is now the blue door.",
+      "The blue door is now the door. - The red door is now the blue door. - The door is now the red door.",
+    ),
+  )
+  expect answer_to([room, line]) == "- {said}"
+  expect answer_to([room, line, "undo"]) == "- Taken back: \"{line}\" - {unsaid}"
+}
+
+test "help gives the sentence that renames" {
+  expect answer_to(["help"]).contains("Call the new door the garden door.")
+}
