@@ -3,14 +3,21 @@ import ./actions { Action, Line, Means, Prop }
 import ./describe
 import ./interest
 import ./referee { Escape }
-import ./room { Fastening, Feature, Hole, Id, Place, Room }
+import ./room { Fastening, Feature, Hole, Id, Place, Renaming, Room }
 import ./world { World }
 
 // What he did at each step, worded to follow "He".
-pub fn deeds(escape: Escape) -> List<Text> {
-  var deeds = List<Text>(), world = World.start(escape.room)
-  for step in escape.steps {
-    deeds.push(deed(escape.room, world, step))
+pub fn deeds(escape: Escape) -> List<Text> { deeds_in(escape.room, escape.steps) }
+
+// Whether he does just what he did in an earlier escape, though things have been renamed since.
+pub fn repeats(escape: Escape, earlier: Escape, renamings: [Renaming]) -> Bool {
+  deeds(escape) == deeds_in(earlier.room.renamed(renamings), earlier.steps)
+}
+
+fn deeds_in(room: Room, steps: [Action]) -> List<Text> {
+  var deeds = List<Text>(), world = World.start(room)
+  for step in steps {
+    deeds.push(deed(room, world, step))
     world.perform(step)
   }
 

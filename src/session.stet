@@ -7,6 +7,7 @@ import ./interest { Trick }
 import ./letters
 import ./manuscript { Manuscript }
 import ./narrate
+import ./referee { Escape }
 import ./rewrites
 import ./room { Renaming, Room }
 import ./search
@@ -59,7 +60,8 @@ pub type Session {
   revisions: List<Text> = [],  // the lines that changed the manuscript, to be replayed by `undo`
   drafts_sent: Size = 0,
   has_unsent_changes: Bool = false,
-  last_method: List<Text> = [],
+  last_escape: Escape? = none,  // the one in her last letter
+  renamed_since_letter: List<Renaming> = [],
   discoveries: List<Trick> = [],
   offer: Text? = none,  // the line that `agree` would write
   pub readonly is_over: Bool = false,
@@ -135,6 +137,8 @@ fn write_line(edit manuscript: Manuscript, line: Str) -> List<Text> {
 }
 
 fn Session.changes_since(edit self, before: Room, renamings: [Renaming]) -> List<Text> {
+  @renamed_since_letter.extend(renamings)
+
   // Not every change shows.
   if before != @manuscript.room { @offer = none }
 
@@ -216,16 +220,17 @@ fn Session.send(edit self) -> List<Text> {
 
   room = @manuscript.room
   draft = @drafts_sent
-  var method = List<Text>()
+  earlier = @last_escape.take()
   letter = match search.dullest_escape(room) {
     :escape(escape) => {
-      method = narrate.deeds(escape)
+      @last_escape = escape
       if interest.chief_trick(room, escape.steps) is some(trick) and trick.is_ingenious() {
         @discoveries.push_unique(trick)
         letters.acceptance(escape, trick) + [score(@discoveries.size)]
       } else {
         if narrate.remedy(escape) is some(remedy) { @offer = remedy }
-        letters.rejection(escape, draft, is_repeat: method == @last_method)
+        is_repeat = earlier is some(last) and narrate.repeats(escape, last, @renamed_since_letter)
+        letters.rejection(escape, draft, is_repeat)
       }
     }
     :out_of_ideas(nearest_miss) => letters.puzzlement(room, draft, nearest_miss)
@@ -234,7 +239,7 @@ fn Session.send(edit self) -> List<Text> {
 
   @drafts_sent += 1
   @has_unsent_changes = false
-  @last_method = method
+  @renamed_since_letter.clear()
   page(letter)
 }
 

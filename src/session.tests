@@ -538,3 +538,17 @@ test "her notes follow each thing through a line that reuses names, and through 
 test "help gives the sentence that renames" {
   expect answer_to(["help"]).contains("Call the new door the garden door.")
 }
+
+test "a new name doesn't make a new method" {
+  sent: List<Str> = ["There is a door. The back door is bolted.", "send"]
+  renaming = "Call the door the hall door."
+  (between, is_repeat): (List<Str>, Bool) = each(
+    ([renaming], true),
+    ([renaming, "undo"], true),
+    ([renaming, "send", "undo"], true),
+    ([renaming, "Call the back door the door."], true),
+    ([renaming, "Call the back door the door. It is not bolted. The hall door is bolted."], false),
+    (["Remove the door. Call the back door the door. It is not bolted."], false),
+  )
+  expect answer_to(sent + between + ["send"]).contains("the same method as before") == is_repeat
+}
