@@ -552,3 +552,22 @@ test "a new name doesn't make a new method" {
   )
   expect answer_to(sent + between + ["send"]).contains("the same method as before") == is_repeat
 }
+
+test "the detective uses the new names" {
+  door = each("vestry door", "b door", "bolt door")
+  speech = answer_to([
+    "The door is bolted.",
+    "rewrite bolt",
+    "agree",
+    "Call the door the {door}. Call the candlestick the altar candlestick.",
+    "send",
+  ])
+  expect speech.contains("The {door} was bolted. There was a puddle by the {door}.")
+  expect speech.contains("He stood the altar candlestick on the ice by the {door},")
+  expect not speech.contains("the door") and not speech.contains("the candlestick")
+}
+
+test "but he doesn't say that the narrow chimney was narrow" {
+  expect answer_to([ropeway, "The chimney is narrow. Call it the narrow chimney.", "send"])
+    .contains("The chimney was narrow.")
+}

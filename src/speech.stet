@@ -54,11 +54,8 @@ fn recap(room: Room) -> Text {
     qualities = describe.listed(describe.qualities(room, thing))
 
     // Not "the narrow chimney was narrow".
-    name = if thing.name.words().any(word => qualities.starts_with(word)) {
-      thing.noun()
-    } else {
-      thing.name[..]
-    }
+    first_word = qualities.cut(' ').0.trim_suffix(",")
+    name = if thing.name.words().has(first_word) { thing.noun() } else { thing.name[..] }
 
     if is_notable and thing.kind != :ventilator {
       facts.push("The {name} {if thing.verb() == "is" { "was" } else { "were" }} {qualities}.")
