@@ -6,6 +6,7 @@ import ./manuscript { Manuscript }
 
 fn expect_possible(room: Room) {
   expect room.things.count(thing => thing.kind == :ice) <= 1
+  expect Set.of(room.things.map(thing => thing.name)).size == room.things.size
   if room.puddle is some(:at(_, anchor)) { expect room.things[anchor].kind.role != :tool }
   for id, thing in room.things {
     found = thing.found
@@ -69,6 +70,25 @@ test "however a room is revised, it's one that could exist" {
     manuscript.write(random_revision(edit rng)) catch _ { continue }
     expect_possible(manuscript.room)
   }
+}
+
+test "and so it is when things are renamed too" {
+  var rng = random.new(each(0..5)), manuscript = Manuscript.new()
+  for _ in 0..1_000 {
+    noun = pick(edit rng, ["door", "key", "table", "ice"])
+    names = List.filled_by(2, _ => "{pick(edit rng, ["", "iron", "gold", "second"])} {noun}")
+    manuscript.write(match rng.below(4) {
+      0 => "Call the {names[0]} the {names[1]}"
+      1 => "There is {pick(edit rng, ["a", "another", "two"])} {names[0]}"
+      else => random_revision(edit rng)
+    }) catch _ {
+      continue
+    }
+
+    expect_possible(manuscript.room)
+  }
+
+  expect manuscript.renamings.size >= 10
 }
 
 test "cutting a thing changes only what was said in terms of it" {

@@ -920,3 +920,72 @@ test "a thing that's renamed is what 'it' means, and still has the place that it
 test "a call bell is still a thing" {
   expect scene("Call bell is in the corner.") == "The call bell is in the corner."
 }
+
+const name_parts = """
+  garden, hall, centre, middle, corner, floor, room, thief's pocket, thief, one, two, 2, first,
+  second, other, hidden, left, here, call, remove, nobody, lock, key, door, ice, flat very iron,
+  letter made of box, out of reach, small, wide, high, low, heavy, fixed, locked, open, spring, brass,
+  painted, old, red, and, with a, the, very
+  """
+
+fn random_name(edit rng: random.Rng, noun: Str) -> Text {
+  parts = name_parts.split(',').map(part => part.trim())
+  words = List.filled_by(rng.below(3), _ => parts[rng.below(parts.size)])
+  suffix = if rng.below(6) == 0 { " of {parts[rng.below(parts.size)]}" } else { "" }
+  "{words.join(" ")} {noun}{suffix}"
+}
+
+// Each has an X for the name of a thing.
+const ways_to_speak_of_it: List<Text> = [
+  "The X is locked",
+  "The X is in the corner",
+  "There is a X",
+  "Remove the X",
+  "The thief has the X",
+  "The X has no keyhole",
+  "The lock of the X needs a key",
+  "There is a gap under the X",
+  "There is a keyhole in the X",
+  "The bent nail is in the X",
+  "The bent nail is on the X",
+  "The puddle is by the X",
+  "The old bed is against the X",
+  "The old latchkey does not fit the X",
+]
+
+// The room that a sentence about a thing leaves, without its names, or none if it's refused.
+fn after_speaking_of(manuscript: Manuscript, name: Str, way: Str) -> Room? {
+  :taken(room) = outcome(manuscript, way.replace("X", name)) else return none
+  Room { ..room, things: unnamed(room) }
+}
+
+test "a new name changes nothing else, isn't shared, and serves as well as a plain one" {
+  set_time_limit(120s)
+  var rng = random.new(each(0..4)), taken = 0
+  for _ in 0..20 {
+    var manuscript = helpers.random_manuscript(rng.below(1_000_000))
+    for _ in 0..15 {
+      before = copy manuscript
+      id = rng.below(before.room.things.size)
+      thing = before.room.things[id]
+      call = "Call the {thing.name} the"
+      manuscript.write("{call} {random_name(edit rng, thing.noun())}") catch _ { continue }
+      taken += 1
+
+      name = manuscript.room.things[id].name
+      var expected = copy before.room
+      expected.things[id].name = name
+      expect manuscript.room == expected
+      expect expected.things.count(other => other.name == name) == 1
+
+      var plain = copy before
+      plain_name = "plain {thing.noun()}"
+      plain.write("{call} {plain_name}")
+      for way in ways_to_speak_of_it {
+        expect after_speaking_of(manuscript, name, way) == after_speaking_of(plain, plain_name, way)
+      }
+    }
+  }
+
+  expect taken >= 100
+}
