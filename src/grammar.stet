@@ -30,10 +30,11 @@ pub type Fact =
 
 pub data Statement { subject: Noun, fact: Fact }
 
-pub type Clause =
-  | statements(List<Statement>)
-  | quiet(Bool)
-  | call(Noun, Noun)  // "Call the new door the garden door", which is always a whole sentence
+pub type Clause = statements(List<Statement>) | quiet(Bool)
+
+pub type Sentence =
+  | clauses(List<Clause>)
+  | call(Noun, Noun)  // "Call the new door the garden door"
 
 type Parser {
   room: read Room,  // only to tell a thing's name from a place
@@ -43,27 +44,28 @@ type Parser {
   is_denying: Bool = false,  // while it reads the noun after "no"
 }
 
-pub fn parse(sentence: Str, room: Room) -> List<Clause> {
+pub fn parse(sentence: Str, room: Room) -> Sentence {
   all = words.split(sentence, room)
   is_silence = all is ["nobody", "heard", ..] and sounds.has(all[2..].join(" "))
   if all.any(word => words.means_nothing(word)) and not is_silence { fail nothing_added() }
 
-  var clauses = List<Clause>()
-  if is_a_call(all) {
-    var parser = Parser { room, words: all }
-    clauses.push(parser.call())
-  } else {
-    for clause in take split_clauses(all) {
-      var parser = Parser { room, words: clause }
-      clauses.push(parser.clause())
-      if parser.at < parser.words.size { fail parser.lost() }
-    }
-  }
+  parsed = if is_a_call(all) { parse_call(all, room) } else { parse_clauses(all, room) }
 
   // The grammar has no use for these, so one that got this far has been taken for part of a name.
   if all.any(word => words.is_unknown_negation(word)) { fail nothing_added() }
 
-  clauses
+  parsed
+}
+
+fn parse_clauses(sentence: [Text], room: Room) -> Sentence {
+  var clauses = List<Clause>()
+  for clause in take split_clauses(sentence) {
+    var parser = Parser { room, words: clause }
+    clauses.push(parser.clause())
+    if parser.at < parser.words.size { fail parser.lost() }
+  }
+
+  :clauses(clauses)
 }
 
 const sounds: [Str] = ["a sound", "a noise", "a thing", "anything"]
@@ -84,16 +86,16 @@ fn is_a_call(sentence: [Text]) -> Bool {
   next == "it" or words.is_article(next) or not sentence.any(word => words.is_verb(word))
 }
 
-fn Parser.call(edit self) -> Clause {
-  @at += 1
-  subject = @noun()
-  if not @accept_any(["the", "a", "some"]) {
+fn parse_call(sentence: [Text], room: Room) -> Sentence {
+  var parser = Parser { room, words: copy sentence[1..] }
+  subject = parser.noun()
+  if not parser.accept_any(["the", "a", "some"]) {
     fail Objection { message: "Put it as \"Call the new door the garden door\", please." }
   }
 
   // A number is kept, so that "the one way door" doesn't become "the way door".
-  name = @noun_after(:the) catch _ { fail unusable_name() }
-  if @at < @words.size { fail unusable_name() }
+  name = parser.noun_after(:the) catch _ { fail unusable_name() }
+  if parser.at < parser.words.size { fail unusable_name() }
   :call(subject, name)
 }
 

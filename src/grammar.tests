@@ -1,7 +1,8 @@
 // Each statement's subject and fact, leaving out those which only say that a thing exists.
 fn gist(sentence: Str) -> Text {
   var parts = List<Text>()
-  for clause in parse(sentence, Room {}) {
+  :clauses(clauses) = parse(sentence, Room {}) else return "call"
+  for clause in clauses {
     :statements(statements) = clause else return "{clause}"
     for statement in statements {
       fact = match statement.fact {
@@ -43,7 +44,7 @@ test "the other verbs" {
   expect gist("The thief has a key") == "key: of thief"
   expect gist("The key doesn't fit the door") == "key: fits door false"
   expect gist("Remove the key and the chimney") == "key: absent; chimney: absent"
-  expect parse("No one heard a sound", Room {}) is [:quiet(true)]
+  expect parse("No one heard a sound", Room {}) is :clauses([:quiet(true)])
 }
 
 test "no word is passed over" {

@@ -1,7 +1,9 @@
 // Works out what a sentence's nouns refer to, and revises the room as it says.
 import ./furnish
-import ./grammar { Fact, Noun, Statement }
-import ./room { Feature, Id, Kind, Place, Relation, Renaming, Room, Thing, main_word }
+import ./grammar { Clause, Fact, Noun, Statement }
+import ./room {
+  Feature, Id, Kind, Place, Relation, Renaming, Room, Thing, has_distinct_names, main_word,
+}
 import ./words { Objection, Quality }
 
 type Subject = thing(Id) | fitting(Id, Feature) | puddle | thief | room
@@ -13,6 +15,8 @@ pub type Manuscript {
   latest: List<Subject> = [],  // what "which" means
   placed: Set<Text> = Set(),  // the things that were given a place, if only "on the floor"
 }
+  // No two things ever share a name.
+  claim has_distinct_names(@room)
 
 Manuscript is Equal
 
@@ -25,24 +29,36 @@ pub fn Manuscript.write(edit self, sentence: Str) {
   // A sentence that's refused changes nothing.
   claim if fails { identical(self, old self) }
 
-  var revised = copy self, previous = List<Statement>()
-  for clause in grammar.parse(sentence, @room) {
+  // "Call" gives the name to the thing that's picked out, and nothing is added, cut or moved.
+  claim if succeeds and grammar.parse(sentence, old @room) is :call(noun, name) {
+    differs_only_by_name(old @room, @room, (old self).thing_to_rename(noun), name.as_written())
+  }
+
+  var revised = copy self
+  match grammar.parse(sentence, @room) {
+    :clauses(clauses) => revised.apply_clauses(clauses)
+    :call(noun, name) => revised.rename(noun, name)
+  }
+
+  furnish.check(revised.room)
+  self = revised
+}
+
+fn Manuscript.apply_clauses(edit self, clauses: [Clause]) {
+  var previous = List<Statement>()
+  for clause in clauses {
     match clause {
-      :quiet(is_quiet) => revised.room.is_quiet = is_quiet
-      :call(noun, name) => revised.rename(noun, name)
+      :quiet(is_quiet) => @room.is_quiet = is_quiet
       :statements(statements) => {
         if describes_what_is_denied(statements, previous) {
           fail no_referent(statements[0].subject.head)
         }
 
-        revised.apply_clause(statements)
+        @apply_clause(statements)
         previous = statements
       }
     }
   }
-
-  furnish.check(revised.room)
-  self = revised
 }
 
 // "There is no lock that needs a key" would cut the lock, and then describe something else. But in
@@ -239,6 +255,15 @@ fn Manuscript.rename(edit self, noun: Noun, new_name: Noun) {
   @check_answers_to_its_name(id)
 }
 
+spec fn differs_only_by_name(before: Room, after: Room, renamed: Id, name: Str) -> Bool {
+  after.puddle == before.puddle
+    and after.is_quiet == before.is_quiet
+    and after.things.size == before.things.size
+    and every id, thing in before.things {
+      after.things[id] == if id == renamed { Thing { ..thing, name } } else { thing }
+    }
+}
+
 fn Manuscript.thing_to_rename(self, noun: Noun) -> Id {
   if noun.meaning is :fitting(_) { fail keeps_its_name() }
   var ids = List<Id>()
@@ -262,12 +287,12 @@ fn keeps_its_name() -> Objection {
 fn Manuscript.check_answers_to_its_name(self, id: Id) {
   thing = @room.things[id]
   for relation in ["in", "on"] {
-    clauses = grammar.parse("it is {relation} the {thing.name}", @room) catch _ {
+    parsed = grammar.parse("it is {relation} the {thing.name}", @room) catch _ {
       fail grammar.unusable_name()
     }
 
-    [:statements([Statement { fact: :placed_at(_, noun), .. }, _])] =
-      clauses else fail grammar.unusable_name()
+    :clauses([:statements([Statement { fact: :placed_at(_, noun), .. }, _])]) =
+      parsed else fail grammar.unusable_name()
     if noun.meaning != :thing(thing.kind) or name_of(noun, thing.kind) != thing.name {
       fail grammar.unusable_name()
     }

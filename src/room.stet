@@ -107,6 +107,12 @@ pub data Room {
   is_quiet: Bool = false,
 }
 
+pub spec fn has_distinct_names(room: Room) -> Bool {
+  every a in 0..room.things.size {
+    every b in 0..a { room.things[a].name != room.things[b].name }
+  }
+}
+
 pub data Renaming { from: Text, to: Text }
 
 pub fn Place.is_in_room(self) -> Bool { self is not (:outside | :thief) }
