@@ -34,3 +34,11 @@ for revision, expected in [
         [PROGRAM], input=room + revision, capture_output=True, text=True, check=True
     )
     assert expected in " ".join(result.stdout.split()), expected
+
+renaming = " ".join(f"Call the n{n} door the m{n} door." for n in range(700))
+result = subprocess.run(
+    [PROGRAM], input=f"{room}{renaming}\nsend\nundo\nquit", capture_output=True, text=True, check=True
+)
+said = " ".join(result.stdout.split())
+assert said.count("is now the") == 1400 and "Cut:" not in said
+assert "Where I stick is in leaving the m0 door bolted." in said
