@@ -109,6 +109,8 @@
 - "Call the new door the garden door" is a whole sentence, with no "and", "which" or "with". The first
   name is read as it is after "Remove", and the second begins with "the", "a" or "some" and is read
   as any name is. Only the name changes, the old one is free again, and "it" is then that thing.
+- A name that's free again is like any other that's new, so with two doors she asks whether "a first
+  door" is a third. "Call" can give it out at once.
 - She refuses to rename what isn't there ("You haven't mentioned one."), one of several ("Which
   ...?"), a fitting, the puddle, the thief or the room. Then she refuses another main word, even a
   plural, and another thing's name. With the name that it has already, nothing changes.

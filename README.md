@@ -36,6 +36,14 @@ whether it came from a rewrite, a hint or a P.S., so long as the room hasn't cha
 She has a rewrite for any room of up to twelve things. In a larger one she may not see one, and with
 more than a hundred she doesn't look.
 
+To change a name, such as one that she chose, write
+
+    Call the new door the garden door.
+
+Only the name changes, and it keeps its main word. She refuses a name that another thing has, one
+that she would misread when you typed it back, and one that would change the thing: make the window
+narrow before you call it "the small window". Fittings, the puddle and the thief can't be renamed.
+
 A word that she doesn't know is taken for a name, or part of one. At the end of a denial, "left",
 "here", "anywhere" and "at all" add nothing, so "There are no windows left" cuts the windows. With any
 other word there she takes you to mean something else: "There is no window seat" cuts no window, and
@@ -73,6 +81,9 @@ from the start, and the program would stop sooner than send one that's refused.
 - The detective's speech is written only for an escape that has one of the six ingenious tricks, and
   a rejection only for one that has none. Any method with none ranks as duller than any with one.
 - A sentence that she refuses leaves the room as it was.
+- No two things ever share a name.
+- A sentence that she takes as "Call ..." changes the name of the thing that she picked out, and
+  nothing else in the room: it adds, cuts and moves nothing.
 - No description leaves an exit open while it's fastened or sealed.
 - No offer is left standing after a line that changes the room. `hint`, `rewrite` and `send` leave
   the room as it was, and the first two count as no draft and no method found.
@@ -81,6 +92,9 @@ from the start, and the program would stop sooner than send one that's refused.
 the search that `send` makes, and they earn the speech that you asked for. With any one left out,
 the rest don't, or else they lack the makings of it, such as ice. That no room earns a speech without
 its makings is only tested (src/makings.tests).
+
+**Checked on every renaming,** but not proved. She types the new name back after "in" and "on", and
+refuses it unless it means just that thing and leaves it as it is.
 
 **Only tested:**
 - That the rules allow all that they should, and that a step does all that it says. The proofs only
@@ -110,6 +124,9 @@ its makings is only tested (src/makings.tests).
   plain one is the shortest, and that `agree` writes what she offered.
 - That a rewrite comes within ten seconds. Most take a moment. The slowest of 1,300 drawn rooms of
   up to twelve things took 8 s on four cores, and would take about 20 s on one.
+- That "Call ..." picks out the thing that you meant, and takes or refuses the names that it should.
+  That a new name serves in other sentences as well as a plain one does, and that her notes, `undo`
+  and her letters follow it.
 - That when she finds nothing, she never calls the room impossible.
 
 ## Where things are
