@@ -50,32 +50,39 @@ other word there she takes you to mean something else: "There is no window seat"
 nor does "There are no windows remaining".
 
 ## What's proved, and what isn't
-**Checked on every run.** Her search isn't proved. Before she sends an escape, a referee replays it
-from the start, and the program would stop sooner than send one that's refused.
+An escape is proved against the room as she understood it, which `look` shows. That she understood
+you is only tested, and REVIEWS.md lists sentences that she misreads, so read what she says after
+each line. The proofs stop at the list of steps, and don't cover the words of her letter.
+
+**Checked on every escape.** Her search isn't proved. Before she sends an escape, a referee replays
+it from the start. If the referee refused it, the program would stop and send nothing.
 
 **Proved of every escape that the referee accepts** (src/laws.stet and src/referee.stet):
-- It begins with the room as she understood it, and the thief inside.
-- Each step names only the room's things. A keyhole, gap or letterbox that it uses is one that the
-  room has, and nothing is passed through a keyhole that has a key in it.
+- It begins with the room as it was found, but with the thief inside and the ice whole.
+- Each step names only the room's things. He passes things, or reaches, only through a keyhole, gap,
+  letterbox or open exit that the room has. Nothing gets past a key that's in the keyhole.
 - Each tool is of the right kind, and he holds it, unless it's a key in the lock, a string that he
   threaded earlier, or ice that he stands on or leaves to melt. No tool is in two contraptions.
 - A thing moves only if he can reach it, if it goes through a hole that it fits, if it's light
-  furniture on a string, or if the ice lets it down. Nothing that's nailed down moves, and nothing
-  is steered round a chimney, or to a place that you put in or behind something, or under scenery,
-  at any remove.
-- Nothing comes out of locked furniture or scenery, or goes into it, at any remove.
-- He climbs only furniture or ice that isn't rickety, and threads a high hole only if one stands by it.
+  furniture on a string, or if the ice lets it down. Nothing that's nailed down moves.
+- No rod or string works through a chimney. Nor does one get a thing to a place that's in or behind
+  something, or under scenery, even indirectly, as onto a tray in a cupboard.
+- Nothing comes out of locked furniture or scenery, or goes into it, however deep inside it is.
+- He climbs only ice, or furniture that isn't rickety. He leads a string out through a high hole only
+  if one of those stands by it.
 - He gets out only by an open door, window or chimney that isn't barred or narrow, and by a high one
   only from something that stands by it. He never comes back.
 - No exit opens while it's fastened or sealed, nor a door that opens inwards while it's barricaded.
 - A fastening is undone only from inside, and done up only if the room has it and the exit is shut.
-  A lock that needs a key turns only with one that fits. No magnet draws a brass bolt, and no latch
-  is thumped down if nobody heard a sound.
-- He puts no key in from outside to lock an exit that's known to have no keyhole. One that's in the
-  lock already, on the inside, can still be turned.
+  No magnet draws a brass bolt, and no latch is thumped down if nobody heard a sound.
+- A lock that needs a key turns only with one that fits. Every key fits, unless `look` says that it
+  doesn't.
+- He puts no key in from outside if `look` says "It has no keyhole". A key that's in the lock
+  already, on the inside, can still be turned.
 - At the end he is outside, every exit is open, shut and fastened as described, and every thing is
-  in its place. NOTES.md says how loosely a place is read. Furniture that something is by, under or
-  behind is exactly where it began. The ice has melted just when there's a puddle, and just where.
+  in its place. "On the floor" means anywhere on it, and the floor by a door counts as by or under
+  the furniture that's against it. Furniture that something is by, under or behind is exactly where
+  it began. If there's a puddle, the ice has melted there, and if there's none, it hasn't melted.
 
 **Also proved:**
 - The detective's speech is written only for an escape that has one of the six ingenious tricks, and
@@ -88,10 +95,11 @@ from the start, and the program would stop sooner than send one that's refused.
 - No offer is left standing after a line that changes the room. `hint`, `rewrite` and `send` leave
   the room as it was, and the first two count as no draft and no method found.
 
-**Checked on every rewrite,** and proved to be. She tries its sentences on a copy of your room, with
-the search that `send` makes, and they earn the speech that you asked for. With any one left out,
-the rest don't, or else they lack the makings of it, such as ice. That no room earns a speech without
-its makings is only tested (src/makings.tests).
+**Checked on every rewrite.** It's proved that she offers one only after she has tried it on a copy
+of your room, with the search that `send` makes, and it has earned the speech that she aims at. She
+also tries it with each sentence left out, to see that all are needed. She skips that search if the
+room would then lack what the method takes, such as ice, and it's only tested that this is safe
+(src/makings.tests).
 
 **Checked on every renaming,** but not proved. She types the new name back after "in" and "on", and
 refuses it unless it means just that thing and leaves it as it is.
@@ -104,11 +112,10 @@ refuses it unless it means just that thing and leaves it as it is.
   small rooms, her search is compared with one that tries every action by the model's rules. The two
   share the ranking and the proved check of the scene. In a larger room she may miss a dull one.
 - That your sentences are understood as you meant them, and always leave a room that could exist.
-  The proofs start from the room that `look` shows, so read what she says after each line.
 - That a thing is at every place that a sentence gives it, that speaking of it again doesn't add
   another, and that what's said of one exit's fitting doesn't go to another's.
 - That her words match the steps, name no other object, and tell how he got up or down to thread a
-  hole. The proofs stop at the list of steps.
+  hole.
 - That a description counts the same before a noun as after "is", that denying one means "is not"
   and cuts nothing else, and that "nobody" and "nothing" never become things. The first two are tried
   with every description that she knows.
@@ -121,7 +128,8 @@ refuses it unless it means just that thing and leaves it as it is.
 - That she has a rewrite for every method in a room of up to twelve things, whatever their names,
   that she takes each of its sentences, and that it cuts nothing that it shouldn't.
 - That `rewrite` aims at the methods that you meant, that her P.S. or her hint comes first, that a
-  plain one is the shortest, and that `agree` writes what she offered.
+  plain one is the shortest, that "It needs nothing" is right, and that `agree` writes what she
+  offered.
 - That a rewrite comes within ten seconds. Most take a moment. The slowest of 1,300 drawn rooms of
   up to twelve things took 8 s on four cores, and would take about 20 s on one.
 - That "Call ..." picks out the thing that you meant, and takes or refuses the names that it should.
