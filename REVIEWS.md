@@ -143,3 +143,134 @@ These look deliberate, or the notes allow them, but each could catch a writer ou
   the key is outside, she says "I never got him out at all", since he begins in the scene as found.
 - **Should she give up with a plain window in the room?** She does on `The door is bolted. There is a
   window. There are six keys and a hairpin outside. There are two skylights and four chairs.`
+
+## 2027-01-07, of b83798e
+
+The code is the same as in the review above. These findings are all new, and carry on its numbers.
+
+### What I tried
+That review looked hardest at single sentences, so I began with her search, her letters and `undo`.
+- 40,000 drawn rooms. Each P.S. stopped the method that it was for, each hint earned a speech, and
+  `look`, typed back, gave the same room. Making a solved room easier in eleven ways, as by a spare
+  tool or a wider exit, never lost the escape or turned a rejection into a speech.
+- 10,000 drawn games of 25 lines, with cuts, renamings and `undo`. Her notes agreed with `look`, and
+  `undo` always gave back the earlier room.
+- `send`, `hint` and `rewrite` in rooms made to be hard, and 1,000 undos in a row. No answer took
+  over about two seconds. One `rewrite`, in a room of 96 things, peaked at 1.8 GB.
+- About sixty games by hand: places at two removes, pronouns, exceptions and the past tense.
+
+### Bugs, worst first
+Each block is a new game.
+
+**12. An escape moves the landmark of another thing, and doesn't put it back.** This is the only
+escape I saw that's wrong for the room that `look` shows, and nothing warns the writer.
+
+    There is a skylight. The lamp is on the table.
+    The armchair is by the lamp. The armchair is nailed down.
+    send
+
+The table has to end where it began, as it does with "by the table". What's on it goes along with it
+(NOTES.md), so otherwise the armchair is no longer by the lamp (rule 2). She writes "He stood the
+table by the skylight", leaves it there, and says that this leaves the room just as described. With
+`There is ice. There is a puddle.` added, that rejection takes the place of the speech.
+
+**13. "All but one" includes the one.**
+
+    There is a brass key and an iron key.
+    Remove all the keys but the brass key.
+
+The brass key should stay, or the sentence be refused, as it is with "except" (rule 6). She cuts
+both. With a shut front door and an open back door, `All the doors but the back door are locked.`
+locks both. `There are no keys but the brass key.` moves that key from the table to the floor.
+
+**14. A denial about one door is applied to every door.**
+
+    The front door is locked.
+    There is a bolt on the back door, but no lock.
+
+The front door should stay locked, as it does after "The back door has a bolt, but no lock". README.md
+says that what's said of one exit's fitting doesn't go to another's. She cuts the front door's lock,
+says only "The front door is shut" of it, and he walks out that way.
+
+**15. "They" means only the last of two things.**
+
+    There is a door and a window.
+    They are locked.
+
+Both should be locked, or the sentence refused (rule 6). She locks only the window, and he walks out
+of the door. It's the same with `There is a door and a window, which are locked.` After `There is a
+key and a pin.`, `They are on the table.` moves only the pin.
+
+**16. Ice that's said to have melted stays whole.**
+
+    The door is latched. Nobody heard a sound.
+    The ice was by the door before it melted.
+    send
+
+There should be a puddle, and so the speech. The second line is her own wording from `look`. She says
+"The ice is by the door", and finds no way out. With a plain door she sends an escape that leaves the
+ice whole (rule 2). And `The ice was gone.` puts it "with the thief", though `The ice is gone.` gives
+a puddle.
+
+**17. "Another" twice in a sentence adds one thing.**
+
+    There is a key in the lock of the door, another key on the table and another key under the chair.
+
+There should be three keys, as there are with three sentences. She makes two, and none is on the
+table. After `There is a key.`, `There are another two keys.` adds one, "the second two key".
+
+**18. "Open wide" widens the window.**
+
+    The door is bolted. The window is too narrow.
+    The window is open wide.
+    send
+
+It should be open and still narrow, as it is after "wide open". She says "The window is open", and he
+climbs out through it (rule 1).
+
+**19. The full stop of "Dr." or "Mrs." ends the sentence, and she acts on the halves.**
+
+    The key is on Dr. Black's desk.
+
+The key should be on the desk, or the sentence refused (rule 6). She puts it on a piece of scenery,
+"the dr". `Remove Mrs. Peacock's hairpin.` cuts nothing, and adds "the peacock's hairpin".
+
+**20. When furniture is what stops her, she gives a reason that makes no sense.**
+
+    There is a skylight. The key is under the desk.
+    send
+
+She should say that she can't get the desk back over the key, which is what the writer needs to know.
+She writes "Where I stick is in leaving the desk heavy." With a table it's "in leaving the table in
+the room". He never makes the desk light, or takes the table out.
+
+**21. "Its", "his" and "any" become part of a name.**
+
+    The door is locked and its key is on the table.
+
+It should be "the key". She calls it "the its key", and so does the detective: "He unlocked the door
+with the its key". If there's a key already, "its key" is a second one. `The thief has his own key.`
+gives "the his own key", and `Any key fits the door.` adds "the any key" to a room that had none.
+
+**22. An order that ends in "it" is taken, and does nothing.** After `There is a door.`, `Lock it.`
+and `Bolt it.` should be done, as `Open it.` is, or refused (rule 6). She says "That changes nothing",
+and the door stays unfastened. `Remove them.` gets the same answer, and so does `Send it.`, just
+after she has said "It needs nothing. Send it."
+
+### For the owner to decide
+The notes allow these, or they look deliberate, but each could catch a writer out.
+- **Should she refuse an unknown word before a fitting?** It has no name to keep it in. `The door has
+  a non-magnetic bolt.` and "a copper bolt" are taken, and he draws that bolt with a magnet. "The bolt
+  is copper" is refused.
+- **Should small words make scenery?** `The thief also has some string.` puts it "in the thief also",
+  and "still" does likewise. `There are two doors, one locked and one bolted.` adds "the locked" and
+  "the bolted", and fastens neither door. She does say that they're scenery.
+- **Should sealing an exit close its gap?** After "The window has a gap" and "The window is bricked
+  up", he leads string out under it.
+- **Should "to climb" and "for a man" be dropped?** He leaves by a chimney that's "too wide to climb",
+  and by a door that's "too low for a man".
+- **Is "his pocket" always the thief's?** `There is a corpse. The key is in his pocket.` gives the
+  thief the key, and he locks the door with it.
+- **Should "it" outlast a refused sentence?** After "There is a window", `The door is made of oak. It
+  is locked.` refuses the first sentence and locks the window.
+- **Should "not bolted" add a bolt?** After "The door has no bolt", it gets "It has a bolt."
