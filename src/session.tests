@@ -571,3 +571,15 @@ test "but he doesn't say that the narrow chimney was narrow" {
   expect answer_to([ropeway, "The chimney is narrow. Call it the narrow chimney.", "send"])
     .contains("The chimney was narrow.")
 }
+
+test "he doesn't carry the lamp away from the armchair that's by it" {
+  room = """
+    There is a skylight. The lamp is on the table.
+    The armchair is by the lamp. The armchair is nailed down.
+    """
+  expect answer_to(room.lines() + ["send"]).contains("I have not found a way")
+
+  speech = answer_to(room.lines() + ["There is ice. There is a puddle.", "send"])
+  expect speech.contains("He took the ice and put the ice by the skylight.")
+  expect speech.contains("found 1 of the 6")
+}
