@@ -180,3 +180,62 @@ test "nor does it wherever a thing or the puddle is, around furniture that he ha
     expect (relation, her_search(room)) == (relation, plain_search(room, 50_000))
   }
 }
+
+// Where a thing really is: the place of whatever is at the bottom of its pile.
+fn ground(world: World, id: Id) -> Place {
+  place = world.things[id].place
+  if place is :at(:on | :inside, below) { ground(world, below) } else { place }
+}
+
+// Where the landmark is that a thing is by, under or behind.
+fn bearing(world: World, id: Id) -> Place? {
+  :at(:beside | :under | :behind, landmark) = world.things[id].place else return none
+  ground(world, landmark)
+}
+
+// The things whose landmark isn't where it was when they were last put down.
+fn left_behind(room: Room, steps: [Action]) -> List<Text> {
+  var world = model.start(room)
+  var bearings = List.filled_by(room.things.size, id => bearing(world, id))
+  for step in steps {
+    next = model.after(room, world, step) else panic("the model doesn't allow {step}")
+    for id, thing in next.things {
+      if thing.place != world.things[id].place { bearings[id] = bearing(next, id) }
+    }
+
+    world = next
+  }
+
+  var names = List<Text>()
+  for id, thing in room.things {
+    if bearings[id] != bearing(world, id) { names.push(thing.name) }
+  }
+
+  names
+}
+
+test "nothing is left behind by a landmark that the furniture carries, and she misses nothing" {
+  set_time_limit(120s)
+  obstacle = each(
+    "The door opens inwards and has a gap. The chair is against the door",
+    "There is a skylight and a chair",
+    "There is a skylight. The door is sealed and has a gap. The chair is by the door",
+  )
+  pile = each(
+    "The lamp is on the chair",
+    "The lamp is in the box. The box is on the tray. The tray is in the chair",
+    "The lamp is behind the vase. The vase is on the chair",
+  )
+  for subject in ["The thief has ice. The puddle", "The cord", "The owl", "The fixed stool"] {
+    for relation in ["by", "under", "behind", "on"] {
+      text = "{obstacle}. The thief has a cord. {pile}. {subject} is {relation} the lamp"
+      if subject == "The fixed stool" and relation == "on" { continue }  // It stays on the floor.
+      room = written(text).room
+      if search.dullest_escape(room) is :escape(escape) {
+        expect (text, left_behind(room, escape.steps)) == (text, [])
+      }
+
+      expect (text, her_search(room)) == (text, plain_search(room, 50_000))
+    }
+  }
+}

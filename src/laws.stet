@@ -26,6 +26,7 @@ pub spec fn is_lawful(room: Room, was: World, action: Action, now: World) -> Boo
     and uses_what_is_there(room, was, action)
     and moves_only_what_he_can(room, was, action, now)
     and keeps_out_of_locked_things(room, was, now)
+    and keeps_to_landmarks(room, was, now)
     and keeps_within_reach(room, was, action, now)
     and leaves_by_an_exit(room, was, action, now)
     and opens_only_what_is_free(room, was, now)
@@ -223,6 +224,30 @@ pub spec fn is_locked_in(room: Room, place: Place, removes: Int) -> Bool {
     and room.things.get(anchor) is some(thing)
     and ((relation == :inside and thing.found.is_locked)
       or is_locked_in(room, thing.found.place, removes - 1))
+}
+
+// Nothing is left by, under or behind a landmark while that has been moved, or carried off.
+pub spec fn keeps_to_landmarks(room: Room, was: World, now: World) -> Bool {
+  every id, thing in now.things {
+    if thing.place is :at(:beside | :under | :behind, anchor) and is_landmark(room, anchor) {
+      lies(was, id, thing.place) or is_unmoved(room, was, anchor)
+    }
+  }
+}
+
+pub spec fn is_unmoved(room: Room, world: World, id: Int) -> Bool {
+  every carrier, thing in room.things {
+    if goes_with(room, id, carrier, room.things.size) { lies(world, carrier, thing.found.place) }
+  }
+}
+
+// Whether a thing is the carrier, or is on or in it, at up to this many removes.
+pub spec fn goes_with(room: Room, id: Int, carrier: Int, removes: Int) -> Bool {
+  if id == carrier { return true }
+  if removes <= 0 { return false }
+  room.things.get(id) is some(thing)
+    and thing.found.place is :at(:on | :inside, support)
+    and goes_with(room, support, carrier, removes - 1)
 }
 
 // He climbs only what will bear him, and rigs only what he can get at.

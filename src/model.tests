@@ -230,12 +230,17 @@ fn View.is_in_a_safe(self, place: Place) -> Bool {
   false
 }
 
-// There's no "under the chair" while the chair is somewhere else.
+// There's no "under the chair" while the chair is somewhere else, nor "by the lamp" that's on it.
 fn View.exists(self, place: Place) -> Bool {
   :at(relation, id) = place else return true
   if @is_exit(id) { return relation == :beside }
   if @is_in_a_safe(place) { return false }
-  not @is_portable(id) and (not is_floor(place) or @at(id) == @room.things[id].found.place)
+  not @is_portable(id) and (not is_floor(place) or @has_stayed(id))
+}
+
+fn View.has_stayed(self, id: Id) -> Bool {
+  if @at(id) is :at(:on | :inside, below) { return @has_stayed(below) }
+  @at(id) == @room.things[id].found.place
 }
 
 fn View.has_standing_room(self, furniture: Id, place: Place) -> Bool {

@@ -86,14 +86,15 @@ spec fn is_faithful(room: Room, world: World, id: Int) -> Bool {
     and (actual.place == thing.found.place or not gives_a_place(room, id))
 }
 
-// What's on or in a thing goes along with it, but what's by, under or behind it would be left.
+// What's on or in a thing goes along with it, but what's by, under or behind either would be left.
 spec fn gives_a_place(room: Room, id: Int) -> Bool {
-  (any thing in room.things { is_given_by(thing.found.place, id) })
-    or (room.puddle is some(puddle) and is_given_by(puddle, id))
+  (any thing in room.things { is_given_by(room, thing.found.place, id) })
+    or (room.puddle is some(puddle) and is_given_by(room, puddle, id))
 }
 
-spec fn is_given_by(place: Place, id: Int) -> Bool {
-  place is :at(:beside | :under | :behind, anchor) and anchor == id
+spec fn is_given_by(room: Room, place: Place, id: Int) -> Bool {
+  place is :at(:beside | :under | :behind, anchor)
+    and laws.goes_with(room, anchor, id, room.things.size)
 }
 
 // A place is met exactly, with just two allowances.

@@ -34,6 +34,7 @@ pub fn World.attempt(edit self, room: Room, action: Action) -> Bool {
   claim if was_sound { laws.is_rigged_soundly(room, self) }
   claim if was_sound { laws.moves_only_what_he_can(room, old self, action, self) }
   claim if was_sound { laws.keeps_out_of_locked_things(room, old self, self) }
+  claim if was_sound { laws.keeps_to_landmarks(room, old self, self) }
   claim if was_sound and result {
     laws.turns_locks_with_their_keys(room, old self, action, self)
   }
