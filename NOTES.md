@@ -28,6 +28,7 @@
     that was made for a different room.
 16. Renaming never adds, cuts or moves anything, and no two things ever share a name.
 17. Once she has taken a new name, I can speak of that thing by it.
+18. Every escape leaves each thing by, under or behind whatever I said it was.
 
 ## Other rules that a writer would notice
 - The escape begins with the scene that's found, but with the thief inside it and the ice whole, so
@@ -40,7 +41,8 @@
 - A thing with no place is on the floor, and "on the floor" is met by any part of it: the middle,
   the corner, by an exit, or by, under or behind furniture.
 - Furniture that marks another thing's place has to end exactly where it began. That's if the thing
-  is by, under or behind it, since what's on or in it goes along with it.
+  is by, under or behind it, or anything that it carries at any remove. What's on or in it goes along
+  with it. While it's away, he can put nothing by, under or behind it or what it carries.
 - The floor by a door counts as under or by the furniture that's against it. "Under" an exit means
   by it.
 - A sentence gives a thing one place, so "in the vase on the table" is refused. "On the floor" and

@@ -77,7 +77,8 @@ pub fn Props.each_idea<E>(self, world: World, way: Id, offer: fn(Action) fails E
 }
 
 fn Props.is_at_a_barricade(self, place: Place) -> Bool {
-  place is :at(:beside | :under | :behind, anchor) and @home(anchor) is :at(:against, _)
+  place is :at(:beside | :under | :behind, anchor)
+    and @room.carriers(anchor).any(id => @home(id) is :at(:against, _))
 }
 
 // He has at most one exit out of order, besides the one that he leaves by.

@@ -147,14 +147,15 @@ fn is_as_found(room: Room, world: World, id: Id) -> Bool {
     and not marks_a_spot(room, id)
 }
 
-// Whether something's place is given by this one's, so that it can't be left just anywhere.
+// Whether something's place is given by this one's, or by that of a thing that it carries, so that
+// it can't be left just anywhere.
 fn marks_a_spot(room: Room, id: Id) -> Bool {
-  room.things.any(thing => is_marked_by(thing.found.place, id))
-    or (room.puddle is some(puddle) and is_marked_by(puddle, id))
+  room.things.any(thing => is_marked_by(room, thing.found.place, id))
+    or (room.puddle is some(puddle) and is_marked_by(room, puddle, id))
 }
 
-fn is_marked_by(place: Place, id: Id) -> Bool {
-  place is :at(:beside | :under | :behind, anchor) and anchor == id
+fn is_marked_by(room: Room, place: Place, id: Id) -> Bool {
+  place is :at(:beside | :under | :behind, anchor) and room.carriers(anchor).has(id)
 }
 
 // Whether a thing at the actual place is where the writer said.

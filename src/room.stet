@@ -1,4 +1,5 @@
 // The room as the writer has described it: the scene that is found after the thief has gone.
+import ./laws
 
 // A thing's position in `Room.things`.
 pub type Id = Size
@@ -197,6 +198,28 @@ pub fn Room.ids_where(self, is_wanted: fn(Thing) -> Bool) -> List<Id> {
   }
 
   ids
+}
+
+// The thing, then what it was found on or in, and so on down. To move any of them is to move it.
+pub fn Room.carriers(self, id: Id) -> List<Id> {
+  claim every other: Id {
+    result.has(other) == laws.goes_with(self, id, other, @things.size)
+  }
+
+  var carriers: List<Id> = [id], top = id
+  for passed in 0..@things.size {
+    invariant carriers.has(top)
+    invariant every other: Id {
+      laws.goes_with(self, id, other, @things.size)
+        == (carriers.has(other) or laws.goes_with(self, top, other, @things.size - passed))
+    }
+
+    :at(:on | :inside, support) = @things[top].found.place else break
+    carriers.push(support)
+    top = support
+  }
+
+  carriers
 }
 
 // An earlier room under the names that its things have since been given, to compare with a later

@@ -155,15 +155,21 @@ fn World.can_put(self, room: Room, tool: Id, place: Place) -> Bool {
 }
 
 // Whether something could rest at the place. Nothing is on or in an exit, and "by the chair" means
-// by the chair where the writer put it.
+// by the chair where the writer put it. So does "by the lamp" that's on it.
 fn World.is_spot(self, room: Room, place: Place) -> Bool {
   :at(relation, anchor) = place else return true
   if room.things[anchor].is_exit() { return relation == :beside }
   room.things[anchor].is_landmark() and match relation {
     :on | :inside => true
-    :beside | :under | :behind => @place(anchor) == room.things[anchor].found.place
+    :beside | :under | :behind => @is_unmoved(room, anchor)
     :against | :in_lock => false
   }
+}
+
+fn World.is_unmoved(self, room: Room, id: Id) -> Bool {
+  claim if result { laws.is_unmoved(room, self, id) }
+
+  room.carriers(id).all(each => @place(each) == room.things[each].found.place)
 }
 
 fn World.is_barricaded(self, exit: Id) -> Bool {
