@@ -583,3 +583,12 @@ test "he doesn't carry the lamp away from the armchair that's by it" {
   expect speech.contains("He took the ice and put the ice by the skylight.")
   expect speech.contains("found 1 of the 6")
 }
+
+test "a key or a gap goes to the door that was named, and not to the window before it" {
+  in_lock = "- The door is shut. It has a lock. - The key is in the lock of the door."
+  expect answer_to(["The window is barred.", "The door has a key in the lock."]) == in_lock
+  expect answer_to(["There is a door. The window is locked.", "The door has a key in its lock."])
+    == in_lock
+  expect answer_to(["The window is barred.", "There is a door and a gap under it."])
+    == "- The door is shut. It has a gap under it."
+}
