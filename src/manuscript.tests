@@ -989,3 +989,106 @@ test "a new name changes nothing else, isn't shared, and serves as well as a pla
 
   expect taken >= 100
 }
+
+// Ways to speak of the fittings of an exit X, each with the same in plainer sentences.
+const about_fittings: List<(Text, Text)> = [
+  ("The X has a key in the lock", "The key is in the lock of the X"),
+  ("The X has a key in its lock", "The key is in the lock of the X"),
+  ("The X has a key in the rusty lock", "The key is in the lock of the X"),
+  ("The X has a key in the keyhole", "The key is in the keyhole of the X"),
+  ("The X is shut. It has a key in the lock", "The key is in the lock of the X"),
+  ("The X is shut. The key is in its lock", "The key is in the lock of the X"),
+  ("The X is shut and has a key in the lock", "The key is in the lock of the X"),
+  ("There is a X with a key in the lock", "The key is in the lock of the X"),
+  ("There is a X, which has a key in its lock", "The key is in the lock of the X"),
+  ("There is a X and a key in its lock", "The key is in the lock of the X"),
+  ("There is a X and a gap under it", "The X has a gap"),
+  ("The room has a X and a gap under it", "The X has a gap"),
+  ("There is a X, a pin and a gap under it", "There is a pin. The X has a gap"),
+  ("There is a X, no chair and a gap under it", "The X has a gap"),
+  ("There is a chair by the X and a gap under it", "The chair is by the X. The X has a gap"),
+  ("There is a X and no gap under it", "The X has no gap"),
+  ("The room has no gap under the X", "The X has no gap"),
+  ("The X is shut. Remove its lock", "The X has no lock"),
+  ("Remove the X and its lock", "Remove the X"),
+  ("There is a lock and a bolt on the X", "The X has a lock and a bolt"),
+  ("There is a gap under the X and a keyhole", "The X has a gap and a keyhole"),
+  ("There is a bolt on the X, but no lock", "The X has a bolt and no lock"),
+  ("There is no lock and no gap under the X", "The X has no lock and no gap"),
+  ("Remove the lock and the gap under the X", "The X has no lock and no gap"),
+  ("There is a hatch with a bolt and a X with a lock", "The hatch has a bolt. The X has a lock"),
+  ("There is a hatch with a bolt, and a lock on the X", "The hatch has a bolt. The X has a lock"),
+]
+
+test "what's said of one exit's fittings goes to it, whichever exit was spoken of before" {
+  exits: List<Text> = ["front door", "back door", "window", "skylight"]
+  named = each(0..4)
+  fitted = each("", "Every door has a lock and a gap", "The window has a lock and a gap")
+  for earlier in exits {
+    for detail in ["is barred", "has a lock and a gap", "is behind"] {
+      last = if detail == "is behind" {
+        "The owl {detail} the {earlier}"
+      } else {
+        "The {earlier} {detail}"
+      }
+
+      before = written("There is a {exits.join(" and a ")}. {fitted}. {last}")
+      for (way, plainly) in about_fittings {
+        text = way.replace("X", exits[named])
+        expect (last, text, replies(before, text))
+          == (last, text, replies(before, plainly.replace("X", exits[named])))
+      }
+    }
+  }
+}
+
+// The scene after several sentences, or why the first that's refused was.
+fn replies(take manuscript: Manuscript, text: Str) -> Text {
+  for sentence in text.split('.') {
+    manuscript.write(sentence) catch objection { return objection.message }
+  }
+
+  describe.scene(manuscript.room).join(" ")
+}
+
+test "a fitting that's just listed after an exit doesn't go to one that the list leaves out" {
+  earlier = each("The skylight is barred", "The skylight is locked", "The hatch is locked")
+  (listed, plainly) =
+    each(("a key in the lock", "The key is in the lock of"), ("a keyhole", "There is a keyhole in"))
+  for exit in ["door", "window"] {
+    // A lock is likelier to be a door's than a window's, even if the door came earlier.
+    owner = if exit == "window" and earlier.contains("hatch") { "hatch" } else { exit }
+    expect scene("{earlier}. There is a {exit} and {listed}")
+      == scene("{earlier}. There is a {exit}. {plainly} the {owner}")
+  }
+
+  expect scene("{earlier}. There is a door, a window and {listed}")
+    == scene("{earlier}. There is a door and a window. {plainly} the door")
+}
+
+test "she refuses a lock that may be another thing's" {
+  sentence = each(
+    "The door has a key in the window's lock",
+    "There is a window bolt and a gap under the door",
+    "The desk has a key in its lock",
+    "The chair is against the door and the key is in its lock",
+  )
+  expect outcome(written("There is a door. The window is locked"), sentence) is :refused(_)
+}
+
+test "a fitting still finds the door where no other exit is said to have it" {
+  (text, understood_as) = each(
+    ("There is a key in its lock", "The key is in the lock of the door"),
+    (
+      "There is a chair against it and a gap under it",
+      "The chair is against it. The door has a gap",
+    ),
+    ("The door has a bolt on the top", "The door has a bolt"),
+    ("There are bars on the window and no keyhole", "The window is barred. There is no keyhole"),
+    (
+      "The window is barred and the key is in the lock",
+      "The window is barred. The key is in the door",
+    ),
+  )
+  expect scene("The door is locked. {text}") == scene("The door is locked. {understood_as}")
+}
