@@ -29,6 +29,7 @@
 16. Renaming never adds, cuts or moves anything, and no two things ever share a name.
 17. Once she has taken a new name, I can speak of that thing by it.
 18. Every escape leaves each thing by, under or behind whatever I said it was.
+19. What I say of one exit's lock, key or gap never goes to another exit.
 
 ## Other rules that a writer would notice
 - The escape begins with the scene that's found, but with the thief inside it and the ice whole, so
@@ -84,6 +85,13 @@
 - "Standing" and "lying" are dropped from a name, so "a standing desk" is the desk.
 - An exit has at most one lock, one bolt and one latch, so "two bolts" and "another bolt" are
   refused. So are "the window's latch" and "the front lock": she asks for "the lock of the door".
+- After "has" or "with", a fitting is the holder's unless it names another exit, so "The desk has a
+  key in the lock" is refused. In a list, "it" and "its" give a fitting to the exit named before it.
+  Fittings side by side share an exit, as in "a lock and a bolt on the door" or "a bolt on the door
+  but no lock", except that bars lend theirs to none.
+- Any other fitting with no owner goes to the exit just spoken of, or the only one that has it, or
+  the only door. A door that's listed before it comes first, and so does a window over other windows.
+  "Its lock" is that of the exit just spoken of, and if there's none she asks which.
 - An exit's name leaves out words that mean open, shut, fastened, barred or sealed. Other names keep
   the writer's words as spelled, so "the nailed-down chair" isn't "the nailed down chair".
 - "There is no ..." or "... has no ..." with a description that she knows means "is not", for every

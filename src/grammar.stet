@@ -1,4 +1,5 @@
 // Turns a sentence into statements, without yet asking which things its nouns refer to.
+import ./lists { Item }
 import ./room { Place, Relation, Room }
 import ./words { Meaning, Objection, Quality }
 
@@ -16,6 +17,10 @@ pub data Noun {
 }
 
 pub fn Noun.as_written(self) -> Text { (@qualifiers + [@head]).join(" ") + @suffix }
+
+pub fn Noun.is_exit(self) -> Bool { @meaning is :thing(kind) and kind.role == :exit }
+
+pub fn Noun.says_its(self) -> Bool { @qualifiers is ["its", ..] }
 
 pub type Fact =
   | exists
@@ -72,6 +77,10 @@ const sounds: [Str] = ["a sound", "a noise", "a thing", "anything"]
 
 fn nothing_added() -> Objection {
   Objection { message: "Just tell me what is there. I add nothing." }
+}
+
+pub fn no_referent(pronoun: Str) -> Objection {
+  Objection { message: "I don't know what \"{pronoun}\" refers to." }
 }
 
 fn no_verb() -> Objection { Objection { message: "I can't find a verb that I know." } }
@@ -147,7 +156,10 @@ fn Parser.clause(edit self) -> Clause {
   }
 
   if @accept_any(["remove", "delete", "cut"]) {
-    for noun in @nouns() { @state(noun, :absent) }
+    // A fitting can only be found while its exit is there.
+    for noun in @nouns().sorted_by(each => each.meaning is not :fitting(_)) {
+      @state(noun, :absent)
+    }
   } else if @accept_any(["there is", "add", "put"]) {
     @items(none)
   } else {
@@ -163,7 +175,9 @@ fn Parser.predicates(edit self, subjects: [Noun]) {
   for subject in subjects {
     @at = start
     if @accept("is") {
-      if not @descriptions(subject) { fail @lost() }
+      facts = @descriptions()
+      if facts.is_empty() { fail @lost() }
+      for fact in facts { @state(subject, fact) }
     } else if @accept("has") {
       @state(subject, :exists)  // It's looked up first, so that "which" means what it has.
       @items(subject)
@@ -185,7 +199,7 @@ fn Parser.predicates(edit self, subjects: [Noun]) {
       // With no verb, unknown words are likelier to be "the dog barks" than the name of a thing.
       fail no_verb()
     } else {
-      _ = @descriptions(subject)
+      for fact in @descriptions() { @state(subject, fact) }
     }
 
     @state(subject, :exists)
@@ -209,45 +223,49 @@ fn is_an_event(noun: Noun) -> Bool {
 
 // Reads a list such as "a bolt and no latch", or "a table and a key on it".
 fn Parser.items(edit self, owner: Noun?) {
-  var previous = owner, unplaced = List<Noun>()
-  loop {
-    is_denied = @accept_any(["no", "not"])
-    follows_has = @at > 0 and @words[@at - 1] == "has" and @words[0] != "with"
-    has_article = words.is_article(@peek(1))
-    var item = if is_denied { @denied_noun() } else { @noun() }
-    if follows_has and not has_article and is_an_event(item) { fail no_verb() }
-    if (is_denied or item.meaning is :fitting(_)) and owner is some(holder) {
-      item.owner = [holder]
-    }
+  var items: List<Item> = [@item(owner)]
+  while @accept_connectives() { items.push(@item(owner)) }
+  lists.link(edit items, owner)
 
-    first = @statements.size
-    if is_denied {
-      if owner?.meaning == :thief { fail where_then(item) }
-      @state(item, :denied)
+  var unplaced = List<Noun>()
+  for item in items {
+    for fact in item.facts { @state(item.noun, fact) }
+    if item.is_denied() { continue }
+    if is_tool(item.noun) and item.facts.all(fact => fact is :belongs_to(_)) {
+      unplaced.push(item.noun)
     } else {
-      if owner is some(holder) and item.meaning is not :fitting(_) and @relation() is none {
-        @state(item, :belongs_to(holder))
+      // In "a key and a pin on the table", both are on the table.
+      if is_tool(item.noun)
+          and item.facts.last() is some(place)
+          and place is :placed(_) | :placed_at(_, _) {
+        for other in unplaced { @state(other, place) }
       }
 
-      if not @descriptions(item) and is_tool(item) {
-        unplaced.push(item)
-      } else {
-        if is_tool(item) { @share_place(unplaced, first) }
-        unplaced.clear()
-      }
-
-      @state(item, :exists)
+      unplaced.clear()
     }
 
-    for edit statement in @statements[first..] {
-      if edit statement.fact is :placed_at(_, anchor) and anchor.meaning == :pronoun {
-        if previous is some(antecedent) { anchor = copy antecedent }
-      }
-    }
-
-    if owner is none { previous = item }
-    if not @accept_connectives() { return }
+    @state(item.noun, :exists)
   }
+}
+
+fn Parser.item(edit self, owner: Noun?) -> Item {
+  is_denied = @accept_any(["no", "not"])
+  follows_has = @at > 0 and @words[@at - 1] == "has" and @words[0] != "with"
+  has_article = words.is_article(@peek(1))
+  var noun = if is_denied { @denied_noun() } else { @noun() }
+  if follows_has and not has_article and is_an_event(noun) { fail no_verb() }
+  if is_denied and owner?.meaning == :thief { fail where_then(noun) }
+
+  var facts = List<Fact>()
+  if owner is some(holder) and noun.meaning is not :fitting(_) {
+    if is_denied {
+      noun.owner = [holder]
+    } else if @relation() is none {
+      facts.push(:belongs_to(holder))
+    }
+  }
+
+  Item { noun, facts: if is_denied { [:denied] } else { facts + @descriptions() } }
 }
 
 fn Parser.denied_noun(edit self) -> Noun {
@@ -280,18 +298,10 @@ pub fn where_then(noun: Noun) -> Objection {
 
 fn is_tool(noun: Noun) -> Bool { noun.meaning is :thing(kind) and kind.role == :tool }
 
-// In "a key and a pin on the table", both are on the table. The pin's statements begin at `first`.
-fn Parser.share_place(edit self, others: [Noun], first: Size) {
-  placing =
-    @statements[first..].first_where(each => each.fact is :placed(_) | :placed_at(_, _)) else return
-  fact = copy placing.fact
-  for other in others { @state(other, copy fact) }
-}
-
-// Reads a list such as "shut, locked and not bolted", and returns whether there was one.
-fn Parser.descriptions(edit self, subject: Noun) -> Bool {
+// Reads any list such as "shut, locked and not bolted". If it gives a place, that comes last.
+fn Parser.descriptions(edit self) -> List<Fact> {
   start = @at
-  var place: Fact? = none
+  var facts = List<Fact>(), place: Fact? = none
   loop {
     before = @at
     if @at > start { _ = @accept_connectives() }
@@ -301,14 +311,14 @@ fn Parser.descriptions(edit self, subject: Noun) -> Bool {
     }
 
     if fact is :quality(_, _) {
-      @state(subject, fact)
+      facts.push(fact)
     } else {
       place = if place is some(earlier) { narrower(earlier, fact) } else { fact }
     }
   }
 
-  if place is some(fact) { @state(subject, fact) }
-  @at > start
+  if place is some(fact) { facts.push(fact) }
+  facts
 }
 
 // "On the floor in the corner" is one place, but "in the vase on the table" is two.
@@ -377,9 +387,10 @@ fn Parser.relation(self) -> (Relation, Size)? {
 }
 
 fn Parser.nouns(edit self) -> List<Noun> {
-  var nouns: List<Noun> = [@noun()]
-  while @accept_connectives() { nouns.push(@noun()) }
-  nouns
+  var items: List<Item> = [Item { noun: @noun() }]
+  while @accept_connectives() { items.push(Item { noun: @noun() }) }
+  lists.link(edit items, none)
+  items.map(item => copy item.noun)
 }
 
 fn Parser.noun(edit self) -> Noun {

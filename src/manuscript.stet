@@ -1,6 +1,6 @@
 // Works out what a sentence's nouns refer to, and revises the room as it says.
 import ./furnish
-import ./grammar { Clause, Fact, Noun, Statement }
+import ./grammar { Clause, Fact, Noun, Statement, no_referent }
 import ./room {
   Feature, Id, Kind, Place, Relation, Renaming, Room, Thing, has_distinct_names, main_word,
 }
@@ -54,6 +54,13 @@ fn Manuscript.apply_clauses(edit self, clauses: [Clause]) {
           fail no_referent(statements[0].subject.head)
         }
 
+        // In "a door with a bolt and a window with a latch", the latch isn't the door's.
+        if statements[0].subject.head == "with"
+            and previous is [.., Statement { subject, fact: :exists }, _]
+            and subject.is_exit() {
+          @topic = copy @latest
+        }
+
         @apply_clause(statements)
         previous = statements
       }
@@ -77,10 +84,6 @@ fn describes_what_is_denied(clause: [Statement], previous: [Statement]) -> Bool 
   }
 }
 
-fn no_referent(pronoun: Str) -> Objection {
-  Objection { message: "I don't know what \"{pronoun}\" refers to." }
-}
-
 fn Manuscript.apply_clause(edit self, statements: [Statement]) {
   var known: Known = [], topic = copy @topic
   for statement in statements {
@@ -98,10 +101,11 @@ fn Manuscript.apply_clause(edit self, statements: [Statement]) {
         _ = @resolve(noun.owner[0], edit known)
       }
 
+      count = @room.things.size
       @remove(if statement.fact is :denied { @cut_by_denial(noun) } else { noun })
 
       // Removing a thing renumbers the others.
-      known.clear()
+      known.retain(((each, _)) => each.meaning is :thing(_) and @room.things.size == count)
       topic = copy @topic
       continue
     }
@@ -155,8 +159,11 @@ fn Manuscript.apply(edit self, subject: Subject, fact: Fact, edit known: Known) 
     }
     :indoors => if @place_of(subject) is some(:outside | :thief) { @move(subject, :floor) }
     :placed(place) => @move(subject, place)
-    :placed_at(relation, noun) =>
+    :placed_at(relation, noun) => {
+      // "The door has a key in the window's lock" has two owners.
+      if noun.meaning is :fitting(_) { @check_names_no_owner(noun) }
       @move(subject, @place_at(relation, @resolve_one(noun, edit known)))
+    }
     :belongs_to(noun) => match @resolve_one(noun, edit known) {
       :thief => @move(subject, :thief)
       :thing(id) if @room.things[id].is_landmark() => @move(subject, :at(:inside, id))
@@ -453,6 +460,11 @@ fn Manuscript.named(self, noun: Noun, kind: Kind) -> List<Id> {
 // those that have one.
 fn Manuscript.owners(self, noun: Noun, fitting: Feature) -> List<Id> {
   @check_names_no_owner(noun)
+  if noun.says_its() {
+    if @topic is [subject] and @hinged(subject) is some(id) { return [id] }
+    @check_single(noun, @room.ids_where(thing => thing.has_hinges()))
+  }
+
   exits = @room.ids_where(thing => thing.has(fitting))
   if noun.article == :every { return exits }
   if @topic is [:thing(id) | :fitting(id, _)] and exits.has(id) { return [id] }
@@ -607,6 +619,7 @@ fn Manuscript.resolve_fittings(
   }
 
   if exits.is_empty() { exits.push(@likely_owner(noun)) }
+  if noun.owner.is_empty() and exits is [guess] { exits = [@owner_in_clause(guess, known)] }
   is_another = noun.article == :another or noun.qualifiers.any(each => each is "other" | "second")
   for exit in exits {
     makes_two = noun.article is :several(_) or (is_another and @room.things[exit].has(fitting))
@@ -622,10 +635,24 @@ fn Manuscript.resolve_fittings(
 
 // A new fitting goes on the exit that was just spoken of, or else on the only door.
 fn Manuscript.likely_owner(self, noun: Noun) -> Id {
-  if @topic is [:thing(id) | :fitting(id, _)] and @room.things[id].has_hinges() { return id }
+  if @topic is [subject] and @hinged(subject) is some(id) { return id }
   [door] = @room.ids_where(thing => thing.kind == :door)
     else fail Objection { message: "Tell me which door or window has the {noun.head}." }
   door
+}
+
+// An exit that the clause has named is likelier than one that it hasn't. But in "a window and a key
+// in the lock", the lock may well be a door's.
+fn Manuscript.owner_in_clause(self, guess: Id, known: Known) -> Id {
+  named = known.flat_map(((_, subjects)) => subjects.filter_map(each => @hinged(each)))
+  if named.has(guess) { return guess }
+  if named.last_where(id => @room.things[id].kind == :door) is some(door) { return door }
+  if @room.things[guess].kind == :door { guess } else { named.last() else guess }
+}
+
+// The door or window that a subject is, or is a fitting of.
+fn Manuscript.hinged(self, subject: Subject) -> Id? {
+  if subject is :thing(id) | :fitting(id, _) and @room.things[id].has_hinges() { id } else { none }
 }
 
 // A name leaves out what a later sentence is likely to change, such as "locked".

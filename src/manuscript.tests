@@ -1071,6 +1071,7 @@ test "she refuses a lock that may be another thing's" {
     "The door has a key in the window's lock",
     "There is a window bolt and a gap under the door",
     "The desk has a key in its lock",
+    "There is a hatch with a skylight and a gap under it",
     "The chair is against the door and the key is in its lock",
   )
   expect outcome(written("There is a door. The window is locked"), sentence) is :refused(_)
@@ -1084,6 +1085,9 @@ test "a fitting still finds the door where no other exit is said to have it" {
       "The chair is against it. The door has a gap",
     ),
     ("The door has a bolt on the top", "The door has a bolt"),
+    ("The room has a key in it", "There is a key"),
+    ("The thief has a key in the lock", "The key is in the lock"),
+    ("There is another door, no bolt and a gap under it", "There is another door with a gap"),
     ("There are bars on the window and no keyhole", "The window is barred. There is no keyhole"),
     (
       "The window is barred and the key is in the lock",
