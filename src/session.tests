@@ -592,3 +592,12 @@ test "a key or a gap goes to the door that was named, and not to the window befo
   expect answer_to(["The window is barred.", "There is a door and a gap under it."])
     == "- The door is shut. It has a gap under it."
 }
+
+test "she doesn't pass over the 'only' of 'only the iron key fits'" {
+  room = "The door is locked. There is an iron key. The thief has a brass key."
+  sentence = each("Only the iron key fits the door", "The iron key only fits the door")
+  expect answer_to([room, "{sentence}."])
+    == "- Not taken: \"{sentence}\". Tell me instead which key doesn't fit."
+  expect answer_to([room, sentence, "The brass key doesn't fit the door.", "look"])
+    == "- The door is locked. - The iron key is on the floor. - The brass key is with the thief. It does not fit the door."
+}
