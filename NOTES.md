@@ -52,6 +52,9 @@
 - "Missing" and "outside" are places and not descriptions, so "There is a missing key" is refused.
 - Any key fits any lock, unless the writer says that it doesn't. A key in a lock keeps other keys
   out and blocks the keyhole. It's always on the inside.
+- "Only" adds nothing, as in "the only key" and "only one door", unless it limits what fits what.
+  Then she refuses: "Tell me instead which key doesn't fit." That's anywhere in a clause with "fits",
+  "unlocks" or "opens" but just after "the", "his" or the like, and in "the only key that fits".
 - A key locks an exit from outside unless its keyhole was denied or removed, and none was given
   since. That outlasts the lock. A key still works from inside, and a spring lock still catches. If
   the exit has a lock, she shows "It has no keyhole." after whatever it does have.

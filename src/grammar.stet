@@ -54,6 +54,10 @@ pub fn parse(sentence: Str, room: Room) -> Sentence {
   is_silence = all is ["nobody", "heard", ..] and sounds.has(all[2..].join(" "))
   if all.any(word => words.means_nothing(word)) and not is_silence { fail nothing_added() }
 
+  if limits_what_fits(sentence, room) {
+    fail Objection { message: "Tell me instead which key doesn't fit." }
+  }
+
   parsed = if is_a_call(all) { parse_call(all, room) } else { parse_clauses(all, room) }
 
   // The grammar has no use for these, so one that got this far has been taken for part of a name.
@@ -87,6 +91,44 @@ fn no_verb() -> Objection { Objection { message: "I can't find a verb that I kno
 
 pub fn unusable_name() -> Objection {
   Objection { message: "I couldn't tell what you meant by that name. Try a plainer one." }
+}
+
+// "Only" adds nothing to "the only key" or "only one door", but it does to "only the key fits".
+fn limits_what_fits(sentence: Str, room: Room) -> Bool {
+  if not sentence.lower_ascii().contains("only") { return false }
+
+  all = words.split(sentence, room, keeps_only: true)
+  var kept = List<Text>()
+  for at, word in all {
+    rest = all[at + 1..]
+    if word == "only" {
+      if goes_on_to_what_fits(rest) { return true }
+      if kept.last() is some(last) and words.is_definite(last) { continue }
+    }
+
+    kept.push(if means_fits(all[at..]) { "fits" } else { word })
+  }
+
+  // A first clause with no verb is the subject of a later one, as in "only the key, which...".
+  split_clauses(kept).any(clause => {
+    has_verb = clause.any(word => words.is_verb(word))
+    clause.has("only") and if has_verb { clause.has("fits") } else { kept.has("fits") }
+  })
+}
+
+// As "key that fits the door" does. After a comma, "which" limits nothing.
+fn goes_on_to_what_fits(rest: [Text]) -> Bool {
+  at = rest.find_where(word => words.is_connective(word) or words.is_verb(word)) else return false
+  rest[at] is "that" | "which" and means_fits(rest[at + 1..])
+}
+
+// Whether the words begin with that verb, in any form.
+fn means_fits(rest: [Text]) -> Bool {
+  match rest {
+    ["opens", "only", way, ..] | ["opens", way, ..] => way is not ("inwards" | "outwards")
+    ["fits", ..] => true
+    else => false
+  }
 }
 
 // "Call bell is on the table" is about a call bell.

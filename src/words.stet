@@ -126,6 +126,10 @@ pub fn is_connective(word: Str) -> Bool { word is "and" | "but" | "," | "which" 
 
 pub fn is_article(word: Str) -> Bool { word is "the" | "a" | "some" | "no" | "another" | "every" }
 
+pub fn is_definite(word: Str) -> Bool {
+  word is "the" | "his" | "her" | "its" | "their" | "my" or word.ends_with("'s")
+}
+
 // This includes such words as "nobody's" and "good-for-nothing".
 pub fn means_nothing(word: Str) -> Bool {
   parts = "-{word.replace("'", "-")}-"
@@ -242,7 +246,7 @@ const rewordings: List<(Text, Text)> = [
 ]
 
 // Splits a sentence into lower-case words and commas, with each idea put in one standard way.
-pub fn split(sentence: Str, room: Room) -> List<Text> {
+pub fn split(sentence: Str, room: Room, keeps_only: Bool = false) -> List<Text> {
   plain = unicode.lower(sentence).replace("’", "'").replace("\"", " ").replace(",", " , ")
   var words = List<Text>()
   for word in plain.words() {
@@ -255,7 +259,10 @@ pub fn split(sentence: Str, room: Room) -> List<Text> {
 
   // Each word has a space of its own on both sides, so that neighbors can both be replaced.
   var text = " {words.join("  ")} "
-  for (phrase, standard) in rewordings { text = reworded(text, phrase, standard, room) }
+  for (phrase, standard) in rewordings {
+    if not (keeps_only and phrase == "only") { text = reworded(text, phrase, standard, room) }
+  }
+
   without_idle_hidden(text.words().map(word => Text(word)))
 }
 
