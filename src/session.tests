@@ -601,3 +601,13 @@ test "she doesn't pass over the 'only' of 'only the iron key fits'" {
   expect answer_to([room, sentence, "The brass key doesn't fit the door.", "look"])
     == "- The door is locked. - The iron key is on the floor. - The brass key is with the thief. It does not fit the door."
 }
+
+test "'they' is every thing in the list, and never one singular thing" {
+  both_locked = "- The door is locked. - The window is locked."
+  expect answer_to(["There is a door and a window.", "They are locked."]) == both_locked
+  expect answer_to(["There is a door and a window, which are locked."]) == both_locked
+  expect answer_to(["There is a table.", "There is a key and a pin.", "They are on the table."])
+    == "- The key is on the table. - The pin is on the table."
+  expect answer_to(["There is a key and a pin.", "There is a magnet.", "They are outside."])
+    == `- Not taken: "They are outside". I don't know what "they" refers to.`
+}
