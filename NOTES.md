@@ -30,6 +30,7 @@
 17. Once she has taken a new name, I can speak of that thing by it.
 18. Every escape leaves each thing by, under or behind whatever I said it was.
 19. What I say of one exit's lock, key or gap never goes to another exit.
+20. What I say of several things is true of them all afterwards, or she refuses the sentence.
 
 ## Other rules that a writer would notice
 - The escape begins with the scene that's found, but with the thief inside it and the ice whole, so
@@ -77,6 +78,11 @@
 - There's at most one block of ice and one puddle. The ice melts last, after he has gone.
 - A later sentence overrules an earlier one. But "a key" never moves a key that has a place: she
   asks for "the key" or "another key". A key that was said to be on the floor has a place.
+- "They", "them", "their" and "which are" mean every thing in the last list, or one plural thing such
+  as the tweezers. After "has", that's the subjects if they're several, and else what's had. After one
+  singular thing, or once a thing is cut, she says "I don't know what "they" refers to." "It" and
+  "which is" mean the last of a list, and "which had" is refused there, as it could be either.
+- After several subjects, "and have" and "with" are about them all.
 - She asks whether a thing is new when she can't tell: for "the other door", "the front door" or "a
   door" after "There are two doors", for "two doors" when there's a door already, and for "a locked
   door and an open door". After "a key and another key", "the first key" is the key. "One key" is

@@ -1,7 +1,7 @@
 // Turns a sentence into statements, without yet asking which things its nouns refer to.
 import ./lists { Item }
 import ./room { Place, Relation, Room }
-import ./words { Meaning, Objection, Quality }
+import ./words { Meaning, Number, Objection, Quality }
 
 pub type Article = the | a | another | several(Size) | every
 
@@ -20,10 +20,23 @@ pub fn Noun.as_written(self) -> Text { (@qualifiers + [@head]).join(" ") + @suff
 
 pub fn Noun.is_exit(self) -> Bool { @meaning is :thing(kind) and kind.role == :exit }
 
+// Whether it's a plural pronoun.
+pub fn Noun.is_they(self) -> Bool { @meaning == :pronoun and @article == :every }
+
+// Whether all the words before its main one are descriptions that she knows.
+pub fn Noun.is_plain(self) -> Bool {
+  @qualifiers.all(each => words.quality_before_noun(each) is not none)
+}
+
+fn pronoun(head: Str, number: Number) -> Noun {
+  Noun { article: if number == :several { :every } else { :the }, head, meaning: :pronoun }
+}
+
 pub fn Noun.says_its(self) -> Bool { @qualifiers is ["its", ..] }
 
 pub type Fact =
   | exists
+  | held    // It exists, as one of the things that the subject has.
   | absent  // "Remove the bolt"
   | denied  // "There is no iron bolt", which may only deny that it's iron
   | quality(Quality, Bool)
@@ -45,9 +58,15 @@ type Parser {
   room: read Room,  // only to tell a thing's name from a place
   words: List<Text>,
   at: Size = 0,
+  number: Number = :one,  // of the clause's verb, or else of its subject
   statements: List<Statement> = [],
   is_denying: Bool = false,  // while it reads the noun after "no"
+  has_several_subjects: Bool = false,
+  ends_with_a_list: Bool = false,
 }
+
+// The words of one clause, and the number of its verb.
+type Part { words: List<Text>, number: Number = :one }
 
 pub fn parse(sentence: Str, room: Room) -> Sentence {
   all = words.split(sentence, room)
@@ -67,11 +86,23 @@ pub fn parse(sentence: Str, room: Room) -> Sentence {
 }
 
 fn parse_clauses(sentence: [Text], room: Room) -> Sentence {
-  var clauses = List<Clause>()
-  for clause in take split_clauses(sentence) {
-    var parser = Parser { room, words: clause }
+  var clauses = List<Clause>(), previous = Parser { room, words: [] }
+  for part in split_clauses(sentence) {
+    var parser = Parser { room, words: part.words, number: part.number }
+    if part.words is ["which", ..] and part.number == :either and previous.ends_with_a_list {
+      fail unclear_subject()
+    }
+
+    // "The door and the window were locked and had a bolt" is all about both.
+    if part.words.first() is some(first)
+        and (first == "with" or first == unspoken)
+        and previous.has_several_subjects {
+      parser.number = :several
+    }
+
     clauses.push(parser.clause())
     if parser.at < parser.words.size { fail parser.lost() }
+    previous = parser
   }
 
   :clauses(clauses)
@@ -85,6 +116,10 @@ fn nothing_added() -> Objection {
 
 pub fn no_referent(pronoun: Str) -> Objection {
   Objection { message: "I don't know what \"{pronoun}\" refers to." }
+}
+
+fn unclear_subject() -> Objection {
+  Objection { message: "I can't tell which things share that verb. Make it two sentences, please." }
 }
 
 fn no_verb() -> Objection { Objection { message: "I can't find a verb that I know." } }
@@ -110,7 +145,8 @@ fn limits_what_fits(sentence: Str, room: Room) -> Bool {
   }
 
   // A first clause with no verb is the subject of a later one, as in "only the key, which...".
-  split_clauses(kept).any(clause => {
+  split_clauses(kept).any(part => {
+    clause = part.words
     has_verb = clause.any(word => words.is_verb(word))
     clause.has("only") and if has_verb { clause.has("fits") } else { kept.has("fits") }
   })
@@ -119,7 +155,13 @@ fn limits_what_fits(sentence: Str, room: Room) -> Bool {
 // As "key that fits the door" does. After a comma, "which" limits nothing.
 fn goes_on_to_what_fits(rest: [Text]) -> Bool {
   at = rest.find_where(word => words.is_connective(word) or words.is_verb(word)) else return false
-  rest[at] is "that" | "which" and means_fits(rest[at + 1..])
+  verb = if rest.get(at + 1) is some(mark) and words.number_marked_by(mark) is not none {
+    at + 2
+  } else {
+    at + 1
+  }
+
+  rest[at] is "that" | "which" and means_fits(rest[verb..])
 }
 
 // Whether the words begin with that verb, in any form.
@@ -150,44 +192,50 @@ fn parse_call(sentence: [Text], room: Room) -> Sentence {
   :call(subject, name)
 }
 
-// Each verb after the first begins a clause at the last "and" before it. If that leaves the verb
-// with no subject, as in "the door is shut and has a bolt", it gets "it". "With" begins a
-// clause too, and is kept as its subject, since "no door with a gap" isn't "no door and has a gap".
-fn split_clauses(sentence: [Text]) -> List<List<Text>> {
-  var clauses = List<List<Text>>(), clause = List<Text>()
+// Stands for the subject of the clause before. No writer can type it.
+const unspoken = "_"
+
+// Each verb after the first begins a clause at the last "and" before it. That may leave its subject
+// unspoken, as in "the door is shut and has a bolt". "With" begins a clause too, and is kept as its
+// subject, since "no door with a gap" isn't "no door and has a gap".
+fn split_clauses(sentence: [Text]) -> List<Part> {
+  var parts = List<Part>(), part = Part { words: [] }, number = Number.one
   for word in sentence {
-    if word == "with" {
-      clauses.push(without_joint(replace(edit clause, ["with", "has"])))
+    if words.number_marked_by(word) is some(marked) {
+      number = copy marked
       continue
     }
 
-    joint = if words.is_verb(word) {
-      clause.find_last_where(each => words.is_connective(each))
-    } else {
-      none
+    if word == "with" {
+      parts.push(without_joint(replace(edit part, Part { words: ["with", "has"] })))
+      continue
     }
 
-    if joint is some(at)
-        and (at == clause.size - 1 or clause[..at].any(each => words.is_verb(each))) {
-      var rest = clause.split_off(at + 1)
-      is_relative = clause[at] is "which" | "that"
-      if rest.is_empty() {
-        rest.push(if is_relative { "which" } else { "it" })
+    if words.is_verb(word) {
+      if part.words.find_last_where(each => words.is_connective(each)) is some(at)
+          and (at == part.words.size - 1 or part.words[..at].any(each => words.is_verb(each))) {
+        var rest = part.words.split_off(at + 1)
+        is_relative = part.words[at] is "which" | "that"
+        if rest.is_empty() {
+          rest.push(if is_relative { "which" } else { unspoken })
+        }
+
+        parts.push(without_joint(replace(edit part, Part { words: rest })))
       }
 
-      clauses.push(without_joint(replace(edit clause, rest)))
+      part.number = replace(edit number, :one)
     }
 
-    clause.push(word)
+    part.words.push(word)
   }
 
-  clauses.push(clause)
-  clauses
+  parts.push(part)
+  parts
 }
 
-fn without_joint(take clause: List<Text>) -> List<Text> {
-  while clause.last() is some(last) and words.is_connective(last) { _ = clause.pop() }
-  clause
+fn without_joint(take part: Part) -> Part {
+  while part.words.last() is some(last) and words.is_connective(last) { _ = part.words.pop() }
+  part
 }
 
 fn Parser.clause(edit self) -> Clause {
@@ -214,6 +262,9 @@ fn Parser.clause(edit self) -> Clause {
 // Reads the rest of a clause, after its subjects.
 fn Parser.predicates(edit self, subjects: [Noun]) {
   start = @at
+  is_a_list = subjects.size > 1 or subjects[0].is_they()
+  @has_several_subjects = is_a_list and @at < @words.size
+  @ends_with_a_list = is_a_list and @at == @words.size
   for subject in subjects {
     @at = start
     if @accept("is") {
@@ -237,7 +288,7 @@ fn Parser.predicates(edit self, subjects: [Noun]) {
       } else {
         @state(subject, :fits(@noun(), true))
       }
-    } else if subject.meaning == :thing(:scenery) or is_a_deed(subject) {
+    } else if subject.meaning == :thing(:scenery) or is_a_deed(subject) or is_an_order(subject) {
       // With no verb, unknown words are likelier to be "the dog barks" than the name of a thing.
       fail no_verb()
     } else {
@@ -255,6 +306,9 @@ fn is_a_deed(noun: Noun) -> Bool {
     and not noun.qualifiers.any(word => words.is_unknown_negation(word))
 }
 
+// "Lock them" doesn't describe them, as "open them" does.
+fn is_an_order(noun: Noun) -> Bool { noun.is_they() and not noun.is_plain() }
+
 // "Has been locked" and "has lost his string" aren't like "has carved legs" or "has barred
 // windows".
 fn is_an_event(noun: Noun) -> Bool {
@@ -268,12 +322,14 @@ fn Parser.items(edit self, owner: Noun?) {
   var items: List<Item> = [@item(owner)]
   while @accept_connectives() { items.push(@item(owner)) }
   lists.link(edit items, owner)
+  @ends_with_a_list =
+    items is [_, .., last] and last.is_bare() and last.noun.owner.all(each => each == owner)
 
   var unplaced = List<Noun>()
   for item in items {
     for fact in item.facts { @state(item.noun, fact) }
     if item.is_denied() { continue }
-    if is_tool(item.noun) and item.facts.all(fact => fact is :belongs_to(_)) {
+    if is_tool(item.noun) and item.is_bare() {
       unplaced.push(item.noun)
     } else {
       // In "a key and a pin on the table", both are on the table.
@@ -286,7 +342,7 @@ fn Parser.items(edit self, owner: Noun?) {
       unplaced.clear()
     }
 
-    @state(item.noun, :exists)
+    @state(item.noun, if owner is none { :exists } else { :held })
   }
 }
 
@@ -436,8 +492,9 @@ fn Parser.nouns(edit self) -> List<Noun> {
 }
 
 fn Parser.noun(edit self) -> Noun {
-  if @at == 0 and @accept_any(["which", "with"]) {
-    return Noun { article: :the, head: @words[0], meaning: :pronoun }
+  if @at == 0 and @accept_any(["which", "with"]) { return pronoun(@words[0], @number) }
+  if @accept(unspoken) {
+    return pronoun(if @number == :several { "they" } else { "it" }, @number)
   }
 
   @noun_after(@article())
@@ -466,9 +523,12 @@ fn Parser.noun_after(edit self, take article: Article) -> Noun {
   var meaning = words.meaning_of(head) else :thing(:scenery)
   if meaning == :puddle and not suffix.is_empty() { meaning = :thing(:scenery) }  // It isn't water.
   if article == :several(1) and meaning is not :thing(_) { article = :a }
+  if head is "they" | "them" { article = :every }
   var noun = Noun { article, head, qualifiers: with_locks_joined(qualifiers), suffix, meaning }
   if meaning is :fitting(_) and @accept_any(["of", "on", "in", "under", "beneath", "across"]) {
-    if @peek(1) == "the" or @peek(1) == "it" { noun.owner = [@exit()] } else { fail @lost() }
+    if @peek(1) is "the" | "it" | "them" { noun.owner = [@exit()] } else { fail @lost() }
+  } else if meaning is :fitting(_) and noun.qualifiers is ["their", ..] {
+    noun.owner = [pronoun("their", :several)]
   }
 
   noun

@@ -6,7 +6,7 @@ fn gist(sentence: Str) -> Text {
     :statements(statements) = clause else return "{clause}"
     for statement in statements {
       fact = match statement.fact {
-        :exists => continue
+        :exists | :held => continue
         :absent => "absent"
         :denied => "denied"
         :indoors => "indoors"

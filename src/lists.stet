@@ -1,11 +1,13 @@
 // What the things in a list have to do with each other, as in "a door and a gap under it".
 import ./grammar { Fact, Noun }
-import ./words
 
 // One thing in a list, and what's said of it there.
 pub data Item { noun: Noun, facts: List<Fact> = [] }
 
 pub fn Item.is_denied(self) -> Bool { @facts is [:denied] }
+
+// Whether nothing is said after its noun.
+pub fn Item.is_bare(self) -> Bool { @facts.all(fact => fact is :belongs_to(_)) }
 
 // Gives each fitting the exit that the list gives it, and each "it" the thing that it means. The
 // holder is what has them all, as in "the door has a bolt and a key in the lock".
@@ -14,7 +16,12 @@ pub fn link(edit items: [Item], holder: Noun?) {
   if owner is none { share_owners(edit items) }
 
   var previous = holder, exit: Noun? = none
-  for edit item in items {
+  for at, edit item in items {
+    // In "a table, a chair and a key under them", it isn't just the last.
+    if at > 1 and owner is none and item.plural_pronoun() is some(them) {
+      fail grammar.no_referent(them)
+    }
+
     link_fitting(edit item.noun, owner, exit)
     exit = exit_in(item.noun) else exit
     for edit fact in item.facts {
@@ -27,6 +34,17 @@ pub fn link(edit items: [Item], holder: Noun?) {
 
     if holder is none and not item.is_denied() { previous = item.noun }
   }
+}
+
+// One that gives the thing's place, or its exit.
+fn Item.plural_pronoun(self) -> Text? {
+  anchors = if @facts.last() is some(:placed_at(_, anchor)) {
+    [anchor] + anchor.owner
+  } else {
+    List<Noun>()
+  }
+
+  (@noun.owner + anchors).first_where(each => each.is_they()).map(each => copy each.head)
 }
 
 fn link_fitting(edit noun: Noun, holder: Noun?, last_exit: Noun?) {
@@ -69,8 +87,7 @@ fn share_owners(edit items: [Item]) {
 
 // "Bars on the window and no keyhole" isn't about the window's keyhole.
 fn lend_owner(from: Item, edit to: Item) {
-  is_plain = to.noun.qualifiers.all(each => words.quality_before_noun(each) is not none)
-  if is_plain and to.noun.owner.is_empty() and from.noun.meaning != :fitting(:barred) {
+  if to.noun.is_plain() and to.noun.owner.is_empty() and from.noun.meaning != :fitting(:barred) {
     to.noun.owner = copy from.noun.owner
   }
 }

@@ -1,18 +1,20 @@
 // Works out what a sentence's nouns refer to, and revises the room as it says.
 import ./furnish
 import ./grammar { Clause, Fact, Noun, Statement, no_referent }
+import ./plurals { Plurals }
 import ./room {
   Feature, Id, Kind, Place, Relation, Renaming, Room, Thing, has_distinct_names, main_word,
 }
 import ./words { Objection, Quality }
 
-type Subject = thing(Id) | fitting(Id, Feature) | puddle | thief | room
+pub type Subject = thing(Id) | fitting(Id, Feature) | puddle | thief | room
 
 pub type Manuscript {
   pub readonly room: Room = Room {},
   pub readonly renamings: List<Renaming> = [],  // all that there have been, in order
-  topic: List<Subject> = [],  // what "it" means
-  latest: List<Subject> = [],  // what "which" means
+  topic: List<Subject> = [],                    // what "it" means
+  latest: List<Subject> = [],                   // what "which" means
+  plurals: Plurals = Plurals {},
   placed: Set<Text> = Set(),  // the things that were given a place, if only "on the floor"
 }
   // No two things ever share a name.
@@ -21,7 +23,7 @@ pub type Manuscript {
 Manuscript is Equal
 
 // The nouns of one clause that have been looked up, so that "another key" only adds one.
-type Known = List<(Noun, List<Subject>)>
+pub type Known = List<(Noun, List<Subject>)>
 
 pub fn Manuscript.new() -> Manuscript { Manuscript {} }
 
@@ -56,7 +58,7 @@ fn Manuscript.apply_clauses(edit self, clauses: [Clause]) {
 
         // In "a door with a bolt and a window with a latch", the latch isn't the door's.
         if statements[0].subject.head == "with"
-            and previous is [.., Statement { subject, fact: :exists }, _]
+            and previous is [.., Statement { subject, fact: :held }, _]
             and subject.is_exit() {
           @topic = copy @latest
         }
@@ -89,7 +91,11 @@ fn Manuscript.apply_clause(edit self, statements: [Statement]) {
   for statement in statements {
     if statement.fact is :denied and not @denial_cuts(statement.subject) {
       subjects = @deny_descriptions(statement.subject, edit known)
-      if subjects is [:thing(_), ..] { topic = subjects }
+      if subjects is [:thing(_), ..] {
+        topic = subjects
+        @plurals = Plurals.of(@room, statement.subject, subjects)
+      }
+
       continue
     }
 
@@ -122,7 +128,22 @@ fn Manuscript.apply_clause(edit self, statements: [Statement]) {
     }
   }
 
-  @topic = topic
+  @plurals.follow(@room, statements, known)
+  if statements[0].subject.is_they() and topic is [.., last] {
+    // "It" is still the last of the list.
+    if not @topic.has(last) { @topic = [last] }
+  } else {
+    @topic = topic
+  }
+
+  // In "the door and the window have a bolt, which is brass", both bolts are.
+  has_several_holders = statements.any(each => each.fact is :held)
+    and statements.any(each => each.fact is :exists and each.subject != statements[0].subject)
+  if @latest is [.., :fitting(_, fitting)] and has_several_holders {
+    @latest = known.flat_map(
+      ((_, subjects)) => subjects.filter(each => each is :fitting(_, other) and other == fitting)
+    )
+  }
 }
 
 fn Manuscript.is_keyhole_of_a_new_exit(self, noun: Noun) -> Bool {
@@ -149,7 +170,7 @@ fn may_be_another(noun: Noun) -> Objection {
 
 fn Manuscript.apply(edit self, subject: Subject, fact: Fact, edit known: Known) {
   match fact {
-    :exists | :absent | :denied => {}
+    :exists | :held | :absent | :denied => {}
     :quality(quality, holds) => {
       if not suits(subject, quality) {
         fail Objection { message: "That isn't something that I can take on board about it." }
@@ -240,6 +261,7 @@ fn Manuscript.remove(edit self, noun: Noun) {
   if not removed.is_empty() {
     @topic.clear()
     @latest.clear()
+    @plurals = Plurals {}
   }
 }
 
@@ -254,6 +276,7 @@ fn Manuscript.rename(edit self, noun: Noun, new_name: Noun) {
 
   @topic = [:thing(id)]
   @latest = [:thing(id)]
+  @plurals = Plurals.of(@room, new_name, @topic)
   if name == was { return }
 
   furnish.rename(edit @room, id, name)
@@ -418,7 +441,13 @@ fn Manuscript.mentioned(self, noun: Noun) -> List<Subject> {
     :puddle => [:puddle]
     :room => [:room]
     :pronoun => {
-      subjects = if noun.head == "which" { @latest } else { @topic }
+      subjects = match (noun.head == "which", noun.is_they()) {
+        (true, true) => @plurals.which
+        (true, false) => @latest
+        (false, true) => @plurals.they
+        (false, false) => @topic
+      }
+
       if subjects.is_empty() { fail no_referent(noun.head) }
       copy subjects
     }

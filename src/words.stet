@@ -41,7 +41,7 @@ pub table meaning_of(noun: Str) -> Meaning? {
   "bars" or "grille"                           => :fitting(:barred)
   "thief" or "burglar" or "culprit" or "he"    => :thief
   "room" or "study" or "library"               => :room
-  "it" or "they"                               => :pronoun
+  "it" or "they" or "them"                     => :pronoun
   else                                         => none
 }
 
@@ -149,6 +149,7 @@ pub fn ends_a_name(word: Str) -> Bool {
     or is_connective(word)
     or is_article(word)
     or relation_of(word) is not none
+    or number_marked_by(word) is not none
     or word is "of" | "with" | "without" | "not" | "never" | "or" | "if" | "to" | "from" | "at"
     or word is "next" | "outside" | "there" | "through" | "over" | "above" | "into" | "for"
 }
@@ -245,7 +246,37 @@ const rewordings: List<(Text, Text)> = [
   ("there is not another", "there is no other"),
 ]
 
-// Splits a sentence into lower-case words and commas, with each idea put in one standard way.
+// How many things a verb agrees with. "Had" doesn't say.
+pub type Number = one | several | either
+
+// Every verb is reworded as a singular, so any other gets one of these marks before it.
+pub table number_marked_by(word: Str) -> Number? {
+  "+"  => :several
+  "?"  => :either
+  else => none
+}
+
+fn with_numbers_marked(words: [Text]) -> List<Text> {
+  var marked = List<Text>()
+  for at, word in words {
+    mark = match words[at..] {
+      ["are" | "were" | "aren't" | "lie" | "have" | "fit" | "need" | "don't", ..] => "+"
+      ["do", "not", ..] => "+"
+      ["had", ..] | ["cannot" | "can't", "be", "opened", ..] => "?"
+      else => ""
+    }
+
+    // In "does not have", it's "does" that agrees.
+    follows_not = marked.last() is some("not" | "doesn't" | "don't")
+    if not mark.is_empty() and not follows_not { marked.push(mark) }
+    marked.push(word)
+  }
+
+  marked
+}
+
+// Splits a sentence into lower-case words, commas and marks, with each idea put in one standard
+// way.
 pub fn split(sentence: Str, room: Room, keeps_only: Bool = false) -> List<Text> {
   plain = unicode.lower(sentence).replace("’", "'").replace("\"", " ").replace(",", " , ")
   var words = List<Text>()
@@ -258,7 +289,7 @@ pub fn split(sentence: Str, room: Room, keeps_only: Bool = false) -> List<Text> 
   }
 
   // Each word has a space of its own on both sides, so that neighbors can both be replaced.
-  var text = " {words.join("  ")} "
+  var text = " {with_numbers_marked(words).join("  ")} "
   for (phrase, standard) in rewordings {
     if not (keeps_only and phrase == "only") { text = reworded(text, phrase, standard, room) }
   }
@@ -321,6 +352,6 @@ test "a sentence is put into standard words" {
   expect split("There’s an  OAK door, with a bolt", Room {}).join(" ")
     == "there is a oak door , with a bolt"
   expect split("The windows aren't too, too small", Room {}).join(" ")
-    == "the windows is not , small"
+    == "the windows + is not , small"
   expect split("a key (brass)", Room {}) fails Objection { .. }
 }
