@@ -611,3 +611,8 @@ test "'they' is every thing in the list, and never one singular thing" {
   expect answer_to(["There is a key and a pin.", "There is a magnet.", "They are outside."])
     == `- Not taken: "They are outside". I don't know what "they" refers to.`
 }
+
+test "the first of two things isn't left out of their place" {
+  expect answer_to(["There is a table.", "There are a key and a letter on the table."])
+    == "- The key is on the table. - The letter is on the table. - (She knows no use for the letter, and will treat that as scenery.)"
+}
