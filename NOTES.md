@@ -49,6 +49,11 @@
   by it.
 - A sentence gives a thing one place, so "in the vase on the table" is refused. "On the floor" and
   "in the room" can go with a place that's part of them.
+- In a list, a portable thing with no place takes the next place that's given, as in "a key and a
+  letter on the table". So do furniture, scenery and the puddle, if they could be there and come after
+  such a thing or after "There are a". After "Put", everything does. But only furniture shares "against
+  the door", and nothing shares the place of "a table and a lamp on it" from before the table.
+- "There are bars on the window and the skylight" bars both, and so for any fitting.
 - A thing that's "missing" or "gone" is with the thief, who begins and ends with it.
 - "Missing" and "outside" are places and not descriptions, so "There is a missing key" is refused.
 - Any key fits any lock, unless the writer says that it doesn't. A key in a lock keeps other keys

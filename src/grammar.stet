@@ -1,6 +1,6 @@
 // Turns a sentence into statements, without yet asking which things its nouns refer to.
-import ./lists { Item }
-import ./room { Place, Relation, Room }
+import ./lists { Item, Sharing }
+import ./room { Place, Relation, Room, verb_for }
 import ./words { Meaning, Number, Objection, Quality }
 
 pub type Article = the | a | another | several(Size) | every
@@ -19,6 +19,10 @@ pub data Noun {
 pub fn Noun.as_written(self) -> Text { (@qualifiers + [@head]).join(" ") + @suffix }
 
 pub fn Noun.is_exit(self) -> Bool { @meaning is :thing(kind) and kind.role == :exit }
+
+pub fn Noun.is_plural(self) -> Bool {
+  @article == :every or (@article is :several(count) and count > 1) or verb_for(@head) == "are"
+}
 
 // Whether it's a plural pronoun.
 pub fn Noun.is_they(self) -> Bool { @meaning == :pronoun and @article == :every }
@@ -325,24 +329,26 @@ fn Parser.items(edit self, owner: Noun?) {
   @ends_with_a_list =
     items is [_, .., last] and last.is_bare() and last.noun.owner.all(each => each == owner)
 
-  var unplaced = List<Noun>()
+  if owner is none { items = lists.with_fittings_repeated(items) }
+
+  sharing: Sharing = if @words[0] == "put" {
+    :all
+  } else if owner is none and @number == :several and not items[0].noun.is_plural() {
+    :all_that_could
+  } else {
+    :portable
+  }
+
+  lists.share_places(edit items, sharing)
   for item in items {
     for fact in item.facts { @state(item.noun, fact) }
-    if item.is_denied() { continue }
-    if is_tool(item.noun) and item.is_bare() {
-      unplaced.push(item.noun)
-    } else {
-      // In "a key and a pin on the table", both are on the table.
-      if is_tool(item.noun)
-          and item.facts.last() is some(place)
-          and place is :placed(_) | :placed_at(_, _) {
-        for other in unplaced { @state(other, place) }
-      }
-
-      unplaced.clear()
+    if item.place() is some(place) {
+      for other in item.sharers { @state(other, place) }
     }
 
-    @state(item.noun, if owner is none { :exists } else { :held })
+    if not item.is_denied() {
+      @state(item.noun, if owner is none { :exists } else { :held })
+    }
   }
 }
 
@@ -394,8 +400,6 @@ pub fn where_then(noun: Noun) -> Objection {
   Objection { message: "Tell me where the {noun.head} is, or remove it." }
 }
 
-fn is_tool(noun: Noun) -> Bool { noun.meaning is :thing(kind) and kind.role == :tool }
-
 // Reads any list such as "shut, locked and not bolted". If it gives a place, that comes last.
 fn Parser.descriptions(edit self) -> List<Fact> {
   start = @at
@@ -426,7 +430,7 @@ fn narrower(a: Fact, b: Fact) -> Fact {
   fail Objection { message: "One place at a time, please. Give the other a sentence of its own." }
 }
 
-fn includes(whole: Fact, part: Fact) -> Bool {
+pub fn includes(whole: Fact, part: Fact) -> Bool {
   match whole {
     :indoors => part is not :placed(:outside | :thief)
     :placed(:floor) => part is :placed(:floor | :middle | :corner)

@@ -2,12 +2,21 @@
 import ./grammar { Fact, Noun }
 
 // One thing in a list, and what's said of it there.
-pub data Item { noun: Noun, facts: List<Fact> = [] }
+pub data Item {
+  noun: Noun,
+  facts: List<Fact> = [],
+  sharers: List<Noun> = [],  // the things before it that take its place too
+}
 
 pub fn Item.is_denied(self) -> Bool { @facts is [:denied] }
 
 // Whether nothing is said after its noun.
 pub fn Item.is_bare(self) -> Bool { @facts.all(fact => fact is :belongs_to(_)) }
+
+pub fn Item.place(self) -> Fact? {
+  last = try @facts.last()
+  if last is :indoors | :placed(_) | :placed_at(_, _) { copy last } else { none }
+}
 
 // Gives each fitting the exit that the list gives it, and each "it" the thing that it means. The
 // holder is what has them all, as in "the door has a bolt and a key in the lock".
@@ -89,5 +98,84 @@ fn share_owners(edit items: [Item]) {
 fn lend_owner(from: Item, edit to: Item) {
   if to.noun.is_plain() and to.noun.owner.is_empty() and from.noun.meaning != :fitting(:barred) {
     to.noun.owner = copy from.noun.owner
+  }
+}
+
+// "Bars on the window and the skylight" are on both. The items have to have been linked.
+pub fn with_fittings_repeated(items: [Item]) -> List<Item> {
+  var all = List<Item>(), fittings = List<Item>()
+  for item in items {
+    is_definite = item.noun.article is :the | :every
+    if item.noun.is_exit() and is_definite and item.is_bare() and not fittings.is_empty() {
+      for fitting in fittings {
+        all.push(Item { ..fitting, noun: Noun { ..fitting.noun, owner: [item.noun] } })
+      }
+
+      continue
+    }
+
+    fittings.retain(each => each.noun.owner == item.noun.owner)
+    if item.noun.meaning is :fitting(_) and not item.noun.owner.is_empty() { fittings.push(item) }
+    all.push(item)
+  }
+
+  all
+}
+
+// Which things take the place that's given after them. "There is a fireplace and a key on the
+// table" needn't be about the fireplace, but "there are a letter and a key on the table" is about
+// both.
+pub type Sharing = portable | all_that_could | all
+
+// In "a key and a letter on the table", both are on the table.
+pub fn share_places(edit items: [Item], sharing: Sharing) {
+  var start = 0
+  for at in 0..items.size {
+    if items[at].noun.meaning is :fitting(_) and not items[at].noun.owner.is_empty() {
+      start = at + 1
+    }
+
+    place = items[at].place() else continue
+
+    // In "a key, a table and a lamp on it", the key isn't on the table.
+    if place is :placed_at(_, anchor) {
+      for before in start..at {
+        noun = items[before].noun
+        if noun.head == anchor.head and anchor.qualifiers.all(each => noun.qualifiers.has(each)) {
+          start = before + 1
+        }
+      }
+    }
+
+    var follows_a_sharer = false
+    for before in start..at {
+      noun = copy items[before].noun
+      is_meant = sharing == :all_that_could or follows_a_sharer or is_portable(noun)
+      if items[before].is_denied() { continue }
+      if sharing == :all or (is_meant and could_be_meant(noun, place)) {
+        items[before].facts.retain(fact => fact is not :belongs_to(_))
+        items[at].sharers.push(noun)
+        follows_a_sharer = true
+      }
+    }
+
+    start = at + 1
+  }
+}
+
+fn is_portable(noun: Noun) -> Bool { noun.meaning is :thing(kind) and kind.role == :tool }
+
+// No writer means that a chair is on the table, or that string is holding the door.
+fn could_be_meant(noun: Noun, place: Fact) -> Bool {
+  if noun.meaning == :thing(:furniture) { return grammar.includes(:placed(:floor), place) }
+  if place is :placed_at(:against, anchor) and anchor.meaning is :thing(:door) | :pronoun {
+    return false
+  }
+
+  if noun.meaning is not (:thing(:scenery) | :puddle) { return is_portable(noun) }
+  match place {
+    :placed(spot) => spot.is_in_room()
+    :placed_at(:inside, anchor) => anchor.meaning is not :fitting(_) and not anchor.is_exit()
+    else => true
   }
 }

@@ -157,9 +157,9 @@ pub fn ends_a_name(word: Str) -> Bool {
 // Other ways to say the same, which are replaced in this order.
 const rewordings: List<(Text, Text)> = [
   ("the block of ice", "the ice"),
-  ("the ice has melted", "there is ice and a puddle"),
-  ("the ice is melted", "there is ice and a puddle"),
-  ("the ice is gone", "there is ice and a puddle"),
+  ("the ice has melted", "there is ice and there is a puddle"),
+  ("the ice is melted", "there is ice and there is a puddle"),
+  ("the ice is gone", "there is ice and there is a puddle"),
   ("the floor is wet", "there is a puddle"),
   ("cannot be opened", "is sealed"),
   ("can't be opened", "is sealed"),
