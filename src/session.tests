@@ -616,3 +616,12 @@ test "the first of two things isn't left out of their place" {
   expect answer_to(["There is a table.", "There are a key and a letter on the table."])
     == "- The key is on the table. - The letter is on the table. - (She knows no use for the letter, and will treat that as scenery.)"
 }
+
+test "the first of two things that share a verb isn't left in the clause before" {
+  expect answer_to([
+    "There is a table.",
+    "The thief has a key, and the string and the hairpin are on the table.",
+  ]) == "- The key is with the thief. - The string is on the table. - The hairpin is on the table."
+  expect answer_to(["The door has a bolt, and the door and the window are locked."])
+    == "- The door is locked. It has a bolt. - The window is locked."
+}
