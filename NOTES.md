@@ -87,6 +87,10 @@
   as the tweezers. After "has", that's the subjects if they're several, and else what's had. After one
   singular thing, or once a thing is cut, she says "I don't know what "they" refers to." "It" and
   "which is" mean the last of a list, and "which had" is refused there, as it could be either.
+- A second clause begins where its verb's subjects do. If that could be in more than one place, it's at
+  ", and" or "but". If that doesn't settle it, she refuses: "I can't tell which things share that
+  verb." She does so too for "the door with a bolt and the window are locked", and "the front and back
+  doors".
 - After several subjects, "and have" and "with" are about them all.
 - She asks whether a thing is new when she can't tell: for "the other door", "the front door" or "a
   door" after "There are two doors", for "two doors" when there's a door already, and for "a locked

@@ -1426,6 +1426,7 @@ test "where the verb could be shared in more than one way, she refuses" {
     "The thief has a key, and the string and the hairpin is on the table",
     "The thief has a key, and the string by the door and the hairpin are outside",
     "The door with a bolt and the window are locked",
+    "There is a key, and the hatch with a bolt and the window are locked",
     "The door, which is bolted, and the windows are locked",
     "The front and back doors are locked",
   )
@@ -1439,6 +1440,7 @@ test "where it can only be shared in one way, she needs no comma" {
     ("The door is locked and bolted", "the tweezers are outside"),
     ("The door is locked", "the window and the skylight are barred"),
     ("There is a door and a window", "they are locked"),
+    ("The door was locked", "the key fit the door"),
     ("There is a door with a bolt", "the tweezers are outside"),
     ("The key fits the door", "only the window and the skylight are barred"),
   )
