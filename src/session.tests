@@ -625,3 +625,15 @@ test "the first of two things that share a verb isn't left in the clause before"
   expect answer_to(["The door has a bolt, and the door and the window are locked."])
     == "- The door is locked. It has a bolt. - The window is locked."
 }
+
+test "the full stop of 'Dr.' doesn't end the sentence" {
+  lines: List<Str> = [
+    "The key is on Dr. Black's desk.",
+    "Mrs. Peacock's hairpin is outside. The door is locked.",
+    "Remove Mrs. Peacock's hairpin.",
+  ]
+  expect answer_to(lines[..1])
+    == "- The key is on the dr black's desk. - The dr black's desk is heavy."
+  expect answer_to(lines[..2]) == "- The mrs peacock's hairpin is outside. - The door is locked."
+  expect answer_to(lines) == "- Cut: the mrs peacock's hairpin."
+}
