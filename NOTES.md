@@ -155,6 +155,8 @@
 - Her search is limited. He leaves once and doesn't return, has at most one other exit open or
   unfastened at a time, and uses only the tricks that she knows. She gives up after a fixed amount
   of work, about a second's worth, and says so.
+- A sentence ends at ".", "!" or ";". The full stop of "Mr.", "Mrs.", "Ms." or "Dr." is read as a space
+  and isn't kept in a name. If a sentence of her offer ends in one of those, she ends it with ";".
 - A blank line sends the draft if it has changed, and so does the end of the input. `quit` doesn't.
 - The game goes on after a speech. `new` clears the room, and keeps the count of methods found.
 - `rewrite METHOD` says "It needs nothing. Send it." if the room earns that speech. Else it's her

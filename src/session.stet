@@ -11,6 +11,7 @@ import ./referee { Escape }
 import ./rewrites
 import ./room { Renaming, Room }
 import ./search
+import ./words { sentence_ends }
 
 const page_width = 76
 
@@ -75,8 +76,8 @@ pub fn Session.answer(edit self, line: Str) -> List<Text> {
   claim @manuscript.room == old @manuscript.room or @offer is none
 
   command = line.trim().trim_chars(sentence_ends).lower_ascii()
-  words = command.split_in(word_ends).filter(word => not word.is_empty())
-  if words is ["rewrite", ..] { return @rewrite(words[1..]) }
+  parts = command.split_in(word_ends).filter(word => not word.is_empty())
+  if parts is ["rewrite", ..] { return @rewrite(parts[1..]) }
 
   match command {
     "" => @send_if_changed()
@@ -103,7 +104,6 @@ pub fn Session.send_if_changed(edit self) -> List<Text> {
   if @has_unsent_changes { @send() } else { [] }
 }
 
-const sentence_ends = ascii_set(".!;")
 const word_ends = ascii_set(" \t.!;,:")
 
 fn Session.write(edit self, line: Str) -> List<Text> {
@@ -125,7 +125,7 @@ fn Session.write(edit self, line: Str) -> List<Text> {
 // Returns her objections to the sentences that she couldn't take.
 fn write_line(edit manuscript: Manuscript, line: Str) -> List<Text> {
   var objections = List<Text>()
-  for part in line.split_in(sentence_ends) {
+  for part in words.sentences(line) {
     sentence = part.trim_chars(padding)
     if sentence.is_empty() { continue }
     manuscript.write(sentence) catch objection {
@@ -179,14 +179,14 @@ table method_named(word: Str) -> Trick? {
   else        => none
 }
 
-// The words are those that follow "rewrite".
-fn Session.rewrite(edit self, words: [Str]) -> List<Text> {
+// It's given the words that follow "rewrite".
+fn Session.rewrite(edit self, request: [Str]) -> List<Text> {
   // Asking changes nothing in the room, and counts as no draft and no method found.
   claim identical(self, Session { ..old self, offer: @offer })
 
-  aims: List<Trick> = if words.is_empty() {
+  aims: List<Trick> = if request.is_empty() {
     Trick.all.filter(trick => trick.is_ingenious() and not @discoveries.has(trick))
-  } else if words is [word] and method_named(word) is some(method) {
+  } else if request is [word] and method_named(word) is some(method) {
     [method]
   } else {
     return notes(["I can rewrite for lever, ropeway, step, latch, barricade or bolt."])
@@ -201,7 +201,7 @@ fn Session.rewrite(edit self, words: [Str]) -> List<Text> {
 }
 
 fn Session.make_offer(edit self, preamble: Str, sentences: [Text]) -> List<Text> {
-  line = "{sentences.join(". ")}."
+  line = words.as_a_line(sentences)
   @offer = line
   notes(["{preamble}: \"{line}\""])
 }
@@ -211,7 +211,7 @@ fn Session.agree(edit self) -> List<Text> {
   @write(line)
 }
 
-const padding = ascii_set(" \t\"")
+const padding = ascii_set(" \t\".")
 
 fn Session.send(edit self) -> List<Text> {
   // Any escape that she tells of is from the room as it now stands.

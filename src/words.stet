@@ -246,6 +246,38 @@ const rewordings: List<(Text, Text)> = [
   ("there is not another", "there is no other"),
 ]
 
+pub const sentence_ends = ascii_set(".!;")
+
+// Splits a line at each of those, except the full stop of a title.
+pub fn sentences(line: Str) -> List<Str> {
+  var all = List<Str>(), start = 0
+  for at, byte in line.bytes {
+    if sentence_ends.has(byte) and not (byte == '.' and ends_with_a_title(line[..at])) {
+      all.push(line[start..at])
+      start = at + 1
+    }
+  }
+
+  all.push(line[start..])
+  all
+}
+
+// A line that splits into just these sentences.
+pub fn as_a_line(all: [Text]) -> Text {
+  ended = all.map(each => each + if ends_with_a_title(each) { ";" } else { "." })
+  ended.join(" ")
+}
+
+fn ends_with_a_title(text: Str) -> Bool {
+  // That's enough for the longest title, and the character before it.
+  ending = text.last_bytes(7).lower_ascii()
+  ["mr", "mrs", "ms", "dr"].any(title => {
+    before = ending.strip_suffix(title) else return false
+    last = before.char_list().last() else return true
+    not (unicode.is_letter(last) or last.is_digit())
+  })
+}
+
 // How many things a verb agrees with. "Had" doesn't say.
 pub type Number = one | several | either
 
@@ -279,8 +311,9 @@ fn with_numbers_marked(words: [Text]) -> List<Text> {
 // way.
 pub fn split(sentence: Str, room: Room, keeps_only: Bool = false) -> List<Text> {
   plain = unicode.lower(sentence).replace("’", "'").replace("\"", " ").replace(",", " , ")
+  undotted = plain.split('.').map(part => part + if ends_with_a_title(part) { " " } else { "." })
   var words = List<Text>()
-  for word in plain.words() {
+  for word in undotted.join("").trim_suffix(".").words() {
     if word != "," and not word.chars.all(is_spelled_with) {
       fail Objection { message: "I can't make out \"{word}\"." }
     }
