@@ -673,3 +673,11 @@ test "she takes her own offer when one of its sentences ends in a title" {
   expect answer_to([room, "hint"]).contains("by the door of dr")
   expect answer_to([room, "hint", "agree", "send"]).contains("THE LAST CHAPTER")
 }
+
+test "a comma inside a name doesn't make two things" {
+  expect answer_to(["There is a door.", "There is a secret, locked door."])
+    == "- The secret door is locked."
+  expect answer_to(["There is an old, rusty key."]) == "- The old rusty key is on the floor."
+  expect answer_to(["There is a lamp, rug and chair."])
+    .starts_with("- The lamp is in the room. - The rug is in the room. - The chair is in the room.")
+}
