@@ -99,6 +99,10 @@
 - A description of several words can be written with spaces or hyphens. Several can come before a
   noun, as in "a locked and bolted door". One that can't be said of the thing only names it. But one
   that would shut, fasten or seal an exit or a fitting, as in "a blocked keyhole", is refused then.
+- A comma is a space if the word before it is no thing that she knows, and a name of two or more words
+  follows with no "a", "the", number or the like. Commas are judged from the last to the first, so "an
+  old, bent, rusty key" is one key. One that follows a place, or a description after "is" or after a
+  noun, is still a comma, and so is one before "piece of string".
 - "Hidden" before a noun is part of its name, as "secret" is. Anywhere else it adds nothing.
 - "Standing" and "lying" are dropped from a name, so "a standing desk" is the desk.
 - An exit has at most one lock, one bolt and one latch, so "two bolts" and "another bolt" are

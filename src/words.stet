@@ -130,6 +130,15 @@ pub fn is_definite(word: Str) -> Bool {
   word is "the" | "his" | "her" | "its" | "their" | "my" or word.ends_with("'s")
 }
 
+// Such a word begins a noun of its own.
+pub fn is_determiner(word: Str) -> Bool {
+  is_article(word)
+    or numbers.has(word)
+    or word.to_int() is not none
+    or word is "eleven" | "twelve" | "several" | "many" | "any" | "this" | "these" | "those"
+    or word is "his" | "her" | "its" | "their" | "my"
+}
+
 // This includes such words as "nobody's" and "good-for-nothing".
 pub fn means_nothing(word: Str) -> Bool {
   parts = "-{word.replace("'", "-")}-"
@@ -327,7 +336,7 @@ pub fn split(sentence: Str, room: Room, keeps_only: Bool = false) -> List<Text> 
     if not (keeps_only and phrase == "only") { text = reworded(text, phrase, standard, room) }
   }
 
-  without_idle_hidden(text.words().map(word => Text(word)))
+  text.words().map(word => Text(word))
 }
 
 fn reworded(text: Str, phrase: Str, standard: Str, room: Room) -> Text {
@@ -349,7 +358,7 @@ pub fn name_endings(phrase: Str, room: Room) -> List<Text> {
 }
 
 // "Hidden" names a thing in "a hidden door", and adds nothing in "the key is hidden in the vase".
-fn without_idle_hidden(words: [Text]) -> List<Text> {
+pub fn without_idle_hidden(words: [Text]) -> List<Text> {
   var kept = List<Text>()
   for at, word in words {
     if word != "hidden" or leads_to_a_noun(words[at + 1..]) { kept.push(word) }
