@@ -1002,6 +1002,8 @@ const about_fittings: List<(Text, Text)> = [
   ("There is a X with a key in the lock", "The key is in the lock of the X"),
   ("There is a X, which has a key in its lock", "The key is in the lock of the X"),
   ("There is a X and a key in its lock", "The key is in the lock of the X"),
+  ("The X has a key, which is in the lock", "The key is in the lock of the X"),
+  ("There is a X and its key is in the lock", "Its key is in the lock of the X"),
   ("There is a X and a gap under it", "The X has a gap"),
   ("The room has a X and a gap under it", "The X has a gap"),
   ("There is a X, a pin and a gap under it", "There is a pin. The X has a gap"),
@@ -1503,4 +1505,17 @@ test "any other comma still does what 'and' would" {
     "The door opens inwards, back door is open",
   )
   expect reply(Manuscript.new(), sentence) == reply(Manuscript.new(), sentence.replace(",", " and"))
+}
+
+test "a key that's named for one exit isn't put in the lock of another by a guess" {
+  exits: List<Text> = ["door", "back door", "window"]
+  key = each("X's key", "X key", "old X key")
+  for earlier in exits {
+    before = written("There is a {exits.join(" and a ")}. The {earlier} is locked")
+    for named in exits {
+      said = reply(before, "The {key.replace("X", named)} is in the lock")
+      expect (earlier, named, said.ends_with("in the lock of the {earlier}."))
+        == (earlier, named, named == earlier or (named == "door" and earlier == "back door"))
+    }
+  }
 }
