@@ -113,7 +113,8 @@
   but no lock", except that bars lend theirs to none.
 - Any other fitting with no owner goes to the exit just spoken of, or the only one that has it, or
   the only door. A door that's listed before it comes first, and so does a window over other windows.
-  "Its lock" is that of the exit just spoken of, and if there's none she asks which.
+  "Its lock" is that of the exit just spoken of, and if there's none she asks which. So is the lock
+  of "its key" or "a key, which". She won't guess "the back door's key" into another exit's lock.
 - An exit's name leaves out words that mean open, shut, fastened, barred or sealed. Other names keep
   the writer's words as spelled, so "the nailed-down chair" isn't "the nailed down chair".
 - "There is no ..." or "... has no ..." with a description that she knows means "is not", for every

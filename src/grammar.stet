@@ -32,7 +32,7 @@ pub fn Noun.is_plain(self) -> Bool {
   @qualifiers.all(each => words.quality_before_noun(each) is not none)
 }
 
-fn pronoun(head: Str, number: Number) -> Noun {
+pub fn pronoun(head: Str, number: Number) -> Noun {
   Noun { article: if number == :several { :every } else { :the }, head, meaning: :pronoun }
 }
 

@@ -117,10 +117,11 @@ fn Manuscript.apply_clause(edit self, statements: [Statement]) {
     }
 
     topic = @resolve(statement.subject, edit known)
+    fact = @with_lock_found(statement)
     for subject in topic {
       was = @place_of(subject)
       had_a_place = was != :floor or (subject is :thing(id) and @placed.has(@room.things[id].name))
-      @apply(subject, statement.fact, edit known)
+      @apply(subject, fact, edit known)
       is_indefinite = statement.subject.article is :a | :several(_)
       if is_indefinite and had_a_place and was != @place_of(subject) {
         fail may_be_another(statement.subject)
@@ -144,6 +145,21 @@ fn Manuscript.apply_clause(edit self, statements: [Statement]) {
       ((_, subjects)) => subjects.filter(each => each is :fitting(_, other) and other == fitting)
     )
   }
+}
+
+// In "the door has a key, which is in the lock", or "its key is in the lock", that's the door's.
+fn Manuscript.with_lock_found(self, statement: Statement) -> Fact {
+  key = statement.subject
+  if statement.fact is :placed_at(relation, lock)
+      and lock.meaning is :fitting(_)
+      and lock.owner.is_empty()
+      and (key.head == "which" or key.says_its())
+      and @topic is [subject]
+      and @hinged(subject) is not none {
+    return :placed_at(relation, Noun { ..lock, owner: [grammar.pronoun("it", :one)] })
+  }
+
+  copy statement.fact
 }
 
 fn Manuscript.is_keyhole_of_a_new_exit(self, noun: Noun) -> Bool {
@@ -183,7 +199,12 @@ fn Manuscript.apply(edit self, subject: Subject, fact: Fact, edit known: Known) 
     :placed_at(relation, noun) => {
       // "The door has a key in the window's lock" has two owners.
       if noun.meaning is :fitting(_) { @check_names_no_owner(noun) }
-      @move(subject, @place_at(relation, @resolve_one(noun, edit known)))
+      anchor = @resolve_one(noun, edit known)
+      if noun.owner.is_empty() and subject is :thing(key) and anchor is :fitting(exit, _) {
+        if @is_named_for_another(key, exit) { fail name_the_exit(noun) }
+      }
+
+      @move(subject, @place_at(relation, anchor))
     }
     :belongs_to(noun) => match @resolve_one(noun, edit known) {
       :thief => @move(subject, :thief)
@@ -506,11 +527,26 @@ fn Manuscript.check_names_no_owner(self, noun: Noun) {
   for qualifier in noun.qualifiers.filter(each => not is_description(each)) {
     for word in qualifier.trim_suffix("'s").split('-') {
       is_in_a_name = @room.things.any(thing => thing.is_exit() and thing.name.words().has(word))
-      if is_in_a_name or words.meaning_of(word) is some(:thing(_)) {
-        fail Objection { message: "Put it as \"the {noun.head} of the door\", please." }
-      }
+      if is_in_a_name or words.meaning_of(word) is some(:thing(_)) { fail name_the_exit(noun) }
     }
   }
+}
+
+// Nor must "the back door's key".
+fn Manuscript.is_named_for_another(self, key: Id, exit: Id) -> Bool {
+  name = " {@room.things[key].name.replace("'s ", " ")} "
+  guess = @room.things[exit]
+  name.words()
+      .any(word => words.meaning_of(word) is some(:thing(:door | :window)) and word != guess.noun())
+    or @room.things.any(
+      other => other.has_hinges()
+        and name.contains(" {other.name} ")
+        and not guess.name.contains(other.name)
+    )
+}
+
+fn name_the_exit(fitting: Noun) -> Objection {
+  Objection { message: "Put it as \"the {fitting.head} of the door\", please." }
 }
 
 fn Manuscript.check_single(self, noun: Noun, ids: [Id]) {
