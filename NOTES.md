@@ -83,8 +83,8 @@
 - There's at most one block of ice and one puddle. The ice melts last, after he has gone.
 - A later sentence overrules an earlier one. But "a key" never moves a key that has a place: she
   asks for "the key" or "another key". A key that was said to be on the floor has a place.
-- "They", "them", "their" and "which are" mean every thing in the last list, or one plural thing such
-  as the tweezers. After "has", that's the subjects if they're several, and else what's had. After one
+- "They", "them", "their", "these", "those" and "which are" mean every thing in the last list, or one
+  plural thing such as the tweezers. After "has", that's the subjects if they're several, and else what's had. After one
   singular thing, or once a thing is cut, she says "I don't know what "they" refers to." "It" and
   "which is" mean the last of a list, and "which had" is refused there, as it could be either.
 - A second clause begins where its verb's subjects do. If that could be in more than one place, it's at

@@ -674,7 +674,7 @@ fn Parser.noun_after(edit self, take article: Article) -> Noun {
   var meaning = words.meaning_of(head) else :thing(:scenery)
   if meaning == :puddle and not suffix.is_empty() { meaning = :thing(:scenery) }  // It isn't water.
   if article == :several(1) and meaning is not :thing(_) { article = :a }
-  if head is "they" | "them" { article = :every }
+  if meaning == :pronoun and head != "it" { article = :every }
   var noun = Noun { article, head, qualifiers: with_locks_joined(qualifiers), suffix, meaning }
   if meaning is :fitting(_) and @accept_any(["of", "on", "in", "under", "beneath", "across"]) {
     if @peek(1) is "the" | "it" | "them" { noun.owner = [@exit()] } else { fail @lost() }

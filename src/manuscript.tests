@@ -1208,6 +1208,7 @@ test "other ways to speak of several things at once" {
   (text, understood_as) = each(
     ("There is a key and a pin. The thief has them", "The thief has a key and a pin"),
     ("There is a key and a pin. Remove them", ""),
+    ("There is a door and a window. These are locked", "The door and the window are locked"),
     ("The thief has a key and a pin. They are outside", "The key and the pin are outside"),
     (
       "There is a door and two windows. They are locked",

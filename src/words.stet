@@ -41,7 +41,7 @@ pub table meaning_of(noun: Str) -> Meaning? {
   "bars" or "grille"                           => :fitting(:barred)
   "thief" or "burglar" or "culprit" or "he"    => :thief
   "room" or "study" or "library"               => :room
-  "it" or "they" or "them"                     => :pronoun
+  "it" or "they" or "them" or "these" or "those" => :pronoun
   else                                         => none
 }
 
