@@ -1,4 +1,6 @@
 // Turns a sentence into statements, without yet asking which things its nouns refer to.
+part clauses, commas, only
+
 import ./lists { Item, Sharing }
 import ./room { Place, Relation, Room, verb_for }
 import ./words { Meaning, Number, Objection, Quality }
@@ -62,15 +64,12 @@ type Parser {
   room: read Room,  // only to tell a thing's name from a place
   words: List<Text>,
   at: Size = 0,
-  number: Number = :one,  // of the clause's verb, or else of its subject
+  number: Number = :one,  // of the clause's verb, or of the subjects that it carries on with
   statements: List<Statement> = [],
   is_denying: Bool = false,  // while it reads the noun after "no"
   has_several_subjects: Bool = false,
   ends_with_a_list: Bool = false,
 }
-
-// The words of one clause, and the number of its verb.
-type Part { words: List<Text>, number: Number = :one }
 
 pub fn parse(sentence: Str, room: Room) -> Sentence {
   all = standard_words(sentence, room)
@@ -87,50 +86,6 @@ pub fn parse(sentence: Str, room: Room) -> Sentence {
   if all.any(word => words.is_unknown_negation(word)) { fail nothing_added() }
 
   parsed
-}
-
-// The sentence's words, without the commas that are inside a name, as in "an old, rusty key".
-fn standard_words(sentence: Str, room: Room, keeps_only: Bool = false) -> List<Text> {
-  var all = words.split(sentence, room, keeps_only)
-
-  // In "an old, bent, rusty key", the name after the first comma is only whole without the second.
-  for at in reverse 0..all.size {
-    if all[at] == "," and begins_with_a_long_name(all[at + 1..], room) and may_go_on(all[..at]) {
-      _ = all.remove(at)
-    }
-  }
-
-  words.without_idle_hidden(all)
-}
-
-// Whether the words end with the beginning of a name, such as "an old". "A key", "in the corner"
-// and "the door is locked" are all complete.
-fn may_go_on(before: [Text]) -> Bool {
-  last = before.last() else return false
-  if words.ends_a_name(last) or last is "missing" | "inwards" | "outwards" { return false }
-  if before is [.., "in", "the", "corner" | "middle"] | [.., "on", "the", "floor"] { return false }
-
-  main = before.last_where(word => word != "hidden" and words.quality_of(word) is none) else last
-  if words.meaning_of(main) is not none or singular(main) is not none { return false }
-
-  // After "is", only an article or a place begins a name.
-  lead = before.find_last_where(
-    word => words.is_verb(word) or words.is_article(word) or words.relation_of(word) is not none
-  ) else return true
-  before[lead] != "is" or before[..lead] is [.., "there"] | [.., "there", "+"]
-}
-
-// Whether the words begin with a name of two or more, with no "a" or the like.
-fn begins_with_a_long_name(after: [Text], room: Room) -> Bool {
-  first = after.first() else return false
-  if words.is_determiner(first) { return false }
-
-  // A description can have "and" or "of" in it.
-  end = after.find_where(word => words.ends_a_name(word) and word is not ("and" | "of"))
-    else after.size
-  var parser = Parser { room, words: words.without_idle_hidden(after[..end]) }
-  name = parser.name()
-  name.size >= 2 and name.any(word => words.quality_of(word) is none)
 }
 
 fn parse_clauses(sentence: [Text], room: Room) -> Sentence {
@@ -176,51 +131,6 @@ pub fn unusable_name() -> Objection {
   Objection { message: "I couldn't tell what you meant by that name. Try a plainer one." }
 }
 
-// "Only" adds nothing to "the only key" or "only one door", but it does to "only the key fits".
-fn limits_what_fits(sentence: Str, room: Room) -> Bool {
-  if not sentence.lower_ascii().contains("only") { return false }
-
-  all = standard_words(sentence, room, keeps_only: true)
-  var kept = List<Text>()
-  for at, word in all {
-    rest = all[at + 1..]
-    if word == "only" {
-      if goes_on_to_what_fits(rest) { return true }
-      if kept.last() is some(last) and words.is_definite(last) { continue }
-    }
-
-    kept.push(if means_fits(all[at..]) { "fits" } else { word })
-  }
-
-  // A first clause with no verb is the subject of a later one, as in "only the key, which...".
-  split_clauses(kept, room).any(part => {
-    clause = part.words
-    has_verb = clause.any(word => words.is_verb(word))
-    clause.has("only") and if has_verb { clause.has("fits") } else { kept.has("fits") }
-  })
-}
-
-// As "key that fits the door" does. After a comma, "which" limits nothing.
-fn goes_on_to_what_fits(rest: [Text]) -> Bool {
-  at = rest.find_where(word => words.is_connective(word) or words.is_verb(word)) else return false
-  verb = if rest.get(at + 1) is some(mark) and words.number_marked_by(mark) is not none {
-    at + 2
-  } else {
-    at + 1
-  }
-
-  rest[at] is "that" | "which" and means_fits(rest[verb..])
-}
-
-// Whether the words begin with that verb, in any form.
-fn means_fits(rest: [Text]) -> Bool {
-  match rest {
-    ["opens", "only", way, ..] | ["opens", way, ..] => way is not ("inwards" | "outwards")
-    ["fits", ..] => true
-    else => false
-  }
-}
-
 // "Call bell is on the table" is about a call bell.
 fn is_a_call(sentence: [Text]) -> Bool {
   ["call", next, ..] = sentence else return false
@@ -238,146 +148,6 @@ fn parse_call(sentence: [Text], room: Room) -> Sentence {
   name = parser.noun_after(:the) catch _ { fail unusable_name() }
   if parser.at < parser.words.size { fail unusable_name() }
   :call(subject, name)
-}
-
-// Stands for the subject of the clause before. No writer can type it.
-const unspoken = "_"
-
-// Each verb after the first begins a clause, at the "and" before its subjects. They may be
-// unspoken, as in "the door is shut and has a bolt". "With" begins a clause too, and is kept as its
-// subject, since "no door with a gap" isn't "no door and has a gap".
-fn split_clauses(sentence: [Text], room: Room) -> List<Part> {
-  var parts = List<Part>(), part = Part { words: [] }, number = Number.one
-  for word in sentence {
-    if words.number_marked_by(word) is some(marked) {
-      number = copy marked
-      continue
-    }
-
-    if word == "with" {
-      parts.push(without_joint(replace(edit part, Part { words: ["with", "has"] })))
-      continue
-    }
-
-    if words.is_verb(word) {
-      if end_of_clause(part.words, number, room) is some(at) {
-        // In "the door with a bolt and the windows are locked", the door is waiting for that verb.
-        has_own_subject = at < part.words.size - 1
-        if has_own_subject and number == :several and awaits_a_verb(parts) {
-          fail unclear_subject()
-        }
-
-        var rest = part.words.split_off(at + 1)
-        is_relative = part.words[at] is "which" | "that"
-        if rest.is_empty() {
-          rest.push(if is_relative { "which" } else { unspoken })
-        }
-
-        parts.push(without_joint(replace(edit part, Part { words: rest })))
-      }
-
-      part.number = replace(edit number, :one)
-    }
-
-    part.words.push(word)
-  }
-
-  parts.push(part)
-  parts
-}
-
-fn awaits_a_verb(parts: [Part]) -> Bool {
-  parts is [first, ..]
-    and not first.words.any(word => words.is_verb(word))
-    and not parts.any(part => part.words.first() == unspoken)
-}
-
-// What comes before a noun in a list.
-type Joint =
-  | plain   // "and", or a comma
-  | serial  // the ", and" of "a key, a pin, and a rod"
-  | strong  // any other ", and", or "but"
-
-// A noun that may be the first subject of the next verb, and where the word before it is.
-type Opening { at: Size, joint: Joint, noun: Noun }
-
-// Which of these words ends their clause, given the number of the verb that comes after them.
-fn end_of_clause(clause: [Text], number: Number, room: Room) -> Size? {
-  last_joint = try clause.find_last_where(word => words.is_connective(word))
-  if last_joint == clause.size - 1 { return last_joint }
-
-  verb = try clause[..last_joint].find_last_where(word => words.is_verb(word))
-  var parser = Parser { room, words: copy clause, at: verb }
-  openings = parser.closing_nouns()
-  last = openings.last() else return last_joint
-  joints = clause[verb..].chunks_by(word => words.is_connective(word)).size / 2
-  if last.noun.is_they() or (joints == 1 and clause[0] is not ("which" | "with")) { return last.at }
-  if number == :one {
-    // In "a key, and the string and the pin is outside", the comma says one thing and "is" another.
-    if last.joint == :plain and openings.any(each => each.joint == :strong) {
-      fail unclear_subject()
-    }
-
-    return last.at
-  }
-
-  can_be_alone = number == :either or last.noun.is_plural()
-  possible = openings[..openings.size - Int(not can_be_alone)]
-  if possible.filter(each => each.joint == :strong) is [only] { return only.at }
-
-  // Within a list, ", and" only comes before the last of three or more.
-  inner = openings[..openings.size - 1].find_last_where(each => each.joint != :plain) else 0
-  last_but_one = if last.joint == :plain { none } else { openings.get(openings.size - 2)?.at }
-  [only] = possible[inner..].filter(each => each.at != last_but_one or possible.size == 1)
-    else fail unclear_subject()
-  only.at
-}
-
-// Reads on to the end, and returns the list of bare nouns that it ends with.
-fn Parser.closing_nouns(edit self) -> List<Opening> {
-  var openings = List<Opening>(), follows_a_comma = false
-  while @words[@at..].find_where(word => words.is_connective(word)) is some(offset) {
-    start = @at + offset
-    @at = start
-    if not @accept_connectives() {
-      @at += 1
-      openings.clear()
-      continue
-    }
-
-    joint: Joint = match @words[start..@at] {
-      [","] | ["and"] => :plain
-      [",", "and"] if follows_a_comma => :serial
-      else => :strong
-    }
-
-    follows_a_comma = @words[start..@at] is [","]
-    at = @at - 1
-    if @bare_noun() is some(noun) {
-      openings.push(Opening { at, joint, noun })
-    } else {
-      @at = at + 1
-      openings.clear()
-    }
-  }
-
-  openings
-}
-
-// A noun with nothing after it. The "bolted" of "locked and bolted" isn't one.
-fn Parser.bare_noun(edit self) -> Noun? {
-  _ = @accept("only")
-  if @quality() is some((_, size)) and words.is_connective(@words.get(@at + size) else "and") {
-    return none
-  }
-
-  noun = @noun() catch _ { return none }
-  if words.is_connective(@words.get(@at) else "and") { noun } else { none }
-}
-
-fn without_joint(take part: Part) -> Part {
-  while part.words.last() is some(last) and words.is_connective(last) { _ = part.words.pop() }
-  part
 }
 
 fn Parser.clause(edit self) -> Clause {

@@ -129,6 +129,11 @@ fn Manuscript.apply_clause(edit self, statements: [Statement]) {
     }
   }
 
+  @note_referents(statements, known, topic)
+}
+
+// What each pronoun means after a clause. The topic is what its last statement was about.
+fn Manuscript.note_referents(edit self, statements: [Statement], known: Known, topic: [Subject]) {
   @plurals.follow(@room, statements, known)
   if statements[0].subject.is_they() and topic is [.., last] {
     // "It" is still the last of the list.
