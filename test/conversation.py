@@ -42,3 +42,16 @@ result = subprocess.run(
 said = " ".join(result.stdout.split())
 assert said.count("is now the") == 1400 and "Cut:" not in said
 assert "Where I stick is in leaving the m0 door bolted." in said
+
+doors = " and ".join(f"the n{n} door" for n in range(2000))
+adjectives = ", ".join(f"n{n}" for n in range(2000))
+result = subprocess.run(
+    [PROGRAM],
+    input=f"The thief has a {adjectives} key, and {doors} are locked. They have a bolt.\nquit",
+    capture_output=True,
+    text=True,
+    check=True,
+)
+said = " ".join(result.stdout.split())
+assert said.count("door is locked. It has a bolt.") == 2000
+assert said.count("key is with the thief") == 1 and "scenery" not in said
