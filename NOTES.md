@@ -1,9 +1,12 @@
 # Notes
 
 ## Open questions about the spec
-- **Can a new name describe a thing wrongly, as "the small window" would a wide one?** She refuses
-  it. By rule 7 "small" has to make the window narrow, but only the name may change. Once it is
-  narrow, she takes the name. A word that can't be said of the thing ("the brass key") only names it.
+- **Is the letter on the table in "There is a letter and a key on the table"?** She leaves it in the
+  room. Only a portable thing has to share the place, and she can't tell a letter from a fireplace.
+  It does go on the table after "There are a", after "Put", or when it's listed after a portable
+  thing.
+- **Should "There is some string and a chair against the door" be refused?** She takes it, and
+  leaves the string on the floor, since only furniture can be against a door.
 
 ## Rules that must always hold
 1. Every escape that she proposes can be carried out, one step after another.
@@ -50,9 +53,10 @@
 - A sentence gives a thing one place, so "in the vase on the table" is refused. "On the floor" and
   "in the room" can go with a place that's part of them.
 - In a list, a portable thing with no place takes the next place that's given, as in "a key and a
-  letter on the table". So do furniture, scenery and the puddle, if they could be there and come after
-  such a thing or after "There are a". After "Put", everything does. But only furniture shares "against
-  the door", and nothing shares the place of "a table and a lamp on it" from before the table.
+  letter on the table". So do furniture, scenery and the puddle, if they could be there and come
+  after such a thing or after "There are a". After "Put", everything does. But only furniture shares
+  "against the door", and nothing shares the place of "a table and a lamp on it" from before the
+  table.
 - "There are bars on the window and the skylight" bars both, and so for any fitting.
 - A thing that's "missing" or "gone" is with the thief, who begins and ends with it.
 - "Missing" and "outside" are places and not descriptions, so "There is a missing key" is refused.
@@ -83,14 +87,15 @@
 - There's at most one block of ice and one puddle. The ice melts last, after he has gone.
 - A later sentence overrules an earlier one. But "a key" never moves a key that has a place: she
   asks for "the key" or "another key". A key that was said to be on the floor has a place.
-- "They", "them", "their", "these", "those" and "which are" mean every thing in the last list, or one
-  plural thing such as the tweezers. After "has", that's the subjects if they're several, and else what's had. After one
-  singular thing, or once a thing is cut, she says "I don't know what "they" refers to." "It" and
-  "which is" mean the last of a list, and "which had" is refused there, as it could be either.
-- A second clause begins where its verb's subjects do. If that could be in more than one place, it's at
-  ", and" or "but". If that doesn't settle it, she refuses: "I can't tell which things share that
-  verb." She does so too for "the door with a bolt and the window are locked", and "the front and back
-  doors".
+- "They", "them", "their", "these", "those" and "which are" mean every thing in the last list, or
+  one plural thing such as the tweezers. After "has", that's the subjects if they're several, and
+  else what's had. After one singular thing, or once a thing is cut, she says "I don't know what
+  "they" refers to." "It" and "which is" mean the last of a list, and "which had" is refused there,
+  as it could be either.
+- A second clause begins where its verb's subjects do. If that could be in more than one place, it's
+  at ", and" or "but". If that doesn't settle it, she refuses: "I can't tell which things share that
+  verb." She does so too for "the door with a bolt and the window are locked", and "the front and
+  back doors".
 - After several subjects, "and have" and "with" are about them all.
 - She asks whether a thing is new when she can't tell: for "the other door", "the front door" or "a
   door" after "There are two doors", for "two doors" when there's a door already, and for "a locked
@@ -112,9 +117,10 @@
   Fittings side by side share an exit, as in "a lock and a bolt on the door" or "a bolt on the door
   but no lock", except that bars lend theirs to none.
 - Any other fitting with no owner goes to the exit just spoken of, or the only one that has it, or
-  the only door. A door that's listed before it comes first, and so does a window over other windows.
-  "Its lock" is that of the exit just spoken of, and if there's none she asks which. So is the lock
-  of "its key" or "a key, which". She won't guess "the back door's key" into another exit's lock.
+  the only door. A door that's listed before it comes first, and so does a window over other
+  windows. "Its lock" is that of the exit just spoken of, and if there's none she asks which. So is
+  the lock of "its key" or "a key, which". She won't guess "the back door's key" into another exit's
+  lock.
 - An exit's name leaves out words that mean open, shut, fastened, barred or sealed. Other names keep
   the writer's words as spelled, so "the nailed-down chair" isn't "the nailed down chair".
 - "There is no ..." or "... has no ..." with a description that she knows means "is not", for every
@@ -148,7 +154,9 @@
   ...?"), a fitting, the puddle, the thief or the room. Then she refuses another main word, even a
   plural, and another thing's name. With the name that it has already, nothing changes.
 - She also refuses a new name that wouldn't mean the thing when it's typed back ("the one way door",
-  "the door to the garden", "the locked door"), or that would change it (see the open question).
+  "the door to the garden", "the locked door"), or that would describe it wrongly, as "the small
+  window" would a wide one. Once it is narrow, she takes that name. A word that can't be said of the
+  thing ("the brass key") only names it.
 - She says "The new door is now the garden door." for each renaming, in order, before her other notes
   for the line, and `undo` says them backwards. A name alone makes no cut, no other note and no new
   method, but it is a change to the room, so a blank line sends it and an offer is withdrawn.
@@ -160,8 +168,9 @@
 - Her search is limited. He leaves once and doesn't return, has at most one other exit open or
   unfastened at a time, and uses only the tricks that she knows. She gives up after a fixed amount
   of work, about a second's worth, and says so.
-- A sentence ends at ".", "!" or ";". The full stop of "Mr.", "Mrs.", "Ms." or "Dr." is read as a space
-  and isn't kept in a name. If a sentence of her offer ends in one of those, she ends it with ";".
+- A sentence ends at ".", "!" or ";". The full stop of "Mr.", "Mrs.", "Ms." or "Dr." is read as a
+  space and isn't kept in a name. If a sentence of her offer ends in one of those, she ends it with
+  ";".
 - A blank line sends the draft if it has changed, and so does the end of the input. `quit` doesn't.
 - The game goes on after a speech. `new` clears the room, and keeps the count of methods found.
 - `rewrite METHOD` says "It needs nothing. Send it." if the room earns that speech. Else it's her

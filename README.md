@@ -49,6 +49,18 @@ A word that she doesn't know is taken for a name, or part of one. At the end of 
 other word there she takes you to mean something else: "There is no window seat" cuts no window, and
 nor does "There are no windows remaining".
 
+"They" means every thing in the last list. Put ", and" between two clauses that both have lists, or
+she may refuse because she can't tell which things share the verb. She also refuses "Only the iron
+key fits the door": say which key doesn't fit.
+
+Two simple rules have their limits:
+- The full stop of "Mr.", "Mrs.", "Ms." and "Dr." never ends a sentence, so end one with "!" or a new
+  line if its last word is one of those. Every other full stop does, as in "Prof." or "St.".
+- A comma is read as a space when the word before it is no thing that she knows, and a name of two or
+  more words follows with no "a", "the", number or the like. So "an old, rusty key" is one thing, and
+  "a lamp, rug and chair" is three. But she knows no lamps, so "a lamp, old rug and chair" has a "lamp
+  old rug": write "an old rug". And "an old, rusty and bent key" is still read as a list.
+
 ## What's proved, and what isn't
 An escape is proved against the room as she understood it, which `look` shows. That she understood
 you is only tested, and REVIEWS.md lists sentences that she misreads, so read what she says after
@@ -67,6 +79,8 @@ it from the start. If the referee refused it, the program would stop and send no
   furniture on a string, or if the ice lets it down. Nothing that's nailed down moves.
 - No rod or string works through a chimney. Nor does one get a thing to a place that's in or behind
   something, or under scenery, even indirectly, as onto a tray in a cupboard.
+- Nothing is put by, under or behind furniture or scenery while that's out of its place, or while
+  anything that carries it is.
 - Nothing comes out of locked furniture or scenery, or goes into it, however deep inside it is.
 - He climbs only ice, or furniture that isn't rickety. He leads a string out through a high hole only
   if one of those stands by it.
@@ -82,7 +96,8 @@ it from the start. If the referee refused it, the program would stop and send no
 - At the end he is outside, every exit is open, shut and fastened as described, and every thing is
   in its place. "On the floor" means anywhere on it, and the floor by a door counts as by or under
   the furniture that's against it. Furniture that something is by, under or behind is exactly where
-  it began. If there's a puddle, the ice has melted there, and if there's none, it hasn't melted.
+  it began, and so is furniture that carries such a landmark, on it or in it, at any remove. If
+  there's a puddle, the ice has melted there, and if there's none, it hasn't melted.
 
 **Also proved:**
 - The detective's speech is written only for an escape that has one of the six ingenious tricks, and
@@ -113,7 +128,11 @@ refuses it unless it means just that thing and leaves it as it is.
   share the ranking and the proved check of the scene. In a larger room she may miss a dull one.
 - That your sentences are understood as you meant them, and always leave a room that could exist.
 - That a thing is at every place that a sentence gives it, that speaking of it again doesn't add
-  another, and that what's said of one exit's fitting doesn't go to another's.
+  another, and that what's said of one exit's fitting or key doesn't go to another exit. "The lock"
+  with no exit in its clause is still her guess, so write "the lock of the door" if there are two.
+- That "they" is the same as naming each thing, that two clauses read as two sentences or are
+  refused, and that a portable thing takes the place at the end of its list.
+- That "only" is refused where it limits what fits what, and the rules for titles and commas.
 - That her words match the steps, name no other object, and tell how he got up or down to thread a
   hole.
 - That a description counts the same before a noun as after "is", that denying one means "is not"
@@ -145,6 +164,7 @@ refuses it unless it means just that thing and leaves it as it is.
 | referee | Replays an escape |
 | ideas, interest, positions, search | What she tries, how dull it is, and the search |
 | plots, makings, trials, rewrites | Sentences that set up a method, and which of them are needed |
-| words, grammar, manuscript, furnish | From a sentence to a revised room |
+| words, grammar, commas, only, clauses, lists | From a sentence to statements |
+| manuscript, plurals, furnish | From statements to a revised room |
 | describe, narrate, letters, speech, hints | What she writes |
 | session, main | The commands and the terminal |

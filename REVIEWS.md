@@ -1,5 +1,8 @@
 # Reviews
 
+Bugs 1, 2, 4, 12, 14, 15 and 19 have since been fixed, and so has "Remove them" in 22. The rest are
+still open.
+
 ## 2027-01-07, of 7a14d7a
 
 ### What I tried
