@@ -1,7 +1,7 @@
 // The thief's rules take the room on trust. He would walk out of a door that was open and sealed.
 import random
 import ./describe
-import ./helpers
+import ./helpers { pick }
 import ./manuscript { Manuscript }
 
 fn expect_possible(room: Room) {
@@ -46,8 +46,6 @@ const nouns: List<Text> = [
 ]
 
 const relations: List<Text> = ["in", "in", "on", "by", "under", "behind", "against"]
-
-fn pick(edit rng: random.Rng, choices: [Text]) -> Text { choices[rng.below(choices.size)] }
 
 fn random_revision(edit rng: random.Rng) -> Text {
   noun = pick(edit rng, nouns)

@@ -1,14 +1,46 @@
+// What several files of tests share.
 import random
+import ./describe
 import ./manuscript { Manuscript }
+import ./referee { Escape }
+import ./room { Room }
+import ./search
 
-pub fn written(text: Str) -> Manuscript {
-  var manuscript = Manuscript.new()
+pub const locked = "The door is locked. The lock needs a key."
+pub const thawed = "There is a block of ice. There is a puddle by the door."
+
+// The manuscript with some more sentences in it. This fails if she refuses one.
+pub fn written(text: Str, take manuscript: Manuscript = Manuscript.new()) -> Manuscript {
   for sentence in text.split('.') {
     if not sentence.is_blank() { manuscript.write(sentence) }
   }
 
   manuscript
 }
+
+// What `look` would then show.
+pub fn scene(text: Str, take manuscript: Manuscript = Manuscript.new()) -> Text {
+  describe.scene(written(text, manuscript).room).join(" ")
+}
+
+// The same, or her objection to the first sentence that she refuses.
+pub fn reply(take manuscript: Manuscript, text: Str) -> Text {
+  scene(text, manuscript) catch objection { objection.message }
+}
+
+pub fn escape_from(room: Room) -> Escape? {
+  match search.dullest_escape(room) {
+    :escape(escape) => escape
+    :out_of_ideas(_) => none
+    :out_of_time => panic("a small room took all afternoon")
+  }
+}
+
+pub fn pick<T: Copy>(edit rng: random.Rng, choices: [T]) -> T {
+  copy choices[rng.below(choices.size)]
+}
+
+pub fn split_at_commas(text: Str) -> List<Text> { text.split(',').map(part => Text(part.trim())) }
 
 // The descriptions that mean open, shut, fastened, barred or sealed.
 pub const states: List<Text> = [
@@ -93,7 +125,7 @@ const furnishings: List<List<Text>> = [
 pub fn random_manuscript(seed: Int) -> Manuscript {
   var rng = random.new(seed), manuscript = Manuscript.new()
   for alternatives in furnishings {
-    for sentence in alternatives[rng.below(alternatives.size)].split('.') {
+    for sentence in pick(edit rng, alternatives).split('.') {
       manuscript.write(sentence) catch _ {}
     }
   }

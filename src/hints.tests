@@ -1,4 +1,4 @@
-import ./helpers { written }
+import ./helpers { locked, written }
 
 test "a hint turns a dead end into an ingenious room" {
   (room, trick) = each(
@@ -6,8 +6,8 @@ test "a hint turns a dead end into an ingenious room" {
     ("The window is latched.", Trick.ice_latch),
     ("There is a skylight.", Trick.ice_step),
     ("The desk is against the door. The door opens inwards.", Trick.ice_barricade),
-    ("The door is locked. The lock needs a key. The key is in the lock.", Trick.key_lever),
-    ("The door is locked. The lock needs a key. The key is on the desk.", Trick.ropeway),
+    ("{locked} The key is in the lock.", Trick.key_lever),
+    ("{locked} The key is on the desk.", Trick.ropeway),
   )
   suggestion = addition(written(room), []) else panic("nothing was suggested")
   expect ingenious_trick(written("{room} {suggestion.join(". ")}").room) == trick

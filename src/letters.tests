@@ -1,13 +1,9 @@
 // What has to be true of her letters, whatever the room.
-import ./helpers { random_manuscript, written }
+import ./helpers { escape_from, random_manuscript, written }
 import ./search
 import ./words
 
 const rooms_tried = 400
-
-fn escape_from(room: Room) -> Escape? {
-  if search.dullest_escape(room) is :escape(escape) { escape } else { none }
-}
 
 // The words of a text that name a thing, a fitting or a puddle.
 fn objects_in(text: Str) -> List<Text> {

@@ -1,8 +1,6 @@
 import random
 import ./describe
-import ./helpers { written }
-
-fn scene(text: Str) -> Text { describe.scene(written(text).room).join(" ") }
+import ./helpers { pick, reply, scene, split_at_commas, written }
 
 test "mentioning a thing puts it in the room" {
   expect scene("A brass key lies on the table.")
@@ -205,7 +203,7 @@ test "denying a description means 'is not' of every such thing, and nothing if t
   var rng = random.new(seed)
   manuscript = helpers.random_manuscript(seed)
   for description in helpers.descriptions {
-    noun = deniable[rng.below(deniable.size)]
+    noun = pick(edit rng, deniable)
     every_one = if noun == "puddle" { "The puddle" } else { "Every {noun}" }
     expected = if has_any(manuscript.room, noun) {
       outcome(manuscript, "{every_one} is not {description}")
@@ -213,8 +211,8 @@ test "denying a description means 'is not' of every such thing, and nothing if t
       :taken(manuscript.room)
     }
 
-    spelling = spellings(description)[rng.below(2)]
-    denial = ["There is no", "There isn't a", "The room has no"][rng.below(3)]
+    spelling = pick(edit rng, spellings(description))
+    denial = pick(edit rng, ["There is no", "There isn't a", "The room has no"])
     expect outcome(manuscript, "{denial} {spelling} {noun}") == expected
   }
 }
@@ -730,13 +728,6 @@ test "before a noun, 'hidden' is part of its name, as 'secret' is" {
   }
 }
 
-fn reply(take manuscript: Manuscript, sentence: Str) -> Text {
-  match outcome(manuscript, sentence) {
-    :taken(room) => describe.scene(room).join(" ")
-    :refused(message) => message
-  }
-}
-
 test "anywhere else, 'hidden' adds nothing" {
   before = written("The door is locked. There is a pin")
   for spot in spots + ["next to the bed", "in his pocket", "here", ""] {
@@ -929,9 +920,9 @@ const name_parts = """
   """
 
 fn random_name(edit rng: random.Rng, noun: Str) -> Text {
-  parts = name_parts.split(',').map(part => part.trim())
-  words = List.filled_by(rng.below(3), _ => parts[rng.below(parts.size)])
-  suffix = if rng.below(6) == 0 { " of {parts[rng.below(parts.size)]}" } else { "" }
+  parts = split_at_commas(name_parts)
+  words = List.filled_by(rng.below(3), _ => pick(edit rng, parts))
+  suffix = if rng.below(6) == 0 { " of {pick(edit rng, parts)}" } else { "" }
   "{words.join(" ")} {noun}{suffix}"
 }
 
@@ -1037,20 +1028,11 @@ test "what's said of one exit's fittings goes to it, whichever exit was spoken o
       before = written("There is a {exits.join(" and a ")}. {fitted}. {last}")
       for (way, plainly) in about_fittings {
         text = way.replace("X", exits[named])
-        expect (last, text, replies(before, text))
-          == (last, text, replies(before, plainly.replace("X", exits[named])))
+        expect (last, text, reply(before, text))
+          == (last, text, reply(before, plainly.replace("X", exits[named])))
       }
     }
   }
-}
-
-// The scene after several sentences, or why the first that's refused was.
-fn replies(take manuscript: Manuscript, text: Str) -> Text {
-  for sentence in text.split('.') {
-    manuscript.write(sentence) catch objection { return objection.message }
-  }
-
-  describe.scene(manuscript.room).join(" ")
 }
 
 test "a fitting that's just listed after an exit doesn't go to one that the list leaves out" {
@@ -1197,8 +1179,8 @@ test "speaking of a list by a pronoun is the same as naming every thing in it" {
       // What "it" means afterwards is the same too.
       for sequel in ["", "Remove it"] {
         text = "{list}{ending.replace("Z", saying)}. {sequel}"
-        expect (text, replies(before, text))
-          == (text, replies(before, "{list}. The {first} and the {second} {saying}. {sequel}"))
+        expect (text, reply(before, text))
+          == (text, reply(before, "{list}. The {first} and the {second} {saying}. {sequel}"))
       }
     }
   }
@@ -1403,7 +1385,7 @@ test "two clauses with ', and' between them read as two sentences" {
     for second in second_clauses {
       sentence = "{first}{joint} {second}"
       expect (sentence, reply(Manuscript.new(), sentence))
-        == (sentence, replies(Manuscript.new(), "{first}. {second}"))
+        == (sentence, reply(Manuscript.new(), "{first}. {second}"))
     }
   }
 }
@@ -1415,7 +1397,7 @@ test "with any other joint they do too, or she says that she can't tell" {
       sentence = "{first}{joint} {second}"
       said = reply(Manuscript.new(), sentence)
       if said != unclear {
-        expect (sentence, said) == (sentence, replies(Manuscript.new(), "{first}. {second}"))
+        expect (sentence, said) == (sentence, reply(Manuscript.new(), "{first}. {second}"))
       }
     }
   }

@@ -1,26 +1,16 @@
 // Whole rooms, from the writer's sentences to the editor's method.
-import ./helpers { written }
+import ./helpers { escape_from, locked, thawed, written }
 import ./interest { Trick }
-import ./search
-
-fn escape_from(text: Str) -> Escape? {
-  match search.dullest_escape(written(text).room) {
-    :escape(escape) => escape
-    :out_of_ideas(_) => none
-    :out_of_time => panic("a small room took all afternoon")
-  }
-}
 
 fn method(text: Str) -> Text {
-  escape_from(text).map(escape => deeds(escape).join("; ")) else "none"
+  escape_from(written(text).room).map(escape => deeds(escape).join("; ")) else "none"
 }
 
 fn trick(text: Str) -> Trick? {
-  escape = escape_from(text) else panic("nothing was found")
+  escape = escape_from(written(text).room) else panic("nothing was found")
   interest.chief_trick(escape.room, escape.steps)
 }
 
-const locked = "The door is locked. The lock needs a key."
 const bolted = "The door is bolted."
 
 test "a key goes back under the door, but only if there's a gap and only as far as the floor" {
@@ -241,8 +231,6 @@ test "a ropeway carries a key to the table, but not through a keyhole or into a 
   expect method("{room} The door has a keyhole.") == "none"
   expect method("{room} There is a ventilator. The key is in a vase.") == "none"
 }
-
-const thawed = "There is a block of ice. There is a puddle by the door."
 
 test "ice lets a latch fall, if a thump would have been heard" {
   room = "The door is latched. {thawed}"

@@ -1,5 +1,5 @@
 import random
-import ./helpers { random_manuscript, written }
+import ./helpers { locked, pick, random_manuscript, split_at_commas, written }
 
 fn rewrite_of(room: Str, method: Trick) -> Text {
   :sentences(sentences) = rewrite(written(room), [method], []) else return "none"
@@ -7,8 +7,6 @@ fn rewrite_of(room: Str, method: Trick) -> Text {
 }
 
 const ice = "There is a block of ice."
-
-const locked = "The door is locked. The lock needs a key."
 
 test rewrite_of {
   locked, :key_lever                  => "The key is in the lock of the door. There is a hairpin. There is some string. There is a gap under the door."
@@ -106,35 +104,30 @@ const novelties_taken = """
   Every door is barred.
   """
 
-fn pick(edit rng: random.Rng, choices: Str) -> Text {
-  all = choices.split(',').list()
-  all[rng.below(all.size)].trim()
-}
-
-const awkward_words = """
+const awkward_words: List<Text> = split_at_commas("""
   one, two, 2, first, second, other, new, spare, hidden, room, garden, floor, lock, key, door,
   thief's, flat very iron, letter made of box, boarded open up, key piece of brass, out of reach,
   small, wide, high, low, sturdy, fixed, locked, spring, mortice, remove
-  """
+  """)
 
-const nouns = """
+const nouns: List<Text> = split_at_commas("""
   door, door, door, window, skylight, chimney, vent, key, key, string, wire, pin, ice, brick, magnet,
   poker, tweezers, chair, table, wardrobe, box, rug
-  """
+  """)
 
-const sayings = """
+const sayings: List<Text> = split_at_commas("""
   is locked, is bolted, is latched, needs a key, is open, is sealed, is barred, is high up, is low,
   is narrow, is wide, has a gap, has a keyhole, has no keyhole, has a letterbox, is outside,
   is missing, is in the lock, is in the locked box, is under the rug, is behind the box,
   is against the door, is by the skylight, is nailed down, is not fixed, does not fit the door
-  """
+  """)
 
 // A room of up to twelve things, most with names that are meant to trip her up.
 fn awkward_room(edit rng: random.Rng) -> Manuscript {
-  var manuscript = written(pick(edit rng, ",, There is a puddle, Nobody heard a sound"))
+  var manuscript = written(pick(edit rng, ["", "", "There is a puddle", "Nobody heard a sound"]))
   for _ in 0..rng.below(16) {
     words = List.filled_by(rng.below(3), _ => pick(edit rng, awkward_words))
-    suffix = pick(edit rng, ",,,,,, of state, of out of reach keys")
+    suffix = pick(edit rng, ["", "", "", "", "", "", "of state", "of out of reach keys"])
     var next = copy manuscript
     next.write("There is a {words.join(" ")} {pick(edit rng, nouns)} {suffix}") catch _ { continue }
     for _ in 0..rng.below(8) {

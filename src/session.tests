@@ -1,4 +1,5 @@
 import random
+import ./helpers { locked, pick, thawed }
 
 // The session's last answer, as one line.
 fn answer_to(lines: [Str]) -> Text {
@@ -7,7 +8,7 @@ fn answer_to(lines: [Str]) -> Text {
   answer.join(" ").words().list().join(" ")
 }
 
-const ropeway = "The door is locked. The lock needs a key. The key is on the table. There is a ventilator and a string."
+const ropeway = "{locked} The key is on the table. There is a ventilator and a string."
 
 test "an ingenious method comes as the detective's speech" {
   answer = answer_to([ropeway, "send"])
@@ -82,7 +83,7 @@ test "no jumble of words upsets her" {
   words = vocabulary.words().list()
   var rng = random.new(each(0..20)), session = Session.new()
   for turn in 0..3_000 {
-    line = List.filled_by(1 + rng.below(6), _ => words[rng.below(words.size)]).join(" ")
+    line = List.filled_by(1 + rng.below(6), _ => pick(edit rng, words)).join(" ")
     expect session.answer(line).all(row => row.char_count() <= page_width)
     if turn % 300 == 299 {
       expect session.answer("send").size > 0
@@ -92,8 +93,6 @@ test "no jumble of words upsets her" {
 }
 
 test "nor does any other text" (line: Text) { _ = answer_to([ropeway, line, "look"]) }
-
-fn pick(edit rng: random.Rng, choices: [Str]) -> Text { choices[rng.below(choices.size)] }
 
 // A room in which anything may be anywhere, and so may be of use before he picks it up.
 fn cluttered_room(edit rng: random.Rng) -> Text {
@@ -206,20 +205,19 @@ test "he can't take the ice out of a locked cupboard" {
 }
 
 test "furniture and scenery can be locked, and unlocked again" {
-  door = "The door is locked. The lock needs a key."
-  lines: List<Str> = [door, "The key is in the desk.", "The desk is locked."]
+  lines: List<Str> = [locked, "The key is in the desk.", "The desk is locked."]
   expect answer_to(lines) == "- The desk is locked and heavy."
   expect answer_to(lines + ["send"]).contains("In fact I never got him out at all.")
   expect answer_to(lines + ["The desk is unlocked."]) == "- The desk is heavy."
 
   drawer = "The key is in a locked drawer."
-  expect answer_to([door, drawer])
+  expect answer_to([locked, drawer])
     == "- The key is in the locked drawer. - The locked drawer is locked. - (She knows no use for the locked drawer, and will treat that as scenery.)"
-  expect answer_to([door, drawer, "send"]).contains("In fact I never got him out at all.")
+  expect answer_to([locked, drawer, "send"]).contains("In fact I never got him out at all.")
 }
 
 test "he can't lock a door that has no keyhole with a key from outside" {
-  room = "The door is locked. The lock needs a key. The key is missing."
+  room = "{locked} The key is missing."
   lines: List<Str> = [room, "The door has no keyhole."]
   expect answer_to(lines + ["send"]).contains("Where I stick is in leaving the door locked.")
   expect answer_to(lines) == "- The door is locked. It has no keyhole. The lock needs a key."
@@ -228,7 +226,7 @@ test "he can't lock a door that has no keyhole with a key from outside" {
 }
 
 test "he can't shake a key loose under a rug" {
-  room = "The door is locked. The lock needs a key. The door has a gap. There is string."
+  room = "{locked} The door has a gap. There is string."
   expect answer_to([room, "The key is under the rug.", "send"])
     .contains("Where I stick is in leaving the key under the rug.")
 }
@@ -304,8 +302,6 @@ test "a later offer replaces an earlier one, but a riddle doesn't" {
 
 const needless = "- It needs nothing. Send it."
 const methods_listed = "- I can rewrite for lever, ropeway, step, latch, barricade or bolt."
-const thawed = "There is a block of ice. There is a puddle by the door."
-
 fn offer_of(sentences: Str) -> Text { "- For a last chapter, try: \"{sentences}\"" }
 
 test "out of ideas, she mentions both the hint and the rewrite" {
@@ -339,7 +335,6 @@ test "otherwise a hint that's enough is the rewrite, without its idle sentences"
 }
 
 test "a rewrite is for the method that's named, whatever the capitals" {
-  locked = "The door is locked. The lock needs a key."
   (room, command, sentences, remark) = each(
     (
       "{locked} The key is on the table. There is a gap under the door.",
@@ -443,7 +438,7 @@ test "whatever was on, by or against a renamed thing still is, and she doesn't s
 
 test "a blank line sends a new name, and she uses it" {
   lines: List<Str> = [
-    "The door is locked. The lock needs a key. The key is missing.",
+    "{locked} The key is missing.",
     "Call the door the library door. Call the key the master key.",
   ]
   expect answer_to(lines) == "- The door is now the library door. - The key is now the master key."

@@ -3,6 +3,7 @@
 import random
 import ./actions { Job, Load }
 import ./describe
+import ./helpers
 import ./interest { Trick }
 import ./manuscript { Manuscript }
 import ./model
@@ -36,7 +37,7 @@ type Dice { rng: random.Rng }
 
 fn Dice.one_in(edit self, odds: Int) -> Bool { @rng.below(odds) == 0 }
 
-fn Dice.pick<T: Copy>(edit self, choices: [T]) -> T { copy choices[@rng.below(choices.size)] }
+fn Dice.pick<T: Copy>(edit self, choices: [T]) -> T { helpers.pick(edit @rng, choices) }
 
 // A room with one of everything, leaving out whichever sentences she refuses.
 fn Dice.room(edit self) -> Room {
