@@ -5,6 +5,7 @@ import ./manuscript { Manuscript }
 import ./referee { Escape }
 import ./room { Room }
 import ./search
+import ./session { Session }
 
 pub const locked = "The door is locked. The lock needs a key."
 pub const thawed = "There is a block of ice. There is a puddle by the door."
@@ -26,6 +27,21 @@ pub fn scene(text: Str, take manuscript: Manuscript = Manuscript.new()) -> Text 
 // The same, or her objection to the first sentence that she refuses.
 pub fn reply(take manuscript: Manuscript, text: Str) -> Text {
   scene(text, manuscript) catch objection { objection.message }
+}
+
+// The room after one more sentence, or why that was refused.
+pub type Outcome = taken(Room) | refused(Text)
+
+pub fn outcome(take manuscript: Manuscript, sentence: Str) -> Outcome {
+  manuscript.write(sentence) catch objection { return :refused(objection.message) }
+  :taken(manuscript.room)
+}
+
+// A new session's last answer, as one line.
+pub fn answer_to(lines: [Str]) -> Text {
+  var session = Session.new(), answer = List<Text>()
+  for line in lines { answer = session.answer(line) }
+  answer.join(" ").words().list().join(" ")
 }
 
 pub fn escape_from(room: Room) -> Escape? {

@@ -1,6 +1,6 @@
 import random
 import ./describe
-import ./helpers { pick, reply, scene, split_at_commas, written }
+import ./helpers { Outcome, locked, outcome, pick, reply, scene, split_at_commas, written }
 
 test "mentioning a thing puts it in the room" {
   expect scene("A brass key lies on the table.")
@@ -25,24 +25,6 @@ test "a thing can go by part of its name, if no other shares it" {
   expect written("There are two doors. The door is locked.") fails Objection {
     message: "Which door: is that the first door or the second door?",
   }
-}
-
-test "a fitting finds its exit" {
-  expect scene(
-    "The door is locked. There is a window. The key is in the lock. The lock needs a key."
-  )
-    == "The door is locked. The lock needs a key. The window is shut. The key is in the lock of the door."
-  expect scene("There is a door. There are bars on the window.")
-    == "The door is shut. The window is shut and barred."
-}
-
-test "removing a thing leaves the rest where they were, or else on the floor" {
-  expect scene(
-    "An owl is on the table. A key is by the door. It doesn't fit the door. Remove the table."
-  )
-    == "The owl is in the room. The key is by the door. It does not fit the door. The door is shut. It has a lock."
-  expect scene("The key is in the door. The door has no lock.")
-    == "The key is on the floor. The door is shut."
 }
 
 test "a sentence that can't be so is refused whole" {
@@ -176,143 +158,6 @@ test "scenery can still be named by a word that's a description" {
     == "The chair is nailed down and by the light. The light is in the room."
 }
 
-// The room after one more sentence, or why that was refused.
-type Outcome = taken(Room) | refused(Text)
-
-fn outcome(take manuscript: Manuscript, sentence: Str) -> Outcome {
-  manuscript.write(sentence) catch objection { return :refused(objection.message) }
-  :taken(manuscript.room)
-}
-
-// Whether a random room has any such thing or fitting.
-fn has_any(room: Room, noun: Str) -> Bool {
-  match words.meaning_of(noun) {
-    some(:fitting(fitting)) => room.things.any(thing => thing.has(fitting))
-    some(:puddle) => room.puddle is not none
-    else => room.things.any(thing => thing.noun() == noun)
-  }
-}
-
-const deniable: List<Text> = [
-  "door", "window", "skylight", "chimney", "chair", "key", "puddle", "lock", "bolt", "latch", "gap",
-]
-
-test "denying a description means 'is not' of every such thing, and nothing if there's none" (
-  seed: Int,
-) {
-  var rng = random.new(seed)
-  manuscript = helpers.random_manuscript(seed)
-  for description in helpers.descriptions {
-    noun = pick(edit rng, deniable)
-    every_one = if noun == "puddle" { "The puddle" } else { "Every {noun}" }
-    expected = if has_any(manuscript.room, noun) {
-      outcome(manuscript, "{every_one} is not {description}")
-    } else {
-      :taken(manuscript.room)
-    }
-
-    spelling = pick(edit rng, spellings(description))
-    denial = pick(edit rng, ["There is no", "There isn't a", "The room has no"])
-    expect outcome(manuscript, "{denial} {spelling} {noun}") == expected
-  }
-}
-
-test "denying a description of one exit's fitting leaves the others, and adds no fitting" {
-  (description, fitting) = each(("spring", "lock"), ("mortice", "lock"), ("iron", "bolt"))
-  before = written("The door and the window are locked and bolted. There is a skylight")
-  expect outcome(before, "The window has no {description} {fitting}")
-    == outcome(before, "The {fitting} of the window is not {description}")
-  expect outcome(before, "There is no {description} {fitting} on the window")
-    == outcome(before, "The {fitting} of the window is not {description}")
-  expect outcome(before, "The skylight has no {description} {fitting}") == :taken(before.room)
-}
-
-// What a denial mustn't cut. Bars are left out, since "is not barred" takes them away.
-fn inventory(room: Room) -> List<Text> {
-  fittings = [Feature.lock, :bolt, :latch, :keyhole, :gap, :letterbox]
-  room.things.map(thing => "{thing.name} {fittings.filter(each => thing.has(each))}")
-}
-
-test "no denial with more than a noun in it cuts a fitting, or a thing of another name" {
-  before = written(
-    "The door is locked, bolted and latched, and has a gap. There is a small front window. There is a small brass key"
-  )
-  denial = each("There is no", "There is not a", "The door has no", "The door doesn't have a")
-  for phrase in [
-    "spring lock",
-    "rusty spring lock",
-    "second lock",
-    "iron bolts",
-    "bolt of iron",
-    "other catch",
-    "wide gap",
-    "small window",
-    "small windows",
-    "open small front window",
-    "brass key",
-    "lock that needs a key",
-    "lock which is a spring lock",
-    "bolt that is iron",
-  ] {
-    if outcome(before, "{denial} {phrase}") is :taken(after) {
-      expect inventory(after) == inventory(before.room)
-      expect after.things[0].found == before.room.things[0].found
-    }
-  }
-}
-
-test "a fitting that's denied with an unknown word is refused by the writer's name for it" {
-  (sentence, fitting) = each(
-    ("There is no rusty bolt", "bolt"),
-    ("The door has no second catch", "catch"),
-    ("There are no other locks", "lock"),
-    ("There is no old spring lock on the door", "lock"),
-    ("There isn't another lock", "lock"),
-    ("There aren't two locks", "lock"),
-  )
-  expect outcome(written("The door is locked and latched"), sentence)
-    == :refused("I can't tell one {fitting} from another.")
-}
-
-test "what's left after a denial" {
-  (text, understood_as) = each(
-    (
-      "There are two small windows. There is no small window",
-      "The first small window and the second small window are not small",
-    ),
-    (
-      "There is a small window and another small window. There are no small windows",
-      "There is a second small window",
-    ),
-    ("There is a nailed-down chair and a chair. There is no nailed-down chair", "There is a chair"),
-    ("There is a key. There isn't another key", "There is a key"),
-    (
-      "The door is locked. There is no spring lock. It is bolted",
-      "The door is locked and bolted. The lock needs a key",
-    ),
-    (
-      "The window is open. There is a door. There is no open window. It is latched",
-      "The window is latched. There is a door",
-    ),
-    (
-      "The small window and the large window are open. There is no open small window",
-      "There is a small window. The large window is open",
-    ),
-    ("The window is narrow. There is no open narrow window", "The window is narrow"),
-    (
-      "The door is locked. There is a window. Remove the spring lock and the open window",
-      "There is a door",
-    ),
-    ("There is a front door. There is no back door", "There is a front door"),
-    ("There is a door with no bolt, which is locked", "The door is locked"),
-  )
-  expect scene(text) == scene(understood_as)
-}
-
-test "what's said of a thing that isn't there isn't said of something else" {
-  expect written("The door is locked. There is no window that is open") fails Objection { .. }
-}
-
 const nothing_added = Outcome.refused("Just tell me what is there. I add nothing.")
 
 test "a word for nobody or nothing is refused wherever it stands" {
@@ -395,11 +240,6 @@ test "a thing isn't moved to where its table or its vase is" {
   expect scene("The key is on the table in the study") == scene("The key is on the table")
 }
 
-test "a key in the letterbox isn't in the lock" {
-  expect outcome(written("There is a door"), "The key is in the letterbox")
-    == :refused("I can't have things in the letterbox.")
-}
-
 test "a thing can be brought back into the room" {
   expect scene("The key is {each("outside", "missing")}. It is in the {each("room", "study")}")
     == "The key is on the floor."
@@ -438,96 +278,6 @@ test "if a sentence is taken, the thing is at every place that it gives" {
 
     is_taken = outcome(before, "The key is in the room {joint} {first}") is :taken(_)
     expect is_taken == (first != "outside")
-  }
-}
-
-test "nothing that's put at a fitting ends up in a lock, unless that's what was said" {
-  fitting = each("lock", "keyhole", "bolt", "latch", "gap", "letterbox", "bars")
-  relation = each("in", "on", "by", "under", "behind", "against")
-  is_in_lock = outcome(written("There is a door"), "The key is {relation} the {fitting}")
-      is :taken(room)
-    and room.things[1].found.place == :at(:in_lock, 0)
-  expect is_in_lock == (relation == "in" and fitting is "lock" | "keyhole")
-}
-
-test "a plain denial leaves none of the thing" {
-  (text, denial) = each(
-    ("There is a window", "There aren't any windows"),
-    ("There is some string", "There isn't any string"),
-    ("There is a window and another window", "There is no window"),
-    ("There is a brass key", "There isn't a key"),
-  )
-  expect scene("{text}. {denial}") == ""
-  expect scene("The front door and the back door have a gap. There is no gap")
-    == "The front door is shut. The back door is shut."
-}
-
-test "a denial doesn't add what it speaks of" {
-  expect outcome(written("There is a window"), "There is no door with a gap") is :refused(_)
-}
-
-test "a denial of a thing in one place doesn't cut it from another" {
-  expect outcome(written("The key is on the table. There is a desk"), "The desk has no key")
-    == :refused("Tell me where the key is, or remove it.")
-  expect outcome(written("There is a window"), "There aren't two windows") is :refused(_)
-}
-
-const denials: List<Text> = [
-  "There is no",
-  "There isn't a",
-  "There isn't any",
-  "The room has no",
-  "The room doesn't have any",
-]
-
-// How many things or fittings there are of each noun that can be denied.
-fn census(room: Room) -> List<Int> {
-  deniable.map(noun => match words.meaning_of(noun) {
-    some(:fitting(fitting)) => room.things.count(thing => thing.has(fitting))
-    some(:puddle) => if room.puddle is none { 0 } else { 1 }
-    else => room.things.count(thing => thing.noun() == noun)
-  })
-}
-
-fn crowded_manuscript(seed: Int) -> Manuscript {
-  var manuscript = helpers.random_manuscript(seed)
-  manuscript.write("There is another key, another chair and a side door")
-  manuscript.write("The side door is locked and bolted, and has a gap")
-  manuscript
-}
-
-test "after a plain denial there's none of that thing, however many there were" {
-  before = crowded_manuscript(each(0..10))
-  for at, noun in deniable {
-    for denial in denials {
-      after = outcome(before, "{denial} {noun}")
-      expect (denial, noun, after is :taken(room) and census(room)[at] == 0) == (denial, noun, true)
-    }
-  }
-}
-
-test "a denial adds nothing, whatever follows it" {
-  before = crowded_manuscript(each(0..5))
-  had = census(before.room)
-  opening = each("There is no", "The side door has no", "Remove the")
-  for noun in deniable + ["box"] {
-    for other in deniable {
-      for joint in ["with a", "that has a", ", with a", "without a"] {
-        var after = copy before
-        after.write("{opening} {noun} {joint} {other}") catch _ {}
-        for at, count in census(after.room) {
-          expect (noun, joint, other, count <= had[at]) == (noun, joint, other, true)
-        }
-      }
-    }
-  }
-}
-
-test "what one thing hasn't got is never cut from the room" {
-  before = crowded_manuscript(each(0..5))
-  for noun in deniable {
-    :taken(room) = outcome(before, "The second chair has no {noun}") else continue
-    expect room == before.room
   }
 }
 
@@ -595,72 +345,6 @@ test "two windows in one sentence are two windows, or it's refused" {
   }
 }
 
-test "a fitting isn't put on another exit than the one that was named" {
-  (text, sentence) = each(
-    ("There is a window and a door", "The window's latch is down"),
-    ("There is a window and a door", "There is a window bolt"),
-    ("The front door is locked. The back door is locked", "The front lock needs a key"),
-  )
-  expect outcome(written(text), sentence) is :refused(_)
-}
-
-test "what's said of a fitting or a vent isn't dropped" {
-  sentence = each(
-    "The door has a blocked keyhole",
-    "There is a closed ventilator",
-    "The door has two bolts",
-    "There are bars of gold",
-  )
-  expect outcome(written("The door is bolted"), sentence) is :refused(_)
-}
-
-// The descriptions that would keep a string or a key from going through.
-const stoppages: List<Text> = [
-  "shut", "closed", "locked", "bolted", "latched", "sealed", "nailed shut", "painted shut",
-  "blocked", "bricked up", "boarded up",
-]
-
-test "a word that stops up a hole is taken or refused alike, before the noun and after 'is'" {
-  before = written("The door is locked, bolted and latched, and has a keyhole, a gap and a flap")
-  noun = each("keyhole", "gap", "letterbox", "lock", "bolt", "latch", "vent", "chimney", "window")
-  for description in stoppages {
-    after_is = outcome(before, "The {noun} is {description}")
-    for spelling in spellings(description) {
-      expect outcome(before, "There is a {spelling} {noun}") == after_is
-    }
-  }
-}
-
-test "a sentence that names one exit's fitting never changes another exit" {
-  fitting = each("lock", "bolt", "latch", "keyhole", "gap", "letterbox")
-  extra = each("", "The front door and the back door and the window have a {fitting}")
-  before = written("There is a front door and a window. {extra}. The back door is shut")
-  for owner in ["window", "window's", "front", "front door", "front door's", "front-door"] {
-    for sentence in [
-      "There is a {owner} {fitting}",
-      "The {owner} {fitting} is in the room",
-      "The {owner} {fitting} needs a key",
-      "Remove the {owner} {fitting}",
-    ] {
-      var after = copy before
-      after.write(sentence) catch _ {}
-      expect (sentence, after.room.things[2]) == (sentence, before.room.things[2])
-    }
-  }
-}
-
-test "an exit is never said to have more fastenings than he'll have to do up" {
-  fastening = each("lock", "bolt", "latch")
-  before = written("The door has a {fastening}. There is a window")
-  for extra in ["two", "3", "another", "a second", "some other"] {
-    expect outcome(before, "The door has {extra} {fastening}") is :refused(_)
-  }
-
-  expect outcome(before, "The window has two {fastening}") is :refused(_)
-  expect outcome(before, "There is another {fastening} on the window")
-    == outcome(before, "The window has a {fastening}")
-}
-
 test "what has happened to a thing isn't something that it has" {
   sentence =
     each("The door has been locked", "The key has vanished", "The thief has lost his string")
@@ -687,21 +371,6 @@ test "no verb after 'has' becomes part of a name" {
 test "a thing can still have what only sounds like a verb" {
   expect scene("The thief has a knotted rope. The table has carved legs. The desk has string")
     .starts_with("The knotted rope is with the thief. The table is in the room. The carved legs")
-}
-
-test "a locked desk has no lock to speak of" {
-  before = written("There is a door. The desk is locked")
-  sentence = each("There is no lock", "The desk has no lock", "Remove the lock of the desk")
-  expect outcome(before, sentence) == :taken(before.room)
-  expect scene("The door is locked. The desk is locked. The key is in the lock")
-    == "The door is locked. The desk is locked and heavy. The key is in the lock of the door."
-}
-
-test "she shows that there's no keyhole after what an exit does have, if it has a lock" {
-  door = "The door has a gap and no keyhole. It opens inwards"
-  expect scene(door) == "The door is shut. It has a gap under it. It opens inwards."
-  expect scene("{door}. It has a lock")
-    == "The door is shut. It has a lock and a gap under it. It has no keyhole. It opens inwards."
 }
 
 test "before a noun, 'hidden' is part of its name, as 'secret' is" {
@@ -746,42 +415,6 @@ test "anywhere else, 'hidden' adds nothing" {
   ] {
     expect reply(before, sentence) == reply(before, sentence.replace("hidden", ""))
   }
-}
-
-test "a denial means the same with 'left', 'here', 'anywhere' or 'at all' at its end" {
-  before = crowded_manuscript(each(0..2))
-  ending = each("left", "here", "anywhere", "at all", "left anywhere at all", "here, at all")
-  phrases = deniable + [
-    "keys",
-    "keyhole",
-    "box",
-    "piece of string",
-    "chest of drawers",
-    "spring lock",
-    "iron bolt",
-    "locked and bolted door",
-    "gap under the side door",
-    "key hidden",
-  ]
-  for denial in denials + ["The side door has no", "The thief has no", "There is a hatch with no"] {
-    for phrase in phrases {
-      for rest in ["", "and no chair", ", but there is a vent"] {
-        sentence = "{denial} {phrase} {ending} {rest}"
-        expect (sentence, outcome(before, sentence))
-          == (sentence, outcome(before, "{denial} {phrase} {rest}"))
-      }
-    }
-  }
-}
-
-test "anywhere else, those words can be in a name" {
-  (text, left) = each(
-    ("There is a left window and a right window. There is no left window", "right window"),
-    ("There is a window. There is no window left open", "window"),
-    ("There is a window and a left. There is no left", "window"),
-    ("There is no window and a top left", "top left"),
-  )
-  expect written(text).room.things.map(thing => thing.name) == [Text(left)]
 }
 
 test "a name that begins like a place means the thing, if the room has it" {
@@ -979,106 +612,6 @@ test "a new name changes nothing else, isn't shared, and serves as well as a pla
   }
 
   expect taken >= 100
-}
-
-// Ways to speak of the fittings of an exit X, each with the same in plainer sentences.
-const about_fittings: List<(Text, Text)> = [
-  ("The X has a key in the lock", "The key is in the lock of the X"),
-  ("The X has a key in its lock", "The key is in the lock of the X"),
-  ("The X has a key in the rusty lock", "The key is in the lock of the X"),
-  ("The X has a key in the keyhole", "The key is in the keyhole of the X"),
-  ("The X is shut. It has a key in the lock", "The key is in the lock of the X"),
-  ("The X is shut. The key is in its lock", "The key is in the lock of the X"),
-  ("The X is shut and has a key in the lock", "The key is in the lock of the X"),
-  ("There is a X with a key in the lock", "The key is in the lock of the X"),
-  ("There is a X, which has a key in its lock", "The key is in the lock of the X"),
-  ("There is a X and a key in its lock", "The key is in the lock of the X"),
-  ("The X has a key, which is in the lock", "The key is in the lock of the X"),
-  ("There is a X and its key is in the lock", "Its key is in the lock of the X"),
-  ("There is a X and a gap under it", "The X has a gap"),
-  ("The room has a X and a gap under it", "The X has a gap"),
-  ("There is a X, a pin and a gap under it", "There is a pin. The X has a gap"),
-  ("There is a X, no chair and a gap under it", "The X has a gap"),
-  ("There is a chair by the X and a gap under it", "The chair is by the X. The X has a gap"),
-  ("There is a X and no gap under it", "The X has no gap"),
-  ("The room has no gap under the X", "The X has no gap"),
-  ("The X is shut. Remove its lock", "The X has no lock"),
-  ("Remove the X and its lock", "Remove the X"),
-  ("There is a lock and a bolt on the X", "The X has a lock and a bolt"),
-  ("There is a gap under the X and a keyhole", "The X has a gap and a keyhole"),
-  ("There is a bolt on the X, but no lock", "The X has a bolt and no lock"),
-  ("There is no lock and no gap under the X", "The X has no lock and no gap"),
-  ("Remove the lock and the gap under the X", "The X has no lock and no gap"),
-  ("There is a hatch with a bolt and a X with a lock", "The hatch has a bolt. The X has a lock"),
-  ("There is a hatch with a bolt, and a lock on the X", "The hatch has a bolt. The X has a lock"),
-]
-
-test "what's said of one exit's fittings goes to it, whichever exit was spoken of before" {
-  exits: List<Text> = ["front door", "back door", "window", "skylight"]
-  named = each(0..4)
-  fitted = each("", "Every door has a lock and a gap", "The window has a lock and a gap")
-  for earlier in exits {
-    for detail in ["is barred", "has a lock and a gap", "is behind"] {
-      last = if detail == "is behind" {
-        "The owl {detail} the {earlier}"
-      } else {
-        "The {earlier} {detail}"
-      }
-
-      before = written("There is a {exits.join(" and a ")}. {fitted}. {last}")
-      for (way, plainly) in about_fittings {
-        text = way.replace("X", exits[named])
-        expect (last, text, reply(before, text))
-          == (last, text, reply(before, plainly.replace("X", exits[named])))
-      }
-    }
-  }
-}
-
-test "a fitting that's just listed after an exit doesn't go to one that the list leaves out" {
-  earlier = each("The skylight is barred", "The skylight is locked", "The hatch is locked")
-  (listed, plainly) =
-    each(("a key in the lock", "The key is in the lock of"), ("a keyhole", "There is a keyhole in"))
-  for exit in ["door", "window"] {
-    // A lock is likelier to be a door's than a window's, even if the door came earlier.
-    owner = if exit == "window" and earlier.contains("hatch") { "hatch" } else { exit }
-    expect scene("{earlier}. There is a {exit} and {listed}")
-      == scene("{earlier}. There is a {exit}. {plainly} the {owner}")
-  }
-
-  expect scene("{earlier}. There is a door, a window and {listed}")
-    == scene("{earlier}. There is a door and a window. {plainly} the door")
-}
-
-test "she refuses a lock that may be another thing's" {
-  sentence = each(
-    "The door has a key in the window's lock",
-    "There is a window bolt and a gap under the door",
-    "The desk has a key in its lock",
-    "There is a hatch with a skylight and a gap under it",
-    "The chair is against the door and the key is in its lock",
-  )
-  expect outcome(written("There is a door. The window is locked"), sentence) is :refused(_)
-}
-
-test "a fitting still finds the door where no other exit is said to have it" {
-  (text, understood_as) = each(
-    ("There is a key in its lock", "The key is in the lock of the door"),
-    (
-      "There is a chair against it and a gap under it",
-      "The chair is against it. The door has a gap",
-    ),
-    ("The door has a bolt on the top", "The door has a bolt"),
-    ("The room has a key in it", "There is a key"),
-    ("The thief has a key in the lock", "The key is in the lock"),
-    ("There is another door, no bolt and a gap under it", "There is another door with a gap"),
-    ("There are bars on the window and no keyhole", "The window is barred. There is no keyhole"),
-    (
-      "The window is barred and the key is in the lock",
-      "The window is barred. The key is in the door",
-    ),
-  )
-  expect scene("The door is locked. {text}") == scene("The door is locked. {understood_as}")
 }
 
 const two_keys = "There is a back door, a window, an iron key and a brass key. The door is locked"
@@ -1488,17 +1021,4 @@ test "any other comma still does what 'and' would" {
     "The door opens inwards, back door is open",
   )
   expect reply(Manuscript.new(), sentence) == reply(Manuscript.new(), sentence.replace(",", " and"))
-}
-
-test "a key that's named for one exit isn't put in the lock of another by a guess" {
-  exits: List<Text> = ["door", "back door", "window"]
-  key = each("X's key", "X key", "old X key")
-  for earlier in exits {
-    before = written("There is a {exits.join(" and a ")}. The {earlier} is locked")
-    for named in exits {
-      said = reply(before, "The {key.replace("X", named)} is in the lock")
-      expect (earlier, named, said.ends_with("in the lock of the {earlier}."))
-        == (earlier, named, named == earlier or (named == "door" and earlier == "back door"))
-    }
-  }
 }

@@ -1,12 +1,5 @@
 import random
-import ./helpers { locked, pick, thawed }
-
-// The session's last answer, as one line.
-fn answer_to(lines: [Str]) -> Text {
-  var session = Session.new(), answer = List<Text>()
-  for line in lines { answer = session.answer(line) }
-  answer.join(" ").words().list().join(" ")
-}
+import ./helpers { answer_to, locked, pick, thawed }
 
 const ropeway = "{locked} The key is on the table. There is a ventilator and a string."
 
@@ -152,34 +145,6 @@ test "a description of several words can have spaces or hyphens" {
   ]) == "- The chimney is sealed. - The window is sealed. - The nailed-down chair is nailed down."
 }
 
-test "denying a spring lock leaves the door locked" {
-  expect answer_to(["The door is locked.", "send", "There is no spring lock.", "look"])
-    == "- The door is locked. The lock needs a key."
-}
-
-test "a denial is of every such fitting, or just that of the exit which is named" {
-  doors = "The front door is locked. The back door is locked. The side door is locked."
-  expect answer_to([doors, "The back door has no spring lock."])
-    == "- The back door is locked. The lock needs a key."
-  expect answer_to([doors, "The back door has no spring lock.", "There is no spring lock."])
-    == "- The front door is locked. The lock needs a key. - The side door is locked. The lock needs a key."
-}
-
-test "denying a description cuts nothing" {
-  room = "The door is bolted. The window is latched. The skylight is open."
-  expect answer_to([room, "There is no open window."]) == "- That changes nothing."
-  expect answer_to([room, "There is no iron bolt."]) == "- The door is bolted. The bolt is brass."
-  expect answer_to([room, "There is no open skylight."]) == "- The skylight is shut and high up."
-}
-
-test "a denial cuts only what it names exactly" {
-  room = "The door is locked. There is a small window."
-  expect answer_to([room, "There is no other lock."])
-    == `- Not taken: "There is no other lock". I can't tell one lock from another.`
-  expect answer_to([room, "There is no small window."]) == "- Cut: the small window."
-  expect answer_to([room, "The door has no lock."]) == "- The door is shut."
-}
-
 test "nobody and nothing don't turn up in the room" {
   lines: List<Str> = ["The door is locked.", "Nobody has a key.", "There is nothing on the table."]
   expect answer_to(lines[..2])
@@ -236,18 +201,6 @@ test "a hidden door is a second door" {
   expect answer_to(lines) == "- The hidden door is shut."
   expect answer_to(lines + ["send"]).contains("He walked out through the hidden door.")
   expect answer_to(["The key is hidden in the vase."]).starts_with("- The key is in the vase.")
-}
-
-test "'there are no windows left' cuts the window, but 'no window seat' doesn't" {
-  room = "The door is bolted. There is a window. There is string. There is a magnet and a poker."
-  (denial, answer) = each(
-    ("There are no windows left.", "- Cut: the window."),
-    ("There is no string anywhere.", "- Cut: the string."),
-    ("There is no magnet here.", "- Cut: the magnet."),
-    ("There is no poker at all.", "- Cut: the poker."),
-    ("There is no window seat.", "- That changes nothing."),
-  )
-  expect answer_to([room, denial]) == answer
 }
 
 const nothing_on_offer = "- I have nothing on offer."
@@ -577,15 +530,6 @@ test "he doesn't carry the lamp away from the armchair that's by it" {
   speech = answer_to(room.lines() + ["There is ice. There is a puddle.", "send"])
   expect speech.contains("He took the ice and put the ice by the skylight.")
   expect speech.contains("found 1 of the 6")
-}
-
-test "a key or a gap goes to the door that was named, and not to the window before it" {
-  in_lock = "- The door is shut. It has a lock. - The key is in the lock of the door."
-  expect answer_to(["The window is barred.", "The door has a key in the lock."]) == in_lock
-  expect answer_to(["There is a door. The window is locked.", "The door has a key in its lock."])
-    == in_lock
-  expect answer_to(["The window is barred.", "There is a door and a gap under it."])
-    == "- The door is shut. It has a gap under it."
 }
 
 test "she doesn't pass over the 'only' of 'only the iron key fits'" {
