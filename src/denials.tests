@@ -1,6 +1,6 @@
 // "Remove ...", "There is no ..." and "... has no ...".
 import random
-import ./helpers { answer_to, outcome, pick, scene, written }
+import ./helpers { answer_to, outcome, pick, scene, spellings, written }
 
 test "removing a thing leaves the rest where they were, or else on the floor" {
   expect scene(

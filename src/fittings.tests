@@ -1,5 +1,5 @@
 // Which exit gets a fitting, and what can be said of one.
-import ./helpers { answer_to, outcome, reply, scene, written }
+import ./helpers { answer_to, outcome, reply, scene, spellings, written }
 
 test "a fitting finds its exit" {
   expect scene(

@@ -3,7 +3,7 @@ import random
 import ./describe
 import ./manuscript { Manuscript }
 import ./referee { Escape }
-import ./room { Room }
+import ./room { Room, Thing }
 import ./search
 import ./session { Session }
 
@@ -71,6 +71,39 @@ pub const descriptions: List<Text> = states + [
   "heavy", "light", "fixed", "nailed down", "screwed down", "rickety", "flimsy", "sturdy",
   "brass", "wooden", "iron", "steel", "mortice", "spring", "a deadlock", "a mortice lock",
   "a spring lock",
+]
+
+// Ways to give a thing a place.
+pub const spots: List<Text> = [
+  "on the table", "in the vase", "under the chair", "behind the desk", "by the door",
+  "in the corner", "in the middle", "in the lock", "outside", "on the floor", "in the room",
+  "in the study",
+]
+
+// The ways to write a description before a noun.
+pub fn spellings(description: Str) -> List<Text> {
+  spaced = description.trim_prefix("a ")
+  [Text(spaced), spaced.replace(" ", "-")]
+}
+
+pub fn unnamed(room: Room) -> List<Thing> { room.things.map(thing => Thing { ..thing, name: "" }) }
+
+// Each has an X for the name of a thing.
+pub const ways_to_speak_of_it: List<Text> = [
+  "The X is locked",
+  "The X is in the corner",
+  "There is a X",
+  "Remove the X",
+  "The thief has the X",
+  "The X has no keyhole",
+  "The lock of the X needs a key",
+  "There is a gap under the X",
+  "There is a keyhole in the X",
+  "The bent nail is in the X",
+  "The bent nail is on the X",
+  "The puddle is by the X",
+  "The old bed is against the X",
+  "The old latchkey does not fit the X",
 ]
 
 // Each is a list of alternatives, of which a random room gets one.

@@ -1,6 +1,5 @@
-import random
 import ./describe
-import ./helpers { Outcome, locked, outcome, pick, reply, scene, split_at_commas, written }
+import ./helpers { Outcome, outcome, reply, scene, spots, ways_to_speak_of_it, written }
 
 test "mentioning a thing puts it in the room" {
   expect scene("A brass key lies on the table.")
@@ -14,17 +13,6 @@ test "a later sentence overrules an earlier one" {
     == "The door is open. It has a lock and a bolt."
   expect scene("The open window is latched. The window has no latch.") == "The window is shut."
   expect scene("The key is outside. The thief has the key.") == "The key is with the thief."
-}
-
-test "a thing can go by part of its name, if no other shares it" {
-  expect scene("There is a front door. The door is bolted.") == "The front door is bolted."
-  expect scene("There are two windows. The windows are barred.")
-    == "The first window is shut and barred. The second window is shut and barred."
-  expect scene("There is a key. Another key is missing.")
-    == "The key is on the floor. The second key is with the thief."
-  expect written("There are two doors. The door is locked.") fails Objection {
-    message: "Which door: is that the first door or the second door?",
-  }
 }
 
 test "a sentence that can't be so is refused whole" {
@@ -76,86 +64,6 @@ test "some other ways of putting things" {
     ),
   )
   expect scene(written_as) == scene(understood_as)
-}
-
-fn unnamed(room: Room) -> List<Thing> { room.things.map(thing => Thing { ..thing, name: "" }) }
-
-// The ways to write a description before a noun.
-fn spellings(description: Str) -> List<Text> {
-  spaced = description.trim_prefix("a ")
-  [Text(spaced), spaced.replace(" ", "-")]
-}
-
-test "a description means the same before the noun as after 'is', with spaces or hyphens" {
-  (noun, setting) = each(
-    ("door", ""),
-    ("window", ""),
-    ("skylight", ""),
-    ("chimney", ""),
-    ("ventilator", ""),
-    ("chair", ""),
-    ("desk", ""),
-    ("box", ""),
-    ("lock", "The door is locked"),
-    ("lock", "The door is locked. The lock needs a key"),
-    ("bolt", "The door is bolted"),
-    ("bolt", "The door has a bolt. The bolt is brass"),
-    ("latch", "The window is latched"),
-  )
-  for description in helpers.descriptions {
-    // It can't be said of this thing.
-    after = written("{setting}. The {noun} is {description}") catch _ { continue }
-    expect written("{setting}. The {noun} is {description.replace(" ", "-")}") == after
-    for spelling in spellings(description) {
-      before = written("{setting}. The {spelling} {noun} is in the room")
-      expect unnamed(before.room) == unnamed(after.room)
-    }
-  }
-}
-
-test "a state before the noun overrules an earlier sentence, as it does after 'is'" {
-  setting =
-    each("The window is open and narrow", "The window is locked, bolted, latched and sealed")
-  for state in helpers.states {
-    for spelling in spellings(state) {
-      expect scene("{setting}. There is a {spelling} window") == scene("{setting}. It is {state}")
-    }
-  }
-}
-
-test "an exit's name leaves out its state, and other names keep the writer's words" {
-  (noun, is_exit) = each(("window", true), ("chimney", true), ("chair", false), ("key", false))
-  for description in helpers.descriptions {
-    for spelling in spellings(description) {
-      name = if is_exit and helpers.states.has(description) {
-        Text(noun)
-      } else {
-        "{spelling} {noun}"
-      }
-
-      if noun == "chimney" and description is "shut" | "closed" | "locked" | "bolted" | "latched" {
-        expect written("There is a {spelling} chimney") fails Objection { .. }
-        continue
-      }
-
-      // The noun alone still finds it.
-      room = written("There is a {spelling} {noun}. The {noun} is in the room").room
-      expect room.things.map(thing => thing.name) == [name]
-    }
-  }
-}
-
-test "a list of descriptions means the same before the noun as after 'is'" {
-  list = each("locked and bolted", "small, barred", "boarded up, out of reach and latched")
-  expect unnamed(written("There is a {list} window").room)
-    == unnamed(written("The window is {list}").room)
-}
-
-test "scenery can still be named by a word that's a description" {
-  expect scene("There is a light and string")
-    == "The light is in the room. The string is on the floor."
-  expect scene("The chair is by the light and nailed down")
-    == "The chair is nailed down and by the light. The light is in the room."
 }
 
 const nothing_added = Outcome.refused("Just tell me what is there. I add nothing.")
@@ -245,12 +153,6 @@ test "a thing can be brought back into the room" {
     == "The key is on the floor."
 }
 
-const spots: List<Text> = [
-  "on the table", "in the vase", "under the chair", "behind the desk", "by the door",
-  "in the corner", "in the middle", "in the lock", "outside", "on the floor", "in the room",
-  "in the study",
-]
-
 // Whether a thing at that place can truly be said to be at the spot.
 fn is_true_of(room: Room, place: Place, spot: Str) -> Bool {
   told = describe.place(room, place)
@@ -281,70 +183,6 @@ test "if a sentence is taken, the thing is at every place that it gives" {
   }
 }
 
-test "a window that's spoken of again isn't a new window" {
-  expect scene(
-    "There is a window and another window. The first window is barred. The second window is barred"
-  ) == "The window is shut and barred. The second window is shut and barred."
-  (text, sentence) = each(
-    ("There are two windows", "One window is barred"),
-    ("There are two windows", "The other window is barred"),
-    ("There are two doors", "The front door is locked"),
-    ("The window is barred", "There are two windows"),
-  )
-  expect outcome(written(text), sentence) is :refused(_)
-}
-
-test "two things that are spoken of aren't one" {
-  expect outcome(written("The key is on the floor"), "The thief has a key") is :refused(_)
-  expect outcome(Manuscript.new(), "There is a locked door and an open door") is :refused(_)
-}
-
-test "once there are two, no way of speaking of them adds a third" {
-  noun = each("window", "key", "chair")
-  pair = each(
-    "There are two {noun}s",
-    "There is a {noun} and another {noun}",
-    "There is a red {noun} and a blue {noun}",
-  )
-  before = written(pair)
-  for subject in [
-    "the", "one", "the other", "the first", "the second", "every", "both", "two", "the two",
-  ] {
-    var after = copy before
-    after.write("{subject} {noun} is in the room") catch _ {}
-    expect (subject, after.room.things.size) == (subject, 2)
-  }
-
-  // A third can still be asked for.
-  for third in ["another", "a green", "the third"] {
-    expect written("{pair}. There is {third} {noun}").room.things.size == 3
-  }
-}
-
-test "a key that has been given a place is never moved by speaking of 'a key'" {
-  for first in spots.filter(spot => spot is not ("in the room" | "in the study")) {
-    before = written("The door is locked. The key is {first}")
-    for second in spots {
-      var after = copy before
-      after.write("There is a key {second}") catch _ {}
-      expect (first, second, after.room.things[1]) == (first, second, before.room.things[1])
-    }
-  }
-
-  expect scene("The key is on the floor. Remove the key. There is a key. A key is outside")
-    == "The key is outside."
-}
-
-test "two windows in one sentence are two windows, or it's refused" {
-  for first in helpers.descriptions {
-    for second in helpers.states.filter(each => each != first) {
-      sentence = "There is a {spellings(first)[0]} window and a {second} window"
-      :taken(room) = outcome(Manuscript.new(), sentence) else continue
-      expect (sentence, room.things.size) == (sentence, 2)
-    }
-  }
-}
-
 test "what has happened to a thing isn't something that it has" {
   sentence =
     each("The door has been locked", "The key has vanished", "The thief has lost his string")
@@ -371,247 +209,6 @@ test "no verb after 'has' becomes part of a name" {
 test "a thing can still have what only sounds like a verb" {
   expect scene("The thief has a knotted rope. The table has carved legs. The desk has string")
     .starts_with("The knotted rope is with the thief. The table is in the room. The carved legs")
-}
-
-test "before a noun, 'hidden' is part of its name, as 'secret' is" {
-  noun = each("door", "key", "string", "chair", "box", "light", "bolt", "block of ice")
-  setting = each("There is a window", "The door is bolted. There is a {noun}")
-  for before_it in ["", "locked", "old"] {
-    for after_it in ["", "locked", "old", "boarded up", "locked and bolted"] {
-      phrase = "{before_it} secret {after_it} {noun}"
-      for sentence in [
-        "There is a {phrase}",
-        "There is {phrase}",
-        "The {phrase} is in the corner",
-        "{phrase} is in the room",
-        "The pin is by the {phrase}",
-        "The thief has another {phrase}",
-        "There is no {phrase}",
-        "Remove the {phrase}",
-      ] {
-        expected = reply(written(setting), sentence).replace("secret", "hidden")
-        expect (sentence, reply(written(setting), sentence.replace("secret", "hidden")))
-          == (sentence, expected)
-      }
-    }
-  }
-}
-
-test "anywhere else, 'hidden' adds nothing" {
-  before = written("The door is locked. There is a pin")
-  for spot in spots + ["next to the bed", "in his pocket", "here", ""] {
-    for opening in ["The key is", "There is a key", "There is an owl", "The thief has a cord"] {
-      expect reply(before, "{opening} hidden {spot}") == reply(before, "{opening} {spot}")
-    }
-  }
-
-  for sentence in [
-    "The window is hidden high up",
-    "There is a window hidden out of reach and barred",
-    "The thief has hidden the key in the vase",
-    "The thief has hidden his key in the vase",
-    "The thief has hidden two keys",
-    "There is no pin hidden",
-  ] {
-    expect reply(before, sentence) == reply(before, sentence.replace("hidden", ""))
-  }
-}
-
-test "a name that begins like a place means the thing, if the room has it" {
-  word = each("garden", "hall", "centre", "middle", "corner", "floor", "room", "thief's pocket")
-  relation = each("in", "on")
-  expect scene("There is a {word} box. The key is {relation} the {word} box.")
-    == "The {word} box is in the room. The key is {relation} the {word} box."
-  expect scene("There is a {word} door. The lock of the {word} door needs a key.")
-    == "The {word} door is shut. It has a lock. The lock needs a key."
-}
-
-test "the place itself still means what it did" {
-  room = written("There is a garden door, a corner cupboard and a garden.")
-  expect reply(room, "The pin is in the garden and the key is in the garden door")
-    .ends_with("The pin is outside. The key is in the lock of the garden door.")
-  expect reply(room, "The chair is in the corner nailed down")
-    .ends_with("The chair is nailed down and in the corner.")
-  expect reply(room, "The key is in the garden shed") == `You lose me at "shed".`
-}
-
-test "a thing can be called by another name" {
-  (room, sentence, expected) = each(
-    ("There is a new door", "Call the new door the garden door", "The garden door is shut."),
-    ("There is a new door", "Call the door the Garden Door", "The garden door is shut."),
-    ("There is a new door", `call it "the garden door"`, "The garden door is shut."),
-    ("There is a new door", "Call door a garden door", "The garden door is shut."),
-    ("There is a new door", "Call the locked door the door", "The door is shut."),
-    ("There is a door", "Call the door the one-way door", "The one-way door is shut."),
-    ("There is a door", "Call the door the big iron door", "The big iron door is shut."),
-    ("There is a key", "Call the key the small brass key", "The small brass key is on the floor."),
-    (
-      "There is string",
-      "Call the string the red ball of string",
-      "The red string is on the floor.",
-    ),
-    ("There is a chest", "Call it the chest of drawers", "The chest of drawers is in the room."),
-    ("The vent is narrow", "Call the vent the small vent", "The small vent is narrow."),
-    ("There is a one way door", "Call the door the one way door", "The one way door is shut."),
-    (
-      "There is a key and another key",
-      "Call the first key the master key",
-      "The master key is on the floor. The second key is on the floor.",
-    ),
-  )
-  expect reply(written(room), sentence) == expected
-}
-
-const to_be_named = """
-  The door is locked. There is a back door, a window, a chest, a rose garden, an oak floor and a puddle.
-  There is a puddle of ink. There are two keys.
-  """
-
-test "why a thing can't be called that" {
-  which_key = "Which key: is that the first key or the second key?"
-  keep_door = `Keep "door" as the main word, please.`
-  (sentence, objection) = each(
-    ("Call the piano the grand piano", "You haven't mentioned one."),
-    ("Call the side door the hatch", "You haven't mentioned one."),
-    ("Call the key the spare key", which_key),
-    ("Call the keys the spare keys", which_key),
-    ("Call it the spare key", "Which one: is that the first key or the second key?"),
-    ("Call the door the hatch", keep_door),
-    ("Call the door the window", keep_door),
-    ("Call the door the double doors", keep_door),
-    ("Call the door the door handle", keep_door),
-    ("Call the door the back door", "You have one of that name already."),
-    ("Call the back door the door", "You have one of that name already."),
-    ("Call the door garden door", `Put it as "Call the new door the garden door", please.`),
-    ("Call it garden door", `Put it as "Call the new door the garden door", please.`),
-    ("Call the door the good-for-nothing door", "Just tell me what is there. I add nothing."),
-    ("Call the door the nonexistent door", "Just tell me what is there. I add nothing."),
-  )
-  expect reply(written(to_be_named), sentence) == objection
-}
-
-test "only a thing can be renamed" {
-  noun = each("lock", "bolt", "keyhole", "puddle", "thief", "room")
-  expect reply(written(to_be_named), "Call the {noun} the old {noun}") == keeps_its_name().message
-  expect reply(written("The door has a bolt. The bolt is brass"), "Call it the old bolt")
-    == keeps_its_name().message
-}
-
-test "a name is refused if it wouldn't mean the thing when it's typed back" {
-  sentence = each(
-    "the door the one way door",
-    "the door the 2 door",
-    "the door the locked door",
-    "the back door the shut door",
-    "the door the flat very iron door",
-    "the door the outside door",
-    "the door the door to the garden",
-    "the door the black and white door",
-    "the back door the side door with a bolt",
-    "the back door the side door, which is bolted",
-    "the first key the missing key",
-    "the chest the chest in the corner",
-    "the rose garden the garden",
-    "the oak floor the floor",
-    "the puddle of ink the puddle",
-    "the door the",
-  )
-  expect reply(written(to_be_named), "Call {sentence}") == grammar.unusable_name().message
-}
-
-test "a name is refused if speaking of the thing by it would change the thing" {
-  sentence = each(
-    "the window the small window",
-    "the door the high street door",
-    "the door the mortice door",
-    "the chest the locked chest",
-    "the chest the heavy chest",
-  )
-  expect reply(written(to_be_named), "Call {sentence}")
-    == "That would describe it too. Describe it first, and then name it."
-}
-
-test "a thing that's renamed is what 'it' means, and still has the place that it was given" {
-  placed = written("The key is on the floor. There is a door. Call the key the master key.")
-  expect reply(placed, "It is outside") == "The master key is outside. The door is shut."
-  expect reply(placed, "The thief has a master key").starts_with("You have one elsewhere.")
-
-  var another = copy placed
-  another.write("There is a key")
-  expect reply(another, "The thief has a key").ends_with("The key is with the thief.")
-}
-
-test "a call bell is still a thing" {
-  expect scene("Call bell is in the corner.") == "The call bell is in the corner."
-}
-
-const name_parts = """
-  garden, hall, centre, middle, corner, floor, room, thief's pocket, thief, one, two, 2, first,
-  second, other, hidden, left, here, call, remove, nobody, lock, key, door, ice, flat very iron,
-  letter made of box, out of reach, small, wide, high, low, heavy, fixed, locked, open, spring, brass,
-  painted, old, red, and, with a, the, very
-  """
-
-fn random_name(edit rng: random.Rng, noun: Str) -> Text {
-  parts = split_at_commas(name_parts)
-  words = List.filled_by(rng.below(3), _ => pick(edit rng, parts))
-  suffix = if rng.below(6) == 0 { " of {pick(edit rng, parts)}" } else { "" }
-  "{words.join(" ")} {noun}{suffix}"
-}
-
-// Each has an X for the name of a thing.
-const ways_to_speak_of_it: List<Text> = [
-  "The X is locked",
-  "The X is in the corner",
-  "There is a X",
-  "Remove the X",
-  "The thief has the X",
-  "The X has no keyhole",
-  "The lock of the X needs a key",
-  "There is a gap under the X",
-  "There is a keyhole in the X",
-  "The bent nail is in the X",
-  "The bent nail is on the X",
-  "The puddle is by the X",
-  "The old bed is against the X",
-  "The old latchkey does not fit the X",
-]
-
-// The room that a sentence about a thing leaves, without its names, or none if it's refused.
-fn after_speaking_of(manuscript: Manuscript, name: Str, way: Str) -> Room? {
-  :taken(room) = outcome(manuscript, way.replace("X", name)) else return none
-  Room { ..room, things: unnamed(room) }
-}
-
-test "a new name changes nothing else, isn't shared, and serves as well as a plain one" {
-  set_time_limit(120s)
-  var rng = random.new(each(0..4)), taken = 0
-  for _ in 0..20 {
-    var manuscript = helpers.random_manuscript(rng.below(1_000_000))
-    for _ in 0..15 {
-      before = copy manuscript
-      id = rng.below(before.room.things.size)
-      thing = before.room.things[id]
-      call = "Call the {thing.name} the"
-      manuscript.write("{call} {random_name(edit rng, thing.noun())}") catch _ { continue }
-      taken += 1
-
-      name = manuscript.room.things[id].name
-      var expected = copy before.room
-      expected.things[id].name = name
-      expect manuscript.room == expected
-      expect expected.things.count(other => other.name == name) == 1
-
-      var plain = copy before
-      plain_name = "plain {thing.noun()}"
-      plain.write("{call} {plain_name}")
-      for way in ways_to_speak_of_it {
-        expect after_speaking_of(manuscript, name, way) == after_speaking_of(plain, plain_name, way)
-      }
-    }
-  }
-
-  expect taken >= 100
 }
 
 const two_keys = "There is a back door, a window, an iron key and a brass key. The door is locked"

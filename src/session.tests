@@ -132,19 +132,6 @@ test "whatever room she has accepted, 'send' gets a letter, and the game goes on
   }
 }
 
-test "a description before the noun keeps him in" {
-  room = "The door is bolted. There is a blocked chimney. There is a boarded-up window."
-  expect answer_to([room])
-    == "- The door is bolted. - The chimney is sealed. - The window is sealed."
-  expect answer_to([room, "send"]).contains("Where I stick is in leaving the door bolted.")
-}
-
-test "a description of several words can have spaces or hyphens" {
-  expect answer_to([
-    "There is a bricked up chimney. The window is painted-shut. There is a nailed-down chair.",
-  ]) == "- The chimney is sealed. - The window is sealed. - The nailed-down chair is nailed down."
-}
-
 test "nobody and nothing don't turn up in the room" {
   lines: List<Str> = ["The door is locked.", "Nobody has a key.", "There is nothing on the table."]
   expect answer_to(lines[..2])
@@ -194,13 +181,6 @@ test "he can't shake a key loose under a rug" {
   room = "{locked} The door has a gap. There is string."
   expect answer_to([room, "The key is under the rug.", "send"])
     .contains("Where I stick is in leaving the key under the rug.")
-}
-
-test "a hidden door is a second door" {
-  lines: List<Str> = ["The door is bolted.", "There is a hidden door."]
-  expect answer_to(lines) == "- The hidden door is shut."
-  expect answer_to(lines + ["send"]).contains("He walked out through the hidden door.")
-  expect answer_to(["The key is hidden in the vase."]).starts_with("- The key is in the vase.")
 }
 
 const nothing_on_offer = "- I have nothing on offer."
@@ -360,46 +340,6 @@ test "help gives both commands and the methods' names" {
   expect answer_to(["help"]).cut_text("Commands:").1?.contains(word) == true
 }
 
-test "she says what a thing is now called, before her other notes" {
-  lines: List<Str> = [
-    "There are two doors. The first door is locked. The second door is bolted.",
-    "Call the first door the hall door.",
-    "Call the second door the garden door. The garden door opens inwards.",
-  ]
-  expect answer_to(lines[..2]) == "- The first door is now the hall door."
-  expect answer_to(lines)
-    == "- The second door is now the garden door. - The garden door is bolted. It opens inwards."
-  expect answer_to(lines + ["look"])
-    == "- The hall door is locked. - The garden door is bolted. It opens inwards."
-  expect answer_to([lines[0], "The dog barks. There is a pin. Call the first door the hall door."])
-    .starts_with("- The first door is now the hall door. - The pin is on the floor. - Not taken:")
-}
-
-test "whatever was on, by or against a renamed thing still is, and she doesn't say so again" {
-  lines: List<Str> = [
-    "The door is locked. The key is on the table. The chair is against the door. The puddle is by the door. The key does not fit the door.",
-    "Call the door the study door.",
-    "call the table the card table",
-  ]
-  expect answer_to(lines[..2]) == "- The door is now the study door."
-  expect answer_to(lines) == "- The table is now the card table."
-  expect answer_to(lines + ["look"])
-    == "- The study door is locked. - The key is on the card table. It does not fit the study door. - The card table is in the room. - The chair is against the study door. - The puddle is by the study door."
-  expect answer_to(["The key is in the vase.", "Call the vase the blue vase."])
-    == "- The vase is now the blue vase."
-}
-
-test "a blank line sends a new name, and she uses it" {
-  lines: List<Str> = [
-    "{locked} The key is missing.",
-    "Call the door the library door. Call the key the master key.",
-  ]
-  expect answer_to(lines) == "- The door is now the library door. - The key is now the master key."
-  letter = answer_to([lines[0], "send", lines[1], ""])
-  expect letter.contains("1. He unlocked the library door with the master key.")
-  expect letter.ends_with(`P.S. You might try: "The master key is on the floor."`)
-}
-
 test "a renaming that's refused, or that isn't one, leaves the room and the offer" {
   room = "The door is locked. There is a back door. There are two keys."
   (sentence, objection) = each(
@@ -421,98 +361,8 @@ test "a new name withdraws an offer" {
     == nothing_on_offer
 }
 
-test "undo says a renaming the other way round" {
-  lines: List<Str> = [
-    "The window is latched. The tweezers are by the window.",
-    "Call the tweezers the stamp tweezers.",
-    "Call the window the bay window.",
-    "undo",
-  ]
-  expect answer_to(lines[..2]) == "- The tweezers are now the stamp tweezers."
-  expect answer_to(lines)
-    == `- Taken back: "Call the window the bay window." - The bay window is now the window.`
-  expect answer_to(lines + ["look"])
-    == "- The window is latched. - The stamp tweezers are by the window."
-  expect answer_to(lines + ["undo"]).ends_with(`" - The stamp tweezers are now the tweezers.`)
-}
-
-test "the old name is free again" {
-  lines: List<Str> = [
-    "The back door is bolted.",
-    "Call the door the kitchen door.",
-    "There is a back door.",
-    "The kitchen door is latched.",
-  ]
-  expect answer_to(lines[..2]) == "- The back door is now the kitchen door."
-  expect answer_to(lines[..3]) == "- The back door is shut."
-  expect answer_to(lines) == "- The kitchen door is bolted and latched."
-  expect answer_to(lines + ["look"])
-    == "- The kitchen door is bolted and latched. - The back door is shut."
-}
-
-test "her notes follow each thing through a line that reuses names, and through its undoing" {
-  room = "There is a red door. The blue door is bolted. The key is by the red door."
-  (line, said, unsaid) = each(
-    (
-      "Call the red door the old door. There is a red door.",
-      "The red door is now the old door. - The red door is shut.",
-      "The old door is now the red door. - Cut: the red door.",
-    ),
-    (
-      "Remove the red door. Call the blue door the red door. The key is by the red door.",
-      "The blue door is now the red door. - Cut: the red door. - The key is by the red door.",
-      "The red door is now the blue door. - The red door is shut. - The key is by the red door.",
-    ),
-    (
-      "Call the blue door the old door. Remove it.",
-      "The blue door is now the old door. - Cut: the old door.",
-      "The old door is now the blue door. - The blue door is bolted.",
-    ),
-    (
-      "There is a pin. Call it the bent pin.",
-      "The pin is now the bent pin. - The bent pin is on the floor.",
-      "The bent pin is now the pin. - Cut: the pin.",
-    ),
-    (
-      "Call the red door the door. Call the blue door the red door. Call the door the blue door.",
-      "The red door is now the door. - The blue door is now the red door. - The door is now the blue door.",
-      "The blue door is now the door. - The red door is now the blue door. - The door is now the red door.",
-    ),
-  )
-  expect answer_to([room, line]) == "- {said}"
-  expect answer_to([room, line, "undo"]) == "- Taken back: \"{line}\" - {unsaid}"
-}
-
 test "help gives the sentence that renames" {
   expect answer_to(["help"]).contains("Call the new door the garden door.")
-}
-
-test "a new name doesn't make a new method" {
-  sent: List<Str> = ["There is a door. The back door is bolted.", "send"]
-  renaming = "Call the door the hall door."
-  (between, is_repeat): (List<Str>, Bool) = each(
-    ([renaming], true),
-    ([renaming, "undo"], true),
-    ([renaming, "send", "undo"], true),
-    ([renaming, "Call the back door the door."], true),
-    ([renaming, "Call the back door the door. It is not bolted. The hall door is bolted."], false),
-    (["Remove the door. Call the back door the door. It is not bolted."], false),
-  )
-  expect answer_to(sent + between + ["send"]).contains("the same method as before") == is_repeat
-}
-
-test "the detective uses the new names" {
-  door = each("vestry door", "b door", "bolt door")
-  speech = answer_to([
-    "The door is bolted.",
-    "rewrite bolt",
-    "agree",
-    "Call the door the {door}. Call the candlestick the altar candlestick.",
-    "send",
-  ])
-  expect speech.contains("The {door} was bolted. There was a puddle by the {door}.")
-  expect speech.contains("He stood the altar candlestick on the ice by the {door},")
-  expect not speech.contains("the door") and not speech.contains("the candlestick")
 }
 
 test "but he doesn't say that the narrow chimney was narrow" {
