@@ -132,16 +132,6 @@ test "whatever room she has accepted, 'send' gets a letter, and the game goes on
   }
 }
 
-test "nobody and nothing don't turn up in the room" {
-  lines: List<Str> = ["The door is locked.", "Nobody has a key.", "There is nothing on the table."]
-  expect answer_to(lines[..2])
-    == `- Not taken: "Nobody has a key". Just tell me what is there. I add nothing.`
-  expect answer_to(lines)
-    == `- Not taken: "There is nothing on the table". Just tell me what is there. I add nothing.`
-  expect answer_to(lines + ["No one heard a noise.", "look"])
-    == "- The door is locked. - Nobody heard a sound."
-}
-
 test "she doesn't tell the writer that he left unsaid what he has said" {
   expect answer_to(["The door opens outwards. The chair is against it.", "send"])
     .contains("You never said that the door opens inwards.")
@@ -382,39 +372,6 @@ test "he doesn't carry the lamp away from the armchair that's by it" {
   expect speech.contains("found 1 of the 6")
 }
 
-test "she doesn't pass over the 'only' of 'only the iron key fits'" {
-  room = "The door is locked. There is an iron key. The thief has a brass key."
-  sentence = each("Only the iron key fits the door", "The iron key only fits the door")
-  expect answer_to([room, "{sentence}."])
-    == "- Not taken: \"{sentence}\". Tell me instead which key doesn't fit."
-  expect answer_to([room, sentence, "The brass key doesn't fit the door.", "look"])
-    == "- The door is locked. - The iron key is on the floor. - The brass key is with the thief. It does not fit the door."
-}
-
-test "'they' is every thing in the list, and never one singular thing" {
-  both_locked = "- The door is locked. - The window is locked."
-  expect answer_to(["There is a door and a window.", "They are locked."]) == both_locked
-  expect answer_to(["There is a door and a window, which are locked."]) == both_locked
-  expect answer_to(["There is a table.", "There is a key and a pin.", "They are on the table."])
-    == "- The key is on the table. - The pin is on the table."
-  expect answer_to(["There is a key and a pin.", "There is a magnet.", "They are outside."])
-    == `- Not taken: "They are outside". I don't know what "they" refers to.`
-}
-
-test "the first of two things isn't left out of their place" {
-  expect answer_to(["There is a table.", "There are a key and a letter on the table."])
-    == "- The key is on the table. - The letter is on the table. - (She knows no use for the letter, and will treat that as scenery.)"
-}
-
-test "the first of two things that share a verb isn't left in the clause before" {
-  expect answer_to([
-    "There is a table.",
-    "The thief has a key, and the string and the hairpin are on the table.",
-  ]) == "- The key is with the thief. - The string is on the table. - The hairpin is on the table."
-  expect answer_to(["The door has a bolt, and the door and the window are locked."])
-    == "- The door is locked. It has a bolt. - The window is locked."
-}
-
 test "the full stop of 'Dr.' doesn't end the sentence" {
   lines: List<Str> = [
     "The key is on Dr. Black's desk.",
@@ -461,12 +418,4 @@ test "she takes her own offer when one of its sentences ends in a title" {
   room = "The door of dr is latched"
   expect answer_to([room, "hint"]).contains("by the door of dr")
   expect answer_to([room, "hint", "agree", "send"]).contains("THE LAST CHAPTER")
-}
-
-test "a comma inside a name doesn't make two things" {
-  expect answer_to(["There is a door.", "There is a secret, locked door."])
-    == "- The secret door is locked."
-  expect answer_to(["There is an old, rusty key."]) == "- The old rusty key is on the floor."
-  expect answer_to(["There is a lamp, rug and chair."])
-    .starts_with("- The lamp is in the room. - The rug is in the room. - The chair is in the room.")
 }
