@@ -8,6 +8,7 @@ import ./search
 import ./session { Session }
 
 pub const locked = "The door is locked. The lock needs a key."
+pub const ropeway = "{locked} The key is on the table. There is a ventilator and a string."
 pub const thawed = "There is a block of ice. There is a puddle by the door."
 
 // The manuscript with some more sentences in it. This fails if she refuses one.
