@@ -1,5 +1,5 @@
 // Where a second clause begins.
-import ./helpers { answer_to, reply, scene, written }
+import ./helpers { answer_to, expect_game, reply, scene, written }
 import ./manuscript { Manuscript }
 
 test "the first of two things that share a verb isn't left in the clause before" {
@@ -81,6 +81,20 @@ test "where the verb could be shared in more than one way, she refuses" {
     "The front and back doors are locked",
   )
   expect reply(written("There is a front door and a back door"), sentence) == unclear
+}
+
+test "a comma before the last 'and' settles who shares the verb" {
+  expect_game([
+    (
+      "The thief has a key and a pin and the tweezers are on the table.",
+      `- Not taken: "The thief has a key and a pin and the tweezers are on the table". I can't tell which things share that verb. Make it two sentences, please.`,
+    ),
+    ("look", "- The room is empty."),
+    (
+      "The thief has a key and a pin, and the tweezers are on the table.",
+      "- The key is with the thief. - The pin is with the thief. - The tweezers are on the table. - The table is in the room.",
+    ),
+  ])
 }
 
 test "where it can only be shared in one way, she needs no comma" {

@@ -1,5 +1,5 @@
 // Which exit gets a fitting, and what can be said of one.
-import ./helpers { answer_to, outcome, reply, scene, spellings, written }
+import ./helpers { answer_to, expect_game, outcome, reply, scene, spellings, written }
 
 test "a fitting finds its exit" {
   expect scene(
@@ -37,6 +37,24 @@ test "a key or a gap goes to the door that was named, and not to the window befo
     == in_lock
   expect answer_to(["The window is barred.", "There is a door and a gap under it."])
     == "- The door is shut. It has a gap under it."
+}
+
+test "each exit in a sentence gets the fittings that are said to be its own" {
+  expect_game([
+    (
+      "There is a door with a bolt and a window with a latch.",
+      "- The door is shut. It has a bolt. - The window is shut. It has a latch.",
+    ),
+    ("new", "- A fresh sheet of paper. The room is empty."),
+    (
+      "There are bars on the window and the skylight.",
+      "- The window is shut and barred. - The skylight is shut, barred and high up.",
+    ),
+    ("new", "- A fresh sheet of paper. The room is empty."),
+    ("The front door is locked.", "- The front door is locked."),
+    ("There is a bolt on the back door, but no lock.", "- The back door is shut. It has a bolt."),
+    ("look", "- The front door is locked. - The back door is shut. It has a bolt."),
+  ])
 }
 
 // Ways to speak of the fittings of an exit X, each with the same in plainer sentences.

@@ -45,6 +45,14 @@ pub fn answer_to(lines: [Str]) -> Text {
   answer.join(" ").words().list().join(" ")
 }
 
+// Plays each line in a new session, and expects its answer.
+pub fn expect_game(turns: [(Str, Str)]) {
+  lines = turns.map(((line, _)) => line)
+  for at, (line, answer) in turns {
+    expect (line, answer_to(lines[..=at])) == (line, Text(answer))
+  }
+}
+
 pub fn escape_from(room: Room) -> Escape? {
   match search.dullest_escape(room) {
     :escape(escape) => escape

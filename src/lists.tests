@@ -1,6 +1,6 @@
 // Which things in a list share its place.
 import ./describe
-import ./helpers { answer_to, outcome, scene, spots, written }
+import ./helpers { answer_to, expect_game, outcome, scene, spots, written }
 import ./room { Room }
 
 test "the first of two things isn't left out of their place" {
@@ -81,4 +81,23 @@ test "a thing that can't be meant to share a place keeps its own" {
     ("The ice has melted by the door", "There is ice. The puddle is by the door"),
   )
   expect scene(text) == scene(understood_as)
+}
+
+test "a letter before a key stays in the room unless it's put, and string can't hold a door" {
+  expect_game([
+    (
+      "There is a letter and a key on the table.",
+      "- The letter is in the room. - The key is on the table. - The table is in the room. - (She knows no use for the letter, and will treat that as scenery.)",
+    ),
+    ("new", "- A fresh sheet of paper. The room is empty."),
+    (
+      "Put a letter and a key on the table.",
+      "- The letter is on the table. - The key is on the table. - The table is in the room. - (She knows no use for the letter, and will treat that as scenery.)",
+    ),
+    ("new", "- A fresh sheet of paper. The room is empty."),
+    (
+      "There is some string and a chair against the door.",
+      "- The string is on the floor. - The chair is against the door. - The door is shut.",
+    ),
+  ])
 }

@@ -1,5 +1,5 @@
 // Which thing a noun means, and whether it's a new one.
-import ./helpers { outcome, reply, scene, spellings, spots, written }
+import ./helpers { expect_game, outcome, reply, scene, spellings, spots, written }
 
 test "a thing can go by part of its name, if no other shares it" {
   expect scene("There is a front door. The door is bolted.") == "The front door is bolted."
@@ -10,6 +10,28 @@ test "a thing can go by part of its name, if no other shares it" {
   expect written("There are two doors. The door is locked.") fails Objection {
     message: "Which door: is that the first door or the second door?",
   }
+}
+
+test "she asks when she can't tell which key, door or lock is meant" {
+  expect_game([
+    ("There is a key.", "- The key is on the floor."),
+    ("There is another key.", "- The second key is on the floor."),
+    ("The first key is on the table.", "- The key is on the table. - The table is in the room."),
+    (
+      "The thief has a key.",
+      `- Not taken: "The thief has a key". You have one elsewhere. Say "the key" to move it, or "another key".`,
+    ),
+    ("There are two doors.", "- The first door is shut. - The second door is shut."),
+    (
+      "The front door is locked.",
+      `- Not taken: "The front door is locked". Is that a new door? If so, say "another", or "a" and a name of its own. If not, use the name that "look" shows.`,
+    ),
+    (
+      "The lock needs a key.",
+      `- Not taken: "The lock needs a key". Tell me which door or window has the lock.`,
+    ),
+    ("Remove the table.", "- Cut: the table. - The key is on the floor."),
+  ])
 }
 
 test "a name that begins like a place means the thing, if the room has it" {

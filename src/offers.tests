@@ -1,5 +1,5 @@
 // The P.S., `hint` and `rewrite`, and what `agree` then writes.
-import ./helpers { answer_to, locked, ropeway, thawed }
+import ./helpers { answer_to, expect_game, locked, ropeway, thawed }
 
 const nothing_on_offer = "- I have nothing on offer."
 
@@ -17,6 +17,33 @@ test "agreeing to a hint is the same as typing it on one line" {
   expect answer_to(lines) == "- Between ourselves, try adding: \"{hint}\""
   then: List<Str> = each([], [""], ["undo"], ["undo", "look"], ["It is in the corner."])
   expect answer_to(lines + ["agree"] + then) == answer_to(lines + [hint] + then)
+}
+
+test "a riddle is no offer, and a hint that's agreed to is one line to undo" {
+  expect_game([
+    ("There is a door.", "- The door is shut."),
+    (
+      "hint",
+      "- A key left in the lock has a hole in its bow. A hairpin would go through that, and some string under the door.",
+    ),
+    ("agree", "- I have nothing on offer."),
+    ("The door is latched.", "- The door is latched."),
+    (
+      "hint",
+      `- Between ourselves, try adding: "There is a block of ice. The puddle is by the door. Nobody heard a sound."`,
+    ),
+    (
+      "agree",
+      "- The ice was on the floor before it melted. - The puddle is by the door. - Nobody heard a sound.",
+    ),
+    (
+      "undo",
+      `- Taken back: "There is a block of ice. The puddle is by the door. Nobody heard a sound." - Cut: the ice. - Cut: the puddle. - Somebody heard a noise.`,
+    ),
+    ("undo", `- Taken back: "The door is latched." - The door is shut.`),
+    ("undo", `- Taken back: "There is a door." - Cut: the door.`),
+    ("undo", "- There's nothing to take back."),
+  ])
 }
 
 test "she takes her own offer when one of its sentences ends in a title" {

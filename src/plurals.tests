@@ -1,5 +1,5 @@
 // What "it", "they" and "which" mean.
-import ./helpers { answer_to, outcome, reply, scene, written }
+import ./helpers { answer_to, expect_game, outcome, reply, scene, written }
 
 test "'they' is every thing in the list, and never one singular thing" {
   both_locked = "- The door is locked. - The window is locked."
@@ -9,6 +9,21 @@ test "'they' is every thing in the list, and never one singular thing" {
     == "- The key is on the table. - The pin is on the table."
   expect answer_to(["There is a key and a pin.", "There is a magnet.", "They are outside."])
     == `- Not taken: "They are outside". I don't know what "they" refers to.`
+}
+
+test "'it' and 'they' follow each line, and mean nothing after a cut" {
+  expect_game([
+    ("There is a door and a window.", "- The door is shut. - The window is shut."),
+    (
+      "They are locked and have a bolt.",
+      "- The door is locked. It has a bolt. - The window is locked. It has a bolt.",
+    ),
+    ("It is latched.", "- The window is locked and latched. It has a bolt."),
+    ("There is a key and a pin.", "- The key is on the floor. - The pin is on the floor."),
+    ("The thief has them.", "- The key is with the thief. - The pin is with the thief."),
+    ("Remove them.", "- Cut: the key. - Cut: the pin."),
+    ("It is outside.", `- Not taken: "It is outside". I don't know what "it" refers to.`),
+  ])
 }
 
 // Pairs of things, and what could be said of both.
