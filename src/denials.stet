@@ -26,11 +26,13 @@ fn Manuscript.cut_by_denial(self, denied: Noun) -> Noun {
   }
 
   // With "a", only the thing of just that name is found, even for a plural.
-  noun = Noun {
-    ..denied,
-    article: if has_description(denied) { :a } else { :every },
-    owner: denied.owner.filter(owner => owner.meaning != :room),
+  var noun = if has_description(denied) {
+    Noun { ..denied, article: :a }
+  } else {
+    denied.every_one()
   }
+
+  noun.owner.retain(owner => owner.meaning != :room)
 
   if noun.meaning is not :fitting(_) and not noun.owner.is_empty() {
     if @mentioned(noun).any(subject => @is_there(subject)) { fail grammar.where_then(noun) }
@@ -82,8 +84,7 @@ fn Manuscript.cut_with(self, noun: Noun) -> List<Subject> {
 fn Manuscript.deny_descriptions(edit self, noun: Noun, edit known: Known) -> List<Subject> {
   descriptions = noun.qualifiers.filter(each => is_description(each))
   every_one = Noun {
-    ..noun,
-    article: :every,
+    ..noun.every_one(),
     qualifiers: noun.qualifiers.filter(each => not is_description(each)),
     owner: noun.owner.filter(owner => owner.meaning != :room),
   }

@@ -74,10 +74,10 @@ fn Manuscript.with_lock_found(self, statement: Statement) -> Fact {
   if statement.fact is :placed_at(relation, lock)
       and lock.meaning is :fitting(_)
       and lock.owner.is_empty()
-      and (key.head == "which" or key.says_its())
+      and (key.pronoun() == :relative or key.says_its())
       and @topic is [subject]
       and @hinged(subject) is not none {
-    return :placed_at(relation, Noun { ..lock, owner: [grammar.pronoun("it", :one)] })
+    return :placed_at(relation, Noun { ..lock, owner: [grammar.pronoun("it", :personal, :one)] })
   }
 
   copy statement.fact

@@ -3,8 +3,9 @@ part clauses, commas, only
 
 import ./lists { Item, Sharing }
 import ./room { Place, Relation, Room, verb_for }
-import ./words { Meaning, Number, Objection, Quality }
+import ./words { Meaning, Number, Objection, Pronoun, Quality }
 
+// A plural with no number, as in "the doors", has `every`.
 pub type Article = the | a | another | several(Size) | every
 
 // A phrase such as "the locked front door", or "the bolt on the window".
@@ -23,19 +24,33 @@ pub fn Noun.as_written(self) -> Text { (@qualifiers + [@head]).join(" ") + @suff
 pub fn Noun.is_exit(self) -> Bool { @meaning is :thing(kind) and kind.role == :exit }
 
 pub fn Noun.is_plural(self) -> Bool {
-  @article == :every or (@article is :several(count) and count > 1) or verb_for(@head) == "are"
+  @is_they()
+    or @article == :every
+    or (@article is :several(count) and count > 1)
+    or verb_for(@head) == "are"
+}
+
+// The same noun, for every thing that it could mean.
+pub fn Noun.every_one(self) -> Noun {
+  :pronoun(kind, _) = @meaning else return Noun { ..self, article: :every }
+  Noun { ..self, meaning: :pronoun(kind, true) }
+}
+
+pub fn Noun.pronoun(self) -> Pronoun? {
+  if @meaning is :pronoun(kind, _) { kind } else { none }
 }
 
 // Whether it's a plural pronoun.
-pub fn Noun.is_they(self) -> Bool { @meaning == :pronoun and @article == :every }
+pub fn Noun.is_they(self) -> Bool { @meaning is :pronoun(_, true) }
 
 // Whether all the words before its main one are descriptions that she knows.
 pub fn Noun.is_plain(self) -> Bool {
   @qualifiers.all(each => words.quality_before_noun(each) is not none)
 }
 
-pub fn pronoun(head: Str, number: Number) -> Noun {
-  Noun { article: if number == :several { :every } else { :the }, head, meaning: :pronoun }
+// The word is only kept so that she can quote it.
+pub fn pronoun(word: Str, kind: Pronoun, number: Number) -> Noun {
+  Noun { article: :the, head: word, meaning: :pronoun(kind, number == :several) }
 }
 
 pub fn Noun.says_its(self) -> Bool { @qualifiers is ["its", ..] }
@@ -413,9 +428,10 @@ fn Parser.nouns(edit self) -> List<Noun> {
 }
 
 fn Parser.noun(edit self) -> Noun {
-  if @at == 0 and @accept_any(["which", "with"]) { return pronoun(@words[0], @number) }
+  if @at == 0 and @accept("which") { return pronoun("which", :relative, @number) }
+  if @at == 0 and @accept("with") { return pronoun("with", :holder, @number) }
   if @accept(unspoken) {
-    return pronoun(if @number == :several { "they" } else { "it" }, @number)
+    return pronoun(if @number == :several { "they" } else { "it" }, :personal, @number)
   }
 
   @noun_after(@article())
@@ -444,12 +460,18 @@ fn Parser.noun_after(edit self, take article: Article) -> Noun {
   var meaning = words.meaning_of(head) else :thing(:scenery)
   if meaning == :puddle and not suffix.is_empty() { meaning = :thing(:scenery) }  // It isn't water.
   if article == :several(1) and meaning is not :thing(_) { article = :a }
-  if meaning == :pronoun and head != "it" { article = :every }
+
+  // A plural pronoun means the same whatever comes before it, as in "all these".
+  if meaning is :pronoun(_, is_plural) and (is_plural or article == :every) {
+    meaning = :pronoun(:personal, true)
+    article = :the
+  }
+
   var noun = Noun { article, head, qualifiers: with_locks_joined(qualifiers), suffix, meaning }
   if meaning is :fitting(_) and @accept_any(["of", "on", "in", "under", "beneath", "across"]) {
     if @peek(1) is "the" | "it" | "them" { noun.owner = [@exit()] } else { fail @lost() }
   } else if meaning is :fitting(_) and noun.qualifiers is ["their", ..] {
-    noun.owner = [pronoun("their", :several)]
+    noun.owner = [pronoun("their", :personal, :several)]
   }
 
   noun

@@ -35,7 +35,10 @@ pub fn link(edit items: [Item], holder: Noun?) {
     exit = exit_in(item.noun) else exit
     for edit fact in item.facts {
       if edit fact is :placed_at(_, anchor) {
-        if anchor.meaning == :pronoun and previous is some(antecedent) { anchor = copy antecedent }
+        if anchor.meaning is :pronoun(_, _) and previous is some(antecedent) {
+          anchor = copy antecedent
+        }
+
         link_fitting(edit anchor, if owner?.meaning == :thief { none } else { owner }, exit)
         exit = exit_in(anchor) else exit
       }
@@ -58,7 +61,7 @@ fn Item.plural_pronoun(self) -> Text? {
 
 fn link_fitting(edit noun: Noun, holder: Noun?, last_exit: Noun?) {
   if noun.meaning is not :fitting(_) { return }
-  says_it = if noun.owner is [it] { it.meaning == :pronoun } else { noun.says_its() }
+  says_it = if noun.owner is [it] { it.meaning is :pronoun(_, _) } else { noun.says_its() }
   if holder is some(owner) {
     // "A door with a window and a gap under it" could mean either.
     if says_it and last_exit is some(exit) and exit != owner { fail grammar.no_referent("it") }
@@ -168,7 +171,7 @@ fn is_portable(noun: Noun) -> Bool { noun.meaning is :thing(kind) and kind.role 
 // No writer means that a chair is on the table, or that string is holding the door.
 fn could_be_meant(noun: Noun, place: Fact) -> Bool {
   if noun.meaning == :thing(:furniture) { return grammar.includes(:placed(:floor), place) }
-  if place is :placed_at(:against, anchor) and anchor.meaning is :thing(:door) | :pronoun {
+  if place is :placed_at(:against, anchor) and anchor.meaning is :thing(:door) | :pronoun(_, _) {
     return false
   }
 

@@ -59,7 +59,7 @@ fn Manuscript.apply_clauses(edit self, clauses: [Clause]) {
         }
 
         // In "a door with a bolt and a window with a latch", the latch isn't the door's.
-        if statements[0].subject.head == "with"
+        if statements[0].subject.pronoun() == :holder
             and previous is [.., Statement { subject, fact: :held }, _]
             and subject.is_exit() {
           @topic = copy @latest
@@ -75,12 +75,12 @@ fn Manuscript.apply_clauses(edit self, clauses: [Clause]) {
 // "There is no lock that needs a key" would cut the lock, and then describe something else. But in
 // "a door with no bolt, which is locked", the last statement is of the door, and so is "which".
 fn describes_what_is_denied(clause: [Statement], previous: [Statement]) -> Bool {
-  some("which" | "with") = clause.first()?.subject.head else return false
+  some(:relative | :holder) = clause[0].subject.pronoun() else return false
   match previous {
     [.., Statement { fact: :absent | :denied, .. }] => true
     [.., Statement { subject: Noun { meaning: :fitting(fitting), .. }, fact: :denied }, _] =>
       clause.any(each => {
-        each.subject.head != "which"
+        each.subject.pronoun() != :relative
           or (each.fact is :quality(quality, _) and describes(quality, fitting))
       })
     [.., Statement { subject: Noun { owner: [_], .. }, fact: :denied }, _] => true

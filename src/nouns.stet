@@ -8,8 +8,8 @@ fn Manuscript.mentioned(self, noun: Noun) -> List<Subject> {
     :thief => [:thief]
     :puddle => [:puddle]
     :room => [:room]
-    :pronoun => {
-      subjects = match (noun.head == "which", noun.is_they()) {
+    :pronoun(kind, is_plural) => {
+      subjects = match (kind == :relative, is_plural) {
         (true, true) => @plurals.which
         (true, false) => @latest
         (false, true) => @plurals.they
@@ -56,7 +56,7 @@ fn Manuscript.named(self, noun: Noun, kind: Kind) -> List<Id> {
 fn Manuscript.check_single(self, noun: Noun, ids: [Id]) {
   [first, second, ..] = ids else return
   choice = "the {@room.things[first].name} or the {@room.things[second].name}"
-  head = if noun.meaning == :pronoun { "one" } else { noun.head[..] }
+  head = if noun.meaning is :pronoun(_, _) { "one" } else { noun.head[..] }
   fail Objection { message: "Which {head}: is that {choice}?" }
 }
 
@@ -78,7 +78,7 @@ fn Manuscript.resolve(edit self, noun: Noun, edit known: Known) -> List<Subject>
       @room.puddle = @room.puddle else :floor
       [Subject.puddle]
     }
-    :thief | :room | :pronoun => @mentioned(noun)
+    :thief | :room | :pronoun(_, _) => @mentioned(noun)
   }
 
   // "A locked door and an open door" would both be called "the door".
@@ -116,7 +116,7 @@ fn Manuscript.resolve_things(edit self, noun: Noun, kind: Kind) -> List<Id> {
   if noun.article == :another { return [@add_another(name, kind)] }
   if noun.article is :several(count) and count > 1 {
     numbered = words.ordinals.map(ordinal => "{ordinal} {name}")
-    alike = @named(Noun { ..noun, article: :every }, kind)
+    alike = @named(noun.every_one(), kind)
     if not alike.all(id => numbered.has(@room.things[id].name)) { fail old_or_new(noun) }
     return numbered[..count].map(each => @find_or_add(each, kind))
   }
@@ -134,7 +134,7 @@ fn Manuscript.resolve_things(edit self, noun: Noun, kind: Kind) -> List<Id> {
 // Whether a name that's new may be the writer's name for one of several that are there.
 fn Manuscript.may_rename(self, noun: Noun, kind: Kind) -> Bool {
   if noun.qualifiers is ["other" | "first" | "second", ..] {
-    every_one = Noun { ..noun, article: :every, qualifiers: noun.qualifiers[1..] }
+    every_one = Noun { ..noun.every_one(), qualifiers: noun.qualifiers[1..] }
     return @named(every_one, kind).size >= 2
   }
 

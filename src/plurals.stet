@@ -25,7 +25,7 @@ pub fn Plurals.follow(edit self, room: Room, statements: [Statement], known: Kno
   several_held = if_several(room, held)
   held_things = held.filter(((noun, _)) => noun.meaning is :thing(_))
   subject = statements[0].subject
-  is_an_aside = subject.head is "which" | "with" and subject.article != :every
+  is_an_aside = subject.meaning is :pronoun(:relative | :holder, false)
   if is_an_aside and held_things.any(((noun, _)) => noun.is_exit()) {
     // In "a door, a window with a latch and a skylight", the list goes on after the latch.
     @they = merged([(subject, @they)] + listed + held_things)
@@ -69,7 +69,7 @@ fn merged(nouns: [(Noun, List<Subject>)]) -> List<Subject> {
 // All that the nouns mean, unless that's one singular thing.
 fn if_several(room: Room, nouns: [(Noun, List<Subject>)]) -> List<Subject> {
   all = merged(nouns)
-  is_plural = nouns.any(((noun, _)) => noun.article == :every) or match all {
+  is_plural = nouns.any(((noun, _)) => noun.article == :every or noun.is_they()) or match all {
     [:thing(id)] => room.things[id].verb() == "are"
     [:fitting(_, fitting)] => fitting == :barred
     else => all.size > 1

@@ -5,7 +5,18 @@ import ./room { Fastening, Feature, Kind, Relation, Room }
 // Why a sentence can't be taken, in the editor's words.
 pub data Objection { message: Text }
 
-pub type Meaning = thing(Kind) | fitting(Feature) | puddle | thief | room | pronoun
+pub type Meaning =
+  | thing(Kind)
+  | fitting(Feature)
+  | puddle
+  | thief
+  | room
+  | pronoun(Pronoun, is_plural: Bool)
+
+pub type Pronoun =
+  | personal  // "it" or "they"
+  | relative  // "which" or "that"
+  | holder    // "With" stands for what has the things after it.
 
 // What an adjective says of a thing.
 pub type Quality = open | fastened(Fastening) | feature(Feature)
@@ -41,7 +52,8 @@ pub table meaning_of(noun: Str) -> Meaning? {
   "bars" or "grille"                           => :fitting(:barred)
   "thief" or "burglar" or "culprit" or "he"    => :thief
   "room" or "study" or "library"               => :room
-  "it" or "they" or "them" or "these" or "those" => :pronoun
+  "it"                                         => :pronoun(:personal, false)
+  "they" or "them" or "these" or "those"       => :pronoun(:personal, true)
   else                                         => none
 }
 
