@@ -55,6 +55,9 @@ pub fn pronoun(word: Str, kind: Pronoun, number: Number) -> Noun {
 
 pub fn Noun.says_its(self) -> Bool { @qualifiers is ["its", ..] }
 
+// Naming a thing is what puts it in the room, so each subject gets an `exists` even if nothing else
+// is said of it. That follows its other facts, so that "it" is then the subject, and not what it
+// has.
 pub type Fact =
   | exists
   | held    // It exists, as one of the things that the subject has.
@@ -69,7 +72,15 @@ pub type Fact =
 
 pub data Statement { subject: Noun, fact: Fact }
 
-pub type Clause = statements(List<Statement>) | quiet(Bool)
+// What a clause ends with. A "which" or a "with" that comes next may be about that.
+pub type Ending =
+  | plain
+  | anchor(Noun)  // "is by the door", or "fits the door"
+  | held(Noun)    // "has a window"
+  | lack(Noun)    // "has no bolt"
+  | cut           // "There is no bolt", or "Remove the bolt"
+
+pub type Clause = statements(List<Statement>, Ending) | quiet(Bool)
 
 pub type Sentence =
   | clauses(List<Clause>)
@@ -81,6 +92,7 @@ type Parser {
   at: Size = 0,
   number: Number = :one,  // of the clause's verb, or of the subjects that it carries on with
   statements: List<Statement> = [],
+  ending: Ending = :plain,
   is_denying: Bool = false,  // while it reads the noun after "no"
   has_several_subjects: Bool = false,
   ends_with_a_list: Bool = false,
@@ -177,13 +189,15 @@ fn Parser.clause(edit self) -> Clause {
     for noun in @nouns().sorted_by(each => each.meaning is not :fitting(_)) {
       @state(noun, :absent)
     }
+
+    @ending = :cut
   } else if @accept_any(["there is", "add", "put"]) {
     @items(none)
   } else {
     @predicates(@nouns())
   }
 
-  :statements(copy @statements)
+  :statements(copy @statements, copy @ending)
 }
 
 // Reads the rest of a clause, after its subjects.
@@ -194,35 +208,43 @@ fn Parser.predicates(edit self, subjects: [Noun]) {
   @ends_with_a_list = is_a_list and @at == @words.size
   for subject in subjects {
     @at = start
-    if @accept("is") {
-      facts = @descriptions()
-      if facts.is_empty() { fail @lost() }
-      for fact in facts { @state(subject, fact) }
-    } else if @accept("has") {
+    if @accept("has") {
       @state(subject, :exists)  // It's looked up first, so that "which" means what it has.
       @items(subject)
-    } else if @accept("fits") {
-      does_fit = not @accept("not")
-      @state(subject, :fits(@noun(), does_fit))
-    } else if @accept("needs") {
-      does_need = not @accept("not")
-      if not @accept("a key") { fail @lost() }
-      @state(subject, :quality(:feature(:deadlock), does_need))
-    } else if @accept("opens") {
-      if @peek(1) is "inwards" | "outwards" {
-        @state(subject, :quality(:feature(:inward), @peek(1) == "inwards"))
-        @at += 1
-      } else {
-        @state(subject, :fits(@noun(), true))
-      }
-    } else if subject.meaning == :thing(:scenery) or is_a_deed(subject) or is_an_order(subject) {
-      // With no verb, unknown words are likelier to be "the dog barks" than the name of a thing.
-      fail no_verb()
     } else {
-      for fact in @descriptions() { @state(subject, fact) }
+      facts = @facts_about(subject)
+      if anchor_in(facts) is some(anchor) { @ending = :anchor(anchor) }
+      for fact in facts { @state(subject, fact) }
     }
 
     @state(subject, :exists)
+  }
+}
+
+// Reads any verb but "has", and what follows it.
+fn Parser.facts_about(edit self, subject: Noun) -> List<Fact> {
+  if @accept("is") {
+    facts = @descriptions()
+    if facts.is_empty() { fail @lost() }
+    facts
+  } else if @accept("fits") {
+    does_fit = not @accept("not")
+    [:fits(@noun(), does_fit)]
+  } else if @accept("needs") {
+    does_need = not @accept("not")
+    if not @accept("a key") { fail @lost() }
+    [:quality(:feature(:deadlock), does_need)]
+  } else if @accept("opens inwards") {
+    [:quality(:feature(:inward), true)]
+  } else if @accept("opens outwards") {
+    [:quality(:feature(:inward), false)]
+  } else if @accept("opens") {
+    [:fits(@noun(), true)]
+  } else if subject.meaning == :thing(:scenery) or is_a_deed(subject) or is_an_order(subject) {
+    // With no verb, unknown words are likelier to be "the dog barks" than the name of a thing.
+    fail no_verb()
+  } else {
+    @descriptions()
   }
 }
 
@@ -263,6 +285,7 @@ fn Parser.items(edit self, owner: Noun?) {
   }
 
   lists.share_places(edit items, sharing)
+  @ending = ending_of_list(items, has_owner: owner is not none)
   for item in items {
     for fact in item.facts { @state(item.noun, fact) }
     if item.place() is some(place) {
@@ -273,6 +296,27 @@ fn Parser.items(edit self, owner: Noun?) {
       @state(item.noun, if owner is none { :exists } else { :held })
     }
   }
+}
+
+fn ending_of_list(items: [Item], has_owner: Bool) -> Ending {
+  last = items[items.size - 1]
+  if last.is_denied() {
+    return if has_owner { :lack(last.noun) } else { :cut }
+  }
+
+  if anchor_in(last.facts) is some(anchor) { return :anchor(anchor) }
+  if has_owner { return :held(last.noun) }
+
+  // She reads "there is no bolt and a door" as she does "the door has no bolt".
+  if items is [.., denied, _] and denied.is_denied() and last.facts.is_empty() {
+    if denied.noun.meaning is :fitting(_) { return :lack(denied.noun) }
+  }
+
+  :plain
+}
+
+fn anchor_in(facts: [Fact]) -> Noun? {
+  if facts.last() is some(:placed_at(_, anchor) | :fits(anchor, _)) { copy anchor } else { none }
 }
 
 fn Parser.item(edit self, owner: Noun?) -> Item {

@@ -6,7 +6,7 @@ fn gist(sentence: Str) -> Text {
   var parts = List<Text>()
   :clauses(clauses) = parse(sentence, Room {}) else return "call"
   for clause in clauses {
-    :statements(statements) = clause else return "{clause}"
+    :statements(statements, _) = clause else return "{clause}"
     for statement in statements {
       fact = match statement.fact {
         :exists | :held => continue
@@ -41,6 +41,31 @@ test "a sentence can have several clauses" {
 test "within a list, 'it' is the thing before" {
   expect gist("There is a table and a key on it") == "key: on table"
   expect gist("The table has a key on it and an owl under it") == "key: on table; owl: under table"
+}
+
+fn ending_of(sentence: Str) -> Text {
+  :clauses([.., :statements(_, ending)]) = parse(sentence, Room {}) else panic("it had no clause")
+  match ending {
+    :plain => "plain"
+    :cut => "cut"
+    :anchor(noun) => "anchor {noun.head}"
+    :held(noun) => "held {noun.head}"
+    :lack(noun) => "lack {noun.head}"
+  }
+}
+
+test ending_of {
+  "The door is locked"                    => "plain"
+  "There is a key on the table and a pin" => "plain"
+  "The key and the pin are by the door"   => "anchor door"
+  "The key fits the door"                 => "anchor door"
+  "The room has a key on the table"       => "anchor table"
+  "The door has no bolt and a window"     => "held window"
+  "The door has a window and no bolt"     => "lack bolt"
+  "There is no bolt and a door"           => "lack bolt"
+  "There is no key and a door"            => "plain"
+  "There is a door and no bolt"           => "cut"
+  "Remove the key"                        => "cut"
 }
 
 test "the other verbs" {

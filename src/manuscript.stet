@@ -2,7 +2,7 @@
 part denials, fittings, nouns, renaming
 
 import ./furnish
-import ./grammar { Clause, Fact, Noun, Statement, no_referent }
+import ./grammar { Clause, Ending, Fact, Noun, Statement, no_referent }
 import ./plurals { Plurals }
 import ./room {
   Feature, Id, Kind, Place, Relation, Renaming, Room, Thing, has_distinct_names, main_word,
@@ -49,46 +49,44 @@ pub fn Manuscript.write(edit self, sentence: Str) {
 }
 
 fn Manuscript.apply_clauses(edit self, clauses: [Clause]) {
-  var previous = List<Statement>()
+  var previous = Ending.plain
   for clause in clauses {
     match clause {
       :quiet(is_quiet) => @room.is_quiet = is_quiet
-      :statements(statements) => {
+      :statements(statements, ending) => {
         if describes_what_is_denied(statements, previous) {
           fail no_referent(statements[0].subject.head)
         }
 
         // In "a door with a bolt and a window with a latch", the latch isn't the door's.
         if statements[0].subject.pronoun() == :holder
-            and previous is [.., Statement { subject, fact: :held }, _]
-            and subject.is_exit() {
+            and previous is :held(noun)
+            and noun.is_exit() {
           @topic = copy @latest
         }
 
-        @apply_clause(statements)
-        previous = statements
+        @apply_clause(statements, ending)
+        previous = ending
       }
     }
   }
 }
 
 // "There is no lock that needs a key" would cut the lock, and then describe something else. But in
-// "a door with no bolt, which is locked", the last statement is of the door, and so is "which".
-fn describes_what_is_denied(clause: [Statement], previous: [Statement]) -> Bool {
+// "a door with no bolt, which is locked", "which" is the door.
+fn describes_what_is_denied(clause: [Statement], previous: Ending) -> Bool {
   some(:relative | :holder) = clause[0].subject.pronoun() else return false
   match previous {
-    [.., Statement { fact: :absent | :denied, .. }] => true
-    [.., Statement { subject: Noun { meaning: :fitting(fitting), .. }, fact: :denied }, _] =>
-      clause.any(each => {
-        each.subject.pronoun() != :relative
-          or (each.fact is :quality(quality, _) and describes(quality, fitting))
-      })
-    [.., Statement { subject: Noun { owner: [_], .. }, fact: :denied }, _] => true
-    else => false
+    :lack(Noun { meaning: :fitting(fitting), .. }) => clause.any(each => {
+      each.subject.pronoun() != :relative
+        or (each.fact is :quality(quality, _) and describes(quality, fitting))
+    })
+    :lack(_) | :cut => true
+    :plain | :anchor(_) | :held(_) => false
   }
 }
 
-fn Manuscript.apply_clause(edit self, statements: [Statement]) {
+fn Manuscript.apply_clause(edit self, statements: [Statement], ending: Ending) {
   var known: Known = [], topic = copy @topic
   for statement in statements {
     if statement.fact is :denied and not @denial_cuts(statement.subject) {
@@ -131,12 +129,18 @@ fn Manuscript.apply_clause(edit self, statements: [Statement]) {
     }
   }
 
-  @note_referents(statements, known, topic)
+  @note_referents(statements, ending, known, topic)
 }
 
 // What each pronoun means after a clause. The topic is what its last statement was about.
-fn Manuscript.note_referents(edit self, statements: [Statement], known: Known, topic: [Subject]) {
-  @plurals.follow(@room, statements, known)
+fn Manuscript.note_referents(
+  edit self,
+  statements: [Statement],
+  ending: Ending,
+  known: Known,
+  topic: [Subject],
+) {
+  @plurals.follow(@room, statements, ending, known)
   if statements[0].subject.is_they() and topic is [.., last] {
     // "It" is still the last of the list.
     if not @topic.has(last) { @topic = [last] }

@@ -1,5 +1,5 @@
 // Keeps track of the things that a plural pronoun would mean.
-import ./grammar { Fact, Noun, Statement }
+import ./grammar { Ending, Fact, Noun, Statement }
 import ./manuscript { Known, Subject }
 import ./room { Room }
 
@@ -16,7 +16,13 @@ pub fn Plurals.of(room: Room, noun: Noun, subjects: [Subject]) -> Plurals {
 }
 
 // Takes in a clause, given what its nouns were found to mean.
-pub fn Plurals.follow(edit self, room: Room, statements: [Statement], known: Known) {
+pub fn Plurals.follow(
+  edit self,
+  room: Room,
+  statements: [Statement],
+  ending: Ending,
+  known: Known,
+) {
   // A clause that only cuts or denies speaks of nothing new.
   if not statements.any(each => each.fact is :exists) { return }
 
@@ -38,7 +44,8 @@ pub fn Plurals.follow(edit self, room: Room, statements: [Statement], known: Kno
   }
 
   // "Which" takes the nearest, as in "behind the curtains, which are...".
-  several_anchors = if_several(room, last_anchor(statements, known))
+  anchors = known.filter(((noun, _)) => ending is :anchor(anchor) and noun == anchor)
+  several_anchors = if_several(room, anchors)
   @which = [several_anchors, several_held, @they].first_where(each => not each.is_empty()) else []
 }
 
@@ -50,16 +57,6 @@ fn found(statements: [Statement], fact: Fact, known: Known) -> Known {
   }
 
   all
-}
-
-// The noun that the clause ends with, if it's not one of those that the clause is about.
-fn last_anchor(statements: [Statement], known: Known) -> Known {
-  match statements {
-    [.., Statement { fact: :placed_at(_, anchor) | :fits(anchor, _), .. }, _]
-      | [.., Statement { fact: :placed_at(_, anchor), .. }, Statement { fact: :held, .. }, _] =>
-        known.filter(((noun, _)) => noun == anchor)
-    else => []
-  }
 }
 
 fn merged(nouns: [(Noun, List<Subject>)]) -> List<Subject> {

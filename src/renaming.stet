@@ -57,8 +57,7 @@ fn Manuscript.check_answers_to_its_name(self, id: Id) {
       fail grammar.unusable_name()
     }
 
-    :clauses([:statements([Statement { fact: :placed_at(_, noun), .. }, _])]) =
-      parsed else fail grammar.unusable_name()
+    :clauses([:statements(_, :anchor(noun))]) = parsed else fail grammar.unusable_name()
     if noun.meaning != :thing(thing.kind) or name_of(noun, thing.kind) != thing.name {
       fail grammar.unusable_name()
     }
