@@ -2,6 +2,19 @@
 // described.
 part of manuscript
 
+fn Manuscript.deny(edit self, noun: Noun, edit known: Known) {
+  if not @denial_cuts(noun) {
+    subjects = @deny_descriptions(noun, edit known)
+    @referents.note_denial(@room, noun, subjects)
+    return
+  }
+
+  // "There is no keyhole in the door" has to be remembered, even if the door is new.
+  if @is_keyhole_of_a_new_exit(noun) { _ = @resolve(noun.owner[0], edit known) }
+
+  @remove(@cut_by_denial(noun), edit known)
+}
+
 // Whether "there is no ..." cuts something, and doesn't just deny how it's described.
 fn Manuscript.denial_cuts(self, noun: Noun) -> Bool {
   if noun.meaning is :fitting(_) {
@@ -41,7 +54,7 @@ fn Manuscript.cut_by_denial(self, denied: Noun) -> Noun {
   noun
 }
 
-fn Manuscript.remove(edit self, noun: Noun) {
+fn Manuscript.remove(edit self, noun: Noun, edit known: Known) {
   var removed = List<Id>()
   for subject in @cut_with(noun) {
     if subject is :fitting(exit, fitting) {
@@ -58,11 +71,9 @@ fn Manuscript.remove(edit self, noun: Noun) {
     furnish.remove(edit @room, id)
   }
 
-  if not removed.is_empty() {
-    @topic.clear()
-    @latest.clear()
-    @plurals = Plurals {}
-  }
+  // Removing a thing renumbers the others.
+  known.retain(((each, _)) => each.meaning is :thing(_) and removed.is_empty())
+  @referents.note_cut(has_cut_a_thing: not removed.is_empty())
 }
 
 // She assumes that a lock takes a key from outside, so a keyhole can be cut that was never
@@ -123,6 +134,20 @@ fn Manuscript.is_there(self, subject: Subject) -> Bool {
     :fitting(exit, fitting) => @room.things[exit].has(fitting)
     :puddle => @room.puddle is not none
     :thing(_) | :thief | :room => true
+  }
+}
+
+// "There is no lock that needs a key" would cut the lock, and then describe something else. But in
+// "a door with no bolt, which is locked", "which" is the door.
+fn describes_what_is_denied(clause: [Statement], previous: Ending) -> Bool {
+  some(:relative | :holder) = clause[0].subject.pronoun() else return false
+  match previous {
+    :lack(Noun { meaning: :fitting(fitting), .. }) => clause.any(each => {
+      each.subject.pronoun() != :relative
+        or (each.fact is :quality(quality, _) and describes(quality, fitting))
+    })
+    :lack(_) | :cut => true
+    :plain | :anchor(_) | :held(_) => false
   }
 }
 

@@ -40,20 +40,20 @@ fn Manuscript.resolve_fittings(
 fn Manuscript.owners(self, noun: Noun, fitting: Feature) -> List<Id> {
   @check_names_no_owner(noun)
   if noun.says_its() {
-    if @topic is [subject] and @hinged(subject) is some(id) { return [id] }
+    if @exit_just_spoken_of() is some(id) { return [id] }
     @check_single(noun, @room.ids_where(thing => thing.has_hinges()))
   }
 
   exits = @room.ids_where(thing => thing.has(fitting))
   if noun.article == :every { return exits }
-  if @topic is [:thing(id) | :fitting(id, _)] and exits.has(id) { return [id] }
+  if @referents.topic() is some(:thing(id) | :fitting(id, _)) and exits.has(id) { return [id] }
   @check_single(noun, exits)
   exits
 }
 
 // A new fitting goes on the exit that was just spoken of, or else on the only door.
 fn Manuscript.likely_owner(self, noun: Noun) -> Id {
-  if @topic is [subject] and @hinged(subject) is some(id) { return id }
+  if @exit_just_spoken_of() is some(id) { return id }
   [door] = @room.ids_where(thing => thing.kind == :door)
     else fail Objection { message: "Tell me which door or window has the {noun.head}." }
   door
@@ -75,8 +75,7 @@ fn Manuscript.with_lock_found(self, statement: Statement) -> Fact {
       and lock.meaning is :fitting(_)
       and lock.owner.is_empty()
       and (key.pronoun() == :relative or key.says_its())
-      and @topic is [subject]
-      and @hinged(subject) is not none {
+      and @exit_just_spoken_of() is not none {
     return :placed_at(relation, Noun { ..lock, owner: [grammar.pronoun("it", :personal, :one)] })
   }
 
@@ -109,6 +108,8 @@ fn Manuscript.is_named_for_another(self, key: Id, exit: Id) -> Bool {
 fn name_the_exit(fitting: Noun) -> Objection {
   Objection { message: "Put it as \"the {fitting.head} of the door\", please." }
 }
+
+fn Manuscript.exit_just_spoken_of(self) -> Id? { @hinged(try @referents.topic()) }
 
 // The door or window that a subject is, or is a fitting of.
 fn Manuscript.hinged(self, subject: Subject) -> Id? {

@@ -3,7 +3,7 @@ part denials, fittings, nouns, renaming
 
 import ./furnish
 import ./grammar { Clause, Ending, Fact, Noun, Statement, no_referent }
-import ./plurals { Plurals }
+import ./referents { Referents }
 import ./room {
   Feature, Id, Kind, Place, Relation, Renaming, Room, Thing, has_distinct_names, main_word,
 }
@@ -14,9 +14,7 @@ pub type Subject = thing(Id) | fitting(Id, Feature) | puddle | thief | room
 pub type Manuscript {
   pub readonly room: Room = Room {},
   pub readonly renamings: List<Renaming> = [],  // all that there have been, in order
-  topic: List<Subject> = [],                    // what "it" means
-  latest: List<Subject> = [],                   // what "which" means
-  plurals: Plurals = Plurals {},
+  referents: Referents = Referents.new(),
   placed: Set<Text> = Set(),  // the things that were given a place, if only "on the floor"
 }
   // No two things ever share a name.
@@ -54,107 +52,42 @@ fn Manuscript.apply_clauses(edit self, clauses: [Clause]) {
     match clause {
       :quiet(is_quiet) => @room.is_quiet = is_quiet
       :statements(statements, ending) => {
-        if describes_what_is_denied(statements, previous) {
-          fail no_referent(statements[0].subject.head)
-        }
-
-        // In "a door with a bolt and a window with a latch", the latch isn't the door's.
-        if statements[0].subject.pronoun() == :holder
-            and previous is :held(noun)
-            and noun.is_exit() {
-          @topic = copy @latest
-        }
-
-        @apply_clause(statements, ending)
+        @apply_clause(statements, ending, previous)
         previous = ending
       }
     }
   }
 }
 
-// "There is no lock that needs a key" would cut the lock, and then describe something else. But in
-// "a door with no bolt, which is locked", "which" is the door.
-fn describes_what_is_denied(clause: [Statement], previous: Ending) -> Bool {
-  some(:relative | :holder) = clause[0].subject.pronoun() else return false
-  match previous {
-    :lack(Noun { meaning: :fitting(fitting), .. }) => clause.any(each => {
-      each.subject.pronoun() != :relative
-        or (each.fact is :quality(quality, _) and describes(quality, fitting))
-    })
-    :lack(_) | :cut => true
-    :plain | :anchor(_) | :held(_) => false
-  }
-}
+fn Manuscript.apply_clause(edit self, statements: [Statement], ending: Ending, previous: Ending) {
+  subject = statements[0].subject
+  if describes_what_is_denied(statements, previous) { fail no_referent(subject.head) }
 
-fn Manuscript.apply_clause(edit self, statements: [Statement], ending: Ending) {
-  var known: Known = [], topic = copy @topic
+  @referents.begin_clause(subject, previous)
+  var known: Known = []
   for statement in statements {
-    if statement.fact is :denied and not @denial_cuts(statement.subject) {
-      subjects = @deny_descriptions(statement.subject, edit known)
-      if subjects is [:thing(_), ..] {
-        topic = subjects
-        @plurals = Plurals.of(@room, statement.subject, subjects)
-      }
-
-      continue
-    }
-
-    if statement.fact is :absent | :denied {
-      noun = statement.subject
-
-      // "There is no keyhole in the door" has to be remembered, even if the door is new.
-      if statement.fact is :denied and @is_keyhole_of_a_new_exit(noun) {
-        _ = @resolve(noun.owner[0], edit known)
-      }
-
-      count = @room.things.size
-      @remove(if statement.fact is :denied { @cut_by_denial(noun) } else { noun })
-
-      // Removing a thing renumbers the others.
-      known.retain(((each, _)) => each.meaning is :thing(_) and @room.things.size == count)
-      topic = copy @topic
-      continue
-    }
-
-    topic = @resolve(statement.subject, edit known)
-    fact = @with_lock_found(statement)
-    for subject in topic {
-      was = @place_of(subject)
-      had_a_place = was != :floor or (subject is :thing(id) and @placed.has(@room.things[id].name))
-      @apply(subject, fact, edit known)
-      is_indefinite = statement.subject.article is :a | :several(_)
-      if is_indefinite and had_a_place and was != @place_of(subject) {
-        fail may_be_another(statement.subject)
-      }
+    match statement.fact {
+      :absent => @remove(statement.subject, edit known)
+      :denied => @deny(statement.subject, edit known)
+      else => @affirm(statement, edit known)
     }
   }
 
-  @note_referents(statements, ending, known, topic)
+  @referents.end_clause(@room, statements, ending, known)
 }
 
-// What each pronoun means after a clause. The topic is what its last statement was about.
-fn Manuscript.note_referents(
-  edit self,
-  statements: [Statement],
-  ending: Ending,
-  known: Known,
-  topic: [Subject],
-) {
-  @plurals.follow(@room, statements, ending, known)
-  if statements[0].subject.is_they() and topic is [.., last] {
-    // "It" is still the last of the list.
-    if not @topic.has(last) { @topic = [last] }
-  } else {
-    @topic = topic
-  }
-
-  // In "the door and the window have a bolt, which is brass", both bolts are.
-  has_several_holders = statements.any(each => each.fact is :held)
-    and statements.any(each => each.fact is :exists and each.subject != statements[0].subject)
-  if @latest is [.., :fitting(_, fitting)] and has_several_holders {
-    @latest = known.flat_map(
-      ((_, subjects)) => subjects.filter(each => each is :fitting(_, other) and other == fitting)
-    )
+fn Manuscript.affirm(edit self, statement: Statement, edit known: Known) {
+  subjects = @resolve(statement.subject, edit known)
+  @referents.note_subject(subjects)
+  fact = @with_lock_found(statement)
+  for subject in subjects {
+    was = @place_of(subject)
+    had_a_place = was != :floor or (subject is :thing(id) and @placed.has(@room.things[id].name))
+    @apply(subject, fact, edit known)
+    is_indefinite = statement.subject.article is :a | :several(_)
+    if is_indefinite and had_a_place and was != @place_of(subject) {
+      fail may_be_another(statement.subject)
+    }
   }
 }
 

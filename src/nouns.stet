@@ -8,17 +8,7 @@ fn Manuscript.mentioned(self, noun: Noun) -> List<Subject> {
     :thief => [:thief]
     :puddle => [:puddle]
     :room => [:room]
-    :pronoun(kind, is_plural) => {
-      subjects = match (kind == :relative, is_plural) {
-        (true, true) => @plurals.which
-        (true, false) => @latest
-        (false, true) => @plurals.they
-        (false, false) => @topic
-      }
-
-      if subjects.is_empty() { fail no_referent(noun.head) }
-      copy subjects
-    }
+    :pronoun(_, _) => @referents.meant_by(noun)
     :fitting(fitting) => {
       exits = if noun.owner is [owner] {
         @mentioned(owner).map(each => id_of(each))
@@ -102,7 +92,7 @@ fn Manuscript.resolve(edit self, noun: Noun, edit known: Known) -> List<Subject>
     }
   }
 
-  @latest = subjects
+  @referents.note_noun(subjects)
   known.push((noun, subjects))
   subjects
 }

@@ -10,9 +10,7 @@ fn Manuscript.rename(edit self, noun: Noun, new_name: Noun) {
     fail Objection { message: "Keep \"{main_word(was)}\" as the main word, please." }
   }
 
-  @topic = [:thing(id)]
-  @latest = [:thing(id)]
-  @plurals = Plurals.of(@room, new_name, @topic)
+  @referents = Referents.of(@room, new_name, [:thing(id)])
   if name == was { return }
 
   furnish.rename(edit @room, id, name)

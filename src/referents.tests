@@ -115,6 +115,23 @@ test "other ways to speak of several things at once" {
   expect scene(text) == scene(understood_as)
 }
 
+test "'it' is a clause's subject, and 'which' is its last noun" {
+  (text, understood_as) = each(
+    ("The key is on the box. It is outside", "There is a key outside and a box"),
+    ("The key is on the box, which is locked", "The key is on the box. The box is locked"),
+    ("The door has a bolt. It is locked", "The door is locked and has a bolt"),
+    (
+      "There is a door. The window has no bolt. It is locked",
+      "There is a door and a locked window",
+    ),
+    (
+      "There is a door and a window. Remove the bolt. It is open",
+      "There is a door and an open window",
+    ),
+  )
+  expect scene(text) == scene(understood_as)
+}
+
 test "one thing can be 'they' if it's plural, and 'it' is still the last of a list" {
   (text, understood_as) = each(
     ("There are tweezers. They are outside", "The tweezers are outside"),
