@@ -13,7 +13,7 @@ const unspoken = "_"
 fn split_clauses(sentence: [Text], room: Room) -> List<Part> {
   var parts = List<Part>(), part = Part { words: [] }, number = Number.one
   for word in sentence {
-    if words.number_marked_by(word) is some(marked) {
+    if wording.number_marked_by(word) is some(marked) {
       number = copy marked
       continue
     }

@@ -3,7 +3,7 @@ part of grammar
 
 // The sentence's words, without the commas that are inside a name, as in "an old, rusty key".
 fn standard_words(sentence: Str, room: Room, keeps_only: Bool = false) -> List<Text> {
-  var all = words.split(sentence, room, keeps_only)
+  var all = wording.split(sentence, room, keeps_only)
 
   // In "an old, bent, rusty key", the name after the first comma is only whole without the second.
   for at in reverse 0..all.size {
@@ -12,7 +12,7 @@ fn standard_words(sentence: Str, room: Room, keeps_only: Bool = false) -> List<T
     }
   }
 
-  words.without_idle_hidden(all)
+  wording.without_idle_hidden(all)
 }
 
 // Whether the words end with the beginning of a name, such as "an old". "A key", "in the corner"
@@ -30,7 +30,7 @@ fn may_go_on(before: [Text]) -> Bool {
     word => words.is_verb(word) or words.is_article(word) or words.relation_of(word) is not none
   ) else return true
   before[lead] != "is"
-    or before[..lead].last_where(word => words.number_marked_by(word) is none) == "there"
+    or before[..lead].last_where(word => wording.number_marked_by(word) is none) == "there"
 }
 
 // Whether the words begin with a name of two or more, with no "a" or the like.
@@ -41,7 +41,7 @@ fn begins_with_a_long_name(after: [Text], room: Room) -> Bool {
   // A description can have "and" or "of" in it.
   end = after.find_where(word => words.ends_a_name(word) and word is not ("and" | "of"))
     else after.size
-  var parser = Parser { room, words: words.without_idle_hidden(after[..end]) }
+  var parser = Parser { room, words: wording.without_idle_hidden(after[..end]) }
   name = parser.name()
   name.size >= 2 and name.any(word => words.quality_of(word) is none)
 }

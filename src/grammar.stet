@@ -3,7 +3,8 @@ part clauses, commas, only
 
 import ./lists { Item, Sharing }
 import ./room { Place, Relation, Room, verb_for }
-import ./words { Meaning, Number, Objection, Pronoun, Quality }
+import ./wording { Number }
+import ./words { Meaning, Objection, Pronoun, Quality }
 
 // A plural with no number, as in "the doors", has `every`.
 pub type Article = the | a | another | several(Size) | every
@@ -433,7 +434,7 @@ fn Parser.description(edit self) -> Fact? {
 // "In the corner cupboard" isn't "in the corner", if the room has one.
 fn Parser.accept_place(edit self, place: Str) -> Bool {
   @is_next(place)
-    and not words.name_endings(place, @room).any(ending => @is_next("{place} {ending}"))
+    and not wording.name_endings(place, @room).any(ending => @is_next("{place} {ending}"))
     and @accept(place)
 }
 

@@ -28,7 +28,7 @@ fn limits_what_fits(sentence: Str, room: Room) -> Bool {
 // As "key that fits the door" does. After a comma, "which" limits nothing.
 fn goes_on_to_what_fits(rest: [Text]) -> Bool {
   at = rest.find_where(word => words.is_connective(word) or words.is_verb(word)) else return false
-  verb = if rest.get(at + 1) is some(mark) and words.number_marked_by(mark) is not none {
+  verb = if rest.get(at + 1) is some(mark) and wording.number_marked_by(mark) is not none {
     at + 2
   } else {
     at + 1

@@ -7,11 +7,11 @@ import ./interest { Trick }
 import ./letters
 import ./manuscript { Manuscript }
 import ./narrate
+import ./punctuation { sentence_ends }
 import ./referee { Escape }
 import ./rewrites
 import ./room { Renaming, Room }
 import ./search
-import ./words { sentence_ends }
 
 const page_width = 76
 
@@ -125,7 +125,7 @@ fn Session.write(edit self, line: Str) -> List<Text> {
 // Returns her objections to the sentences that she couldn't take.
 fn write_line(edit manuscript: Manuscript, line: Str) -> List<Text> {
   var objections = List<Text>()
-  for part in words.sentences(line) {
+  for part in punctuation.sentences(line) {
     sentence = part.trim_chars(padding)
     if sentence.is_empty() { continue }
     manuscript.write(sentence) catch objection {
@@ -201,7 +201,7 @@ fn Session.rewrite(edit self, request: [Str]) -> List<Text> {
 }
 
 fn Session.make_offer(edit self, preamble: Str, sentences: [Text]) -> List<Text> {
-  line = words.as_a_line(sentences)
+  line = punctuation.as_a_line(sentences)
   @offer = line
   notes(["{preamble}: \"{line}\""])
 }
