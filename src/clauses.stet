@@ -1,11 +1,12 @@
 // Finds where each clause of a sentence begins.
 part of grammar
 
-// The words of one clause, and the number of its verb.
-type Part { words: List<Text>, number: Number = :one }
-
-// Stands for the subject of the clause before. No writer can type it.
-const unspoken = "_"
+// The words of one clause.
+type Part {
+  words: List<Text>,
+  number: Number = :one,              // of its verb
+  is_subject_unspoken: Bool = false,  // It's that of the clause before.
+}
 
 // Each verb after the first begins a clause, at the "and" before its subjects. They may be
 // unspoken, as in "the door is shut and has a bolt". "With" begins a clause too, and is kept as its
@@ -32,12 +33,9 @@ fn split_clauses(sentence: [Text], room: Room) -> List<Part> {
         }
 
         var rest = part.words.split_off(at + 1)
-        is_relative = part.words[at] is "which" | "that"
-        if rest.is_empty() {
-          rest.push(if is_relative { "which" } else { unspoken })
-        }
-
-        parts.push(without_joint(replace(edit part, Part { words: rest })))
+        if rest.is_empty() and part.words[at] is "which" | "that" { rest.push("which") }
+        next = Part { is_subject_unspoken: rest.is_empty(), words: rest }
+        parts.push(without_joint(replace(edit part, next)))
       }
 
       part.number = replace(edit number, :one)
@@ -53,7 +51,7 @@ fn split_clauses(sentence: [Text], room: Room) -> List<Part> {
 fn awaits_a_verb(parts: [Part]) -> Bool {
   parts is [first, ..]
     and not first.words.any(word => words.is_verb(word))
-    and not parts.any(part => part.words.first() == unspoken)
+    and not parts.any(part => part.is_subject_unspoken)
 }
 
 // What comes before a noun in a list.
@@ -131,12 +129,10 @@ fn Parser.closing_nouns(edit self) -> List<Opening> {
 // A noun with nothing after it. The "bolted" of "locked and bolted" isn't one.
 fn Parser.bare_noun(edit self) -> Noun? {
   _ = @accept("only")
-  if @quality() is some((_, size)) and words.is_connective(@words.get(@at + size) else "and") {
-    return none
-  }
+  if @quality() is some((_, size)) and @is_a_break(@at + size) { return none }
 
   noun = @noun() catch _ { return none }
-  if words.is_connective(@words.get(@at) else "and") { noun } else { none }
+  if @is_a_break(@at) { noun } else { none }
 }
 
 fn without_joint(take part: Part) -> Part {

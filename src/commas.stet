@@ -36,7 +36,7 @@ fn may_go_on(before: [Text]) -> Bool {
 // Whether the words begin with a name of two or more, with no "a" or the like.
 fn begins_with_a_long_name(after: [Text], room: Room) -> Bool {
   first = after.first() else return false
-  if words.is_determiner(first) { return false }
+  if begins_another_noun(first) { return false }
 
   // A description can have "and" or "of" in it.
   end = after.find_where(word => words.ends_a_name(word) and word is not ("and" | "of"))
@@ -44,4 +44,13 @@ fn begins_with_a_long_name(after: [Text], room: Room) -> Bool {
   var parser = Parser { room, words: wording.without_idle_hidden(after[..end]) }
   name = parser.name()
   name.size >= 2 and name.any(word => words.quality_of(word) is none)
+}
+
+// In "a lamp, his old key" or "a lamp, two old keys", the name can't be going on.
+fn begins_another_noun(word: Str) -> Bool {
+  words.is_article(word)
+    or words.is_possessive(word)
+    or words.numbers.has(word)
+    or word.to_int() is not none
+    or word is "eleven" | "twelve" | "several" | "many" | "any" | "this" | "these" | "those"
 }

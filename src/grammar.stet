@@ -125,13 +125,11 @@ fn parse_clauses(sentence: [Text], room: Room) -> Sentence {
     }
 
     // "The door and the window were locked and had a bolt" is all about both.
-    if part.words.first() is some(first)
-        and (first == "with" or first == unspoken)
-        and previous.has_several_subjects {
+    if (part.words is ["with", ..] or part.is_subject_unspoken) and previous.has_several_subjects {
       parser.number = :several
     }
 
-    clauses.push(parser.clause())
+    clauses.push(parser.clause(part.is_subject_unspoken))
     if parser.at < parser.words.size { fail parser.lost() }
     previous = parser
   }
@@ -178,14 +176,16 @@ fn parse_call(sentence: [Text], room: Room) -> Sentence {
   :call(subject, name)
 }
 
-fn Parser.clause(edit self) -> Clause {
+fn Parser.clause(edit self, is_subject_unspoken: Bool) -> Clause {
   is_unheard = @accept("nobody heard")
   if is_unheard or @accept("somebody heard") {
     if not @accept_any(sounds) { fail @lost() }
     return :quiet(is_unheard)
   }
 
-  if @accept_any(["remove", "delete", "cut"]) {
+  if is_subject_unspoken {
+    @predicates([pronoun(if @number == :several { "they" } else { "it" }, :personal, @number)])
+  } else if @accept_any(["remove", "delete", "cut"]) {
     // A fitting can only be found while its exit is there.
     for noun in @nouns().sorted_by(each => each.meaning is not :fitting(_)) {
       @state(noun, :absent)
@@ -359,7 +359,7 @@ fn Parser.idle_ending(self) -> Size {
       else => return end - @at
     }
 
-    if words.is_connective(@words.get(at) else "and") { end = at }
+    if @is_a_break(at) { end = at }
   }
 }
 
@@ -475,17 +475,13 @@ fn Parser.nouns(edit self) -> List<Noun> {
 fn Parser.noun(edit self) -> Noun {
   if @at == 0 and @accept("which") { return pronoun("which", :relative, @number) }
   if @at == 0 and @accept("with") { return pronoun("with", :holder, @number) }
-  if @accept(unspoken) {
-    return pronoun(if @number == :several { "they" } else { "it" }, :personal, @number)
-  }
-
   @noun_after(@article())
 }
 
 fn Parser.noun_after(edit self, take article: Article) -> Noun {
   var qualifiers = @name(), suffix = ""
   var head = qualifiers.pop() else fail @lost()
-  if @peek(1) == "of" and not words.is_article(@words.get(@at + 1) else "the") {
+  if @words[@at..] is ["of", next, ..] and not words.is_article(next) {
     @at += 1
     var rest = @name()
     last = rest.pop() else fail @lost()
@@ -569,7 +565,7 @@ fn Parser.article(edit self) -> Article {
 
 fn Parser.name(edit self) -> List<Text> {
   var name = List<Text>()
-  while @words.get(@at) is some(word) and not words.ends_a_name(word) {
+  while @next_in_name() is some(word) {
     // In "a door locked and bolted", the name stops at the door.
     follows_a_noun = name.last() is some(last) and words.meaning_of(last) is not none
     is_adjective = @quality() is not none
@@ -601,7 +597,7 @@ fn Parser.adjectives(edit self) -> List<Text> {
     }
   }
 
-  if first_joint is some((at, count)) and words.ends_a_name(@words.get(@at) else "and") {
+  if first_joint is some((at, count)) and @next_in_name() is none {
     @at = at
     adjectives.truncate(count)
   }
@@ -615,6 +611,18 @@ fn Parser.state(edit self, take subject: Noun, take fact: Fact) {
 
 // The next few words, or as many as are left.
 fn Parser.peek(self, count: Size) -> Text { @words[@at..].first_items(count).join(" ") }
+
+// The next word, if there's one and it could be part of a name.
+fn Parser.next_in_name(self) -> Text? {
+  word = try @words.get(@at)
+  if words.ends_a_name(word) { none } else { copy word }
+}
+
+// Whether a connective is there, or the words have run out.
+fn Parser.is_a_break(self, at: Size) -> Bool {
+  word = @words.get(at) else return true
+  words.is_connective(word)
+}
 
 fn Parser.is_next(self, phrase: Str) -> Bool { @peek(phrase.count(" ") + 1) == phrase }
 

@@ -11,7 +11,7 @@ fn limits_what_fits(sentence: Str, room: Room) -> Bool {
     rest = all[at + 1..]
     if word == "only" {
       if goes_on_to_what_fits(rest) { return true }
-      if kept.last() is some(last) and words.is_definite(last) { continue }
+      if kept.last() is some(last) and singles_out(last) { continue }
     }
 
     kept.push(if means_fits(all[at..]) { "fits" } else { word })
@@ -23,6 +23,11 @@ fn limits_what_fits(sentence: Str, room: Room) -> Bool {
     has_verb = clause.any(word => words.is_verb(word))
     clause.has("only") and if has_verb { clause.has("fits") } else { kept.has("fits") }
   })
+}
+
+// After such a word, "only" just says that there's one.
+fn singles_out(word: Str) -> Bool {
+  word == "the" or words.is_possessive(word) or word.ends_with("'s")
 }
 
 // As "key that fits the door" does. After a comma, "which" limits nothing.

@@ -136,20 +136,11 @@ pub fn is_measure(word: Str) -> Bool {
 
 pub fn is_connective(word: Str) -> Bool { word is "and" | "but" | "," | "which" | "that" }
 
+// An article goes before a name, and is never part of one.
 pub fn is_article(word: Str) -> Bool { word is "the" | "a" | "some" | "no" | "another" | "every" }
 
-pub fn is_definite(word: Str) -> Bool {
-  word is "the" | "his" | "her" | "its" | "their" | "my" or word.ends_with("'s")
-}
-
-// Such a word begins a noun of its own.
-pub fn is_determiner(word: Str) -> Bool {
-  is_article(word)
-    or numbers.has(word)
-    or word.to_int() is not none
-    or word is "eleven" | "twelve" | "several" | "many" | "any" | "this" | "these" | "those"
-    or word is "his" | "her" | "its" | "their" | "my"
-}
+// A possessive is read as part of the name.
+pub fn is_possessive(word: Str) -> Bool { word is "his" | "her" | "its" | "their" | "my" }
 
 // This includes such words as "nobody's" and "good-for-nothing".
 pub fn means_nothing(word: Str) -> Bool {
