@@ -3,7 +3,7 @@ part of grammar
 
 // The words of one clause.
 type Part {
-  words: List<Text>,
+  words: List<Word>,
   number: Number = :one,              // of its verb
   is_subject_unspoken: Bool = false,  // It's that of the clause before.
 }
@@ -11,20 +11,16 @@ type Part {
 // Each verb after the first begins a clause, at the "and" before its subjects. They may be
 // unspoken, as in "the door is shut and has a bolt". "With" begins a clause too, and is kept as its
 // subject, since "no door with a gap" isn't "no door and has a gap".
-fn split_clauses(sentence: [Text], room: Room) -> List<Part> {
+fn split_clauses(sentence: [Word], room: Room) -> List<Part> {
   var parts = List<Part>(), part = Part { words: [] }, number = Number.one
   for word in sentence {
-    if wording.number_marked_by(word) is some(marked) {
-      number = copy marked
+    if word.number != :one { number = word.number }
+    if word.text == "with" {
+      parts.push(without_joint(replace(edit part, Part { words: [word, Word { text: "has" }] })))
       continue
     }
 
-    if word == "with" {
-      parts.push(without_joint(replace(edit part, Part { words: ["with", "has"] })))
-      continue
-    }
-
-    if words.is_verb(word) {
+    if word.is_verb() {
       if end_of_clause(part.words, number, room) is some(at) {
         // In "the door with a bolt and the windows are locked", the door is waiting for that verb.
         has_own_subject = at < part.words.size - 1
@@ -33,7 +29,10 @@ fn split_clauses(sentence: [Text], room: Room) -> List<Part> {
         }
 
         var rest = part.words.split_off(at + 1)
-        if rest.is_empty() and part.words[at] is "which" | "that" { rest.push("which") }
+        if rest.is_empty() and part.words[at].text is "which" | "that" {
+          rest.push(Word { text: "which" })
+        }
+
         next = Part { is_subject_unspoken: rest.is_empty(), words: rest }
         parts.push(without_joint(replace(edit part, next)))
       }
@@ -41,7 +40,7 @@ fn split_clauses(sentence: [Text], room: Room) -> List<Part> {
       part.number = replace(edit number, :one)
     }
 
-    part.words.push(word)
+    part.words.push(Word { text: word.text })  // The number is now the clause's.
   }
 
   parts.push(part)
@@ -50,7 +49,7 @@ fn split_clauses(sentence: [Text], room: Room) -> List<Part> {
 
 fn awaits_a_verb(parts: [Part]) -> Bool {
   parts is [first, ..]
-    and not first.words.any(word => words.is_verb(word))
+    and not first.words.any(word => word.is_verb())
     and not parts.any(part => part.is_subject_unspoken)
 }
 
@@ -64,16 +63,19 @@ type Joint =
 type Opening { at: Size, joint: Joint, noun: Noun }
 
 // Which of these words ends their clause, given the number of the verb that comes after them.
-fn end_of_clause(clause: [Text], number: Number, room: Room) -> Size? {
-  last_joint = try clause.find_last_where(word => words.is_connective(word))
+fn end_of_clause(clause: [Word], number: Number, room: Room) -> Size? {
+  last_joint = try clause.find_last_where(word => word.is_connective())
   if last_joint == clause.size - 1 { return last_joint }
 
-  verb = try clause[..last_joint].find_last_where(word => words.is_verb(word))
+  verb = try clause[..last_joint].find_last_where(word => word.is_verb())
   var parser = Parser { room, words: copy clause, at: verb }
   openings = parser.closing_nouns()
   last = openings.last() else return last_joint
-  joints = clause[verb..].chunks_by(word => words.is_connective(word)).size / 2
-  if last.noun.is_they() or (joints == 1 and clause[0] is not ("which" | "with")) { return last.at }
+  joints = clause[verb..].chunks_by(word => word.is_connective()).size / 2
+  if last.noun.is_they() or (joints == 1 and clause[0].text is not ("which" | "with")) {
+    return last.at
+  }
+
   if number == :one {
     // In "a key, and the string and the pin is outside", the comma says one thing and "is" another.
     if last.joint == :plain and openings.any(each => each.joint == :strong) {
@@ -98,7 +100,7 @@ fn end_of_clause(clause: [Text], number: Number, room: Room) -> Size? {
 // Reads on to the end, and returns the list of bare nouns that it ends with.
 fn Parser.closing_nouns(edit self) -> List<Opening> {
   var openings = List<Opening>(), follows_a_comma = false
-  while @words[@at..].find_where(word => words.is_connective(word)) is some(offset) {
+  while @words[@at..].find_where(word => word.is_connective()) is some(offset) {
     start = @at + offset
     @at = start
     if not @accept_connectives() {
@@ -107,13 +109,14 @@ fn Parser.closing_nouns(edit self) -> List<Opening> {
       continue
     }
 
-    joint: Joint = match @words[start..@at] {
-      [","] | ["and"] => :plain
-      [",", "and"] if follows_a_comma => :serial
+    connectives = spelled(@words[start..@at])
+    joint: Joint = match connectives {
+      "," | "and" => :plain
+      ", and" if follows_a_comma => :serial
       else => :strong
     }
 
-    follows_a_comma = @words[start..@at] is [","]
+    follows_a_comma = connectives == ","
     at = @at - 1
     if @bare_noun() is some(noun) {
       openings.push(Opening { at, joint, noun })
@@ -136,6 +139,6 @@ fn Parser.bare_noun(edit self) -> Noun? {
 }
 
 fn without_joint(take part: Part) -> Part {
-  while part.words.last() is some(last) and words.is_connective(last) { _ = part.words.pop() }
+  while part.words.last() is some(last) and last.is_connective() { _ = part.words.pop() }
   part
 }

@@ -2,12 +2,14 @@
 part of grammar
 
 // The sentence's words, without the commas that are inside a name, as in "an old, rusty key".
-fn standard_words(sentence: Str, room: Room, keeps_only: Bool = false) -> List<Text> {
+fn standard_words(sentence: Str, room: Room, keeps_only: Bool = false) -> List<Word> {
   var all = wording.split(sentence, room, keeps_only)
 
   // In "an old, bent, rusty key", the name after the first comma is only whole without the second.
   for at in reverse 0..all.size {
-    if all[at] == "," and begins_with_a_long_name(all[at + 1..], room) and may_go_on(all[..at]) {
+    if all[at].text == ","
+        and begins_with_a_long_name(all[at + 1..], room)
+        and may_go_on(all[..at]) {
       _ = all.remove(at)
     }
   }
@@ -17,29 +19,33 @@ fn standard_words(sentence: Str, room: Room, keeps_only: Bool = false) -> List<T
 
 // Whether the words end with the beginning of a name, such as "an old". "A key", "in the corner"
 // and "the door is locked" are all complete.
-fn may_go_on(before: [Text]) -> Bool {
+fn may_go_on(before: [Word]) -> Bool {
   last = before.last() else return false
-  if words.ends_a_name(last) or last is "missing" | "inwards" | "outwards" { return false }
-  if before is [.., "in", "the", "corner" | "middle"] | [.., "on", "the", "floor"] { return false }
+  if last.ends_a_name() or last.text is "missing" | "inwards" | "outwards" { return false }
+  if spelled(before.last_items(3)) is "in the corner" | "in the middle" | "on the floor" {
+    return false
+  }
 
-  main = before.last_where(word => word != "hidden" and words.quality_of(word) is none) else last
-  if words.meaning_of(main) is not none or singular(main) is not none { return false }
+  main = before.last_where(word => word.text != "hidden" and words.quality_of(word.text) is none)
+    else last
+  if words.meaning_of(main.text) is not none or singular(main.text) is not none { return false }
 
   // After "is", only an article or a place begins a name.
   lead = before.find_last_where(
-    word => words.is_verb(word) or words.is_article(word) or words.relation_of(word) is not none
+    word => word.is_verb()
+      or words.is_article(word.text)
+      or words.relation_of(word.text) is not none
   ) else return true
-  before[lead] != "is"
-    or before[..lead].last_where(word => wording.number_marked_by(word) is none) == "there"
+  before[lead].text != "is" or before[..lead].last()?.text == "there"
 }
 
 // Whether the words begin with a name of two or more, with no "a" or the like.
-fn begins_with_a_long_name(after: [Text], room: Room) -> Bool {
+fn begins_with_a_long_name(after: [Word], room: Room) -> Bool {
   first = after.first() else return false
-  if begins_another_noun(first) { return false }
+  if begins_another_noun(first.text) { return false }
 
   // A description can have "and" or "of" in it.
-  end = after.find_where(word => words.ends_a_name(word) and word is not ("and" | "of"))
+  end = after.find_where(word => word.ends_a_name() and word.text is not ("and" | "of"))
     else after.size
   var parser = Parser { room, words: wording.without_idle_hidden(after[..end]) }
   name = parser.name()

@@ -3,7 +3,7 @@ part clauses, commas, only
 
 import ./lists { Item, Sharing }
 import ./room { Place, Relation, Room, verb_for }
-import ./wording { Number }
+import ./wording { Number, Word, begins_with, spelled }
 import ./words { Meaning, Objection, Pronoun, Quality }
 
 // A plural with no number, as in "the doors", has `every`.
@@ -89,7 +89,7 @@ pub type Sentence =
 
 type Parser {
   room: read Room,  // only to tell a thing's name from a place
-  words: List<Text>,
+  words: List<Word>,
   at: Size = 0,
   number: Number = :one,  // of the clause's verb, or of the subjects that it carries on with
   statements: List<Statement> = [],
@@ -101,8 +101,8 @@ type Parser {
 
 pub fn parse(sentence: Str, room: Room) -> Sentence {
   all = standard_words(sentence, room)
-  is_silence = all is ["nobody", "heard", ..] and sounds.has(all[2..].join(" "))
-  if all.any(word => words.means_nothing(word)) and not is_silence { fail nothing_added() }
+  is_silence = begins_with(all, "nobody heard") and sounds.has(spelled(all[2..]))
+  if all.any(word => words.means_nothing(word.text)) and not is_silence { fail nothing_added() }
 
   if limits_what_fits(sentence, room) {
     fail Objection { message: "Tell me instead which key doesn't fit." }
@@ -111,21 +111,22 @@ pub fn parse(sentence: Str, room: Room) -> Sentence {
   parsed = if is_a_call(all) { parse_call(all, room) } else { parse_clauses(all, room) }
 
   // The grammar has no use for these, so one that got this far has been taken for part of a name.
-  if all.any(word => words.is_unknown_negation(word)) { fail nothing_added() }
+  if all.any(word => words.is_unknown_negation(word.text)) { fail nothing_added() }
 
   parsed
 }
 
-fn parse_clauses(sentence: [Text], room: Room) -> Sentence {
+fn parse_clauses(sentence: [Word], room: Room) -> Sentence {
   var clauses = List<Clause>(), previous = Parser { room, words: [] }
   for part in split_clauses(sentence, room) {
     var parser = Parser { room, words: part.words, number: part.number }
-    if part.words is ["which", ..] and part.number == :either and previous.ends_with_a_list {
+    if begins_with(part.words, "which") and part.number == :either and previous.ends_with_a_list {
       fail unclear_subject()
     }
 
     // "The door and the window were locked and had a bolt" is all about both.
-    if (part.words is ["with", ..] or part.is_subject_unspoken) and previous.has_several_subjects {
+    if (begins_with(part.words, "with") or part.is_subject_unspoken)
+        and previous.has_several_subjects {
       parser.number = :several
     }
 
@@ -158,12 +159,12 @@ pub fn unusable_name() -> Objection {
 }
 
 // "Call bell is on the table" is about a call bell.
-fn is_a_call(sentence: [Text]) -> Bool {
-  ["call", next, ..] = sentence else return false
-  next == "it" or words.is_article(next) or not sentence.any(word => words.is_verb(word))
+fn is_a_call(sentence: [Word]) -> Bool {
+  [Word { text: "call", .. }, next, ..] = sentence else return false
+  next.text == "it" or words.is_article(next.text) or not sentence.any(word => word.is_verb())
 }
 
-fn parse_call(sentence: [Text], room: Room) -> Sentence {
+fn parse_call(sentence: [Word], room: Room) -> Sentence {
   var parser = Parser { room, words: copy sentence[1..] }
   subject = parser.noun()
   if not parser.accept_any(["the", "a", "some"]) {
@@ -277,7 +278,7 @@ fn Parser.items(edit self, owner: Noun?) {
 
   if owner is none { items = lists.with_fittings_repeated(items) }
 
-  sharing: Sharing = if @words[0] == "put" {
+  sharing: Sharing = if @words[0].text == "put" {
     :all
   } else if owner is none and @number == :several and not items[0].noun.is_plural() {
     :all_that_could
@@ -322,7 +323,7 @@ fn anchor_in(facts: [Fact]) -> Noun? {
 
 fn Parser.item(edit self, owner: Noun?) -> Item {
   is_denied = @accept_any(["no", "not"])
-  follows_has = @at > 0 and @words[@at - 1] == "has" and @words[0] != "with"
+  follows_has = @at > 0 and @words[@at - 1].text == "has" and @words[0].text != "with"
   has_article = words.is_article(@peek(1))
   var noun = if is_denied { @denied_noun() } else { @noun() }
   if follows_has and not has_article and is_an_event(noun) { fail no_verb() }
@@ -352,13 +353,13 @@ fn Parser.denied_noun(edit self) -> Noun {
 fn Parser.idle_ending(self) -> Size {
   var at = @at, end = @at
   loop {
-    if @words.get(at) == "," { at += 1 }
-    at += match @words[at..] {
-      ["left" | "here" | "anywhere", ..] => 1
-      ["at", "every", ..] => 2  // "All" has been reworded by now.
-      else => return end - @at
-    }
+    if begins_with(@words[at..], ",") { at += 1 }
 
+    // "All" has been reworded by now.
+    idle = ["left", "here", "anywhere", "at every"].first_where(
+      each => begins_with(@words[at..], each)
+    ) else return end - @at
+    at += idle.words().count()
     if @is_a_break(at) { end = at }
   }
 }
@@ -481,7 +482,7 @@ fn Parser.noun(edit self) -> Noun {
 fn Parser.noun_after(edit self, take article: Article) -> Noun {
   var qualifiers = @name(), suffix = ""
   var head = qualifiers.pop() else fail @lost()
-  if @words[@at..] is ["of", next, ..] and not words.is_article(next) {
+  if @words[@at..] is [Word { text: "of", .. }, next, ..] and not words.is_article(next.text) {
     @at += 1
     var rest = @name()
     last = rest.pop() else fail @lost()
@@ -610,21 +611,21 @@ fn Parser.state(edit self, take subject: Noun, take fact: Fact) {
 }
 
 // The next few words, or as many as are left.
-fn Parser.peek(self, count: Size) -> Text { @words[@at..].first_items(count).join(" ") }
+fn Parser.peek(self, count: Size) -> Text { spelled(@words[@at..].first_items(count)) }
 
 // The next word, if there's one and it could be part of a name.
 fn Parser.next_in_name(self) -> Text? {
   word = try @words.get(@at)
-  if words.ends_a_name(word) { none } else { copy word }
+  if word.ends_a_name() { none } else { copy word.text }
 }
 
 // Whether a connective is there, or the words have run out.
 fn Parser.is_a_break(self, at: Size) -> Bool {
   word = @words.get(at) else return true
-  words.is_connective(word)
+  word.is_connective()
 }
 
-fn Parser.is_next(self, phrase: Str) -> Bool { @peek(phrase.count(" ") + 1) == phrase }
+fn Parser.is_next(self, phrase: Str) -> Bool { begins_with(@words[@at..], phrase) }
 
 fn Parser.accept(edit self, phrase: Str) -> Bool {
   if not @is_next(phrase) { return false }
@@ -648,5 +649,16 @@ fn Parser.accept_connectives(edit self) -> Bool {
 
 fn Parser.lost(self) -> Objection {
   if @at == @words.size { return Objection { message: "It seems to stop short." } }
-  Objection { message: "You lose me at \"{@peek(3).replace(" ,", ",")}\"." }
+  quoted = @words[@at..].first_items(3).flat_map(word => as_quoted(word)).first_items(3)
+  Objection { message: "You lose me at \"{quoted.join(" ").replace(" ,", ",")}\"." }
+}
+
+// A verb's number is quoted as a sign. That only shows in "Call ...", since a clause takes the
+// number from its verb.
+fn as_quoted(word: Word) -> List<Text> {
+  match word.number {
+    :one => [word.text]
+    :several => ["+", word.text]
+    :either => ["?", word.text]
+  }
 }

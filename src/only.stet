@@ -6,24 +6,26 @@ fn limits_what_fits(sentence: Str, room: Room) -> Bool {
   if not sentence.lower_ascii().contains("only") { return false }
 
   all = standard_words(sentence, room, keeps_only: true)
-  var kept = List<Text>()
+  var kept = List<Word>()
   for at, word in all {
     rest = all[at + 1..]
-    if word == "only" {
+    if word.text == "only" {
       if goes_on_to_what_fits(rest) { return true }
-      if kept.last() is some(last) and singles_out(last) { continue }
+      if kept.last() is some(last) and singles_out(last.text) { continue }
     }
 
-    kept.push(if means_fits(all[at..]) { "fits" } else { word })
+    kept.push(if means_fits(all[at..]) { Word { ..word, text: "fits" } } else { word })
   }
 
   // A first clause with no verb is the subject of a later one, as in "only the key, which...".
   split_clauses(kept, room).any(part => {
     clause = part.words
-    has_verb = clause.any(word => words.is_verb(word))
-    clause.has("only") and if has_verb { clause.has("fits") } else { kept.has("fits") }
+    has_verb = clause.any(word => word.is_verb())
+    says(clause, "only") and if has_verb { says(clause, "fits") } else { says(kept, "fits") }
   })
 }
+
+fn says(all: [Word], text: Str) -> Bool { all.any(word => word.text == text) }
 
 // After such a word, "only" just says that there's one.
 fn singles_out(word: Str) -> Bool {
@@ -31,20 +33,14 @@ fn singles_out(word: Str) -> Bool {
 }
 
 // As "key that fits the door" does. After a comma, "which" limits nothing.
-fn goes_on_to_what_fits(rest: [Text]) -> Bool {
-  at = rest.find_where(word => words.is_connective(word) or words.is_verb(word)) else return false
-  verb = if rest.get(at + 1) is some(mark) and wording.number_marked_by(mark) is not none {
-    at + 2
-  } else {
-    at + 1
-  }
-
-  rest[at] is "that" | "which" and means_fits(rest[verb..])
+fn goes_on_to_what_fits(rest: [Word]) -> Bool {
+  at = rest.find_where(word => word.is_connective() or word.is_verb()) else return false
+  rest[at].text is "that" | "which" and means_fits(rest[at + 1..])
 }
 
 // Whether the words begin with that verb, in any form.
-fn means_fits(rest: [Text]) -> Bool {
-  match rest {
+fn means_fits(rest: [Word]) -> Bool {
+  match rest.first_items(3).map(word => word.text[..]) {
     ["opens", "only", way, ..] | ["opens", way, ..] => way is not ("inwards" | "outwards")
     ["fits", ..] => true
     else => false

@@ -60,6 +60,15 @@ test "why a thing can't be called that" {
   expect reply(written(to_be_named), sentence) == objection
 }
 
+test "a verb that loses her is quoted with a sign for its number" {
+  (sentence, quoted) = each(
+    ("Call the lie detector the old detector", "+ is detector"),
+    ("Call the had door the old door", "? has door"),
+    ("Call the don't door the old door", "+ does not"),
+  )
+  expect reply(written(to_be_named), sentence) == "You lose me at \"{quoted}\"."
+}
+
 test "only a thing can be renamed" {
   noun = each("lock", "bolt", "keyhole", "puddle", "thief", "room")
   expect reply(written(to_be_named), "Call the {noun} the old {noun}") == keeps_its_name().message

@@ -4,8 +4,50 @@ import ./punctuation { ends_with_a_title }
 import ./room { Room }
 import ./words { Objection }
 
+// How many things a verb agrees with. "Had" doesn't say.
+pub type Number = one | several | either
+
+// A word in lower case, or a comma. Every verb is reworded as a singular, and so it keeps here the
+// number that it was written with.
+pub data Word { text: Text, number: Number = :one }
+
+pub fn Word.is_verb(self) -> Bool { words.is_verb(@text) }
+
+pub fn Word.is_connective(self) -> Bool { words.is_connective(@text) }
+
+// The "does" that was "don't" is known for a verb by its number.
+pub fn Word.ends_a_name(self) -> Bool { @number != :one or words.ends_a_name(@text) }
+
+pub fn spelled(all: [Word]) -> Text {
+  var text = ""
+  for at, word in all {
+    if at > 0 { text.push(' ') }
+    text.add(word.text)
+  }
+
+  text
+}
+
+pub fn begins_with(all: [Word], phrase: Str) -> Bool {
+  var at = 0
+  for text in phrase.words() {
+    if at == all.size or all[at].text != text { return false }
+    at += 1
+  }
+
+  true
+}
+
+type Rewording { phrase: List<Text>, standard: List<Text> }
+
+fn Rewording.of(pair: (Str, Str)) -> Rewording {
+  Rewording { phrase: texts_in(pair.0), standard: texts_in(pair.1) }
+}
+
+fn texts_in(phrase: Str) -> List<Text> { phrase.words().map(word => Text(word)) }
+
 // Other ways to say the same, which are replaced in this order.
-const rewordings: List<(Text, Text)> = [
+const rewordings: List<Rewording> = [
   ("the block of ice", "the ice"),
   ("the ice has melted", "there is ice and there is a puddle"),
   ("the ice is melted", "there is ice and there is a puddle"),
@@ -94,68 +136,71 @@ const rewordings: List<(Text, Text)> = [
   ("no one's", "nobody's"),
   ("without a", "with no"),
   ("there is not another", "there is no other"),
-]
+].map(pair => Rewording.of(pair))
 
-// How many things a verb agrees with. "Had" doesn't say.
-pub type Number = one | several | either
-
-// Every verb is reworded as a singular, so any other gets one of these marks before it.
-pub table number_marked_by(word: Str) -> Number? {
-  "+"  => :several
-  "?"  => :either
-  else => none
-}
-
-fn with_numbers_marked(all: [Text]) -> List<Text> {
-  var marked = List<Text>()
-  for at, word in all {
-    mark = match all[at..] {
-      ["are" | "were" | "aren't" | "lie" | "have" | "fit" | "need" | "don't", ..] => "+"
-      ["do", "not", ..] => "+"
-      ["had", ..] | ["cannot" | "can't", "be", "opened", ..] => "?"
-      else => ""
-    }
-
-    // In "does not have", it's "does" that agrees.
-    follows_not = marked.last() is some("not" | "doesn't" | "don't")
-    if not mark.is_empty() and not follows_not { marked.push(mark) }
-    marked.push(word)
-  }
-
-  marked
-}
-
-// Splits a sentence into lower-case words, commas and marks, with each idea put in one standard
-// way.
-pub fn split(sentence: Str, room: Room, keeps_only: Bool = false) -> List<Text> {
+pub fn split(sentence: Str, room: Room, keeps_only: Bool = false) -> List<Word> {
   plain = unicode.lower(sentence).replace("’", "'").replace("\"", " ").replace(",", " , ")
-  undotted = plain.split('.').map(part => part + if ends_with_a_title(part) { " " } else { "." })
-  var all = List<Text>()
-  for word in undotted.join("").trim_suffix(".").words() {
+  parts = plain.split('.').map(part => part + if ends_with_a_title(part) { " " } else { "." })
+  undotted = parts.join("")
+  typed = undotted.trim_suffix(".").words().list()
+  for word in typed {
     if word != "," and not word.chars.all(is_spelled_with) {
       fail Objection { message: "I can't make out \"{word}\"." }
     }
-
-    all.push(word)
   }
 
-  // Each word has a space of its own on both sides, so that neighbors can both be replaced.
-  var text = " {with_numbers_marked(all).join("  ")} "
-  for (phrase, standard) in rewordings {
-    if not (keeps_only and phrase == "only") { text = reworded(text, phrase, standard, room) }
+  var all = List.filled_by(typed.size, at => Word { text: typed[at], number: number_at(typed, at) })
+  for rewording in rewordings {
+    if not (keeps_only and rewording.phrase is ["only"]) { rewording.apply(edit all, room) }
   }
 
-  text.words().map(word => Text(word))
+  all
 }
 
-fn reworded(text: Str, phrase: Str, standard: Str, room: Room) -> Text {
-  var done = "", rest = text
-  loop {
-    (before, after) = rest.cut_text(spaced(phrase))
-    rest = after else return done + before
-    is_in_a_name = name_endings(phrase, room).any(ending => rest.starts_with(spaced(ending)))
-    done += before + spaced(if is_in_a_name { phrase } else { standard })
+fn number_at(typed: [Str], at: Size) -> Number {
+  // In "does not have", it's "does" that agrees.
+  if typed[..at] is [.., "not" | "doesn't" | "don't"] { return :one }
+  match typed[at..] {
+    ["are" | "were" | "aren't" | "lie" | "have" | "fit" | "need" | "don't", ..] => :several
+    ["do", "not", ..] => :several
+    ["had", ..] | ["cannot" | "can't", "be", "opened", ..] => :either
+    else => :one
   }
+}
+
+fn Rewording.apply(self, edit all: List<Word>, room: Room) {
+  var done = List<Word>(), taken = 0
+  for at in 0..all.size {
+    if at < taken or not @applies_to(all[at..], room) { continue }
+    done.extend(all[taken..at])
+    for offset, text in @standard {
+      done.push(Word { text, number: if offset == 0 { all[at].number } else { :one } })
+    }
+
+    taken = at + @phrase.size
+  }
+
+  if taken == 0 { return }
+  done.extend(all[taken..])
+  all = done
+}
+
+// Whether the words begin with the phrase, and it doesn't run on into a thing's name.
+fn Rewording.applies_to(self, rest: [Word], room: Room) -> Bool {
+  rest[0].text == @phrase[0]
+    and goes_on_with(rest[1..], @phrase[1..])
+    and not name_endings(@phrase.join(" "), room)
+      .any(ending => goes_on_with(rest[@phrase.size..], texts_in(ending)))
+}
+
+// Only the first word of a phrase can have a number, since the rest aren't kept.
+fn goes_on_with(rest: [Word], texts: [Text]) -> Bool {
+  if rest.size < texts.size { return false }
+  for at, text in texts {
+    if rest[at].text != text or rest[at].number != :one { return false }
+  }
+
+  true
 }
 
 // What would turn the end of a phrase into a thing's name, as "door" does for "in the garden" if
@@ -167,42 +212,27 @@ pub fn name_endings(phrase: Str, room: Room) -> List<Text> {
 }
 
 // "Hidden" names a thing in "a hidden door", and adds nothing in "the key is hidden in the vase".
-pub fn without_idle_hidden(all: [Text]) -> List<Text> {
-  var kept = List<Text>()
+pub fn without_idle_hidden(all: [Word]) -> List<Word> {
+  var kept = List<Word>()
   for at, word in all {
-    if word != "hidden" or leads_to_a_noun(all[at + 1..]) { kept.push(word) }
+    if word.text != "hidden" or leads_to_a_noun(all[at + 1..]) { kept.push(word) }
   }
 
   kept
 }
 
-fn leads_to_a_noun(all: [Text]) -> Bool {
+fn leads_to_a_noun(rest: [Word]) -> Bool {
   // These settle nothing, since a window may be "hidden high up", or be "a hidden high window".
-  undecided = match all {
-    ["out", "of", "reach", ..] => 3
-    ["high", "up", ..] => 2
-    ["high" | "low" | "left", ..] => 1
-    else => 0
-  }
-
-  next = all.get(undecided) else return false
-  not words.ends_a_name(next)
-    and not words.numbers.has(next)
-    and next is not ("missing" | "here" | "anywhere" | "away" | "somewhere" | "his" | "its" | "it")
-}
-
-fn spaced(phrase: Str) -> Text {
-  if phrase.is_empty() { "" } else { " {phrase.replace(" ", "  ")} " }
+  undecided = ["out of reach", "high up", "high", "low", "left"].first_where(
+    phrase => begins_with(rest, phrase)
+  )
+  next = rest.get(undecided?.words().count() else 0) else return false
+  not next.ends_a_name()
+    and not words.numbers.has(next.text)
+    and next.text is not ("missing" | "here" | "anywhere" | "away" | "somewhere" | "his" | "its"
+      | "it")
 }
 
 fn is_spelled_with(letter: Char) -> Bool {
   unicode.is_letter(letter) or letter.is_digit() or letter is '-' | '\''
-}
-
-test "a sentence is put into standard words" {
-  expect split("There’s an  OAK door, with a bolt", Room {}).join(" ")
-    == "there is a oak door , with a bolt"
-  expect split("The windows aren't too, too small", Room {}).join(" ")
-    == "the windows + is not , small"
-  expect split("a key (brass)", Room {}) fails Objection { .. }
 }

@@ -1,5 +1,4 @@
 // Her dictionary: the words that she knows, and what they mean.
-import ./wording
 import ./room { Fastening, Feature, Kind, Relation }
 
 // Why a sentence can't be taken, in the editor's words.
@@ -161,7 +160,6 @@ pub fn ends_a_name(word: Str) -> Bool {
     or is_connective(word)
     or is_article(word)
     or relation_of(word) is not none
-    or wording.number_marked_by(word) is not none
     or word is "of" | "with" | "without" | "not" | "never" | "or" | "if" | "to" | "from" | "at"
     or word is "next" | "outside" | "there" | "through" | "over" | "above" | "into" | "for"
 }
