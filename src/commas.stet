@@ -1,10 +1,8 @@
 // Tells a comma inside a name from one in a list.
 part of grammar
 
-// The sentence's words, without the commas that are inside a name, as in "an old, rusty key".
-fn standard_words(sentence: Str, room: Room, keeps_only: Bool = false) -> List<Word> {
-  var all = wording.split(sentence, room, keeps_only)
-
+// Drops the commas that are inside a name, as in "an old, rusty key".
+fn without_commas_in_names(take all: List<Word>, room: Room) -> List<Word> {
   // In "an old, bent, rusty key", the name after the first comma is only whole without the second.
   for at in reverse 0..all.size {
     if all[at].text == ","
@@ -14,7 +12,7 @@ fn standard_words(sentence: Str, room: Room, keeps_only: Bool = false) -> List<W
     }
   }
 
-  wording.without_idle_hidden(all)
+  all
 }
 
 // Whether the words end with the beginning of a name, such as "an old". "A key", "in the corner"

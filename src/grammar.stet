@@ -100,11 +100,12 @@ type Parser {
 }
 
 pub fn parse(sentence: Str, room: Room) -> Sentence {
-  all = standard_words(sentence, room)
+  typed = wording.split(sentence, room)
+  all = standard_words(without_only(typed), room)
   is_silence = begins_with(all, "nobody heard") and sounds.has(spelled(all[2..]))
   if all.any(word => words.means_nothing(word.text)) and not is_silence { fail nothing_added() }
 
-  if limits_what_fits(sentence, room) {
+  if limits_what_fits(typed, room) {
     fail Objection { message: "Tell me instead which key doesn't fit." }
   }
 
@@ -114,6 +115,10 @@ pub fn parse(sentence: Str, room: Room) -> Sentence {
   if all.any(word => words.is_unknown_negation(word.text)) { fail nothing_added() }
 
   parsed
+}
+
+fn standard_words(take typed: List<Word>, room: Room) -> List<Word> {
+  wording.without_idle_hidden(without_commas_in_names(wording.finished(typed, room), room))
 }
 
 fn parse_clauses(sentence: [Word], room: Room) -> Sentence {

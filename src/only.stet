@@ -1,11 +1,13 @@
-// Finds an "only" that she mustn't pass over.
+// She reads a sentence without its "only", once she has seen that it adds nothing.
 part of grammar
 
-// "Only" adds nothing to "the only key" or "only one door", but it does to "only the key fits".
-fn limits_what_fits(sentence: Str, room: Room) -> Bool {
-  if not sentence.lower_ascii().contains("only") { return false }
+fn without_only(typed: [Word]) -> List<Word> { typed.filter(word => word.text != "only") }
 
-  all = standard_words(sentence, room, keeps_only: true)
+// "Only" adds nothing to "the only key" or "only one door", but it does to "only the key fits".
+fn limits_what_fits(typed: [Word], room: Room) -> Bool {
+  if not typed.any(word => word.text.contains("only")) { return false }
+
+  all = standard_words(copy typed, room)
   var kept = List<Word>()
   for at, word in all {
     rest = all[at + 1..]

@@ -46,8 +46,8 @@ fn Rewording.of(pair: (Str, Str)) -> Rewording {
 
 fn texts_in(phrase: Str) -> List<Text> { phrase.words().map(word => Text(word)) }
 
-// Other ways to say the same, which are replaced in this order.
-const rewordings: List<Rewording> = [
+// Other ways to say the same, which are replaced in this order. An "only" gets in the way of these.
+const first_rewordings: List<Rewording> = [
   ("the block of ice", "the ice"),
   ("the ice has melted", "there is ice and there is a puddle"),
   ("the ice is melted", "there is ice and there is a puddle"),
@@ -85,7 +85,10 @@ const rewordings: List<Rewording> = [
   ("is also", "is"),
   ("too", ""),
   ("very", ""),
-  ("only", ""),
+].map(pair => Rewording.of(pair))
+
+// These come after the grammar has had its chance to drop "only".
+const last_rewordings: List<Rewording> = [
   ("lying", ""),
   ("standing", ""),
   ("for a man", ""),
@@ -138,7 +141,8 @@ const rewordings: List<Rewording> = [
   ("there is not another", "there is no other"),
 ].map(pair => Rewording.of(pair))
 
-pub fn split(sentence: Str, room: Room, keeps_only: Bool = false) -> List<Word> {
+// The sentence's words, with the first rewordings. `finished` makes the rest.
+pub fn split(sentence: Str, room: Room) -> List<Word> {
   plain = unicode.lower(sentence).replace("’", "'").replace("\"", " ").replace(",", " , ")
   parts = plain.split('.').map(part => part + if ends_with_a_title(part) { " " } else { "." })
   undotted = parts.join("")
@@ -150,10 +154,12 @@ pub fn split(sentence: Str, room: Room, keeps_only: Bool = false) -> List<Word> 
   }
 
   var all = List.filled_by(typed.size, at => Word { text: typed[at], number: number_at(typed, at) })
-  for rewording in rewordings {
-    if not (keeps_only and rewording.phrase is ["only"]) { rewording.apply(edit all, room) }
-  }
+  for rewording in first_rewordings { rewording.apply(edit all, room) }
+  all
+}
 
+pub fn finished(take all: List<Word>, room: Room) -> List<Word> {
+  for rewording in last_rewordings { rewording.apply(edit all, room) }
   all
 }
 

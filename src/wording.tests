@@ -1,5 +1,5 @@
 fn standard(sentence: Str) -> Text {
-  all = split(sentence, Room {})
+  all = finished(split(sentence, Room {}), Room {})
   all.map(word => word.text + if word.number == :one { "" } else { "({word.number})" }).join(" ")
 }
 
