@@ -8,11 +8,11 @@ import ./search
 // Sentences to add, for a method that the writer hasn't found. She tries each suggestion on a copy
 // of the manuscript, and only passes on one that works.
 pub fn addition(manuscript: Manuscript, discoveries: [Trick]) -> List<Text>? {
-  if ingenious_trick(manuscript.room) is not none { return none }
+  if speech_soon_found(manuscript.room) is not none { return none }
   for suggestion in suggestions(manuscript.room) {
     // It doesn't suit this room.
     trial = revised(copy manuscript, suggestion) catch _ { continue }
-    if ingenious_trick(trial.room) is some(trick) and not discoveries.has(trick) {
+    if speech_soon_found(trial.room) is some(trick) and not discoveries.has(trick) {
       return suggestion
     }
   }
@@ -31,11 +31,14 @@ fn revised(take manuscript: Manuscript, sentences: [Text]) -> Manuscript {
   manuscript
 }
 
-fn ingenious_trick(room: Room) -> Trick? {
+// A hint can take 29 searches: one of the room, and one for each of seven suggestions at four
+// exits. With this much patience for each, they come to no more than three of those that `send`
+// makes.
+const patience = search.afternoon / 10
+
+fn speech_soon_found(room: Room) -> Trick? {
   if not Trick.all.any(method => makings.are_there(room, method)) { return none }
-  :escape(escape) = search.dullest_escape(room, search.afternoon / 10) else return none
-  trick = try interest.chief_trick(room, escape.steps)
-  if trick.is_ingenious() { trick } else { none }
+  search.dullest_escape(room, patience).speech()
 }
 
 // She only has the patience to think about the first few exits.

@@ -10,7 +10,7 @@ test "a hint turns a dead end into an ingenious room" {
     ("{locked} The key is on the desk.", Trick.ropeway),
   )
   suggestion = addition(written(room), []) else panic("nothing was suggested")
-  expect ingenious_trick(written("{room} {suggestion.join(". ")}").room) == trick
+  expect speech_soon_found(written("{room} {suggestion.join(". ")}").room) == trick
 }
 
 test "otherwise it's a riddle, for a method that the writer hasn't found" {

@@ -27,15 +27,12 @@ fn look_for_rewrite(manuscript: Manuscript, aims: [Trick], discoveries: [Trick])
   }
 
   var trials = Trials.new()
-  if search.dullest_escape(manuscript.room) is :escape(escape) {
-    trick = interest.chief_trick(escape.room, escape.steps)
-    if trick is some(earned) and aims.has(earned) { return :needless }
-
-    // Only a rejection has a P.S.
-    if trick?.is_ingenious() != true and narrate.remedy(escape) is some(remedy) {
-      postscript: List<Text> = [remedy.trim_suffix(".")]
-      if trials.pruned(manuscript, postscript, aims) is some(kept) { return :sentences(kept) }
-    }
+  finding = search.dullest_escape(manuscript.room)
+  if finding.speech() is some(earned) {
+    if aims.has(earned) { return :needless }
+  } else if finding is :escape(escape) and narrate.remedy(escape) is some(remedy) {
+    postscript: List<Text> = [remedy.trim_suffix(".")]
+    if trials.pruned(manuscript, postscript, aims) is some(kept) { return :sentences(kept) }
   }
 
   if hints.addition(manuscript, discoveries) is some(hint) {
@@ -61,7 +58,6 @@ fn length(sentences: [Text]) -> (Size, Int) {
 }
 
 fn own_choice(manuscript: Manuscript, method: Trick) -> Choice? {
-  // Each sentence of a plot takes a search or two, so a slow start would be slow many times over.
   gentle = plots.gentle(manuscript, method).filter(plot => soon_earns(manuscript, plot, method))
   plot = if gentle is [first, ..] { first } else { try plots.drastic(manuscript, method) }
   var trials = Trials.new()

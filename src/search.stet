@@ -1,7 +1,7 @@
 // Finds the dullest escape, by always going on from the dullest position that has been reached.
 import ./actions { Action }
 import ./ideas { Props }
-import ./interest { Interest }
+import ./interest { Interest, Trick }
 import ./positions { Code, Position }
 import ./referee { Escape, Loose }
 import ./room { Id, Room }
@@ -15,6 +15,17 @@ pub type Finding =
   | escape(Escape)
   | out_of_ideas(Loose?)  // with her nearest miss, unless she never got him outside
   | out_of_time
+
+// The ingenious method whose speech it earns, if any.
+pub fn Finding.speech(self) -> Trick? {
+  claim (result is not none)
+    == (self is :escape(escape) and interest.has_a_marvel(escape.room, escape.steps))
+  claim if result is some(trick) { trick.is_ingenious() }
+
+  :escape(escape) = self else return none
+  trick = try interest.chief_trick(escape.room, escape.steps)
+  if trick.is_ingenious() { trick } else { none }
+}
 
 // A step, the tools that he must have collected for it, and the link for the step before.
 type Link { previous: Size?, collected: List<Id>, action: Action }

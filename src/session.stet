@@ -221,10 +221,11 @@ fn Session.send(edit self) -> List<Text> {
   room = @manuscript.room
   draft = @drafts_sent
   earlier = @last_escape.take()
-  letter = match search.dullest_escape(room) {
+  finding = search.dullest_escape(room)
+  letter = match finding {
     :escape(escape) => {
       @last_escape = escape
-      if interest.chief_trick(room, escape.steps) is some(trick) and trick.is_ingenious() {
+      if finding.speech() is some(trick) {
         @discoveries.push_unique(trick)
         letters.acceptance(escape, trick) + [score(@discoveries.size)]
       } else {

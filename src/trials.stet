@@ -3,11 +3,14 @@ import ./interest { Trick }
 import ./makings
 import ./manuscript { Manuscript }
 import ./room { Room }
-import ./search { Finding }
+import ./search
 
 // She sees a room of this many things through. With more, she gives up when her time is up.
 const things_promised = 12
 const time_allowed = 2 * search.afternoon
+
+// Pruning a plot takes a search or two for each sentence, so she wants one that's quick to search.
+const glance = search.afternoon / 500
 
 // Writing a sentence takes about as long as this much searching.
 const sentence_cost = 3_000
@@ -16,9 +19,9 @@ pub type OutOfTime {}
 
 pub type Trials {
   time_taken: Int = 0,
-  tricks: Map<Room, Trick?> = Map(),  // Different sentences often come to the same room.
+  speeches: Map<Room, Trick?> = Map(),  // Different sentences often come to the same room.
 }
-  claim every room, trick in @tricks { trick == trick_in(search.dullest_escape(room)) }
+  claim every room, trick in @speeches { trick == search.dullest_escape(room).speech() }
 
 pub fn Trials.new() -> Trials { Trials {} }
 
@@ -33,7 +36,7 @@ pub spec fn is_a_rewrite(manuscript: Manuscript, sentences: [Text], aims: [Trick
 spec fn would_earn(manuscript: Manuscript, sentences: [Text], aims: [Trick]) -> Bool {
   room = revised(manuscript, sentences)
   aims.any(method => makings.are_there(room, method))
-    and trick_in(search.dullest_escape(room)) is some(trick)
+    and search.dullest_escape(room).speech() is some(trick)
     and aims.has(trick)
 }
 
@@ -106,26 +109,21 @@ fn Trials.earns(edit self, manuscript: Manuscript, sentences: [Text], aims: [Tri
   @time_taken += sentence_cost * sentences.size
   room = revised(manuscript, sentences)
   if not aims.any(method => makings.are_there(room, method)) { return false }
-  if not @tricks.has(room) {
+  if not @speeches.has(room) {
     (finding, cost) = search.finding_and_cost(room, search.afternoon)
     @time_taken += cost
-    @tricks[room] = trick_in(finding)
+    @speeches[room] = finding.speech()
   }
 
-  @tricks[room] is some(trick) and aims.has(trick)
+  @speeches[room] is some(trick) and aims.has(trick)
 }
 
 // Whether a very short search shows that the sentences earn the method's speech.
 pub fn soon_earns(manuscript: Manuscript, sentences: [Text], method: Trick) -> Bool {
-  trick_in(search.dullest_escape(revised(manuscript, sentences), search.afternoon / 500)) == method
+  search.dullest_escape(revised(manuscript, sentences), glance).speech() == method
 }
 
 fn without(sentences: [Text], at: Size) -> List<Text> { sentences[..at] + sentences[at + 1..] }
-
-fn trick_in(finding: Finding) -> Trick? {
-  :escape(escape) = finding else return none
-  interest.chief_trick(escape.room, escape.steps)
-}
 
 // A sentence that she refuses changes nothing, and so it's always idle.
 fn revised(manuscript: Manuscript, sentences: [Text]) -> Room {
