@@ -2,6 +2,7 @@
 import ./describe
 import ./interest { Trick }
 import ./narrate
+import ./postscripts
 import ./referee { Escape, Loose }
 import ./room { Room }
 import ./speech
@@ -80,7 +81,7 @@ pub fn rejection(escape: Escape, draft: Size, is_repeat: Bool) -> List<Text> {
   letter.push("That leaves the room just as you describe it, and the reader asleep.")
   letter.push(closing(draft))
 
-  if narrate.remedy(escape) is some(remedy) { letter.push("P.S. You might try: \"{remedy}\"") }
+  if postscripts.offer(escape) is some(offer) { letter.push(offer.in_her_words()) }
 
   letter
 }

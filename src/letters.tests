@@ -89,9 +89,10 @@ test "each remedy that she offers is understood, and stops that method" {
     manuscript = random_manuscript(seed)
     escape = escape_from(manuscript.room) else continue
     is_rejected = interest.Interest.of(escape.room, escape.steps).marvels == 0
-    if is_rejected and narrate.remedy(escape) is some(remedy) {
+    if is_rejected and postscripts.offer(escape) is some(offer) {
       var revised = copy manuscript
-      revised.write(remedy.trim_suffix("."))
+      [remedy] = offer.sentences else panic("a P.S. is one sentence")
+      revised.write(remedy)
       expect escape_from(revised.room).map(each => narrate.deeds(each)) != narrate.deeds(escape)
     }
   }

@@ -1,7 +1,6 @@
-// Puts an escape into words, and finds a sentence that would rule it out.
+// Puts an escape into words.
 import ./actions { Action, Line, Means, Prop }
 import ./describe
-import ./interest
 import ./referee { Escape }
 import ./room { Fastening, Feature, Hole, Id, Place, Renaming, Room }
 import ./world { World }
@@ -170,60 +169,5 @@ fn through(room: Room, hole: Hole) -> Text {
     :letterbox => "through {part(room, hole.exit, :letterbox)}"
     :whole if room.things[hole.exit].has(:barred) => "between the bars of {room.the(hole.exit)}"
     :whole => "through {room.the(hole.exit)}"
-  }
-}
-
-// A sentence that would put a stop to a dull escape, at the most interesting step that has one.
-pub fn remedy(escape: Escape) -> Text? {
-  room = escape.room
-  steps = escape.steps.sorted_by(step => -(interest.trick_in(room, step)?.wit else 0))
-  steps.filter_map(step => remedy_for(room, step)).first().map(sentence => copy sentence)
-}
-
-fn remedy_for(room: Room, action: Action) -> Text? {
-  match action {
-    :leave(exit) => {
-      thing = room.things[exit]
-      if thing.kind == :chimney { return "The {thing.name} is too narrow." }
-      if thing.kind != :door { return "The {thing.name} is barred." }
-      if thing.found.is_secured() { none } else { "The {thing.name} is locked." }
-    }
-    :fasten(exit, _, means) => match means {
-      :key(key) => if room.things[key].found.place.is_in_room() {
-        none
-      } else {
-        "The {room.things[key].name} is on the floor."
-      }
-      :spring => "The lock of {room.the(exit)} needs a key."
-      :jolt => "Nobody heard a sound."
-      :arm => stopping_up(room, Hole { exit, aperture: :letterbox })
-      :magnet(_) => "The bolt of {room.the(exit)} is brass."
-      :rod(tool, _) | :tweezers(tool) => "Remove {room.the(tool)}."
-    }
-    :post(tool, _) => {
-      // On a table, it takes ingenuity to put back.
-      table_top = room.things.find_where(thing => thing.noun() is "table" | "desk")
-      place: Place = if table_top is some(id) { :at(:on, id) } else { :corner }
-      "The {room.things[tool].name} {room.things[tool].verb()} {describe.place(room, place)}."
-    }
-    :open_outward(exit) => "The {room.things[exit].name} opens inwards."
-    :climb(step) if room.things[step].kind == :ice =>
-      "The {room.things[step].name} is in the corner."
-    :climb(step) => "The {room.things[step].name} is rickety."
-    :thread(line) => match line.job {
-      :work(_, _) | :turn(_, _) | :ferry(_) => stopping_up(room, line.hole)
-      :drag(furniture, _) => "The {room.things[furniture].name} is heavy."
-    }
-    :fish(_, rod, _, _) => "Remove {room.the(rod)}."
-    else => none
-  }
-}
-
-fn stopping_up(room: Room, hole: Hole) -> Text {
-  exit = room.things[hole.exit]
-  if hole.aperture == :whole {
-    "The {exit.name} is sealed."
-  } else {
-    "The {exit.name} has no {hole.aperture}."
   }
 }

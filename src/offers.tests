@@ -52,6 +52,12 @@ test "she takes her own offer when one of its sentences ends in a title" {
   expect answer_to([room, "hint", "agree", "send"]).contains("THE LAST CHAPTER")
 }
 
+test "a P.S. that ends in a title has a full stop all the same" {
+  lines: List<Str> = ["{locked} The door has a gap. There is a key and a desk of dr", "send"]
+  expect answer_to(lines).ends_with(`P.S. You might try: "The key is on the desk of dr."`)
+  expect answer_to(lines + ["agree"]) == "- The key is on the desk of dr."
+}
+
 test "an offer stands while the room is the same" {
   lines: List<Str> = ["The door is bolted.", "There is a door.", "hint"]
   between: List<Str> = each(

@@ -3,8 +3,8 @@ import parallel
 import ./hints
 import ./interest { Trick }
 import ./manuscript { Manuscript }
-import ./narrate
 import ./plots
+import ./postscripts
 import ./search
 import ./trials { Trials, is_a_rewrite, soon_earns }
 
@@ -30,9 +30,10 @@ fn look_for_rewrite(manuscript: Manuscript, aims: [Trick], discoveries: [Trick])
   finding = search.dullest_escape(manuscript.room)
   if finding.speech() is some(earned) {
     if aims.has(earned) { return :needless }
-  } else if finding is :escape(escape) and narrate.remedy(escape) is some(remedy) {
-    postscript: List<Text> = [remedy.trim_suffix(".")]
-    if trials.pruned(manuscript, postscript, aims) is some(kept) { return :sentences(kept) }
+  } else if finding is :escape(escape) and postscripts.offer(escape) is some(postscript) {
+    if trials.pruned(manuscript, postscript.sentences, aims) is some(kept) {
+      return :sentences(kept)
+    }
   }
 
   if hints.addition(manuscript, discoveries) is some(hint) {

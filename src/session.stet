@@ -7,6 +7,8 @@ import ./interest { Trick }
 import ./letters
 import ./manuscript { Manuscript }
 import ./narrate
+import ./offers { Offer }
+import ./postscripts
 import ./punctuation { sentence_ends }
 import ./referee { Escape }
 import ./rewrites
@@ -64,7 +66,7 @@ pub type Session {
   last_escape: Escape? = none,  // the one in her last letter
   renamed_since_letter: List<Renaming> = [],
   discoveries: List<Trick> = [],
-  offer: Text? = none,  // the line that `agree` would write
+  offer: Offer? = none,  // what `agree` would write
   pub readonly is_over: Bool = false,
 }
 
@@ -166,7 +168,7 @@ fn Session.hint(edit self) -> List<Text> {
 
   sentences =
     hints.addition(@manuscript, @discoveries) else return notes([hints.next_riddle(@discoveries)])
-  @make_offer("Between ourselves, try adding", sentences)
+  @make_offer(Offer { source: :hint, sentences })
 }
 
 table method_named(word: Str) -> Trick? {
@@ -195,20 +197,19 @@ fn Session.rewrite(edit self, request: [Str]) -> List<Text> {
   if aims.is_empty() { return @hint() }
   match rewrites.rewrite(@manuscript, aims, @discoveries) {
     :needless => notes(["It needs nothing. Send it."])
-    :sentences(sentences) => @make_offer("For a last chapter, try", sentences)
+    :sentences(sentences) => @make_offer(Offer { source: :rewrite, sentences })
     :unseen => notes(["I can't see a rewrite from here, though there may well be one."])
   }
 }
 
-fn Session.make_offer(edit self, preamble: Str, sentences: [Text]) -> List<Text> {
-  line = punctuation.as_a_line(sentences)
-  @offer = line
-  notes(["{preamble}: \"{line}\""])
+fn Session.make_offer(edit self, offer: Offer) -> List<Text> {
+  @offer = offer
+  notes([offer.in_her_words()])
 }
 
 fn Session.agree(edit self) -> List<Text> {
-  line = @offer else return notes(["I have nothing on offer."])
-  @write(line)
+  offer = @offer else return notes(["I have nothing on offer."])
+  @write(offer.line())
 }
 
 const padding = ascii_set(" \t\".")
@@ -229,7 +230,7 @@ fn Session.send(edit self) -> List<Text> {
         @discoveries.push_unique(trick)
         letters.acceptance(escape, trick) + [score(@discoveries.size)]
       } else {
-        if narrate.remedy(escape) is some(remedy) { @offer = remedy }
+        if postscripts.offer(escape) is some(offer) { @offer = offer }
         is_repeat = earlier is some(last) and narrate.repeats(escape, last, @renamed_since_letter)
         letters.rejection(escape, draft, is_repeat)
       }
