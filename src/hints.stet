@@ -2,6 +2,7 @@
 import ./interest { Trick }
 import ./makings
 import ./manuscript { Manuscript }
+import ./offers { exits_considered }
 import ./room { Kind, Room }
 import ./search
 
@@ -10,8 +11,10 @@ import ./search
 pub fn addition(manuscript: Manuscript, discoveries: [Trick]) -> List<Text>? {
   if speech_soon_found(manuscript.room) is not none { return none }
   for suggestion in suggestions(manuscript.room) {
-    // It doesn't suit this room.
-    trial = revised(copy manuscript, suggestion) catch _ { continue }
+    trial = offers.revised(manuscript, suggestion)
+
+    // A hint is offered as it stands, where a rewrite would drop a refused sentence as idle.
+    if not trial.is_all_taken { continue }
     if speech_soon_found(trial.room) is some(trick) and not discoveries.has(trick) {
       return suggestion
     }
@@ -26,11 +29,6 @@ pub fn next_riddle(discoveries: [Trick]) -> Text {
   Text(riddles.first() else "You have had everything that I know. Go outside. Use the door.")
 }
 
-fn revised(take manuscript: Manuscript, sentences: [Text]) -> Manuscript {
-  for sentence in sentences { manuscript.write(sentence) }
-  manuscript
-}
-
 // A hint can take 29 searches: one of the room, and one for each of seven suggestions at four
 // exits. With this much patience for each, they come to no more than three of those that `send`
 // makes.
@@ -41,21 +39,18 @@ fn speech_soon_found(room: Room) -> Trick? {
   search.dullest_escape(room, patience).speech()
 }
 
-// She only has the patience to think about the first few exits.
-const exits_considered = 4
-
 // Sets of sentences to add, with the smaller ones first.
 fn suggestions(room: Room) -> List<List<Text>> {
-  string = missing(room, :string, "There is some string")
-  pin = missing(room, :pin, "There is a hairpin")
-  weight = missing(room, :weight, "There is a candlestick")
-  ice = missing(room, :ice, "There is a block of ice")
-  quiet: List<Text> = ["Nobody heard a sound"]
+  string = missing(room, :string)
+  pin = missing(room, :pin)
+  weight = missing(room, :weight)
+  ice = missing(room, :ice)
+  quiet: List<Text> = [offers.silence]
 
   var all = List<List<Text>>()
   for exit in room.ids_where(thing => thing.admits_a_man()).first_items(exits_considered) {
-    puddle = ice + ["The puddle is by {room.the(exit)}"]
-    gap: List<Text> = ["There is a gap under {room.the(exit)}"]
+    puddle = ice + [offers.puddle_by(room.the(exit))]
+    gap: List<Text> = [offers.gap_under(room.the(exit))]
     all.append([string, string + gap, string + pin, string + pin + gap])
     all.append([puddle, puddle + quiet, puddle + string + weight])
   }
@@ -63,8 +58,8 @@ fn suggestions(room: Room) -> List<List<Text>> {
   all.sorted_by(sentences => sentences.size)
 }
 
-fn missing(room: Room, kind: Kind, sentence: Str) -> List<Text> {
-  if room.things.any(thing => thing.kind == kind) { [] } else { [Text(sentence)] }
+fn missing(room: Room, kind: Kind) -> List<Text> {
+  if room.things.any(thing => thing.kind == kind) { [] } else { [Text(offers.supplying(kind))] }
 }
 
 table riddle(trick: Trick) -> Str? {

@@ -13,6 +13,12 @@ test "a hint turns a dead end into an ingenious room" {
   expect speech_soon_found(written("{room} {suggestion.join(". ")}").room) == trick
 }
 
+test "she offers no hint with a sentence that she would refuse" {
+  room = "There is a 2 inch door and a 3 inch door. Every door is latched. There is a puddle."
+  expect addition(written(room), []) is none
+  expect speech_soon_found(written("{room} There is ice. Nobody heard a sound.").room) == :ice_latch
+}
+
 test "otherwise it's a riddle, for a method that the writer hasn't found" {
   expect addition(written("There is a door."), [:key_lever]) is none
   expect next_riddle([:key_lever]) == riddle(:ropeway)

@@ -4,6 +4,7 @@
 // No sentence says "it" or "the lock", since the same room has to get the same plots.
 import ./interest { Trick }
 import ./manuscript { Manuscript }
+import ./offers { exits_considered }
 import ./room { Fastening, Feature, Id, Kind, Place, Room, Thing }
 
 // The sentences so far, and the manuscript with them in it.
@@ -11,9 +12,6 @@ type Plot { manuscript: Manuscript, sentences: List<Text> = [] }
 
 // A sentence wasn't understood as she meant it.
 type Misread {}
-
-// She only has the patience to think about the first few exits.
-const exits_considered = 4
 
 // Plots in which he leaves by one of the writer's exits, with the shortest first.
 pub fn gentle(manuscript: Manuscript, method: Trick) -> List<List<Text>> {
@@ -98,7 +96,7 @@ fn Plot.set_up_lever(edit self, exit: Id) {
     @say_of(@add_unless("key", thing => thing.kind == :key), "in the lock of {@the(exit)}")
   }
 
-  @supply(:pin, "a hairpin")
+  @supply(:pin)
   @string_under(exit)
 }
 
@@ -129,7 +127,7 @@ fn Plot.set_up_step(edit self, exit: Id) {
 fn Plot.set_up_latch(edit self, exit: Id) {
   @leave_only(exit, :latch)
   @thaw_by(exit)
-  if not @manuscript.room.is_quiet { @say("Nobody heard a sound") }
+  if not @manuscript.room.is_quiet { @say(offers.silence) }
 }
 
 fn Plot.set_up_barricade(edit self, exit: Id) {
@@ -146,10 +144,10 @@ fn Plot.set_up_barricade(edit self, exit: Id) {
 
 fn Plot.set_up_bolt(edit self, exit: Id) {
   @leave_only(exit, :bolt)
-  if @has_any(thing => thing.kind == :magnet) { @say("The bolt of {@the(exit)} is brass") }
+  if @has_any(thing => thing.kind == :magnet) { @say(offers.brass_bolt_on(@the(exit))) }
   @thaw_by(exit)
-  @supply(:string, "some string")
-  @supply(:weight, "a candlestick")
+  @supply(:string)
+  @supply(:weight)
 }
 
 // Leaves the exit with no barricade, and fastened in just that way, if any.
@@ -165,25 +163,25 @@ fn Plot.leave_only(edit self, exit: Id, wanted: Fastening?) {
 
 fn Plot.lock_with_a_key(edit self, exit: Id) {
   @leave_only(exit, :lock)
-  if not @thing(exit).has(:deadlock) { @say("The lock of {@the(exit)} needs a key") }
+  if not @thing(exit).has(:deadlock) { @say(offers.deadlock_on(@the(exit))) }
 }
 
 fn Plot.string_under(edit self, exit: Id) {
-  @supply(:string, "some string")
-  if not @thing(exit).has(:gap) { @say("There is a gap under {@the(exit)}") }
+  @supply(:string)
+  if not @thing(exit).has(:gap) { @say(offers.gap_under(@the(exit))) }
 }
 
 fn Plot.thaw_by(edit self, exit: Id) {
-  @supply(:ice, "a block of ice")
-  @say("The puddle is by {@the(exit)}")
+  @supply(:ice)
+  @say(offers.puddle_by(@the(exit)))
 }
 
 // Sees that there's such a tool, where he can pick it up and easily leave it again.
-fn Plot.supply(edit self, kind: Kind, phrase: Str) {
+fn Plot.supply(edit self, kind: Kind) {
   if @manuscript.room.things.find_where(thing => thing.kind == kind) is some(tool) {
     @say_of_each([tool], "on the floor")
   } else {
-    @write("There is {phrase}")
+    @write(offers.supplying(kind))
   }
 }
 

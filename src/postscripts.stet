@@ -28,10 +28,10 @@ fn remedy_for(room: Room, action: Action) -> Text? {
       } else {
         "The {room.things[key].name} is on the floor"
       }
-      :spring => "The lock of {room.the(exit)} needs a key"
-      :jolt => "Nobody heard a sound"
+      :spring => offers.deadlock_on(room.the(exit))
+      :jolt => offers.silence
       :arm => stopping_up(room, Hole { exit, aperture: :letterbox })
-      :magnet(_) => "The bolt of {room.the(exit)} is brass"
+      :magnet(_) => offers.brass_bolt_on(room.the(exit))
       :rod(tool, _) | :tweezers(tool) => "Remove {room.the(tool)}"
     }
     :post(tool, _) => {

@@ -2,6 +2,7 @@
 import ./interest { Trick }
 import ./makings
 import ./manuscript { Manuscript }
+import ./offers { revised }
 import ./room { Room }
 import ./search
 
@@ -34,7 +35,7 @@ pub spec fn is_a_rewrite(manuscript: Manuscript, sentences: [Text], aims: [Trick
 // The search that `send` makes would come to one of the aims, once the sentences had been typed.
 // That it can't without the makings is only tested.
 spec fn would_earn(manuscript: Manuscript, sentences: [Text], aims: [Trick]) -> Bool {
-  room = revised(manuscript, sentences)
+  room = revised(manuscript, sentences).room
   aims.any(method => makings.are_there(room, method))
     and search.dullest_escape(room).speech() is some(trick)
     and aims.has(trick)
@@ -107,7 +108,7 @@ fn Trials.earns(edit self, manuscript: Manuscript, sentences: [Text], aims: [Tri
   }
 
   @time_taken += sentence_cost * sentences.size
-  room = revised(manuscript, sentences)
+  room = revised(manuscript, sentences).room
   if not aims.any(method => makings.are_there(room, method)) { return false }
   if not @speeches.has(room) {
     (finding, cost) = search.finding_and_cost(room, search.afternoon)
@@ -120,17 +121,7 @@ fn Trials.earns(edit self, manuscript: Manuscript, sentences: [Text], aims: [Tri
 
 // Whether a very short search shows that the sentences earn the method's speech.
 pub fn soon_earns(manuscript: Manuscript, sentences: [Text], method: Trick) -> Bool {
-  search.dullest_escape(revised(manuscript, sentences), glance).speech() == method
+  search.dullest_escape(revised(manuscript, sentences).room, glance).speech() == method
 }
 
 fn without(sentences: [Text], at: Size) -> List<Text> { sentences[..at] + sentences[at + 1..] }
-
-// A sentence that she refuses changes nothing, and so it's always idle.
-fn revised(manuscript: Manuscript, sentences: [Text]) -> Room {
-  var trial = copy manuscript
-  for sentence in sentences {
-    trial.write(sentence) catch _ {}
-  }
-
-  trial.room
-}
