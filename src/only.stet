@@ -5,6 +5,7 @@ fn without_only(typed: [Word]) -> List<Word> { typed.filter(word => word.text !=
 
 // "Only" adds nothing to "the only key" or "only one door", but it does to "only the key fits".
 fn limits_what_fits(typed: [Word], room: Room) -> Bool {
+  // This saves reading most sentences twice.
   if not typed.any(word => word.text.contains("only")) { return false }
 
   all = standard_words(copy typed, room)
@@ -42,9 +43,9 @@ fn goes_on_to_what_fits(rest: [Word]) -> Bool {
 
 // Whether the words begin with that verb, in any form.
 fn means_fits(rest: [Word]) -> Bool {
-  match rest.first_items(3).map(word => word.text[..]) {
-    ["opens", "only", way, ..] | ["opens", way, ..] => way is not ("inwards" | "outwards")
-    ["fits", ..] => true
-    else => false
+  match rest {
+    [Word { text: "opens", .. }, Word { text: "only", .. }, way, ..]
+      | [Word { text: "opens", .. }, way, ..] => way.text is not ("inwards" | "outwards")
+    else => begins_with(rest, "fits")
   }
 }

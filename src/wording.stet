@@ -20,6 +20,7 @@ pub fn Word.ends_a_name(self) -> Bool { @number != :one or words.ends_a_name(@te
 
 pub fn spelled(all: [Word]) -> Text {
   var text = ""
+  text.reserve(all.sum(word => word.text.size + 1))
   for at, word in all {
     if at > 0 { text.push(' ') }
     text.add(word.text)

@@ -65,7 +65,9 @@ pub table innate_feature(noun: Str) -> Feature? {
 }
 
 // Each quality comes with whether the words affirm it or deny it. They may be joined by hyphens.
-pub fn quality_of(words: Str) -> (Quality, Bool)? { quality_of_spaced(words.replace("-", " ")) }
+pub fn quality_of(words: Str) -> (Quality, Bool)? {
+  if words.has('-') { quality_of_spaced(words.replace("-", " ")) } else { quality_of_spaced(words) }
+}
 
 // Before a noun, "a deadlock" has no article of its own.
 pub fn quality_before_noun(words: Str) -> (Quality, Bool)? {
